@@ -1,0 +1,215 @@
+"""The Python side of reader.stet."""
+import codecs
+import re
+import zlib
+from collections import Counter
+from dataclasses import dataclass
+from html.parser import HTMLParser
+
+from stet import Alternate, Block, Markup
+
+HEADINGS = {f"h{level}": level for level in range(1, 7)}
+BLOCKS = set(HEADINGS) | set(
+    """address article aside blockquote caption center dd details dialog div dl dt fieldset
+    figcaption figure footer form header li main nav ol p pre section summary table td th tr
+    ul""".split()
+)
+# Elements whose text and links aren't the page's own.
+UNREAD = set("button iframe noscript script select style svg template textarea".split())
+# The open elements that a start tag closes, besides a paragraph.
+IMPLIED_ENDS = {
+    "li": {"li"},
+    "dd": {"dd", "dt"},
+    "dt": {"dd", "dt"},
+    "td": {"td", "th"},
+    "th": {"td", "th"},
+    "tr": {"td", "th", "tr"},
+}
+
+# A page's frame is what surrounds its content. It's known by a tag, or by a role, class or id.
+FRAME_TAGS = {"aside", "dialog", "footer", "nav"}
+FRAME_NAMES = set(
+    """banner breadcrumb breadcrumbs comments complementary contentinfo footer masthead menu nav
+    navbar navigation sidebar site-footer site-header""".split()
+)
+CONTENT_NAMES = {"content", "main", "page", "post", "wrapper"}
+
+
+@dataclass
+class Element:
+    """A block element that's still open."""
+
+    tag: str
+    place: int = 0
+    first_block: int = 0
+    heading: int | None = None
+    article: int | None = None
+    in_main: bool = False
+    is_frame: bool = False
+    holds_main: bool = False
+    unnamed_boxes: int = 0
+
+    def place_for_child(self, tag, attributes):
+        """The posts on a tag page share one place, though they're named post-1 and post-2."""
+        names = attributes.get("class", "").split() or attributes.get("id", "").split()
+        step = tag
+        if names:
+            step += "." + re.sub(r"\d", "", names[0])
+        elif tag in ("div", "td"):
+            self.unnamed_boxes += 1
+            step += f"#{self.unnamed_boxes}"
+        return zlib.crc32(f"/{step}".encode(), self.place)
+
+
+class PageParser(HTMLParser):
+    def __init__(self):
+        super().__init__()
+        self.title = self.language = self.base = self.refresh = None
+        self.canonicals, self.alternates = [], []
+        self.blocks = []  # Each is a Block, and whether it's in the main element.
+        self.pieces = []  # The text since the last block ended.
+        self.stack = [Element("")]
+        self.open_tags = Counter()
+        self.unread_tag, self.unread_depth = None, 0
+
+    def handle_starttag(self, tag, attrs):
+        # Of two attributes with one name, the first counts.
+        attributes = {name: value or "" for name, value in reversed(attrs)}
+        if self.unread_depth:
+            self.unread_depth += tag == self.unread_tag
+        elif tag in UNREAD:
+            self.unread_tag, self.unread_depth = tag, 1
+        elif tag in BLOCKS:
+            self.open_element(tag, attributes)
+        elif tag in ("br", "hr"):
+            self.pieces.append(" ")
+        elif tag == "title":
+            self.end_block()
+        else:
+            self.note_declaration(tag, attributes)
+
+    def handle_endtag(self, tag):
+        if self.unread_depth:
+            self.unread_depth -= tag == self.unread_tag
+        elif tag == "title":
+            text = self.take_text()
+            self.title = self.title or text
+        elif self.open_tags[tag]:
+            self.end_block()
+            while (element := self.pop()).tag != tag:
+                pass
+            # Only its own end tag drops a frame. One that was left open has swallowed the content.
+            if element.is_frame and not element.holds_main:
+                del self.blocks[element.first_block :]
+
+    def handle_data(self, data):
+        if not self.unread_depth:
+            self.pieces.append(data)
+
+    def parse_marked_section(self, i, report=1):
+        """Browsers read <![...]> as a comment, where html.parser raises an error for most."""
+        return self.parse_bogus_comment(i, report)
+
+    def note_declaration(self, tag, attributes):
+        link = attributes.get("href", "").strip()
+        if tag == "html":
+            self.language = self.language or attributes.get("lang") or attributes.get("xml:lang")
+        elif tag == "base" and link:
+            self.base = self.base or link
+        elif tag == "meta" and attributes.get("http-equiv", "").strip().lower() == "refresh":
+            self.refresh = self.refresh or attributes.get("content")
+        elif tag in ("link", "a") and link:
+            relations = attributes.get("rel", "").lower().split()
+            if "alternate" in relations and "hreflang" in attributes:
+                self.alternates.append(Alternate(language=attributes["hreflang"], link=link))
+            # One that's inside the content was pasted there, along with someone else's markup.
+            if "canonical" in relations and tag == "link" and len(self.stack) == 1:
+                self.canonicals.append(link)
+
+    def open_element(self, tag, attributes):
+        self.end_block()
+        while self.stack[-1].tag == "p" or self.stack[-1].tag in IMPLIED_ENDS.get(tag, ()):
+            self.pop()
+
+        parent = self.stack[-1]
+        names = " ".join(attributes.get(key, "") for key in ("role", "class", "id")).lower().split()
+        is_main = tag == "main" or attributes.get("role") == "main"
+        is_site_header = tag == "header" and not parent.in_main and parent.article is None
+        is_named_frame = not FRAME_NAMES.isdisjoint(names) and CONTENT_NAMES.isdisjoint(names)
+        starts_article = tag == "article" and parent.article is None
+        self.open_tags[tag] += 1
+        self.stack.append(
+            Element(
+                tag,
+                place=parent.place_for_child(tag, attributes),
+                first_block=len(self.blocks),
+                heading=HEADINGS.get(tag),
+                article=len(self.blocks) if starts_article else parent.article,
+                in_main=is_main or parent.in_main,
+                is_frame=tag in FRAME_TAGS or is_site_header or is_named_frame,
+                holds_main=is_main,
+            )
+        )
+
+    def pop(self):
+        element = self.stack.pop()
+        self.open_tags[element.tag] -= 1
+        self.stack[-1].holds_main |= element.holds_main
+        return element
+
+    def take_text(self):
+        text = " ".join("".join(self.pieces).split())
+        self.pieces.clear()
+        return text
+
+    def end_block(self):
+        if text := self.take_text():
+            at = self.stack[-1]
+            block = Block(text=text, place=at.place, heading=at.heading, article=at.article)
+            self.blocks.append((block, at.in_main))
+
+    def markup(self):
+        self.end_block()
+        main_blocks = [block for block, in_main in self.blocks if in_main]
+        return Markup(
+            title=self.title or "",
+            language=self.language or "",
+            base=self.base,
+            canonicals=self.canonicals,
+            refresh=self.refresh,
+            alternates=self.alternates,
+            blocks=main_blocks or [block for block, _ in self.blocks],
+        )
+
+
+def decode(saved):
+    """UTF-8 beats the declared charset, since crawlers often convert a page and leave its tag."""
+    if saved.startswith((codecs.BOM_UTF16_LE, codecs.BOM_UTF16_BE)):
+        return saved.decode("utf-16", "replace")
+    try:
+        # This decoder allows a file that was cut off inside its last character.
+        return codecs.getincrementaldecoder("utf-8-sig")().decode(saved)
+    except UnicodeError:
+        pass
+    if declared := re.search(rb"""<meta[^<>]*charset\s*=[\s"']*([\w-]+)""", saved, re.I):
+        charset = declared[1].decode()
+        try:
+            # The tag was read as ASCII, so a charset such as UTF-16 can't be right.
+            if b"<meta +\\n".decode(charset) == "<meta +\\n":
+                return saved.decode(charset, "replace")
+        except (LookupError, UnicodeError):
+            pass
+    return saved.decode("windows-1252", "replace")
+
+
+def without_unfinished_tag(text):
+    """Browsers drop a tag that never ends. html.parser takes quadratic time to make it text."""
+    unfinished = re.compile(r"<[a-zA-Z/!?]").search(text, text.rfind(">") + 1)
+    return text[: unfinished.start()] if unfinished else text
+
+
+def parse(saved: bytes) -> Markup:
+    parser = PageParser()
+    parser.feed(without_unfinished_tag(decode(saved)))
+    parser.close()
+    return parser.markup()

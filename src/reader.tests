@@ -1,0 +1,82 @@
+// These tests call the real Python, in its sandbox.
+
+fn texts(saved: [u8]) -> List<Text> { Reader.parse(saved).blocks.map(block => block.text) }
+
+test "declarations are collected as written" {
+  markup = Reader.parse("""
+    <html lang=en><title>Rye &amp; spelt</title><base href="/posts/">
+    <LINK REL="Canonical" HREF=" rye?a=1&amp;b=2 "><link rel=canonical href="">
+    <link rel=alternate hreflang=de href=/de/roggen><link rel=alternate href=/feed>
+    <meta http-equiv=Refresh content="0; url=/new">
+    """)
+  expect markup == Markup {
+    title: "Rye & spelt",
+    language: "en",
+    base: "/posts/",
+    canonicals: ["rye?a=1&b=2"],
+    refresh: "0; url=/new",
+    alternates: [Alternate { language: "de", link: "/de/roggen" }],
+  }
+}
+
+test "declarations that aren't the page's own are left out" {
+  saved = each(
+    "<div><link rel=canonical href=/spam></div>",
+    "<!-- <link rel=canonical href=/old> -->",
+    "<noscript><meta http-equiv=refresh content='0;url=/no-js'></noscript>",
+    "<svg><title>Logo</title></svg>",
+  )
+  expect Reader.parse(saved) == Markup {}
+}
+
+test "text is split at blocks, and not at inline tags" {
+  expect texts("<h1>Rye</h1><p>Sour<b>dough</b><br>is\n slow<p>Wait<script>go()</script>")
+    == ["Rye", "Sourdough is slow", "Wait"]
+}
+
+test "the frame around the content is dropped" {
+  expect texts("<header>Blog</header><p>Post<div class='col sidebar'><p>Me</div>") == ["Post"]
+  expect texts("Cookies<main>Post<nav>Next</nav></main>Legal") == ["Post"]
+  expect texts("<article><header>Rye</header>Post</article>") == ["Rye", "Post"]
+}
+
+test "a frame doesn't take the content with it" {
+  expect texts("<div><nav>Home<p>Post</div>") == ["Home", "Post"]
+  expect texts("<div class=sidebar><main>Post</main></div>") == ["Post"]
+  expect texts("<div class='page sidebar'>Post</div>") == ["Post"]
+}
+
+test "repeated entries share a place, and columns don't" {
+  entries = Reader.parse("<div id=post-1><p>a<p>b</div><div id=post-2><p>c</div>").blocks
+  expect entries.size == 3 and entries.all(block => block.place == entries[0].place)
+  columns = Reader.parse("<table><tr><td>a<td>b</table>").blocks
+  expect columns[0].place != columns[1].place
+}
+
+test "blocks know their heading level and outermost article" {
+  saved = "a<article><h2>b</h2><article>c</article></article><article>d</article>"
+  blocks = Reader.parse(saved).blocks
+  expect blocks.map(block => block.heading) == [none, 2, none, none]
+  expect blocks.map(block => block.article) == [none, 1, 1, 3]
+}
+
+test "pages are read in their own encoding" {
+  expect texts("<meta charset=latin1>café") == ["café"]
+  expect texts(concat(["café", [0xc3]])) == ["café"]
+  expect texts(concat(["<meta charset='koi8-r'>", [0xc4, 0xc1]])) == ["да"]
+  expect texts([0xff, 0xfe, 0xe9, 0]) == ["é"]
+  declared = each("", "<meta charset=runes>", "<meta charset=utf-16>", "<meta charset=hex>")
+  expect texts(concat([declared, "caf", [0xe9], "s"])) == ["cafés"]
+}
+
+test "broken markup is read as far as it goes" {
+  expect texts("a<![odd]>b</p></div>") == ["ab"]
+  expect texts("<p>1 < 2" + "<a ".repeat(50_000)) == ["1 < 2"]
+}
+
+test "a damaged page can still be read" (position: u16, new_byte: u8?) {
+  var saved = copy "<!doctype html><title>é</title><!--c--><main><p id='a'>&#233;</main>".bytes
+  at = Int(position) % saved.size
+  if new_byte is some(byte) { saved[at] = byte } else { saved.truncate(at) }
+  _ = Reader.parse(saved)
+}
