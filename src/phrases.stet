@@ -1,0 +1,112 @@
+// A text as the set of its three-word phrases, which is how texts are compared. Changing a word
+// changes at most three phrases, and unrelated texts share almost none.
+import splitmix
+import unicode
+import xxh
+
+const words_in_phrase = 3
+
+// Each phrase is kept as a 64-bit hash.
+pub type Phrases { pub readonly hashes: List<u64> }
+  claim @hashes.strictly_sorted((a, b) => a < b)
+
+// Returns a hash of each word, whatever its case and the punctuation around it.
+pub fn words(text: Str) -> List<u64> {
+  folded = if text.is_ascii() { text.lower_ascii() } else { unicode.fold_full(unicode.nfkc(text)) }
+  var found = List<u64>(), word = ""
+  for char in folded.chars {
+    match role_of(char) {
+      :part_of_word => word.push_char(char)
+      :separator => end_word(edit word, edit found)
+      :whole_word => {
+        end_word(edit word, edit found)
+        word.push_char(char)
+        end_word(edit word, edit found)
+      }
+      :invisible => {}
+    }
+  }
+
+  end_word(edit word, edit found)
+  found
+}
+
+fn end_word(edit word: Text, edit found: List<u64>) {
+  if not word.is_empty() { found.push(xxh.xxh64(word)) }
+  word.clear()
+}
+
+type Role = part_of_word | whole_word | separator | invisible
+
+fn role_of(char: Char) -> Role {
+  if Int(char) < 128 {
+    return if char is 'a'..='z' | '0'..='9' { :part_of_word } else { :separator }
+  }
+
+  if unicode.is_default_ignorable(char) { return :invisible }
+  is_letter_mark_or_number = unicode.category(char).label[0] is 'L' | 'M' | 'N'
+  if not is_letter_mark_or_number { return :separator }
+
+  match unicode.script(char) {
+    // These scripts put no spaces between words, so each character counts as one.
+    :han | :hiragana | :katakana | :thai | :lao | :khmer | :myanmar => :whole_word
+    else => :part_of_word
+  }
+}
+
+// A text that's too short to have a phrase counts as one, unless it's empty.
+pub fn Phrases.of(text: [u64]) -> Phrases {
+  if text.is_empty() { return Phrases { hashes: [] } }
+  width = min(text.size, words_in_phrase)
+  var phrases = List.filled_by(text.size - width + 1, at => hash_of(text[at..at + width]))
+  phrases.sort()
+
+  // Each repeat of a phrase gets its own hash, so that a refrain or a table counts for its length.
+  var hashes = List<u64>(), repeats: u64 = 0
+  for at, phrase in phrases {
+    repeats = if at > 0 and phrases[at - 1] == phrase { repeats + 1 } else { 0 }
+    hashes.push(phrase +% repeats)
+  }
+
+  hashes.sort()
+  hashes.dedup()
+  Phrases { hashes }
+}
+
+fn hash_of(phrase: [u64]) -> u64 {
+  var hash: u64 = 0
+  for word in phrase { hash = splitmix.mix(hash ^ word) }
+  hash
+}
+
+pub fn Phrases.count(self) -> Size { @hashes.size }
+
+pub spec fn in_common(a: Phrases, b: Phrases) -> Int { a.hashes.count(hash => b.hashes.has(hash)) }
+
+pub fn Phrases.count_shared(self, other: Phrases) -> Size {
+  claim result == in_common(self, other)
+
+  var found: Size = 0, next: Size = 0
+  for at, hash in @hashes {
+    invariant found == @hashes[..at].count(each => other.hashes.has(each))
+    invariant next <= other.hashes.size
+    invariant if at < @hashes.size {
+      every i in 0..next { other.hashes[i] < @hashes[at] }
+    }
+
+    while next < other.hashes.size and other.hashes[next] < hash { next += 1 }
+    if next < other.hashes.size and other.hashes[next] == hash { found += 1 }
+  }
+
+  found
+}
+
+// Returns how much of the longer text is in the shorter, as a percentage that's rounded down. So a
+// text isn't like one that merely contains it. Empty texts are like nothing.
+pub fn Phrases.likeness(self, other: Phrases) -> Int {
+  claim result >= 0
+  claim result * max(@count(), other.count()) <= 100 * in_common(self, other)
+
+  longer = max(@count(), other.count())
+  if longer == 0 { 0 } else { 100 * @count_shared(other) / longer }
+}
