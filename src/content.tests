@@ -1,0 +1,21 @@
+fn content_of(saved: Str) -> Content {
+  markup = reader.Reader.parse(saved)
+  Content.of(markup.title, markup.blocks)
+}
+
+test "the headline is the heading that the title repeats" {
+  page = content_of("<title>Rye at home | Crumb</title><h1>Crumb</h1><h2>Rye at home</h2><h3>Rye")
+  expect page.headline == words("Rye at home")
+}
+
+test "otherwise it's the first heading at the top level" {
+  expect content_of("<h3>Search</h3><h2>Rye</h2><h2>Spelt</h2>").headline == words("Rye")
+  expect content_of("<title>Rye</title><h1>***</h1><p>Rye").headline is none
+}
+
+test "headlines differ only if neither page shows the other's" {
+  post = content_of("<h1>Release 1</h1>")
+  expect post.has_other_headline_than(content_of("<h1>Release 12</h1><p>After Release 1"))
+  same = content_of(each("<h1>Print: release 1</h1>", "<h1>News</h1><h2>Release 1</h2>", "<p>Hi"))
+  expect not post.has_other_headline_than(same) and not same.has_other_headline_than(post)
+}
