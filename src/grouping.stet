@@ -1,0 +1,83 @@
+// Which pages are one document. Other code proposes merges, and only `join` can make one, so the
+// claims here hold whatever is proposed.
+import ./page { Page, PageId }
+import ./phrases { Phrases, in_common }
+import ./sameness { Difference }
+
+pub type Grouping {
+  pub readonly pages: List<Page>,
+  pub readonly chosen: List<PageId>,         // For each page, the one whose address stands for it.
+  pub readonly members: List<List<PageId>>,  // For each chosen page, itself and its aliases.
+}
+  claim @chosen.size == @pages.size and @members.size == @pages.size
+
+  // Every page has one chosen address, which is a page in the crawl and isn't itself an alias.
+  claim every id in @chosen { 0 <= id < @pages.size and @chosen[id] == id }
+
+  // A page is listed under its chosen address, and under no other.
+  claim every id in 0..@pages.size { @members[@chosen[id]].has(id) }
+  claim every id in 0..@pages.size {
+    every member in @members[id] { 0 <= member < @pages.size and @chosen[member] == id }
+  }
+
+  // This is about every two pages of a document, so small differences can't add up along a chain.
+  claim every a in 0..@pages.size {
+    every b in 0..@pages.size {
+      if a != b and @chosen[a] == @chosen[b] { is_harmless(@pages, a, b) }
+    }
+  }
+
+spec fn is_harmless(pages: [Page], a: PageId, b: PageId) -> Bool {
+  (some(first), some(second)) = (pages.get(a), pages.get(b)) else return false
+  are_alike(first.content.phrases, second.content.phrases)
+}
+
+// The phrases that they share are at least 70% of each. The two counts are equal, and naming both
+// shows the prover that the pages' order doesn't matter.
+spec fn are_alike(a: Phrases, b: Phrases) -> Bool {
+  10 * max(in_common(a, b), in_common(b, a)) >= 7 * max(a.hashes.size, b.hashes.size)
+}
+
+// The page that stands in the way of a merge, and how it differs.
+pub data Objection { other: PageId, difference: Difference }
+
+// At first, each page is its own document.
+pub fn Grouping.new(take pages: List<Page>) -> Grouping {
+  claim identical(result.pages, old pages)
+
+  chosen = List.filled_by(pages.size, id => id)
+  members = List.filled_by(pages.size, id => List.filled(1, id))
+  Grouping { pages, chosen, members }
+}
+
+pub fn Grouping.is_chosen(self, id: PageId) -> Bool { @chosen[id] == id }
+
+// Returns why a page can't be in the document that `other` is in, or none if it can.
+pub fn Grouping.objection(self, id: PageId, other: PageId) -> Objection? {
+  claim if result is none {
+    every member in @members[@chosen[other]] { is_harmless(@pages, id, member) }
+  }
+
+  for member in @members[@chosen[other]] {
+    if sameness.difference(@pages, id, member, is_claimed: true) is some(difference) {
+      return Objection { other: member, difference }
+    }
+  }
+
+  none
+}
+
+// Makes a page that's on its own an alias in the document that `other` is in. Returns false, and
+// changes nothing, if there's an objection.
+pub fn Grouping.join(edit self, id: PageId, other: PageId) -> Bool {
+  require 0 <= id < @pages.size and @members[id] == [id] and other != id
+  claim identical(@pages, old @pages)
+  claim if result { @chosen[id] == old @chosen[other] } else { @chosen == old @chosen }
+
+  if @objection(id, other) is not none { return false }
+  leader = @chosen[other]
+  @chosen[id] = leader
+  @members[id].clear()
+  @members[leader].push(id)
+  true
+}

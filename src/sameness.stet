@@ -1,0 +1,30 @@
+// The rule for whether two pages may be one document.
+import ./page { Page, PageId }
+
+// A case's number is the pages' likeness, as a percentage.
+pub type Difference = too_little_text | text(Int) | headline(Int)
+
+// A claim that the pages are the same lowers the bar, but never removes it.
+table likeness_needed(is_claimed: Bool, headlines_differ: Bool) -> Int {
+  true  | false => 70
+  false | false => 80
+  true  | true  => 90
+  false | true  => 100
+}
+
+// Returns why two pages aren't the same document, or none if they may be.
+pub fn difference(pages: [Page], first: PageId, second: PageId, is_claimed: Bool) -> Difference? {
+  a = pages[first]
+  b = pages[second]
+  likeness = a.content.phrases.likeness(b.content.phrases)
+  if not (a.content.is_telling() and b.content.is_telling()) {
+    return if is_claimed and likeness == 100 { none } else { :too_little_text }
+  }
+
+  if likeness < likeness_needed(is_claimed, false) { return :text(likeness) }
+  if likeness < likeness_needed(is_claimed, true) and a.content.has_other_headline_than(b.content) {
+    return :headline(likeness)
+  }
+
+  none
+}
