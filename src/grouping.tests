@@ -1,7 +1,7 @@
 import ./samples { prose, saved }
 
 fn drafts(word_counts: [Size]) -> Grouping {
-  Grouping(page.examine(word_counts.map(count => saved("/{count}", prose("rye", count)))))
+  Grouping(page.examine(word_counts.map(count => saved("/{count}", prose("rye", count)))).0)
 }
 
 test "a page that joins an alias gets the chosen address" {

@@ -1,10 +1,11 @@
 // one-address CRAWL
 //
-// Prints one address for each document in a crawl.
+// Prints one address for each document in a crawl, with its aliases and the reasons.
 import cli
 import io
 import system
 import ./crawl
+import ./report
 
 // Decides which pages of a crawl are the same document, and chooses one address for each.
 data Options {
@@ -25,9 +26,8 @@ fn main() -> u8 {
     exit_code = complain(1, "{crawl.list_name}:{line.line_number}: left out: {line.problem}")
   }
 
-  io.with_stdout(write => {
-    for page in loaded.pages { write("{page.listed_as}\n") }
-  }) catch e {
+  documents = report.documents(take loaded.pages)
+  io.with_stdout(write => for document in documents { write(document.outline()) }) catch e {
     return complain(3, "the output is incomplete: {e}")
   }
 

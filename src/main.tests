@@ -7,8 +7,9 @@ test "addresses are printed in order, as they were listed" with scenarios {
   with_tool(() => {
     write_file("crawl/pages.tsv", "http://B.example\tempty\r\n\nhttp://a.example/é\t./empty\n")
     write_file("crawl/empty", "")
-    expect run_command("crawl")
-      == CommandResult { stdout: "http://a.example/é\nhttp://B.example\n" }
+    expect run_command("crawl") == CommandResult {
+      stdout: "http://a.example/é\n  - the only copy\nhttp://B.example\n  - the only copy\n",
+    }
   })
 }
 
@@ -28,7 +29,7 @@ test "each line that can't be used is reported, and the rest go on" with scenari
         """,
     )
     outcome = run_command("crawl")
-    expect outcome.exit_code == 1 and outcome.stdout == "http://a.example/\n"
+    expect outcome.exit_code == 1 and outcome.stdout == "http://a.example/\n  - the only copy\n"
     expect outcome.stderr.lines() == [
       "one-address: pages.tsv:1: left out: another line has the address http://a.example/",
       "one-address: pages.tsv:3: left out: expected an address, a tab and a file",

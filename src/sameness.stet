@@ -4,10 +4,12 @@ import ./page { Page, PageId }
 // A case's number is the pages' likeness, as a percentage.
 pub type Difference = too_little_text | text(Int) | headline(Int)
 
+pub const copy_percent = 80
+
 // A claim that the pages are the same lowers the bar, but never removes it.
 table likeness_needed(is_claimed: Bool, headlines_differ: Bool) -> Int {
   true  | false => 70
-  false | false => 80
+  false | false => copy_percent
   true  | true  => 90
   false | true  => 100
 }

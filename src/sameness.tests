@@ -1,7 +1,7 @@
 import ./samples { prose, saved }
 
 fn compare(first: Str, second: Str, is_claimed: Bool) -> Difference? {
-  difference(page.examine([saved("/a", first), saved("/b", second)]), 0, 1, is_claimed)
+  difference(page.examine([saved("/a", first), saved("/b", second)]).0, 0, 1, is_claimed)
 }
 
 // A text of 102 words has 100 phrases.

@@ -2,6 +2,7 @@
 import ./address { Address }
 import ./crawl { SavedPage }
 import ./reader { Reader }
+import ./report { Document }
 
 // Returns a paragraph that shares no word with one on another topic. It begins a longer one on the
 // same topic.
@@ -14,4 +15,25 @@ pub fn saved(link: Str, html: Str) -> SavedPage {
   home = Address.parse("https://blog.example/") else panic("the home page has an address")
   address = home.follow(link) else panic("a sample has an address")
   SavedPage { listed_as: link, address, markup: Reader.parse(html) }
+}
+
+pub fn documents(pages: [SavedPage]) -> List<Document> {
+  report.documents(pages.sorted_by(page => page.address.text[..]))
+}
+
+// Returns a line for each document, with its address and then its aliases.
+pub fn results(pages: [SavedPage]) -> List<Text> {
+  documents(pages)
+    .map(found => found.address + found.aliases.map(alias => " {alias.address}").join(""))
+}
+
+pub fn reasons_for(link: Str, pages: [SavedPage]) -> List<Text> {
+  for found in documents(pages) {
+    if found.address == link { return found.reasons.map(reason => reason.message) }
+    if found.aliases.first_where(each => each.address == link) is some(alias) {
+      return alias.reasons.map(reason => reason.message)
+    }
+  }
+
+  panic("the page isn't in the report")
 }

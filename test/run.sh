@@ -21,7 +21,7 @@ expect_text() {
 mkdir crawl
 echo '<p>Hello' > crawl/hello.html
 printf 'https://a.example/\thello.html\n' > crawl/pages.tsv
-echo 'https://a.example/' > expected
+printf 'https://a.example/\n  - the only copy\n' > expected
 expect_exit 0 "$PROGRAM" crawl
 diff expected out
 
