@@ -2,13 +2,14 @@
 import ./address { Address }
 import ./content { Content }
 import ./crawl { SavedPage }
+import ./declarations { Declarations }
 import ./overlaps { Overlaps }
 import ./template
 
 // A page's position in the crawl, which is sorted by address.
 pub type PageId = Int
 
-pub data Page { listed_as: Text, address: Address, content: Content }
+pub data Page { listed_as: Text, address: Address, content: Content, declared: Declarations }
 
 pub fn Page.likeness(self, other: Page) -> Int { @content.phrases.likeness(other.content.phrases) }
 
@@ -19,9 +20,17 @@ pub fn examine(take saved: List<SavedPage>) -> (List<Page>, Overlaps) {
   contents = saved.map(page => Content.of(page.markup.title, page.markup.blocks))
   overlaps = Overlaps.of(contents)
 
+  var ids = Map<Address, PageId>()
+  for id, page in saved { ids[page.address] = id }
+
   var pages = List<Page>()
   for id, content in take contents {
-    pages.push(Page { listed_as: saved[id].listed_as, address: saved[id].address, content })
+    pages.push(Page {
+      listed_as: saved[id].listed_as,
+      address: saved[id].address,
+      content,
+      declared: Declarations.of(saved[id], ids),
+    })
   }
 
   (pages, overlaps)

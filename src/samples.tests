@@ -10,6 +10,10 @@ pub fn prose(topic: Str, word_count: Size = 100) -> Text {
   "<p>{List.filled_by(word_count, at => "{topic}{at}").join(" ")}</p>"
 }
 
+pub fn canonical(link: Str) -> Text { "<link rel=canonical href='{link}'>" }
+
+pub fn refresh(link: Str) -> Text { "<meta http-equiv=refresh content='0; url={link}'>" }
+
 // `link` may be relative to https://blog.example/. Reports show it as it's given here.
 pub fn saved(link: Str, html: Str) -> SavedPage {
   home = Address.parse("https://blog.example/") else panic("the home page has an address")

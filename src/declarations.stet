@@ -1,0 +1,64 @@
+// What a page declares about its address, with each link looked up in the crawl.
+import ./address { Address }
+import ./content { telling_words }
+import ./crawl { SavedPage }
+import ./page { PageId }
+import ./phrases { words }
+
+// A slower refresh is a timeout, and not a move.
+const max_redirect_seconds = 30
+const max_notice_words = 50
+const notice_words = words("moved redirect redirected redirecting redirection")
+
+// `text` is the address, or the link as it was written if it isn't a web address.
+pub data Link { text: Text, page: PageId? }
+
+pub data Declarations {
+  canonicals: List<Link>,
+  redirect: Link?,
+  is_notice: Bool,  // It redirects, and says nothing more than that it has moved.
+} where if is_notice { redirect is not none }
+
+pub fn Declarations.of(saved: SavedPage, ids: Map<Address, PageId>) -> Declarations {
+  redirect = find_redirect(saved, ids)
+  Declarations {
+    canonicals: saved.markup.canonicals.map(written => resolve(saved, written, ids)),
+    is_notice: redirect is not none and reads_like_a_notice(saved),
+    redirect,
+  }
+}
+
+fn resolve(saved: SavedPage, written: Str, ids: Map<Address, PageId>) -> Link {
+  base = saved.address.follow(saved.markup.base else "") else saved.address
+  target = base.follow(written) else return Link { text: written, page: none }
+  Link { text: target.text, page: ids.get(target) }
+}
+
+fn find_redirect(saved: SavedPage, ids: Map<Address, PageId>) -> Link? {
+  link = resolve(saved, try refresh_link(try saved.markup.refresh), ids)
+  if link.text == saved.address.text { none } else { link }
+}
+
+const after_delay = ascii_set(";, \t\r\n")
+
+// Returns the link in a prompt refresh, such as "0; url=/new", in any form that browsers accept.
+fn refresh_link(refresh: Str) -> Str? {
+  trimmed = refresh.trim()
+  delay_end = try trimmed.find_in(after_delay)
+  seconds = try trimmed[..delay_end].to_float()
+  if not 0.0 <= seconds <= F64(max_redirect_seconds) { return none }
+
+  var link = trimmed[trimmed.skip(delay_end, after_delay)..]
+  if link.cut('=') is (name, some(value)) and name.trim().equals_no_case_ascii("url") {
+    link = value.trim()
+  }
+
+  if link.starts_with("'") or link.starts_with("\"") { link = link[1..].cut(link[0]).0 }
+  if link.is_empty() { none } else { link }
+}
+
+fn reads_like_a_notice(saved: SavedPage) -> Bool {
+  text = saved.markup.blocks.flat_map(block => words(block.text))
+  text.size < telling_words
+    or (text.size <= max_notice_words and text.any(word => notice_words.has(word)))
+}

@@ -1,0 +1,40 @@
+import ./samples
+
+fn declared(html: Str) -> Declarations {
+  ids = Map.of_pairs([(samples.saved("/posts/new", "").address, 7)])
+  Declarations.of(samples.saved("/old", html), ids)
+}
+
+test "a refresh may be written in many ways" {
+  written = each("0;url=/a?b=c", " 5 ; URL = '/a?b=c' ", "0.5, /a?b=c", "30 url=\"/a?b=c")
+  expect refresh_link(written) == "/a?b=c"
+}
+
+test "a reload, a timeout or nonsense isn't a redirect" {
+  expect refresh_link(each("", "5", "0;", "0;url=", "31;url=/a", "-1;url=/a", "soon;url=/a"))
+    is none
+  expect declared(samples.refresh("/old#top")).redirect is none
+}
+
+test "a refresh's link is part of what was written" (rest: Text) {
+  written = each("", "0;", "0;url='") + rest
+  if refresh_link(written) is some(link) { expect written.contains(link) }
+}
+
+test "links are resolved against the base, and looked up" {
+  tags = ["new#top", "gone", "mailto:ann"].map(link => samples.canonical(link)).join("")
+  expect declared("<base href=/posts/ >{tags}").canonicals == [
+    Link { text: "https://blog.example/posts/new", page: 7 },
+    Link { text: "https://blog.example/posts/gone", page: none },
+    Link { text: "mailto:ann", page: none },
+  ]
+}
+
+test "a notice redirects, and has no text of its own" {
+  moved = samples.refresh("/posts/new")
+  expect declared(moved + samples.prose("x", 9)).is_notice
+  expect declared("{moved}Moved{samples.prose("x", 49)}").is_notice
+  expect not declared(moved + samples.prose("x", 10)).is_notice
+  expect not declared("{moved}Moved{samples.prose("x", 50)}").is_notice
+  expect not declared("Moved").is_notice
+}
