@@ -1,0 +1,91 @@
+// Weighs what each page claims about its preferred address against the content.
+import ./chains { End }
+import ./declarations { Link }
+import ./page { Page, PageId }
+import ./sameness { Difference }
+
+pub type Verdict =
+  | silent
+  | names_itself
+  | moved(PageId)  // It's a notice, which has no text to test.
+  | confirmed(PageId)
+  | refuted(PageId, Difference)
+  | careless(PageId, wrong: Int)  // The text agrees, but the site says the same of other pages.
+  | conflicting
+  | not_in_crawl(Text)
+  | only_redirects(Text)  // The address leads to notices, and never to a page with text.
+
+// Returns the other page that this one is believed to give way to.
+pub fn Verdict.target(self) -> PageId? {
+  match self {
+    :moved(target) | :confirmed(target) => target
+    :silent | :names_itself | :refuted(_, _) | :careless(_, _) => none
+    :conflicting | :not_in_crawl(_) | :only_redirects(_) => none
+  }
+}
+
+pub fn weigh(pages: [Page]) -> List<Verdict> {
+  moves =
+    pages.map(page => if page.declared.is_notice { page.declared.redirect?.page } else { none })
+  landings = chains.ends(moves)
+  var verdicts = List.filled_by(pages.size, id => weigh_one(pages, id, landings))
+  distrust_careless_sites(pages, edit verdicts)
+  verdicts
+}
+
+fn weigh_one(pages: [Page], id: PageId, landings: [End]) -> Verdict {
+  declared = pages[id].declared
+
+  // A redirect comes first, since a page that has moved often keeps its old canonical link.
+  if declared.redirect is some(link) {
+    if declared.is_notice and link.page is some(target) { return :moved(target) }
+    return weigh_link(pages, id, link, landings)
+  }
+
+  link = declared.canonicals.first() else return :silent
+  if not declared.canonicals.all(other => lead_to_same_page(link, other, landings)) {
+    return :conflicting
+  }
+
+  weigh_link(pages, id, link, landings)
+}
+
+fn lead_to_same_page(a: Link, b: Link, landings: [End]) -> Bool {
+  (some(first), some(second)) = (a.page, b.page) else return a.text == b.text
+  landings[first].page == landings[second].page
+}
+
+fn weigh_link(pages: [Page], id: PageId, link: Link, landings: [End]) -> Verdict {
+  named = link.page else return :not_in_crawl(link.text)
+  target = landings[named].page
+  if target == id { return :names_itself }
+  if pages[target].declared.is_notice { return :only_redirects(link.text) }
+  difference =
+    sameness.difference(pages, id, target, is_claimed: true) else return :confirmed(target)
+  :refuted(target, difference)
+}
+
+data Record { right: Int = 0, wrong: Int = 0 }
+
+// One wrong claim is a slip. More, if they outnumber the right ones, come from a template that
+// names one address on every page.
+fn Record.is_careless(self) -> Bool { @wrong >= 2 and @wrong > @right }
+
+// Each site has its own record for an address, so that it can't discredit another site's claims.
+fn distrust_careless_sites(pages: [Page], edit verdicts: [Verdict]) {
+  var records = Map<(Text, PageId), Record>()
+  for id, verdict in verdicts {
+    host = pages[id].address.host
+    if verdict is :confirmed(target) {
+      records.get_or_insert((host, target), Record {}).right += 1
+    } else if verdict is :refuted(target, :text(_) | :headline(_)) {
+      records.get_or_insert((host, target), Record {}).wrong += 1
+    }
+  }
+
+  for id, edit verdict in verdicts {
+    :confirmed(target) = verdict else continue
+    record = records.get((pages[id].address.host, target)) else panic("it was counted above")
+    if record.is_careless() { verdict = :careless(target, record.wrong) }
+  }
+}

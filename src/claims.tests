@@ -1,0 +1,49 @@
+import ./samples { canonical, prose, refresh, saved }
+
+// The pages are at /0, /1 and so on.
+fn verdicts(pages: [Text]) -> List<Verdict> {
+  weigh(page.examine(List.filled_by(pages.size, id => saved("/{id}", pages[id]))).0)
+}
+
+test "a claim is tested against the text" {
+  names_first = each(canonical("/0"), refresh("/0"))
+  expect verdicts([
+    canonical("/0") + prose("a"),
+    names_first + prose("a"),
+    names_first + prose("b"),
+  ]) == [:names_itself, :confirmed(0), :refuted(0, :text(0))]
+}
+
+test "a claim is followed through notices" {
+  expect verdicts([canonical("/1") + prose("a"), refresh("/2"), refresh("/3"), prose("a")])
+    == [:confirmed(3), :moved(2), :moved(3), :silent]
+  expect verdicts([canonical("/1") + prose("a"), refresh("/0")]) == [:names_itself, :moved(0)]
+}
+
+test "a claim that leads to no text is ignored" {
+  expect verdicts([canonical("/1") + prose("a"), refresh("/9")])
+    == [:only_redirects("https://blog.example/1"), :not_in_crawl("https://blog.example/9")]
+  expect verdicts([canonical("/1") + prose("a"), refresh("/2"), refresh("/1")])
+    == [:only_redirects("https://blog.example/1"), :moved(2), :moved(1)]
+}
+
+test "a page's canonical links have to agree, and its redirect overrides them" {
+  (tags, verdict) = each(
+    (canonical("/1") + canonical("/0"), Verdict.conflicting),
+    (canonical("/1") + canonical("/2"), Verdict.confirmed(1)),
+    (canonical("/0") + refresh("/1"), Verdict.confirmed(1)),
+  )
+  expect verdicts([tags + prose("a"), prose("a"), refresh("/1")])[0] == verdict
+}
+
+test "a site that names one address on every page isn't believed, and other sites still are" {
+  home = canonical("https://blog.example/")
+  (pages, _) = page.examine([
+    saved("/", prose("home")),
+    saved("/a", home + prose("a")),
+    saved("/b", home + prose("b")),
+    saved("/c", home + prose("home", 75)),
+    saved("//mirror.example/", home + prose("home", 75)),
+  ])
+  expect weigh(pages)[3..] == [:careless(0, 2), :confirmed(0)]
+}
