@@ -5,8 +5,12 @@ import ./page { PageId }
 // A chain ends at a page that points nowhere, or at the first page that it reaches on a loop.
 pub data End { page: PageId, hops: Int, is_loop: Bool }
 
+pub fn graph_of(next: [PageId?]) -> Graph {
+  Graph.of(next, (links, target) => if target is some(id) { links.add(id) })
+}
+
 pub fn ends(next: [PageId?]) -> List<End> {
-  links = Graph.of(next, (links_so_far, target) => if target is some(id) { links_so_far.add(id) })
+  links = graph_of(next)
   loops = links.cycles()
   var found =
     List.filled_by(next.size, id => End { page: id, hops: 0, is_loop: loops[id] is not none })

@@ -1,5 +1,8 @@
 // Proposes merges. Pages are placed from the best address to the worst, and each joins a document
 // that's already there or starts its own.
+import graph { Graph }
+import ./chains
+import ./claims { Verdict }
 import ./grouping { Grouping }
 import ./overlaps { Overlaps }
 import ./page { Page, PageId }
@@ -7,10 +10,11 @@ import ./preference { Preference }
 import ./sameness
 
 // How a page came to be in its document.
-pub type Placement = alone | copy_of(PageId)
+pub type Placement = alone | by_claim(PageId) | copy_of(PageId)
 
 pub type Decision {
   pub readonly grouping: Grouping,
+  pub readonly verdicts: List<Verdict>,
   pub readonly preference: Preference,
   placements: List<Placement?>,
 }
@@ -19,14 +23,22 @@ pub fn decide(take pages: List<Page>, overlaps: Overlaps) -> Decision {
   claim identical(result.grouping.pages, old pages)
 
   ids = List.filled_by(pages.size, id => id)
+  verdicts = claims.weigh(pages)
+  claimants = chains.graph_of(verdicts.map(verdict => verdict.target())).reversed()
   var decision = Decision {
-    preference: Preference.among(pages),
+    preference: Preference.among(pages, verdicts),
+    verdicts,
     placements: List.filled(pages.size, none),
     grouping: Grouping(pages),
   }
 
   order = decision.preference.best_first(ids)
-  for id in order { decision.place_by_text(id, overlaps) }
+  for id in order {
+    if decision.is_placed(id) { continue }
+    decision.place_by_text(id, overlaps)
+    decision.gather_claimants(id, claimants)
+  }
+
   decision
 }
 
@@ -35,6 +47,21 @@ pub fn Decision.placement(self, id: PageId) -> Placement {
 }
 
 fn Decision.is_placed(self, id: PageId) -> Bool { @placements[id] is not none }
+
+// Brings in the pages that name this one, and those that name them. A page that one of the
+// document's others objects to waits for its own turn.
+fn Decision.gather_claimants(edit self, id: PageId, claimants: Graph) {
+  var named = Deque<PageId>()
+  named.push_back(id)
+  while named.pop_front() is some(target) {
+    for claimant in claimants.successors(target) {
+      if not @is_placed(claimant) and @grouping.join(claimant, target) {
+        @placements[claimant] = :by_claim(target)
+        named.push_back(claimant)
+      }
+    }
+  }
+}
 
 fn Decision.place_by_text(edit self, id: PageId, overlaps: Overlaps) {
   originals = @find_originals(id, overlaps)

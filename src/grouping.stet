@@ -29,7 +29,9 @@ pub type Grouping {
 
 spec fn is_harmless(pages: [Page], a: PageId, b: PageId) -> Bool {
   (some(first), some(second)) = (pages.get(a), pages.get(b)) else return false
-  are_alike(first.content.phrases, second.content.phrases)
+  first.declared.is_notice
+    or second.declared.is_notice
+    or are_alike(first.content.phrases, second.content.phrases)
 }
 
 // The phrases that they share are at least 70% of each. The two counts are equal, and naming both
@@ -51,6 +53,10 @@ pub fn Grouping.new(take pages: List<Page>) -> Grouping {
 }
 
 pub fn Grouping.is_chosen(self, id: PageId) -> Bool { @chosen[id] == id }
+
+pub fn Grouping.aliases(self, chosen: PageId) -> List<PageId> {
+  @members[chosen].filter(id => id != chosen)
+}
 
 // Returns why a page can't be in the document that `other` is in, or none if it can.
 pub fn Grouping.objection(self, id: PageId, other: PageId) -> Objection? {

@@ -1,9 +1,13 @@
 // Which of a document's addresses is the one to show.
 import ./address { Address }
+import ./chains { End }
+import ./claims { Verdict }
 import ./page { Page, PageId }
 
 // The first of these on which two pages differ decides between them.
 pub table Merit | explanation: Str {
+  end_of_claims | "each of its aliases names an address other than its own"
+  most_named    | "is named as preferred by the most copies, itself included"
   main_view     | "looks least like a print view, a tag page or a mirror"
   no_query      | "has no query"
   https         | "uses https"
@@ -11,10 +15,14 @@ pub table Merit | explanation: Str {
   first         | "comes first alphabetically among equally good copies"
 }
 
+// What the believed claims say of a page.
+data Standing { end: End, votes: Int = 0 }
+
 // Lower is better.
-fn Merit.rank(self, pages: [Page], id: PageId) -> Int {
-  address = pages[id].address
+fn Merit.rank(self, id: PageId, address: Address, standing: Standing) -> Int {
   match self {
+    :end_of_claims => standing.end.hops
+    :most_named => -standing.votes
     :main_view => count_signs_of_a_copy(address)
     :no_query => Int(address.text.has('?'))
     :https => Int(not address.text.starts_with("https:"))
@@ -34,13 +42,26 @@ fn count_signs_of_a_copy(address: Address) -> Int {
   lower.split_in(not_a_letter).filter(word => signs_of_a_copy.has(word)).size
 }
 
-// Each page's rank for each merit.
-pub type Preference { ranks: List<List<Int>> }
+// `ranks` has each page's rank for each merit.
+pub type Preference { standings: List<Standing>, ranks: List<List<Int>> }
 
-pub fn Preference.among(pages: [Page]) -> Preference {
-  Preference {
-    ranks: List.filled_by(pages.size, id => Merit.all.map(merit => merit.rank(pages, id))),
+pub fn Preference.among(pages: [Page], verdicts: [Verdict]) -> Preference {
+  var standings =
+    chains.ends(verdicts.map(verdict => verdict.target())).map(end => Standing { end })
+  for id, verdict in verdicts {
+    if verdict is :names_itself { standings[id].votes += 1 }
+    if verdict is :confirmed(target) { standings[target].votes += 1 }
   }
+
+  ranks = List.filled_by(pages.size, id => {
+    Merit.all.map(merit => merit.rank(id, pages[id].address, standings[id]))
+  })
+
+  Preference { standings, ranks }
+}
+
+pub fn Preference.is_on_loop(self, id: PageId) -> Bool {
+  @standings[id].end.is_loop and @standings[id].end.hops == 0
 }
 
 pub fn Preference.best_first(self, ids: [PageId]) -> List<PageId> {

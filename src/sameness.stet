@@ -18,7 +18,11 @@ table likeness_needed(is_claimed: Bool, headlines_differ: Bool) -> Int {
 pub fn difference(pages: [Page], first: PageId, second: PageId, is_claimed: Bool) -> Difference? {
   a = pages[first]
   b = pages[second]
-  likeness = a.content.phrases.likeness(b.content.phrases)
+  if a.declared.is_notice or b.declared.is_notice {
+    return if is_claimed { none } else { :too_little_text }
+  }
+
+  likeness = a.likeness(b)
   if not (a.content.is_telling() and b.content.is_telling()) {
     return if is_claimed and likeness == 100 { none } else { :too_little_text }
   }

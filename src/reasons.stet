@@ -1,0 +1,97 @@
+// Says in words why each page ended up where it did.
+import ./decision { Decision }
+import ./page { Page, PageId }
+import ./sameness { Difference }
+
+pub data Reason { code: Code, message: Text }
+
+pub type Code =
+  | only_copy
+  | preferred
+  | claim_loop
+  | same_text
+  | canonical
+  | redirect
+  | claim_refused
+
+fn Reason.new(code: Code, take message: Text) -> Reason { Reason { code, message } }
+
+pub fn explain(decided: Decision, id: PageId) -> List<Reason> {
+  var reasons: List<Reason> = [explain_placement(decided, id)]
+  if decided.grouping.is_chosen(id) and decided.preference.is_on_loop(id) {
+    reasons.push(Reason(:claim_loop, "the claims form a loop, which was broken here"))
+  }
+
+  if refusal(decided, id) is some(why) {
+    kind = if decided.grouping.pages[id].declared.redirect is none {
+      "canonical link"
+    } else {
+      "redirect"
+    }
+
+    reasons.push(Reason(:claim_refused, "its {kind} was not followed: {why}"))
+  }
+
+  reasons
+}
+
+fn explain_placement(decided: Decision, id: PageId) -> Reason {
+  pages = decided.grouping.pages
+  match decided.placement(id) {
+    :alone => explain_choice(decided, id)
+    :by_claim(target) => explain_claim(pages[id], pages[target])
+    :copy_of(other) => {
+      likeness = pages[id].likeness(pages[other])
+      Reason(:same_text, "shares {likeness}% of the text with {pages[other].listed_as}")
+    }
+  }
+}
+
+fn explain_choice(decided: Decision, chosen: PageId) -> Reason {
+  rivals = decided.preference.best_first(decided.grouping.aliases(chosen))
+  runner_up = rivals.first() else return Reason(:only_copy, "the only copy")
+  Reason(:preferred, decided.preference.deciding_merit(chosen, runner_up).explanation)
+}
+
+fn explain_claim(claimant: Page, target: Page) -> Reason {
+  evidence: Text = if claimant.declared.is_notice {
+    "has no text of its own"
+  } else {
+    "shares {claimant.likeness(target)}% of the text"
+  }
+
+  if claimant.declared.redirect is none {
+    Reason(:canonical, "names {target.listed_as} as canonical, and {evidence}")
+  } else {
+    Reason(:redirect, "redirects to {target.listed_as}, and {evidence}")
+  }
+}
+
+// Returns why a page's claim wasn't followed, or none if it was or there is none.
+fn refusal(decided: Decision, id: PageId) -> Text? {
+  grouping = decided.grouping
+  match decided.verdicts[id] {
+    :silent | :names_itself => none
+    :conflicting => "the page names several different addresses"
+    :not_in_crawl(address) => "{address} is not in the crawl"
+    :only_redirects(address) => "{address} leads only to redirects"
+    :careless(target, wrong) =>
+      "{wrong} pages on its site with other text also name {grouping.pages[target].listed_as}"
+    :refuted(target, difference) => describe(difference, grouping.pages[target])
+    :moved(target) | :confirmed(target) => {
+      if grouping.chosen[id] == grouping.chosen[target] { return none }
+      objection = grouping.objection(id, target)
+        else return "{grouping.pages[target].listed_as} could not join this document"
+      describe(objection.difference, grouping.pages[objection.other])
+    }
+  }
+}
+
+fn describe(difference: Difference, other: Page) -> Text {
+  match difference {
+    :too_little_text => "there is too little text to compare it with {other.listed_as}"
+    :text(likeness) => "it shares only {likeness}% of the text with {other.listed_as}"
+    :headline(likeness) =>
+      "{other.listed_as} has another headline, and only {likeness}% of the same text"
+  }
+}

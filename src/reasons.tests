@@ -1,0 +1,53 @@
+import ./samples { canonical, prose, reasons_for, refresh, saved }
+
+test "an alias gives the claim that was followed, and the evidence" {
+  (html, reason) = each(
+    (canonical("/b") + prose("b", 77), "names /b as canonical, and shares 75% of the text"),
+    (refresh("/b") + prose("b", 77), "redirects to /b, and shares 75% of the text"),
+    (refresh("/b"), "redirects to /b, and has no text of its own"),
+  )
+  expect reasons_for("/a", [saved("/a", html), saved("/b", prose("b", 102))]) == [reason]
+}
+
+test "a refused claim says what was wrong with it" {
+  (html, why) = each(
+    (canonical("/b") + prose("a"), "it shares only 0% of the text with /b"),
+    (canonical("/b"), "there is too little text to compare it with /b"),
+    (
+      "{canonical("/b")}<h1>A</h1>{prose("b", 82)}",
+      "/b has another headline, and only 80% of the same text",
+    ),
+    (canonical("/a") + canonical("/b"), "the page names several different addresses"),
+    (canonical("/gone"), "https://blog.example/gone is not in the crawl"),
+    (canonical("/c"), "https://blog.example/c leads only to redirects"),
+  )
+  pages = [
+    saved("/a", html),
+    saved("/b", "<h1>B</h1>{prose("b", 101)}"),
+    saved("/c", refresh("/x")),
+  ]
+  expect reasons_for("/a", pages) == ["the only copy", "its canonical link was not followed: {why}"]
+}
+
+test "a claim can be refused for the sake of another alias" {
+  pages = [
+    saved("/a", canonical("/b") + prose("x", 122)),
+    saved("/b", prose("x", 160)),
+    saved("/c", refresh("/b") + prose("x", 202)),
+  ]
+  expect reasons_for("/c", pages)
+    == ["the only copy", "its redirect was not followed: it shares only 60% of the text with /a"]
+}
+
+test "a true copy on a careless site is merged by its text" {
+  pages = ["a", "b", "home"].map(name => saved(name, canonical("/") + prose(name)))
+  expect reasons_for("home", pages + [saved("/", prose("home"))]) == [
+    "shares 100% of the text with /",
+    "its canonical link was not followed: 2 pages on its site with other text also name /",
+  ]
+}
+
+test "a loop is reported where it's broken" {
+  pages = [saved("/a", refresh("/b")), saved("/b", refresh("/a"))]
+  expect reasons_for("/a", pages)[1..] == ["the claims form a loop, which was broken here"]
+}
