@@ -1,5 +1,4 @@
 // Weighs what each page claims about its preferred address against the content.
-import ./chains { End }
 import ./declarations { Link }
 import ./page { Page, PageId }
 import ./sameness { Difference }
@@ -25,39 +24,36 @@ pub fn Verdict.target(self) -> PageId? {
 }
 
 pub fn weigh(pages: [Page]) -> List<Verdict> {
-  moves =
-    pages.map(page => if page.declared.is_notice { page.declared.redirect?.page } else { none })
-  landings = chains.ends(moves)
-  var verdicts = List.filled_by(pages.size, id => weigh_one(pages, id, landings))
+  var verdicts = List.filled_by(pages.size, id => weigh_one(pages, id))
   distrust_careless_sites(pages, edit verdicts)
   verdicts
 }
 
-fn weigh_one(pages: [Page], id: PageId, landings: [End]) -> Verdict {
+fn weigh_one(pages: [Page], id: PageId) -> Verdict {
   declared = pages[id].declared
 
   // A redirect comes first, since a page that has moved often keeps its old canonical link.
   if declared.redirect is some(link) {
     if declared.is_notice and link.page is some(target) { return :moved(target) }
-    return weigh_link(pages, id, link, landings)
+    return weigh_link(pages, id, link)
   }
 
   link = declared.canonicals.first() else return :silent
-  if not declared.canonicals.all(other => lead_to_same_page(link, other, landings)) {
+  if not declared.canonicals.all(other => lead_to_same_page(pages, link, other)) {
     return :conflicting
   }
 
-  weigh_link(pages, id, link, landings)
+  weigh_link(pages, id, link)
 }
 
-fn lead_to_same_page(a: Link, b: Link, landings: [End]) -> Bool {
+fn lead_to_same_page(pages: [Page], a: Link, b: Link) -> Bool {
   (some(first), some(second)) = (a.page, b.page) else return a.text == b.text
-  landings[first].page == landings[second].page
+  pages[first].landing == pages[second].landing
 }
 
-fn weigh_link(pages: [Page], id: PageId, link: Link, landings: [End]) -> Verdict {
+fn weigh_link(pages: [Page], id: PageId, link: Link) -> Verdict {
   named = link.page else return :not_in_crawl(link.text)
-  target = landings[named].page
+  target = pages[named].landing
   if target == id { return :names_itself }
   if pages[target].declared.is_notice { return :only_redirects(link.text) }
   difference =

@@ -1,9 +1,12 @@
-// What a page declares about its address, with each link looked up in the crawl.
+// What a page declares about its address and language, with each link looked up in the crawl.
 import ./address { Address }
+import ./chains
 import ./content { telling_words }
 import ./crawl { SavedPage }
 import ./page { PageId }
 import ./phrases { words }
+import ./reader { Alternate }
+import ./translations { Edition, Language }
 
 // A slower refresh is a timeout, and not a move.
 const max_redirect_seconds = 30
@@ -17,6 +20,8 @@ pub data Declarations {
   canonicals: List<Link>,
   redirect: Link?,
   is_notice: Bool,  // It redirects, and says nothing more than that it has moved.
+  language: Language?,
+  editions: List<Edition>,
 } where if is_notice { redirect is not none }
 
 pub fn Declarations.of(saved: SavedPage, ids: Map<Address, PageId>) -> Declarations {
@@ -25,13 +30,26 @@ pub fn Declarations.of(saved: SavedPage, ids: Map<Address, PageId>) -> Declarati
     canonicals: saved.markup.canonicals.map(written => resolve(saved, written, ids)),
     is_notice: redirect is not none and reads_like_a_notice(saved),
     redirect,
+    language: Language.parse(saved.markup.language),
+    editions: saved.markup.alternates.filter_map(alternate => find_edition(saved, alternate, ids)),
   }
+}
+
+// Returns where each page's address leads, after any notices.
+pub fn landings(declared: [Declarations]) -> List<PageId> {
+  moves = declared.map(page => if page.is_notice { page.redirect?.page } else { none })
+  chains.ends(moves).map(end => end.page)
 }
 
 fn resolve(saved: SavedPage, written: Str, ids: Map<Address, PageId>) -> Link {
   base = saved.address.follow(saved.markup.base else "") else saved.address
   target = base.follow(written) else return Link { text: written, page: none }
   Link { text: target.text, page: ids.get(target) }
+}
+
+fn find_edition(saved: SavedPage, alternate: Alternate, ids: Map<Address, PageId>) -> Edition? {
+  language = try Language.parse(alternate.language)
+  Edition { language, page: try resolve(saved, alternate.link, ids).page }
 }
 
 fn find_redirect(saved: SavedPage, ids: Map<Address, PageId>) -> Link? {

@@ -29,9 +29,14 @@ pub type Grouping {
 
 spec fn is_harmless(pages: [Page], a: PageId, b: PageId) -> Bool {
   (some(first), some(second)) = (pages.get(a), pages.get(b)) else return false
-  first.declared.is_notice
-    or second.declared.is_notice
-    or are_alike(first.content.phrases, second.content.phrases)
+  if first.translations.has(b) or second.translations.has(a) { return false }
+  if first.declared.is_notice or second.declared.is_notice { return true }
+  are_alike(first.content.phrases, second.content.phrases) and agree_on_language(first, second)
+}
+
+spec fn agree_on_language(a: Page, b: Page) -> Bool {
+  (some(first), some(second)) = (a.declared.language, b.declared.language) else return true
+  first.primary == second.primary
 }
 
 // The phrases that they share are at least 70% of each. The two counts are equal, and naming both

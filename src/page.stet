@@ -5,11 +5,19 @@ import ./crawl { SavedPage }
 import ./declarations { Declarations }
 import ./overlaps { Overlaps }
 import ./template
+import ./translations
 
 // A page's position in the crawl, which is sorted by address.
 pub type PageId = Int
 
-pub data Page { listed_as: Text, address: Address, content: Content, declared: Declarations }
+pub data Page {
+  listed_as: Text,
+  address: Address,
+  content: Content,
+  declared: Declarations,
+  landing: PageId,  // Where its address leads, which is to itself unless it's a notice.
+  translations: Set<PageId>,
+}
 
 pub fn Page.likeness(self, other: Page) -> Int { @content.phrases.likeness(other.content.phrases) }
 
@@ -22,6 +30,9 @@ pub fn examine(take saved: List<SavedPage>) -> (List<Page>, Overlaps) {
 
   var ids = Map<Address, PageId>()
   for id, page in saved { ids[page.address] = id }
+  declared = saved.map(page => Declarations.of(page, ids))
+  landings = declarations.landings(declared)
+  translated = translations.find(declared, landings)
 
   var pages = List<Page>()
   for id, content in take contents {
@@ -29,7 +40,9 @@ pub fn examine(take saved: List<SavedPage>) -> (List<Page>, Overlaps) {
       listed_as: saved[id].listed_as,
       address: saved[id].address,
       content,
-      declared: Declarations.of(saved[id], ids),
+      declared: declared[id],
+      landing: landings[id],
+      translations: translated[id],
     })
   }
 

@@ -13,26 +13,33 @@ pub type Code =
   | canonical
   | redirect
   | claim_refused
+  | translation
 
 fn Reason.new(code: Code, take message: Text) -> Reason { Reason { code, message } }
 
 pub fn explain(decided: Decision, id: PageId) -> List<Reason> {
+  pages = decided.grouping.pages
+  page = pages[id]
   var reasons: List<Reason> = [explain_placement(decided, id)]
   if decided.grouping.is_chosen(id) and decided.preference.is_on_loop(id) {
     reasons.push(Reason(:claim_loop, "the claims form a loop, which was broken here"))
   }
 
   if refusal(decided, id) is some(why) {
-    kind = if decided.grouping.pages[id].declared.redirect is none {
-      "canonical link"
-    } else {
-      "redirect"
-    }
-
+    kind = if page.declared.redirect is none { "canonical link" } else { "redirect" }
     reasons.push(Reason(:claim_refused, "its {kind} was not followed: {why}"))
   }
 
+  if not page.translations.is_empty() {
+    others = list_addresses(pages, page.translations)
+    reasons.push(Reason(:translation, "kept apart from its translations: {others}"))
+  }
+
   reasons
+}
+
+fn list_addresses(pages: [Page], ids: Set<PageId>) -> Text {
+  ids.keys().sorted().map(id => pages[id].listed_as).join(", ")
 }
 
 fn explain_placement(decided: Decision, id: PageId) -> Reason {
@@ -89,6 +96,7 @@ fn refusal(decided: Decision, id: PageId) -> Text? {
 
 fn describe(difference: Difference, other: Page) -> Text {
   match difference {
+    :language => "{other.listed_as} is declared to be in another language"
     :too_little_text => "there is too little text to compare it with {other.listed_as}"
     :text(likeness) => "it shares only {likeness}% of the text with {other.listed_as}"
     :headline(likeness) =>

@@ -2,7 +2,7 @@
 import ./page { Page, PageId }
 
 // A case's number is the pages' likeness, as a percentage.
-pub type Difference = too_little_text | text(Int) | headline(Int)
+pub type Difference = language | too_little_text | text(Int) | headline(Int)
 
 pub const copy_percent = 80
 
@@ -18,8 +18,14 @@ table likeness_needed(is_claimed: Bool, headlines_differ: Bool) -> Int {
 pub fn difference(pages: [Page], first: PageId, second: PageId, is_claimed: Bool) -> Difference? {
   a = pages[first]
   b = pages[second]
+  if a.translations.has(second) or b.translations.has(first) { return :language }
   if a.declared.is_notice or b.declared.is_notice {
     return if is_claimed { none } else { :too_little_text }
+  }
+
+  if (a.declared.language, b.declared.language) is (some(ours), some(theirs))
+      and ours.differs_from(theirs) {
+    return :language
   }
 
   likeness = a.likeness(b)

@@ -14,6 +14,10 @@ pub fn canonical(link: Str) -> Text { "<link rel=canonical href='{link}'>" }
 
 pub fn refresh(link: Str) -> Text { "<meta http-equiv=refresh content='0; url={link}'>" }
 
+pub fn alternate(language: Str, link: Str) -> Text {
+  "<link rel=alternate hreflang={language} href='{link}'>"
+}
+
 // `link` may be relative to https://blog.example/. Reports show it as it's given here.
 pub fn saved(link: Str, html: Str) -> SavedPage {
   home = Address.parse("https://blog.example/") else panic("the home page has an address")

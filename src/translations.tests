@@ -1,0 +1,47 @@
+// Every page here has the same text, so only the declarations can keep them apart.
+import ./crawl { SavedPage }
+import ./samples { alternate, canonical, prose, reasons_for, refresh, results, saved }
+
+fn post(link: Str, head: Str) -> SavedPage { saved(link, head + prose("rye")) }
+
+test "a translation stays separate, even if it names the original as canonical" {
+  pages = [post("/en", ""), post("/de", alternate("en", "/en") + canonical("/en"))]
+  expect results(pages) == ["/de", "/en"]
+  expect reasons_for("/de", pages) == [
+    "the only copy",
+    "its canonical link was not followed: /en is declared to be in another language",
+    "kept apart from its translations: /en",
+  ]
+}
+
+test "a third page's word is enough" {
+  index = saved("/", alternate("en-US", "/us") + alternate("en-GB", "/gb"))
+  expect results([index, post("/us", ""), post("/gb", "")]) == ["/", "/gb", "/us"]
+}
+
+test "translations aren't merged through a page that both name" {
+  pages = [post("/de", canonical("/") + alternate("en", "/en")), post("/en", canonical("/"))]
+  expect results(pages + [post("/", "")]) == ["/ /de", "/en"]
+}
+
+test "a copy of a translation joins that translation" {
+  links = alternate("de", "/de") + alternate("en", "/en") + alternate("x-default", "/en/print")
+  english = "<html lang={each("en", "en_US")}>{links}"
+  expect results([post("/de", links), post("/en", english), post("/en/print", english)])
+    == ["/de", "/en /en/print"]
+}
+
+test "a translation that has moved is still one" {
+  pages = [post("/en", alternate("de", "/old")), saved("/old", refresh("/de")), post("/de", "")]
+  expect results(pages) == ["/de /old", "/en"]
+}
+
+test "the lang attribute declares a language too" {
+  (other, count) = each(("de", 2), ("en-GB", 2), ("EN-us", 1), ("en", 1), ("und", 1))
+  expect results([post("/a", "<html lang=en-US>"), post("/b", "<html lang={other}>")]).size == count
+}
+
+test "a notice's lang attribute is only about the notice" {
+  pages = [saved("/old", "<html lang=en>{refresh("/de")}"), post("/de", "<html lang=de>")]
+  expect results(pages) == ["/de /old"]
+}
