@@ -11,6 +11,8 @@ pub data Content {
   title: List<u64>,
   headings: List<List<u64>>,
   headline: List<u64>?,  // The heading that names the page.
+  opening: Phrases?,     // How the first paragraph after the headline begins.
+  article_count: Int,
 }
 
 data Line { words: List<u64>, heading: reader.HeadingLevel? }
@@ -28,7 +30,24 @@ pub fn Content.of(title_text: Str, blocks: [Block]) -> Content {
     title,
     headings: lines.filter(line => line.heading is not none).map(line => line.words),
     headline: headline_at.map(at => lines[at].words),
+    opening: if headline_at is some(at) { find_opening(lines[at + 1..]) } else { none },
+    article_count: count_articles(blocks),
   }
+}
+
+fn find_opening(lines: [Line]) -> Phrases? {
+  first = try lines.first_where(line => line.heading is none and line.words.size >= telling_words)
+  Phrases.of(first.words[..telling_words])
+}
+
+// Counts only the articles with the most prominent headings, since lesser ones are comments or
+// cards that suggest what to read next.
+fn count_articles(blocks: [Block]) -> Int {
+  in_articles = blocks.filter(block => block.article is not none)
+  top_level = in_articles.filter_map(block => block.heading).min()
+  Set.of(
+    in_articles.filter(block => block.heading == top_level).filter_map(block => block.article)
+  ).size
 }
 
 // The headline is the longest heading that the title repeats, or else the first at the top level.

@@ -31,7 +31,9 @@ spec fn is_harmless(pages: [Page], a: PageId, b: PageId) -> Bool {
   (some(first), some(second)) = (pages.get(a), pages.get(b)) else return false
   if first.translations.has(b) or second.translations.has(a) { return false }
   if first.declared.is_notice or second.declared.is_notice { return true }
-  are_alike(first.content.phrases, second.content.phrases) and agree_on_language(first, second)
+  are_alike(first.content.phrases, second.content.phrases)
+    and agree_on_language(first, second)
+    and (first.roundup is none) == (second.roundup is none)
 }
 
 spec fn agree_on_language(a: Page, b: Page) -> Bool {

@@ -4,6 +4,7 @@ import ./content { Content }
 import ./crawl { SavedPage }
 import ./declarations { Declarations }
 import ./overlaps { Overlaps }
+import ./roundups { Roundup }
 import ./template
 import ./translations
 
@@ -17,6 +18,7 @@ pub data Page {
   declared: Declarations,
   landing: PageId,  // Where its address leads, which is to itself unless it's a notice.
   translations: Set<PageId>,
+  roundup: Roundup?,
 }
 
 pub fn Page.likeness(self, other: Page) -> Int { @content.phrases.likeness(other.content.phrases) }
@@ -27,6 +29,7 @@ pub fn examine(take saved: List<SavedPage>) -> (List<Page>, Overlaps) {
   template.remove(edit saved)
   contents = saved.map(page => Content.of(page.markup.title, page.markup.blocks))
   overlaps = Overlaps.of(contents)
+  found_roundups = roundups.find(contents, overlaps)
 
   var ids = Map<Address, PageId>()
   for id, page in saved { ids[page.address] = id }
@@ -43,6 +46,7 @@ pub fn examine(take saved: List<SavedPage>) -> (List<Page>, Overlaps) {
       declared: declared[id],
       landing: landings[id],
       translations: translated[id],
+      roundup: found_roundups[id],
     })
   }
 

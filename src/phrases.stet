@@ -110,3 +110,8 @@ pub fn Phrases.likeness(self, other: Phrases) -> Int {
   longer = max(@count(), other.count())
   if longer == 0 { 0 } else { 100 * @count_shared(other) / longer }
 }
+
+// Returns true if the other text has at least `percent` of this one's phrases.
+pub fn Phrases.is_within(self, other: Phrases, percent: Int) -> Bool {
+  100 * @count_shared(other) >= percent * @count()
+}

@@ -14,6 +14,7 @@ pub type Code =
   | redirect
   | claim_refused
   | translation
+  | roundup
 
 fn Reason.new(code: Code, take message: Text) -> Reason { Reason { code, message } }
 
@@ -35,7 +36,19 @@ pub fn explain(decided: Decision, id: PageId) -> List<Reason> {
     reasons.push(Reason(:translation, "kept apart from its translations: {others}"))
   }
 
+  if page.roundup is some(roundup) { reasons.push(explain_roundup(decided, roundup.quoted)) }
+
   reasons
+}
+
+fn explain_roundup(decided: Decision, quoted: [PageId]) -> Reason {
+  var message = "quotes several posts, so it is a copy of none"
+  posts = Set.of(quoted.map(id => decided.grouping.chosen[id]))
+  if not posts.is_empty() {
+    message.add(": {list_addresses(decided.grouping.pages, posts)}")
+  }
+
+  Reason(:roundup, message)
 }
 
 fn list_addresses(pages: [Page], ids: Set<PageId>) -> Text {
@@ -97,6 +110,7 @@ fn refusal(decided: Decision, id: PageId) -> Text? {
 fn describe(difference: Difference, other: Page) -> Text {
   match difference {
     :language => "{other.listed_as} is declared to be in another language"
+    :roundup => "of this page and {other.listed_as}, only one quotes several posts"
     :too_little_text => "there is too little text to compare it with {other.listed_as}"
     :text(likeness) => "it shares only {likeness}% of the text with {other.listed_as}"
     :headline(likeness) =>

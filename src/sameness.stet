@@ -2,7 +2,7 @@
 import ./page { Page, PageId }
 
 // A case's number is the pages' likeness, as a percentage.
-pub type Difference = language | too_little_text | text(Int) | headline(Int)
+pub type Difference = language | roundup | too_little_text | text(Int) | headline(Int)
 
 pub const copy_percent = 80
 
@@ -29,11 +29,10 @@ pub fn difference(pages: [Page], first: PageId, second: PageId, is_claimed: Bool
   }
 
   likeness = a.likeness(b)
-  if not (a.content.is_telling() and b.content.is_telling()) {
-    return if is_claimed and likeness == 100 { none } else { :too_little_text }
-  }
-
+  are_telling = a.content.is_telling() and b.content.is_telling()
+  if not are_telling and not (is_claimed and likeness == 100) { return :too_little_text }
   if likeness < likeness_needed(is_claimed, false) { return :text(likeness) }
+  if (a.roundup is none) != (b.roundup is none) { return :roundup }
   if likeness < likeness_needed(is_claimed, true) and a.content.has_other_headline_than(b.content) {
     return :headline(likeness)
   }

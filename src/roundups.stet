@@ -1,0 +1,79 @@
+// Finds roundups: tag pages, archives and other pages that quote several posts. Likeness alone
+// can't, since one long post may be nearly all of a tag page's text.
+import ./content { Content }
+import ./overlaps { Overlaps }
+import ./page { PageId }
+import ./phrases { Phrases }
+import ./sameness { copy_percent }
+
+// `quoted` may have fewer than two pages, if the markup lists posts that weren't crawled.
+pub data Roundup { quoted: List<PageId> }
+
+// A page is quoted in full, or by a teaser, which is its headline and its opening words.
+data Quote { source: PageId, is_teaser: Bool }
+
+pub fn find(contents: [Content], overlaps: Overlaps) -> List<Roundup?> {
+  var quotes = List.filled(contents.size, List<Quote>())
+  by_heading = index_headings(contents)
+
+  // Small quotes go first, so that a post is credited before a longer page that also quotes it.
+  sources = List
+    .filled_by(contents.size, id => id)
+    .filter(id => contents[id].is_telling())
+    .sorted_by(id => contents[id].word_count)
+  for source in sources {
+    headline = contents[source].headline else continue
+    candidates = by_heading.get(headline) else panic("a headline is one of its page's headings")
+    if contents[source].opening is not none {
+      credit(Quote { source, is_teaser: true }, candidates, contents, edit quotes)
+    }
+  }
+
+  for source in sources {
+    candidates = overlaps.candidates(source, copy_percent)
+    credit(Quote { source, is_teaser: false }, candidates, contents, edit quotes)
+  }
+
+  List.filled_by(contents.size, id => as_roundup(contents[id], quotes[id]))
+}
+
+fn as_roundup(content: Content, quotes: [Quote]) -> Roundup? {
+  if quotes.size < 2 and content.article_count < 2 { return none }
+  Roundup { quoted: quotes.map(quote => quote.source) }
+}
+
+fn index_headings(contents: [Content]) -> Map<List<u64>, List<PageId>> {
+  var pages = Map<List<u64>, List<PageId>>()
+  for id, content in contents {
+    for heading in Set.of(content.headings) { pages.get_or_insert(heading, []).push(id) }
+  }
+
+  pages
+}
+
+// Adds the quote to each of the candidates that has its text, and doesn't quote that post already.
+fn credit(quote: Quote, candidates: [PageId], contents: [Content], edit quotes: [List<Quote>]) {
+  var is_same_post = Map<Quote, Bool>()  // The candidates tend to have the same earlier quotes.
+  for id in candidates {
+    is_repeat = quotes[id].any(earlier => {
+      is_same_post.get_or_insert_by(earlier, () => quote.is_of_same_post(earlier, contents))
+    })
+
+    if id != quote.source
+        and not is_repeat
+        and quote.text(contents).is_within(contents[id].phrases, copy_percent) {
+      quotes[id].push(quote)
+    }
+  }
+}
+
+fn Quote.text(self, contents: [Content]) -> read Phrases {
+  if not @is_teaser { return contents[@source].phrases }
+  contents[@source].opening else panic("a teaser's source has an opening")
+}
+
+fn Quote.is_of_same_post(self, other: Quote, contents: [Content]) -> Bool {
+  @text(contents).is_within(other.text(contents), 50)
+    or other.text(contents).is_within(@text(contents), 50)
+    or contents[@source].phrases.likeness(contents[other.source].phrases) >= 50
+}

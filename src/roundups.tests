@@ -1,0 +1,59 @@
+import ./samples { canonical, prose, reasons_for, results, saved }
+
+fn post(topic: Str, word_count: Size) -> Text { "<h2>On {topic}</h2>{prose(topic, word_count)}" }
+
+test "a tag page isn't a copy of the post that makes up most of it" {
+  (rye, oat) = each((post("rye", 900), post("oat", 20)), (prose("rye", 900), prose("oat", 20)))
+  pages = [saved("/rye", rye), saved("/oat", oat), saved("/t", canonical("/rye") + rye + oat)]
+  expect results(pages) == ["/oat", "/rye", "/t"]
+  expect reasons_for("/rye", pages) == ["the only copy"]
+  expect reasons_for("/t", pages) == [
+    "the only copy",
+    "its canonical link was not followed: of this page and /rye, only one quotes several posts",
+    "quotes several posts, so it is a copy of none: /oat, /rye",
+  ]
+}
+
+test "excerpts under their headlines are quotes" {
+  pages = [
+    saved("/", "<h1>Home</h1>{post("rye", each(15, 900))}{post("oat", 15)}"),
+    saved("/rye", post("rye", 900)),
+    saved("/oat", post("oat", 900)),
+  ]
+  expect results(pages) == ["/", "/oat", "/rye"]
+  expect reasons_for("/", pages)[1] == "quotes several posts, so it is a copy of none: /oat, /rye"
+}
+
+test "the markup shows a roundup whose other posts weren't crawled" {
+  tag = "<article>{post("rye", 900)}</article><article>{post("oat", 20)}</article>"
+  expect results([saved("/rye", post("rye", 900)), saved("/tag", tag)]) == ["/rye", "/tag"]
+  expect reasons_for("/tag", [saved("/tag", tag)])[1]
+    == "quotes several posts, so it is a copy of none"
+}
+
+test "lesser articles beside a post don't make it a roundup" {
+  rye = "<article>{post("rye", 100)}</article>"
+  cards = "<article><h3>Oat</h3></article><article><h3>Spelt</h3></article>"
+  expect results([saved("/rye", rye + cards), saved("/rye/print", rye)]) == ["/rye /rye/print"]
+}
+
+test "a tag page with one post is a copy of it" {
+  rye = post("rye", 100)
+  expect results([saved("/rye-bread", rye), saved("/tag/a", "<h1>Tag: a</h1>{rye}")])
+    == ["/rye-bread /tag/a"]
+}
+
+test "a roundup has copies of its own" {
+  (rye, oat) = (post("rye", 100), post("oat", 100))
+  pages = [saved("/rye", rye), saved("/oat", oat), saved("/", rye + oat), saved("/1", rye + oat)]
+  expect results(pages) == ["/ /1", "/oat", "/rye"]
+}
+
+test "copies that share a banner don't quote each other" {
+  var pages = ["rye", "oat"].map(topic => saved("/{topic}", post(topic, 200)))
+  for (link, topic) in [("/rye/1", "rye"), ("/rye/2", "rye"), ("/oat/1", "oat")] {
+    pages.push(saved(link, "<h2>On {topic}</h2>{prose("banner", 15)}{prose(topic, 200)}"))
+  }
+
+  expect results(pages) == ["/oat /oat/1", "/rye /rye/1 /rye/2"]
+}
