@@ -5,6 +5,9 @@ import ./reader { Block }
 // Less text than this, such as "Loading" or "Photo", says nothing about which page it's from.
 pub const telling_words = 10
 
+// What a copy may add to a headline, as in "Rye (print view)".
+const view_words = words("print printable printer friendly view version mirror cached")
+
 pub data Content {
   word_count: Size,
   phrases: Phrases,
@@ -27,12 +30,18 @@ pub fn Content.of(title_text: Str, blocks: [Block]) -> Content {
   Content {
     word_count: text.size,
     phrases: Phrases.of(text),
-    title,
-    headings: lines.filter(line => line.heading is not none).map(line => line.words),
-    headline: headline_at.map(at => lines[at].words),
+    title: without_view_words(title),
+    headings: lines
+      .filter(line => line.heading is not none)
+      .map(line => without_view_words(line.words)),
+    headline: headline_at.map(at => without_view_words(lines[at].words)),
     opening: if headline_at is some(at) { find_opening(lines[at + 1..]) } else { none },
     article_count: count_articles(blocks),
   }
+}
+
+fn without_view_words(heading: [u64]) -> List<u64> {
+  heading.filter(word => not view_words.has(word))
 }
 
 fn find_opening(lines: [Line]) -> Phrases? {
@@ -52,7 +61,11 @@ fn count_articles(blocks: [Block]) -> Int {
 
 // The headline is the longest heading that the title repeats, or else the first at the top level.
 fn find_headline(title: [u64], lines: [Line]) -> Int? {
-  headings = List.filled_by(lines.size, at => at).filter(at => lines[at].heading is not none)
+  headings = List
+    .filled_by(lines.size, at => at)
+    .filter(
+      at => lines[at].heading is not none and not without_view_words(lines[at].words).is_empty()
+    )
   in_title = headings.filter(at => has_run(title, lines[at].words))
   if in_title.min_by(at => -lines[at].words.size) is some(longest) { return longest }
   try headings.min_by(at => lines[at].heading else panic("only headings were kept"))
@@ -75,6 +88,9 @@ pub fn Content.has_other_headline_than(self, other: Content) -> Bool {
   not other.announces(ours) and not @announces(theirs)
 }
 
+// The title counts in case the page doesn't mark its headline as a heading. But "Rye, part 2"
+// doesn't announce "Rye".
 fn Content.announces(self, headline: [u64]) -> Bool {
-  has_run(@title, headline) or @headings.any(heading => has_run(heading, headline))
+  is_extended = @headline is some(own) and has_run(own, headline)
+  @headings.has(headline) or (has_run(@title, headline) and not is_extended)
 }

@@ -19,3 +19,13 @@ test "headlines differ only if neither page shows the other's" {
   same = content_of(each("<h1>Print: release 1</h1>", "<h1>News</h1><h2>Release 1</h2>", "<p>Hi"))
   expect not post.has_other_headline_than(same) and not same.has_other_headline_than(post)
 }
+
+test "a headline that extends another is a different one" {
+  sequel = content_of("<title>Rye, part 2</title><h1>Rye, part 2</h1>")
+  expect sequel.has_other_headline_than(content_of("<title>Rye</title><h1>Rye</h1>"))
+}
+
+test "a headline may be in the title alone" {
+  mirror = content_of("<title>Rye</title><h1>Planet Bread</h1><b>Rye</b>")
+  expect not mirror.has_other_headline_than(content_of("<h1>Print view</h1><h2>Rye</h2>"))
+}

@@ -83,6 +83,7 @@ fn Decision.find_originals(self, id: PageId, overlaps: Overlaps) -> List<PageId>
 
   var originals = List<PageId>()
   for chosen in @preference.best_first(documents.keys()) {
+    if @has_rival_headline(chosen, id) { continue }
     original = @grouping.members[chosen].first_where(member => {
       sameness.difference(pages, id, member, is_claimed: false) is none
     })
@@ -91,4 +92,14 @@ fn Decision.find_originals(self, id: PageId, overlaps: Overlaps) -> List<PageId>
   }
 
   originals.sorted_by(original => -pages[id].likeness(pages[original]))
+}
+
+// Without this, a page that has no headline would gather every form letter that it resembles. A
+// member that claimed its place may have been retitled, so it has no say.
+fn Decision.has_rival_headline(self, chosen: PageId, id: PageId) -> Bool {
+  pages = @grouping.pages
+  @grouping.members[chosen].any(member => {
+    @placement(member) is not :by_claim(_)
+      and pages[member].content.has_other_headline_than(pages[id].content)
+  })
 }

@@ -47,3 +47,15 @@ test "a notice follows its target into another document" {
     saved("/rye/print", prose("rye")),
   ]) == ["/rye /a /b /rye/print"]
 }
+
+test "form letters aren't merged through one that has no headline" {
+  letters = ["a", "b"].map(name => saved("/{name}", "<h1>{name}</h1>{prose("form")}"))
+  expect results(letters + [saved("/", prose("form"))]) == ["/ /a", "/b"]
+}
+
+test "a retitled copy doesn't keep out a print view" {
+  post = "<h1>Rye</h1>{prose("rye")}"
+  retitled = saved("/new", "{canonical("/rye")}<h1>Bread</h1>{prose("rye")}")
+  expect results([saved("/rye", post), saved("/rye/print", post), retitled])
+    == ["/rye /new /rye/print"]
+}

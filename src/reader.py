@@ -136,6 +136,7 @@ class PageParser(HTMLParser):
         is_main = tag == "main" or attributes.get("role") == "main"
         is_site_header = tag == "header" and not parent.in_main and parent.article is None
         is_named_frame = not FRAME_NAMES.isdisjoint(names) and CONTENT_NAMES.isdisjoint(names)
+        is_frame = tag in FRAME_TAGS or is_site_header or (is_named_frame and tag not in HEADINGS)
         starts_article = tag == "article" and parent.article is None
         self.open_tags[tag] += 1
         self.stack.append(
@@ -146,7 +147,7 @@ class PageParser(HTMLParser):
                 heading=HEADINGS.get(tag),
                 article=len(self.blocks) if starts_article else parent.article,
                 in_main=is_main or parent.in_main,
-                is_frame=tag in FRAME_TAGS or is_site_header or is_named_frame,
+                is_frame=is_frame,
                 holds_main=is_main,
             )
         )

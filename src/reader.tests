@@ -44,6 +44,7 @@ test "a frame doesn't take the content with it" {
   expect texts("<div><nav>Home<p>Post</div>") == ["Home", "Post"]
   expect texts("<div class=sidebar><main>Post</main></div>") == ["Post"]
   expect texts("<div class='page sidebar'>Post</div>") == ["Post"]
+  expect texts("<h1 id=comments>Comments</h1>") == ["Comments"]
 }
 
 test "repeated entries share a place, and columns don't" {
