@@ -59,12 +59,16 @@ fn credit(quote: Quote, candidates: [PageId], contents: [Content], edit quotes: 
       is_same_post.get_or_insert_by(earlier, () => quote.is_of_same_post(earlier, contents))
     })
 
-    if id != quote.source
-        and not is_repeat
-        and quote.text(contents).is_within(contents[id].phrases, copy_percent) {
-      quotes[id].push(quote)
-    }
+    if id != quote.source and not is_repeat and quote.is_in(id, contents) { quotes[id].push(quote) }
   }
+}
+
+fn Quote.is_in(self, id: PageId, contents: [Content]) -> Bool {
+  page = contents[id].phrases
+  if not @text(contents).is_within(page, copy_percent) { return false }
+
+  // A page opens as its own copies do, and that's no teaser.
+  not (@is_teaser and page.is_within(contents[@source].phrases, copy_percent))
 }
 
 fn Quote.text(self, contents: [Content]) -> read Phrases {

@@ -57,3 +57,9 @@ test "copies that share a banner don't quote each other" {
 
   expect results(pages) == ["/oat /oat/1", "/rye /rye/1 /rye/2"]
 }
+
+test "a post that quotes one other isn't a roundup, even if it has a copy" {
+  reply = post("rye", 100) + prose("oat", 30)
+  pages = [saved("/rye", reply), saved("/rye/print", reply), saved("/oat", prose("oat", 30))]
+  expect reasons_for("/rye/print", pages) == ["shares 100% of the text with /rye"]
+}
