@@ -110,7 +110,7 @@ fn refusal(decided: Decision, id: PageId) -> Text? {
 fn describe(difference: Difference, other: Page) -> Text {
   match difference {
     :language => "{other.listed_as} is declared to be in another language"
-    :roundup => "of this page and {other.listed_as}, only one quotes several posts"
+    :roundup => "it does not hold the same posts as {other.listed_as}"
     :too_little_text => "there is too little text to compare it with {other.listed_as}"
     :text(likeness) => "it shares only {likeness}% of the text with {other.listed_as}"
     :headline(likeness) =>

@@ -4,10 +4,13 @@ import ./content { Content }
 import ./overlaps { Overlaps }
 import ./page { PageId }
 import ./phrases { Phrases }
-import ./sameness { copy_percent }
+import ./sameness { claimed_percent, copy_percent }
+
+// Two quotes that overlap this much are of one post.
+const same_post_percent = 50
 
 // `quoted` may have fewer than two pages, if the markup lists posts that weren't crawled.
-pub data Roundup { quoted: List<PageId> }
+pub data Roundup { post_count: Int, quoted: List<PageId> }
 
 // A page is quoted in full, or by a teaser, which is its headline and its opening words.
 data Quote { source: PageId, is_teaser: Bool }
@@ -38,8 +41,9 @@ pub fn find(contents: [Content], overlaps: Overlaps) -> List<Roundup?> {
 }
 
 fn as_roundup(content: Content, quotes: [Quote]) -> Roundup? {
-  if quotes.size < 2 and content.article_count < 2 { return none }
-  Roundup { quoted: quotes.map(quote => quote.source) }
+  post_count = max(quotes.size, content.article_count)
+  if post_count < 2 { return none }
+  Roundup { post_count, quoted: quotes.map(quote => quote.source) }
 }
 
 fn index_headings(contents: [Content]) -> Map<List<u64>, List<PageId>> {
@@ -68,7 +72,7 @@ fn Quote.is_in(self, id: PageId, contents: [Content]) -> Bool {
   if not @text(contents).is_within(page, copy_percent) { return false }
 
   // A page opens as its own copies do, and that's no teaser.
-  not (@is_teaser and page.is_within(contents[@source].phrases, copy_percent))
+  not (@is_teaser and page.is_within(contents[@source].phrases, claimed_percent))
 }
 
 fn Quote.text(self, contents: [Content]) -> read Phrases {
@@ -77,7 +81,7 @@ fn Quote.text(self, contents: [Content]) -> read Phrases {
 }
 
 fn Quote.is_of_same_post(self, other: Quote, contents: [Content]) -> Bool {
-  @text(contents).is_within(other.text(contents), 50)
-    or other.text(contents).is_within(@text(contents), 50)
-    or contents[@source].phrases.likeness(contents[other.source].phrases) >= 50
+  @text(contents).is_within(other.text(contents), same_post_percent)
+    or other.text(contents).is_within(@text(contents), same_post_percent)
+    or contents[@source].phrases.likeness(contents[other.source].phrases) >= same_post_percent
 }

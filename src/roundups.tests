@@ -9,7 +9,7 @@ test "a tag page isn't a copy of the post that makes up most of it" {
   expect reasons_for("/rye", pages) == ["the only copy"]
   expect reasons_for("/t", pages) == [
     "the only copy",
-    "its canonical link was not followed: of this page and /rye, only one quotes several posts",
+    "its canonical link was not followed: it does not hold the same posts as /rye",
     "quotes several posts, so it is a copy of none: /oat, /rye",
   ]
 }
@@ -62,4 +62,11 @@ test "a post that quotes one other isn't a roundup, even if it has a copy" {
   reply = post("rye", 100) + prose("oat", 30)
   pages = [saved("/rye", reply), saved("/rye/print", reply), saved("/oat", prose("oat", 30))]
   expect reasons_for("/rye/print", pages) == ["shares 100% of the text with /rye"]
+}
+
+test "a tag page isn't a copy of a post that itself quotes several" {
+  posts = ["a", "b", "c"].map(topic => saved("/{topic}", post(topic, 20)))
+  digest = post("week", 900) + post("a", 20) + post("b", 20)
+  expect results(posts + [saved("/digest", digest), saved("/tag", digest + post("c", 20))]).size
+    == 5
 }

@@ -5,10 +5,11 @@ import ./page { Page, PageId }
 pub type Difference = language | roundup | too_little_text | text(Int) | headline(Int)
 
 pub const copy_percent = 80
+pub const claimed_percent = 70
 
 // A claim that the pages are the same lowers the bar, but never removes it.
 table likeness_needed(is_claimed: Bool, headlines_differ: Bool) -> Int {
-  true  | false => 70
+  true  | false => claimed_percent
   false | false => copy_percent
   true  | true  => 90
   false | true  => 100
@@ -32,7 +33,7 @@ pub fn difference(pages: [Page], first: PageId, second: PageId, is_claimed: Bool
   are_telling = a.content.is_telling() and b.content.is_telling()
   if not are_telling and not (is_claimed and likeness == 100) { return :too_little_text }
   if likeness < likeness_needed(is_claimed, false) { return :text(likeness) }
-  if (a.roundup is none) != (b.roundup is none) { return :roundup }
+  if a.roundup?.post_count != b.roundup?.post_count { return :roundup }
   if likeness < likeness_needed(is_claimed, true) and a.content.has_other_headline_than(b.content) {
     return :headline(likeness)
   }
