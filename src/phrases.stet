@@ -86,6 +86,7 @@ pub spec fn in_common(a: Phrases, b: Phrases) -> Int { a.hashes.count(hash => b.
 pub fn Phrases.count_shared(self, other: Phrases) -> Size {
   claim result == in_common(self, other)
 
+  if @hashes == other.hashes { return @count() }  // Exact copies are common, and this is quicker.
   var found: Size = 0, next: Size = 0
   for at, hash in @hashes {
     invariant found == @hashes[..at].count(each => other.hashes.has(each))
