@@ -29,7 +29,7 @@ pub fn find(declared: [Declarations], landings: [PageId]) -> List<Set<PageId>> {
   for id, page in declared {
     editions = follow_moves(page.editions, landings)
     lists.add(editions)
-    if editions.any(edition => edition.page == id) { continue }
+    if page.editions.any(edition => edition.page == id) { continue }
     for edition in editions {
       if not may_be_copy(page, edition, declared[edition.page]) {
         found[id].add(edition.page)

@@ -45,3 +45,13 @@ test "a notice's lang attribute is only about the notice" {
   pages = [saved("/old", "<html lang=en>{refresh("/de")}"), post("/de", "<html lang=de>")]
   expect results(pages) == ["/de /old"]
 }
+
+test "a translation that redirects back to its original stays separate" {
+  pages = [post("/en", alternate("de", "/de")), saved("/de", refresh("/en"))]
+  expect results(pages) == ["/de", "/en"]
+}
+
+test "a page's own old address isn't its translation" {
+  pages = [post("/en", "<html lang=en>{alternate("en", "/old")}"), saved("/old", refresh("/en"))]
+  expect results(pages) == ["/en /old"]
+}
