@@ -1,4 +1,4 @@
-// one-address CRAWL
+// one-address [--json] CRAWL
 //
 // Prints one address for each document in a crawl, with its aliases and the reasons.
 import cli
@@ -10,6 +10,7 @@ import ./report
 // Decides which pages of a crawl are the same document, and chooses one address for each.
 data Options {
   folder: cli.File,  // a folder whose pages.tsv has an address, a tab and a file on each line
+  json: Bool,        // print each document as a line of JSON
 }
 
 Options is cli.Cli { folder as "CRAWL" }
@@ -27,7 +28,11 @@ fn main() -> u8 {
   }
 
   documents = report.documents(take loaded.pages)
-  io.with_stdout(write => for document in documents { write(document.outline()) }) catch e {
+  io.with_stdout(write => {
+    for document in documents {
+      write(if options.json { document.json_line() } else { document.outline() })
+    }
+  }) catch e {
     return complain(3, "the output is incomplete: {e}")
   }
 

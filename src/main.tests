@@ -53,3 +53,32 @@ test "a crawl needs its list, which may be empty" with scenarios {
     expect run_command("crawl") == CommandResult {}
   })
 }
+
+test "the report is an outline, or a line of JSON for each document" with scenarios {
+  with_tool(() => {
+    write_file("crawl/pages.tsv", "http://a.example/1\told\nhttp://a.example/2\tnew\n")
+    write_file("crawl/old", "<meta http-equiv=refresh content='0;url=2'>")
+    write_file("crawl/new", "Hello")
+    expect run_command("crawl").stdout.lines() == [
+      "http://a.example/2",
+      "  - each of its aliases names an address other than its own",
+      "  alias http://a.example/1",
+      "    - redirects to http://a.example/2, and has no text of its own",
+    ]
+
+    expected = `{"address":"http://a.example/2","reasons":[{"code":"preferred",`
+      + `"message":"each of its aliases names an address other than its own"}],`
+      + `"aliases":[{"address":"http://a.example/1","reasons":[{"code":"redirect",`
+      + `"message":"redirects to http://a.example/2, and has no text of its own"}]}]}`
+    expect run_command("--json crawl") == CommandResult { stdout: "{expected}\n" }
+  })
+}
+
+test "a page can't add lines or terminal commands to the outline" with scenarios {
+  with_tool(() => {
+    write_file("crawl/pages.tsv", "http://a.example/\tpage\n")
+    write_file("crawl/page", "<link rel=canonical href='x:\x1b[2J\nhttp://spam.example/'>")
+    outline = run_command("crawl").stdout
+    expect outline.lines().size == 3 and not outline.contains("\x1b")
+  })
+}

@@ -1,11 +1,12 @@
 // The answer for a crawl: its documents, each with an address, aliases and reasons.
+import json { Json }
 import printf
 import ./crawl { SavedPage }
 import ./decision { Decision }
 import ./page { PageId }
 import ./reasons { Reason, explain }
 
-pub data Document { address: Text, reasons: List<Reason>, aliases: List<Alias> }
+pub data Document is Json { address: Text, reasons: List<Reason>, aliases: List<Alias> }
 pub data Alias { address: Text, reasons: List<Reason> }
 
 // Returns a crawl's documents, sorted by address.
@@ -28,6 +29,8 @@ fn describe_document(decided: Decision, chosen: PageId) -> Document {
 
   Document { address: pages[chosen].listed_as, reasons: explain(decided, chosen), aliases }
 }
+
+pub fn Document.json_line(self) -> Text { "{json.encode(self)}\n" }
 
 pub fn Document.outline(self) -> Text {
   var text = line(0, @address)
