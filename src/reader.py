@@ -10,12 +10,12 @@ from stet import Alternate, Block, Markup
 
 HEADINGS = {f"h{level}": level for level in range(1, 7)}
 BLOCKS = set(HEADINGS) | set(
-    """address article aside blockquote caption center dd details dialog div dl dt fieldset
-    figcaption figure footer form header li main nav ol p pre section summary table td th tr
+    """address article aside blockquote button caption center dd details dialog div dl dt fieldset
+    figcaption figure footer form header li main nav ol p pre section select summary table td th tr
     ul""".split()
 )
 # Elements whose text and links aren't the page's own.
-UNREAD = set("button iframe noscript script select style svg template textarea".split())
+UNREAD = set("iframe noscript script style svg template textarea".split())
 # The open elements that a start tag closes, besides a paragraph.
 IMPLIED_ENDS = {
     "li": {"li"},
@@ -27,7 +27,7 @@ IMPLIED_ENDS = {
 }
 
 # A page's frame is what surrounds its content. It's known by a tag, or by a role, class or id.
-FRAME_TAGS = {"aside", "dialog", "footer", "nav"}
+FRAME_TAGS = {"aside", "button", "dialog", "footer", "nav", "select"}
 FRAME_NAMES = set(
     """banner breadcrumb breadcrumbs comments complementary contentinfo footer masthead menu nav
     navbar navigation sidebar site-footer site-header""".split()

@@ -41,6 +41,7 @@ test "the frame around the content is dropped" {
 }
 
 test "a frame doesn't take the content with it" {
+  expect texts("<div><button>Menu</div>Post<button>Like</button>") == ["Menu", "Post"]
   expect texts("<div><nav>Home<p>Post</div>") == ["Home", "Post"]
   expect texts("<div class=sidebar><main>Post</main></div>") == ["Post"]
   expect texts("<div class='page sidebar'>Post</div>") == ["Post"]
