@@ -42,7 +42,7 @@ pub fn explain(decided: Decision, id: PageId) -> List<Reason> {
 }
 
 fn explain_roundup(decided: Decision, quoted: [PageId]) -> Reason {
-  var message = "quotes several posts, so it is a copy of none"
+  var message = "kept apart from the posts that it quotes"
   posts = Set.of(quoted.map(id => decided.grouping.chosen[id]))
   if not posts.is_empty() {
     message.add(": {list_addresses(decided.grouping.pages, posts)}")

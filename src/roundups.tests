@@ -10,7 +10,7 @@ test "a tag page isn't a copy of the post that makes up most of it" {
   expect reasons_for("/t", pages) == [
     "the only copy",
     "its canonical link was not followed: it does not hold the same posts as /rye",
-    "quotes several posts, so it is a copy of none: /oat, /rye",
+    "kept apart from the posts that it quotes: /oat, /rye",
   ]
 }
 
@@ -21,14 +21,13 @@ test "excerpts under their headlines are quotes" {
     saved("/oat", post("oat", 900)),
   ]
   expect results(pages) == ["/", "/oat", "/rye"]
-  expect reasons_for("/", pages)[1] == "quotes several posts, so it is a copy of none: /oat, /rye"
+  expect reasons_for("/", pages)[1] == "kept apart from the posts that it quotes: /oat, /rye"
 }
 
 test "the markup shows a roundup whose other posts weren't crawled" {
   tag = "<article>{post("rye", 900)}</article><article>{post("oat", 20)}</article>"
   expect results([saved("/rye", post("rye", 900)), saved("/tag", tag)]) == ["/rye", "/tag"]
-  expect reasons_for("/tag", [saved("/tag", tag)])[1]
-    == "quotes several posts, so it is a copy of none"
+  expect reasons_for("/tag", [saved("/tag", tag)])[1] == "kept apart from the posts that it quotes"
 }
 
 test "lesser articles beside a post don't make it a roundup" {
