@@ -18,12 +18,16 @@ expect_text() {
   grep -qF -- "$2" "$1" || { echo "expected '$2' in $1, but got: $(cat "$1")"; exit 1; }
 }
 
+example=$(dirname "$0")/../example
+expect_exit 0 "$PROGRAM" "$example"
+diff "$example/report.txt" out
+
+# html.parser gives up on a character number this long.
 mkdir crawl
-echo '<p>Hello' > crawl/hello.html
-printf 'https://a.example/\thello.html\n' > crawl/pages.tsv
-printf 'https://a.example/\n  - the only copy\n' > expected
-expect_exit 0 "$PROGRAM" crawl
-diff expected out
+printf '&#1%09000d;' 0 > crawl/odd.html
+printf 'https://a.example/\todd.html\n' > crawl/pages.tsv
+expect_exit 1 "$PROGRAM" crawl
+expect_text err "pages.tsv:1: left out: can't parse odd.html"
 
 expect_exit 2 "$PROGRAM" missing
 expect_text err 'no such file or folder'
