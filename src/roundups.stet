@@ -37,14 +37,24 @@ pub fn find(contents: [Content], overlaps: Overlaps) -> List<Roundup?> {
     credit(Quote { source, is_teaser: false }, candidates, contents, edit quotes)
   }
 
-  List.filled_by(contents.size, id => as_roundup(contents[id], quotes[id]))
+  List.filled_by(contents.size, id => as_roundup(id, contents, quotes))
 }
 
-fn as_roundup(content: Content, quotes: [Quote]) -> Roundup? {
-  post_count = max(quotes.size, content.article_count)
+fn as_roundup(id: PageId, contents: [Content], quotes: [List<Quote>]) -> Roundup? {
+  post_count = count_posts(contents[id], quotes[id])
   if post_count < 2 { return none }
-  Roundup { post_count, quoted: quotes.map(quote => quote.source) }
+
+  // Two copies of a roundup quote each other. Leaving that out gives them equal Roundups.
+  quoted = quotes[id].map(quote => quote.source).filter(source => {
+    is_roundup = count_posts(contents[source], quotes[source]) >= 2
+    not (is_roundup
+      and contents[id].phrases.likeness(contents[source].phrases) >= same_post_percent)
+  })
+
+  Roundup { post_count, quoted: quoted.sorted() }
 }
+
+fn count_posts(content: Content, quotes: [Quote]) -> Int { max(quotes.size, content.article_count) }
 
 fn index_headings(contents: [Content]) -> Map<List<u64>, List<PageId>> {
   var pages = Map<List<u64>, List<PageId>>()

@@ -69,3 +69,16 @@ test "a tag page isn't a copy of a post that itself quotes several" {
   expect results(posts + [saved("/digest", digest), saved("/tag", digest + post("c", 20))]).size
     == 5
 }
+
+test "tag pages that share only their longest post stay apart" {
+  (rye, oat, malt) = (post("rye", 900), post("oat", 20), post("malt", 20))
+  pages = [saved("/rye", rye), saved("/oat", oat), saved("/malt", malt)]
+  expect results(pages + [saved("/1", rye + oat), saved("/2", rye + malt)]).size == 5
+}
+
+test "a digest with much text of its own has copies too" {
+  posts = ["a", "b"].map(topic => saved("/{topic}", post(topic, 20)))
+  digest = post("week", 900) + post("a", 20) + post("b", 20)
+  expect results(posts + ["/1", "/2", "/3"].map(link => saved(link, digest)))
+    == ["/1 /2 /3", "/a", "/b"]
+}

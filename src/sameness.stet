@@ -33,7 +33,7 @@ pub fn difference(pages: [Page], first: PageId, second: PageId, is_claimed: Bool
   are_telling = a.content.is_telling() and b.content.is_telling()
   if not are_telling and not (is_claimed and likeness == 100) { return :too_little_text }
   if likeness < likeness_needed(is_claimed, false) { return :text(likeness) }
-  if a.roundup?.post_count != b.roundup?.post_count { return :roundup }
+  if a.roundup != b.roundup { return :roundup }
   if likeness < likeness_needed(is_claimed, true) and a.content.has_other_headline_than(b.content) {
     return :headline(likeness)
   }
