@@ -54,21 +54,20 @@ fn find_opening(lines: [Line]) -> Phrases? {
 fn count_articles(blocks: [Block]) -> Int {
   in_articles = blocks.filter(block => block.article is not none)
   top_level = in_articles.filter_map(block => block.heading).min()
-  Set.of(
-    in_articles.filter(block => block.heading == top_level).filter_map(block => block.article)
-  ).size
+  prominent = in_articles.filter(block => block.heading == top_level)
+  Set.of(prominent.filter_map(block => block.article)).size
 }
 
 // The headline is the longest heading that the title repeats, or else the first at the top level.
 fn find_headline(title: [u64], lines: [Line]) -> Int? {
-  headings = List
-    .filled_by(lines.size, at => at)
-    .filter(
-      at => lines[at].heading is not none and not without_view_words(lines[at].words).is_empty()
-    )
+  headings = List.filled_by(lines.size, at => at).filter(at => lines[at].may_be_headline())
   in_title = headings.filter(at => has_run(title, lines[at].words))
   if in_title.min_by(at => -lines[at].words.size) is some(longest) { return longest }
   try headings.min_by(at => lines[at].heading else panic("only headings were kept"))
+}
+
+fn Line.may_be_headline(self) -> Bool {
+  @heading is not none and not without_view_words(@words).is_empty()
 }
 
 fn has_run(text: [u64], run: [u64]) -> Bool {
