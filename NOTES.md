@@ -12,3 +12,19 @@
 4. A page that quotes several posts is never taken for a copy of one of them.
 5. No page goes missing or shows twice: each is a result, an alias of one result, or reported as left out.
 6. The order in which pages were crawled doesn't change the answer.
+
+## Other rules
+- Two addresses are one if they differ only in the case of the scheme or host, a default port, dot segments, needless escapes or a fragment. If the list has both, the first alphabetically is kept, and the other is left out.
+- A file is left out if its path leaves the crawl's folder or goes through a symbolic link.
+- A page is read as UTF-16 if it has that byte-order mark, as UTF-8 if it's valid, and otherwise in its declared charset or Windows-1252.
+- If a page has a `<main>`, only the text in it counts. Case and punctuation never count.
+- A template's text is on over half of a host's distinct pages, or on a quarter if that's at least ten.
+- A page of under 10 words is merged only by a claim, with a page that has the same words. One with no words is merged only as a notice, or with notices that lead to it.
+- A refresh is a redirect if it leads elsewhere within 30 seconds, and it overrides the page's canonical links.
+- A notice has under 10 words, or at most 50 that include "moved" or a form of "redirect". Any other redirect is tested against the text.
+- A canonical link is ignored if it's inside the content, if the page's others disagree, or if it leads outside the crawl or only to notices.
+- A host's claims on an address are all ignored if at least two, and more than half, fail on their text. Those pages can still be merged as unclaimed copies.
+- A notice whose target wasn't crawled is its own result. A loop of notices is one result.
+- Translations are declared by any page's hreflang links, other than x-default, or by different `lang` attributes: en-US differs from en-GB, but not from en.
+- A page quotes a post if it has 80% of its text, or its headline as a heading along with its first 10 words. Several equally prominent `<article>`s count as several posts too.
+- Pages that quote several posts can be copies of each other, if they quote the same ones.
