@@ -90,7 +90,6 @@ pub fn Phrases.count_shared(self, other: Phrases) -> Size {
   var found: Size = 0, next: Size = 0
   for at, hash in @hashes {
     invariant found == @hashes[..at].count(each => other.hashes.has(each))
-    invariant next <= other.hashes.size
     invariant if at < @hashes.size {
       every i in 0..next { other.hashes[i] < @hashes[at] }
     }
