@@ -1,0 +1,78 @@
+// Whole reports on a small baking blog, in its own words.
+import ./crawl { SavedPage }
+import ./samples { canonical, saved }
+
+const rye_text = """
+  <p>Rye flour holds more water than wheat and builds almost no gluten, so the dough stays sticky
+  however long you work it. Feed the starter the night before and leave it somewhere warm until it
+  smells sour and has doubled. In the morning stir in flour, salt, caraway and enough warm water to
+  make a thick paste. Scrape this into a greased tin, smooth the top with a wet spoon, and wait
+  until small holes open across the surface. Bake for an hour, starting hot and then lowering the
+  heat. Wrap the loaf in a cloth and leave it uncut for a whole day, because the crumb needs that
+  time to set. It keeps for two weeks and tastes best sliced thin with cold butter.</p>
+  """
+
+const oats_text = """
+  <p>Toast the oats in a dry pan until they smell nutty, then add milk and a pinch of salt and stir
+  over low heat for ten minutes.</p>
+  """
+
+const spelt_text = """
+  <p>Spelt dough rises quickly and tears easily, so knead it briefly, watch it closely and bake it
+  before it has quite doubled in size.</p>
+  """
+
+fn titled(headline: Str) -> Text { "<title>{headline} - Crumb</title><h1>{headline}</h1>" }
+
+fn rye() -> Text { titled("Sour rye") + rye_text }
+
+fn teasers(tag: Str) -> Text {
+  "<{tag}>Porridge</{tag}><p>Toast the oats in a dry pan until they smell</p>"
+    + "<{tag}>Quick spelt</{tag}><p>Spelt dough rises quickly and tears easily, so knead it</p>"
+}
+
+fn at(path: Str, html: Str) -> SavedPage { saved("https://crumb.example{path}", html) }
+
+fn short_posts() -> List<SavedPage> {
+  [at("/oats", titled("Porridge") + oats_text), at("/spelt", titled("Quick spelt") + spelt_text)]
+}
+
+fn outline(pages: [SavedPage]) -> List<Text> {
+  samples.documents(pages).map(found => found.outline()).join("").lines().map(line => "{line}")
+}
+
+test "a post that ends with teasers keeps its print view" {
+  pages = [at("/rye", rye() + teasers("h3")), at("/rye/print", canonical("/rye") + rye())]
+  expect outline(short_posts() + pages) == [
+    "https://crumb.example/oats",
+    "  - the only copy",
+    "https://crumb.example/rye",
+    "  - each of its aliases names an address other than its own",
+    "  alias https://crumb.example/rye/print",
+    "    - names https://crumb.example/rye as canonical, and shares 84% of the text",
+    "https://crumb.example/spelt",
+    "  - the only copy",
+  ]
+}
+
+test "a post that ends with teasers gets its mirror, and not a tag page with the same text" {
+  pages = [
+    at("/rye", rye() + teasers("h3")),
+    saved("https://mirror.example/rye", rye()),
+    at("/tag/bread", "{titled("Bread")}<h2>Sour rye</h2>{rye_text}{teasers("h2")}"),
+  ]
+  expect outline(short_posts() + pages) == [
+    "https://crumb.example/oats",
+    "  - the only copy",
+    "https://crumb.example/rye",
+    "  - looks least like a print view, a tag page or a mirror",
+    "  alias https://mirror.example/rye",
+    "    - shares 84% of the text with https://crumb.example/rye",
+    "https://crumb.example/spelt",
+    "  - the only copy",
+    "https://crumb.example/tag/bread",
+    "  - the only copy",
+    "  - kept apart from the posts that it quotes: https://crumb.example/oats, "
+      + "https://crumb.example/rye, https://crumb.example/spelt",
+  ]
+}
