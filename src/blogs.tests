@@ -1,0 +1,100 @@
+// Tries the rules about posts and lists on generated blogs, from the HTML to the report. What's
+// expected comes from how each page was made.
+import ./crawl { SavedPage }
+import ./report { Document }
+import ./samples { canonical, prose, saved }
+
+type Topic = rye | oat | malt | corn
+type Level = Int where 1 <= it <= 3
+
+const post_words = 200
+
+fn heading(level: Int, text: Str) -> Text { "<h{level}>{text}</h{level}>" }
+
+fn Topic.entry(self, level: Int, word_count: Size) -> Text {
+  heading(level, "On {@name}") + prose(@name, word_count)
+}
+
+fn Topic.title(self) -> Text { "<title>On {@name} - Crumb</title>" }
+
+fn Topic.link(self) -> Text { "/2024/05/{@name}" }
+
+fn addresses(document: Document) -> List<Text> {
+  [document.address] + document.aliases.map(alias => alias.address)
+}
+
+// Three long teasers leave a print view just over 70% of the text, and three short ones over 80%.
+table PrintView | teaser_words: Size {
+  missing       | 25
+  with_claim    | 25
+  without_claim | 12
+  with_teasers  | 25
+}
+
+data Post { suggested: List<Topic>, print_view: PrintView }
+
+fn Post.pages(self, topic: Topic, level: Level) -> List<SavedPage> {
+  own = topic.title() + topic.entry(level, post_words)
+  teasers = Topic.all
+    .filter(other => other != topic and @suggested.has(other))
+    .map(other => other.entry(level + 1, @print_view.teaser_words))
+    .join("")
+  post = saved(topic.link(), own + teasers)
+  print_view = match @print_view {
+    :missing => return [post]
+    :with_claim => canonical(topic.link()) + own
+    :without_claim => own
+    :with_teasers => own + teasers
+  }
+
+  [post, saved("{topic.link()}/print", print_view)]
+}
+
+fn pages_of(posts: [Post; 4], level: Level) -> List<SavedPage> {
+  Topic.all.flat_map(topic => posts[Int(topic)].pages(topic, level))
+}
+
+test "each post is one result with its print view, whichever posts it suggests" (
+  posts: [Post; 4],
+  level: Level,
+) {
+  documents = samples.documents(pages_of(posts, level))
+  expect documents.map(document => addresses(document)).sorted()
+    == Topic.all
+      .map(topic => posts[Int(topic)].pages(topic, level).map(page => page.listed_as))
+      .sorted()
+  expect documents.all(document => document.reasons.all(reason => reason.code != :roundup))
+}
+
+// A list of several posts, nearly all of whose text is from the first.
+data TagPage {
+  lead: Topic,
+  lead_words: Int where 150 <= it <= post_words,
+  others: List<Topic>,
+  name_level: Level?,
+  lead_level: Level,
+  others_level: Level,
+  names_lead: Bool,
+}
+
+fn TagPage.html(self) -> Text {
+  var html = "<title>Bread - Crumb</title>"
+  if @names_lead { html.add(canonical(@lead.link())) }
+  if @name_level is some(level) { html.add(heading(level, "Bread")) }
+  html.add(@lead.entry(@lead_level, @lead_words))
+
+  var others = Topic.all.filter(other => other != @lead and @others.has(other))
+  if others.is_empty() {
+    others.push(if @lead == :rye { :oat } else { :rye })
+  }
+
+  html + others.map(other => other.entry(@others_level, 12)).join("")
+}
+
+test "a list of several posts is never in one result with any of them" (
+  posts: [Post; 4],
+  level: Level,
+  tag: TagPage,
+) {
+  expect samples.results(pages_of(posts, level) + [saved("/tag", tag.html())]).has("/tag")
+}
