@@ -1,17 +1,17 @@
 # Notes
 
 ## Open questions
-- SPEC.md doesn't say how a crawl is saved. A file's name can't give back its address exactly, so a crawl is a folder with a list, pages.tsv, of addresses and files.
-- It doesn't say what "substantially different" is. Here it means that less than 70% of either page's own text is in the other.
-- Is a tag page that shows just one post, in full, a copy of that post? Here it is, since it doesn't quote several.
+- Is a page one post if it quotes several, but none of its headings is another post's headline? Here it isn't, since a tag page that gives its posts no headings looks just like that.
+- Should a print view or a mirror that shows the post's teasers, under a title that doesn't repeat the headline, join the post? Here it doesn't, since only the title tells it from a list that leads with the post.
 
 ## Rules that must always hold
-1. Pages with substantially different text are never one result, whatever address they name. Only a bare "this page has moved" notice joins a page that it doesn't resemble.
+1. Pages with substantially different text, which means that less than 70% of either's is in the other, are never one result, whatever address they name. Only a bare "this page has moved" notice joins a page that it doesn't resemble.
 2. Every chosen address is a page in my crawl, even when claims form a loop.
 3. Declared translations stay separate results.
-4. A page that quotes several posts is never taken for a copy of one of them.
+4. A page that merely quotes several posts is never in one result with any of them.
 5. No page goes missing or shows twice: each is a result, an alias of one result, or reported as left out.
 6. The order in which pages were crawled doesn't change the answer.
+7. A post and its print view are one result, though the post ends with a few teasers for others.
 
 ## Other rules
 - Two addresses are one if they differ only in the case of the scheme or host, a default port, dot segments, needless escapes or a fragment. If the list has both, the first alphabetically is kept, and the other is left out.
@@ -26,5 +26,6 @@
 - A host's claims on an address are all ignored if at least two, and more than half, fail on their text. Those pages can still be merged as unclaimed copies.
 - A notice whose target wasn't crawled is its own result. A loop of notices is one result.
 - Translations are declared by any page's hreflang links, other than x-default, or by different `lang` attributes: en-US differs from en-GB, but not from en.
-- A page quotes a post if it has 80% of its text, or its headline as a heading along with its first 10 words. Several equally prominent `<article>`s count as several posts too.
+- A page quotes a post if it has 80% of its text, not counting the post's teasers, or its headline as a heading along with its first 10 words. Several equally prominent `<article>`s count as several posts too.
+- In finding a post's teasers, the name of the site or of a tag isn't another post's headline, if the page with that headline goes straight on to a post's. Where a page repeats its own headline above its text, the last of those gives its prominence.
 - Pages that quote several posts can be copies of each other, if they quote the same ones.

@@ -1,6 +1,6 @@
 // What a page says, in the form in which pages are compared.
 import ./phrases { Phrases, words }
-import ./reader { Block }
+import ./reader { Block, HeadingLevel }
 
 // Less text than this, such as "Loading" or "Photo", says nothing about which page it's from.
 pub const telling_words = 10
@@ -12,36 +12,67 @@ pub data Content {
   word_count: Size,
   phrases: Phrases,
   title: List<u64>,
-  headings: List<List<u64>>,
-  headline: List<u64>?,  // The heading that names the page.
-  opening: Phrases?,     // How the first paragraph after the headline begins.
+  headings: List<Heading>,
+  headline: List<u64>?,    // The heading that names the page.
+  lead_in: List<Heading>,  // The headline, and the headings that follow it before any telling text.
+  opening: Phrases?,       // How the first paragraph after the headline begins.
   article_count: Int,
+  // The post's own text, if the page is one that ends with teasers.
+  before_teasers: Phrases? = none,
 }
 
-data Line { words: List<u64>, heading: reader.HeadingLevel? }
+pub data Heading { words: List<u64>, level: HeadingLevel, words_before: Size }
+
+data Line { words: List<u64>, heading: HeadingLevel?, words_before: Size }
 
 pub fn Content.of(title_text: Str, blocks: [Block]) -> Content {
   title = words(title_text)
-  lines = blocks
-    .map(block => Line { words: words(block.text), heading: block.heading })
-    .filter(line => not line.words.is_empty())
+  lines = lines_of(blocks)
   text = lines.flat_map(line => line.words)
   headline_at = find_headline(title, lines)
   Content {
     word_count: text.size,
     phrases: Phrases.of(text),
     title: without_view_words(title),
-    headings: lines
-      .filter(line => line.heading is not none)
-      .map(line => without_view_words(line.words)),
+    headings: lines.filter_map(line => line.as_heading()),
     headline: headline_at.map(at => without_view_words(lines[at].words)),
+    lead_in: if headline_at is some(at) { find_lead_in(lines[at..]) } else { [] },
     opening: if headline_at is some(at) { find_opening(lines[at + 1..]) } else { none },
     article_count: count_articles(blocks),
   }
 }
 
+fn lines_of(blocks: [Block]) -> List<Line> {
+  var lines = List<Line>(), words_before: Size = 0
+  for block in blocks {
+    line = Line { words: words(block.text), heading: block.heading, words_before }
+    words_before += line.words.size
+    if not line.words.is_empty() { lines.push(line) }
+  }
+
+  lines
+}
+
+fn Line.as_heading(self) -> Heading? {
+  Heading { words: without_view_words(@words), level: try @heading, words_before: @words_before }
+}
+
 fn without_view_words(heading: [u64]) -> List<u64> {
   heading.filter(word => not view_words.has(word))
+}
+
+fn find_lead_in(lines: [Line]) -> List<Heading> {
+  var lead_in = List<Heading>(), word_count = 0
+  for line in lines {
+    if line.as_heading() is some(heading) {
+      lead_in.push(heading)
+    } else {
+      word_count += line.words.size
+      if word_count >= telling_words { break }
+    }
+  }
+
+  lead_in
 }
 
 fn find_opening(lines: [Line]) -> Phrases? {
@@ -80,6 +111,14 @@ fn has_run(text: [u64], run: [u64]) -> Bool {
 
 pub fn Content.is_telling(self) -> Bool { @word_count >= telling_words }
 
+pub fn Content.has_heading(self, heading: [u64]) -> Bool {
+  @headings.any(own => own.words == heading)
+}
+
+pub fn Content.title_repeats_headline(self) -> Bool {
+  @headline is some(headline) and has_run(@title, headline)
+}
+
 // Returns true if each has a headline that the other lacks. That tells apart pages that are mostly
 // a form letter, such as the notes for two releases.
 pub fn Content.has_other_headline_than(self, other: Content) -> Bool {
@@ -91,5 +130,5 @@ pub fn Content.has_other_headline_than(self, other: Content) -> Bool {
 // doesn't announce "Rye".
 fn Content.announces(self, headline: [u64]) -> Bool {
   is_extended = @headline is some(own) and has_run(own, headline)
-  @headings.has(headline) or (has_run(@title, headline) and not is_extended)
+  @has_heading(headline) or (has_run(@title, headline) and not is_extended)
 }

@@ -5,6 +5,7 @@ import ./crawl { SavedPage }
 import ./declarations { Declarations }
 import ./overlaps { Overlaps }
 import ./roundups { Roundup }
+import ./teasers
 import ./template
 import ./translations
 
@@ -27,7 +28,8 @@ pub fn examine(take saved: List<SavedPage>) -> (List<Page>, Overlaps) {
   claim result.0.size == (old saved).size
 
   template.remove(edit saved)
-  contents = saved.map(page => Content.of(page.markup.title, page.markup.blocks))
+  var contents = saved.map(page => Content.of(page.markup.title, page.markup.blocks))
+  teasers.mark(edit contents, saved)
   overlaps = Overlaps.of(contents)
   found_roundups = roundups.find(contents, overlaps)
 

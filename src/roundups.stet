@@ -7,7 +7,7 @@ import ./phrases { Phrases }
 import ./sameness { claimed_percent, copy_percent }
 
 // Two quotes that overlap this much are of one post.
-const same_post_percent = 50
+pub const same_post_percent = 50
 
 // `quoted` may have fewer than two pages, if the markup lists posts that weren't crawled.
 pub data Roundup { post_count: Int, quoted: List<PageId> }
@@ -33,8 +33,9 @@ pub fn find(contents: [Content], overlaps: Overlaps) -> List<Roundup?> {
   }
 
   for source in sources {
-    candidates = overlaps.candidates(source, copy_percent)
-    credit(Quote { source, is_teaser: false }, candidates, contents, edit quotes)
+    quote = Quote { source, is_teaser: false }
+    percent = copy_percent * quote.text(contents).count() / contents[source].phrases.count()
+    credit(quote, overlaps.candidates(source, percent), contents, edit quotes)
   }
 
   List.filled_by(contents.size, id => as_roundup(id, contents, quotes))
@@ -54,12 +55,16 @@ fn as_roundup(id: PageId, contents: [Content], quotes: [List<Quote>]) -> Roundup
   Roundup { post_count, quoted: quoted.sorted() }
 }
 
-fn count_posts(content: Content, quotes: [Quote]) -> Int { max(quotes.size, content.article_count) }
+fn count_posts(content: Content, quotes: [Quote]) -> Int {
+  if content.before_teasers is not none { return 1 }
+  max(quotes.size, content.article_count)
+}
 
 fn index_headings(contents: [Content]) -> Map<List<u64>, List<PageId>> {
   var pages = Map<List<u64>, List<PageId>>()
   for id, content in contents {
-    for heading in Set.of(content.headings) { pages.get_or_insert(heading, []).push(id) }
+    headings = Set.of(content.headings.map(heading => heading.words))
+    for heading in headings { pages.get_or_insert(heading, []).push(id) }
   }
 
   pages
@@ -85,9 +90,14 @@ fn Quote.is_in(self, id: PageId, contents: [Content]) -> Bool {
   not (@is_teaser and page.is_within(contents[@source].phrases, claimed_percent))
 }
 
+// A post's teasers are left out. Otherwise a list that shows the post and one of those that it
+// suggests would seem to quote just one.
 fn Quote.text(self, contents: [Content]) -> read Phrases {
-  if not @is_teaser { return contents[@source].phrases }
-  contents[@source].opening else panic("a teaser's source has an opening")
+  if @is_teaser {
+    return contents[@source].opening else panic("a teaser's source has an opening")
+  }
+
+  contents[@source].before_teasers else contents[@source].phrases
 }
 
 fn Quote.is_of_same_post(self, other: Quote, contents: [Content]) -> Bool {

@@ -1,0 +1,73 @@
+// Finds the posts that end with teasers for others, as under "You may also like". Each is one post,
+// however many it quotes.
+import ./content { Content, Heading }
+import ./crawl { SavedPage }
+import ./page { PageId }
+import ./phrases { Phrases, words }
+import ./roundups { same_post_percent }
+
+// At least this share of a post's words comes before its teasers.
+const own_percent = 70
+
+// Sets `before_teasers` for each such post.
+pub fn mark(edit contents: [Content], saved: [SavedPage]) {
+  headlines = Headlines.of(contents)
+  for id in 0..contents.size {
+    own_words = find_start(contents[id], headlines, contents) else continue
+    text = saved[id].markup.blocks.flat_map(block => words(block.text))
+    contents[id].before_teasers = Phrases.of(text[..own_words])
+  }
+}
+
+// Returns how many words come before the teasers, or none unless the page is one post with teasers.
+fn find_start(page: Content, headlines: Headlines, contents: [Content]) -> Size? {
+  if not page.title_repeats_headline() or page.article_count >= 2 { return none }
+
+  // A tag page may have the name of its first post, and then it's that post's heading that counts.
+  own = page.lead_in.filter(heading => heading.words == page.headline)
+  own_level = (try own.last()).level
+
+  teasers = page.headings.filter(heading => {
+    not own.has(heading) and headlines.names_other_post(heading, page, contents)
+  })
+
+  start = (try teasers.first()).words_before
+  are_lesser = teasers.all(teaser => teaser.level > own_level)
+  if are_lesser and 100 * start >= own_percent * page.word_count { start } else { none }
+}
+
+// The pages that have each headline.
+data Headlines { pages: Map<List<u64>, List<PageId>> }
+
+fn Headlines.of(contents: [Content]) -> Headlines {
+  var pages = Map<List<u64>, List<PageId>>()
+  for id, content in contents {
+    if content.is_telling() and content.headline is some(headline) {
+      pages.get_or_insert(headline, []).push(id)
+    }
+  }
+
+  Headlines { pages }
+}
+
+// The name of a site or a tag is the headline of a list, and not of a post. But a post can look
+// like a list, so one whose text the page shows below its own headline always counts.
+fn Headlines.names_other_post(self, heading: Heading, page: Content, contents: [Content]) -> Bool {
+  owners = @pages.get(heading.words) else return false
+  if heading.words == page.headline {
+    return owners.any(owner => not are_alike(page, contents[owner]))
+  }
+
+  is_below_headline = heading.words_before > page.lead_in[0].words_before
+  owners.any(owner => {
+    not @opens_like_list(contents[owner])
+      or (is_below_headline and are_alike(page, contents[owner]))
+  })
+}
+
+// A list goes straight from its own headline to another page's.
+fn Headlines.opens_like_list(self, page: Content) -> Bool {
+  page.lead_in.any(heading => heading.words != page.headline and @pages.has(heading.words))
+}
+
+fn are_alike(a: Content, b: Content) -> Bool { a.phrases.likeness(b.phrases) >= same_post_percent }
