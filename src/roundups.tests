@@ -82,3 +82,9 @@ test "a digest with much text of its own has copies too" {
   expect results(posts + ["/1", "/2", "/3"].map(link => saved(link, digest)))
     == ["/1 /2 /3", "/a", "/b"]
 }
+
+test "a tag page that cuts its first post short still quotes it" {
+  tag = canonical("/rye") + post("rye", 150) + post("oat", 12)
+  pages = [saved("/rye", post("rye", 200)), saved("/oat", post("oat", 200)), saved("/tag", tag)]
+  expect results(pages) == ["/oat", "/rye", "/tag"]
+}
