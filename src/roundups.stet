@@ -34,8 +34,9 @@ pub fn find(contents: [Content], overlaps: Overlaps) -> List<Roundup?> {
 
   for source in sources {
     quote = Quote { source, is_teaser: false }
-    percent = copy_percent * quote.text(contents).count() / contents[source].phrases.count()
-    credit(quote, overlaps.candidates(source, percent), contents, edit quotes)
+    full_percent = copy_percent * quote.text(contents).count() / contents[source].phrases.count()
+    candidates = overlaps.candidates(source, min(full_percent, claimed_percent))
+    credit(quote, candidates, contents, edit quotes)
   }
 
   List.filled_by(contents.size, id => as_roundup(id, contents, quotes))
@@ -84,10 +85,21 @@ fn credit(quote: Quote, candidates: [PageId], contents: [Content], edit quotes: 
 
 fn Quote.is_in(self, id: PageId, contents: [Content]) -> Bool {
   page = contents[id].phrases
-  if not @text(contents).is_within(page, copy_percent) { return false }
+  has_text = @text(contents).is_within(page, copy_percent)
+  if not @is_teaser {
+    return has_text or shows_most_of(contents[id], contents[@source])
+  }
 
   // A page opens as its own copies do, and that's no teaser.
-  not (@is_teaser and page.is_within(contents[@source].phrases, claimed_percent))
+  has_text and not page.is_within(contents[@source].phrases, claimed_percent)
+}
+
+// A post that's cut short still counts as quoted in full, if enough is left for a claim to merge.
+fn shows_most_of(page: Content, post: Content) -> Bool {
+  (some(headline), some(opening)) = (post.headline, post.opening) else return false
+  page.has_heading(headline)
+    and opening.is_within(page.phrases, copy_percent)
+    and post.phrases.is_within(page.phrases, claimed_percent)
 }
 
 // A post's teasers are left out. Otherwise a list that shows the post and one of those that it
