@@ -88,3 +88,10 @@ test "a tag page that cuts its first post short still quotes it" {
   pages = [saved("/rye", post("rye", 200)), saved("/oat", post("oat", 200)), saved("/tag", tag)]
   expect results(pages) == ["/oat", "/rye", "/tag"]
 }
+
+test "a tag page quotes both a post and one whose opening it has without a heading" {
+  rye = post("rye", 200) + "<p><a href=/oat>On oat</a>" + prose("oat", 12)
+  tag = post("rye", 200) + post("oat", 12)
+  expect results([saved("/rye", rye), saved("/oat", post("oat", 200)), saved("/tag", tag)])
+    == ["/oat", "/rye", "/tag"]
+}
