@@ -113,7 +113,17 @@ fn Quote.text(self, contents: [Content]) -> read Phrases {
 }
 
 fn Quote.is_of_same_post(self, other: Quote, contents: [Content]) -> Bool {
-  @text(contents).is_within(other.text(contents), same_post_percent)
-    or other.text(contents).is_within(@text(contents), same_post_percent)
+  @is_part_of(other, contents)
+    or other.is_part_of(self, contents)
     or contents[@source].phrases.likeness(contents[other.source].phrases) >= same_post_percent
+}
+
+fn Quote.is_part_of(self, other: Quote, contents: [Content]) -> Bool {
+  if not @text(contents).is_within(other.text(contents), same_post_percent) { return false }
+  if not @is_teaser or other.is_teaser { return true }
+
+  // A post that opens in its own words may have another's opening further down, to suggest it.
+  whole = contents[other.source]
+  (some(headline), some(opening)) = (contents[@source].headline, whole.opening) else return true
+  whole.has_heading(headline) or opening.is_within(@text(contents), same_post_percent)
 }
