@@ -3,6 +3,7 @@
 import ./crawl { SavedPage }
 import ./report { Document }
 import ./samples { canonical, prose, saved }
+import ./template
 
 type Topic = rye | oat | malt | corn
 type Level = Int where 1 <= it <= 3
@@ -96,5 +97,17 @@ test "a list of several posts is never in one result with any of them" (
   level: Level,
   tag: TagPage,
 ) {
-  expect samples.results(pages_of(posts, level) + [saved("/tag", tag.html())]).has("/tag")
+  pages = pages_of(posts, level) + [saved("/tag", tag.html())]
+  if not has_template_heading(pages) { expect samples.results(pages).has("/tag") }
+}
+
+// Returns true if one of the last page's headings is on most pages. That makes it the site's
+// template, and not an entry of this list.
+fn has_template_heading(pages: [SavedPage]) -> Bool {
+  var trimmed = copy pages
+  template.remove(edit trimmed)
+  last = pages.size - 1
+  pages[last].markup.blocks.any(block => {
+    block.heading is not none and not trimmed[last].markup.blocks.has(block)
+  })
 }

@@ -94,3 +94,14 @@ test "a list quotes both a post and one that the post suggests" {
   expect reasons_for("/tag", pages)
     == ["the only copy", "kept apart from the posts that it quotes: /oat, /rye"]
 }
+
+test "a teaser that's on most of a site's pages doesn't make one of them a list" {
+  pages = ["rye", "corn", "spelt"].map(topic => {
+    saved("/{topic}", "<title>{topic}</title><h1>{topic}</h1>{prose(topic)}{teaser("h2", "oat")}")
+  })
+
+  copied = saved("/rye/1", "<title>Bread</title><h1>rye</h1>{prose("rye")}{teaser("h2", "oat")}")
+  expect results(
+    other_posts() + pages + [copied, saved("/barley", prose("x") + teaser("h2", "oat"))]
+  ).has("/rye /rye/1")
+}
