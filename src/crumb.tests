@@ -76,3 +76,51 @@ test "a post that ends with teasers gets its mirror, and not a tag page with the
       + "https://crumb.example/rye, https://crumb.example/spelt",
   ]
 }
+
+fn archive() -> Text { "{titled("May 2024")}<h2>Sour rye</h2>{rye_text}" }
+
+test "a month's archive doesn't take the address of its one post" {
+  expect outline([at("/2024/05/", archive()), at("/2024/05/rye", rye())]) == [
+    "https://crumb.example/2024/05/rye",
+    "  - is the post's own page, and not a list that shows it",
+    "  alias https://crumb.example/2024/05/",
+    "    - shares 98% of the text with https://crumb.example/2024/05/rye",
+  ]
+}
+
+test "nor does a front page or a tag page that names itself as canonical" {
+  entry = "<h2>Sour rye</h2>{rye_text}"
+  expect outline([
+    at("/", "<title>Crumb</title>{canonical("/")}{entry}"),
+    at("/rye", rye()),
+    at("/tag/bread", canonical("/tag/bread") + titled("Bread") + entry),
+  ])
+    == [
+      "https://crumb.example/rye",
+      "  - is the post's own page, and not a list that shows it",
+      "  alias https://crumb.example/",
+      "    - shares 100% of the text with https://crumb.example/rye",
+      "  alias https://crumb.example/tag/bread",
+      "    - shares 99% of the text with https://crumb.example/rye",
+    ]
+}
+
+test "a post may give its address to an archive" {
+  pages = [at("/2024/05/", archive()), at("/2024/05/rye", canonical("/2024/05/") + rye())]
+  expect outline(pages) == [
+    "https://crumb.example/2024/05/",
+    "  - each of its aliases names an address other than its own",
+    "  alias https://crumb.example/2024/05/rye",
+    "    - names https://crumb.example/2024/05/ as canonical, and shares 98% of the text",
+  ]
+}
+
+test "a post doesn't lose to a print view that has a better title" {
+  pages = [at("/rye", "<title>Crumb</title><h1>Sour rye</h1>{rye_text}"), at("/rye/print", rye())]
+  expect outline(pages) == [
+    "https://crumb.example/rye",
+    "  - looks least like a print view, a tag page or a mirror",
+    "  alias https://crumb.example/rye/print",
+    "    - shares 100% of the text with https://crumb.example/rye",
+  ]
+}
