@@ -111,3 +111,51 @@ fn has_template_heading(pages: [SavedPage]) -> Bool {
     block.heading is not none and not trimmed[last].markup.blocks.has(block)
   })
 }
+
+table Index | link: Str    | title: Str {
+  front     | "/"          | "Crumb"
+  year      | "/2024/"     | "2024 - Crumb"
+  month     | "/2024/05/"  | "May - Crumb"
+  tag       | "/tag/bread" | "Bread - Crumb"
+}
+
+// How a list shows its one post.
+data Listing { has_name: Bool, has_description: Bool, names_itself: Bool }
+
+fn Listing.page(self, index: Index) -> SavedPage {
+  var html = "<title>{index.title}</title>"
+  if @names_itself { html.add(canonical(index.link)) }
+  if @has_name { html.add(heading(1, index.title.cut(' ').0)) }
+  if @has_description { html.add(prose("about", 30)) }
+  saved(index.link, html + Topic.rye.entry(2, post_words))
+}
+
+// A post, with the copies of it that were crawled.
+data Copies {
+  has_site_name: Bool,
+  listings: [Listing?; 4],
+  print_view: PrintView,
+  mirror_names: Index?,
+}
+
+fn Copies.pages(self) -> List<SavedPage> {
+  post = "<title>On rye</title>{Topic.rye.entry(2, post_words)}"
+  link = Topic.rye.link()
+  var pages = Index.all.filter_map(index => @listings[Int(index)].map(shown => shown.page(index)))
+  pages.push(saved(link, if @has_site_name { heading(1, "Crumb") + post } else { post }))
+  if @print_view != :missing {
+    pages.push(
+      saved("{link}/print", if @print_view == :with_claim { canonical(link) + post } else { post })
+    )
+  }
+
+  if @mirror_names is some(index) {
+    pages.push(saved("//mirror.example/rye", canonical("//blog.example{index.link}") + post))
+  }
+
+  pages
+}
+
+test "no list takes the address of a post that doesn't name it" (copies: Copies) {
+  expect samples.documents(copies.pages()).any(document => document.address == Topic.rye.link())
+}
