@@ -12,6 +12,7 @@
 5. No page goes missing or shows twice: each is a result, an alias of one result, or reported as left out.
 6. The order in which pages were crawled doesn't change the answer.
 7. A post and its print view are one result, though the post ends with a few teasers for others.
+8. A list that shows a post never takes that post's address, unless a believed claim leads there.
 
 ## Other rules
 - Two addresses are one if they differ only in the case of the scheme or host, a default port, dot segments, needless escapes or a fragment. If the list has both, the first alphabetically is kept, and the other is left out.
@@ -29,3 +30,4 @@
 - A page quotes a post if it has 80% of its text, not counting the post's teasers, or its headline as a heading along with its first 10 words. Several equally prominent `<article>`s count as several posts too.
 - In finding a post's teasers, the name of the site or of a tag isn't another post's headline, if the page with that headline goes straight on to a post's. Where a page repeats its own headline above its text, the last of those gives its prominence.
 - Pages that quote several posts can be copies of each other, if they quote the same ones.
+- In finding a page that only lists a post, a copy is any page that a claim could merge it with. If each of two pages would list the other, as when a post shows the site's name, the post is the one whose headline stands closer above the text.

@@ -38,7 +38,9 @@ Only a *notice*, which redirects and says little more than "moved", is taken at 
 
 A page that quotes several posts is kept apart from them. But a post that ends with teasers, as under "You may also like", is one post if its title repeats its headline, each of its other headings that is another post's headline is less prominent, and at least 70% of its words come before the first of those. Its teasers still count as text.
 
-Among copies, it chooses the page that the believed claims lead to, and then the one that most copies name. After that it prefers an address that doesn't look like a print view, tag page or mirror, one with no query, https, and the shortest. [NOTES.md](NOTES.md) has the finer rules.
+Among copies, it chooses the page that the believed claims lead to, then one that doesn't only list the post, and then the one that most copies name. After that it prefers an address that doesn't look like a print view, tag page or mirror, one with no query, https, and the shortest.
+
+A tag page or an archive that shows just one post, in full, is a copy of it. Such a page *only lists* the post if it has the post's headline as a heading but not in its title, and a copy on the same host has that headline in its title too, at an address that looks no more like a print view, tag page or mirror. [NOTES.md](NOTES.md) has the finer rules.
 
 ## What's proved and what's tested
 
@@ -49,12 +51,13 @@ Each merge is checked against every page already in the document, and refused if
 - Two pages that were found to be hreflang translations are never in one document. Notices aside, nor are two whose `lang` has a different primary language.
 - Notices aside, a page that was found to quote several posts is never in a document with one that wasn't.
 
-The rest is only tested: reading the list and the HTML, turning text into phrases (which are compared by 64-bit hashes), finding templates, notices, translations, quotes and teasers, that real copies do get merged, which address wins, that the list's order doesn't matter, and printing the report.
+The rest is only tested: reading the list and the HTML, turning text into phrases (which are compared by 64-bit hashes), finding templates, notices, translations, quotes, teasers and lists, that real copies do get merged, which address wins, that the list's order doesn't matter, and printing the report.
 
 ## Limits
 
 - An unlabeled sidebar is only recognized if it has its own element and the crawl has three different pages with it. Otherwise it counts as text, and short posts beside a very long one are told apart only by their headlines.
 - A post with teasers is still taken for a page that quotes several, and split from copies that aren't, if its title doesn't repeat its headline, or the teasers are as prominent as the headline, begin before 70% of its words, or are `<article>`s while the post isn't one. In turn, a list can pass for one post if it has the title and headline of its long first post, or gives that post no heading, and the rest have lesser headings. A heading that's dropped as the site's template counts as none.
+- A list can still win if the post's title doesn't repeat its headline, if the list's title does, or if the post's address has a word such as `print` or `tag` in it.
 - Nothing in a crawl shows which site copied which. Without a canonical link to the original, a mirror may win.
 - A host name has to be in ASCII (`xn--…`), or its page is left out.
 - The crawl's text is held in memory. 52,000 pages of real manuals (670 MB) took about 3 minutes and 600 MB, and 100,000 generated ones 40 seconds and 1.4 GB. Time grows with the square of one document's copies, and 5,000 take 9 seconds.

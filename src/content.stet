@@ -115,9 +115,7 @@ pub fn Content.has_heading(self, heading: [u64]) -> Bool {
   @headings.any(own => own.words == heading)
 }
 
-pub fn Content.title_repeats_headline(self) -> Bool {
-  @headline is some(headline) and has_run(@title, headline)
-}
+pub fn Content.title_repeats(self, heading: [u64]) -> Bool { has_run(@title, heading) }
 
 // Returns true if each has a headline that the other lacks. That tells apart pages that are mostly
 // a form letter, such as the notes for two releases.
@@ -130,5 +128,5 @@ pub fn Content.has_other_headline_than(self, other: Content) -> Bool {
 // doesn't announce "Rye".
 fn Content.announces(self, headline: [u64]) -> Bool {
   is_extended = @headline is some(own) and has_run(own, headline)
-  @has_heading(headline) or (has_run(@title, headline) and not is_extended)
+  @has_heading(headline) or (@title_repeats(headline) and not is_extended)
 }

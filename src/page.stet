@@ -3,6 +3,7 @@ import ./address { Address }
 import ./content { Content }
 import ./crawl { SavedPage }
 import ./declarations { Declarations }
+import ./lists
 import ./overlaps { Overlaps }
 import ./roundups { Roundup }
 import ./teasers
@@ -20,6 +21,7 @@ pub data Page {
   landing: PageId,  // Where its address leads, which is to itself unless it's a notice.
   translations: Set<PageId>,
   roundup: Roundup?,
+  only_lists_post: Bool = false,
 }
 
 pub fn Page.likeness(self, other: Page) -> Int { @content.phrases.likeness(other.content.phrases) }
@@ -50,6 +52,10 @@ pub fn examine(take saved: List<SavedPage>) -> (List<Page>, Overlaps) {
       translations: translated[id],
       roundup: found_roundups[id],
     })
+  }
+
+  for id in 0..pages.size {
+    pages[id].only_lists_post = lists.listed_post(pages, id, overlaps) is not none
   }
 
   (pages, overlaps)

@@ -7,6 +7,7 @@ import ./page { Page, PageId }
 // The first of these on which two pages differ decides between them.
 pub table Merit | explanation: Str {
   end_of_claims | "each of its aliases names an address other than its own"
+  own_page      | "is the post's own page, and not a list that shows it"
   most_named    | "is named as preferred by the most copies, itself included"
   main_view     | "looks least like a print view, a tag page or a mirror"
   no_query      | "has no query"
@@ -19,9 +20,11 @@ pub table Merit | explanation: Str {
 data Standing { end: End, votes: Int = 0 }
 
 // Lower is better.
-fn Merit.rank(self, id: PageId, address: Address, standing: Standing) -> Int {
+fn Merit.rank(self, id: PageId, page: Page, standing: Standing) -> Int {
+  address = page.address
   match self {
     :end_of_claims => standing.end.hops
+    :own_page => Int(page.only_lists_post)
     :most_named => -standing.votes
     :main_view => count_signs_of_a_copy(address)
     :no_query => Int(address.text.has('?'))
@@ -37,7 +40,7 @@ const signs_of_a_copy: List<Text> = [
 
 const not_a_letter = ascii_set_where(c => c is not 'a'..='z')
 
-fn count_signs_of_a_copy(address: Address) -> Int {
+pub fn count_signs_of_a_copy(address: Address) -> Int {
   lower = address.text.lower_ascii()
   lower.split_in(not_a_letter).filter(word => signs_of_a_copy.has(word)).size
 }
@@ -54,7 +57,7 @@ pub fn Preference.among(pages: [Page], verdicts: [Verdict]) -> Preference {
   }
 
   ranks = List.filled_by(pages.size, id => {
-    Merit.all.map(merit => merit.rank(id, pages[id].address, standings[id]))
+    Merit.all.map(merit => merit.rank(id, pages[id], standings[id]))
   })
 
   Preference { standings, ranks }

@@ -21,7 +21,7 @@ pub fn mark(edit contents: [Content], saved: [SavedPage]) {
 
 // Returns how many words come before the teasers, or none unless the page is one post with teasers.
 fn find_start(page: Content, headlines: Headlines, contents: [Content]) -> Size? {
-  if not page.title_repeats_headline() or page.article_count >= 2 { return none }
+  if not page.title_repeats(try page.headline) or page.article_count >= 2 { return none }
 
   // A tag page may have the name of its first post, and then it's that post's heading that counts.
   own = page.lead_in.filter(heading => heading.words == page.headline)

@@ -1,0 +1,46 @@
+// Finds the pages that only list a post, such as the archive of a month with one post. They're
+// copies of it today, but may soon show something else.
+import ./content { Content }
+import ./overlaps { Overlaps }
+import ./page { Page, PageId }
+import ./preference { count_signs_of_a_copy }
+import ./sameness
+
+// Returns the post's own page, if this one only lists it.
+pub fn listed_post(pages: [Page], id: PageId, overlaps: Overlaps) -> PageId? {
+  page = pages[id]
+  if page.content.headings.all(heading => page.content.title_repeats(heading.words)) { return none }
+
+  try overlaps.candidates(id, sameness.claimed_percent).first_where(other => {
+    post = pages[other]
+    post.address.host == page.address.host
+      and shows_as_entry(page.content, post.content)
+      and count_signs_of_a_copy(post.address) <= count_signs_of_a_copy(page.address)
+      and could_be_copies(pages, id, other)
+  })
+}
+
+// This is the bar for a claim, since a third page can bring two that meet it into one document.
+fn could_be_copies(pages: [Page], a: PageId, b: PageId) -> Bool {
+  not (pages[a].declared.is_notice or pages[b].declared.is_notice)
+    and sameness.difference(pages, a, b, is_claimed: true) is none
+}
+
+// A post may in turn show the front page's headline, which is the site's name. Then the post is the
+// one whose headline stands closer above the text.
+fn shows_as_entry(page: Content, post: Content) -> Bool {
+  if not has_untitled_headline_of(page, post) { return false }
+  if not has_untitled_headline_of(post, page) { return true }
+
+  closest = page.headings.last_where(heading => {
+    2 * heading.words_before < page.word_count
+      and (heading.words == page.headline or heading.words == post.headline)
+  })
+
+  closest?.words != page.headline
+}
+
+fn has_untitled_headline_of(page: Content, post: Content) -> Bool {
+  headline = post.headline else return false
+  post.title_repeats(headline) and page.has_heading(headline) and not page.title_repeats(headline)
+}

@@ -1,0 +1,55 @@
+import ./samples { canonical, prose, reasons_for, results, saved }
+
+fn post() -> Text { "<title>Rye - Crumb</title><h1>Rye</h1>{prose("rye")}" }
+
+fn archive() -> Text {
+  "<title>May - Crumb</title><h1>May</h1><h2>Rye</h2>{prose("rye")}"
+}
+
+test "a page only lists a post if every condition holds" {
+  (list, link, own_page) = each(
+    (archive(), "//other.example/rye-bread", post()),
+    (archive(), "/print/rye", post()),
+    (archive(), "/may/rye", "<title>Crumb</title><h1>Rye</h1>{prose("rye")}"),
+    ("<title>May: Rye</title><h2>Rye</h2>{prose("rye")}", "/may/rye", post()),
+    ("<title>May</title><b>Rye</b>{prose("rye")}", "/may/rye", post()),
+  )
+  expect results([saved("/may", list), saved(link, own_page)]) == ["/may {link}"]
+}
+
+test "a post's address may look as much like a copy as the list's" {
+  expect results([saved("/tag/a", archive()), saved("/tag/a/rye", post())]) == ["/tag/a/rye /tag/a"]
+}
+
+test "a page with the same headline and other text isn't the listed post" {
+  pages = [
+    saved("/may", archive()),
+    saved("/rye", "<title>Rye</title><h1>Rye</h1>{prose("other")}"),
+    saved("//mirror.example/", prose("rye")),
+  ]
+  expect results(pages) == ["/may //mirror.example/", "/rye"]
+}
+
+test "a list loses even if more copies name it" {
+  mirror = saved("//mirror.example/", canonical("//blog.example/may") + post())
+  pages = [saved("/may", canonical("/may") + archive()), saved("/may/rye", post()), mirror]
+  expect results(pages) == ["/may/rye /may //mirror.example/"]
+  expect reasons_for("/may/rye", pages) == ["is the post's own page, and not a list that shows it"]
+}
+
+test "a list loses to a post that it only resembles enough through a third copy" {
+  pages = [
+    saved("/may", archive()),
+    saved("/may/rye", post() + prose("more", 33)),
+    saved("/may/rye/print", post() + prose("more", 15)),
+  ]
+  expect results(pages) == ["/may/rye /may /may/rye/print"]
+}
+
+test "a post doesn't list the front page by showing the site's name" {
+  body = "<h1>Crumb</h1><h2>Rye</h2>{prose("rye")}"
+  expect results([
+    saved("/", "<title>Crumb</title>{body}"),
+    saved("/rye", "<title>Rye</title>{body}"),
+  ]) == ["/rye /"]
+}
