@@ -53,3 +53,9 @@ test "a post doesn't list the front page by showing the site's name" {
     saved("/rye", "<title>Rye</title>{body}"),
   ]) == ["/rye /"]
 }
+
+test "lists of one post are all copies of it, whatever they're called" {
+  tag = "<title>Bread - Crumb</title><h1>Bread</h1><h2>Rye</h2>{prose("rye")}"
+  expect results([saved("/may", archive()), saved("/may/rye", post()), saved("/tag/bread", tag)])
+    == ["/may/rye /may /tag/bread"]
+}
