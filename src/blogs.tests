@@ -156,6 +156,8 @@ fn Copies.pages(self) -> List<SavedPage> {
   pages
 }
 
-test "no list takes the address of a post that doesn't name it" (copies: Copies) {
-  expect samples.documents(copies.pages()).any(document => document.address == Topic.rye.link())
+test "a post is one result with every list that shows just it, and keeps its address" (
+  copies: Copies,
+) {
+  expect samples.documents(copies.pages()).map(document => document.address) == [Topic.rye.link()]
 }
