@@ -31,3 +31,4 @@
 - In finding a post's teasers, the name of the site or of a tag isn't another post's headline, if the page with that headline goes straight on to a post's. Where a page repeats its own headline above its text, the last of those gives its prominence.
 - Pages that quote several posts can be copies of each other, if they quote the same ones.
 - In finding a page that only lists a post, a copy is any page that a claim could merge it with. If each of two pages would list the other, as when a post shows the site's name, the post is the one whose headline stands closer above the text.
+- A page that only lists a post is compared under the post's headline, and not under its own name.

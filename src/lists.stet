@@ -6,18 +6,31 @@ import ./page { Page, PageId }
 import ./preference { count_signs_of_a_copy }
 import ./sameness
 
-// Returns the post's own page, if this one only lists it.
-pub fn listed_post(pages: [Page], id: PageId, overlaps: Overlaps) -> PageId? {
+// Sets `only_lists_post` for each such page, and gives it the post's headline. With their own
+// names, such as "May" and "Bread", two lists of one post would seem to be different posts.
+pub fn mark(edit pages: [Page], overlaps: Overlaps) {
+  headlines = List.filled_by(pages.size, id => listed_headline(pages, id, overlaps))
+  for id, headline in headlines {
+    if headline is none { continue }
+    pages[id].only_lists_post = true
+    pages[id].content.headline = headline
+  }
+}
+
+// Returns the headline of the post that the page only lists, if there is one.
+fn listed_headline(pages: [Page], id: PageId, overlaps: Overlaps) -> List<u64>? {
   page = pages[id]
   if page.content.headings.all(heading => page.content.title_repeats(heading.words)) { return none }
 
-  try overlaps.candidates(id, sameness.claimed_percent).first_where(other => {
+  listed = try overlaps.candidates(id, sameness.claimed_percent).first_where(other => {
     post = pages[other]
     post.address.host == page.address.host
       and shows_as_entry(page.content, post.content)
       and count_signs_of_a_copy(post.address) <= count_signs_of_a_copy(page.address)
       and could_be_copies(pages, id, other)
   })
+
+  pages[listed].content.headline
 }
 
 // This is the bar for a claim, since a third page can bring two that meet it into one document.

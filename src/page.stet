@@ -54,9 +54,6 @@ pub fn examine(take saved: List<SavedPage>) -> (List<Page>, Overlaps) {
     })
   }
 
-  for id in 0..pages.size {
-    pages[id].only_lists_post = lists.listed_post(pages, id, overlaps) is not none
-  }
-
+  lists.mark(edit pages, overlaps)
   (pages, overlaps)
 }
