@@ -124,3 +124,18 @@ test "a post doesn't lose to a print view that has a better title" {
     "    - shares 100% of the text with https://crumb.example/rye",
   ]
 }
+
+test "readers' comments don't count against a print view" {
+  comments = """
+    <ol class="commentlist"><li>I tried this on Sunday with dark flour from our mill and the middle
+    came out gummy, perhaps since my oven runs cold. My grandmother always added a boiled potato and
+    some treacle, which kept her loaves moist through the winter. Could fennel replace caraway for
+    children who pick every seed out of their sandwiches at school?</li></ol>
+    """
+  expect outline([at("/rye", rye() + comments), at("/rye/print", canonical("/rye") + rye())]) == [
+    "https://crumb.example/rye",
+    "  - each of its aliases names an address other than its own",
+    "  alias https://crumb.example/rye/print",
+    "    - names https://crumb.example/rye as canonical, and shares 100% of the text",
+  ]
+}
