@@ -40,6 +40,21 @@ test "the frame around the content is dropped" {
   expect texts("<article><header>Rye</header>Post</article>") == ["Rye", "Post"]
 }
 
+test "readers' comments are dropped under each of their names, wherever it's given" {
+  name = each("comments", "commentlist", "comment-list", "comments-area", "CommentList")
+  label = each("id={name}", "class={name}", "class='wide {name}'")
+  tag = each("ol", "div", "section")
+  expect texts("<p>Post<{tag} {label}><li class=comment>Thanks<li>Me too</{tag}><p>End")
+    == ["Post", "End"]
+  expect texts("<{tag} {label}><main>Post</main></{tag}>") == ["Post"]
+  expect texts("<h2 {label}>Replies</h2><{tag} class='post {name}'>Post</{tag}>")
+    == ["Replies", "Post"]
+}
+
+test "a forum's thread of comments is its text" {
+  expect texts("<div class=comment>Why?</div><div id=comment>Because</div>") == ["Why?", "Because"]
+}
+
 test "a frame doesn't take the content with it" {
   expect texts("<div><button>Menu</div>Post<button>Like</button>") == ["Menu", "Post"]
   expect texts("<div><nav>Home<p>Post</div>") == ["Home", "Post"]
