@@ -27,7 +27,9 @@ The exit code is 1 if some lines of the list were left out, which are named on s
 
 ## How it decides
 
-Python's html.parser reads each page, in a sandbox. Menus, sidebars, comments and the site's template are dropped, and what's left is compared by its three-word phrases. A canonical link or a refresh redirect is a *claim*, which lowers the share of text that two pages need in common:
+Python's html.parser reads each page, in a sandbox. Menus, sidebars, comments and the site's template are dropped, and what's left is compared by its three-word phrases. Comments are known by the class or id `comments`, `commentlist`, `comment-list` or `comments-area`. Under any other name they count as text, and that includes a bare `comment`, since a forum's threads are made of those.
+
+A canonical link or a refresh redirect is a *claim*, which lowers the share of text that two pages need in common:
 
 | | With a claim | Without |
 |-|-|-|

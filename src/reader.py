@@ -28,9 +28,10 @@ IMPLIED_ENDS = {
 
 # A page's frame is what surrounds its content. It's known by a tag, or by a role, class or id.
 FRAME_TAGS = {"aside", "button", "dialog", "footer", "nav", "select"}
+# A bare "comment" isn't among the names, since a forum's threads are made of those.
 FRAME_NAMES = set(
-    """banner breadcrumb breadcrumbs comments complementary contentinfo footer masthead menu nav
-    navbar navigation sidebar site-footer site-header""".split()
+    """banner breadcrumb breadcrumbs comment-list commentlist comments comments-area complementary
+    contentinfo footer masthead menu nav navbar navigation sidebar site-footer site-header""".split()
 )
 CONTENT_NAMES = {"content", "main", "page", "post", "wrapper"}
 
