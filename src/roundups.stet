@@ -12,8 +12,12 @@ pub const same_post_percent = 50
 // `quoted` may have fewer than two pages, if the markup lists posts that weren't crawled.
 pub data Roundup { post_count: Int, quoted: List<PageId> }
 
-// A page is quoted in full, or by a teaser, which is its headline and its opening words.
-data Quote { source: PageId, is_teaser: Bool }
+type Extent =
+  | teaser    // its headline and its opening words
+  | abridged  // those, and enough of the rest that a claim could merge the two pages
+  | full
+
+data Quote { source: PageId, extent: Extent }
 
 pub fn find(contents: [Content], overlaps: Overlaps) -> List<Roundup?> {
   var quotes = List.filled(contents.size, List<Quote>())
@@ -24,19 +28,18 @@ pub fn find(contents: [Content], overlaps: Overlaps) -> List<Roundup?> {
     .filled_by(contents.size, id => id)
     .filter(id => contents[id].is_telling())
     .sorted_by(id => contents[id].word_count)
-  for source in sources {
-    headline = contents[source].headline else continue
-    candidates = by_heading.get(headline) else panic("a headline is one of its page's headings")
-    if contents[source].opening is not none {
-      credit(Quote { source, is_teaser: true }, candidates, contents, edit quotes)
+  for extent in [Extent.teaser, :full, :abridged] {
+    for source in sources {
+      quote = Quote { source, extent }
+      if extent == :full {
+        percent = copy_percent * quote.text(contents).count() / contents[source].phrases.count()
+        credit(quote, overlaps.candidates(source, percent), contents, edit quotes)
+      } else if contents[source].headline is some(headline)
+          and contents[source].opening is not none {
+        candidates = by_heading.get(headline) else panic("a headline is one of its page's headings")
+        credit(quote, candidates, contents, edit quotes)
+      }
     }
-  }
-
-  for source in sources {
-    quote = Quote { source, is_teaser: false }
-    full_percent = copy_percent * quote.text(contents).count() / contents[source].phrases.count()
-    candidates = overlaps.candidates(source, min(full_percent, claimed_percent))
-    credit(quote, candidates, contents, edit quotes)
   }
 
   List.filled_by(contents.size, id => as_roundup(id, contents, quotes))
@@ -85,30 +88,25 @@ fn credit(quote: Quote, candidates: [PageId], contents: [Content], edit quotes: 
 
 fn Quote.is_in(self, id: PageId, contents: [Content]) -> Bool {
   page = contents[id].phrases
-  has_text = @text(contents).is_within(page, copy_percent)
-  if not @is_teaser {
-    return has_text or shows_most_of(contents[id], contents[@source])
+  post = contents[@source].phrases
+  match @extent {
+    :full => @text(contents).is_within(page, copy_percent)
+    :abridged =>
+      @opening(contents).is_within(page, copy_percent) and page.likeness(post) >= claimed_percent
+    // A page opens as its own copies do, and that's no teaser.
+    :teaser =>
+      @opening(contents).is_within(page, copy_percent) and not page.is_within(post, claimed_percent)
   }
-
-  // A page opens as its own copies do, and that's no teaser.
-  has_text and not page.is_within(contents[@source].phrases, claimed_percent)
 }
 
-// A post that's cut short still counts as quoted in full, if enough is left for a claim to merge.
-fn shows_most_of(page: Content, post: Content) -> Bool {
-  (some(headline), some(opening)) = (post.headline, post.opening) else return false
-  page.has_heading(headline)
-    and opening.is_within(page.phrases, copy_percent)
-    and post.phrases.is_within(page.phrases, claimed_percent)
+fn Quote.opening(self, contents: [Content]) -> read Phrases {
+  contents[@source].opening else panic("only a post with an opening is quoted in part")
 }
 
 // A post's teasers are left out. Otherwise a list that shows the post and one of those that it
 // suggests would seem to quote just one.
 fn Quote.text(self, contents: [Content]) -> read Phrases {
-  if @is_teaser {
-    return contents[@source].opening else panic("a teaser's source has an opening")
-  }
-
+  if @extent == :teaser { return @opening(contents) }
   contents[@source].before_teasers else contents[@source].phrases
 }
 
@@ -120,7 +118,7 @@ fn Quote.is_of_same_post(self, other: Quote, contents: [Content]) -> Bool {
 
 fn Quote.is_part_of(self, other: Quote, contents: [Content]) -> Bool {
   if not @text(contents).is_within(other.text(contents), same_post_percent) { return false }
-  if not @is_teaser or other.is_teaser { return true }
+  if @extent != :teaser or other.extent == :teaser { return true }
 
   // A post that opens in its own words may have another's opening further down, to suggest it.
   whole = contents[other.source]
