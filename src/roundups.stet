@@ -80,6 +80,7 @@ fn credit(quote: Quote, candidates: [PageId], contents: [Content], edit quotes: 
   for id in candidates {
     is_repeat = quotes[id].any(earlier => {
       is_same_post.get_or_insert_by(earlier, () => quote.is_of_same_post(earlier, contents))
+        and not quote.only_suggests(earlier, contents[id], contents)
     })
 
     if id != quote.source and not is_repeat and quote.is_in(id, contents) { quotes[id].push(quote) }
@@ -111,17 +112,21 @@ fn Quote.text(self, contents: [Content]) -> read Phrases {
 }
 
 fn Quote.is_of_same_post(self, other: Quote, contents: [Content]) -> Bool {
-  @is_part_of(other, contents)
-    or other.is_part_of(self, contents)
+  @text(contents).is_within(other.text(contents), same_post_percent)
+    or other.text(contents).is_within(@text(contents), same_post_percent)
     or contents[@source].phrases.likeness(contents[other.source].phrases) >= same_post_percent
 }
 
-fn Quote.is_part_of(self, other: Quote, contents: [Content]) -> Bool {
-  if not @text(contents).is_within(other.text(contents), same_post_percent) { return false }
-  if @extent != :teaser or other.extent == :teaser { return true }
-
-  // A post that opens in its own words may have another's opening further down, to suggest it.
-  whole = contents[other.source]
-  (some(headline), some(opening)) = (contents[@source].headline, whole.opening) else return true
-  whole.has_heading(headline) or opening.is_within(@text(contents), same_post_percent)
+// A post may have another's opening further down, with no heading, to suggest it. A page that gives
+// each its headline quotes two posts, though their texts overlap.
+fn Quote.only_suggests(self, other: Quote, page: Content, contents: [Content]) -> Bool {
+  if @extent == :teaser or other.extent != :teaser { return false }
+  post = contents[@source]
+  suggested = contents[other.source]
+  (some(ours), some(theirs), some(opening)) =
+    (post.headline, suggested.headline, post.opening) else return false
+  not post.has_heading(theirs)
+    and page.has_heading(ours)
+    and not opening.is_within(other.opening(contents), same_post_percent)
+    and post.phrases.likeness(suggested.phrases) < same_post_percent
 }

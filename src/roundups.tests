@@ -95,3 +95,14 @@ test "a tag page quotes both a post and one whose opening it has without a headi
   expect results([saved("/rye", rye), saved("/oat", post("oat", 200)), saved("/tag", tag)])
     == ["/oat", "/rye", "/tag"]
 }
+
+test "a stock phrase that opens one page doesn't make a second quote" {
+  notice = "<h1>Terms</h1>{prose("terms", 10)}{prose("stock", 12)}{prose("legal", 80)}"
+  long = "<h1>Range</h1>{prose("range", 900)}{prose("stock", 12)}{prose("legal", 80)}"
+  pages = [
+    saved("/terms", notice),
+    saved("/new", "<h1>Range</h1>{prose("stock", 12)}{prose("new", 200)}"),
+    saved("/old", long),
+  ]
+  expect reasons_for("/old", pages) == ["the only copy"]
+}
