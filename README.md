@@ -58,7 +58,7 @@ The rest is only tested: reading the list and the HTML, turning text into phrase
 ## Limits
 
 - An unlabeled sidebar is only recognized if it has its own element and the crawl has three different pages with it. Otherwise it counts as text, and short posts beside a very long one are told apart only by their headlines.
-- A post with teasers is still taken for a page that quotes several, and split from copies that aren't, if its title doesn't repeat its headline, or the teasers are as prominent as the headline, begin before 70% of its words, or are `<article>`s while the post isn't one. In turn, a list can pass for one post if it has the title and headline of its long first post, or gives that post no heading, and the rest have lesser headings. A heading that's dropped as the site's template counts as none. And if a post with a single teaser misses the rule, a list of just those two posts looks like a copy of it.
+- A post with teasers is still taken for a page that quotes several, and split from copies that aren't, if its title doesn't repeat its headline, or the teasers are as prominent as the headline, begin before 70% of its words, or are `<article>`s while the post isn't one. In turn, a list can pass for one post if it has the title and headline of its long first post, or gives that post no heading, and the rest have lesser headings. An entry that's dropped as the site's template counts as none. And if a post with a single teaser misses the rule, a list of just those two posts looks like a copy of it.
 - A list can still win if the post's title doesn't repeat its headline, if the list's title does, if the post has the list's name as a heading between its headline and its text, or if the post's address has a word such as `print` or `tag` in it.
 - Nothing in a crawl shows which site copied which. Without a canonical link to the original, a mirror may win.
 - A host name has to be in ASCII (`xn--…`), or its page is left out.

@@ -3,7 +3,6 @@
 import ./crawl { SavedPage }
 import ./report { Document }
 import ./samples { canonical, prose, saved }
-import ./template
 
 type Topic = rye | oat | malt | corn
 type Level = Int where 1 <= it <= 3
@@ -98,18 +97,24 @@ test "a list of several posts is never in one result with any of them" (
   tag: TagPage,
 ) {
   pages = pages_of(posts, level) + [saved("/tag", tag.html())]
-  if not has_template_heading(pages) { expect samples.results(pages).has("/tag") }
+  expect samples.results(pages).has("/tag")
 }
 
-// Returns true if one of the last page's headings is on most pages. That makes it the site's
-// template, and not an entry of this list.
-fn has_template_heading(pages: [SavedPage]) -> Bool {
-  var trimmed = copy pages
-  template.remove(edit trimmed)
-  last = pages.size - 1
-  pages[last].markup.blocks.any(block => {
-    block.heading is not none and not trimmed[last].markup.blocks.has(block)
-  })
+// Generated blogs seldom have one heading on most of their pages, as a site's template is.
+test "a list of several posts stays apart, even if every post suggests one of them" {
+  posts = [Post { suggested: [:oat], print_view: each(:missing, :with_teasers) }; 4]
+  (lead, other) = each((Topic.rye, Topic.oat), (Topic.oat, Topic.rye))
+  tag = TagPage {
+    lead,
+    lead_words: each(150, post_words),
+    others: [other],
+    name_level: each(none, 1),
+    lead_level: each(1, 2, 3),
+    others_level: each(1, 2, 3),
+    names_lead: true,
+  }
+
+  expect samples.results(pages_of(posts, 1) + [saved("/tag", tag.html())]).has("/tag")
 }
 
 table Index | link: Str    | title: Str {

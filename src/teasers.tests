@@ -73,9 +73,11 @@ test "a post may repeat its headline, or share it with the posts that it suggest
   post = "{title}<h1>Rye</h1>{prose("rye", 50)}<h2>Rye</h2>{prose("recipe", 50)}"
   expect not is_roundup(post + two_teasers("h2"), [saved("/print", post)])
 
+  // Without one more post, the headline is on most pages, and is dropped as the site's template.
+  more: List<SavedPage> = each([], [saved("/corn", prose("corn"))])
   earlier = ["a", "b"].map(week => saved("/{week}", "{title}<h1>Rye</h1>{prose(week)}"))
   suggested = "<h2>Rye</h2>{prose("a", 14)}<h2>Rye</h2>{prose("b", 14)}"
-  expect not is_roundup("{title}<h1>Rye</h1>{prose("rye")}{suggested}", earlier)
+  expect not is_roundup("{title}<h1>Rye</h1>{prose("rye")}{suggested}", earlier + more)
 }
 
 test "teasers still count as text" {
@@ -95,13 +97,14 @@ test "a list quotes both a post and one that the post suggests" {
     == ["the only copy", "kept apart from the posts that it quotes: /oat, /rye"]
 }
 
-test "a teaser that's on most of a site's pages doesn't make one of them a list" {
+test "a teaser that's on most of a site's pages is judged as any other is" {
   pages = ["rye", "corn", "spelt"].map(topic => {
     saved("/{topic}", "<title>{topic}</title><h1>{topic}</h1>{prose(topic)}{teaser("h2", "oat")}")
   })
 
-  copied = saved("/rye/1", "<title>Bread</title><h1>rye</h1>{prose("rye")}{teaser("h2", "oat")}")
+  (name, expected) = each(("Rye", "/rye /rye/1"), ("Bread", "/rye"))
+  copied = saved("/rye/1", "<title>{name}</title><h1>rye</h1>{prose("rye")}{teaser("h2", "oat")}")
   expect results(
     other_posts() + pages + [copied, saved("/barley", prose("x") + teaser("h2", "oat"))]
-  ).has("/rye /rye/1")
+  ).has(expected)
 }

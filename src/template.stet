@@ -18,12 +18,60 @@ pub fn remove(edit pages: [SavedPage]) {
   for _, ids in sites {
     site = ids.map(id => passages_of(pages[id].markup.blocks))
     template = find_template(site)
+    places = site.map(page => {
+      Set.of(page.filter(passage => template.has(passage)).map(passage => passage.place))
+    })
+
+    var posts = Set<Start>()
+    for at, id in ids { posts.extend(starts_of(pages[id].markup.blocks, places[at])) }
     for at, id in ids {
-      places =
-        Set.of(site[at].filter(passage => template.has(passage)).map(passage => passage.place))
-      pages[id].markup.blocks.retain(block => not places.has(block.place))
+      remove_places(edit pages[id].markup.blocks, places[at], posts)
     }
   }
+}
+
+// A post that most pages suggest has its headline on them all. That heading stays wherever it's
+// above the post's first words, or a list of that post and another would pass for the other's copy.
+fn remove_places(edit blocks: List<Block>, places: Set<u32>, posts: Set<Start>) {
+  blocks.retain(block => block.heading is not none or not places.has(block.place))
+  kept = List.filled_by(blocks.size, at => at).filter(at => {
+    not places.has(blocks[at].place) or (start_at(blocks, at) is some(start) and posts.has(start))
+  })
+
+  blocks = kept.map(at => blocks[at])
+}
+
+// A heading, and the first words of the text under it.
+data Start { heading: List<u64>, opening: List<u64> }
+
+// Returns how a page's own text starts, under each of its own headings above that.
+fn starts_of(blocks: [Block], template: Set<u32>) -> List<Start> {
+  var headings = List<List<u64>>()
+  for block in blocks {
+    if template.has(block.place) { continue }
+    if block.heading is not none {
+      headings.push(words(block.text))
+    } else if opening_of(block) is some(opening) {
+      return headings.map(heading => Start { heading, opening })
+    }
+  }
+
+  []
+}
+
+// Returns none if the heading is followed by another before any telling text.
+fn start_at(blocks: [Block], heading_at: Int) -> Start? {
+  next = try blocks[heading_at + 1..].first_where(block => {
+    block.heading is not none or opening_of(block) is not none
+  })
+
+  if next.heading is not none { return none }
+  Start { heading: words(blocks[heading_at].text), opening: try opening_of(next) }
+}
+
+fn opening_of(block: Block) -> List<u64>? {
+  text = words(block.text)
+  if text.size < telling_words { none } else { text[..telling_words] }
 }
 
 fn passages_of(blocks: [Block]) -> List<Passage> {

@@ -30,3 +30,16 @@ test "a larger site may have two templates" {
   pages = List.filled_by(20, n => saved("/{n}", "{prose("side{n % 2}x")}<div>{prose("post{n}x")}"))
   expect block_counts(pages).all(count => count == 1)
 }
+
+test "a repeated heading is kept only above the first words of the post that it names" {
+  (teaser, kept) = each(
+    ("<h2>Oat</h2>{prose("oat", 10)}", 3),
+    ("<h2>OAT!</h2><p>May 3{prose("oat", 10)}", 4),
+    ("<h2>Oat</h2>{prose("advert", 10)}", 2),
+    ("<h2>Read on</h2>{prose("oat", 10)}", 2),
+    ("<div><h2>Oat</h2>{prose("oat", 10)}</div>", 1),
+  )
+  pages = ["a", "b", "c"].map(link => framed(link, prose(link) + teaser))
+  expect block_counts(pages + [framed("oat", "<h1>Oat</h1>{prose("oat")}")])
+    == [kept, kept, kept, 2]
+}
