@@ -19,6 +19,7 @@
 - A file is left out if its path leaves the crawl's folder or goes through a symbolic link.
 - A page is read as UTF-16 if it has that byte-order mark, as UTF-8 if it's valid, and otherwise in its declared charset or Windows-1252.
 - If a page has a `<main>`, only the text in it counts. Case and punctuation never count.
+- A `<header>` is dropped as the site's, unless it's in a `<main>`, an `<article>`, a `<section>`, or an element named `post` or `entry`.
 - A template's text is on over half of a host's distinct pages, or on a quarter if that's at least ten. A post's headline above that post's first 10 words is never dropped as template, unless those words are too.
 - A page of under 10 words is merged only by a claim, with a page that has the same words. One with no words is merged only as a notice, or with notices that lead to it.
 - A refresh is a redirect if it leads elsewhere within 30 seconds, and it overrides the page's canonical links.

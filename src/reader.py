@@ -34,6 +34,9 @@ FRAME_NAMES = set(
     contentinfo footer masthead menu nav navbar navigation sidebar site-footer site-header""".split()
 )
 CONTENT_NAMES = {"content", "main", "page", "post", "wrapper"}
+# A <header> inside one of these is a post's, and not the site's.
+ENTRY_TAGS = {"article", "section"}
+ENTRY_NAMES = {"entry", "post"}
 
 
 @dataclass
@@ -46,6 +49,7 @@ class Element:
     heading: int | None = None
     article: int | None = None
     in_main: bool = False
+    in_entry: bool = False
     is_frame: bool = False
     holds_main: bool = False
     unnamed_boxes: int = 0
@@ -135,7 +139,8 @@ class PageParser(HTMLParser):
         parent = self.stack[-1]
         names = " ".join(attributes.get(key, "") for key in ("role", "class", "id")).lower().split()
         is_main = tag == "main" or attributes.get("role") == "main"
-        is_site_header = tag == "header" and not parent.in_main and parent.article is None
+        is_entry = tag in ENTRY_TAGS or not ENTRY_NAMES.isdisjoint(names)
+        is_site_header = tag == "header" and not parent.in_main and not parent.in_entry
         is_named_frame = not FRAME_NAMES.isdisjoint(names) and CONTENT_NAMES.isdisjoint(names)
         is_frame = tag in FRAME_TAGS or is_site_header or (is_named_frame and tag not in HEADINGS)
         starts_article = tag == "article" and parent.article is None
@@ -148,6 +153,7 @@ class PageParser(HTMLParser):
                 heading=HEADINGS.get(tag),
                 article=len(self.blocks) if starts_article else parent.article,
                 in_main=is_main or parent.in_main,
+                in_entry=is_entry or parent.in_entry,
                 is_frame=is_frame,
                 holds_main=is_main,
             )

@@ -40,6 +40,15 @@ test "the frame around the content is dropped" {
   expect texts("<article><header>Rye</header>Post</article>") == ["Rye", "Post"]
 }
 
+test "a header is the site's unless it's inside the content" {
+  post = "<div><header>Rye</header>Post"
+  entry = each("<main>", "<article>", "<section>", "<div class=post>", "<li class='old entry'>")
+  expect texts(entry + post) == ["Rye", "Post"]
+  expect texts(each("<div id=page>", "<div class=wrapper>", "<section></section>") + post)
+    == ["Post"]
+  expect texts("{entry}<header class=site-header>Blog</header>Post") == ["Post"]
+}
+
 test "readers' comments are dropped under each of their names, wherever it's given" {
   name = each("comments", "commentlist", "comment-list", "comments-area", "CommentList")
   label = each("id={name}", "class={name}", "class='wide {name}'")

@@ -106,3 +106,13 @@ test "a stock phrase that opens one page doesn't make a second quote" {
   ]
   expect reasons_for("/old", pages) == ["the only copy"]
 }
+
+test "a tag page quotes posts whose headlines are in their own headers" {
+  (rye, oat) = (post_with_header("rye", 200), post_with_header("oat", 200))
+  pages = [saved("/rye", rye), saved("/oat", oat), saved("/t", rye + post_with_header("oat", 20))]
+  expect results(pages) == ["/oat", "/rye", "/t"]
+}
+
+fn post_with_header(topic: Str, word_count: Size) -> Text {
+  "<div class=post><header><h2>On {topic}</h2></header>{prose(topic, word_count)}</div>"
+}
