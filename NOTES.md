@@ -21,6 +21,7 @@
 - If a page has a `<main>`, only the text in it counts. Case and punctuation never count.
 - A `<header>` is dropped as the site's, unless it's in a `<main>`, an `<article>`, a `<section>`, or an element named `post` or `entry`.
 - A template's text is on over half of a host's distinct pages, or on a quarter if that's at least ten. A post's headline above that post's first 10 words is never dropped as template, unless those words are too.
+- Two pages aren't merged, even by a claim, if each has a heading that its title repeats and the other lacks, and that was dropped in a menu, a sidebar or the template, which had over 30% of the characters that it and the kept text have together. They may be different posts. Between hosts, this holds only if neither has a headline left.
 - A page of under 10 words is merged only by a claim, with a page that has the same words. One with no words is merged only as a notice, or with notices that lead to it.
 - A refresh is a redirect if it leads elsewhere within 30 seconds, and it overrides the page's canonical links.
 - A notice has under 10 words, or at most 50 that include "moved" or a form of "redirect". Any other redirect is tested against the text.

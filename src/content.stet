@@ -1,6 +1,7 @@
 // What a page says, in the form in which pages are compared.
 import ./phrases { Phrases, words }
-import ./reader { Block, HeadingLevel }
+import ./reader { Block, HeadingLevel, Markup }
+import ./sameness { claimed_percent }
 
 // Less text than this, such as "Loading" or "Photo", says nothing about which page it's from.
 pub const telling_words = 10
@@ -17,6 +18,9 @@ pub data Content {
   lead_in: List<Heading>,  // The headline, and the headings that follow it before any telling text.
   opening: Phrases?,       // How the first paragraph after the headline begins.
   article_count: Int,
+  // Headings in the title that were dropped along with much of the page, which may have been a
+  // post.
+  lost_headlines: List<List<u64>>,
   // The post's own text, if the page is one that ends with teasers.
   before_teasers: Phrases? = none,
 }
@@ -25,9 +29,9 @@ pub data Heading { words: List<u64>, level: HeadingLevel, words_before: Size }
 
 data Line { words: List<u64>, heading: HeadingLevel?, words_before: Size }
 
-pub fn Content.of(title_text: Str, blocks: [Block]) -> Content {
-  title = words(title_text)
-  lines = lines_of(blocks)
+pub fn Content.of(markup: Markup) -> Content {
+  title = words(markup.title)
+  lines = lines_of(markup.blocks)
   text = lines.flat_map(line => line.words)
   headline_at = find_headline(title, lines)
   Content {
@@ -38,7 +42,8 @@ pub fn Content.of(title_text: Str, blocks: [Block]) -> Content {
     headline: headline_at.map(at => without_view_words(lines[at].words)),
     lead_in: if headline_at is some(at) { find_lead_in(lines[at..]) } else { [] },
     opening: if headline_at is some(at) { find_opening(lines[at + 1..]) } else { none },
-    article_count: count_articles(blocks),
+    article_count: count_articles(markup.blocks),
+    lost_headlines: find_lost_headlines(title, markup),
   }
 }
 
@@ -101,6 +106,14 @@ fn Line.may_be_headline(self) -> Bool {
   @heading is not none and not without_view_words(@words).is_empty()
 }
 
+fn find_lost_headlines(title: [u64], markup: Markup) -> List<List<u64>> {
+  kept = markup.blocks.sum(block => block.text.char_count())
+  markup.dropped
+    .filter(heading => 100 * kept < claimed_percent * (kept + heading.char_count))
+    .map(heading => without_view_words(words(heading.text)))
+    .filter(heading => not heading.is_empty() and has_run(without_view_words(title), heading))
+}
+
 fn has_run(text: [u64], run: [u64]) -> Bool {
   for at in 0..text.size - run.size + 1 {
     if text[at..at + run.size] == run { return true }
@@ -122,6 +135,10 @@ pub fn Content.title_repeats(self, heading: [u64]) -> Bool { has_run(@title, hea
 pub fn Content.has_other_headline_than(self, other: Content) -> Bool {
   (some(ours), some(theirs)) = (@headline, other.headline) else return false
   not other.announces(ours) and not @announces(theirs)
+}
+
+pub fn Content.lost_other_headline_than(self, other: Content) -> Bool {
+  @lost_headlines.any(lost => not other.has_heading(lost) and not other.lost_headlines.has(lost))
 }
 
 // The title counts in case the page doesn't mark its headline as a heading. But "Rye, part 2"

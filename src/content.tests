@@ -1,7 +1,4 @@
-fn content_of(saved: Str) -> Content {
-  markup = reader.Reader.parse(saved)
-  Content.of(markup.title, markup.blocks)
-}
+fn content_of(saved: Str) -> Content { Content.of(reader.Reader.parse(saved)) }
 
 test "the headline is the heading that the title repeats" {
   page = content_of("<title>Rye at home | Crumb</title><h1>Crumb</h1><h2>Rye at home</h2><h3>Rye")

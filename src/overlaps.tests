@@ -1,9 +1,10 @@
-import ./reader { Block }
+import ./reader { Block, Markup }
 
 type Topic = Int where 0 <= it <= 4
 
 fn content_on(topics: [Topic]) -> Content {
-  Content.of("", topics.map(n => Block { text: "a{n} b{n} c{n} d{n} e{n} f{n}" }))
+  blocks = topics.map(n => Block { text: "a{n} b{n} c{n} d{n} e{n} f{n}" })
+  Content.of(Markup { blocks })
 }
 
 test "pages that share only a little aren't candidates" {

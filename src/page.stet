@@ -30,7 +30,7 @@ pub fn examine(take saved: List<SavedPage>) -> (List<Page>, Overlaps) {
   claim result.0.size == (old saved).size
 
   template.remove(edit saved)
-  var contents = saved.map(page => Content.of(page.markup.title, page.markup.blocks))
+  var contents = saved.map(page => Content.of(page.markup))
   teasers.mark(edit contents, saved)
   overlaps = Overlaps.of(contents)
   found_roundups = roundups.find(contents, overlaps)

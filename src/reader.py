@@ -6,7 +6,7 @@ from collections import Counter
 from dataclasses import dataclass
 from html.parser import HTMLParser
 
-from stet import Alternate, Block, Markup
+from stet import Alternate, Block, DroppedHeading, Markup
 
 HEADINGS = {f"h{level}": level for level in range(1, 7)}
 BLOCKS = set(HEADINGS) | set(
@@ -72,6 +72,7 @@ class PageParser(HTMLParser):
         self.title = self.language = self.base = self.refresh = None
         self.canonicals, self.alternates = [], []
         self.blocks = []  # Each is a Block, and whether it's in the main element.
+        self.dropped = []  # Each is a DroppedHeading, and whether it was in the main element.
         self.pieces = []  # The text since the last block ended.
         self.stack = [Element("")]
         self.open_tags = Counter()
@@ -105,7 +106,7 @@ class PageParser(HTMLParser):
                 pass
             # Only its own end tag drops a frame. One that was left open has swallowed the content.
             if element.is_frame and not element.holds_main:
-                del self.blocks[element.first_block :]
+                self.drop_frame(element)
 
     def handle_data(self, data):
         if not self.unread_depth:
@@ -165,6 +166,16 @@ class PageParser(HTMLParser):
         self.stack[-1].holds_main |= element.holds_main
         return element
 
+    def drop_frame(self, frame):
+        inside = self.blocks[frame.first_block :]
+        del self.blocks[frame.first_block :]
+        char_count = sum(len(block.text) for block, _ in inside)
+        self.dropped += [
+            (DroppedHeading(text=block.text, char_count=char_count), in_main)
+            for block, in_main in inside
+            if block.heading
+        ]
+
     def take_text(self):
         text = " ".join("".join(self.pieces).split())
         self.pieces.clear()
@@ -187,6 +198,7 @@ class PageParser(HTMLParser):
             refresh=self.refresh,
             alternates=self.alternates,
             blocks=main_blocks or [block for block, _ in self.blocks],
+            dropped=[heading for heading, in_main in self.dropped if in_main or not main_blocks],
         )
 
 

@@ -12,6 +12,9 @@ pub data Block {
   article: Size? = none,  // Which outermost <article> it's in.
 }
 
+// `char_count` is how much text was dropped along with the heading, itself included.
+pub data DroppedHeading { text: Text, char_count: Size }
+
 pub data Alternate { language: Text, link: Text }
 
 pub data Markup {
@@ -22,6 +25,7 @@ pub data Markup {
   refresh: Text? = none,  // As written, such as "0; url=/new".
   alternates: List<Alternate> = [],
   blocks: List<Block> = [],  // Without what's marked as a menu, a sidebar, a footer or comments.
+  dropped: List<DroppedHeading> = [],
 }
 
 pub port Reader {

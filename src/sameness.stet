@@ -38,5 +38,16 @@ pub fn difference(pages: [Page], first: PageId, second: PageId, is_claimed: Bool
     return :headline(likeness)
   }
 
+  if may_have_lost_different_posts(a, b) { return :too_little_text }
   none
+}
+
+// A post can be mistaken for a sidebar or a template, and then what's left, such as a note about
+// cookies, shows nothing. But two sites' sidebars hold different names too, so between hosts this
+// counts only if no headline is left.
+fn may_have_lost_different_posts(a: Page, b: Page) -> Bool {
+  a.content.lost_other_headline_than(b.content)
+    and b.content.lost_other_headline_than(a.content)
+    and (a.address.host == b.address.host
+      or (a.content.headline is none and b.content.headline is none))
 }

@@ -1,4 +1,4 @@
-import ./samples { prose, saved }
+import ./samples { canonical, prose, results, saved }
 
 fn compare(first: Str, second: Str, is_claimed: Bool) -> Difference? {
   difference(page.examine([saved("/a", first), saved("/b", second)]).0, 0, 1, is_claimed)
@@ -25,4 +25,48 @@ test "a few words need a claim and an exact match, and no words are never enough
   expect compare("My cat", "My cat", is_claimed: false) == :too_little_text
   expect compare(prose("cat", 9), prose("cat", 10), is_claimed: true) == :too_little_text
   expect compare("<img src=cat>", "<img src=dog>", is_claimed: true) == :too_little_text
+}
+
+fn titled(name: Str) -> Text { "<title>{name}</title><h1>{name}</h1>" }
+
+fn sidebar(html: Str) -> Text { "<div class='layout sidebar'>{html}</div>" }
+
+test "posts that were dropped as sidebars aren't merged on what's left" {
+  left = each("", "<h3>Cookies</h3>") + prose("cookie", 15)
+  rye = sidebar(titled("Rye") + prose("rye")) + left
+  other = sidebar(titled(each("Oat", "Rye, part 2")) + prose("oat")) + left
+  expect compare(rye, other, is_claimed: true) == :too_little_text
+  expect compare(rye, rye, is_claimed: false) is none
+}
+
+test "nor are posts that were dropped as templates, beside changing adverts" {
+  pages = ["rye", "oat"].flat_map(topic => {
+    ["a", "b", "c"].map(advert => {
+      post = canonical("//rye.example/?a") + titled(topic) + prose(topic)
+      saved("//{topic}.example/?{advert}", "{post}<div>{prose(advert, 15)}</div>")
+    })
+  })
+
+  expect not results(pages).any(line => line.contains("rye") and line.contains("oat"))
+}
+
+test "a dropped heading counts only if it's in the title, and took over 30% of the page with it" {
+  post = "<p>{"abcdef ".repeat(9)}abcdefg</p>"  // It has 70 characters.
+  (around, more, expected) = each(
+    ("<title>A, B</title>", 30, some(Difference.too_little_text)),
+    ("<title>A, B</title><main>", 30, some(Difference.too_little_text)),
+    ("<title>A, B</title>", 29, none),
+    ("<title>A</title>", 30, none),
+    ("<title>A, B</title><main>{post}</main>", 300, none),
+  )
+  pages = ["A", "B"].map(name => around + sidebar("<h1>{name}</h1>{"x".repeat(more)}") + post)
+  expect compare(pages[0], pages[1], is_claimed: false) == expected
+}
+
+test "a mirror still joins a post, though each site's long sidebar has its name" {
+  pages = ["crumb", "planet"].map(site => {
+    saved("//{site}.example/", "{sidebar(titled(site) + prose(site))}<h2>Rye</h2>{prose("rye")}")
+  })
+
+  expect results(pages) == ["//crumb.example/ //planet.example/"]
 }

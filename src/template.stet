@@ -4,7 +4,7 @@ import xxh
 import ./content { telling_words }
 import ./crawl { SavedPage }
 import ./phrases { words }
-import ./reader { Block }
+import ./reader { Block, DroppedHeading, Markup }
 
 // A post, its print view and a tag page give a post's text only two different settings.
 const settings_needed = 3
@@ -24,21 +24,24 @@ pub fn remove(edit pages: [SavedPage]) {
 
     var posts = Set<Start>()
     for at, id in ids { posts.extend(starts_of(pages[id].markup.blocks, places[at])) }
-    for at, id in ids {
-      remove_places(edit pages[id].markup.blocks, places[at], posts)
-    }
+    for at, id in ids { remove_places(edit pages[id].markup, places[at], posts) }
   }
 }
 
 // A post that most pages suggest has its headline on them all. That heading stays wherever it's
 // above the post's first words, or a list of that post and another would pass for the other's copy.
-fn remove_places(edit blocks: List<Block>, places: Set<u32>, posts: Set<Start>) {
+fn remove_places(edit markup: Markup, places: Set<u32>, posts: Set<Start>) {
+  char_count =
+    markup.blocks.sum(block => if places.has(block.place) { block.text.char_count() } else { 0 })
+  var blocks = replace(edit markup.blocks, [])
   blocks.retain(block => block.heading is not none or not places.has(block.place))
-  kept = List.filled_by(blocks.size, at => at).filter(at => {
-    not places.has(blocks[at].place) or (start_at(blocks, at) is some(start) and posts.has(start))
-  })
-
-  blocks = kept.map(at => blocks[at])
+  for at, block in blocks {
+    if not places.has(block.place) or (start_at(blocks, at) is some(start) and posts.has(start)) {
+      markup.blocks.push(block)
+    } else {
+      markup.dropped.push(DroppedHeading { text: block.text, char_count })
+    }
+  }
 }
 
 // A heading, and the first words of the text under it.
