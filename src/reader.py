@@ -76,6 +76,7 @@ class PageParser(HTMLParser):
         self.pieces = []  # The text since the last block ended.
         self.stack = [Element("")]
         self.open_tags = Counter()
+        self.has_main = False
         self.unread_tag, self.unread_depth = None, 0
 
     def handle_starttag(self, tag, attrs):
@@ -146,6 +147,7 @@ class PageParser(HTMLParser):
         is_frame = tag in FRAME_TAGS or is_site_header or (is_named_frame and tag not in HEADINGS)
         starts_article = tag == "article" and parent.article is None
         self.open_tags[tag] += 1
+        self.has_main |= is_main
         self.stack.append(
             Element(
                 tag,
@@ -189,7 +191,6 @@ class PageParser(HTMLParser):
 
     def markup(self):
         self.end_block()
-        main_blocks = [block for block, in_main in self.blocks if in_main]
         return Markup(
             title=self.title or "",
             language=self.language or "",
@@ -197,8 +198,8 @@ class PageParser(HTMLParser):
             canonicals=self.canonicals,
             refresh=self.refresh,
             alternates=self.alternates,
-            blocks=main_blocks or [block for block, _ in self.blocks],
-            dropped=[heading for heading, in_main in self.dropped if in_main or not main_blocks],
+            blocks=[block for block, in_main in self.blocks if in_main == self.has_main],
+            dropped=[heading for heading, in_main in self.dropped if in_main == self.has_main],
         )
 
 
