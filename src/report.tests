@@ -1,5 +1,6 @@
 // Tries the rules in NOTES.md on generated crawls, from the HTML to the report. What's expected
 // comes from how each page was made.
+import ./layouts { Layout, is_other_page }
 import ./samples { alternate, canonical, prose, refresh, saved }
 
 const page_count = 6
@@ -33,22 +34,58 @@ fn Body.html(self) -> Text {
   prose("rye", @rye_words) + prose("oat", @oat_words)
 }
 
-data Draft { body: Body, canonical: Target?, refresh: Target?, translation: Target? }
+type Site = blog | planet
 
-fn Draft.html(self) -> Text {
-  var html = ""
-  if @canonical is some(target) { html.add(canonical("{target}")) }
-  if @refresh is some(target) { html.add(refresh("{target}")) }
-  html + @body.html()
+table Lang | tag: Str {
+  english  | "en"
+  american | "en-US"
+  british  | "en_gb"
+  german   | "de"
 }
 
-// Each page is listed by its number. It calls its translation by a language that no other page
-// does.
-fn crawl_of(drafts: [Draft]) -> List<SavedPage> {
-  List.filled_by(drafts.size, id => {
-    link = drafts[id].translation.map(target => alternate("de-{id}", "{target}")) else ""
-    saved("{id}", link + drafts[id].html())
+fn may_be_one_language(a: Lang?, b: Lang?) -> Bool {
+  (some(first), some(second)) = (a, b) else return true
+  first == second or ([first, second].has(:english) and not [first, second].has(:german))
+}
+
+data Draft {
+  body: Body,
+  canonical: Target? = none,
+  refresh: Target? = none,
+  translation: Target? = none,
+  lang: Lang? = none,
+  site: Site = :blog,
+  is_print_view: Bool = false,  // It lacks its site's layout.
+}
+
+type Layouts = [Layout; 2]  // One for each site.
+
+fn link_to(drafts: [Draft], id: Int) -> Text {
+  "//{(drafts.get(id)?.site else :blog).name}.example/{id}"
+}
+
+// A page calls its translation by a language that no other page does.
+fn html_of(drafts: [Draft], id: Int, layouts: Layouts) -> Text {
+  draft = drafts[id]
+  var head = ""
+  if draft.lang is some(lang) { head.add("<html lang={lang.tag}>") }
+  if draft.translation is some(target) { head.add(alternate("de-{id}", link_to(drafts, target))) }
+  if draft.canonical is some(target) { head.add(canonical(link_to(drafts, target))) }
+  if draft.refresh is some(target) { head.add(refresh(link_to(drafts, target))) }
+  layout = if draft.is_print_view { Layout.plain } else { layouts[Int(draft.site)] }
+  head + layout.around(draft.site.name, draft.body.html())
+}
+
+// Each page is listed by its number.
+fn groups_of(drafts: [Draft], layouts: Layouts) -> List<List<Int>> {
+  pages = List.filled_by(drafts.size, id => {
+    SavedPage { ..saved(link_to(drafts, id), html_of(drafts, id, layouts)), listed_as: "{id}" }
   })
+
+  others = Site.all.flat_map(site => layouts[Int(site)].other_pages(site.name, page_count + 1))
+  samples.documents(pages + others)
+    .filter(document => not (is_other_page(document.address) and document.aliases.is_empty()))
+    .map(document => members_of(document))
 }
 
 // The chosen page comes first.
@@ -65,6 +102,7 @@ fn expect_harmless_merge(drafts: [Draft], a: Int, b: Int) {
   expect drafts[a].translation != b
   if is_notice(drafts, a) or is_notice(drafts, b) { return }
 
+  expect may_be_one_language(drafts[a].lang, drafts[b].lang)
   (first, second) = (drafts[a].body, drafts[b].body)
   in_both = first.words_shared_with(second)
   expect in_both > 0 and 10 * in_both >= 7 * first.word_count()
@@ -89,14 +127,11 @@ fn expect_no_harm(drafts: [Draft], groups: [List<Int>]) {
   }
 }
 
-fn groups_of(pages: [SavedPage]) -> List<List<Int>> {
-  samples.documents(pages).map(document => members_of(document))
-}
-
 test "whatever pages claim, each is reported once and no merge does harm" (
   drafts: [Draft; page_count],
+  layouts: Layouts,
 ) {
-  expect_no_harm(drafts, groups_of(crawl_of(drafts)))
+  expect_no_harm(drafts, groups_of(drafts, layouts))
 }
 
 test "a page that redirects to an unrelated one joins it just if it's bare" {
@@ -107,13 +142,65 @@ test "a page that redirects to an unrelated one joins it just if it's bare" {
   ]) == if body.is_bare { ["/new /old"] } else { ["/new", "/old"] }
 }
 
-test "exact copies that claim nothing are always merged" (bodies: [Body; page_count]) {
-  drafts = bodies.map(body => Draft { body, canonical: none, refresh: none, translation: none })
-  for group in groups_of(crawl_of(drafts)) {
+test "exact copies that claim nothing are always merged" (
+  pages: [Draft; page_count],
+  layouts: Layouts,
+) {
+  bodies = pages.map(draft => draft.body)
+  drafts = pages.map(draft => {
+    Draft { ..draft, canonical: none, refresh: none, translation: none, lang: none }
+  })
+
+  for group in groups_of(drafts, layouts) {
     for id, body in bodies {
       if body.word_count() >= 10 and group.any(member => bodies[member] == body) {
         expect group.has(id)
       }
     }
   }
+}
+
+// Two of a generated crawl's pages seldom differ in just one way.
+test "copies are merged unless their languages differ, whatever they claim" {
+  first = Draft { body: :rye, lang: each(none, :english, :american, :british, :german) }
+  second = Draft {
+    body: :rye,
+    lang: each(Lang.all),
+    canonical: each(none, 0),
+    refresh: each(none, 0),
+    site: :planet,
+  }
+
+  count = groups_of([first, second], [:by_tags, :by_names]).size
+  expect count == if may_be_one_language(first.lang, second.lang) { 1 } else { 2 }
+}
+
+// Each of these can be mistaken for a part of the layout.
+table Wrapper | start: Str                     | end: Str {
+  box         | "<div>"                        | "</div>"
+  sidebar     | "<div class='layout sidebar'>" | "</div>"
+  menu        | "<section id=menu>"            | "</section>"
+  header      | "<header>"                     | "</header>"
+}
+
+// From three visits, or ten if it shares its site, a post is as widespread as a template.
+data Revisited { site: Site, wrapper: Wrapper, visits: Int where 1 <= it <= 12, names_first: Bool }
+
+test "different posts stay apart, though each visit found the same adverts beside them" (
+  posts: [Revisited; 3],
+) {
+  var pages = List<SavedPage>()
+  for n, post in posts {
+    link = if post.names_first { canonical("//{posts[0].site.name}.example/0?0") } else { "" }
+    own = "{post.wrapper.start}<h1>Post {n}</h1>{prose("post{n}x")}{post.wrapper.end}"
+    for visit in 0..post.visits {
+      html = "{link}<title>Post {n} - Crumb</title>{own}<div id=ad>{prose("ad{visit}x", 15)}</div>"
+      pages.push(SavedPage {
+        ..saved("//{post.site.name}.example/{n}?{visit}", html),
+        listed_as: "{n}",
+      })
+    }
+  }
+
+  for document in samples.documents(pages) { expect Set.of(members_of(document)).size == 1 }
 }
