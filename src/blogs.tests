@@ -1,6 +1,7 @@
 // Tries the rules about posts and lists on generated blogs, from the HTML to the report. What's
 // expected comes from how each page was made.
 import ./crawl { SavedPage }
+import ./layouts { Layout }
 import ./report { Document }
 import ./samples { canonical, prose, saved }
 
@@ -33,13 +34,13 @@ table PrintView | teaser_words: Size {
 
 data Post { suggested: List<Topic>, print_view: PrintView }
 
-fn Post.pages(self, topic: Topic, level: Level) -> List<SavedPage> {
+fn Post.pages(self, topic: Topic, level: Level, layout: Layout) -> List<SavedPage> {
   own = topic.title() + topic.entry(level, post_words)
   teasers = Topic.all
     .filter(other => other != topic and @suggested.has(other))
     .map(other => other.entry(level + 1, @print_view.teaser_words))
     .join("")
-  post = saved(topic.link(), own + teasers)
+  post = saved(topic.link(), layout.around("blog", own + teasers))
   print_view = match @print_view {
     :missing => return [post]
     :with_claim => canonical(topic.link()) + own
@@ -50,18 +51,20 @@ fn Post.pages(self, topic: Topic, level: Level) -> List<SavedPage> {
   [post, saved("{topic.link()}/print", print_view)]
 }
 
-fn pages_of(posts: [Post; 4], level: Level) -> List<SavedPage> {
-  Topic.all.flat_map(topic => posts[Int(topic)].pages(topic, level))
+fn pages_of(posts: [Post; 4], level: Level, layout: Layout) -> List<SavedPage> {
+  Topic.all.flat_map(topic => posts[Int(topic)].pages(topic, level, layout))
+    + layout.other_pages("blog", 3)
 }
 
 test "each post is one result with its print view, whichever posts it suggests" (
   posts: [Post; 4],
   level: Level,
+  layout: Layout,
 ) {
-  documents = samples.documents(pages_of(posts, level))
+  documents = layouts.documents(pages_of(posts, level, layout))
   expect documents.map(document => addresses(document)).sorted()
     == Topic.all
-      .map(topic => posts[Int(topic)].pages(topic, level).map(page => page.listed_as))
+      .map(topic => posts[Int(topic)].pages(topic, level, layout).map(page => page.listed_as))
       .sorted()
   expect documents.all(document => document.reasons.all(reason => reason.code != :roundup))
 }
@@ -77,9 +80,9 @@ data TagPage {
   names_lead: Bool,
 }
 
-fn TagPage.html(self) -> Text {
-  var html = "<title>Bread - Crumb</title>"
-  if @names_lead { html.add(canonical(@lead.link())) }
+fn TagPage.html(self, layout: Layout) -> Text {
+  var head = "<title>Bread - Crumb</title>", html = ""
+  if @names_lead { head.add(canonical(@lead.link())) }
   if @name_level is some(level) { html.add(heading(level, "Bread")) }
   html.add(@lead.entry(@lead_level, @lead_words))
 
@@ -88,15 +91,17 @@ fn TagPage.html(self) -> Text {
     others.push(if @lead == :rye { :oat } else { :rye })
   }
 
-  html + others.map(other => other.entry(@others_level, 12)).join("")
+  for other in others { html.add(other.entry(@others_level, 12)) }
+  head + layout.around("blog", html)
 }
 
 test "a list of several posts is never in one result with any of them" (
   posts: [Post; 4],
   level: Level,
   tag: TagPage,
+  layout: Layout,
 ) {
-  pages = pages_of(posts, level) + [saved("/tag", tag.html())]
+  pages = pages_of(posts, level, layout) + [saved("/tag", tag.html(layout))]
   expect samples.results(pages).has("/tag")
 }
 
@@ -114,7 +119,8 @@ test "a list of several posts stays apart, even if every post suggests one of th
     names_lead: true,
   }
 
-  expect samples.results(pages_of(posts, 1) + [saved("/tag", tag.html())]).has("/tag")
+  pages = pages_of(posts, 1, :plain) + [saved("/tag", tag.html(:plain))]
+  expect samples.results(pages).has("/tag")
 }
 
 table Index | link: Str    | title: Str {
@@ -127,12 +133,12 @@ table Index | link: Str    | title: Str {
 // How a list shows its one post.
 data Listing { has_name: Bool, has_description: Bool, names_itself: Bool }
 
-fn Listing.page(self, index: Index) -> SavedPage {
-  var html = "<title>{index.title}</title>"
-  if @names_itself { html.add(canonical(index.link)) }
+fn Listing.page(self, index: Index, layout: Layout) -> SavedPage {
+  var head = "<title>{index.title}</title>", html = ""
+  if @names_itself { head.add(canonical(index.link)) }
   if @has_name { html.add(heading(1, index.title.cut(' ').0)) }
   if @has_description { html.add(prose("about", 30)) }
-  saved(index.link, html + Topic.rye.entry(2, post_words))
+  saved(index.link, head + layout.around("blog", html + Topic.rye.entry(2, post_words)))
 }
 
 // A post, with the copies of it that were crawled.
@@ -141,13 +147,16 @@ data Copies {
   listings: [Listing?; 4],
   print_view: PrintView,
   mirror_names: Index?,
+  layout: Layout,
 }
 
 fn Copies.pages(self) -> List<SavedPage> {
   post = "<title>On rye</title>{Topic.rye.entry(2, post_words)}"
   link = Topic.rye.link()
-  var pages = Index.all.filter_map(index => @listings[Int(index)].map(shown => shown.page(index)))
-  pages.push(saved(link, if @has_site_name { heading(1, "Crumb") + post } else { post }))
+  var pages =
+    Index.all.filter_map(index => @listings[Int(index)].map(shown => shown.page(index, @layout)))
+  own = if @has_site_name { heading(1, "Crumb") + post } else { post }
+  pages.push(saved(link, @layout.around("blog", own)))
   if @print_view != :missing {
     pages.push(
       saved("{link}/print", if @print_view == :with_claim { canonical(link) + post } else { post })
@@ -158,11 +167,11 @@ fn Copies.pages(self) -> List<SavedPage> {
     pages.push(saved("//mirror.example/rye", canonical("//blog.example{index.link}") + post))
   }
 
-  pages
+  pages + @layout.other_pages("blog", 3)
 }
 
 test "a post is one result with every list that shows just it, and keeps its address" (
   copies: Copies,
 ) {
-  expect samples.documents(copies.pages()).map(document => document.address) == [Topic.rye.link()]
+  expect layouts.documents(copies.pages()).map(document => document.address) == [Topic.rye.link()]
 }

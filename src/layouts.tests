@@ -1,6 +1,7 @@
 // What made-up sites put around their posts. It's longer than any of the posts, so if it were left
 // in, different posts would look alike.
 import ./crawl { SavedPage }
+import ./report { Document }
 import ./samples { prose, saved }
 
 pub table Layout | is_labeled: Bool {
@@ -37,4 +38,8 @@ pub fn Layout.other_pages(self, site: Str, count: Size) -> List<SavedPage> {
   })
 }
 
-pub fn is_other_page(address: Str) -> Bool { address.contains("/other/") }
+// Leaves out those other pages, unless something was merged with one.
+pub fn documents(pages: [SavedPage]) -> List<Document> {
+  samples.documents(pages)
+    .filter(found => not (found.address.contains("/other/") and found.aliases.is_empty()))
+}

@@ -1,6 +1,6 @@
 // Tries the rules in NOTES.md on generated crawls, from the HTML to the report. What's expected
 // comes from how each page was made.
-import ./layouts { Layout, is_other_page }
+import ./layouts { Layout }
 import ./samples { alternate, canonical, prose, refresh, saved }
 
 const page_count = 6
@@ -58,34 +58,32 @@ data Draft {
   is_print_view: Bool = false,  // It lacks its site's layout.
 }
 
-type Layouts = [Layout; 2]  // One for each site.
+type Themes = [Layout; 2]  // Each site's layout.
 
 fn link_to(drafts: [Draft], id: Int) -> Text {
   "//{(drafts.get(id)?.site else :blog).name}.example/{id}"
 }
 
 // A page calls its translation by a language that no other page does.
-fn html_of(drafts: [Draft], id: Int, layouts: Layouts) -> Text {
+fn html_of(drafts: [Draft], id: Int, themes: Themes) -> Text {
   draft = drafts[id]
   var head = ""
   if draft.lang is some(lang) { head.add("<html lang={lang.tag}>") }
   if draft.translation is some(target) { head.add(alternate("de-{id}", link_to(drafts, target))) }
   if draft.canonical is some(target) { head.add(canonical(link_to(drafts, target))) }
   if draft.refresh is some(target) { head.add(refresh(link_to(drafts, target))) }
-  layout = if draft.is_print_view { Layout.plain } else { layouts[Int(draft.site)] }
+  layout = if draft.is_print_view { Layout.plain } else { themes[Int(draft.site)] }
   head + layout.around(draft.site.name, draft.body.html())
 }
 
 // Each page is listed by its number.
-fn groups_of(drafts: [Draft], layouts: Layouts) -> List<List<Int>> {
+fn groups_of(drafts: [Draft], themes: Themes) -> List<List<Int>> {
   pages = List.filled_by(drafts.size, id => {
-    SavedPage { ..saved(link_to(drafts, id), html_of(drafts, id, layouts)), listed_as: "{id}" }
+    SavedPage { ..saved(link_to(drafts, id), html_of(drafts, id, themes)), listed_as: "{id}" }
   })
 
-  others = Site.all.flat_map(site => layouts[Int(site)].other_pages(site.name, page_count + 1))
-  samples.documents(pages + others)
-    .filter(document => not (is_other_page(document.address) and document.aliases.is_empty()))
-    .map(document => members_of(document))
+  others = Site.all.flat_map(site => themes[Int(site)].other_pages(site.name, page_count + 1))
+  layouts.documents(pages + others).map(document => members_of(document))
 }
 
 // The chosen page comes first.
@@ -129,9 +127,9 @@ fn expect_no_harm(drafts: [Draft], groups: [List<Int>]) {
 
 test "whatever pages claim, each is reported once and no merge does harm" (
   drafts: [Draft; page_count],
-  layouts: Layouts,
+  themes: Themes,
 ) {
-  expect_no_harm(drafts, groups_of(drafts, layouts))
+  expect_no_harm(drafts, groups_of(drafts, themes))
 }
 
 test "a page that redirects to an unrelated one joins it just if it's bare" {
@@ -144,14 +142,14 @@ test "a page that redirects to an unrelated one joins it just if it's bare" {
 
 test "exact copies that claim nothing are always merged" (
   pages: [Draft; page_count],
-  layouts: Layouts,
+  themes: Themes,
 ) {
   bodies = pages.map(draft => draft.body)
   drafts = pages.map(draft => {
     Draft { ..draft, canonical: none, refresh: none, translation: none, lang: none }
   })
 
-  for group in groups_of(drafts, layouts) {
+  for group in groups_of(drafts, themes) {
     for id, body in bodies {
       if body.word_count() >= 10 and group.any(member => bodies[member] == body) {
         expect group.has(id)
