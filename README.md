@@ -19,7 +19,7 @@ A crawl is a folder of saved HTML with a list, pages.tsv. Each line has a page's
       - is named as preferred by the most copies, itself included
       - kept apart from its translations: https://crumb.example/de/rye
       alias http://planet.example/crumb/rye
-        - shares 90% of the text with https://crumb.example/rye
+        - shares 94% of the text with https://crumb.example/rye
 
 `--json` prints a line for each document, with `address`, `reasons` and `aliases`. An alias has its own `address` and `reasons`. A reason has a `message` and a `code`: `only_copy`, `preferred`, `claim_loop`, `same_text`, `canonical`, `redirect`, `claim_refused`, `translation` or `roundup`.
 

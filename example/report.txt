@@ -9,7 +9,7 @@ https://crumb.example/rye
   - is named as preferred by the most copies, itself included
   - kept apart from its translations: https://crumb.example/de/rye
   alias http://planet.example/crumb/rye
-    - shares 90% of the text with https://crumb.example/rye
+    - shares 94% of the text with https://crumb.example/rye
   alias https://crumb.example/2019/rye.html
     - redirects to https://crumb.example/rye, and has no text of its own
   alias https://crumb.example/rye?print=1
