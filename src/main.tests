@@ -1,5 +1,8 @@
 // These tests run the real main, and the real Python, on a simulated machine.
+import json
+import random
 import server/scenarios { CommandResult, run_command, write_file }
+import ./samples { alternate, canonical, prose, refresh }
 
 fn with_tool(scene: fn()) { scenarios.run(main, autostart: false, scene) }
 
@@ -80,5 +83,94 @@ test "a page can't add lines or terminal commands to the outline" with scenarios
     write_file("crawl/page", "<link rel=canonical href='x:\x1b[2J\nhttp://spam.example/'>")
     outline = run_command("crawl").stdout
     expect outline.lines().size == 3 and not outline.contains("\x1b")
+  })
+}
+
+// The first three are one address.
+table Spelling  | text: Str {
+  first         | "http://a.example/1"
+  in_capitals   | "http://A.EXAMPLE/1"
+  with_fragment | "http://a.example/1#top"
+  second        | "http://a.example/2"
+  third         | "http://a.example/3"
+  mirrored      | "http://b.example/1"
+  relative      | "/1"
+}
+
+type File = rye | shorter | shortest | oat | names_first | moved | moved_back | german | missing
+
+fn File.html(self) -> Text? {
+  match self {
+    :rye => prose("rye", 100)
+    :shorter => prose("rye", 82)
+    :shortest => prose("rye", 67)
+    :oat => prose("oat")
+    :names_first => canonical("/1") + prose("rye")
+    :moved => refresh("/2")
+    :moved_back => refresh("/1")
+    :german => alternate("en", "/3") + prose("rye")
+    :missing => none
+  }
+}
+
+type Lines = List<(Spelling, File)> where it.size <= 10
+
+// What the command says of a list, with each line that it left out in place of that line's number.
+data Answer { exit_code: Int, json: Text, outline: Text, left_out: List<Text> }
+
+fn answer_for(lines: [(Spelling, File)]) -> Answer {
+  for file in File.all { write_file("crawl/{file.name}", file.html() else continue) }
+  listed = lines.map(((address, file)) => "{address.text}\t{file.name}")
+  write_file("crawl/pages.tsv", listed.join("\n"))
+
+  outcome = run_command("--json crawl")
+  left_out = outcome.stderr.lines().map(message => {
+    line_number = message.split(':').list()[2].to_int() else panic("a complaint names its line")
+    listed[line_number - 1]
+  })
+
+  Answer {
+    exit_code: outcome.exit_code,
+    json: outcome.stdout,
+    outline: run_command("crawl").stdout,
+    left_out: left_out.sorted(),
+  }
+}
+
+test "the order of the list doesn't change the answer" (lines: Lines, seed: u64) with scenarios {
+  var shuffled: List<(Spelling, File)> = copy lines, rng = random.new(seed)
+  rng.shuffle(edit shuffled)
+  with_tool(() => {
+    answer = answer_for(lines)
+    expect answer_for(lines.reversed()) == answer
+    expect answer_for(shuffled) == answer
+  })
+}
+
+test "each line is a result, an alias or left out, in both forms of the report" (lines: Lines)
+    with scenarios {
+  with_tool(() => {
+    answer = answer_for(lines)
+    var shown = answer.left_out.map(line => "{line.cut('\t').0}"), outline = ""
+    for line in answer.json.lines() {
+      document = json.decode<report.Document>(line)
+      shown.push(document.address)
+      outline.add("{document.address}\n")
+      for reason in document.reasons { outline.add("  - {reason.message}\n") }
+      for alias in document.aliases {
+        shown.push(alias.address)
+        outline.add("  alias {alias.address}\n")
+        for reason in alias.reasons { outline.add("    - {reason.message}\n") }
+      }
+    }
+
+    expect shown.sorted() == lines.map(((address, _)) => "{address.text}").sorted()
+    expect answer.outline == outline
+    expect answer.exit_code == if answer.left_out.is_empty() { 0 } else { 1 }
+
+    // One line is kept for each address that has a file.
+    usable = lines.filter(((address, file)) => address != :relative and file != :missing)
+    pages = Set.of(usable.map(((address, _)) => address.text.cut('#').0.lower_ascii()))
+    expect answer.left_out.size == lines.size - pages.size
   })
 }

@@ -29,8 +29,20 @@ printf 'https://a.example/\todd.html\n' > crawl/pages.tsv
 expect_exit 1 "$PROGRAM" crawl
 expect_text err "pages.tsv:1: left out: can't parse odd.html"
 
+echo Private > secret
+ln -s ../secret crawl/link.html
+printf 'https://a.example/\tlink.html\n' > crawl/pages.tsv
+expect_exit 1 "$PROGRAM" crawl
+expect_text err 'pages.tsv:1: left out: "crawl/link.html"'
+
 expect_exit 2 "$PROGRAM" missing
 expect_text err 'no such file or folder'
+
+# A report that's cut short mustn't pass for a whole one.
+if [ -w /dev/full ]; then
+  expect_exit 3 sh -c '"$0" "$1" > /dev/full' "$PROGRAM" "$example"
+  expect_text err 'the output is incomplete'
+fi
 
 expect_exit 0 "$PROGRAM" --help
 expect_text out usage
