@@ -14,10 +14,15 @@ pub type Grouping {
   // Every page has one chosen address, which is a page in the crawl and isn't itself an alias.
   claim every id in @chosen { 0 <= id < @pages.size and @chosen[id] == id }
 
-  // A page is listed under its chosen address, and under no other.
+  // A page is listed once under its chosen address, and under no other.
   claim every id in 0..@pages.size { @members[@chosen[id]].has(id) }
   claim every id in 0..@pages.size {
     every member in @members[id] { 0 <= member < @pages.size and @chosen[member] == id }
+  }
+  claim every listed in @members {
+    every j in 0..listed.size {
+      every i in 0..j { listed[i] != listed[j] }
+    }
   }
 
   // This is about every two pages of a document, so small differences can't add up along a chain.
@@ -27,18 +32,19 @@ pub type Grouping {
     }
   }
 
-spec fn is_harmless(pages: [Page], a: PageId, b: PageId) -> Bool {
+pub spec fn is_harmless(pages: [Page], a: PageId, b: PageId) -> Bool {
   (some(first), some(second)) = (pages.get(a), pages.get(b)) else return false
   if first.translations.has(b) or second.translations.has(a) { return false }
   if first.declared.is_notice or second.declared.is_notice { return true }
   are_alike(first.content.phrases, second.content.phrases)
     and agree_on_language(first, second)
-    and (first.roundup is none) == (second.roundup is none)
+    and first.roundup == second.roundup
 }
 
 spec fn agree_on_language(a: Page, b: Page) -> Bool {
   (some(first), some(second)) = (a.declared.language, b.declared.language) else return true
   first.primary == second.primary
+    and (first.variant is none or second.variant is none or first.variant == second.variant)
 }
 
 // The phrases that they share are at least 70% of each. The two counts are equal, and naming both

@@ -1,4 +1,5 @@
 // The rule for whether two pages may be one document.
+import ./grouping { is_harmless }
 import ./page { Page, PageId }
 
 // A case's number is the pages' likeness, as a percentage.
@@ -17,6 +18,8 @@ table likeness_needed(is_claimed: Bool, headlines_differ: Bool) -> Int {
 
 // Returns why two pages aren't the same document, or none if they may be.
 pub fn difference(pages: [Page], first: PageId, second: PageId, is_claimed: Bool) -> Difference? {
+  claim if result is none { is_harmless(pages, first, second) }
+
   a = pages[first]
   b = pages[second]
   if a.translations.has(second) or b.translations.has(first) { return :language }
