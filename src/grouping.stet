@@ -67,8 +67,24 @@ pub fn Grouping.new(take pages: List<Page>) -> Grouping {
 
 pub fn Grouping.is_chosen(self, id: PageId) -> Bool { @chosen[id] == id }
 
+// The other pages that this one stands for, in order.
+pub spec fn aliases_in(chosen: [PageId], leader: Int) -> [Int] {
+  claim every id in 0..chosen.size { result.has(id) == (chosen[id] == leader and id != leader) }
+
+  prove every id in 0..chosen.size { range_list(0, chosen.size)[id] == id }
+
+  range_list(0, chosen.size).filter(id => chosen.get(id) == leader and id != leader)
+}
+
 pub fn Grouping.aliases(self, chosen: PageId) -> List<PageId> {
-  @members[chosen].filter(id => id != chosen)
+  claim result == aliases_in(@chosen, chosen)
+
+  found = @members[chosen].filter(id => id != chosen).sorted()
+  prove found.strictly_sorted((a, b) => a < b)
+  prove every id in found { aliases_in(@chosen, chosen).has(id) }
+  prove every id in aliases_in(@chosen, chosen) { found.has(id) }
+  proof same_members_sorted(found, aliases_in(@chosen, chosen), (a, b) => a < b)
+  found
 }
 
 // Returns why a page can't be in the document that `other` is in, or none if it can.

@@ -27,7 +27,7 @@ pub data Page {
 pub fn Page.likeness(self, other: Page) -> Int { @content.phrases.likeness(other.content.phrases) }
 
 pub fn examine(take saved: List<SavedPage>) -> (List<Page>, Overlaps) {
-  claim result.0.size == (old saved).size
+  claim result.0.map(page => page.listed_as) == (old saved).map(page => page.listed_as)
 
   template.remove(edit saved)
   var contents = saved.map(page => Content.of(page.markup))

@@ -1,30 +1,87 @@
 // The answer for a crawl: its documents, each with an address, aliases and reasons.
+part proofs/report
+
 import json { Json }
 import printf
 import ./crawl { SavedPage }
 import ./decision { Decision }
+import ./grouping { Grouping, aliases_in }
 import ./page { PageId }
 import ./reasons { Reason, explain }
 
 pub data Document is Json { address: Text, reasons: List<Reason>, aliases: List<Alias> }
 pub data Alias { address: Text, reasons: List<Reason> }
 
+spec fn addresses(document: Document) -> List<Text> {
+  [document.address] + document.aliases.map(alias => alias.address)
+}
+
 // Returns a crawl's documents, sorted by address.
 pub fn documents(take saved: List<SavedPage>) -> List<Document> {
+  // No page goes missing or shows twice, and no address is made up.
+  claim is_permutation(
+    result.flat_map(document => addresses(document)),
+    (old saved).map(page => page.listed_as),
+  )
+
   (pages, overlaps) = page.examine(saved)
-  decided = decision.decide(pages, overlaps)
-  var found = List<Document>()
-  for id in 0..decided.grouping.pages.size {
-    if decided.grouping.is_chosen(id) { found.push(describe_document(decided, id)) }
+  describe(decision.decide(pages, overlaps))
+}
+
+// The document has a chosen page's address, and just those of its aliases.
+spec fn shows(document: Document, names: [Text], chosen: [PageId], leader: Int) -> Bool {
+  names.size == chosen.size
+    and 0 <= leader < chosen.size
+    and chosen[leader] == leader
+    and document.address == names[leader]
+    and document.aliases.map(alias => alias.address)
+      == aliases_in(chosen, leader).map(id => names.get(id) else "")
+}
+
+fn describe(decided: Decision) -> List<Document> {
+  spec names = decided.grouping.pages.map(page => page.listed_as)
+  spec chosen = decided.grouping.chosen
+  claim every document in result {
+    any leader in 0..chosen.size { shows(document, names, chosen, leader) }
   }
 
+  claim is_permutation(result.flat_map(document => addresses(document)), names)
+
+  var found = List<Document>()
+  for id in 0..decided.grouping.pages.size {
+    invariant every document in found {
+      any leader in 0..chosen.size { shows(document, names, chosen, leader) }
+    }
+
+    invariant is_permutation(
+      found.flat_map(document => addresses(document)),
+      names_below(names, chosen, id),
+    )
+
+    if decided.grouping.is_chosen(id) {
+      document = describe_document(decided, id)
+      proof one_more(found.flat_map(each => addresses(each)), document, names, chosen, id)
+      found.push(document)
+    } else {
+      proof none_more(names, chosen, id)
+    }
+  }
+
+  proof all_below(names, chosen)
   found
 }
 
 fn describe_document(decided: Decision, chosen: PageId) -> Document {
+  proved require decided.grouping.chosen.get(chosen) == chosen
+  claim shows(
+    result,
+    decided.grouping.pages.map(page => page.listed_as),
+    decided.grouping.chosen,
+    chosen,
+  )
+
   pages = decided.grouping.pages
   aliases = decided.grouping.aliases(chosen)
-    .sorted()
     .map(id => Alias { address: pages[id].listed_as, reasons: explain(decided, id) })
 
   Document { address: pages[chosen].listed_as, reasons: explain(decided, chosen), aliases }
