@@ -29,7 +29,13 @@ pub data Heading { words: List<u64>, level: HeadingLevel, words_before: Size }
 
 data Line { words: List<u64>, heading: HeadingLevel?, words_before: Size }
 
+pub fn words_in(blocks: [Block]) -> List<u64> { blocks.flat_map(block => words(block.text)) }
+
 pub fn Content.of(markup: Markup) -> Content {
+  // All of the text that was kept is compared.
+  claim result.word_count == words_in(markup.blocks).size
+  claim result.phrases == Phrases.of(words_in(markup.blocks))
+
   title = words(markup.title)
   lines = lines_of(markup.blocks)
   text = lines.flat_map(line => line.words)
@@ -48,8 +54,12 @@ pub fn Content.of(markup: Markup) -> Content {
 }
 
 fn lines_of(blocks: [Block]) -> List<Line> {
+  claim result.flat_map(line => line.words) == blocks.flat_map(block => words(block.text))
+
   var lines = List<Line>(), words_before: Size = 0
-  for block in blocks {
+  for at, block in blocks {
+    invariant lines.flat_map(line => line.words) == blocks[..at].flat_map(done => words(done.text))
+
     line = Line { words: words(block.text), heading: block.heading, words_before }
     words_before += line.words.size
     if not line.words.is_empty() { lines.push(line) }

@@ -1,7 +1,7 @@
 // What a page declares about its address and language, with each link looked up in the crawl.
 import ./address { Address }
 import ./chains
-import ./content { telling_words }
+import ./content { telling_words, words_in }
 import ./crawl { SavedPage }
 import ./page { PageId }
 import ./phrases { words }
@@ -24,7 +24,16 @@ pub data Declarations {
   editions: List<Edition>,
 } where if is_notice { redirect is not none }
 
+// It has under 10 words, or at most 50 that include "moved" or a form of "redirect".
+spec fn is_bare(saved: SavedPage) -> Bool {
+  text = words_in(saved.markup.blocks)
+  text.size < 10 or (text.size <= 50 and any word in text { notice_words.has(word) })
+}
+
 pub fn Declarations.of(saved: SavedPage, ids: Map<Address, PageId>) -> Declarations {
+  claim if result.is_notice { saved.markup.refresh is not none and is_bare(saved) }
+  claim if result.redirect is not none and is_bare(saved) { result.is_notice }
+
   redirect = find_redirect(saved, ids)
   Declarations {
     canonicals: saved.markup.canonicals.map(written => resolve(saved, written, ids)),
@@ -76,7 +85,7 @@ fn refresh_link(refresh: Str) -> Str? {
 }
 
 fn reads_like_a_notice(saved: SavedPage) -> Bool {
-  text = saved.markup.blocks.flat_map(block => words(block.text))
+  text = words_in(saved.markup.blocks)
   text.size < telling_words
     or (text.size <= max_notice_words and text.any(word => notice_words.has(word)))
 }

@@ -29,6 +29,11 @@ pub fn Page.likeness(self, other: Page) -> Int { @content.phrases.likeness(other
 pub fn examine(take saved: List<SavedPage>) -> (List<Page>, Overlaps) {
   claim result.0.map(page => page.listed_as) == (old saved).map(page => page.listed_as)
 
+  // Notices are merged whatever their text, so a page with much to say mustn't be taken for one.
+  claim every page in result.0 {
+    if page.declared.is_notice { page.content.word_count <= 50 }
+  }
+
   template.remove(edit saved)
   var contents = saved.map(page => Content.of(page.markup))
   teasers.mark(edit contents, saved)

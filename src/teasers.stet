@@ -1,6 +1,6 @@
 // Finds the posts that end with teasers for others, as under "You may also like". Each is one post,
 // however many it quotes.
-import ./content { Content, Heading }
+import ./content { Content, Heading, words_in }
 import ./crawl { SavedPage }
 import ./page { PageId }
 import ./phrases { Phrases, words }
@@ -14,7 +14,7 @@ pub fn mark(edit contents: [Content], saved: [SavedPage]) {
   headlines = Headlines.of(contents)
   for id in 0..contents.size {
     own_words = find_start(contents[id], headlines, contents) else continue
-    text = saved[id].markup.blocks.flat_map(block => words(block.text))
+    text = words_in(saved[id].markup.blocks)
     contents[id].before_teasers = Phrases.of(text[..own_words])
   }
 }
