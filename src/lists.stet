@@ -9,12 +9,19 @@ import ./sameness
 // Sets `only_lists_post` for each such page, and gives it the post's headline. With their own
 // names, such as "May" and "Bread", two lists of one post would seem to be different posts.
 pub fn mark(edit pages: [Page], overlaps: Overlaps) {
+  claim every id in 0..pages.size { is_otherwise_same(pages[id], (old pages)[id]) }
+
   headlines = List.filled_by(pages.size, id => listed_headline(pages, id, overlaps))
   for id, headline in headlines {
     if headline is none { continue }
     pages[id].only_lists_post = true
     pages[id].content.headline = headline
   }
+}
+
+spec fn is_otherwise_same(marked: Page, page: Page) -> Bool {
+  content = Content { ..page.content, headline: marked.content.headline }
+  identical(marked, Page { ..page, content, only_lists_post: marked.only_lists_post })
 }
 
 // Returns the headline of the post that the page only lists, if there is one.

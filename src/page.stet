@@ -34,6 +34,12 @@ pub fn examine(take saved: List<SavedPage>) -> (List<Page>, Overlaps) {
     if page.declared.is_notice { page.content.word_count <= 50 }
   }
 
+  // No declared translation is overlooked.
+  claim translations.overlooks_none(
+    result.0.map(page => page.translations),
+    result.0.map(page => page.declared),
+  )
+
   template.remove(edit saved)
   var contents = saved.map(page => Content.of(page.markup))
   teasers.mark(edit contents, saved)
@@ -46,8 +52,18 @@ pub fn examine(take saved: List<SavedPage>) -> (List<Page>, Overlaps) {
   landings = declarations.landings(declared)
   translated = translations.find(declared, landings)
 
+  spec all_contents = contents
   var pages = List<Page>()
   for id, content in take contents {
+    invariant pages.size == id
+    invariant every done, page in pages {
+      page.listed_as == saved[done].listed_as
+        and identical(page.content, all_contents[done])
+        and identical(page.declared, declared[done])
+        and identical(page.translations, translated[done])
+        and identical(page.roundup, found_roundups[done])
+    }
+
     pages.push(Page {
       listed_as: saved[id].listed_as,
       address: saved[id].address,
@@ -60,5 +76,7 @@ pub fn examine(take saved: List<SavedPage>) -> (List<Page>, Overlaps) {
   }
 
   lists.mark(edit pages, overlaps)
+  prove identical(pages.map(page => page.translations), translated)
+  prove identical(pages.map(page => page.declared), declared)
   (pages, overlaps)
 }
