@@ -36,6 +36,8 @@ pub fn Content.of(markup: Markup) -> Content {
   claim result.word_count == words_in(markup.blocks).size
   claim result.phrases == Phrases.of(words_in(markup.blocks))
 
+  claim result.before_teasers is none
+
   title = words(markup.title)
   lines = lines_of(markup.blocks)
   text = lines.flat_map(line => line.words)

@@ -53,6 +53,23 @@ spec fn are_alike(a: Phrases, b: Phrases) -> Bool {
   10 * max(in_common(a, b), in_common(b, a)) >= 7 * max(a.hashes.size, b.hashes.size)
 }
 
+// Notices aside, no page is in a document with one of the several posts that it was found to quote.
+pub spec fn Grouping.keeps_quoted_posts_apart(self) -> Bool {
+  every a, list in @pages {
+    every b, post in @pages {
+      if list.quotes(b) and not list.declared.is_notice and not post.declared.is_notice {
+        @chosen.get(a) != @chosen.get(b)
+      }
+    }
+  }
+}
+
+// A document's pages quote the same posts, so that post would have to quote itself.
+pub proof fn quoted_posts_stay_apart(grouping: Grouping) {
+  require every id, page in grouping.pages { not page.quotes(id) }
+  claim grouping.keeps_quoted_posts_apart()
+}
+
 // The page that stands in the way of a merge, and how it differs.
 pub data Objection { other: PageId, difference: Difference }
 

@@ -26,6 +26,10 @@ pub data Page {
 
 pub fn Page.likeness(self, other: Page) -> Int { @content.phrases.likeness(other.content.phrases) }
 
+pub spec fn Page.quotes(self, other: PageId) -> Bool {
+  @roundup is some(roundup) and roundup.quoted.has(other)
+}
+
 pub fn examine(take saved: List<SavedPage>) -> (List<Page>, Overlaps) {
   claim result.0.map(page => page.listed_as) == (old saved).map(page => page.listed_as)
 
@@ -39,6 +43,11 @@ pub fn examine(take saved: List<SavedPage>) -> (List<Page>, Overlaps) {
     result.0.map(page => page.translations),
     result.0.map(page => page.declared),
   )
+
+  claim every id, page in result.0 { not page.quotes(id) }
+  claim every page in result.0 {
+    if page.content.article_count >= 2 { page.roundup is not none }
+  }
 
   template.remove(edit saved)
   var contents = saved.map(page => Content.of(page.markup))

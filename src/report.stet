@@ -25,7 +25,9 @@ pub fn documents(take saved: List<SavedPage>) -> List<Document> {
   )
 
   (pages, overlaps) = page.examine(saved)
-  describe(decision.decide(pages, overlaps))
+  decided = decision.decide(pages, overlaps)
+  proof grouping.quoted_posts_stay_apart(decided.grouping)
+  describe(decided)
 }
 
 // The document has a chosen page's address, and just those of its aliases.
@@ -39,6 +41,8 @@ spec fn shows(document: Document, names: [Text], chosen: [PageId], leader: Int) 
 }
 
 fn describe(decided: Decision) -> List<Document> {
+  proved require decided.grouping.keeps_quoted_posts_apart()
+
   spec names = decided.grouping.pages.map(page => page.listed_as)
   spec chosen = decided.grouping.chosen
   claim every document in result {

@@ -20,6 +20,15 @@ type Extent =
 data Quote { source: PageId, extent: Extent }
 
 pub fn find(contents: [Content], overlaps: Overlaps) -> List<Roundup?> {
+  claim result.size == contents.size
+  claim every id, found in result {
+    if found is some(roundup) { not roundup.quoted.has(id) }
+  }
+
+  claim every id, content in contents {
+    if content.article_count >= 2 and content.before_teasers is none { result[id] is not none }
+  }
+
   var quotes = List.filled(contents.size, List<Quote>())
   by_heading = index_headings(contents)
 
@@ -29,7 +38,11 @@ pub fn find(contents: [Content], overlaps: Overlaps) -> List<Roundup?> {
     .filter(id => contents[id].is_telling())
     .sorted_by(id => contents[id].word_count)
   for extent in [Extent.teaser, :full, :abridged] {
+    invariant none_quotes_itself(quotes)
+
     for source in sources {
+      invariant none_quotes_itself(quotes)
+
       quote = Quote { source, extent }
       if extent == :full {
         percent = copy_percent * quote.text(contents).count() / contents[source].phrases.count()
@@ -45,7 +58,15 @@ pub fn find(contents: [Content], overlaps: Overlaps) -> List<Roundup?> {
   List.filled_by(contents.size, id => as_roundup(id, contents, quotes))
 }
 
+spec fn none_quotes_itself(quotes: [List<Quote>]) -> Bool {
+  every id, own in quotes {
+    every quote in own { quote.source != id }
+  }
+}
+
 fn as_roundup(id: PageId, contents: [Content], quotes: [List<Quote>]) -> Roundup? {
+  claim if none_quotes_itself(quotes) and result is some(roundup) { not roundup.quoted.has(id) }
+
   post_count = count_posts(contents[id], quotes[id])
   if post_count < 2 { return none }
 
@@ -76,6 +97,8 @@ fn index_headings(contents: [Content]) -> Map<List<u64>, List<PageId>> {
 
 // Adds the quote to each of the candidates that has its text, and doesn't quote that post already.
 fn credit(quote: Quote, candidates: [PageId], contents: [Content], edit quotes: [List<Quote>]) {
+  claim if none_quotes_itself(old quotes) { none_quotes_itself(quotes) }
+
   var is_same_post = Map<Quote, Bool>()  // The candidates tend to have the same earlier quotes.
   for id in candidates {
     is_repeat = quotes[id].any(earlier => {

@@ -11,12 +11,20 @@ const own_percent = 70
 
 // Sets `before_teasers` for each such post.
 pub fn mark(edit contents: [Content], saved: [SavedPage]) {
+  claim every id in 0..contents.size { is_otherwise_same(contents[id], (old contents)[id]) }
+
   headlines = Headlines.of(contents)
   for id in 0..contents.size {
     own_words = find_start(contents[id], headlines, contents) else continue
     text = words_in(saved[id].markup.blocks)
     contents[id].before_teasers = Phrases.of(text[..own_words])
   }
+}
+
+// A page of several articles is never marked.
+spec fn is_otherwise_same(marked: Content, page: Content) -> Bool {
+  if page.article_count >= 2 { return identical(marked, page) }
+  identical(marked, Content { ..page, before_teasers: marked.before_teasers })
 }
 
 // Returns how many words come before the teasers, or none unless the page is one post with teasers.
