@@ -18,7 +18,7 @@ pub data Crawl {
   left_out: List<LeftOut> = [],
 }
 
-data Entry { line_number: Int, listed_as: Text, address: Address, file: Text }
+pub data Entry { line_number: Int, listed_as: Text, address: Address, file: Text }
 
 table LineError  | message: Str {
   not_two_fields | "expected an address, a tab and a file"
@@ -33,27 +33,93 @@ fn parse_entry(line_number: Int, line: Str) -> Entry {
 
 // Fails if the list can't be read. A line or a page that can't be read is left out.
 pub fn load(path: Path) -> Crawl {
+  // Each line that isn't blank gives one page, or one complaint.
+  claim if succeeds {
+    any io.Folder.read_text returned list {
+      result.line_count() == lines_of(list).count(line => not line.is_blank())
+    }
+  }
+
+  // No two pages have the same address.
+  claim if succeeds { result.is_ascending() }
+
   folder = io.Folder.open_to_read(path)
   list = folder.read_text(list_name)
-  var crawl = Crawl {}, entries = List<Entry>()
-  for index, line in list.trim_prefix("\u{feff}").lines() {
+  var crawl = Crawl {}
+  entries = in_order(crawl.parse_entries(lines_of(list)))
+  for at, entry in entries {
+    invariant crawl.is_ascending() and (at == entries.size or crawl.ends_by(entries[at]))
+    invariant crawl.line_count() + entries.size - at
+      == lines_of(list).count(line => not line.is_blank())
+
+    crawl.add(folder, entry)
+  }
+
+  crawl.left_out.sort_by(line => line.line_number)
+  crawl
+}
+
+fn lines_of(list: Str) -> List<Str> { list.trim_prefix("\u{feff}").lines() }
+
+spec fn Crawl.line_count(self) -> Int { @pages.size + @left_out.size }
+
+spec fn Crawl.is_ascending(self) -> Bool {
+  every i in 1..@pages.size { @pages[i - 1].address.text < @pages[i].address.text }
+}
+
+spec fn Crawl.ends_by(self, entry: Entry) -> Bool {
+  if @pages.last() is some(page) { page.address.text <= entry.address.text } else { true }
+}
+
+fn Crawl.parse_entries(edit self, lines: [Str]) -> List<Entry> {
+  claim @line_count() + result.size == old @line_count() + lines.count(line => not line.is_blank())
+
+  var entries = List<Entry>()
+  for index, line in lines {
+    invariant @line_count() + entries.size
+      == old @line_count() + lines[..index].count(done => not done.is_blank())
+
     if line.is_blank() { continue }
     entry = parse_entry(index + 1, line) catch e {
-      crawl.leave_out(index + 1, e.message)
+      @leave_out(index + 1, e.message)
       continue
     }
 
     entries.push(entry)
   }
 
-  entries.sort_by(entry => (entry.address.text[..], entry.listed_as[..], entry.file[..]))
-  for entry in entries { crawl.add(folder, entry) }
-  crawl.left_out.sort_by(line => line.line_number)
-  crawl
+  entries
+}
+
+// All that a line says, without where it stands in the list.
+fn Entry.key(self) -> (Str, Str, Str) { (@address.text[..], @listed_as[..], @file[..]) }
+
+fn in_order(entries: [Entry]) -> List<Entry> {
+  claim every i in 1..result.size { not (result[i].key() < result[i - 1].key()) }
+
+  entries.sorted_by(entry => entry.key())
+}
+
+// However the list is ordered, the same files are read, for the same addresses, in the same order.
+pub proof fn order_is_ignored(a: [Entry], b: [Entry]) {
+  require is_permutation(a.map(entry => entry.key()), b.map(entry => entry.key()))
+  claim in_order(a).map(entry => entry.key()) == in_order(b).map(entry => entry.key())
+
+  permutation_map(in_order(a), a, entry => entry.key())
+  permutation_map(in_order(b), b, entry => entry.key())
+  first = in_order(a).map(entry => entry.key())
+  second = in_order(b).map(entry => entry.key())
+  prove is_permutation(first, second)
+  prove every i in 1..first.size { not (first[i] < first[i - 1]) }
+  prove every i in 1..second.size { not (second[i] < second[i - 1]) }
+  permutation_sorted(first, second, (x, y) => x < y)
 }
 
 fn Crawl.add(edit self, folder: io.Folder, entry: Entry) {
-  if @pages.last() is some(previous) and previous.address == entry.address {
+  claim @line_count() == old @line_count() + 1
+  claim if old @is_ascending() and old @ends_by(entry) { @is_ascending() and @ends_by(entry) }
+
+  if @pages.last() is some(previous) and previous.address.text == entry.address.text {
     return @leave_out(entry.line_number, "another line has the address {entry.address.text}")
   }
 
