@@ -47,3 +47,18 @@ test "a site that names one address on every page isn't believed, and other site
   ])
   expect weigh(pages)[3..] == [:careless(0, 2), :confirmed(0)]
 }
+
+test "a site is careless if two claims, and over half, fail on their text" {
+  (right, wrong) = (prose("a"), prose("b"))
+  retitled = "<h1>B</h1>{prose("a", 80)}"
+  german = "<html lang=de>{prose("a")}"
+  (others, verdict): (List<Text>, Verdict) = each(
+    ([wrong], :confirmed(0)),
+    ([wrong, wrong, right], :confirmed(0)),
+    ([wrong, wrong, wrong, right], :careless(0, 3)),
+    ([wrong, retitled], :careless(0, 2)),
+    ([wrong, german, "A photo"], :confirmed(0)),
+  )
+  claimants = ([right] + others).map(html => canonical("/0") + html)
+  expect verdicts(["<html lang=en><h1>A</h1>{prose("a")}"] + claimants)[1] == verdict
+}

@@ -11,7 +11,7 @@ import ./translations { Edition, Language }
 // A slower refresh is a timeout, and not a move.
 const max_redirect_seconds = 30
 const max_notice_words = 50
-const notice_words = words("moved redirect redirected redirecting redirection")
+const notice_words = words("moved redirect redirects redirected redirecting redirection")
 
 // `text` is the address, or the link as it was written if it isn't a web address.
 pub data Link { text: Text, page: PageId? }

@@ -38,3 +38,11 @@ test "a notice redirects, and has no text of its own" {
   expect not declared("{moved}Moved{samples.prose("x", 50)}").is_notice
   expect not declared("Moved").is_notice
 }
+
+test "a notice may say so by any form of redirect" {
+  notice = samples.refresh("/posts/new") + samples.prose("x", 20)
+  expect declared(
+    notice + each("Redirect", "redirected.", "Redirecting…", "redirection", "redirects")
+  ).is_notice
+  expect not declared(notice + "Removed").is_notice
+}

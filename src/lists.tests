@@ -59,3 +59,12 @@ test "lists of one post are all copies of it, whatever they're called" {
   expect results([saved("/may", archive()), saved("/may/rye", post()), saved("/tag/bread", tag)])
     == ["/may/rye /may /tag/bread"]
 }
+
+test "a notice isn't the listed post" {
+  text = "<h2>We moved</h2>{prose("box", 30)}"
+  expect results([
+    saved("/new", "<title>Crumb</title>{text}"),
+    saved("/old", "<title>We moved</title>{samples.refresh("/new")}{text}"),
+    saved("//mirror.example/", text),
+  ]) == ["/new /old //mirror.example/"]
+}

@@ -13,3 +13,12 @@ test "each merit outweighs those after it" {
   expect results(pages) == ["{better} {worse}"]
   expect reasons_for(better, pages) == [merit.explanation]
 }
+
+test "a copy that names itself beats a better address that names nothing" {
+  pages = [
+    saved("/a", prose("rye")),
+    saved("/a/print", samples.canonical("/a/print") + prose("rye")),
+  ]
+  expect results(pages) == ["/a/print /a"]
+  expect reasons_for("/a/print", pages) == [Merit.most_named.explanation]
+}

@@ -22,11 +22,18 @@ test "declarations are collected as written" {
 test "declarations that aren't the page's own are left out" {
   saved = each(
     "<div><link rel=canonical href=/spam></div>",
+    "<a rel=canonical href=/spam></a>",
     "<!-- <link rel=canonical href=/old> -->",
     "<noscript><meta http-equiv=refresh content='0;url=/no-js'></noscript>",
     "<svg><title>Logo</title></svg>",
   )
   expect Reader.parse(saved) == Markup {}
+}
+
+test "a language may be declared as XHTML does, and a translation by an ordinary link" {
+  expect Reader.parse(
+    "<html xml:lang=en><nav><a rel=alternate hreflang=de href=/de>Deutsch</a></nav>"
+  ) == Markup { language: "en", alternates: [Alternate { language: "de", link: "/de" }] }
 }
 
 test "text is split at blocks, and not at inline tags" {
@@ -36,6 +43,7 @@ test "text is split at blocks, and not at inline tags" {
 
 test "the frame around the content is dropped" {
   expect texts("<header>Blog</header><p>Post<div class='col sidebar'><p>Me</div>") == ["Post"]
+  expect texts("Cookies<div role=main>Post</div>") == ["Post"]
   expect texts("Cookies<main>Post<nav>Next</nav></main>Legal") == ["Post"]
   expect texts("<article><header>Rye</header>Post</article>") == ["Rye", "Post"]
 }

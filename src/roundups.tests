@@ -116,3 +116,12 @@ test "a tag page quotes posts whose headlines are in their own headers" {
 fn post_with_header(topic: Str, word_count: Size) -> Text {
   "<div class=post><header><h2>On {topic}</h2></header>{prose(topic, word_count)}</div>"
 }
+
+// A text of 102 words has 100 phrases.
+test "without its headline, it takes 80% of a post to quote it" {
+  (word_count, is_quoted) = each((82, true), (81, false))
+  rye = prose("rye", 900)
+  tag = saved("/tag", rye + prose("oat", word_count))
+  expect results([saved("/rye", rye), saved("/oat", prose("oat", 102)), tag]).has("/tag")
+    == is_quoted
+}

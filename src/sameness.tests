@@ -64,9 +64,17 @@ test "a dropped heading counts only if it's in the title, and took over 30% of t
 }
 
 test "a mirror still joins a post, though each site's long sidebar has its name" {
-  pages = ["crumb", "planet"].map(site => {
-    saved("//{site}.example/", "{sidebar(titled(site) + prose(site))}<h2>Rye</h2>{prose("rye")}")
-  })
+  pages = [("crumb", "<h2>Rye</h2>"), ("planet", each("<h2>Rye</h2>", ""))].map(
+    ((site, heading)) => {
+      saved("//{site}.example/", sidebar(titled(site) + prose(site)) + heading + prose("rye"))
+    }
+  )
 
   expect results(pages) == ["//crumb.example/ //planet.example/"]
+}
+
+test "a dropped heading doesn't count against a page that shows it" {
+  (first, second) = (sidebar(titled("A") + prose("a")), sidebar(titled("B") + prose("b")))
+  expect compare(first + prose("rye"), "{second}<h1>A</h1>{prose("rye")}", is_claimed: false)
+    is none
 }

@@ -36,10 +36,22 @@ test "a repeated heading is kept only above the first words of the post that it 
     ("<h2>Oat</h2>{prose("oat", 10)}", 3),
     ("<h2>OAT!</h2><p>May 3{prose("oat", 10)}", 4),
     ("<h2>Oat</h2>{prose("advert", 10)}", 2),
+    ("<h2>Oat</h2>{prose("oat", 10).replace("p>", "h3>")}", 1),
     ("<h2>Read on</h2>{prose("oat", 10)}", 2),
     ("<div><h2>Oat</h2>{prose("oat", 10)}</div>", 1),
   )
   pages = ["a", "b", "c"].map(link => framed(link, prose(link) + teaser))
   expect block_counts(pages + [framed("oat", "<h1>Oat</h1>{prose("oat")}")])
     == [kept, kept, kept, 2]
+}
+
+test "a template is on over half of a site's pages, or on a quarter if that's at least ten" {
+  (count, site_size, is_template) =
+    each((3, 5, true), (3, 6, false), (9, 18, false), (10, 40, true), (10, 41, false))
+  pages = List.filled_by(site_size, n => {
+    post = prose("post{n}x", 10)
+    if n < count { framed("/{n}", post) } else { saved("/{n}", post) }
+  })
+
+  expect block_counts(pages)[0] == if is_template { 1 } else { 2 }
 }
