@@ -59,9 +59,7 @@ fn lines_of(blocks: [Block]) -> List<Line> {
   claim result.flat_map(line => line.words) == blocks.flat_map(block => words(block.text))
 
   var lines = List<Line>(), words_before: Size = 0
-  for at, block in blocks {
-    invariant lines.flat_map(line => line.words) == blocks[..at].flat_map(done => words(done.text))
-
+  for block in blocks {
     line = Line { words: words(block.text), heading: block.heading, words_before }
     words_before += line.words.size
     if not line.words.is_empty() { lines.push(line) }

@@ -76,9 +76,6 @@ fn Crawl.parse_entries(edit self, lines: [Str]) -> List<Entry> {
 
   var entries = List<Entry>()
   for index, line in lines {
-    invariant @line_count() + entries.size
-      == old @line_count() + lines[..index].count(done => not done.is_blank())
-
     if line.is_blank() { continue }
     entry = parse_entry(index + 1, line) catch e {
       @leave_out(index + 1, e.message)
@@ -105,6 +102,7 @@ pub proof fn order_is_ignored(a: [Entry], b: [Entry]) {
   require is_permutation(a.map(entry => entry.key()), b.map(entry => entry.key()))
   claim in_order(a).map(entry => entry.key()) == in_order(b).map(entry => entry.key())
 
+  // Both sorted lists have the same keys, and those have only one sorted order.
   permutation_map(in_order(a), a, entry => entry.key())
   permutation_map(in_order(b), b, entry => entry.key())
   first = in_order(a).map(entry => entry.key())

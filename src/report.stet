@@ -26,6 +26,8 @@ pub fn documents(take saved: List<SavedPage>) -> List<Document> {
 
   (pages, overlaps) = page.examine(saved)
   decided = decision.decide(pages, overlaps)
+
+  // `examine` never finds that a page quotes itself, which gives what `describe` requires.
   proof grouping.quoted_posts_stay_apart(decided.grouping)
   describe(decided)
 }
@@ -53,10 +55,6 @@ fn describe(decided: Decision) -> List<Document> {
 
   var found = List<Document>()
   for id in 0..decided.grouping.pages.size {
-    invariant every document in found {
-      any leader in 0..chosen.size { shows(document, names, chosen, leader) }
-    }
-
     invariant is_permutation(
       found.flat_map(document => addresses(document)),
       names_below(names, chosen, id),

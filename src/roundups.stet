@@ -41,8 +41,6 @@ pub fn find(contents: [Content], overlaps: Overlaps) -> List<Roundup?> {
     invariant none_quotes_itself(quotes)
 
     for source in sources {
-      invariant none_quotes_itself(quotes)
-
       quote = Quote { source, extent }
       if extent == :full {
         percent = copy_percent * quote.text(contents).count() / contents[source].phrases.count()

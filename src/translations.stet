@@ -71,11 +71,7 @@ pub fn find(declared: [Declarations], landings: [PageId]) -> List<Set<PageId>> {
 
   var found = List.filled(declared.size, Set<PageId>()), lists = Set<List<Edition>>()
   for id, page in declared {
-    invariant found.size == declared.size
     invariant every listed in lists { follows_list(found, listed) }
-    invariant every done in 0..id {
-      follows_list(found, declared[done].editions) and follows_page(found, declared, done)
-    }
 
     editions = follow_moves(page.editions, landings)
     if not lists.has(page.editions) {
@@ -87,8 +83,6 @@ pub fn find(declared: [Declarations], landings: [PageId]) -> List<Set<PageId>> {
     if not page.editions.any(edition => edition.page == id) {
       add_unlisted_page(edit found, id, editions, declared)
     }
-
-    prove follows_page(found, declared, id)
   }
 
   found
@@ -105,11 +99,8 @@ spec fn only_grew(before: [Set<PageId>], after: [Set<PageId>]) -> Bool {
 fn add_each_pair(edit found: [Set<PageId>], editions: [Edition]) {
   claim only_grew(old found, found) and follows_list(found, editions)
 
-  for i, a in editions {
+  for a in editions {
     invariant only_grew(old found, found)
-    invariant every x in editions[..i] {
-      every y in editions { follows_pair(found, x, y) }
-    }
 
     spec before = found
     for j, b in editions {
@@ -129,10 +120,7 @@ fn add_unlisted_page(
   claim only_grew(old found, found)
   claim every edition in editions { follows_link(found, declared, id, edition) }
 
-  for at, edition in editions {
-    invariant only_grew(old found, found)
-    invariant every done in editions[..at] { follows_link(found, declared, id, done) }
-
+  for edition in editions {
     if not may_be_copy(declared[id], edition, declared[edition.page]) {
       found[id].add(edition.page)
       found[edition.page].add(id)

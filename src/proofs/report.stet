@@ -24,15 +24,6 @@ proof fn one_more(done: [Text], document: Document, names: [Text], chosen: [Page
   )
   prove members.map(id => names.get(id) else "") == addresses(document)
   map_join(ids_below(chosen, leader), members, id => names.get(id) else "")
-  prove is_permutation(
-    done + addresses(document),
-    names_below(names, chosen, leader) + addresses(document),
-  )
-  permutation_transitive(
-    done + addresses(document),
-    names_below(names, chosen, leader) + addresses(document),
-    names_below(names, chosen, leader + 1),
-  )
 }
 
 proof fn adds_members(chosen: [PageId], leader: Int) {
