@@ -3,6 +3,9 @@
 ## Open questions
 - Is a page one post if it quotes several, but none of its headings is another post's headline? Here it isn't, since a tag page that gives its posts no headings looks just like that.
 - Should a print view or a mirror that shows the post's teasers, under a title that doesn't repeat the headline, join the post? Here it doesn't, since only the title tells it from a list that leads with the post.
+- Is a post the site's template if it's in the same place on over half of a host's pages, beside three different texts, as when it leads every tag page of a tiny blog? Here it is, since a sidebar looks just like that. A tag page with one more post then becomes that post's alias, which breaks rule 4 as a reader would see it.
+- Should a post with no heading join its mirror, if each site has a long sidebar under the site's name, and that name in its titles? Here it doesn't, since two different posts that were dropped as sidebars look just like that.
+- Are two pages with the same text, `lang` and hreflang links translations, if the links name only one of them? Here they're copies, since a print view carries its original's links.
 
 ## Rules that must always hold
 1. Pages with substantially different text, which means that less than 70% of either's is in the other, are never one result, whatever address they name. Only a bare "this page has moved" notice joins a page that it doesn't resemble.
@@ -29,7 +32,7 @@
 - A host's claims on an address are all ignored if at least two, and more than half, fail on their text. Those pages can still be merged as unclaimed copies.
 - A notice whose target wasn't crawled is its own result. A loop of notices is one result.
 - Translations are declared by any page's hreflang links, other than x-default, or by different `lang` attributes: en-US differs from en-GB, but not from en.
-- A page quotes a post if it has 80% of its text, not counting the post's teasers, or its headline as a heading along with its first 10 words. Several equally prominent `<article>`s count as several posts too.
+- A page quotes a post if it has 80% of its text, not counting the post's teasers, or its headline as a heading along with its first 10 words. Several equally prominent `<article>`s count as several posts too. A page of under 10 words is never quoted.
 - In finding a post's teasers, the name of the site or of a tag isn't another post's headline, if the page with that headline goes straight on to a post's. Where a page repeats its own headline above its text, the last of those gives its prominence.
 - Pages that quote several posts can be copies of each other, if they quote the same ones.
 - In finding a page that only lists a post, a copy is any page that a claim could merge it with. If each of two pages would list the other, as when a post shows the site's name, the post is the one whose headline stands closer above the text.
