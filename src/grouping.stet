@@ -124,6 +124,7 @@ pub fn Grouping.objection(self, id: PageId, other: PageId) -> Objection? {
 pub fn Grouping.join(edit self, id: PageId, other: PageId) -> Bool {
   require 0 <= id < @pages.size and @members[id] == [id] and other != id
   claim identical(@pages, old @pages)
+  claim result == ((old self).objection(id, other) is none)
   claim if result { @chosen[id] == old @chosen[other] } else { @chosen == old @chosen }
 
   if @objection(id, other) is not none { return false }

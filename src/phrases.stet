@@ -106,6 +106,7 @@ pub fn Phrases.count_shared(self, other: Phrases) -> Size {
 pub fn Phrases.likeness(self, other: Phrases) -> Int {
   claim result >= 0
   claim result * max(@count(), other.count()) <= 100 * in_common(self, other)
+  claim @count() == 0 or 100 * in_common(self, other) < (result + 1) * max(@count(), other.count())
 
   longer = max(@count(), other.count())
   if longer == 0 { 0 } else { 100 * @count_shared(other) / longer }
