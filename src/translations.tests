@@ -55,3 +55,9 @@ test "a page's own old address isn't its translation" {
   pages = [post("/en", "<html lang=en>{alternate("en", "/old")}"), saved("/old", refresh("/en"))]
   expect results(pages) == ["/en /old"]
 }
+
+test "a translation's address may have a parameter that begins like an entity" {
+  (us, gb) = ("/?p=1&region=us", "/?p=1&region=gb")
+  links = alternate("en-US", us) + alternate("en-GB", gb)
+  expect results([post(us, links), post(gb, links)]) == [gb, us]
+}
