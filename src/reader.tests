@@ -114,3 +114,18 @@ test "a damaged page can still be read" (position: u16, new_byte: u8?) {
   if new_byte is some(byte) { saved[at] = byte } else { saved.truncate(at) }
   _ = Reader.parse(saved)
 }
+
+test "every kind of link keeps its query, whether or not its ampersands are escaped" {
+  query = "?p=1&" + each("reg", "copy", "sect", "amp", "lt", "not", "x") + each("=2", "ion=2", "3")
+  link = query.replace("&", each("&", "&amp;", "&#38;"))
+  markup = Reader.parse("""
+    <base href="{link}"><link rel=canonical href='{link}'/><a rel=alternate hreflang=de href={link}>
+    <meta http-equiv=refresh content="0;{link}">
+    """)
+  expect markup == Markup {
+    base: query,
+    canonicals: [query],
+    refresh: "0;{query}",
+    alternates: [Alternate { language: "de", link: query }],
+  }
+}
