@@ -38,6 +38,17 @@ CONTENT_NAMES = {"content", "main", "page", "post", "wrapper"}
 ENTRY_TAGS = {"article", "section"}
 ENTRY_NAMES = {"entry", "post"}
 
+# In an attribute, browsers leave "&region=2" as it is, where html.parser makes it "®ion=2".
+BARE_AMPERSAND = re.compile(r"&(?!#|\w+;)")
+
+
+def attributes_in(start_tag):
+    found = []
+    parser = HTMLParser()
+    parser.handle_starttag = lambda _, attrs: found.extend(attrs)
+    parser.feed(start_tag)
+    return found
+
 
 @dataclass
 class Element:
@@ -80,6 +91,8 @@ class PageParser(HTMLParser):
         self.unread_tag, self.unread_depth = None, 0
 
     def handle_starttag(self, tag, attrs):
+        if BARE_AMPERSAND.search(written := self.get_starttag_text()):
+            attrs = attributes_in(BARE_AMPERSAND.sub("&amp;", written))
         # Of two attributes with one name, the first counts.
         attributes = {name: value or "" for name, value in reversed(attrs)}
         if self.unread_depth:
