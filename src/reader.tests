@@ -129,3 +129,7 @@ test "every kind of link keeps its query, whether or not its ampersands are esca
     alternates: [Alternate { language: "de", link: query }],
   }
 }
+
+test "a comment that never ends takes the rest of the page" {
+  expect texts("Post" + "<!--x>".repeat(3)) == ["Post"]
+}
