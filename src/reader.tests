@@ -133,3 +133,8 @@ test "every kind of link keeps its query, whether or not its ampersands are esca
 test "a comment that never ends takes the rest of the page" {
   expect texts("Post" + "<!--x>".repeat(3)) == ["Post"]
 }
+
+test "a comment ends where it does in a browser" {
+  comment = each("<!-->", "<!--->", "<!---->", "<!--x--!>", "<!-- <p>x -- > y --->")
+  expect texts("a{comment}b{each("", "<!--c-->")}") == ["ab"]
+}

@@ -29,6 +29,12 @@ printf 'https://a.example/\todd.html\n' > crawl/pages.tsv
 expect_exit 1 "$PROGRAM" crawl
 expect_text err "pages.tsv:1: left out: can't parse odd.html"
 
+# No markup that's left open makes a page take time by the square of its size.
+for unit in '<!--x>' '<![x>' '<!x' '<?x' '</a ' '<a ' '<a b=">' '&#' '<script>' '<meta charset'; do
+  { yes "$unit" | head -n 200000; echo '<p>End'; } > crawl/odd.html
+  expect_exit 0 timeout 30 "$PROGRAM" crawl
+done
+
 echo Private > secret
 ln -s ../secret crawl/link.html
 printf 'https://a.example/\tlink.html\n' > crawl/pages.tsv
