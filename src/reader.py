@@ -38,6 +38,7 @@ CONTENT_NAMES = {"content", "main", "page", "post", "wrapper"}
 ENTRY_TAGS = {"article", "section"}
 ENTRY_NAMES = {"entry", "post"}
 
+COMMENT = re.compile(r"<!--(-?>|.*?(--!?>|\Z))", re.S)
 # In an attribute, browsers leave "&region=2" as it is, where html.parser makes it "®ion=2".
 BARE_AMPERSAND = re.compile(r"&(?!#|\w+;)")
 
@@ -125,6 +126,10 @@ class PageParser(HTMLParser):
     def handle_data(self, data):
         if not self.unread_depth:
             self.pieces.append(data)
+
+    def parse_comment(self, i, report=1):
+        """A comment may run to the page's end. html.parser takes quadratic time to make it text."""
+        return COMMENT.match(self.rawdata, i).end()
 
     def parse_marked_section(self, i, report=1):
         """Browsers read <![...]> as a comment, where html.parser raises an error for most."""
