@@ -61,3 +61,9 @@ test "a translation's address may have a parameter that begins like an entity" {
   links = alternate("en-US", us) + alternate("en-GB", gb)
   expect results([post(us, links), post(gb, links)]) == [gb, us]
 }
+
+test "a translation is still one if it was crawled under another address than its canonical" {
+  links = alternate("en-US", "/us") + alternate("en-GB", "/gb")
+  expect results([post("/us", links), post("/gb?from=feed", links + canonical("/gb"))])
+    == ["/gb?from=feed", "/us"]
+}
