@@ -67,3 +67,23 @@ test "a translation is still one if it was crawled under another address than it
   expect results([post("/us", links), post("/gb?from=feed", links + canonical("/gb"))])
     == ["/gb?from=feed", "/us"]
 }
+
+// How an edition was crawled, and whether its links name the other edition too.
+data Visit { is_at_own_address: Bool, is_at_other_address: Bool, names_both: Bool }
+
+test "pages that say which edition they are make one result for each" (visits: [Visit; 2]) {
+  regions = ["gb", "us"]
+  links = regions.map(region => alternate("en-{region}", "/{region}"))
+  var pages = List<SavedPage>(), expected = List<Text>()
+  for at, visit in visits {
+    address = "/{regions[at]}"
+    head = canonical(address) + if visit.names_both { links.join("") } else { links[at] }
+    var crawled = List<Text>()
+    if visit.is_at_own_address { crawled.push(address) }
+    if visit.is_at_other_address { crawled.push("{address}?from=feed") }
+    pages += crawled.map(link => post(link, head))
+    if not crawled.is_empty() { expected.push(crawled.join(" ")) }
+  }
+
+  expect results(pages) == expected
+}
