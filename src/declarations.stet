@@ -22,6 +22,7 @@ pub data Declarations {
   is_notice: Bool,  // It redirects, and says nothing more than that it has moved.
   language: Language?,
   editions: List<Edition>,
+  own_editions: Set<Language>,  // What its hreflang links call the page itself.
 } where if is_notice { redirect is not none }
 
 // It has under 10 words, or at most 50 that include "moved" or a form of "redirect".
@@ -41,7 +42,17 @@ pub fn Declarations.of(saved: SavedPage, ids: Map<Address, PageId>) -> Declarati
     redirect,
     language: Language.parse(saved.markup.language),
     editions: saved.markup.alternates.filter_map(alternate => find_edition(saved, alternate, ids)),
+    own_editions: find_own_editions(saved, ids),
   }
+}
+
+pub fn Declarations.differs_in_language(self, other: Declarations) -> Bool {
+  if (@language, other.language) is (some(ours), some(theirs)) and ours.differs_from(theirs) {
+    return true
+  }
+
+  are_editions = not @own_editions.is_empty() and not other.own_editions.is_empty()
+  are_editions and not @own_editions.has_any(other.own_editions)
 }
 
 // Returns where each page's address leads, after any notices.
@@ -59,6 +70,19 @@ fn resolve(saved: SavedPage, written: Str, ids: Map<Address, PageId>) -> Link {
 fn find_edition(saved: SavedPage, alternate: Alternate, ids: Map<Address, PageId>) -> Edition? {
   language = try Language.parse(alternate.language)
   Edition { language, page: try resolve(saved, alternate.link, ids).page }
+}
+
+// A page that its links leave out is the edition that it names as canonical, crawled or not.
+fn find_own_editions(saved: SavedPage, ids: Map<Address, PageId>) -> Set<Language> {
+  var languages = Map<Text, Set<Language>>()
+  for alternate in saved.markup.alternates {
+    language = Language.parse(alternate.language) else continue
+    languages.get_or_insert(resolve(saved, alternate.link, ids).text, Set()).add(language)
+  }
+
+  if languages.get(saved.address.text) is some(own) { return own }
+  canonical = saved.markup.canonicals.first() else return Set()
+  languages.get(resolve(saved, canonical, ids).text) else Set()
 }
 
 fn find_redirect(saved: SavedPage, ids: Map<Address, PageId>) -> Link? {

@@ -27,10 +27,7 @@ pub fn difference(pages: [Page], first: PageId, second: PageId, is_claimed: Bool
     return if is_claimed { none } else { :too_little_text }
   }
 
-  if (a.declared.language, b.declared.language) is (some(ours), some(theirs))
-      and ours.differs_from(theirs) {
-    return :language
-  }
+  if a.declared.differs_in_language(b.declared) { return :language }
 
   likeness = a.likeness(b)
   are_telling = a.content.is_telling() and b.content.is_telling()
