@@ -87,3 +87,10 @@ test "pages that say which edition they are make one result for each" (visits: [
 
   expect results(pages) == expected
 }
+
+test "a translation isn't hidden behind a copy of another edition" {
+  links = alternate("en-US", "/us") + alternate("en-GB", "/gb") + alternate("x-default", "/")
+  (american, british) = ("{links}<p>In cups", "{links}<p>In grams")
+  expect results([post("/", american), post("/us", american), post("/gb", british)])
+    == ["/ /us", "/gb"]
+}
