@@ -94,3 +94,29 @@ test "a translation isn't hidden behind a copy of another edition" {
   expect results([post("/", american), post("/us", american), post("/gb", british)])
     == ["/ /us", "/gb"]
 }
+
+type Region = au | gb | us
+
+// The links don't name a copy. Its address is better than any edition's, or worse.
+data Copied { region: Region, is_print_view: Bool, named_by: List<Region> }
+
+test "each edition is one result with its own copies, whoever names them" (copied: [Copied?; 2]) {
+  links = Region.all.map(region => alternate("en-{region.name}", "/{region.name}")).join("")
+  var pages = List<(Region, Text, Text)>(), claims = Map<Region, Text>()
+  for at, found in copied {
+    each_copy = found else continue
+    link = if each_copy.is_print_view { "/print/{at}" } else { "/{at}" }
+    pages.push((each_copy.region, link, ""))
+    for region in each_copy.named_by { claims[region] = canonical(link) }
+  }
+
+  for region in Region.all {
+    pages.push((region, "/{region.name}", claims.get(region) else ""))
+  }
+
+  lines = results(pages.map(((region, link, head)) => {
+    SavedPage { ..post(link, "{links}{head}<p>{region.name}"), listed_as: region.name }
+  }))
+
+  expect lines.size == 3 and lines.all(line => Set.of(line.words().list()).size == 1)
+}
