@@ -3,6 +3,7 @@ import ./address { Address }
 import ./content { Content }
 import ./crawl { SavedPage }
 import ./declarations { Declarations }
+import ./editions
 import ./lists
 import ./overlaps { Overlaps }
 import ./roundups { Roundup }
@@ -20,6 +21,7 @@ pub data Page {
   declared: Declarations,
   landing: PageId,  // Where its address leads, which is to itself unless it's a notice.
   translations: Set<PageId>,
+  nearest_editions: List<PageId>,
   roundup: Roundup?,
   only_lists_post: Bool = false,
 }
@@ -60,6 +62,8 @@ pub fn examine(take saved: List<SavedPage>) -> (List<Page>, Overlaps) {
   declared = saved.map(page => Declarations.of(page, ids))
   landings = declarations.landings(declared)
   translated = translations.find(declared, landings)
+  nearest =
+    List.filled_by(saved.size, id => editions.nearest(id, contents, declared, translated, overlaps))
 
   spec all_contents = contents
   var pages = List<Page>()
@@ -80,6 +84,7 @@ pub fn examine(take saved: List<SavedPage>) -> (List<Page>, Overlaps) {
       declared: declared[id],
       landing: landings[id],
       translations: translated[id],
+      nearest_editions: nearest[id],
       roundup: found_roundups[id],
     })
   }

@@ -33,6 +33,7 @@ pub fn difference(pages: [Page], first: PageId, second: PageId, is_claimed: Bool
   are_telling = a.content.is_telling() and b.content.is_telling()
   if not are_telling and not (is_claimed and likeness == 100) { return :too_little_text }
   if likeness < likeness_needed(is_claimed, false) { return :text(likeness) }
+  if are_of_different_editions(pages, a, b) { return :language }
   if a.roundup != b.roundup { return :roundup }
   if likeness < likeness_needed(is_claimed, true) and a.content.has_other_headline_than(b.content) {
     return :headline(likeness)
@@ -40,6 +41,13 @@ pub fn difference(pages: [Page], first: PageId, second: PageId, is_claimed: Bool
 
   if may_have_lost_different_posts(a, b) { return :too_little_text }
   none
+}
+
+fn are_of_different_editions(pages: [Page], a: Page, b: Page) -> Bool {
+  if a.nearest_editions.is_empty() or b.nearest_editions.is_empty() { return false }
+  a.nearest_editions.all(
+    ours => b.nearest_editions.all(theirs => pages[ours].translations.has(theirs))
+  )
 }
 
 // A post can be mistaken for a sidebar or a template, and then what's left, such as a note about

@@ -120,3 +120,9 @@ test "each edition is one result with its own copies, whoever names them" (copie
 
   expect lines.size == 3 and lines.all(line => Set.of(line.words().list()).size == 1)
 }
+
+test "a copy joins the edition that it names, though it's more like another" {
+  links = alternate("en-US", "/us") + alternate("en-GB", "/gb")
+  pages = [post("/us", links + prose("cups", 5)), post("/gb", links)]
+  expect results(pages + [post("/print", canonical("/us"))]) == ["/gb", "/us /print"]
+}
