@@ -78,3 +78,12 @@ test "a dropped heading doesn't count against a page that shows it" {
   expect compare(first + prose("rye"), "{second}<h1>A</h1>{prose("rye")}", is_claimed: false)
     is none
 }
+
+test "a careless claim doesn't merge a cafe's menus on their introduction" {
+  pages = ["lunch", "dinner"].map(meal => {
+    dishes = "<div class=menu>{prose(meal, 200)}</div>"
+    saved("/{meal}", canonical("/lunch") + titled(meal) + prose("welcome", 30) + dishes)
+  })
+
+  expect results(pages) == ["/dinner", "/lunch"]
+}
