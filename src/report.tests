@@ -202,3 +202,26 @@ test "different posts stay apart, though each visit found the same adverts besid
 
   for document in samples.documents(pages) { expect Set.of(members_of(document)).size == 1 }
 }
+
+test "a site's posts with different names stay apart, wherever their text is" {
+  (start, end) = each(
+    ("<div class=menu>", "</div>"),
+    ("<section id=comments>", "</section>"),
+    ("<aside>", "</aside>"),
+    ("<header>", "</header>"),
+    ("<noscript>", "</noscript>"),
+    ("<textarea>", "</textarea>"),
+    ("<template>", "</template>"),
+    ("<svg>", ""),
+    ("</main>", ""),
+  )
+  tags: List<Text> = each(["title"], ["h1"], ["title", "h1"])
+  link = each("", canonical("/rye"))
+  pages = ["rye", "oat"].flat_map(topic => {
+    name = tags.map(tag => "<{tag}>On {topic}</{tag}>").join("")
+    html = "{link}<main>{name}{prose("welcome", 30)}{start}{prose(topic)}{end}"
+    [saved("/{topic}", html), saved("/{topic}?again", html)]
+  })
+
+  expect samples.results(pages) == ["/oat /oat?again", "/rye /rye?again"]
+}
