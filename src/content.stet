@@ -1,6 +1,6 @@
 // What a page says, in the form in which pages are compared.
 import ./phrases { Phrases, words }
-import ./reader { Block, HeadingLevel, Markup }
+import ./reader { Block, Dropped, HeadingLevel, Markup }
 import ./sameness { claimed_percent }
 
 // Less text than this, such as "Loading" or "Photo", says nothing about which page it's from.
@@ -11,6 +11,7 @@ const view_words = words("print printable printer friendly view version mirror c
 
 pub data Content {
   word_count: Size,
+  char_count: Int,
   phrases: Phrases,
   title: List<u64>,
   headings: List<Heading>,
@@ -18,14 +19,15 @@ pub data Content {
   lead_in: List<Heading>,  // The headline, and the headings that follow it before any telling text.
   opening: Phrases?,       // How the first paragraph after the headline begins.
   article_count: Int,
-  // Headings in the title that were dropped along with much of the page, which may have been a
-  // post.
-  lost_headlines: List<List<u64>>,
+  losses: List<Loss>,
   // The post's own text, if the page is one that ends with teasers.
   before_teasers: Phrases? = none,
 }
 
 pub data Heading { words: List<u64>, level: HeadingLevel, words_before: Size }
+
+// A part that was dropped, and may have been a post. Its `headlines` are in the page's title too.
+pub data Loss { hash: u64, char_count: Size, headlines: List<List<u64>> }
 
 data Line { words: List<u64>, heading: HeadingLevel?, words_before: Size }
 
@@ -44,6 +46,7 @@ pub fn Content.of(markup: Markup) -> Content {
   headline_at = find_headline(title, lines)
   Content {
     word_count: text.size,
+    char_count: markup.blocks.sum(block => block.text.char_count()),
     phrases: Phrases.of(text),
     title: without_view_words(title),
     headings: lines.filter_map(line => line.as_heading()),
@@ -51,7 +54,7 @@ pub fn Content.of(markup: Markup) -> Content {
     lead_in: if headline_at is some(at) { find_lead_in(lines[at..]) } else { [] },
     opening: if headline_at is some(at) { find_opening(lines[at + 1..]) } else { none },
     article_count: count_articles(markup.blocks),
-    lost_headlines: find_lost_headlines(title, markup),
+    losses: markup.dropped.map(dropped => Loss.of(dropped, without_view_words(title))),
   }
 }
 
@@ -116,12 +119,11 @@ fn Line.may_be_headline(self) -> Bool {
   @heading is not none and not without_view_words(@words).is_empty()
 }
 
-fn find_lost_headlines(title: [u64], markup: Markup) -> List<List<u64>> {
-  kept = markup.blocks.sum(block => block.text.char_count())
-  markup.dropped
-    .filter(heading => 100 * kept < claimed_percent * (kept + heading.char_count))
-    .map(heading => without_view_words(words(heading.text)))
-    .filter(heading => not heading.is_empty() and has_run(without_view_words(title), heading))
+fn Loss.of(dropped: Dropped, title: [u64]) -> Loss {
+  headlines = dropped.headings
+    .map(heading => without_view_words(words(heading)))
+    .filter(heading => not heading.is_empty() and has_run(title, heading))
+  Loss { hash: dropped.hash, char_count: dropped.char_count, headlines }
 }
 
 fn has_run(text: [u64], run: [u64]) -> Bool {
@@ -147,8 +149,37 @@ pub fn Content.has_other_headline_than(self, other: Content) -> Bool {
   not other.announces(ours) and not @announces(theirs)
 }
 
+// Different titles count too, unless one page shows a headline that's in the other's title, as a
+// list of that post does.
+pub fn Content.has_other_name_than(self, other: Content) -> Bool {
+  titles_differ = not has_run(@title, other.title) and not has_run(other.title, @title)
+  @has_other_headline_than(other)
+    or (titles_differ and not @shows_name_of(other) and not other.shows_name_of(self))
+}
+
+fn Content.shows_name_of(self, other: Content) -> Bool {
+  [@headline, other.headline].any(headline => {
+    headline is some(name) and other.title_repeats(name) and @has_heading(name)
+  })
+}
+
+pub fn Content.lost_other_text_than(self, other: Content) -> Bool {
+  theirs = Set.of(other.losses.map(loss => loss.hash))
+  @is_much(@losses.sum(loss => if theirs.has(loss.hash) { 0 } else { loss.char_count }))
+}
+
 pub fn Content.lost_other_headline_than(self, other: Content) -> Bool {
-  @lost_headlines.any(lost => not other.has_heading(lost) and not other.lost_headlines.has(lost))
+  theirs = Set.of(other.lost_headlines())
+  @lost_headlines().any(lost => not theirs.has(lost) and not other.has_heading(lost))
+}
+
+fn Content.lost_headlines(self) -> List<List<u64>> {
+  @losses.filter(loss => @is_much(loss.char_count)).flat_map(loss => loss.headlines)
+}
+
+// Returns true if that much more text would make this a substantially different page.
+fn Content.is_much(self, char_count: Int) -> Bool {
+  100 * @char_count < claimed_percent * (@char_count + char_count)
 }
 
 // The title counts in case the page doesn't mark its headline as a heading. But "Rye, part 2"

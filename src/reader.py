@@ -6,7 +6,7 @@ from collections import Counter
 from dataclasses import dataclass
 from html.parser import HTMLParser
 
-from stet import Alternate, Block, DroppedHeading, Markup
+from stet import Alternate, Block, Dropped, Markup
 
 HEADINGS = {f"h{level}": level for level in range(1, 7)}
 BLOCKS = set(HEADINGS) | set(
@@ -51,6 +51,12 @@ def attributes_in(start_tag):
     return found
 
 
+def take_text(pieces):
+    text = " ".join("".join(pieces).split())
+    pieces.clear()
+    return text
+
+
 @dataclass
 class Element:
     """A block element that's still open."""
@@ -84,12 +90,13 @@ class PageParser(HTMLParser):
         self.title = self.language = self.base = self.refresh = None
         self.canonicals, self.alternates = [], []
         self.blocks = []  # Each is a Block, and whether it's in the main element.
-        self.dropped = []  # Each is a DroppedHeading, and whether it was in the main element.
+        self.dropped = []  # Each is a Dropped, and whether it was in the main element.
         self.pieces = []  # The text since the last block ended.
         self.stack = [Element("")]
         self.open_tags = Counter()
         self.has_main = False
         self.unread_tag, self.unread_depth = None, 0
+        self.unread_pieces = []
 
     def handle_starttag(self, tag, attrs):
         if BARE_AMPERSAND.search(written := self.get_starttag_text()):
@@ -112,8 +119,10 @@ class PageParser(HTMLParser):
     def handle_endtag(self, tag):
         if self.unread_depth:
             self.unread_depth -= tag == self.unread_tag
+            if not self.unread_depth:
+                self.drop_unread()
         elif tag == "title":
-            text = self.take_text()
+            text = take_text(self.pieces)
             self.title = self.title or text
         elif self.open_tags[tag]:
             self.end_block()
@@ -126,6 +135,8 @@ class PageParser(HTMLParser):
     def handle_data(self, data):
         if not self.unread_depth:
             self.pieces.append(data)
+        elif self.cdata_elem not in ("script", "style"):
+            self.unread_pieces.append(data)
 
     def parse_comment(self, i, report=1):
         """A comment may run to the page's end. html.parser takes quadratic time to make it text."""
@@ -187,28 +198,32 @@ class PageParser(HTMLParser):
         return element
 
     def drop_frame(self, frame):
-        inside = self.blocks[frame.first_block :]
+        self.drop([block for block, _ in self.blocks[frame.first_block :]], frame.in_main)
         del self.blocks[frame.first_block :]
-        char_count = sum(len(block.text) for block, _ in inside)
-        self.dropped += [
-            (DroppedHeading(text=block.text, char_count=char_count), in_main)
-            for block, in_main in inside
-            if block.heading
-        ]
 
-    def take_text(self):
-        text = " ".join("".join(self.pieces).split())
-        self.pieces.clear()
-        return text
+    def drop_unread(self):
+        if text := take_text(self.unread_pieces):
+            block = Block(text=text, place=0, heading=None, article=None)
+            self.drop([block], self.stack[-1].in_main)
+
+    def drop(self, blocks, in_main):
+        if text := "".join(block.text for block in blocks):
+            headings = [block.text for block in blocks if block.heading]
+            part = Dropped(hash=zlib.crc32(text.encode()), char_count=len(text), headings=headings)
+            self.dropped.append((part, in_main))
 
     def end_block(self):
-        if text := self.take_text():
+        if text := take_text(self.pieces):
             at = self.stack[-1]
             block = Block(text=text, place=at.place, heading=at.heading, article=at.article)
             self.blocks.append((block, at.in_main))
 
     def markup(self):
         self.end_block()
+        self.drop_unread()
+        # Unlabeled text outside the main element may be the post, so it counts as a loss.
+        if self.has_main:
+            self.drop([block for block, in_main in self.blocks if not in_main], in_main=True)
         return Markup(
             title=self.title or "",
             language=self.language or "",
@@ -217,7 +232,7 @@ class PageParser(HTMLParser):
             refresh=self.refresh,
             alternates=self.alternates,
             blocks=[block for block, in_main in self.blocks if in_main == self.has_main],
-            dropped=[heading for heading, in_main in self.dropped if in_main == self.has_main],
+            dropped=[part for part, in_main in self.dropped if in_main == self.has_main],
         )
 
 

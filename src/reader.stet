@@ -12,8 +12,8 @@ pub data Block {
   article: Size? = none,  // Which outermost <article> it's in.
 }
 
-// `char_count` is how much text was dropped along with the heading, itself included.
-pub data DroppedHeading { text: Text, char_count: Size }
+// A part of a page whose text isn't compared, such as a sidebar. `hash` is of that text.
+pub data Dropped { hash: u64, char_count: Size, headings: List<Text> }
 
 pub data Alternate { language: Text, link: Text }
 
@@ -25,7 +25,7 @@ pub data Markup {
   refresh: Text? = none,  // As written, such as "0; url=/new".
   alternates: List<Alternate> = [],
   blocks: List<Block> = [],  // Without what's marked as a menu, a sidebar, a footer or comments.
-  dropped: List<DroppedHeading> = [],
+  dropped: List<Dropped> = [],
 }
 
 pub port Reader {

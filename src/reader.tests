@@ -2,6 +2,8 @@
 
 fn texts(saved: [u8]) -> List<Text> { Reader.parse(saved).blocks.map(block => block.text) }
 
+fn dropped_sizes(markup: Markup) -> List<Size> { markup.dropped.map(lost => lost.char_count) }
+
 test "declarations are collected as written" {
   markup = Reader.parse("""
     <html lang=en><title>Rye &amp; spelt</title><base href="/posts/">
@@ -27,13 +29,17 @@ test "declarations that aren't the page's own are left out" {
     "<noscript><meta http-equiv=refresh content='0;url=/no-js'></noscript>",
     "<svg><title>Logo</title></svg>",
   )
-  expect Reader.parse(saved) == Markup {}
+  markup = Reader.parse(saved)
+  expect Markup { ..markup, dropped: [] } == Markup {}
+  expect dropped_sizes(markup) == if saved.contains("Logo") { [4] } else { [] }
 }
 
 test "a language may be declared as XHTML does, and a translation by an ordinary link" {
-  expect Reader.parse(
-    "<html xml:lang=en><nav><a rel=alternate hreflang=de href=/de>Deutsch</a></nav>"
-  ) == Markup { language: "en", alternates: [Alternate { language: "de", link: "/de" }] }
+  markup =
+    Reader.parse("<html xml:lang=en><nav><a rel=alternate hreflang=de href=/de>Deutsch</a></nav>")
+  expect Markup { ..markup, dropped: [] }
+    == Markup { language: "en", alternates: [Alternate { language: "de", link: "/de" }] }
+  expect dropped_sizes(markup) == [7]
 }
 
 test "text is split at blocks, and not at inline tags" {

@@ -1,6 +1,7 @@
 // The rule for whether two pages may be one document.
 import ./grouping { is_harmless }
 import ./page { Page, PageId }
+import ./content { Content }
 
 // A case's number is the pages' likeness, as a percentage.
 pub type Difference = language | roundup | too_little_text | text(Int) | headline(Int)
@@ -39,7 +40,10 @@ pub fn difference(pages: [Page], first: PageId, second: PageId, is_claimed: Bool
     return :headline(likeness)
   }
 
-  if may_have_lost_different_posts(a, b) { return :too_little_text }
+  if may_have_lost_different_posts(a.content, b.content, a.address.host == b.address.host) {
+    return :too_little_text
+  }
+
   none
 }
 
@@ -51,11 +55,17 @@ fn are_of_different_editions(pages: [Page], a: Page, b: Page) -> Bool {
 }
 
 // A post can be mistaken for a sidebar or a template, and then what's left, such as a note about
-// cookies, shows nothing. But two sites' sidebars hold different names too, so between hosts this
-// counts only if no headline is left.
-fn may_have_lost_different_posts(a: Page, b: Page) -> Bool {
-  a.content.lost_other_headline_than(b.content)
-    and b.content.lost_other_headline_than(a.content)
-    and (a.address.host == b.address.host
-      or (a.content.headline is none and b.content.headline is none))
+// cookies, shows nothing. But two sites' sidebars hold different text and names too, so between
+// hosts only a lost headline counts, and only if none is left.
+fn may_have_lost_different_posts(a: Content, b: Content, share_host: Bool) -> Bool {
+  if share_host
+      and a.has_other_name_than(b)
+      and a.lost_other_text_than(b)
+      and b.lost_other_text_than(a) {
+    return true
+  }
+
+  (share_host or (a.headline is none and b.headline is none))
+    and a.lost_other_headline_than(b)
+    and b.lost_other_headline_than(a)
 }

@@ -87,3 +87,16 @@ test "a careless claim doesn't merge a cafe's menus on their introduction" {
 
   expect results(pages) == ["/dinner", "/lunch"]
 }
+
+test "dropped text counts only if both pages have much of their own, and their names differ" {
+  post = titled("A") + sidebar(prose("a")) + prose("rye")
+  (other, expected): (Text, Difference?) = each(
+    (titled("B") + sidebar(prose("b")), :too_little_text),
+    (titled("B") + sidebar(prose("a")), none),
+    (titled("B") + sidebar(prose("b", 50)), none),
+    (titled("A") + sidebar(prose("b")), none),
+    ("{titled("B")}<h2>A</h2>{sidebar(prose("b"))}", none),
+    ("{titled("B")}<script>{prose("b")}</script>", none),
+  )
+  expect compare(post, other + prose("rye"), is_claimed: true) == expected
+}

@@ -4,7 +4,7 @@ import xxh
 import ./content { telling_words }
 import ./crawl { SavedPage }
 import ./phrases { words }
-import ./reader { Block, DroppedHeading, Markup }
+import ./reader { Block, Dropped, Markup }
 
 // A post, its print view and a tag page give a post's text only two different settings.
 const settings_needed = 3
@@ -31,17 +31,19 @@ pub fn remove(edit pages: [SavedPage]) {
 // A post that most pages suggest has its headline on them all. That heading stays wherever it's
 // above the post's first words, or a list of that post and another would pass for the other's copy.
 fn remove_places(edit markup: Markup, places: Set<u32>, posts: Set<Start>) {
-  char_count =
-    markup.blocks.sum(block => if places.has(block.place) { block.text.char_count() } else { 0 })
+  text = markup.blocks.filter(block => places.has(block.place)).map(block => block.text).join("")
+  var dropped = Dropped { hash: xxh.xxh64(text), char_count: text.char_count(), headings: [] }
   var blocks = replace(edit markup.blocks, [])
   blocks.retain(block => block.heading is not none or not places.has(block.place))
   for at, block in blocks {
     if not places.has(block.place) or (start_at(blocks, at) is some(start) and posts.has(start)) {
       markup.blocks.push(block)
     } else {
-      markup.dropped.push(DroppedHeading { text: block.text, char_count })
+      dropped.headings.push(block.text)
     }
   }
+
+  markup.dropped.push(dropped)
 }
 
 // A heading, and the first words of the text under it.
