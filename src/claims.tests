@@ -62,3 +62,8 @@ test "a site is careless if two claims, and over half, fail on their text" {
   claimants = ([right] + others).map(html => canonical("/0") + html)
   expect verdicts(["<html lang=en><h1>A</h1>{prose("a")}"] + claimants)[1] == verdict
 }
+
+test "a post that was dropped as a sidebar isn't taken at its word, as a notice is" {
+  post = "<title>Rye</title><div class='layout sidebar'><h1>Rye</h1>{prose("rye")}</div>"
+  expect verdicts([prose("home"), refresh("/0") + post])[1] == :refuted(0, :too_little_text)
+}
