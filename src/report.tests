@@ -225,3 +225,24 @@ test "a site's posts with different names stay apart, wherever their text is" {
 
   expect samples.results(pages) == ["/oat /oat?again", "/rye /rye?again"]
 }
+
+test "a page that redirects is merged if it's a notice in a named layout, and not if it's a post" {
+  wrapper = each(Wrapper.sidebar, :menu, :header)
+  (name, word_count, says, is_merged) = each(
+    ("Rye", 100, "", false),
+    ("Rye", 100, "Back to top", false),
+    ("Rye", 100, "We have moved", true),
+    ("Rye", 20, "Click here", true),
+    ("Crumb", 100, "Click here", true),
+  )
+  drafts: List<(Text, Text, Text)> = [
+    ("/", "Crumb", prose("home")),
+    ("/old", name, refresh("/") + says),
+  ]
+  pages = drafts.map(((link, heading, rest)) => {
+    framed = "{wrapper.start}<h1>{heading}</h1>{prose(heading, word_count)}{wrapper.end}"
+    saved(link, "<title>{heading}</title>{framed}{rest}")
+  })
+
+  expect samples.results(pages) == if is_merged { ["/ /old"] } else { ["/", "/old"] }
+}
