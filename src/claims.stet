@@ -34,7 +34,7 @@ fn weigh_one(pages: [Page], id: PageId) -> Verdict {
 
   // A redirect comes first, since a page that has moved often keeps its old canonical link.
   if declared.redirect is some(link) {
-    if declared.is_notice and link.page is some(target) { return :moved(target) }
+    if declared.is_notice and link.page is some(target) { return weigh_notice(pages, id, target) }
     return weigh_link(pages, id, link)
   }
 
@@ -44,6 +44,13 @@ fn weigh_one(pages: [Page], id: PageId) -> Verdict {
   }
 
   weigh_link(pages, id, link)
+}
+
+// A page may seem to have no text only because its post was mistaken for a sidebar.
+fn weigh_notice(pages: [Page], id: PageId, target: PageId) -> Verdict {
+  may_be_post = not pages[id].declared.says_moved
+    and pages[id].content.lost_other_post_than(pages[target].content)
+  if may_be_post { :refuted(target, :too_little_text) } else { :moved(target) }
 }
 
 fn lead_to_same_page(pages: [Page], a: Link, b: Link) -> Bool {

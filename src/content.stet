@@ -6,6 +6,8 @@ import ./sameness { claimed_percent }
 // Less text than this, such as "Loading" or "Photo", says nothing about which page it's from.
 pub const telling_words = 10
 
+const max_notice_chars = 300  // This is about 50 words.
+
 // What a copy may add to a headline, as in "Rye (print view)".
 const view_words = words("print printable printer friendly view version mirror cached")
 
@@ -171,6 +173,15 @@ pub fn Content.lost_other_text_than(self, other: Content) -> Bool {
 pub fn Content.lost_other_headline_than(self, other: Content) -> Bool {
   theirs = Set.of(other.lost_headlines())
   @lost_headlines().any(lost => not theirs.has(lost) and not other.has_heading(lost))
+}
+
+// Returns true if a part that's longer than a notice was dropped, under a headline that the other
+// page lacks.
+pub fn Content.lost_other_post_than(self, other: Content) -> Bool {
+  @losses.any(loss => {
+    loss.char_count > max_notice_chars
+      and loss.headlines.any(lost => not other.title_repeats(lost) and not other.has_heading(lost))
+  })
 }
 
 fn Content.lost_headlines(self) -> List<List<u64>> {

@@ -19,7 +19,8 @@ pub data Link { text: Text, page: PageId? }
 pub data Declarations {
   canonicals: List<Link>,
   redirect: Link?,
-  is_notice: Bool,  // It redirects, and says nothing more than that it has moved.
+  is_notice: Bool,   // It redirects, and says nothing more than that it has moved.
+  says_moved: Bool,  // It's a notice that says so in words.
   language: Language?,
   editions: List<Edition>,
   own_editions: Set<Language>,  // What its hreflang links call the page itself.
@@ -36,9 +37,12 @@ pub fn Declarations.of(saved: SavedPage, ids: Map<Address, PageId>) -> Declarati
   claim if result.redirect is not none and is_bare(saved) { result.is_notice }
 
   redirect = find_redirect(saved, ids)
+  text = if redirect is none { List<u64>() } else { words_in(saved.markup.blocks) }
+  says_moved = text.size <= max_notice_words and text.any(word => notice_words.has(word))
   Declarations {
     canonicals: saved.markup.canonicals.map(written => resolve(saved, written, ids)),
-    is_notice: redirect is not none and reads_like_a_notice(saved),
+    is_notice: redirect is not none and (says_moved or text.size < telling_words),
+    says_moved,
     redirect,
     language: Language.parse(saved.markup.language),
     editions: saved.markup.alternates.filter_map(alternate => find_edition(saved, alternate, ids)),
@@ -106,10 +110,4 @@ fn refresh_link(refresh: Str) -> Str? {
 
   if link.starts_with("'") or link.starts_with("\"") { link = link[1..].cut(link[0]).0 }
   if link.is_empty() { none } else { link }
-}
-
-fn reads_like_a_notice(saved: SavedPage) -> Bool {
-  text = words_in(saved.markup.blocks)
-  text.size < telling_words
-    or (text.size <= max_notice_words and text.any(word => notice_words.has(word)))
 }
