@@ -125,3 +125,10 @@ test "without its headline, it takes 80% of a post to quote it" {
   expect results([saved("/rye", rye), saved("/oat", prose("oat", 102)), tag]).has("/tag")
     == is_quoted
 }
+
+test "an excerpt is a quote, though the post begins with a byline" {
+  oat = "<h2>On oat</h2><p>Posted on May 3, 2024 by Ann Baker in Bread and Grains{prose("oat")}"
+  tag = post("rye", 200) + post("oat", 25)
+  expect results([saved("/rye", post("rye", 200)), saved("/oat", oat), saved("/tag", tag)])
+    == ["/oat", "/rye", "/tag"]
+}
