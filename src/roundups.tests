@@ -132,3 +132,47 @@ test "an excerpt is a quote, though the post begins with a byline" {
   expect results([saved("/rye", post("rye", 200)), saved("/oat", oat), saved("/tag", tag)])
     == ["/oat", "/rye", "/tag"]
 }
+
+// How a blog begins its posts, and divides them into paragraphs.
+data Style {
+  byline_words: Int where 0 <= it <= 20,
+  lists_show_byline: Bool,
+  first_words: Int where 1 <= it <= 40,
+  later_words: Int where 4 <= it <= 40,
+  lists_keep_paragraphs: Bool,
+}
+
+fn Style.entry(self, topic: Str, word_count: Size, is_listed: Bool) -> Text {
+  var html = "<h2>On {topic}</h2>"
+  if @lists_show_byline or not is_listed { html.add(prose("by", @byline_words)) }
+  html.add("<p>")
+  for at in 0..word_count {
+    is_break = at >= @first_words and (at - @first_words) % @later_words == 0
+    if is_break and (@lists_keep_paragraphs or not is_listed) { html.add("<p>") }
+    html.add("{topic}{at} ")
+  }
+
+  html
+}
+
+test "a list stays apart from its posts, however they begin" (style: Style) {
+  pages = ["/oat", "/oat/print", "/rye", "/rye/print"].map(
+    link => saved(link, style.entry(link[1..4], 300, is_listed: false))
+  )
+  tag = style.entry("rye", 300, is_listed: true) + style.entry("oat", 12, is_listed: true)
+  expect results(pages + [saved("/tag", tag)]) == ["/oat /oat/print", "/rye /rye/print", "/tag"]
+}
+
+test "a list stays apart however its posts begin, even if most pages suggest one" (style: Style) {
+  teaser = style.entry("oat", 12, is_listed: true).replace("h2>", "h3>")
+  pages = ["rye", "malt", "corn"].map(topic => {
+    saved(
+      "/{topic}",
+      "<title>On {topic}</title>{style.entry(topic, 300, is_listed: false)}{teaser}",
+    )
+  })
+
+  oat = saved("/oat", style.entry("oat", 300, is_listed: false))
+  tag = saved("/tag", style.entry("rye", 300, is_listed: true) + teaser)
+  expect results(pages + [oat, tag]).size == 5
+}
