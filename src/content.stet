@@ -6,6 +6,7 @@ import ./sameness { claimed_percent }
 // Less text than this, such as "Loading" or "Photo", says nothing about which page it's from.
 pub const telling_words = 10
 
+const max_byline_words = 30
 const max_notice_chars = 300  // This is about 50 words.
 
 // What a copy may add to a headline, as in "Rye (print view)".
@@ -17,9 +18,9 @@ pub data Content {
   phrases: Phrases,
   title: List<u64>,
   headings: List<Heading>,
-  headline: List<u64>?,    // The heading that names the page.
+  headline: List<u64>?,  // The heading that names the page.
   lead_in: List<Heading>,  // The headline, and the headings that follow it before any telling text.
-  opening: Phrases?,       // How the first paragraph after the headline begins.
+  openings: List<Opening>,  // Each way that an excerpt may begin.
   article_count: Int,
   losses: List<Loss>,
   // The post's own text, if the page is one that ends with teasers.
@@ -28,10 +29,13 @@ pub data Content {
 
 pub data Heading { words: List<u64>, level: HeadingLevel, words_before: Size }
 
+// The words with which an excerpt may begin, from the start of a paragraph.
+pub data Opening { phrases: Phrases, is_first_telling: Bool }
+
 // A part that was dropped, and may have been a post. Its `headlines` are in the page's title too.
 pub data Loss { hash: u64, char_count: Size, headlines: List<List<u64>> }
 
-data Line { words: List<u64>, heading: HeadingLevel?, words_before: Size }
+data Line { block: Size, words: List<u64>, heading: HeadingLevel?, words_before: Size }
 
 pub fn words_in(blocks: [Block]) -> List<u64> { blocks.flat_map(block => words(block.text)) }
 
@@ -54,7 +58,11 @@ pub fn Content.of(markup: Markup) -> Content {
     headings: lines.filter_map(line => line.as_heading()),
     headline: headline_at.map(at => without_view_words(lines[at].words)),
     lead_in: if headline_at is some(at) { find_lead_in(lines[at..]) } else { [] },
-    opening: if headline_at is some(at) { find_opening(lines[at + 1..]) } else { none },
+    openings: if headline_at is some(at) {
+      openings_of(markup.blocks[lines[at].block..])
+    } else {
+      []
+    },
     article_count: count_articles(markup.blocks),
     losses: markup.dropped.map(dropped => Loss.of(dropped, without_view_words(title))),
   }
@@ -64,8 +72,8 @@ fn lines_of(blocks: [Block]) -> List<Line> {
   claim result.flat_map(line => line.words) == blocks.flat_map(block => words(block.text))
 
   var lines = List<Line>(), words_before: Size = 0
-  for block in blocks {
-    line = Line { words: words(block.text), heading: block.heading, words_before }
+  for at, block in blocks {
+    line = Line { block: at, words: words(block.text), heading: block.heading, words_before }
     words_before += line.words.size
     if not line.words.is_empty() { lines.push(line) }
   }
@@ -95,9 +103,25 @@ fn find_lead_in(lines: [Line]) -> List<Heading> {
   lead_in
 }
 
-fn find_opening(lines: [Line]) -> Phrases? {
-  first = try lines.first_where(line => line.heading is none and line.words.size >= telling_words)
-  Phrases.of(first.words[..telling_words])
+// A post may really begin at any paragraph that a byline could precede, or at its first telling
+// one.
+pub fn openings_of(blocks: [Block]) -> List<Opening> {
+  var text = List<u64>(), starts = List<Size>(), telling_at: Size? = none
+  for block in blocks {
+    if telling_at is not none and text.size >= max_byline_words + telling_words { break }
+    if block.heading is not none { continue }
+    paragraph = words(block.text)
+    if telling_at is none and paragraph.size >= telling_words { telling_at = text.size }
+    if text.size <= max_byline_words or text.size == telling_at { starts.push_unique(text.size) }
+    text.extend(paragraph)
+  }
+
+  starts.filter(at => at + telling_words <= text.size).map(at => {
+    Opening {
+      phrases: Phrases.of(text[at..at + telling_words]),
+      is_first_telling: at == telling_at,
+    }
+  })
 }
 
 // Counts only the articles with the most prominent headings, since lesser ones are comments or
@@ -143,6 +167,12 @@ pub fn Content.has_heading(self, heading: [u64]) -> Bool {
 }
 
 pub fn Content.title_repeats(self, heading: [u64]) -> Bool { has_run(@title, heading) }
+
+// A list with no name has its first entry's headline, but then others are as prominent.
+pub fn Content.is_named(self, name: [u64]) -> Bool {
+  @title_repeats(name)
+    or (@headline == name and @headings.count(heading => heading.level <= @lead_in[0].level) == 1)
+}
 
 // Returns true if each has a headline that the other lacks. That tells apart pages that are mostly
 // a form letter, such as the notes for two releases.

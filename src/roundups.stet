@@ -17,7 +17,8 @@ type Extent =
   | abridged  // those, and enough of the rest that a claim could merge the two pages
   | full
 
-data Quote { source: PageId, extent: Extent }
+// `openings` says which of the source's a teaser or an abridged quote has.
+data Quote { source: PageId, extent: Extent, openings: List<Int> = [] }
 
 pub fn find(contents: [Content], overlaps: Overlaps) -> List<Roundup?> {
   claim result.size == contents.size
@@ -45,15 +46,32 @@ pub fn find(contents: [Content], overlaps: Overlaps) -> List<Roundup?> {
       if extent == :full {
         percent = copy_percent * quote.text(contents).count() / contents[source].phrases.count()
         credit(quote, overlaps.candidates(source, percent), contents, edit quotes)
-      } else if contents[source].headline is some(headline)
-          and contents[source].opening is not none {
+      } else if contents[source].headline is some(headline) {
         candidates = by_heading.get(headline) else panic("a headline is one of its page's headings")
-        credit(quote, candidates, contents, edit quotes)
+        by_openings = candidates.group_by(id => find_openings(contents[source], contents[id]))
+        for openings, ids in by_openings {
+          if not openings.is_empty() {
+            credit(Quote { ..quote, openings }, ids, contents, edit quotes)
+          }
+        }
       }
     }
   }
 
   List.filled_by(contents.size, id => as_roundup(id, contents, quotes))
+}
+
+// Returns which of a post's openings a page has.
+fn find_openings(post: Content, page: Content) -> List<Int> {
+  // A page with the post's name has that heading anyway, and may well share a byline.
+  is_namesake = post.headline is some(headline) and page.is_named(headline)
+  var found = List<Int>()
+  for at, opening in post.openings {
+    if is_namesake and not opening.is_first_telling { continue }
+    if opening.phrases.is_within(page.phrases, copy_percent) { found.push(at) }
+  }
+
+  found
 }
 
 spec fn none_quotes_itself(quotes: [List<Quote>]) -> Bool {
@@ -113,28 +131,31 @@ fn Quote.is_in(self, id: PageId, contents: [Content]) -> Bool {
   post = contents[@source].phrases
   match @extent {
     :full => @text(contents).is_within(page, copy_percent)
-    :abridged =>
-      @opening(contents).is_within(page, copy_percent) and page.likeness(post) >= claimed_percent
+    :abridged => page.likeness(post) >= claimed_percent
     // A page opens as its own copies do, and that's no teaser.
-    :teaser =>
-      @opening(contents).is_within(page, copy_percent) and not page.is_within(post, claimed_percent)
+    :teaser => not page.is_within(post, claimed_percent)
   }
-}
-
-fn Quote.opening(self, contents: [Content]) -> read Phrases {
-  contents[@source].opening else panic("only a post with an opening is quoted in part")
 }
 
 // A post's teasers are left out. Otherwise a list that shows the post and one of those that it
 // suggests would seem to quote just one.
 fn Quote.text(self, contents: [Content]) -> read Phrases {
-  if @extent == :teaser { return @opening(contents) }
   contents[@source].before_teasers else contents[@source].phrases
 }
 
+fn Quote.shows(self, phrases: Phrases, contents: [Content]) -> Bool {
+  if @extent != :teaser { return phrases.is_within(@text(contents), same_post_percent) }
+  @openings.any(at => phrases.is_within(contents[@source].openings[at].phrases, same_post_percent))
+}
+
+fn Quote.is_part_of(self, other: Quote, contents: [Content]) -> Bool {
+  if @extent != :teaser { return other.shows(@text(contents), contents) }
+  @openings.all(at => other.shows(contents[@source].openings[at].phrases, contents))
+}
+
 fn Quote.is_of_same_post(self, other: Quote, contents: [Content]) -> Bool {
-  @text(contents).is_within(other.text(contents), same_post_percent)
-    or other.text(contents).is_within(@text(contents), same_post_percent)
+  @is_part_of(other, contents)
+    or other.is_part_of(self, contents)
     or contents[@source].phrases.likeness(contents[other.source].phrases) >= same_post_percent
 }
 
@@ -144,10 +165,9 @@ fn Quote.only_suggests(self, other: Quote, page: Content, contents: [Content]) -
   if @extent == :teaser or other.extent != :teaser { return false }
   post = contents[@source]
   suggested = contents[other.source]
-  (some(ours), some(theirs), some(opening)) =
-    (post.headline, suggested.headline, post.opening) else return false
+  (some(ours), some(theirs)) = (post.headline, suggested.headline) else return false
   not post.has_heading(theirs)
     and page.has_heading(ours)
-    and not opening.is_within(other.opening(contents), same_post_percent)
+    and not post.openings.all(opening => other.shows(opening.phrases, contents))
     and post.phrases.likeness(suggested.phrases) < same_post_percent
 }

@@ -155,11 +155,12 @@ fn Style.entry(self, topic: Str, word_count: Size, is_listed: Bool) -> Text {
   html
 }
 
-test "a list stays apart from its posts, however they begin" (style: Style) {
+test "a list stays apart from its posts, however they begin" (style: Style, is_teaser_first: Bool) {
   pages = ["/oat", "/oat/print", "/rye", "/rye/print"].map(
     link => saved(link, style.entry(link[1..4], 300, is_listed: false))
   )
-  tag = style.entry("rye", 300, is_listed: true) + style.entry("oat", 12, is_listed: true)
+  (rye, oat) = (style.entry("rye", 300, is_listed: true), style.entry("oat", 12, is_listed: true))
+  tag = if is_teaser_first { oat + rye } else { rye + oat }
   expect results(pages + [saved("/tag", tag)]) == ["/oat /oat/print", "/rye /rye/print", "/tag"]
 }
 
@@ -175,4 +176,25 @@ test "a list stays apart however its posts begin, even if most pages suggest one
   oat = saved("/oat", style.entry("oat", 300, is_listed: false))
   tag = saved("/tag", style.entry("rye", 300, is_listed: true) + teaser)
   expect results(pages + [oat, tag]).size == 5
+}
+
+test "pages with one name don't quote each other by a stock line near the top" {
+  name = each("<h1>Notes</h1>", "<title>Notes</title><h1>Crumb</h1><h1>Notes</h1>")
+  pages = [
+    saved("/a", name + prose("a", 15) + prose("beta", 12) + prose("rye")),
+    saved("/b", name + prose("b", 15) + prose("dated", 12) + prose("oat")),
+    saved("/c", name + prose("c", 15) + prose("beta", 12) + prose("dated", 12) + prose("malt")),
+  ]
+  expect reasons_for("/c", pages) == ["the only copy"]
+}
+
+test "two posts are two quotes, though each has the same stock line after its first paragraph" {
+  (rye, oat) = (post("rye", 20) + prose("stock", 12), post("oat", 20) + prose("stock", 12))
+  rest = prose("more", 300)
+  pages = [
+    saved("/rye", rye + rest),
+    saved("/oat", oat + prose("else")),
+    saved("/tag", rye + rest + oat),
+  ]
+  expect results(pages) == ["/oat", "/rye", "/tag"]
 }

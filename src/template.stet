@@ -1,7 +1,7 @@
 // Finds the text that a site puts around all its pages, where the markup doesn't label it. Left in,
 // a long sidebar would make different posts look alike, and a post look unlike its print view.
 import xxh
-import ./content { telling_words }
+import ./content { Opening, openings_of, telling_words }
 import ./crawl { SavedPage }
 import ./phrases { words }
 import ./reader { Block, Dropped, Markup }
@@ -36,7 +36,7 @@ fn remove_places(edit markup: Markup, places: Set<u32>, posts: Set<Start>) {
   var blocks = replace(edit markup.blocks, [])
   blocks.retain(block => block.heading is not none or not places.has(block.place))
   for at, block in blocks {
-    if not places.has(block.place) or (start_at(blocks, at) is some(start) and posts.has(start)) {
+    if not places.has(block.place) or starts_at(blocks, at).any(start => posts.has(start)) {
       markup.blocks.push(block)
     } else {
       dropped.headings.push(block.text)
@@ -46,37 +46,29 @@ fn remove_places(edit markup: Markup, places: Set<u32>, posts: Set<Start>) {
   markup.dropped.push(dropped)
 }
 
-// A heading, and the first words of the text under it.
+// A heading, and the first phrases of the text under it.
 data Start { heading: List<u64>, opening: List<u64> }
 
-// Returns how a page's own text starts, under each of its own headings above that.
+// Returns how a page's own text may start, under each of its own headings above that.
 fn starts_of(blocks: [Block], template: Set<u32>) -> List<Start> {
-  var headings = List<List<u64>>()
-  for block in blocks {
-    if template.has(block.place) { continue }
-    if block.heading is not none {
-      headings.push(words(block.text))
-    } else if opening_of(block) is some(opening) {
-      return headings.map(heading => Start { heading, opening })
-    }
-  }
-
-  []
+  own = blocks.filter(block => not template.has(block.place))
+  text_at =
+    own.find_where(block => block.heading is none and words(block.text).size >= telling_words)
+  openings = openings_of(own)
+  own[..(text_at else own.size)]
+    .filter(block => block.heading is not none)
+    .flat_map(heading => starts_under(heading, openings))
 }
 
-// Returns none if the heading is followed by another before any telling text.
-fn start_at(blocks: [Block], heading_at: Int) -> Start? {
-  next = try blocks[heading_at + 1..].first_where(block => {
-    block.heading is not none or opening_of(block) is not none
-  })
-
-  if next.heading is not none { return none }
-  Start { heading: words(blocks[heading_at].text), opening: try opening_of(next) }
+// Returns how the text between a heading and the next may start.
+fn starts_at(blocks: [Block], heading_at: Int) -> List<Start> {
+  rest = blocks[heading_at + 1..]
+  end = rest.find_where(block => block.heading is not none) else rest.size
+  starts_under(blocks[heading_at], openings_of(rest[..end]))
 }
 
-fn opening_of(block: Block) -> List<u64>? {
-  text = words(block.text)
-  if text.size < telling_words { none } else { text[..telling_words] }
+fn starts_under(heading: Block, openings: [Opening]) -> List<Start> {
+  openings.map(opening => Start { heading: words(heading.text), opening: opening.phrases.hashes })
 }
 
 fn passages_of(blocks: [Block]) -> List<Passage> {
