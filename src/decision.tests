@@ -64,3 +64,10 @@ test "a retitled copy doesn't keep out a print view" {
   expect results([saved("/rye", post), saved("/rye/print", post), retitled])
     == ["/rye /new /rye/print"]
 }
+
+test "a mirror of one page joins it, along with the site's unlabeled sidebar" {
+  pages = [("/a", "a"), ("/b", "b"), ("/c", "c"), ("//mirror.example/a", "a")].map(
+    ((link, topic)) => saved(link, "{prose("about")}<div>{prose(topic)}")
+  )
+  expect results(pages) == ["/a //mirror.example/a", "/b", "/c"]
+}
