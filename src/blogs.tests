@@ -175,3 +175,25 @@ test "a post is one result with every list that shows just it, and keeps its add
 ) {
   expect layouts.documents(copies.pages()).map(document => document.address) == [Topic.rye.link()]
 }
+
+test "each post is one result with its mirror, however much of the site was mirrored" (
+  is_mirrored: [Bool; 4],
+  has_banner: Bool,
+  layout: Layout,
+) {
+  banner: Text = if has_banner { "<div id=saved>{prose("saved", 12)}</div>" } else { "" }
+  var pages = List<SavedPage>(), expected = List<Text>()
+  for topic in Topic.all {
+    html = topic.title() + layout.around("blog", topic.entry(2, post_words))
+    pages.push(saved(topic.link(), html))
+    var line = topic.link()
+    if is_mirrored[Int(topic)] {
+      pages.push(saved("//mirror.example/{topic.name}", banner + html))
+      line.add(" //mirror.example/{topic.name}")
+    }
+
+    expected.push(line)
+  }
+
+  expect samples.results(pages) == expected.sorted()
+}
