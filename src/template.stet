@@ -14,17 +14,40 @@ const settings_needed = 3
 data Passage { place: u32, hash: u64, word_count: Int }
 
 pub fn remove(edit pages: [SavedPage]) {
+  passages = pages.map(page => passages_of(page.markup.blocks))
   sites = List.filled_by(pages.size, id => id).group_by(id => pages[id].address.host)
+  var templates = List.filled(pages.size, Set<Passage>())
   for _, ids in sites {
-    site = ids.map(id => passages_of(pages[id].markup.blocks))
-    template = find_template(site)
-    places = site.map(page => {
-      Set.of(page.filter(passage => template.has(passage)).map(passage => passage.place))
-    })
+    template = find_template(ids.map(id => passages[id]))
+    for id in ids {
+      templates[id].extend(passages[id].filter(passage => template.has(passage)))
+    }
+  }
 
+  extend_to_mirrors(edit templates, passages)
+  for _, ids in sites {
+    places = ids.map(id => Set.of(templates[id].map(passage => passage.place)))
     var posts = Set<Start>()
     for at, id in ids { posts.extend(starts_of(pages[id].markup.blocks, places[at])) }
     for at, id in ids { remove_places(edit pages[id].markup, places[at], posts) }
+  }
+}
+
+// A mirror may have too few pages to show its template. So what's dropped beside a page's longest
+// passage is dropped wherever else it's beside that passage.
+fn extend_to_mirrors(edit templates: [Set<Passage>], pages: [List<Passage>]) {
+  var dropped_beside = Map<Passage, Set<Passage>>()
+  for id, page in pages {
+    own_text = page.filter(passage => passage.is_telling() and not templates[id].has(passage))
+    longest = own_text.max_by(passage => passage.word_count) else continue
+    dropped_beside.get_or_insert(longest, Set()).add_all(templates[id])
+  }
+
+  for id, page in pages {
+    for passage in page {
+      dropped = dropped_beside.get(passage) else continue
+      templates[id].extend(page.filter(other => dropped.has(other)))
+    }
   }
 }
 
