@@ -198,3 +198,9 @@ test "two posts are two quotes, though each has the same stock line after its fi
   ]
   expect results(pages) == ["/oat", "/rye", "/tag"]
 }
+
+test "lesser articles don't make a roundup of a post that isn't an article" {
+  rye = "<title>On rye</title>{post("rye", 100)}"
+  cards = "<article><h3>Oat</h3></article><article><h3>Spelt</h3></article>"
+  expect results([saved("/rye", rye + cards), saved("/rye/print", rye)]) == ["/rye /rye/print"]
+}
