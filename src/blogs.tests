@@ -197,3 +197,28 @@ test "each post is one result with its mirror, however much of the site was mirr
 
   expect samples.results(pages) == expected.sorted()
 }
+
+test "whichever elements hold a post and its teasers, it has its print view and no list" {
+  (outer, inner) = (each("div", "section", "article"), each("div", "li", "article"))
+  level = each(1, 2)
+  own = "<{outer}>{Topic.rye.entry(level, post_words)}</{outer}>"
+  others = [Topic.oat, :malt]
+  teasers = others.map(topic => "<{inner}>{topic.entry(level + 1, 12)}</{inner}>").join("")
+  entries = "<{outer}>{Topic.rye.entry(level + 1, post_words)}</{outer}>{teasers}"
+  var pages: List<SavedPage> = [
+    saved("/rye", Topic.rye.title() + own + teasers),
+    saved("/rye/print", Topic.rye.title() + own),
+  ]
+  are_crawled = each(true, false)
+  if are_crawled {
+    pages += others.map(topic => saved(topic.link(), topic.entry(level, post_words)))
+  }
+
+  // Nothing else shows that it's a list.
+  has_list = are_crawled or inner == "article"
+  if has_list {
+    pages.push(saved("/tag", "<title>Bread</title>{heading(level, "Bread")}{entries}"))
+  }
+
+  expect samples.results(pages).has("/rye /rye/print")
+}
