@@ -2,6 +2,7 @@
 import ./phrases { Phrases, words }
 import ./reader { Block, Dropped, HeadingLevel, Markup }
 import ./sameness { claimed_percent }
+import ./teasers { own_percent }
 
 // Less text than this, such as "Loading" or "Photo", says nothing about which page it's from.
 pub const telling_words = 10
@@ -50,6 +51,9 @@ pub fn Content.of(markup: Markup) -> Content {
   lines = lines_of(markup.blocks)
   text = lines.flat_map(line => line.words)
   headline_at = find_headline(title, lines)
+  lead_in = if headline_at is some(at) { find_lead_in(lines[at..]) } else { List<Heading>() }
+  has_titled_headline = headline_at is some(at) and has_run(title, lines[at].words)
+  is_one_post = has_titled_headline and outranks_articles(lead_in, lines, markup.blocks)
   Content {
     word_count: text.size,
     char_count: markup.blocks.sum(block => block.text.char_count()),
@@ -57,13 +61,13 @@ pub fn Content.of(markup: Markup) -> Content {
     title: without_view_words(title),
     headings: lines.filter_map(line => line.as_heading()),
     headline: headline_at.map(at => without_view_words(lines[at].words)),
-    lead_in: if headline_at is some(at) { find_lead_in(lines[at..]) } else { [] },
+    lead_in,
     openings: if headline_at is some(at) {
       openings_of(markup.blocks[lines[at].block..])
     } else {
       []
     },
-    article_count: count_articles(markup.blocks),
+    article_count: if is_one_post { 1 } else { count_articles(markup.blocks) },
     losses: markup.dropped.map(dropped => Loss.of(dropped, without_view_words(title))),
   }
 }
@@ -131,6 +135,16 @@ fn count_articles(blocks: [Block]) -> Int {
   top_level = in_articles.filter_map(block => block.heading).min()
   prominent = in_articles.filter(block => block.heading == top_level)
   Set.of(prominent.filter_map(block => block.article)).size
+}
+
+// A post that isn't an article may still end with comments or cards that are.
+fn outranks_articles(lead_in: [Heading], lines: [Line], blocks: [Block]) -> Bool {
+  first = lines.first_where(line => blocks[line.block].article is not none) else return false
+  lowest = lead_in.map(heading => heading.level).max() else panic("the headline leads in")
+  100 * first.words_before >= own_percent * lines.sum(line => line.words.size)
+    and not blocks.any(
+      block => block.article is not none and block.heading is some(level) and level <= lowest
+    )
 }
 
 // The headline is the longest heading that the title repeats, or else the first at the top level.

@@ -7,7 +7,7 @@ import ./phrases { Phrases, words }
 import ./roundups { same_post_percent }
 
 // At least this share of a post's words comes before its teasers.
-const own_percent = 70
+pub const own_percent = 70
 
 // Sets `before_teasers` for each such post.
 pub fn mark(edit contents: [Content], saved: [SavedPage]) {
