@@ -68,3 +68,11 @@ test "a notice isn't the listed post" {
     saved("//mirror.example/", text),
   ]) == ["/new /old //mirror.example/"]
 }
+
+test "the front page lists a post whose title has the site's longer name too" {
+  body = "<h1>The Crumb Blog</h1><h2>Rye</h2>{prose("rye")}"
+  expect results([
+    saved("/", "<title>The Crumb Blog</title>{body}"),
+    saved("/rye", "<title>Rye - The Crumb Blog</title>{body}"),
+  ]) == ["/rye /"]
+}
