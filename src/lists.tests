@@ -76,3 +76,14 @@ test "the front page lists a post whose title has the site's longer name too" {
     saved("/rye", "<title>Rye - The Crumb Blog</title>{body}"),
   ]) == ["/rye /"]
 }
+
+test "a post keeps its address from a list, whichever of their names is the longest" {
+  (site, headline) = (each("Crumb", "The Crumb Baking Blog"), each("Rye", "Sour rye bread"))
+  month = each("", "May", "All the posts from May")
+  title: Text = each(headline, "{headline} - {site}", "{site}: {headline}")
+  entry = "<h3>{headline}</h3>{prose("rye")}"
+  expect results([
+    saved("/may", "<title>{month} {site}</title><h1>{site}</h1><h2>{month}</h2>{entry}"),
+    saved("/may/rye", "<title>{title}</title><h1>{site}</h1>{entry}"),
+  ]) == ["/may/rye /may"]
+}
