@@ -37,7 +37,7 @@ fn listed_headline(pages: [Page], id: PageId, overlaps: Overlaps) -> List<u64>? 
       and could_be_copies(pages, id, other)
   })
 
-  pages[listed].content.headline
+  untitled_headline_of(page.content, pages[listed].content)
 }
 
 // This is the bar for a claim, since a third page can bring two that meet it into one document.
@@ -49,18 +49,25 @@ fn could_be_copies(pages: [Page], a: PageId, b: PageId) -> Bool {
 // A post may in turn show the front page's headline, which is the site's name. Then the post is the
 // one whose headline stands closer above the text.
 fn shows_as_entry(page: Content, post: Content) -> Bool {
-  if not has_untitled_headline_of(page, post) { return false }
-  if not has_untitled_headline_of(post, page) { return true }
-
+  theirs = untitled_headline_of(page, post) else return false
+  ours = untitled_headline_of(post, page) else return true
   closest = page.headings.last_where(heading => {
     2 * heading.words_before < page.word_count
-      and (heading.words == page.headline or heading.words == post.headline)
+      and (heading.words == ours or heading.words == theirs)
   })
 
-  closest?.words != page.headline
+  closest?.words != ours
 }
 
-fn has_untitled_headline_of(page: Content, post: Content) -> Bool {
-  headline = post.headline else return false
-  post.title_repeats(headline) and page.has_heading(headline) and not page.title_repeats(headline)
+// Returns the headline from the post's title that the page has as a heading, but not in its title.
+fn untitled_headline_of(page: Content, post: Content) -> List<u64>? {
+  for heading in post.lead_in {
+    if not post.title_repeats(heading.words) { return none }
+
+    // One that's in both titles may be the site's name, with the real headline after it.
+    if page.title_repeats(heading.words) { continue }
+    return if page.has_heading(heading.words) { heading.words } else { none }
+  }
+
+  none
 }
