@@ -204,3 +204,9 @@ test "lesser articles don't make a roundup of a post that isn't an article" {
   cards = "<article><h3>Oat</h3></article><article><h3>Spelt</h3></article>"
   expect results([saved("/rye", rye + cards), saved("/rye/print", rye)]) == ["/rye /rye/print"]
 }
+
+test "a tag page quotes posts whose headlines it wraps in a div" {
+  tag = "<h2><div>On rye</div></h2>{prose("rye", 200)}<h2><div>On oat</div></h2>{prose("oat", 20)}"
+  pages = [saved("/rye", post("rye", 200)), saved("/oat", post("oat", 200)), saved("/t", tag)]
+  expect results(pages) == ["/oat", "/rye", "/t"]
+}
