@@ -144,3 +144,11 @@ test "a comment ends where it does in a browser" {
   comment = each("<!-->", "<!--->", "<!---->", "<!--x--!>", "<!-- <p>x -- > y --->")
   expect texts("a{comment}b{each("", "<!--c-->")}") == ["ab"]
 }
+
+test "a heading is one whatever wraps its text, unless it was left open" {
+  (level, tag) = (each(1..=6), each("a", "span", "div", "p", "center"))
+  (start, end) = ("<h{level}><{tag}>Rye</{tag}>", "</h{level}>")
+  blocks = Reader.parse("{start}{end}<div>Post</div>").blocks
+  expect blocks.size == 2 and blocks[0].heading == level and blocks[1].heading is none
+  expect Reader.parse("{start}<div>Post</div>").blocks[1].heading is none
+}
