@@ -72,6 +72,9 @@ class Element:
     holds_main: bool = False
     unnamed_boxes: int = 0
 
+    def block(self, text):
+        return Block(text=text, place=self.place, heading=self.heading, article=self.article)
+
     def place_for_child(self, tag, attributes):
         """The posts on a tag page share one place, though they're named post-1 and post-2."""
         names = attributes.get("class", "").split() or attributes.get("id", "").split()
@@ -131,6 +134,10 @@ class PageParser(HTMLParser):
             # Only its own end tag drops a frame. One that was left open has swallowed the content.
             if element.is_frame and not element.holds_main:
                 self.drop_frame(element)
+            elif element.heading and len(self.blocks) == element.first_block + 1:
+                # Its text may be inside another block, as in <h2><div>.
+                block, in_main = self.blocks[-1]
+                self.blocks[-1] = (element.block(block.text), in_main)
 
     def handle_data(self, data):
         if not self.unread_depth:
@@ -203,8 +210,8 @@ class PageParser(HTMLParser):
 
     def drop_unread(self):
         if text := take_text(self.unread_pieces):
-            block = Block(text=text, place=0, heading=None, article=None)
-            self.drop([block], self.stack[-1].in_main)
+            at = self.stack[-1]
+            self.drop([at.block(text)], at.in_main)
 
     def drop(self, blocks, in_main):
         if text := "".join(block.text for block in blocks):
@@ -215,8 +222,7 @@ class PageParser(HTMLParser):
     def end_block(self):
         if text := take_text(self.pieces):
             at = self.stack[-1]
-            block = Block(text=text, place=at.place, heading=at.heading, article=at.article)
-            self.blocks.append((block, at.in_main))
+            self.blocks.append((at.block(text), at.in_main))
 
     def markup(self):
         self.end_block()
