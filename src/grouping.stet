@@ -38,6 +38,7 @@ pub spec fn is_harmless(pages: [Page], a: PageId, b: PageId) -> Bool {
   if first.declared.is_notice or second.declared.is_notice { return true }
   are_alike(first.content.phrases, second.content.phrases)
     and agree_on_language(first, second)
+    and agree_on_edition(first, second)
     and first.roundup == second.roundup
 }
 
@@ -45,6 +46,12 @@ spec fn agree_on_language(a: Page, b: Page) -> Bool {
   (some(first), some(second)) = (a.declared.language, b.declared.language) else return true
   first.primary == second.primary
     and (first.variant is none or second.variant is none or first.variant == second.variant)
+}
+
+spec fn agree_on_edition(a: Page, b: Page) -> Bool {
+  a.declared.own_editions.is_empty()
+    or b.declared.own_editions.is_empty()
+    or any language in b.declared.own_editions { a.declared.own_editions.has(language) }
 }
 
 // The phrases that they share are at least 70% of each. The two counts are equal, and naming both
