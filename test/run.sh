@@ -35,6 +35,12 @@ for unit in '<!--x>' '<![x>' '<!x' '<?x' '</a ' '<a ' '<a b=">' '&#' '<script>' 
   expect_exit 0 timeout 30 "$PROGRAM" crawl
 done
 
+# Nor does a headline that's repeated.
+for unit in '<h1>Rye</h1>' '<h1>Rye</h1>Sour' '<nav><h1>Rye</h1></nav>'; do
+  { echo '<title>Rye</title>'; yes "$unit" | head -n 200000; } > crawl/odd.html
+  expect_exit 0 timeout 30 "$PROGRAM" crawl
+done
+
 echo Private > secret
 ln -s ../secret crawl/link.html
 printf 'https://a.example/\tlink.html\n' > crawl/pages.tsv
