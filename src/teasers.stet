@@ -32,15 +32,15 @@ fn find_start(page: Content, headlines: Headlines, contents: [Content]) -> Size?
   if not page.title_repeats(try page.headline) or page.article_count >= 2 { return none }
 
   // A tag page may have the name of its first post, and then it's that post's heading that counts.
-  own = page.lead_in.filter(heading => heading.words == page.headline)
-  own_level = (try own.last()).level
+  own = try page.lead_in.last_where(heading => heading.words == page.headline)
 
   teasers = page.headings.filter(heading => {
-    not own.has(heading) and headlines.names_other_post(heading, page, contents)
+    is_own = heading.words == own.words and heading.words_before <= own.words_before
+    not is_own and headlines.names_other_post(heading, page, contents)
   })
 
   start = (try teasers.first()).words_before
-  are_lesser = teasers.all(teaser => teaser.level > own_level)
+  are_lesser = teasers.all(teaser => teaser.level > own.level)
   if are_lesser and 100 * start >= own_percent * page.word_count { start } else { none }
 }
 
