@@ -198,6 +198,7 @@ pub fn Content.has_other_headline_than(self, other: Content) -> Bool {
 // Different titles count too, unless one page shows a headline that's in the other's title, as a
 // list of that post does.
 pub fn Content.has_other_name_than(self, other: Content) -> Bool {
+  if @title == other.title and @headline == other.headline { return false }
   titles_differ = not has_run(@title, other.title) and not has_run(other.title, @title)
   @has_other_headline_than(other)
     or (titles_differ and not @shows_name_of(other) and not other.shows_name_of(self))
@@ -215,6 +216,7 @@ pub fn Content.lost_other_text_than(self, other: Content) -> Bool {
 }
 
 pub fn Content.lost_other_headline_than(self, other: Content) -> Bool {
+  if @losses.all(loss => loss.headlines.is_empty()) { return false }
   theirs = Set.of(other.lost_headlines())
   @lost_headlines().any(lost => not theirs.has(lost) and not other.has_heading(lost))
 }

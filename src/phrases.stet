@@ -83,6 +83,12 @@ pub fn Phrases.count(self) -> Size { @hashes.size }
 
 pub spec fn in_common(a: Phrases, b: Phrases) -> Int { a.hashes.count(hash => b.hashes.has(hash)) }
 
+pub fn Phrases.has(self, hash: u64) -> Bool {
+  claim result == @hashes.has(hash)
+
+  @hashes.get(@hashes.partition_point(each => each < hash)) == hash
+}
+
 pub fn Phrases.count_shared(self, other: Phrases) -> Size {
   claim result == in_common(self, other)
 

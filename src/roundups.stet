@@ -63,15 +63,28 @@ pub fn find(contents: [Content], overlaps: Overlaps) -> List<Roundup?> {
 
 // Returns which of a post's openings a page has.
 fn find_openings(post: Content, page: Content) -> List<Int> {
+  if page.phrases == post.phrases { return [] }  // An exact copy quotes it in full.
+
   // A page with the post's name has that heading anyway, and may well share a byline.
   is_namesake = post.headline is some(headline) and page.is_named(headline)
   var found = List<Int>()
   for at, opening in post.openings {
     if is_namesake and not opening.is_first_telling { continue }
-    if opening.phrases.is_within(page.phrases, copy_percent) { found.push(at) }
+    if has_opening(page, opening.phrases) { found.push(at) }
   }
 
   found
+}
+
+// This stops early, since most pages with a common heading, such as "About", have none of it.
+fn has_opening(page: Content, opening: Phrases) -> Bool {
+  var possible: Int = opening.count()
+  for hash in opening.hashes {
+    if not page.phrases.has(hash) { possible -= 1 }
+    if 100 * possible < copy_percent * opening.count() { return false }
+  }
+
+  true
 }
 
 spec fn none_quotes_itself(quotes: [List<Quote>]) -> Bool {
