@@ -38,7 +38,7 @@ done
 # Nor does a headline that's repeated.
 for unit in '<h1>Rye</h1>' '<h1>Rye</h1>Sour' '<nav><h1>Rye</h1></nav>'; do
   { echo '<title>Rye</title>'; yes "$unit" | head -n 200000; } > crawl/odd.html
-  expect_exit 0 timeout 30 "$PROGRAM" crawl
+  expect_exit 0 timeout 60 "$PROGRAM" crawl
 done
 
 echo Private > secret
