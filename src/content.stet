@@ -19,9 +19,9 @@ pub data Content {
   phrases: Phrases,
   title: List<u64>,
   headings: List<Heading>,
-  headline: List<u64>?,  // The heading that names the page.
+  headline: List<u64>?,    // The heading that names the page.
   lead_in: List<Heading>,  // The headline, and the headings that follow it before any telling text.
-  openings: List<Opening>,  // Each way that an excerpt may begin.
+  openings: List<Opening>,
   article_count: Int,
   losses: List<Loss>,
   // The post's own text, if the page is one that ends with teasers.
@@ -48,6 +48,7 @@ pub fn Content.of(markup: Markup) -> Content {
   claim result.before_teasers is none
 
   title = words(markup.title)
+  plain_title = without_view_words(title)
   lines = lines_of(markup.blocks)
   text = lines.flat_map(line => line.words)
   headline_at = find_headline(title, lines)
@@ -58,7 +59,7 @@ pub fn Content.of(markup: Markup) -> Content {
     word_count: text.size,
     char_count: markup.blocks.sum(block => block.text.char_count()),
     phrases: Phrases.of(text),
-    title: without_view_words(title),
+    title: plain_title,
     headings: lines.filter_map(line => line.as_heading()),
     headline: headline_at.map(at => without_view_words(lines[at].words)),
     lead_in,
@@ -68,7 +69,7 @@ pub fn Content.of(markup: Markup) -> Content {
       []
     },
     article_count: if is_one_post { 1 } else { count_articles(markup.blocks) },
-    losses: markup.dropped.map(dropped => Loss.of(dropped, without_view_words(title))),
+    losses: markup.dropped.map(dropped => Loss.of(dropped, plain_title)),
   }
 }
 

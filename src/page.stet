@@ -21,7 +21,7 @@ pub data Page {
   declared: Declarations,
   landing: PageId,  // Where its address leads, which is to itself unless it's a notice.
   translations: Set<PageId>,
-  nearest_editions: List<PageId>,
+  nearest_editions: List<PageId>,  // The pages with translations that it may be a copy of.
   roundup: Roundup?,
   only_lists_post: Bool = false,
 }

@@ -1,7 +1,7 @@
 // The rule for whether two pages may be one document.
+import ./content { Content }
 import ./grouping { is_harmless }
 import ./page { Page, PageId }
-import ./content { Content }
 
 // A case's number is the pages' likeness, as a percentage.
 pub type Difference = language | roundup | too_little_text | text(Int) | headline(Int)
@@ -49,9 +49,9 @@ pub fn difference(pages: [Page], first: PageId, second: PageId, is_claimed: Bool
 
 fn are_of_different_editions(pages: [Page], a: Page, b: Page) -> Bool {
   if a.nearest_editions.is_empty() or b.nearest_editions.is_empty() { return false }
-  a.nearest_editions.all(
-    ours => b.nearest_editions.all(theirs => pages[ours].translations.has(theirs))
-  )
+  a.nearest_editions.all(ours => {
+    b.nearest_editions.all(theirs => pages[ours].translations.has(theirs))
+  })
 }
 
 // A post can be mistaken for a sidebar or a template, and then what's left, such as a note about
