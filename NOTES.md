@@ -5,7 +5,15 @@
 - Should a print view or a mirror that shows the post's teasers, under a title that doesn't repeat the headline, join the post? Here it doesn't, since only the title tells it from a list that leads with the post.
 - Is a post the site's template if it's in the same place on over half of a host's pages, beside three different texts, as when it leads every tag page of a tiny blog? Here it is, since a sidebar looks just like that. A tag page with one more post then becomes that post's alias, which breaks rule 4 as a reader would see it.
 - Should a post with no heading join its mirror, if each site has a long sidebar under the site's name, and that name in its titles? Here it doesn't, since two different posts that were dropped as sidebars look just like that.
-- Are two pages with the same text, `lang` and hreflang links translations, if the links name only one of them? Here they're copies, since a print view carries its original's links.
+- Are two pages with the same text, `lang` and hreflang links translations, if the links name only one of them, or call the other x-default? Here they're copies, since a print view carries its original's links.
+- Should a print view join its post if it carries the post's hreflang links, but has no `lang` where the post has one? Here it's reported as a translation, even with a canonical link, since a translation that names only its original looks just like that.
+- Does `lang` on `<body>`, or a Content-Language tag, declare a translation? Here only `lang` on `<html>` does.
+- Should a mirror or a print view that names itself as canonical beat an original that names nothing? Here it does, though many templates name every page so.
+- Should a list beat its one post if the post's address has a word such as `print` or `tag`, as /lino-print does? Here it does, since that may be a print view. It breaks rule 8 as a reader would see it.
+- Does a list quote a post by its headline and a summary, or a passage from its middle? Here it doesn't, so unless its entries are `<article>`s, it may join another post that it shows in full.
+- Is a `<header>` straight inside `<body>` the site's, even if the title repeats its heading? Here it is, so such posts have no headline, and two form letters that differ in little else are merged.
+- Are two pages copies if their titles differ, and they show the same ten words or more until their scripts run? Here they are, since scripts don't count as text.
+- Should another host's hreflang links be able to split a post from its print view? Here they can, since any page's word is enough.
 
 ## Rules that must always hold
 1. Pages with substantially different text, which means that less than 70% of either's is in the other, are never one result, whatever address they name. Only a bare "this page has moved" notice joins a page that it doesn't resemble.
@@ -18,21 +26,26 @@
 8. A list that shows a post never takes that post's address, unless a believed claim leads there.
 
 ## Other rules
-- Two addresses are one if they differ only in the case of the scheme or host, a default port, dot segments, needless escapes or a fragment. If the list has both, the first alphabetically is kept, and the other is left out.
+- Two addresses are one if they differ only in the case of the scheme or host, a user name, a default port, dot segments, needless escapes or a fragment. If the list has both, the first alphabetically is kept, and the other is left out.
 - A file is left out if its path leaves the crawl's folder or goes through a symbolic link.
 - A page is read as UTF-16 if it has that byte-order mark, as UTF-8 if it's valid, and otherwise in its declared charset or Windows-1252.
+- Text and tags inside `<noscript>`, `<textarea>`, `<template>`, `<iframe>` and `<svg>` aren't the page's own, so a refresh there is ignored. A comment that never ends takes the rest of the page.
 - If a page has a `<main>`, only the text in it counts. Case and punctuation never count.
 - A `<header>` is dropped as the site's, unless it's in a `<main>`, an `<article>`, a `<section>`, or an element named `post` or `entry`.
-- A template's text is on over half of a host's distinct pages, or on a quarter if that's at least ten. A post's headline above that post's first 10 words is never dropped as template, unless those words are too.
-- Two pages aren't merged, even by a claim, if each has a heading that its title repeats and the other lacks, and that was dropped in a menu, a sidebar or the template, which had over 30% of the characters that it and the kept text have together. They may be different posts. Between hosts, this holds only if neither has a headline left.
+- A template's text is on over half of a host's distinct pages, or on a quarter if that's at least ten. A post's headline above that post's first 10 words is never dropped as template, unless those words are too. A page on any host also loses the template text that it shares with another page, if it has that page's longest passage of its own, in the same place.
+- Two pages aren't merged, even by a claim, if each has a heading that its title repeats and the other lacks, and that was dropped in a menu, a sidebar, the template or the unlabeled text outside `<main>`, which had over 30% of the characters that it and the kept text have together. They may be different posts. Between hosts, this holds only if neither has a headline left.
+- Nor are two pages on one host, if their headlines or titles differ, and each had over 30% of its characters in dropped parts that the other lacks. Titles don't differ if one contains the other, or a headline that the other page shows. Scripts, styles and labeled parts outside `<main>` don't count.
 - A page of under 10 words is merged only by a claim, with a page that has the same words. One with no words is merged only as a notice, or with notices that lead to it.
 - A refresh is a redirect if it leads elsewhere within 30 seconds, and it overrides the page's canonical links.
 - A notice has under 10 words, or at most 50 that include "moved" or a form of "redirect". Any other redirect is tested against the text.
+- A notice with neither word isn't followed if over 300 characters were dropped along with a heading that its title repeats and its target lacks. That may be a post.
 - A canonical link is ignored if it's inside the content, if the page's others disagree, or if it leads outside the crawl or only to notices.
 - A host's claims on an address are all ignored if at least two, and more than half, fail on their text. Those pages can still be merged as unclaimed copies.
 - A notice whose target wasn't crawled is its own result. A loop of notices is one result.
 - Translations are declared by any page's hreflang links, other than x-default, or by different `lang` attributes: en-US differs from en-GB, but not from en.
-- A page quotes a post if it has 80% of its text, not counting the post's teasers, or its headline as a heading along with its first 10 words. Several equally prominent `<article>`s count as several posts too. A page of under 10 words is never quoted.
+- A page is the edition that its own hreflang links give its address, or else its canonical address, crawled or not. Different editions stay apart.
+- A copy of a page that has translations joins only the one that it names as canonical, or else the one that it's most like. If several are equally like it, it may join any.
+- A page quotes a post if it has 80% of its text, not counting the post's teasers, or its headline as a heading along with its first 10 words. Those may start at any paragraph within the post's first 30 words, or at its first of 10 words or more. On a page with the post's own name, only that last counts. Several equally prominent `<article>`s count as several posts too, unless the title repeats the headline, 70% of the words come before them, and they're less prominent than every heading from the headline to the text. A page of under 10 words is never quoted.
 - In finding a post's teasers, the name of the site or of a tag isn't another post's headline, if the page with that headline goes straight on to a post's. Where a page repeats its own headline above its text, the last of those gives its prominence.
 - Pages that quote several posts can be copies of each other, if they quote the same ones.
 - In finding a page that only lists a post, a copy is any page that a claim could merge it with. If each of two pages would list the other, as when a post shows the site's name, the post is the one whose headline stands closer above the text.

@@ -51,11 +51,11 @@ Each merge is checked against every page already in the document, and refused if
 | Proved | Where the proof stops, and tests take over |
 |-|-|
 | Any two pages of a document, notices aside, share at least 70% of each one's phrases. | Reading the HTML, dropping menus and templates, and turning the rest into phrases, which are compared by 64-bit hashes. |
-| A notice has a refresh tag, and at most 50 words once menus and templates are dropped. With 10 or more, one is from a short list. | That list, reading the tag, and that a notice joins only the page that it names. |
+| A notice has a refresh tag, and at most 50 words once menus and templates are dropped. With 10 or more, one is from a short list. | That list, reading the tag, passing that finding on to the merging, and that a notice joins only the page that it names. |
 | The report shows each page that was read exactly once, and no other address as a result or an alias. Each document in it is a chosen page with just the pages that were merged with it. | The reasons, and writing the documents as text or JSON. |
 | The pages that were read and the lines that were left out add up to the list's lines, blank ones aside. No two pages have the same address. | Parsing a line, unifying an address's spellings, and naming the right line in a complaint. |
-| Two pages are never in one document if some page's hreflang links give them different languages. Nor is a page that's missing from its own links with one that they name, unless it may be a copy: its `lang` is the link's language, or the two have the same `lang` and links. | Reading the links and language tags, finding their pages, and following a translation that has moved. |
-| Notices aside, two pages are never in one document if their `lang` has a different primary language, or two different variants of one. | Reading `lang`. |
+| Two pages are never in one document if one page's hreflang links name both, by the addresses that were crawled, in different languages. Nor is a page that's missing from its own links with one that they name, unless it may be a copy: its `lang` is the link's language, or the two have the same `lang` and links. | Reading the links and language tags, finding their pages, following a translation that has moved, and which translation a copy joins. |
+| Notices aside, two pages are never in one document if their `lang` has a different primary language, or two different variants of one. Nor are two that were found to call themselves different editions. | Reading `lang`, and finding what a page's hreflang links call it. |
 | Notices aside, a page that was found to quote several posts is never in a document with any of them, nor with a page that wasn't found to quote just the same ones. One that's counted as several `<article>`s is always found to quote several. | Finding quotes and teasers, and counting articles. |
 | Any order of the list's entries is sorted to the same addresses and files, in the same order. | That nothing else depends on the list's order. |
 
@@ -63,10 +63,10 @@ It's also only tested that real copies do get merged, that a list of one post is
 
 ## Limits
 
-- An unlabeled sidebar is only recognized if it has its own element and the crawl has three different pages with it. Otherwise it counts as text, and short posts beside a very long one are told apart only by their headlines.
-- A post's own text can be dropped by mistake: as a sidebar if its element has a name such as `sidebar` or `menu`, or as the template if it's on most of its host's pages, beside three different texts. Its copies may then be split. Two such posts are kept apart if each one's title repeats a headline that was dropped with it, and they're on one host or have no headline left. Otherwise pages are compared on what's left.
-- A post with teasers is still taken for a page that quotes several, and split from copies that aren't, if its title doesn't repeat its headline, or the teasers are as prominent as the headline, begin before 70% of its words, or are `<article>`s while the post isn't one. In turn, a list can pass for one post if it has the title and headline of its long first post, or gives that post no heading, and the rest have lesser headings. An entry that's dropped as the site's template counts as none. And if a post with a single teaser misses the rule, a list of just those two posts looks like a copy of it.
+- An unlabeled sidebar is only recognized if it has its own element and the crawl has three different pages with it on one host. A mirror of those has to keep their markup. Otherwise it counts as text, and short posts beside a very long one are told apart only by their headlines.
+- A post's own text can be dropped by mistake: as a sidebar if its element has a name such as `sidebar` or `menu`, or as the template if it's on most of its host's pages, beside three different texts. Its copies may then be split. Two such posts are kept apart if each one's title repeats a headline that was dropped with it, and they're on one host or have no headline left. On one host, different titles or headlines are usually enough. Otherwise pages are compared on what's left.
+- A post with teasers is still taken for a page that quotes several, and split from copies that aren't, if its title doesn't repeat its headline, or the teasers are as prominent as the headline or begin before 70% of its words. In turn, a list can pass for one post if it has the title and headline of its long first post, or gives that post no heading, and the rest have lesser headings. An entry that's dropped as the site's template counts as none. And if a post with a single teaser misses the rule, a list of just those two posts looks like a copy of it.
 - A list can still win if the post's title doesn't repeat its headline, if the list's title does, if the post has the list's name as a heading between its headline and its text, or if the post's address has a word such as `print` or `tag` in it.
 - Nothing in a crawl shows which site copied which. Without a canonical link to the original, a mirror may win.
 - A host name has to be in ASCII (`xn--…`), or its page is left out.
-- The crawl's text is held in memory. 52,000 pages of real manuals (670 MB) took about 3 minutes and 600 MB, and 100,000 generated ones 40 seconds and 1.4 GB. Time grows with the square of one document's copies, and with their length: 5,000 copies took 6 to 7 seconds for a page of 100 words, and 15 to 27 for one of 500.
+- The crawl's text is held in memory. 52,000 pages of real manuals (670 MB) took about 3 minutes and 600 MB, and 100,000 generated ones 40 seconds and 1.4 GB. Time grows with the square of one document's copies, and with their length: 5,000 copies took 6 to 12 seconds for a page of 100 words, and 15 to 40 for one of 500. It also grows with the square of the pages that share a headline, up to 90 seconds for 4,000, and with a title's length times its page's headings.
