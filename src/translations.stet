@@ -100,8 +100,6 @@ fn add_each_pair(edit found: [Set<PageId>], editions: [Edition]) {
   claim only_grew(old found, found) and follows_list(found, editions)
 
   for a in editions {
-    invariant only_grew(old found, found)
-
     spec before = found
     for j, b in editions {
       invariant only_grew(before, found) and every y in editions[..j] { follows_pair(found, a, y) }
