@@ -1,6 +1,6 @@
 // Whole reports on a small baking blog, in its own words.
 import ./crawl { SavedPage }
-import ./samples { canonical, saved }
+import ./samples { canonical, refresh, saved }
 
 const rye_text = """
   <p>Rye flour holds more water than wheat and builds almost no gluten, so the dough stays sticky
@@ -137,5 +137,56 @@ test "readers' comments don't count against a print view" {
     "  - each of its aliases names an address other than its own",
     "  alias https://crumb.example/rye/print",
     "    - names https://crumb.example/rye as canonical, and shares 100% of the text",
+  ]
+}
+
+test "a script-built site's posts aren't aliases of its home page" {
+  shell = "<div id=root></div><p>You need to enable JavaScript in your browser to read this site."
+  pages = [
+    ("/", "Crumb"),
+    ("/oats", "Porridge - Crumb"),
+    ("/rye", "Sour rye - Crumb"),
+    ("/rye?from=feed", "Sour rye - Crumb"),
+  ].map(((path, title)) => at(path, "{canonical("/")}<title>{title}</title>{shell}"))
+  refused = "- its canonical link was not followed: "
+    + "there is too little text to compare it with https://crumb.example/"
+  expect outline(pages) == [
+    "https://crumb.example/",
+    "  - the only copy",
+    "https://crumb.example/oats",
+    "  - the only copy",
+    "  {refused}",
+    "https://crumb.example/rye",
+    "  - has no query",
+    "  {refused}",
+    "  alias https://crumb.example/rye?from=feed",
+    "    - shares 100% of the text with https://crumb.example/rye",
+    "    {refused}",
+  ]
+}
+
+test "comic strips stay apart, while a short post keeps its print view and its old address" {
+  strip = """
+    <h1>Crumb Comics</h1><img src=strip.png><p>A new strip every Monday and Friday, drawn at the
+    kitchen table while the bread rises.</p>
+    """
+  pages = [
+    at("/comic/1", "<title>The starter escapes</title>{strip}"),
+    at("/comic/2", "<title>Overproofed</title>{strip}"),
+    at("/oats", titled("Porridge") + oats_text),
+    at("/oats/print", "<title>Crumb on paper</title><h1>Porridge</h1>{oats_text}"),
+    at("/porridge", "{refresh("/oats")}<title>Moved</title><p>This page has moved.</p>"),
+  ]
+  expect outline(pages) == [
+    "https://crumb.example/comic/1",
+    "  - the only copy",
+    "https://crumb.example/comic/2",
+    "  - the only copy",
+    "https://crumb.example/oats",
+    "  - is the post's own page, and not a list that shows it",
+    "  alias https://crumb.example/oats/print",
+    "    - shares 100% of the text with https://crumb.example/oats",
+    "  alias https://crumb.example/porridge",
+    "    - redirects to https://crumb.example/oats, and has no text of its own",
   ]
 }
