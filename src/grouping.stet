@@ -1,5 +1,6 @@
 // Which pages are one document. Other code proposes merges, and only `join` can make one, so the
 // claims here hold whatever is proposed.
+import ./content { Content }
 import ./page { Page, PageId }
 import ./phrases { Phrases, in_common }
 import ./sameness { Difference }
@@ -40,6 +41,22 @@ pub spec fn is_harmless(pages: [Page], a: PageId, b: PageId) -> Bool {
     and agree_on_language(first, second)
     and agree_on_edition(first, second)
     and first.roundup == second.roundup
+    and (first.address.host != second.address.host or agree_on_title(first.content, second.content))
+}
+
+// Two short pages have the same title, unless one has none, or repeats a heading that both show.
+spec fn agree_on_title(a: Content, b: Content) -> Bool {
+  if a.word_count > 50 or b.word_count > 50 { return true }
+  a.title == b.title or title_allows(a, b) or title_allows(b, a)
+}
+
+spec fn title_allows(page: Content, other: Content) -> Bool {
+  page.title.is_empty()
+    or any heading in page.headings {
+      not heading.words.is_empty()
+        and page.title_repeats(heading.words)
+        and any shown in other.headings { shown.words == heading.words }
+    }
 }
 
 spec fn agree_on_language(a: Page, b: Page) -> Bool {

@@ -226,6 +226,47 @@ test "a site's posts with different names stay apart, wherever their text is" {
   expect samples.results(pages) == ["/oat /oat?again", "/rye /rye?again"]
 }
 
+// `name` is what's left of a title without case, punctuation and words such as "print".
+table Title   | text: Str             | name: Str {
+  missing     | ""                    | ""
+  only_view   | "Print view"          | ""
+  rye         | "Rye - Crumb"         | "rye crumb"
+  printed_rye | "RYE | crumb (print)" | "rye crumb"
+  oat         | "Oat - Crumb"         | "oat crumb"
+  site        | "Crumb"               | "crumb"
+}
+
+// `title` is the word in a title that repeats the heading.
+table Heading | html: Str        | title: Str? {
+  missing     | "<p>Rye</p>"     | none
+  only_view   | "<h1>Print</h1>" | none
+  rye         | "<h1>Rye</h1>"   | "rye"
+  lesser_rye  | "<h2>RYE!</h2>"  | "rye"
+}
+
+fn Title.repeats(self, heading: Heading) -> Bool {
+  heading.title is some(word) and @name.contains(word)
+}
+
+test "two pages with the same text are merged, unless they're short and only a title names each" (
+  titles: [Title; 2],
+  headings: [Heading; 2],
+  is_claimed: Bool,
+) {
+  (word_counts, site): ([Size; 2], Site) =
+    each(([10, 10], :blog), ([50, 50], :blog), ([50, 51], :blog), ([50, 50], :planet))
+  link = if is_claimed { canonical("//blog.example/0") } else { "" }
+  pages = [(0, Site.blog), (1, site)].map(((n, host)) => {
+    body = "{headings[n].html}{prose("caption", word_counts[n] - 1)}"
+    saved("//{host.name}.example/{n}", "{link}<title>{titles[n].text}</title>{body}")
+  })
+
+  titles_differ = titles.all(title => title.name != "") and titles[0].name != titles[1].name
+  share_name = titles.any(title => headings.all(heading => title.repeats(heading)))
+  are_apart = site == :blog and word_counts[1] <= 50 and titles_differ and not share_name
+  expect samples.results(pages).size == if are_apart { 2 } else { 1 }
+}
+
 test "a page that redirects is merged if it's a notice in a named layout, and not if it's a post" {
   wrapper = each(Wrapper.sidebar, :menu, :header)
   (name, word_count, says, is_merged) = each(
