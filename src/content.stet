@@ -211,6 +211,16 @@ fn Content.shows_name_of(self, other: Content) -> Bool {
   })
 }
 
+// Returns true if each has a title of its own, and neither repeats a heading that both pages show.
+pub fn Content.has_other_title_than(self, other: Content) -> Bool {
+  if @title.is_empty() or other.title.is_empty() or @title == other.title { return false }
+  not @headings.any(heading => {
+    not heading.words.is_empty()
+      and other.has_heading(heading.words)
+      and (@title_repeats(heading.words) or other.title_repeats(heading.words))
+  })
+}
+
 pub fn Content.lost_other_text_than(self, other: Content) -> Bool {
   theirs = Set.of(other.losses.map(loss => loss.hash))
   @is_much(@losses.sum(loss => if theirs.has(loss.hash) { 0 } else { loss.char_count }))

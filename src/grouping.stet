@@ -51,12 +51,11 @@ spec fn agree_on_title(a: Content, b: Content) -> Bool {
 }
 
 spec fn title_allows(page: Content, other: Content) -> Bool {
-  page.title.is_empty()
-    or any heading in page.headings {
-      not heading.words.is_empty()
-        and page.title_repeats(heading.words)
-        and any shown in other.headings { shown.words == heading.words }
-    }
+  page.title.is_empty() or any heading in page.headings {
+    not heading.words.is_empty()
+      and page.title_repeats(heading.words)
+      and any shown in other.headings { shown.words == heading.words }
+  }
 }
 
 spec fn agree_on_language(a: Page, b: Page) -> Bool {

@@ -8,6 +8,7 @@ pub type Difference = language | roundup | too_little_text | text(Int) | headlin
 
 pub const copy_percent = 80
 pub const claimed_percent = 70
+const max_caption_words = 50
 
 // A claim that the pages are the same lowers the bar, but never removes it.
 table likeness_needed(is_claimed: Bool, headlines_differ: Bool) -> Int {
@@ -40,9 +41,10 @@ pub fn difference(pages: [Page], first: PageId, second: PageId, is_claimed: Bool
     return :headline(likeness)
   }
 
-  if may_have_lost_different_posts(a.content, b.content, a.address.host == b.address.host) {
-    return :too_little_text
-  }
+  share_host = a.address.host == b.address.host
+  if may_have_lost_different_posts(a.content, b.content, share_host) { return :too_little_text }
+
+  if share_host and are_told_apart_by_titles(a.content, b.content) { return :too_little_text }
 
   none
 }
@@ -68,4 +70,9 @@ fn may_have_lost_different_posts(a: Content, b: Content, share_host: Bool) -> Bo
   (share_host or (a.headline is none and b.headline is none))
     and a.lost_other_headline_than(b)
     and b.lost_other_headline_than(a)
+}
+
+// A site may show the same few words beside each picture, or on each page until its scripts run.
+fn are_told_apart_by_titles(a: Content, b: Content) -> Bool {
+  max(a.word_count, b.word_count) <= max_caption_words and a.has_other_title_than(b)
 }

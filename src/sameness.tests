@@ -100,3 +100,17 @@ test "dropped text counts only if both pages have much of their own, and their n
   )
   expect compare(post, other + prose("rye"), is_claimed: true) == expected
 }
+
+test "short pages with different titles aren't merged through one that has none" {
+  pages = [("/", ""), ("/oat", "Oat"), ("/rye", "Rye")].map(((link, title)) => {
+    saved(link, "{canonical("/")}<title>{title}</title>{prose("caption", 20)}")
+  })
+
+  expect results(pages) == ["/ /oat", "/rye"]
+}
+
+test "short pages' titles are the reason only if nothing else is" {
+  (rye, oat) = ("<title>Rye</title>", "<title>Oat</title>")
+  expect compare(rye + prose("rye", 20), oat + prose("oat", 20), is_claimed: true) == :text(0)
+  expect compare("{rye}Loading", "{oat}Loading", is_claimed: true) == :too_little_text
+}
