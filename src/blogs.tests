@@ -222,3 +222,56 @@ test "whichever elements hold a post and its teasers, it has its print view and 
 
   expect samples.results(pages).has("/rye /rye/print")
 }
+
+// What a main element holds, when it isn't the post.
+table Filling | html: Str                 | is_empty: Bool {
+  nothing     | ""                        | true
+  blank       | " <!-- Skip to here --> " | true
+  photo       | "<img src=rye.jpg>"       | false
+  anchor      | "<a id=top></a>"          | false
+  box         | "<div id=root></div>"     | false
+  script      | "<script>go()</script>"   | false
+  menu        | "<nav>Next</nav>"         | false
+  ornament    | "* * *"                   | false
+}
+
+// A theme that puts a wordless main element before each post, or after it.
+data Stray { filling: Filling, is_role: Bool, is_first: Bool, has_heading: Bool, has_menus: Bool }
+
+fn Stray.around(self, topic: Topic, word_count: Size) -> Text {
+  menu = if @has_menus { "<nav><h2>Menu</h2>{prose("menu")}</nav>" } else { "" }
+  main = if @is_role {
+    "<div role=main>{@filling.html}</div>"
+  } else {
+    "<main>{@filling.html}</main>"
+  }
+
+  post = if @has_heading { topic.entry(2, word_count - 2) } else { prose(topic.name, word_count) }
+  menu + if @is_first { main + menu + post } else { post + main + menu }
+}
+
+fn Stray.is_skip_target(self) -> Bool { @filling.is_empty and @is_first and @has_heading }
+
+test "a post that redirects joins no other, whatever main element is beside it" (theme: Stray) {
+  word_count = each(50, 51, post_words)
+  is_notice = word_count == 50 and not theme.is_skip_target()
+  expect samples.results([
+    saved("/oat", Topic.oat.entry(2, post_words)),
+    saved("/rye", samples.refresh("/oat") + theme.around(:rye, word_count)),
+  ]) == if is_notice { ["/oat /rye"] } else { ["/oat", "/rye"] }
+}
+
+test "a post keeps its print view just if a stray main element is a skip link's target" {
+  theme = Stray {
+    filling: each(Filling.all),
+    is_role: each(false, true),
+    is_first: each(false, true),
+    has_heading: each(false, true),
+    has_menus: each(false, true),
+  }
+
+  expect samples.results([
+    saved("/rye", theme.around(:rye, post_words)),
+    saved("/rye/print", canonical("/rye") + Topic.rye.entry(2, post_words)),
+  ]) == if theme.is_skip_target() { ["/rye /rye/print"] } else { ["/rye", "/rye/print"] }
+}
