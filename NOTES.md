@@ -1,6 +1,7 @@
 # Notes
 
 ## Open questions
+- Does a menu, a sidebar or the site's header count as the next text after an empty `<main>`? Here it's skipped, so a menu doesn't hide the post below it, and a footer's heading doesn't pass for a post's.
 - Is a page one post if it quotes several, but none of its headings is another post's headline? Here it isn't, since a tag page that gives its posts no headings looks just like that.
 - Should a print view or a mirror that shows the post's teasers, under a title that doesn't repeat the headline, join the post? Here it doesn't, since only the title tells it from a list that leads with the post.
 - Is a post the site's template if it's in the same place on over half of a host's pages, beside three different texts, as when it leads every tag page of a tiny blog? Here it is, since a sidebar looks just like that. A tag page with one more post then becomes that post's alias, which breaks rule 4 as a reader would see it.
@@ -29,7 +30,7 @@
 - A file is left out if its path leaves the crawl's folder or goes through a symbolic link.
 - A page is read as UTF-16 if it has that byte-order mark, as UTF-8 if it's valid, and otherwise in its declared charset or Windows-1252.
 - Text and tags inside `<noscript>`, `<textarea>`, `<template>`, `<iframe>` and `<svg>` aren't the page's own, so a refresh there is ignored. A comment that never ends takes the rest of the page.
-- If a page has a `<main>`, only the text in it counts. Case and punctuation never count.
+- If a page has a `<main>` or a `role="main"`, only the text in it counts. But one with no element or text in it is ignored, if the page's next text is a heading. Case and punctuation never count.
 - A `<header>` is dropped as the site's, unless it's in a `<main>`, an `<article>`, a `<section>`, or an element named `post` or `entry`.
 - A template's text is on over half of a host's distinct pages, or on a quarter if that's at least ten. A post's headline above that post's first 10 words is never dropped as template, unless those words are too. A page on any host also loses the template text that it shares with another page, if it has that page's longest passage of its own, in the same place.
 - Two pages aren't merged, even by a claim, if each has a heading that its title repeats and the other lacks, and that was dropped in a menu, a sidebar, the template or the unlabeled text outside `<main>`, which had over 30% of the characters that it and the kept text have together. They may be different posts. Between hosts, this holds only if neither has a headline left.
@@ -37,7 +38,7 @@
 - Nor are two pages on one host, notices aside, if each has at most 50 words and their titles aren't the same, unless either title repeats a heading that both show. Case, punctuation and words such as "print" don't count in a title, so "Print view" is none. A claim that's refused for this alone has "too little text".
 - A page of under 10 words is merged only by a claim, with a page that has the same words. One with no words is merged only as a notice, or with notices that lead to it.
 - A refresh is a redirect if it leads elsewhere within 30 seconds, and it overrides the page's canonical links.
-- A notice has under 10 words, or at most 50 that include "moved" or a form of "redirect". Any other redirect is tested against the text.
+- A notice has under 10 words, or at most 50 that include "moved" or a form of "redirect". A page with a wordless `<main>` is none if over 50 unlabeled words are outside it. Any other redirect is tested against the text.
 - A notice with neither word isn't followed if over 300 characters were dropped along with a heading that its title repeats and its target lacks. That may be a post.
 - A canonical link is ignored if it's inside the content, if the page's others disagree, or if it leads outside the crawl or only to notices.
 - A host's claims on an address are all ignored if at least two, and more than half, fail on their text. Those pages can still be merged as unclaimed copies.

@@ -26,9 +26,11 @@ pub data Declarations {
   own_editions: Set<Language>,  // What its hreflang links call the page itself.
 } where if is_notice { redirect is not none }
 
-// It has under 10 words, or at most 50 that include "moved" or a form of "redirect".
+// It has under 10 words, or at most 50 that include "moved" or a form of "redirect". If it has
+// none, at most 50 are outside its main element.
 spec fn is_bare(saved: SavedPage) -> Bool {
   text = words_in(saved.markup.blocks)
+  if text.size == 0 { return words_in(saved.markup.outside_main).size <= 50 }
   text.size < 10 or (text.size <= 50 and any word in text { notice_words.has(word) })
 }
 
@@ -39,9 +41,12 @@ pub fn Declarations.of(saved: SavedPage, ids: Map<Address, PageId>) -> Declarati
   redirect = find_redirect(saved, ids)
   text = if redirect is none { List<u64>() } else { words_in(saved.markup.blocks) }
   says_moved = text.size <= max_notice_words and text.any(word => notice_words.has(word))
+  may_hide_post = text.is_empty() and words_in(saved.markup.outside_main).size > max_notice_words
   Declarations {
     canonicals: saved.markup.canonicals.map(written => resolve(saved, written, ids)),
-    is_notice: redirect is not none and (says_moved or text.size < telling_words),
+    is_notice: redirect is not none
+      and (says_moved or text.size < telling_words)
+      and not may_hide_post,
     says_moved,
     redirect,
     language: Language.parse(saved.markup.language),

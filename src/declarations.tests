@@ -46,3 +46,10 @@ test "a notice may say so by any form of redirect" {
   ).is_notice
   expect not declared(notice + "Removed").is_notice
 }
+
+test "the words outside a main element count against a notice only if it has none" {
+  moved = samples.refresh("/posts/new")
+  expect declared("{moved}<main>Click here</main>{samples.prose("about")}").is_notice
+  expect declared("{moved}<main></main>{"麦".repeat(50)}").is_notice
+  expect not declared("{moved}<main></main>{"麦".repeat(51)}").is_notice
+}

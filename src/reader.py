@@ -70,6 +70,7 @@ class Element:
     in_entry: bool = False
     is_frame: bool = False
     holds_main: bool = False
+    holds_element: bool = False
     unnamed_boxes: int = 0
 
     def block(self, text):
@@ -88,8 +89,9 @@ class Element:
 
 
 class PageParser(HTMLParser):
-    def __init__(self):
+    def __init__(self, heeds_main):
         super().__init__()
+        self.heeds_main = heeds_main
         self.title = self.language = self.base = self.refresh = None
         self.canonicals, self.alternates = [], []
         self.blocks = []  # Each is a Block, and whether it's in the main element.
@@ -97,7 +99,7 @@ class PageParser(HTMLParser):
         self.pieces = []  # The text since the last block ended.
         self.stack = [Element("")]
         self.open_tags = Counter()
-        self.has_main = False
+        self.mains = []
         self.unread_tag, self.unread_depth = None, 0
         self.unread_pieces = []
 
@@ -106,6 +108,8 @@ class PageParser(HTMLParser):
             attrs = attributes_in(BARE_AMPERSAND.sub("&amp;", written))
         # Of two attributes with one name, the first counts.
         attributes = {name: value or "" for name, value in reversed(attrs)}
+        if tag not in BLOCKS:  # A block may first close the open element.
+            self.stack[-1].holds_element = True
         if self.unread_depth:
             self.unread_depth += tag == self.unread_tag
         elif tag in UNREAD:
@@ -175,15 +179,15 @@ class PageParser(HTMLParser):
             self.pop()
 
         parent = self.stack[-1]
+        parent.holds_element = True
         names = " ".join(attributes.get(key, "") for key in ("role", "class", "id")).lower().split()
-        is_main = tag == "main" or attributes.get("role") == "main"
+        is_main = self.heeds_main and "main" in (tag, attributes.get("role"))
         is_entry = tag in ENTRY_TAGS or not ENTRY_NAMES.isdisjoint(names)
         is_site_header = tag == "header" and not parent.in_main and not parent.in_entry
         is_named_frame = not FRAME_NAMES.isdisjoint(names) and CONTENT_NAMES.isdisjoint(names)
         is_frame = tag in FRAME_TAGS or is_site_header or (is_named_frame and tag not in HEADINGS)
         starts_article = tag == "article" and parent.article is None
         self.open_tags[tag] += 1
-        self.has_main |= is_main
         self.stack.append(
             Element(
                 tag,
@@ -197,6 +201,8 @@ class PageParser(HTMLParser):
                 holds_main=is_main,
             )
         )
+        if is_main:
+            self.mains.append(self.stack[-1])
 
     def pop(self):
         element = self.stack.pop()
@@ -224,12 +230,25 @@ class PageParser(HTMLParser):
             at = self.stack[-1]
             self.blocks.append((at.block(text), at.in_main))
 
-    def markup(self):
+    def read(self, text):
+        self.feed(text)
+        self.close()
         self.end_block()
         self.drop_unread()
+        return self
+
+    def is_skip_target(self, main):
+        """An empty main element just above a heading only marks where the content begins."""
+        if main.holds_element or main.first_block == len(self.blocks):
+            return False
+        block, in_main = self.blocks[main.first_block]
+        return block.heading is not None and not in_main
+
+    def markup(self):
+        has_main = bool(self.mains)
         # Unlabeled text outside the main element may be the post, so it counts as a loss.
-        if self.has_main:
-            self.drop([block for block, in_main in self.blocks if not in_main], in_main=True)
+        outside = [block for block, in_main in self.blocks if in_main != has_main]
+        self.drop(outside, in_main=True)
         return Markup(
             title=self.title or "",
             language=self.language or "",
@@ -237,8 +256,9 @@ class PageParser(HTMLParser):
             canonicals=self.canonicals,
             refresh=self.refresh,
             alternates=self.alternates,
-            blocks=[block for block, in_main in self.blocks if in_main == self.has_main],
-            dropped=[part for part, in_main in self.dropped if in_main == self.has_main],
+            blocks=[block for block, in_main in self.blocks if in_main == has_main],
+            dropped=[part for part, in_main in self.dropped if in_main == has_main],
+            outside_main=outside if self.refresh else [],
         )
 
 
@@ -269,7 +289,9 @@ def without_unfinished_tag(text):
 
 
 def parse(saved: bytes) -> Markup:
-    parser = PageParser()
-    parser.feed(without_unfinished_tag(decode(saved)))
-    parser.close()
+    text = without_unfinished_tag(decode(saved))
+    parser = PageParser(heeds_main=True).read(text)
+    if parser.mains and all(parser.is_skip_target(main) for main in parser.mains):
+        # It's read again, since a frame that holds a main element wasn't dropped.
+        parser = PageParser(heeds_main=False).read(text)
     return parser.markup()

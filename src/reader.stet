@@ -26,6 +26,8 @@ pub data Markup {
   alternates: List<Alternate> = [],
   blocks: List<Block> = [],  // Without what's marked as a menu, a sidebar, a footer or comments.
   dropped: List<Dropped> = [],
+  // The unlabeled text that a main element hides. It's only kept for a page with a refresh.
+  outside_main: List<Block> = [],
 }
 
 pub port Reader {

@@ -152,3 +152,22 @@ test "a heading is one whatever wraps its text, unless it was left open" {
   expect blocks.size == 2 and blocks[0].heading == level and blocks[1].heading is none
   expect Reader.parse("{start}<div>Post</div>").blocks[1].heading is none
 }
+
+test "a page is read as if it had no main element, if that's empty and a heading is next" {
+  (before, main, after) = each(
+    ("Crumb<p>", "<main></main>", ""),
+    ("", "<main/>", "<script>go()</script><img src=rye.jpg>"),
+    ("", "<p role=main>", ""),
+    ("", "<main></main><main>&nbsp;</main>", ""),
+    ("<header>Crumb", "<main></main>", "</header>"),
+  )
+  rest = after + each("<h1>Rye</h1>", "<article><h3><div>Rye</div></h3>") + "Post<nav>Next</nav>"
+  expect Reader.parse(before + main + rest) == Reader.parse(before + rest)
+}
+
+test "any other main element hides the rest" {
+  expect texts("<h1>Crumb</h1><main>" + each("", "</main>", "</main>Cookies<h2>About</h2>")) == []
+  expect texts("<main></main><h1>Crumb</h1><main><img src=rye.jpg></main>") == []
+  expect texts("<main></main><h1>Crumb</h1><main>Post</main>") == ["Post"]
+  expect texts("<h1 role=main>Rye</h1><h2>About</h2>") == ["Rye"]
+}
