@@ -228,3 +228,26 @@ test "an empty main element doesn't hide a post, or make it a notice" {
       + "there is too little text to compare it with https://crumb.example/rye",
   ]
 }
+
+test "a print view with its post's teasers needs no headline in its title" {
+  body = rye_text + teasers("h3")
+  pages = [
+    at("/rye", titled("Sour rye") + body),
+    at("/rye/print", "{canonical("/rye")}<title>Print view</title><h1>Sour rye</h1>{body}"),
+    at("/tag/bread", "<title>Bread - Crumb</title><h2>Sour rye</h2>{body}"),
+  ]
+  expect outline(short_posts() + pages) == [
+    "https://crumb.example/oats",
+    "  - the only copy",
+    "https://crumb.example/rye",
+    "  - each of its aliases names an address other than its own",
+    "  alias https://crumb.example/rye/print",
+    "    - names https://crumb.example/rye as canonical, and shares 100% of the text",
+    "https://crumb.example/spelt",
+    "  - the only copy",
+    "https://crumb.example/tag/bread",
+    "  - the only copy",
+    "  - kept apart from the posts that it quotes: https://crumb.example/oats, "
+      + "https://crumb.example/rye, https://crumb.example/spelt",
+  ]
+}
