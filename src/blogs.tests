@@ -275,3 +275,51 @@ test "a post keeps its print view just if a stray main element is a skip link's 
     saved("/rye/print", canonical("/rye") + Topic.rye.entry(2, post_words)),
   ]) == if theme.is_skip_target() { ["/rye /rye/print"] } else { ["/rye", "/rye/print"] }
 }
+
+type Container = div | section | article
+
+// How a post and its teasers are marked up, on its own page and on its print view.
+data Theme {
+  level: Int where 2 <= it <= 3,
+  has_site_name: Bool,
+  post: Container,
+  label_level: Level?,
+  teaser: Container,
+  teaser_count: Int where 1 <= it <= 3,
+}
+
+const suggested = [Topic.oat, :malt, :corn]
+
+fn Theme.html(self) -> Text {
+  var html: Text = if @has_site_name { heading(1, "Crumb") } else { "" }
+  html.add("<{@post.name}>{Topic.rye.entry(@level, post_words)}</{@post.name}>")
+  if @label_level is some(level) { html.add(heading(level, "You may also like")) }
+  for topic in suggested[..@teaser_count] {
+    html.add("<{@teaser.name}>{topic.entry(@level + 1, 12)}</{@teaser.name}>")
+  }
+
+  html
+}
+
+test "a post and its print view with the same teasers are one result, whatever that's titled" (
+  theme: Theme,
+  is_crawled: [Bool; 3],
+  is_claimed: Bool,
+  has_footer: Bool,
+) {
+  title = each("", "Print view", "Crumb on paper")
+  link = if is_claimed { canonical("/rye") } else { "" }
+  footer = if has_footer { prose("printed", 20) } else { "" }
+  print_view = "{link}<title>{title}</title>{theme.html()}{footer}"
+  var pages: List<SavedPage> = [
+    saved("/rye", Topic.rye.title() + theme.html()),
+    saved("/rye/print", print_view),
+  ]
+  for at, topic in suggested {
+    if is_crawled[at] {
+      pages.push(saved(topic.link(), topic.title() + topic.entry(1, post_words)))
+    }
+  }
+
+  expect samples.results(pages).has("/rye /rye/print")
+}
