@@ -2,8 +2,8 @@
 
 ## Open questions
 - Does a menu, a sidebar or the site's header count as the next text after an empty `<main>`? Here it's skipped, so a menu doesn't hide the post below it, and a footer's heading doesn't pass for a post's.
+- Is a tag page one post if it has just the headings of a post with teasers, as prominent, and 90% of its text? Here it is, and becomes that post's alias, since a retitled print view looks just like that. It breaks rule 4 as a reader would see it.
 - Is a page one post if it quotes several, but none of its headings is another post's headline? Here it isn't, since a tag page that gives its posts no headings looks just like that.
-- Should a print view or a mirror that shows the post's teasers, under a title that doesn't repeat the headline, join the post? Here it doesn't, since only the title tells it from a list that leads with the post.
 - Is a post the site's template if it's in the same place on over half of a host's pages, beside three different texts, as when it leads every tag page of a tiny blog? Here it is, since a sidebar looks just like that. A tag page with one more post then becomes that post's alias, which breaks rule 4 as a reader would see it.
 - Should a post with no heading join its mirror, if each site has a long sidebar under the site's name, and that name in its titles? Here it doesn't, since two different posts that were dropped as sidebars look just like that.
 - Are two pages with the same text, `lang` and hreflang links translations, if the links name only one of them, or call the other x-default? Here they're copies, since a print view carries its original's links.
@@ -48,6 +48,7 @@
 - A copy of a page that has translations joins only the one that it names as canonical, or else the one that it's most like. If several are equally like it, it may join any.
 - A page quotes a post if it has 80% of its text, not counting the post's teasers, or its headline as a heading along with its first 10 words. Those may start at any paragraph within the post's first 30 words, or at its first of 10 words or more. On a page with the post's own name, only that last counts. Several equally prominent `<article>`s count as several posts too, unless the title repeats the headline, 70% of the words come before them, and they're less prominent than every heading from the headline to the text. A page of under 10 words is never quoted.
 - In finding a post's teasers, the name of the site or of a tag isn't another post's headline, if the page with that headline goes straight on to a post's. Where a page repeats its own headline above its text, the last of those gives its prominence.
+- A page that's like a post with teasers counts as one post even if it has several `<article>`s. The lesser `<article>`s that end a post are teasers for this, crawled or not. Being like another such copy isn't enough.
 - Pages that quote several posts can be copies of each other, if they quote the same ones.
 - In finding a page that only lists a post, a copy is any page that a claim could merge it with. If each of two pages would list the other, as when a post shows the site's name, the post is the one whose headline stands closer above the text.
 - A page that only lists a post is compared under the post's headline, and not under its own name.

@@ -38,7 +38,7 @@ A canonical link or a refresh redirect is a *claim*, which lowers the share of t
 
 Only a *notice*, which redirects and says little more than "moved", is taken at its word.
 
-A page that quotes several posts is kept apart from them. But a post that ends with teasers, as under "You may also like", is one post if its title repeats its headline, each of its other headings that is another post's headline is less prominent, and at least 70% of its words come before the first of those. Its teasers still count as text.
+A page that quotes several posts is kept apart from them. But a post that ends with teasers, as under "You may also like", is one post if its title repeats its headline, each of its other headings that is another post's headline is less prominent, and at least 70% of its words come before the first of those. Its teasers still count as text. A page with any title is one post too, if it shares at least 90% of the text with such a post, and has the same headings in the same order and prominence.
 
 Among copies, it chooses the page that the believed claims lead to, then one that doesn't only list the post, and then the one that most copies name. After that it prefers an address that doesn't look like a print view, tag page or mirror, one with no query, https, and the shortest.
 

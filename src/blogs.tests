@@ -85,24 +85,58 @@ fn TagPage.html(self, layout: Layout) -> Text {
   if @names_lead { head.add(canonical(@lead.link())) }
   if @name_level is some(level) { html.add(heading(level, "Bread")) }
   html.add(@lead.entry(@lead_level, @lead_words))
-
-  var others = Topic.all.filter(other => other != @lead and @others.has(other))
-  if others.is_empty() {
-    others.push(if @lead == :rye { :oat } else { :rye })
-  }
-
-  for other in others { html.add(other.entry(@others_level, 12)) }
+  for other in @teased() { html.add(other.entry(@others_level, 12)) }
   head + layout.around("blog", html)
 }
 
-test "a list of several posts is never in one result with any of them" (
+fn TagPage.teased(self) -> List<Topic> {
+  others = Topic.all.filter(other => other != @lead and @others.has(other))
+  if not others.is_empty() { return others }
+  if @lead == :rye { [:oat] } else { [:rye] }
+}
+
+// With its first post's very headings and 90% of its phrases, it may as well be a print view.
+fn TagPage.counts_as(self, post: Post, level: Level) -> Bool {
+  teased = Topic.all.filter(other => other != @lead and post.suggested.has(other))
+  has_levels = @name_level is none and @lead_level == level and @others_level == level + 1
+
+  // Each entry that's cut short loses the two phrases that run on into the next.
+  teaser_words = post.print_view.teaser_words
+  cuts = Int(@lead_words < post_words) + Int(teaser_words > 12) * (teased.size - 1)
+  in_both = @lead_words + 14 * teased.size - 2 * cuts
+  in_post = post_words + (2 + teaser_words) * teased.size
+  has_levels and @teased() == teased and 10 * in_both >= 9 * in_post
+}
+
+fn expect_apart_unless_copy(tag: TagPage, posts: [Post; 4], level: Level, layout: Layout) {
+  pages = pages_of(posts, level, layout) + [saved("/tag", tag.html(layout))]
+  lead = posts[Int(tag.lead)]
+  var expected = "/tag"
+  if tag.counts_as(lead, level) {
+    expected = lead.pages(tag.lead, level, layout).map(page => page.listed_as).join(" ") + " /tag"
+  }
+
+  expect samples.results(pages).has(expected)
+}
+
+test "a list of several posts is in no result with any of them, unless it counts as a copy" (
   posts: [Post; 4],
   level: Level,
   tag: TagPage,
   layout: Layout,
 ) {
-  pages = pages_of(posts, level, layout) + [saved("/tag", tag.html(layout))]
-  expect samples.results(pages).has("/tag")
+  expect_apart_unless_copy(tag, posts, level, layout)
+}
+
+// Generated lists seldom have just their first post's headings.
+test "a list with its first post's headings is a copy from 90% of the text" (
+  posts: [Post; 4],
+  drawn: TagPage,
+  layout: Layout,
+) {
+  others = posts[Int(drawn.lead)].suggested
+  tag = TagPage { ..drawn, others, name_level: none, lead_level: 2, others_level: 3 }
+  expect_apart_unless_copy(tag, posts, 2, layout)
 }
 
 // Generated blogs seldom have one heading on most of their pages, as a site's template is.
@@ -119,8 +153,7 @@ test "a list of several posts stays apart, even if every post suggests one of th
     names_lead: true,
   }
 
-  pages = pages_of(posts, 1, :plain) + [saved("/tag", tag.html(:plain))]
-  expect samples.results(pages).has("/tag")
+  expect_apart_unless_copy(tag, posts, 1, :plain)
 }
 
 table Index | link: Str    | title: Str {

@@ -23,6 +23,7 @@ pub data Content {
   lead_in: List<Heading>,  // The headline, and the headings that follow it before any telling text.
   openings: List<Opening>,
   article_count: Int,
+  ends_with_articles: Bool,  // It's one post, and its articles are cards or comments.
   losses: List<Loss>,
   // The post's own text, if the page is one that ends with teasers.
   before_teasers: Phrases? = none,
@@ -54,7 +55,7 @@ pub fn Content.of(markup: Markup) -> Content {
   headline_at = find_headline(title, lines)
   lead_in = if headline_at is some(at) { find_lead_in(lines[at..]) } else { List<Heading>() }
   has_titled_headline = headline_at is some(at) and has_run(title, lines[at].words)
-  is_one_post = has_titled_headline and outranks_articles(lead_in, lines, markup.blocks)
+  ends_with_articles = has_titled_headline and outranks_articles(lead_in, lines, markup.blocks)
   Content {
     word_count: text.size,
     char_count: markup.blocks.sum(block => block.text.char_count()),
@@ -68,7 +69,8 @@ pub fn Content.of(markup: Markup) -> Content {
     } else {
       []
     },
-    article_count: if is_one_post { 1 } else { count_articles(markup.blocks) },
+    article_count: if ends_with_articles { 1 } else { count_articles(markup.blocks) },
+    ends_with_articles,
     losses: markup.dropped.map(dropped => Loss.of(dropped, plain_title)),
   }
 }

@@ -174,8 +174,11 @@ test "a list stays apart however its posts begin, even if most pages suggest one
   })
 
   oat = saved("/oat", style.entry("oat", 300, is_listed: false))
-  tag = saved("/tag", style.entry("rye", 300, is_listed: true) + teaser)
-  expect results(pages + [oat, tag]).size == 5
+
+  // Without a name, it has just the headings of the post, and so counts as that post.
+  (name, rest): (Text, List<Text>) = each(("<h1>Bread</h1>", ["/rye", "/tag"]), ("", ["/rye /tag"]))
+  tag = saved("/tag", name + style.entry("rye", 300, is_listed: true) + teaser)
+  expect results(pages + [oat, tag]) == ["/corn", "/malt", "/oat"] + rest
 }
 
 test "pages with one name don't quote each other by a stock line near the top" {

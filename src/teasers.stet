@@ -4,12 +4,15 @@ import ./content { Content, Heading, words_in }
 import ./crawl { SavedPage }
 import ./page { PageId }
 import ./phrases { Phrases, words }
+import ./reader { HeadingLevel }
 import ./roundups { same_post_percent }
 
 // At least this share of a post's words comes before its teasers.
 pub const own_percent = 70
 
-// Sets `before_teasers` for each such post.
+const retitled_percent = 90
+
+// Sets `before_teasers` for each such post, and counts each retitled copy of a post as one too.
 pub fn mark(edit contents: [Content], saved: [SavedPage]) {
   claim every id in 0..contents.size { is_otherwise_same(contents[id], (old contents)[id]) }
 
@@ -19,12 +22,52 @@ pub fn mark(edit contents: [Content], saved: [SavedPage]) {
     text = words_in(saved[id].markup.blocks)
     contents[id].before_teasers = Phrases.of(text[..own_words])
   }
+
+  for (id, post) in find_retitled(contents, post => post.before_teasers is not none) {
+    contents[id].before_teasers = contents[post].before_teasers
+    contents[id].article_count = 1
+  }
+
+  // Teasers for posts that weren't crawled are known only by their markup.
+  for (id, _) in find_retitled(contents, post => post.ends_with_articles) {
+    contents[id].article_count = 1
+  }
 }
 
-// A page of several articles is never marked.
+// A page that's still counted as several articles is never marked.
 spec fn is_otherwise_same(marked: Content, page: Content) -> Bool {
-  if page.article_count >= 2 { return identical(marked, page) }
-  identical(marked, Content { ..page, before_teasers: marked.before_teasers })
+  if marked.article_count >= 2 { return identical(marked, page) }
+  identical(marked, Content {
+    ..page,
+    before_teasers: marked.before_teasers,
+    article_count: marked.article_count,
+  })
+}
+
+// A post is known by its title, which its print view may lack. Returns each page that isn't a post
+// itself, along with a post whose headings and text it has.
+fn find_retitled(contents: [Content], is_post: fn(Content) -> Bool) -> List<(PageId, PageId)> {
+  posts = List
+    .filled_by(contents.size, id => id)
+    .filter(id => is_post(contents[id]))
+    .group_by(id => outline(contents[id]))
+
+  var found = List<(PageId, PageId)>()
+  for id, page in contents {
+    if is_post(page) { continue }
+    candidates = posts.get(outline(page)) else continue
+    post = candidates.first_where(other => {
+      page.phrases.likeness(contents[other].phrases) >= retitled_percent
+    })
+
+    found.push((id, post else continue))
+  }
+
+  found
+}
+
+fn outline(page: Content) -> List<(List<u64>, HeadingLevel)> {
+  page.headings.map(heading => (heading.words, heading.level))
 }
 
 // Returns how many words come before the teasers, or none unless the page is one post with teasers.

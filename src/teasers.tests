@@ -102,9 +102,36 @@ test "a teaser that's on most of a site's pages is judged as any other is" {
     saved("/{topic}", "<title>{topic}</title><h1>{topic}</h1>{prose(topic)}{teaser("h2", "oat")}")
   })
 
-  (name, expected) = each(("Rye", "/rye /rye/1"), ("Bread", "/rye"))
-  copied = saved("/rye/1", "<title>{name}</title><h1>rye</h1>{prose("rye")}{teaser("h2", "oat")}")
+  (top, expected) = each(
+    ("<title>Rye</title><h1>rye</h1>", "/rye /rye/1"),
+    ("<title>Bread</title><h1>rye</h1>", "/rye /rye/1"),
+    ("<title>Bread</title><h2>rye</h2>", "/rye"),
+  )
+  copied = saved("/rye/1", top + prose("rye") + teaser("h2", "oat"))
   expect results(
     other_posts() + pages + [copied, saved("/barley", prose("x") + teaser("h2", "oat"))]
   ).has(expected)
+}
+
+// It has 102 words, and so 100 phrases.
+fn rye_with_teasers() -> SavedPage {
+  saved("/rye", "{title}<h1>Rye</h1>{prose("rye", 71)}{two_teasers("h3")}")
+}
+
+test "a retitled copy needs 90% of the text of the post itself" {
+  copies =
+    [11, 12].map(more => "<h1>Rye</h1>{prose("rye", 71)}{two_teasers("h3")}{prose("x", more)}")
+  expect not is_roundup(copies[0], [rye_with_teasers()])
+  expect is_roundup(copies[1], [rye_with_teasers(), saved("//a.example/", copies[0])])
+}
+
+test "a retitled copy needs the post's headings, in the same order and prominence" {
+  (headline, teasers) = each(
+    ("<h2>Rye</h2>", two_teasers("h3")),
+    ("<h1>Rye</h1>", two_teasers("h2")),
+    ("<h1>Bread</h1>", two_teasers("h3")),
+    ("<h1>Bread</h1><h1>Rye</h1>", two_teasers("h3")),
+    ("<h1>Rye</h1>", teaser("h3", "malt") + teaser("h3", "oat")),
+  )
+  expect is_roundup(headline + prose("rye", 71) + teasers, [rye_with_teasers()])
 }
