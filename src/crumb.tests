@@ -251,3 +251,22 @@ test "a print view with its post's teasers needs no headline in its title" {
       + "https://crumb.example/rye, https://crumb.example/spelt",
   ]
 }
+
+test "an archive doesn't take the address of a post about a print" {
+  pages = [
+    at("/2024/05/", "{titled("May 2024")}<h2>Lino print</h2>{lino_text}"),
+    at("/2024/05/lino-print", titled("Lino print") + lino_text),
+    at("/2024/06/rye.html", titled("Rye") + rye_text),
+    at("/rye-print", titled("Rye") + rye_text),
+  ]
+  expect outline(pages) == [
+    "https://crumb.example/2024/05/lino-print",
+    "  - is the post's own page, and not a list that shows it",
+    "  alias https://crumb.example/2024/05/",
+    "    - shares 96% of the text with https://crumb.example/2024/05/lino-print",
+    "https://crumb.example/2024/06/rye.html",
+    "  - looks least like a print view, a tag page or a mirror",
+    "  alias https://crumb.example/rye-print",
+    "    - shares 100% of the text with https://crumb.example/2024/06/rye.html",
+  ]
+}
