@@ -87,3 +87,25 @@ test "a post keeps its address from a list, whichever of their names is the long
     saved("/may/rye", "<title>{title}</title><h1>{site}</h1>{entry}"),
   ]) == ["/may/rye /may"]
 }
+
+test "a post whose address spells its headline keeps it from lists and copies" {
+  (headline, slug) = each(
+    ("Lino print", "lino-print"),
+    ("The price tag!", "The_Price_Tag"),
+    ("Mirror glaze", "mirror.glaze"),
+    ("Ann’s 2.5 amp fuse", "anns-2.5-amp-fuse"),
+    ("Ann's cache", "ann-s-cache"),
+    ("Café category", "café%20category"),
+  )
+  link = "/2024/05/{slug}{each("", "/", ".html", ".PHP5/")}"
+  site = each("Crumb", "The Crumb Blog About Bread And Other Things")
+  banner: Text = each("", "<h1>{site}</h1>")
+  body = "{banner}<h2>{headline}</h2>{prose("rye")}"
+  own_page = "<title>{headline} - {site}</title>{body}"
+  expect results([
+    saved("/2024/05/", "<title>{site}</title>{body}"),
+    saved(link, own_page),
+    saved("/print/1", own_page),
+    saved("//mirror.example/{slug}", own_page),
+  ]) == ["{link} /2024/05/ /print/1 //mirror.example/{slug}"]
+}
