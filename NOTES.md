@@ -10,7 +10,6 @@
 - Should a print view join its post if it carries the post's hreflang links, but has no `lang` where the post has one? Here it's reported as a translation, even with a canonical link, since a translation that names only its original looks just like that.
 - Does `lang` on `<body>`, or a Content-Language tag, declare a translation? Here only `lang` on `<html>` does.
 - Should a mirror or a print view that names itself as canonical beat an original that names nothing? Here it does, though many templates name every page so.
-- Should a list beat its one post if the post's address has a word such as `print` or `tag`, as /lino-print does? Here it does, since that may be a print view. It breaks rule 8 as a reader would see it.
 - Does a list quote a post by its headline and a summary, or a passage from its middle? Here it doesn't, so unless its entries are `<article>`s, it may join another post that it shows in full.
 - Is a `<header>` straight inside `<body>` the site's, even if the title repeats its heading? Here it is, so such posts have no headline, and two form letters that differ in little else are merged.
 - Should another host's hreflang links be able to split a post from its print view? Here they can, since any page's word is enough.
@@ -52,3 +51,4 @@
 - Pages that quote several posts can be copies of each other, if they quote the same ones.
 - In finding a page that only lists a post, a copy is any page that a claim could merge it with. If each of two pages would list the other, as when a post shows the site's name, the post is the one whose headline stands closer above the text.
 - A page that only lists a post is compared under the post's headline, and not under its own name.
+- The last part of a path is no sign of a print view, tag page or mirror if it spells, word for word, the page's headline or another heading that its title repeats. Case, punctuation, escapes, a final slash and an ending such as `.html` are ignored, though the ending `.print` is itself a sign. For rule 8's sake, a list's own name is no such excuse in finding that it only lists a post.

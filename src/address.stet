@@ -28,6 +28,12 @@ pub fn Address.follow(self, link: Str) -> Address? {
   Address.parse(try url.resolve(@text, cleaned))
 }
 
+// Returns the last part of the path, before any final slash.
+pub fn Address.last_part(self) -> Str {
+  host_and_path = @text.cut('?').0.cut_text("://").1 else panic("an address has a scheme")
+  host_and_path.trim_suffix("/").cut_last('/').1 else ""
+}
+
 table default_port(scheme: Str) -> u16? {
   "http"  => 80
   "https" => 443

@@ -21,6 +21,9 @@ pub data Content {
   headings: List<Heading>,
   headline: List<u64>?,    // The heading that names the page.
   lead_in: List<Heading>,  // The headline, and the headings that follow it before any telling text.
+  // The headline and the other headings that the title repeats, as they were written. Any of them
+  // may be the post's, since the site's name may be the longest.
+  names: List<Text>,
   openings: List<Opening>,
   article_count: Int,
   ends_with_articles: Bool,  // It's one post, and its articles are cards or comments.
@@ -52,7 +55,8 @@ pub fn Content.of(markup: Markup) -> Content {
   plain_title = without_view_words(title)
   lines = lines_of(markup.blocks)
   text = lines.flat_map(line => line.words)
-  headline_at = find_headline(title, lines)
+  names_at = find_names(title, lines)
+  headline_at = names_at.min_by(at => -lines[at].words.size)
   lead_in = if headline_at is some(at) { find_lead_in(lines[at..]) } else { List<Heading>() }
   has_titled_headline = headline_at is some(at) and has_run(title, lines[at].words)
   ends_with_articles = has_titled_headline and outranks_articles(lead_in, lines, markup.blocks)
@@ -64,6 +68,7 @@ pub fn Content.of(markup: Markup) -> Content {
     headings: lines.filter_map(line => line.as_heading()),
     headline: headline_at.map(at => without_view_words(lines[at].words)),
     lead_in,
+    names: names_at.map(at => markup.blocks[lines[at].block].text),
     openings: if headline_at is some(at) {
       openings_of(markup.blocks[lines[at].block..])
     } else {
@@ -150,12 +155,14 @@ fn outranks_articles(lead_in: [Heading], lines: [Line], blocks: [Block]) -> Bool
     )
 }
 
-// The headline is the longest heading that the title repeats, or else the first at the top level.
-fn find_headline(title: [u64], lines: [Line]) -> Int? {
+// Returns the headings that the title repeats, or else the first at the top level. The longest of
+// them is the headline.
+fn find_names(title: [u64], lines: [Line]) -> List<Int> {
   headings = List.filled_by(lines.size, at => at).filter(at => lines[at].may_be_headline())
   in_title = headings.filter(at => has_run(title, lines[at].words))
-  if in_title.min_by(at => -lines[at].words.size) is some(longest) { return longest }
-  try headings.min_by(at => lines[at].heading else panic("only headings were kept"))
+  if not in_title.is_empty() { return in_title }
+  top = headings.min_by(at => lines[at].heading else panic("only headings were kept"))
+  if top is some(at) { [at] } else { [] }
 }
 
 fn Line.may_be_headline(self) -> Bool {
@@ -181,6 +188,11 @@ pub fn Content.is_telling(self) -> Bool { @word_count >= telling_words }
 
 pub fn Content.has_heading(self, heading: [u64]) -> Bool {
   @headings.any(own => own.words == heading)
+}
+
+pub fn Content.names_shown_by(self, other: Content) -> List<Text> {
+  shown = Set.of(other.headings.map(heading => heading.words))
+  @names.filter(name => shown.has(without_view_words(words(name))))
 }
 
 pub fn Content.title_repeats(self, heading: [u64]) -> Bool { has_run(@title, heading) }

@@ -33,11 +33,17 @@ fn listed_headline(pages: [Page], id: PageId, overlaps: Overlaps) -> List<u64>? 
     post = pages[other]
     post.address.host == page.address.host
       and shows_as_entry(page.content, post.content)
-      and count_signs_of_a_copy(post.address) <= count_signs_of_a_copy(page.address)
+      and not looks_more_like_a_copy(post, page)
       and could_be_copies(pages, id, other)
   })
 
   untitled_headline_of(page.content, pages[listed].content)
+}
+
+// A list's own name doesn't excuse its address, or /tags would beat a post by being called "Tags".
+fn looks_more_like_a_copy(post: Page, list: Page) -> Bool {
+  count_signs_of_a_copy(post.address, post.content.names)
+    > count_signs_of_a_copy(list.address, list.content.names_shown_by(post.content))
 }
 
 // This is the bar for a claim, since a third page can bring two that meet it into one document.

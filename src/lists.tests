@@ -109,3 +109,16 @@ test "a post whose address spells its headline keeps it from lists and copies" {
     saved("//mirror.example/{slug}", own_page),
   ]) == ["{link} /2024/05/ /print/1 //mirror.example/{slug}"]
 }
+
+test "a list doesn't take a post's address by spelling its own name" {
+  list = saved("/tags", "<title>Tags - Crumb</title><h1>Tags</h1><h2>Rye</h2>{prose("rye")}")
+  expect results([list, saved("/rye-to-print", post())]) == ["/rye-to-print /tags"]
+}
+
+test "a post that spells its headline doesn't list a print view that has a better title" {
+  name = each("Lino print", "Lino print (print view)")
+  expect results([
+    saved("/lino-print", "<title>Crumb</title><h1>Lino print</h1>{prose("lino")}"),
+    saved("/print/1", "<title>{name}</title><h1>{name}</h1>{prose("lino")}"),
+  ]) == ["/lino-print /print/1"]
+}

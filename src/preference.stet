@@ -3,6 +3,7 @@ import ./address { Address }
 import ./chains { End }
 import ./claims { Verdict }
 import ./page { Page, PageId }
+import ./phrases { words }
 
 // The first of these on which two pages differ decides between them.
 pub table Merit | explanation: Str {
@@ -26,7 +27,7 @@ fn Merit.rank(self, id: PageId, page: Page, standing: Standing) -> Int {
     :end_of_claims => standing.end.hops
     :own_page => Int(page.only_lists_post)
     :most_named => -standing.votes
-    :main_view => count_signs_of_a_copy(address)
+    :main_view => count_signs_of_a_copy(address, page.content.names)
     :no_query => Int(address.text.has('?'))
     :https => Int(not address.text.starts_with("https:"))
     :shortest => address.text.size
@@ -40,9 +41,23 @@ const signs_of_a_copy: List<Text> = [
 
 const not_a_letter = ascii_set_where(c => c is not 'a'..='z')
 
-pub fn count_signs_of_a_copy(address: Address) -> Int {
-  lower = address.text.lower_ascii()
+// The path's last part is no sign if it spells one of the page's `names`, as /lino-print may.
+pub fn count_signs_of_a_copy(address: Address, names: [Text]) -> Int {
+  last_part = address.last_part()
+  slugs = [last_part, last_part.cut_last('.').0]
+  excused = slugs.first_where(slug => names.any(name => spells(slug, name))) else ""
+  count_signs(address.text) - count_signs(excused)
+}
+
+fn count_signs(text: Str) -> Int {
+  lower = text.lower_ascii()
   lower.split_in(not_a_letter).filter(word => signs_of_a_copy.has(word)).size
+}
+
+// "Ann's" may be spelled ann-s or anns.
+fn spells(slug: Str, name: Str) -> Bool {
+  spelled = words(slug.percent_decode() else return false)
+  spelled == words(name) or spelled == words(name.replace("'", "").replace("’", ""))
 }
 
 // `ranks` has each page's rank for each merit.
