@@ -1,6 +1,6 @@
 // Whole reports on a small baking blog, in its own words.
 import ./crawl { SavedPage }
-import ./samples { canonical, refresh, saved }
+import ./samples { alternate, canonical, refresh, saved }
 
 const rye_text = """
   <p>Rye flour holds more water than wheat and builds almost no gluten, so the dough stays sticky
@@ -268,5 +268,28 @@ test "an archive doesn't take the address of a post about a print" {
     "  - looks least like a print view, a tag page or a mirror",
     "  alias https://crumb.example/rye-print",
     "    - shares 100% of the text with https://crumb.example/2024/06/rye.html",
+  ]
+}
+
+fn american_rye() -> Text { rye().replace("greased tin", "greased pan") }
+
+test "a print view with its post's hreflang links and no lang isn't a translation of it" {
+  links = alternate("en-GB", "/gb/rye") + alternate("en-US", "/us/rye")
+  pages = [
+    at("/gb/rye", "<html lang=en-GB>{links}{rye()}"),
+    at("/us/rye", "<html lang=en-US>{links}{american_rye()}"),
+    at("/gb/rye/print", "<html>{links}{canonical("/gb/rye")}{rye()}"),
+  ]
+  expect outline(pages) == [
+    "https://crumb.example/gb/rye",
+    "  - each of its aliases names an address other than its own",
+    "  - kept apart from its translations: https://crumb.example/us/rye",
+    "  alias https://crumb.example/gb/rye/print",
+    "    - names https://crumb.example/gb/rye as canonical, and shares 100% of the text",
+    "    - kept apart from its translations: https://crumb.example/us/rye",
+    "https://crumb.example/us/rye",
+    "  - the only copy",
+    "  - kept apart from its translations: https://crumb.example/gb/rye, "
+      + "https://crumb.example/gb/rye/print",
   ]
 }
