@@ -126,3 +126,43 @@ test "a copy joins the edition that it names, though it's more like another" {
   pages = [post("/us", links + prose("cups", 5)), post("/gb", links)]
   expect results(pages + [post("/print", canonical("/us"))]) == ["/gb", "/us /print"]
 }
+
+// Which of an edition's pages declare their language, and whether its print view's address is the
+// better one.
+data Printed { post_has_lang: Bool, view_has_lang: Bool, is_shorter: Bool, reverses_links: Bool }
+
+test "each edition is one result with the print view that names it, whichever has a lang" (
+  printed: [Printed; 3],
+) {
+  links = Region.all.map(region => alternate("en-{region.name}", "/{region.name}"))
+  var pages = List<SavedPage>(), expected = List<Text>()
+  for at, region in Region.all {
+    edition = printed[at]
+    (link, lang) = ("/{region.name}", "<html lang=en-{region.name}>")
+    view = if edition.is_shorter { "/{at}" } else { "{link}/print" }
+    head =
+      canonical(link) + (if edition.reverses_links { links.reversed() } else { links }).join("")
+    pages.push(post(link, (if edition.post_has_lang { lang } else { "" }) + links.join("")))
+    pages.push(post(view, (if edition.view_has_lang { lang } else { "" }) + head))
+    expected.push("{link} {view}")
+  }
+
+  expect results(pages) == expected
+}
+
+test "a page that's missing from its links is a translation unless every sign of a copy is there" {
+  links = alternate("en-GB", "/gb") + alternate("en-US", "/us")
+  head = each(
+    links,
+    links + canonical("/gone"),
+    links + canonical("/gb") + canonical("/us"),
+    "<html lang=en>{links}{canonical("/gb")}",
+    alternate("en-GB", "/gb") + canonical("/gb"),
+    links + alternate("en-AU", "/uncrawled") + canonical("/gb"),
+  )
+  expect results([
+    post("/au", head),
+    post("/gb", "<html lang=en-GB>{links}"),
+    post("/us", "<html lang=en-US>{links}"),
+  ]) == ["/au", "/gb", "/us"]
+}
