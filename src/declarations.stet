@@ -22,6 +22,7 @@ pub data Declarations {
   is_notice: Bool,   // It redirects, and says nothing more than that it has moved.
   says_moved: Bool,  // It's a notice that says so in words.
   language: Language?,
+  hreflang_links: Set<(Language, Text)>,  // Unlike `editions`, these needn't have been crawled.
   editions: List<Edition>,
   own_editions: Set<Language>,  // What its hreflang links call the page itself.
 } where if is_notice { redirect is not none }
@@ -42,6 +43,10 @@ pub fn Declarations.of(saved: SavedPage, ids: Map<Address, PageId>) -> Declarati
   text = if redirect is none { List<u64>() } else { words_in(saved.markup.blocks) }
   says_moved = text.size <= max_notice_words and text.any(word => notice_words.has(word))
   may_hide_post = text.is_empty() and words_in(saved.markup.outside_main).size > max_notice_words
+  hreflang_links = saved.markup.alternates.filter_map(alternate => {
+    (try Language.parse(alternate.language), resolve(saved, alternate.link, ids).text)
+  })
+
   Declarations {
     canonicals: saved.markup.canonicals.map(written => resolve(saved, written, ids)),
     is_notice: redirect is not none
@@ -50,8 +55,9 @@ pub fn Declarations.of(saved: SavedPage, ids: Map<Address, PageId>) -> Declarati
     says_moved,
     redirect,
     language: Language.parse(saved.markup.language),
+    hreflang_links: Set.of(hreflang_links),
     editions: saved.markup.alternates.filter_map(alternate => find_edition(saved, alternate, ids)),
-    own_editions: find_own_editions(saved, ids),
+    own_editions: find_own_editions(saved, hreflang_links, ids),
   }
 }
 
@@ -82,12 +88,13 @@ fn find_edition(saved: SavedPage, alternate: Alternate, ids: Map<Address, PageId
 }
 
 // A page that its links leave out is the edition that it names as canonical, crawled or not.
-fn find_own_editions(saved: SavedPage, ids: Map<Address, PageId>) -> Set<Language> {
+fn find_own_editions(
+  saved: SavedPage,
+  links: [(Language, Text)],
+  ids: Map<Address, PageId>,
+) -> Set<Language> {
   var languages = Map<Text, Set<Language>>()
-  for alternate in saved.markup.alternates {
-    language = Language.parse(alternate.language) else continue
-    languages.get_or_insert(resolve(saved, alternate.link, ids).text, Set()).add(language)
-  }
+  for (language, address) in links { languages.get_or_insert(address, Set()).add(language) }
 
   if languages.get(saved.address.text) is some(own) { return own }
   canonical = saved.markup.canonicals.first() else return Set()

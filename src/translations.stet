@@ -58,6 +58,10 @@ spec fn follows_link(
   is_found(found, id, edition.page)
     or page.language == edition.language
     or (page.language == other.language and page.editions == other.editions)
+    or (page.language is none
+      and page.hreflang_links == other.hreflang_links
+      and page.canonicals.size > 0
+      and every link in page.canonicals { link.page == edition.page })
 }
 
 spec fn is_found(found: [Set<PageId>], a: Int, b: PageId) -> Bool {
@@ -140,4 +144,11 @@ fn follow_moves(listed: [Edition], landings: [PageId]) -> List<Edition> {
 fn may_be_copy(page: Declarations, edition: Edition, original: Declarations) -> Bool {
   page.language == edition.language
     or (page.language == original.language and page.editions == original.editions)
+    or (page.language is none
+      and names_as_canonical(page, edition.page)
+      and page.hreflang_links == original.hreflang_links)
+}
+
+fn names_as_canonical(page: Declarations, target: PageId) -> Bool {
+  not page.canonicals.is_empty() and page.canonicals.all(link => link.page == target)
 }
