@@ -293,3 +293,18 @@ test "a print view with its post's hreflang links and no lang isn't a translatio
       + "https://crumb.example/gb/rye/print",
   ]
 }
+
+test "editions that declare their language on the body stay apart" {
+  pages = [
+    at("/gb/rye", "<html><body lang=en-GB>{rye()}"),
+    at("/us/rye", "<html>{canonical("/gb/rye")}<body lang=en-US>{american_rye()}"),
+  ]
+  expect outline(pages) == [
+    "https://crumb.example/gb/rye",
+    "  - the only copy",
+    "https://crumb.example/us/rye",
+    "  - the only copy",
+    "  - its canonical link was not followed: "
+      + "https://crumb.example/gb/rye is declared to be in another language",
+  ]
+}
