@@ -166,3 +166,14 @@ test "a page that's missing from its links is a translation unless every sign of
     post("/us", "<html lang=en-US>{links}"),
   ]) == ["/au", "/gb", "/us"]
 }
+
+test "a page's language is its html element's, or else its body's, and no other tag's" {
+  (on_html, on_body): (Str?, Str?) = (each(none, "", "en", "de"), each(none, "", "en", "de"))
+  name = each("lang", "xml:lang")
+  attributes = [on_html, on_body].map(tag => tag.map(value => "{name}='{value}'") else "")
+  head = "<html {attributes[0]}><meta http-equiv=Content-Language content=de>"
+    + "<body {attributes[1]}><div lang=de>"
+  is_german = on_html == "de" or (on_html != "en" and on_body == "de")
+  expect results([post("/a", "<html lang=en>"), post("/b", head)])
+    == if is_german { ["/a", "/b"] } else { ["/a /b"] }
+}
