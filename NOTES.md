@@ -7,7 +7,6 @@
 - Is a post the site's template if it's in the same place on over half of a host's pages, beside three different texts, as when it leads every tag page of a tiny blog? Here it is, since a sidebar looks just like that. A tag page with one more post then becomes that post's alias, which breaks rule 4 as a reader would see it.
 - Should a post with no heading join its mirror, if each site has a long sidebar under the site's name, and that name in its titles? Here it doesn't, since two different posts that were dropped as sidebars look just like that.
 - Are two pages with the same text, `lang` and hreflang links translations, if the links name only one of them, or call the other x-default? Here they're copies, since a print view carries its original's links.
-- Does `lang` on `<body>`, or a Content-Language tag, declare a translation? Here only `lang` on `<html>` does.
 - Should a mirror or a print view that names itself as canonical beat an original that names nothing? Here it does, though many templates name every page so.
 - Does a list quote a post by its headline and a summary, or a passage from its middle? Here it doesn't, so unless its entries are `<article>`s, it may join another post that it shows in full.
 - Is a `<header>` straight inside `<body>` the site's, even if the title repeats its heading? Here it is, so such posts have no headline, and two form letters that differ in little else are merged.
@@ -41,7 +40,7 @@
 - A canonical link is ignored if it's inside the content, if the page's others disagree, or if it leads outside the crawl or only to notices.
 - A host's claims on an address are all ignored if at least two, and more than half, fail on their text. Those pages can still be merged as unclaimed copies.
 - A notice whose target wasn't crawled is its own result. A loop of notices is one result.
-- Translations are declared by any page's hreflang links, other than x-default, or by different `lang` attributes: en-US differs from en-GB, but not from en.
+- Translations are declared by any page's hreflang links, other than x-default, or by different `lang` attributes: en-US differs from en-GB, but not from en. The `lang` on `<body>` counts where `<html>` has none, and a Content-Language tag never does.
 - A page is the edition that its own hreflang links give its address, or else its canonical address, crawled or not. Different editions stay apart.
 - A page that has no `lang` and is missing from its own hreflang links may be a copy of the listed page that all of its canonical links name, if both have the same links, crawled or not and in any order. It stays apart from the other listed pages.
 - A copy of a page that has translations joins only the one that it names as canonical, or else the one that it's most like. If several are equally like it, it may join any.

@@ -92,7 +92,8 @@ class PageParser(HTMLParser):
     def __init__(self, heeds_main):
         super().__init__()
         self.heeds_main = heeds_main
-        self.title = self.language = self.base = self.refresh = None
+        self.title = self.base = self.refresh = None
+        self.languages = {"html": "", "body": ""}
         self.canonicals, self.alternates = [], []
         self.blocks = []  # Each is a Block, and whether it's in the main element.
         self.dropped = []  # Each is a Dropped, and whether it was in the main element.
@@ -159,8 +160,9 @@ class PageParser(HTMLParser):
 
     def note_declaration(self, tag, attributes):
         link = attributes.get("href", "").strip()
-        if tag == "html":
-            self.language = self.language or attributes.get("lang") or attributes.get("xml:lang")
+        if tag in self.languages:
+            language = attributes.get("lang") or attributes.get("xml:lang", "")
+            self.languages[tag] = self.languages[tag] or language
         elif tag == "base" and link:
             self.base = self.base or link
         elif tag == "meta" and attributes.get("http-equiv", "").strip().lower() == "refresh":
@@ -251,7 +253,7 @@ class PageParser(HTMLParser):
         self.drop(outside, in_main=True)
         return Markup(
             title=self.title or "",
-            language=self.language or "",
+            language=self.languages["html"] or self.languages["body"],
             base=self.base,
             canonicals=self.canonicals,
             refresh=self.refresh,
