@@ -308,3 +308,22 @@ test "editions that declare their language on the body stay apart" {
       + "https://crumb.example/gb/rye is declared to be in another language",
   ]
 }
+
+test "a long post that can't be compared isn't said to have too little text" {
+  pages = [
+    at("/note", "<title>Crumb</title><aside><h2>Crumb</h2>{lino_text}</aside>{rye_text}"),
+    saved(
+      "https://planet.example/note",
+      "{canonical("https://crumb.example/note")}<title>Planet Bread</title>"
+        + "<aside><h2>Planet Bread</h2>{walk_text}{oats_text}</aside>{rye_text}",
+    ),
+  ]
+  expect outline(pages) == [
+    "https://crumb.example/note",
+    "  - the only copy",
+    "https://planet.example/note",
+    "  - the only copy",
+    "  - its canonical link was not followed: "
+      + "too much text was dropped to compare it with https://crumb.example/note",
+  ]
+}
