@@ -51,3 +51,19 @@ test "a loop is reported where it's broken" {
   pages = [saved("/a", refresh("/b")), saved("/b", refresh("/a"))]
   expect reasons_for("/a", pages)[1..] == ["the claims form a loop, which was broken here"]
 }
+
+test "pages that may have lost different posts say so, if ten words are left" {
+  (start, end) = each(("<aside>", "</aside>"), ("<div class=menu>", "</div>"), ("", "<main>"))
+  word_count = each(9, 10, 50, 51, 200)
+  claimant = each("/oat", "//planet.example/oat")
+  link = "//blog.example/rye"
+  (head, kind) = each((canonical(link), "canonical link"), (refresh(link), "redirect"))
+  pages = [(claimant, "oat"), ("/rye", "rye")].map(((address, topic)) => {
+    lost = "{start}<h1>{topic}</h1>{prose(topic, 200)}{end}"
+    saved(address, "{head}<title>{topic}</title>{lost}{prose("left", word_count)}")
+  })
+
+  why = if word_count < 10 { "there is too little text" } else { "too much text was dropped" }
+  expect reasons_for(claimant, pages)
+    == ["the only copy", "its {kind} was not followed: {why} to compare it with /rye"]
+}
