@@ -32,7 +32,8 @@
 - A template's text is on over half of a host's distinct pages, or on a quarter if that's at least ten. A post's headline above that post's first 10 words is never dropped as template, unless those words are too. A page on any host also loses the template text that it shares with another page, if it has that page's longest passage of its own, in the same place.
 - Two pages aren't merged, even by a claim, if each has a heading that its title repeats and the other lacks, and that was dropped in a menu, a sidebar, the template or the unlabeled text outside `<main>`, which had over 30% of the characters that it and the kept text have together. They may be different posts. Between hosts, this holds only if neither has a headline left.
 - Nor are two pages on one host, if their headlines or titles differ, and each had over 30% of its characters in dropped parts that the other lacks. Titles don't differ if one contains the other, or a headline that the other page shows. Scripts, styles and labeled parts outside `<main>` don't count.
-- Nor are two pages on one host, notices aside, if each has at most 50 words and their titles aren't the same, unless either title repeats a heading that both show. Case, punctuation and words such as "print" don't count in a title, so "Print view" is none. A claim that's refused for this alone has "too little text".
+- A claim that either of those two rules refuses says that "too much text was dropped" if the pages have 10 words or more, and otherwise that there's "too little text".
+- Two pages on one host stay apart, notices aside, if each has at most 50 words and their titles aren't the same, unless either title repeats a heading that both show. Case, punctuation and words such as "print" don't count in a title, so "Print view" is none. A claim that's refused for this alone has "too little text".
 - A page of under 10 words is merged only by a claim, with a page that has the same words. One with no words is merged only as a notice, or with notices that lead to it.
 - A refresh is a redirect if it leads elsewhere within 30 seconds, and it overrides the page's canonical links.
 - A notice has under 10 words, or at most 50 that include "moved" or a form of "redirect". A page with a wordless `<main>` is none if over 50 unlabeled words are outside it. Any other redirect is tested against the text.

@@ -112,6 +112,7 @@ fn describe(difference: Difference, other: Page) -> Text {
     :language => "{other.listed_as} is declared to be in another language"
     :roundup => "it does not hold the same posts as {other.listed_as}"
     :too_little_text => "there is too little text to compare it with {other.listed_as}"
+    :dropped_text => "too much text was dropped to compare it with {other.listed_as}"
     :text(likeness) => "it shares only {likeness}% of the text with {other.listed_as}"
     :headline(likeness) =>
       "{other.listed_as} has another headline, and only {likeness}% of the same text"

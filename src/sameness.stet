@@ -4,7 +4,13 @@ import ./grouping { is_harmless }
 import ./page { Page, PageId }
 
 // A case's number is the pages' likeness, as a percentage.
-pub type Difference = language | roundup | too_little_text | text(Int) | headline(Int)
+pub type Difference =
+  | language
+  | roundup
+  | too_little_text
+  | dropped_text
+  | text(Int)
+  | headline(Int)
 
 pub const copy_percent = 80
 pub const claimed_percent = 70
@@ -42,7 +48,9 @@ pub fn difference(pages: [Page], first: PageId, second: PageId, is_claimed: Bool
   }
 
   share_host = a.address.host == b.address.host
-  if may_have_lost_different_posts(a.content, b.content, share_host) { return :too_little_text }
+  if may_have_lost_different_posts(a.content, b.content, share_host) {
+    return if are_telling { :dropped_text } else { :too_little_text }
+  }
 
   if share_host and are_told_apart_by_titles(a.content, b.content) { return :too_little_text }
 

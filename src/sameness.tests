@@ -35,7 +35,7 @@ test "posts that were dropped as sidebars aren't merged on what's left" {
   left = each("", "<h3>Cookies</h3>") + prose("cookie", 15)
   rye = sidebar(titled("Rye") + prose("rye")) + left
   other = sidebar(titled(each("Oat", "Rye, part 2")) + prose("oat")) + left
-  expect compare(rye, other, is_claimed: true) == :too_little_text
+  expect compare(rye, other, is_claimed: true) == :dropped_text
   expect compare(rye, rye, is_claimed: false) is none
 }
 
@@ -53,8 +53,8 @@ test "nor are posts that were dropped as templates, beside changing adverts" {
 test "a dropped heading counts only if it's in the title, and took over 30% of the page with it" {
   post = "<p>{"abcdef ".repeat(9)}abcdefg</p>"  // It has 70 characters.
   (around, more, expected) = each(
-    ("<title>A, B</title>", 30, some(Difference.too_little_text)),
-    ("<title>A, B</title><main>", 30, some(Difference.too_little_text)),
+    ("<title>A, B</title>", 30, some(Difference.dropped_text)),
+    ("<title>A, B</title><main>", 30, some(Difference.dropped_text)),
     ("<title>A, B</title>", 29, none),
     ("<title>A</title>", 30, none),
     ("<title>A, B</title><main>{post}</main>", 300, none),
@@ -91,7 +91,7 @@ test "a careless claim doesn't merge a cafe's menus on their introduction" {
 test "dropped text counts only if both pages have much of their own, and their names differ" {
   post = titled("A") + sidebar(prose("a")) + prose("rye")
   (other, expected): (Text, Difference?) = each(
-    (titled("B") + sidebar(prose("b")), :too_little_text),
+    (titled("B") + sidebar(prose("b")), :dropped_text),
     (titled("B") + sidebar(prose("a")), none),
     (titled("B") + sidebar(prose("b", 50)), none),
     (titled("A") + sidebar(prose("b")), none),
