@@ -42,8 +42,9 @@ fn listed_headline(pages: [Page], id: PageId, overlaps: Overlaps) -> List<u64>? 
 
 // A list's own name doesn't excuse its address, or /tags would beat a post by being called "Tags".
 fn looks_more_like_a_copy(post: Page, list: Page) -> Bool {
-  count_signs_of_a_copy(post.address, post.content.names)
-    > count_signs_of_a_copy(list.address, list.content.names_shown_by(post.content))
+  signs = count_signs_of_a_copy(post.address, post.content.names)
+  signs > 0
+    and signs > count_signs_of_a_copy(list.address, list.content.names_shown_by(post.content))
 }
 
 // This is the bar for a claim, since a third page can bring two that meet it into one document.

@@ -43,10 +43,12 @@ const not_a_letter = ascii_set_where(c => c is not 'a'..='z')
 
 // The path's last part is no sign if it spells one of the page's `names`, as /lino-print may.
 pub fn count_signs_of_a_copy(address: Address, names: [Text]) -> Int {
+  count = count_signs(address.text)
+  if count == 0 { return 0 }
   last_part = address.last_part()
   slugs = [last_part, last_part.cut_last('.').0]
-  excused = slugs.first_where(slug => names.any(name => spells(slug, name))) else ""
-  count_signs(address.text) - count_signs(excused)
+  excused = slugs.first_where(slug => count_signs(slug) > 0 and spells_one_of(slug, names)) else ""
+  count - count_signs(excused)
 }
 
 fn count_signs(text: Str) -> Int {
@@ -55,9 +57,11 @@ fn count_signs(text: Str) -> Int {
 }
 
 // "Ann's" may be spelled ann-s or anns.
-fn spells(slug: Str, name: Str) -> Bool {
+fn spells_one_of(slug: Str, names: [Text]) -> Bool {
   spelled = words(slug.percent_decode() else return false)
-  spelled == words(name) or spelled == words(name.replace("'", "").replace("’", ""))
+  names.any(name => {
+    spelled == words(name) or spelled == words(name.replace("'", "").replace("’", ""))
+  })
 }
 
 // `ranks` has each page's rank for each merit.
