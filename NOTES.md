@@ -3,23 +3,16 @@
 ## Open questions
 - Does a menu, a sidebar or the site's header count as the next text after an empty `<main>`? Here it's skipped, so a menu doesn't hide the post below it, and a footer's heading doesn't pass for a post's.
 - Is a tag page one post if it has just the headings of a post with teasers, as prominent, and 90% of its text? Here it is, and becomes that post's alias, since a retitled print view looks just like that. It breaks rule 4 as a reader would see it.
-- Is a page one post if it quotes several, but none of its headings is another post's headline? Here it isn't, since a tag page that gives its posts no headings looks just like that.
-- Is a post the site's template if it's in the same place on over half of a host's pages, beside three different texts, as when it leads every tag page of a tiny blog? Here it is, since a sidebar looks just like that. A tag page with one more post then becomes that post's alias, which breaks rule 4 as a reader would see it.
-- Should a post with no heading join its mirror, if each site has a long sidebar under the site's name, and that name in its titles? Here it doesn't, since two different posts that were dropped as sidebars look just like that.
-- Are two pages with the same text, `lang` and hreflang links translations, if the links name only one of them, or call the other x-default? Here they're copies, since a print view carries its original's links.
-- Should a mirror or a print view that names itself as canonical beat an original that names nothing? Here it does, though many templates name every page so.
-- Does a list quote a post by its headline and a summary, or a passage from its middle? Here it doesn't, so unless its entries are `<article>`s, it may join another post that it shows in full.
-- Is a `<header>` straight inside `<body>` the site's, even if the title repeats its heading? Here it is, so such posts have no headline, and two form letters that differ in little else are merged.
-- Should another host's hreflang links be able to split a post from its print view? Here they can, since any page's word is enough.
+- Is a page that redirects a notice, if a `<main>` hides a post of 50 words or fewer, or has a few words itself and hides a longer one? Here it is, since a notice in a site's layout looks just like that. It breaks rule 1 as a reader would see it.
 
 ## Rules that must always hold
-1. Pages with substantially different text, which means that less than 70% of either's is in the other, are never one result, whatever address they name. Only a bare "this page has moved" notice joins a page that it doesn't resemble.
+1. Pages with substantially different text, which means that less than 70% of either's is in the other, are never one result, whatever address they name. Only a bare "this page has moved" notice joins a page that it doesn't resemble. A page that shows a whole post never does, even with an empty `<main>` and a redirect.
 2. Every chosen address is a page in my crawl, even when claims form a loop.
 3. Declared translations stay separate results.
 4. A page that merely quotes several posts is never in one result with any of them.
 5. No page goes missing or shows twice: each is a result, an alias of one result, or reported as left out.
 6. The order in which pages were crawled doesn't change the answer.
-7. A post and its print view are one result, though the post ends with a few teasers for others.
+7. A post and its print view are one result, though the post ends with a few teasers for others, or both do and the print view has another title.
 8. A list that shows a post never takes that post's address, unless a believed claim leads there.
 
 ## Other rules

@@ -38,9 +38,11 @@ A canonical link or a refresh redirect is a *claim*, which lowers the share of t
 
 Only a *notice*, which redirects and says little more than "moved", is taken at its word.
 
+Two pages of at most 50 words on one host also stay apart if their titles differ, unless either title repeats a heading that both show. That tells apart the pages of a site that's built by scripts.
+
 A page that quotes several posts is kept apart from them. But a post that ends with teasers, as under "You may also like", is one post if its title repeats its headline, each of its other headings that is another post's headline is less prominent, and at least 70% of its words come before the first of those. Its teasers still count as text. A page with any title is one post too, if it shares at least 90% of the text with such a post, and has the same headings in the same order and prominence.
 
-Among copies, it chooses the page that the believed claims lead to, then one that doesn't only list the post, and then the one that most copies name. After that it prefers an address that doesn't look like a print view, tag page or mirror, one with no query, https, and the shortest.
+Among copies, it chooses the page that the believed claims lead to, then one that doesn't only list the post, and then the one that most copies name. After that it prefers an address that doesn't look like a print view, tag page or mirror, one with no query, https, and the shortest. /lino-print doesn't look like a print view if its headline is "Lino print".
 
 A tag page or an archive that shows just one post, in full, is a copy of it. Such a page *only lists* the post if it has the post's headline as a heading but not in its title, and a copy on the same host has that headline in its title too, at an address that looks no more like a print view, tag page or mirror. [NOTES.md](NOTES.md) has the finer rules.
 
@@ -51,22 +53,31 @@ Each merge is checked against every page already in the document, and refused if
 | Proved | Where the proof stops, and tests take over |
 |-|-|
 | Any two pages of a document, notices aside, share at least 70% of each one's phrases. | Reading the HTML, dropping menus and templates, and turning the rest into phrases, which are compared by 64-bit hashes. |
-| A notice has a refresh tag, and at most 50 words once menus and templates are dropped. With 10 or more, one is from a short list. | That list, reading the tag, passing that finding on to the merging, and that a notice joins only the page that it names. |
+| A notice has a refresh tag, and at most 50 words once menus and templates are dropped. With 10 or more, one is from a short list. With none, at most 50 were found outside its `<main>`. | That list, reading the tag, finding the text outside `<main>`, passing that finding on to the merging, and that a notice joins only the page that it names. |
+| Notices aside, two pages of at most 50 words on one host are never in one document if each has a title and those differ, unless one repeats a heading that both have. | Reading titles and headings, leaving out words such as "print", and finding a heading in a title. |
 | The report shows each page that was read exactly once, and no other address as a result or an alias. Each document in it is a chosen page with just the pages that were merged with it. | The reasons, and writing the documents as text or JSON. |
 | The pages that were read and the lines that were left out add up to the list's lines, blank ones aside. No two pages have the same address. | Parsing a line, unifying an address's spellings, and naming the right line in a complaint. |
-| Two pages are never in one document if one page's hreflang links name both, by the addresses that were crawled, in different languages. Nor is a page that's missing from its own links with one that they name, unless it may be a copy: its `lang` is the link's language, or the two have the same `lang` and links. | Reading the links and language tags, finding their pages, following a translation that has moved, and which translation a copy joins. |
+| Two pages are never in one document if one page's hreflang links name both, by the addresses that were crawled, in different languages. Nor is a page that's missing from its own links with one that they name, unless it may be a copy: its `lang` is the link's language, or the two have the same `lang` and links to crawled pages, or it has no `lang`, has that page's links and names only it as canonical. | Reading the links and language tags, finding their pages, following a translation that has moved, and which translation a copy joins. |
 | Notices aside, two pages are never in one document if their `lang` has a different primary language, or two different variants of one. Nor are two that were found to call themselves different editions. | Reading `lang`, and finding what a page's hreflang links call it. |
-| Notices aside, a page that was found to quote several posts is never in a document with any of them, nor with a page that wasn't found to quote just the same ones. One that's counted as several `<article>`s is always found to quote several. | Finding quotes and teasers, and counting articles. |
+| Notices aside, a page that was found to quote several posts is never in a document with any of them, nor with a page that wasn't found to quote just the same ones. One that's counted as several `<article>`s is always found to quote several. | Finding quotes and teasers, and counting articles, of which a copy of a post with teasers counts as one. |
 | Any order of the list's entries is sorted to the same addresses and files, in the same order. | That nothing else depends on the list's order. |
 
-It's also only tested that real copies do get merged, that a list of one post is found, which address wins, and that no crawl makes the program panic. The tests generate crawls with notices, menus, sidebars, templates, languages and two hosts, and lists in several orders. `stet prove --list-claims` prints the claims themselves.
+It's also only tested that real copies do get merged, that a list of one post is found, that an empty `<main>` is ignored, which address wins, and that no crawl makes the program panic. The tests generate crawls with notices, menus, sidebars, templates, languages and two hosts, and lists in several orders. `stet prove --list-claims` prints the claims themselves.
 
 ## Limits
 
 - An unlabeled sidebar is only recognized if it has its own element and the crawl has three different pages with it on one host. A mirror of those has to keep their markup. Otherwise it counts as text, and short posts beside a very long one are told apart only by their headlines.
 - A post's own text can be dropped by mistake: as a sidebar if its element has a name such as `sidebar` or `menu`, or as the template if it's on most of its host's pages, beside three different texts. Its copies may then be split. Two such posts are kept apart if each one's title repeats a headline that was dropped with it, and they're on one host or have no headline left. On one host, different titles or headlines are usually enough. Otherwise pages are compared on what's left.
+- So a post that leads every tag page of a tiny blog can be taken for the template, and a tag page with one more post then becomes that other post's alias. And a post with no heading is split from its mirror, if each site has a long sidebar under the site's name, and that name in its titles.
+- A `<header>` straight inside `<body>` is the site's, even if the title repeats its heading. Such posts have no headline, so two form letters of over 50 words that differ in little else are merged.
+- Pages that show the same words until their scripts run are still merged if those are over 50, if they're on different hosts, if their titles are the same or one has none, or if a title repeats a heading that both show, even the site's name. In turn, real copies of a short page are split if their titles differ and repeat no heading.
+- A wordless `<main>` still hides the post if it holds any element, or the next text isn't a heading. With a refresh, that page can pass for a notice if the post has 50 words or fewer. So can one whose `<main>` has a few words, however long the post outside it is.
 - A post with teasers is still taken for a page that quotes several, and split from copies that aren't, if its title doesn't repeat its headline, or the teasers are as prominent as the headline or begin before 70% of its words. In turn, a list can pass for one post if it has the title and headline of its long first post, or gives that post no heading, and the rest have lesser headings. An entry that's dropped as the site's template counts as none. And if a post with a single teaser misses the rule, a list of just those two posts looks like a copy of it.
-- A list can still win if the post's title doesn't repeat its headline, if the list's title does, if the post has the list's name as a heading between its headline and its text, or if the post's address has a word such as `print` or `tag` in it.
-- Nothing in a crawl shows which site copied which. Without a canonical link to the original, a mirror may win.
+- A print view with teasers, whose title doesn't repeat the headline, is still split from its post if it adds, loses or changes a heading, or shares under 90% of the text. That includes one that shows teasers that the post has in a sidebar. In turn, a list with just the post's headings and 90% of its text becomes the post's alias.
+- A post that quotes several others without their headlines is taken for a list. A list that gives a post only a summary, or a passage from its middle, doesn't quote it. So unless its entries are `<article>`s, it may join another post that it shows in full.
+- A list can still win if the post's title doesn't repeat its headline, if the list's title does, if the post has the list's name as a heading between its headline and its text, or if the post's address has a word such as `print` or `tag` in it, other than in a last part that spells the headline. That leaves /lino-print-2, /lino-print/index.html and a post that's called just "Print". In turn, a print view at /rye-print doesn't look like one if its headline is "Rye (print)".
+- A print view that has its post's hreflang links and lacks its `lang` is still called a translation, unless its canonical link names the post directly and none of the links differs. In turn, a translation with nearly the same text is merged if it meets those terms and is missing from its links.
+- Two pages with the same text, `lang` and hreflang links are copies, if the links name only one of them, or call the other x-default. And any page's hreflang links, even on another host, can split a post from its print view.
+- Nothing in a crawl shows which site copied which. Without a canonical link to the original, a mirror may win. A mirror or a print view that names itself as canonical beats an original that names nothing.
 - A host name has to be in ASCII (`xn--…`), or its page is left out.
-- The crawl's text is held in memory. 52,000 pages of real manuals (670 MB) took about 3 minutes and 600 MB, and 100,000 generated ones 40 seconds and 1.4 GB. Time grows with the square of one document's copies, and with their length: 5,000 copies took 6 to 12 seconds for a page of 100 words, and 15 to 40 for one of 500. It also grows with the square of the pages that share a headline, up to 90 seconds for 4,000, and with a title's length times its page's headings.
+- The crawl's text is held in memory. 52,000 pages of real manuals (670 MB) took about 3 minutes and 600 MB, and 100,000 generated ones 40 seconds and 1.4 GB. Time grows with the square of one document's copies, and with their length: 5,000 copies took 6 to 12 seconds for a page of 100 words, and 15 to 40 for one of 500. It also grows with the square of the pages that share a headline or all of their text, up to 90 seconds for 4,000, and with a title's length times its page's headings.
