@@ -1,26 +1,27 @@
 # Notes
 
 ## Open questions
-- Does a menu, a sidebar or the site's header count as the next text after an empty `<main>`? Here it's skipped, so a menu doesn't hide the post below it, and a footer's heading doesn't pass for a post's.
-- Is a tag page one post if it has just the headings of a post with teasers, as prominent, and 90% of its text? Here it is, and becomes that post's alias, since a retitled print view looks just like that. It breaks rule 4 as a reader would see it.
-- Is a page that redirects a notice, if a `<main>` hides a post of 50 words or fewer, or has a few words itself and hides a longer one? Here it is, since a notice in a site's layout looks just like that. It breaks rule 1 as a reader would see it.
+- Does a port matter in a place? Here a place with no port covers its host on every port, and one with a port covers only that port, and wins if their paths are the same.
+- If a notice is ruled apart from its target, does another page's link to that notice still lead there? Here it does, as it does through any notice that isn't followed, and it's tested against the text.
 
 ## Rules that must always hold
-1. Pages with substantially different text, which means that less than 70% of either's is in the other, are never one result, whatever address they name. Only a bare "this page has moved" notice joins a page that it doesn't resemble. A page that shows a whole post never does, even with an empty `<main>` and a redirect.
+1. Pages with substantially different text, which means that less than 70% of either's is in the other, are never one result, whatever address they name or I rule. Only a bare "this page has moved" notice joins a page that it doesn't resemble. A page that shows a whole post never does, even with an empty `<main>` and a redirect, within README.md's limits.
 2. Every chosen address is a page in my crawl, even when claims form a loop.
-3. Declared translations stay separate results.
-4. A page that merely quotes several posts is never in one result with any of them.
+3. Declared translations stay separate results, whatever I rule.
+4. A page that merely quotes several posts is never in one result with any of them, within README.md's limits.
 5. No page goes missing or shows twice: each is a result, an alias of one result, or reported as left out.
-6. The order in which pages were crawled doesn't change the answer.
-7. A post and its print view are one result, though the post ends with a few teasers for others, or both do and the print view has another title.
+6. Neither the order in which pages were crawled nor the order of my rulings changes the answer.
+7. A post and its print view are one result, though the post ends with a few teasers for others, or both do and the print view has another title. Rule 9 comes first.
 8. A list that shows a post never takes that post's address, unless a believed claim leads there.
+9. Pages that I rule apart are never in one result, whatever leads from one to the other.
+10. `original` and `mirror` never change which pages are together, and never give an address to a notice or a page that only lists the post.
 
 ## Other rules
 - Two addresses are one if they differ only in the case of the scheme or host, a user name, a default port, dot segments, needless escapes or a fragment. If the list has both, the first alphabetically is kept, and the other is left out.
 - A file is left out if its path leaves the crawl's folder or goes through a symbolic link.
 - A page is read as UTF-16 if it has that byte-order mark, as UTF-8 if it's valid, and otherwise in its declared charset or Windows-1252.
 - Text and tags inside `<noscript>`, `<textarea>`, `<template>`, `<iframe>` and `<svg>` aren't the page's own, so a refresh there is ignored. A comment that never ends takes the rest of the page.
-- If a page has a `<main>` or a `role="main"`, only the text in it counts. But one with no element or text in it is ignored, if the page's next text is a heading. Case and punctuation never count.
+- If a page has a `<main>` or a `role="main"`, only the text in it counts. But one with no element or text in it is ignored, if the page's next text is a heading, skipping menus, sidebars and the site's header. Case and punctuation never count.
 - A `<header>` is dropped as the site's, unless it's in a `<main>`, an `<article>`, a `<section>`, or an element named `post` or `entry`.
 - A template's text is on over half of a host's distinct pages, or on a quarter if that's at least ten. A post's headline above that post's first 10 words is never dropped as template, unless those words are too. A page on any host also loses the template text that it shares with another page, if it has that page's longest passage of its own, in the same place.
 - Two pages aren't merged, even by a claim, if each has a heading that its title repeats and the other lacks, and that was dropped in a menu, a sidebar, the template or the unlabeled text outside `<main>`, which had over 30% of the characters that it and the kept text have together. They may be different posts. Between hosts, this holds only if neither has a headline left.
@@ -45,3 +46,9 @@
 - In finding a page that only lists a post, a copy is any page that a claim could merge it with. If each of two pages would list the other, as when a post shows the site's name, the post is the one whose headline stands closer above the text.
 - A page that only lists a post is compared under the post's headline, and not under its own name.
 - The last part of a path is no sign of a print view, tag page or mirror if it spells, word for word, the page's headline or another heading that its title repeats. Case, punctuation, escapes, a final slash and an ending such as `.html` are ignored, though the ending `.print` is itself a sign. For rule 8's sake, a list's own name is no such excuse in finding that it only lists a post.
+- The file of rulings is UTF-8. A comment takes a whole line, and may be indented. Only the first wrong line is named, and two rulings that contradict each other are wrong even if they're stale.
+- A place isn't stale if it covers any page, even a notice or one that a longer place decides. A page that was left out isn't in the crawl.
+- If the page with the best standing can't gain the address, the best of the others may. When an address moves, other pages' reasons still name the old page, which also keeps its note of a broken loop.
+- A `copy` whose TARGET is a notice leads where the notice does, and its reason names that page. A stale `copy` leaves the page's own claims in force, and a refused one doesn't.
+- A claim is between two pages that are ruled apart if it names the other, or if a page with text reaches the other through notices. It gives no vote, and is neither right nor wrong in its site's record. If it also fails on its text or language, or its site is careless, that's the explanation.
+- A claim on a third page is refused if that one's result already has a page that the claimant is ruled apart from. The explanation names that page, unless another there objects for another reason.

@@ -71,9 +71,9 @@ It's also only tested that real copies do get merged, that a list of one post is
 - So a post that leads every tag page of a tiny blog can be taken for the template, and a tag page with one more post then becomes that other post's alias. And a post with no heading is split from its mirror, if each site has a long sidebar under the site's name, and that name in its titles.
 - A `<header>` straight inside `<body>` is the site's, even if the title repeats its heading. Such posts have no headline, so two form letters of over 50 words that differ in little else are merged.
 - Pages that show the same words until their scripts run are still merged if those are over 50, if they're on different hosts, if their titles are the same or one has none, or if a title repeats a heading that both show, even the site's name. In turn, real copies of a short page are split if their titles differ and repeat no heading.
-- A wordless `<main>` still hides the post if it holds any element, or the next text isn't a heading. With a refresh, that page can pass for a notice if the post has 50 words or fewer. So can one whose `<main>` has a few words, however long the post outside it is.
+- A wordless `<main>` still hides the post if it holds any element, or the next text isn't a heading. Menus, sidebars and the site's header are skipped in finding that text, so a heading in one of them never counts. With a refresh, that page can pass for a notice if the post has 50 words or fewer. So can one whose `<main>` has a few words, however long the post outside it is, since a notice in a site's layout looks just like that.
 - A post with teasers is still taken for a page that quotes several, and split from copies that aren't, if its title doesn't repeat its headline, or the teasers are as prominent as the headline or begin before 70% of its words, unless a copy with its headings meets the rule. In turn, a list can pass for one post if it has the title and headline of its long first post, or gives that post no heading, and the rest have lesser headings. An entry that's dropped as the site's template counts as none. And if a post with a single teaser misses the rule, a list of just those two posts looks like a copy of it.
-- A print view with teasers, whose title doesn't repeat the headline, is still split from its post if it adds, loses or changes a heading, or shares under 90% of the text. That includes one that shows teasers that the post has in a sidebar. In turn, a list with just the post's headings and 90% of its text becomes the post's alias.
+- A print view with teasers, whose title doesn't repeat the headline, is still split from its post if it adds, loses or changes a heading, or shares under 90% of the text. That includes one that shows teasers that the post has in a sidebar. In turn, a tag page or another list with just the post's headings, as prominent, and 90% of its text becomes the post's alias, since a retitled print view looks just like that.
 - A post that quotes several others without their headlines is taken for a list. A list that gives a post only a summary, or a passage from its middle, doesn't quote it. So unless its entries are `<article>`s, it may join another post that it shows in full.
 - A list can still win if the post's title doesn't repeat its headline, if the list's title does, if the post has the list's name as a heading between its headline and its text, or if the post's address has a word such as `print` or `tag` in it, other than in a last part that spells the headline. That leaves /lino-print-2, /lino-print/index.html and a post that's called just "Print". In turn, a print view at /rye-print doesn't look like one if its headline is "Rye (print)".
 - A print view that has its post's hreflang links and lacks its `lang` is still called a translation, unless its canonical link names the post directly and none of the links differs. In turn, a translation with nearly the same text is merged if it meets those terms and is missing from its links.
