@@ -28,10 +28,16 @@ pub fn Address.follow(self, link: Str) -> Address? {
   Address.parse(try url.resolve(@text, cleaned))
 }
 
+// Returns the host with any port, and the path, which begins with a slash.
+pub fn Address.site_and_path(self) -> (Str, Str) {
+  both = @text.cut('?').0.cut_text("://").1 else panic("an address has a scheme")
+  path_at = both.find('/') else panic("an address has a path")
+  (both[..path_at], both[path_at..])
+}
+
 // Returns the last part of the path, before any final slash.
 pub fn Address.last_part(self) -> Str {
-  host_and_path = @text.cut('?').0.cut_text("://").1 else panic("an address has a scheme")
-  host_and_path.trim_suffix("/").cut_last('/').1 else ""
+  @site_and_path().1.trim_suffix("/").cut_last('/').1 else ""
 }
 
 table default_port(scheme: Str) -> u16? {
