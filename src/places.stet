@@ -12,6 +12,8 @@ pub fn Place.parse(written: Str) -> Place? {
   Place { site, path: path.trim_suffix("/") }
 }
 
+pub fn Place.text(self) -> Text { @site + @path }
+
 // Returns the places that cover an address, with the longest first. Leaving out paths of over
 // `max_path_size` bytes keeps a very deep address from taking time by the square of its size.
 pub fn covering(address: Address, max_path_size: Size) -> List<Place> {

@@ -1,0 +1,67 @@
+// Reads the file in which a user overrules the program.
+import ./places { Place }
+
+// The best comes first.
+pub type Standing = original | unruled | mirror
+
+pub type Ruling = | standing(Place, Standing)
+
+pub data Line { number: Int, ruling: Ruling }
+
+pub data Complaint { line_number: Int, problem: Text }
+
+// Fails with a Complaint about the first line that's wrong.
+pub fn parse(text: Str) -> List<Line> {
+  var lines = List<Line>(), earlier = Earlier {}
+  for index, line in text.lines() {
+    words = line.words().list()
+    if words.is_empty() or words[0].starts_with("#") { continue }
+    ruling = parse_ruling(words[0], words[1..]) catch e {
+      fail Complaint { line_number: index + 1, problem: e.problem }
+    }
+
+    if earlier.contradiction(ruling) is some(problem) {
+      fail Complaint { line_number: index + 1, problem }
+    }
+
+    earlier.add(ruling)
+    lines.push(Line { number: index + 1, ruling })
+  }
+
+  lines
+}
+
+data Mistake { problem: Text }
+
+fn parse_ruling(kind: Str, operands: [Str]) -> Ruling {
+  match kind {
+    "original" => :standing(parse_place(operands), :original)
+    "mirror" => :standing(parse_place(operands), :mirror)
+    else => fail Mistake { problem: "expected original or mirror, and not {kind}" }
+  }
+}
+
+fn parse_place(operands: [Str]) -> Place {
+  [written] = operands else fail Mistake { problem: "expected one place" }
+  Place.parse(written)
+    else fail Mistake { problem: "{written} isn't a whole http or https address with no query" }
+}
+
+// What the lines so far have ruled.
+data Earlier { standings: Map<Place, Standing> = Map() }
+
+fn Earlier.add(edit self, ruling: Ruling) {
+  match ruling {
+    :standing(place, standing) => @standings[place] = standing
+  }
+}
+
+fn Earlier.contradiction(self, ruling: Ruling) -> Text? {
+  match ruling {
+    :standing(place, standing) => if try @standings.get(place) != standing {
+      return "an earlier line rules {place.text()} the other way"
+    }
+  }
+
+  none
+}
