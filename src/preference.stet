@@ -18,15 +18,15 @@ pub table Merit | explanation: Str {
 }
 
 // What the believed claims say of a page.
-data Standing { end: End, votes: Int = 0 }
+data Backing { end: End, votes: Int = 0 }
 
 // Lower is better.
-fn Merit.rank(self, id: PageId, page: Page, standing: Standing) -> Int {
+fn Merit.rank(self, id: PageId, page: Page, backing: Backing) -> Int {
   address = page.address
   match self {
-    :end_of_claims => standing.end.hops
+    :end_of_claims => backing.end.hops
     :own_page => Int(page.only_lists_post)
-    :most_named => -standing.votes
+    :most_named => -backing.votes
     :main_view => count_signs_of_a_copy(address, page.content.names)
     :no_query => Int(address.text.has('?'))
     :https => Int(not address.text.starts_with("https:"))
@@ -65,25 +65,24 @@ fn spells_one_of(slug: Str, names: [Text]) -> Bool {
 }
 
 // `ranks` has each page's rank for each merit.
-pub type Preference { standings: List<Standing>, ranks: List<List<Int>> }
+pub type Preference { backings: List<Backing>, ranks: List<List<Int>> }
 
 pub fn Preference.among(pages: [Page], verdicts: [Verdict]) -> Preference {
-  var standings =
-    chains.ends(verdicts.map(verdict => verdict.target())).map(end => Standing { end })
+  var backings = chains.ends(verdicts.map(verdict => verdict.target())).map(end => Backing { end })
   for id, verdict in verdicts {
-    if verdict is :names_itself { standings[id].votes += 1 }
-    if verdict is :confirmed(target) { standings[target].votes += 1 }
+    if verdict is :names_itself { backings[id].votes += 1 }
+    if verdict is :confirmed(target) { backings[target].votes += 1 }
   }
 
   ranks = List.filled_by(pages.size, id => {
-    Merit.all.map(merit => merit.rank(id, pages[id], standings[id]))
+    Merit.all.map(merit => merit.rank(id, pages[id], backings[id]))
   })
 
-  Preference { standings, ranks }
+  Preference { backings, ranks }
 }
 
 pub fn Preference.is_on_loop(self, id: PageId) -> Bool {
-  @standings[id].end.is_loop and @standings[id].end.hops == 0
+  @backings[id].end.is_loop and @backings[id].end.hops == 0
 }
 
 pub fn Preference.best_first(self, ids: [PageId]) -> List<PageId> {
