@@ -3,14 +3,21 @@
 import graph { Graph }
 import ./chains
 import ./claims { Verdict }
-import ./grouping { Grouping }
+import ./grouping { Grouping, groups_alike }
 import ./overlaps { Overlaps }
 import ./page { Page, PageId }
 import ./preference { Preference }
+import ./rulings { Standing }
 import ./sameness
+import ./standings { challengers }
 
 // How a page came to be in its document.
-pub type Placement = alone | by_claim(PageId) | copy_of(PageId)
+pub type Placement =
+  | alone
+  | by_claim(PageId)
+  | copy_of(PageId)
+  | ruled_over(PageId)   // The rulings chose it over this page.
+  | ruled_under(PageId)  // It was `alone`, and the rulings chose this page over it.
 
 pub type Decision {
   pub readonly grouping: Grouping,
@@ -40,6 +47,21 @@ pub fn decide(take pages: List<Page>, overlaps: Overlaps) -> Decision {
   }
 
   decision
+}
+
+// Gives each document's address to its page with the best standing.
+pub fn Decision.overrule(edit self, standings: [Standing]) {
+  claim identical(@grouping.pages, old @grouping.pages)
+  claim groups_alike(@grouping.chosen, old @grouping.chosen)
+
+  leaders = List.filled_by(standings.size, id => id).filter(id => @grouping.is_chosen(id))
+  for chosen in leaders {
+    rivals = challengers(@grouping.pages, standings, chosen, @grouping.members[chosen])
+    winner = @preference.best_first(rivals).first() else continue
+    @grouping.promote(winner)
+    @placements[winner] = :ruled_over(chosen)
+    @placements[chosen] = :ruled_under(winner)
+  }
 }
 
 pub fn Decision.placement(self, id: PageId) -> Placement {

@@ -157,3 +157,22 @@ pub fn Grouping.join(edit self, id: PageId, other: PageId) -> Bool {
   @members[leader].push(id)
   true
 }
+
+// The same pages are together in both.
+pub spec fn groups_alike(a: [PageId], b: [PageId]) -> Bool {
+  a.size == b.size and every i in 0..a.size {
+    every j in 0..a.size { (a[i] == a[j]) == (b[i] == b[j]) }
+  }
+}
+
+// Gives a document's address to one of its aliases.
+pub fn Grouping.promote(edit self, id: PageId) {
+  require 0 <= id < @pages.size and @chosen[id] != id
+  claim identical(@pages, old @pages)
+  claim @chosen[id] == id and groups_alike(@chosen, old @chosen)
+
+  leader = @chosen[id]
+  members = replace(edit @members[leader], [])
+  for member in members { @chosen[member] = id }
+  @members[id] = members
+}

@@ -27,7 +27,7 @@ fn main() -> u8 {
     exit_code = complain(1, "{crawl.list_name}:{line.line_number}: left out: {line.problem}")
   }
 
-  documents = report.documents(take loaded.pages)
+  documents = report.documents(take loaded.pages, [])
   io.with_stdout(write => {
     for document in documents {
       write(if options.json { document.json_line() } else { document.outline() })

@@ -15,6 +15,7 @@ pub type Code =
   | claim_refused
   | translation
   | roundup
+  | ruling
 
 fn Reason.new(code: Code, take message: Text) -> Reason { Reason { code, message } }
 
@@ -22,7 +23,7 @@ pub fn explain(decided: Decision, id: PageId) -> List<Reason> {
   pages = decided.grouping.pages
   page = pages[id]
   var reasons: List<Reason> = [explain_placement(decided, id)]
-  if decided.grouping.is_chosen(id) and decided.preference.is_on_loop(id) {
+  if decided.placement(id) is :alone | :ruled_under(_) and decided.preference.is_on_loop(id) {
     reasons.push(Reason(:claim_loop, "the claims form a loop, which was broken here"))
   }
 
@@ -60,7 +61,9 @@ fn explain_placement(decided: Decision, id: PageId) -> Reason {
   match decided.placement(id) {
     :alone => explain_choice(decided, id)
     :by_claim(target) => explain_claim(pages[id], pages[target])
-    :copy_of(other) => {
+    :ruled_over(other) =>
+      Reason(:ruling, "was chosen over {pages[other].listed_as} by your rulings")
+    :copy_of(other) | :ruled_under(other) => {
       likeness = pages[id].likeness(pages[other])
       Reason(:same_text, "shares {likeness}% of the text with {pages[other].listed_as}")
     }

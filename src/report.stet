@@ -8,6 +8,8 @@ import ./decision { Decision }
 import ./grouping { Grouping, aliases_in }
 import ./page { PageId }
 import ./reasons { Reason, explain }
+import ./rulings { Line }
+import ./standings
 
 pub data Document is Json { address: Text, reasons: List<Reason>, aliases: List<Alias> }
 pub data Alias { address: Text, reasons: List<Reason> }
@@ -17,7 +19,7 @@ spec fn addresses(document: Document) -> List<Text> {
 }
 
 // Returns a crawl's documents, sorted by address.
-pub fn documents(take saved: List<SavedPage>) -> List<Document> {
+pub fn documents(take saved: List<SavedPage>, lines: [Line]) -> List<Document> {
   // No page goes missing or shows twice, and no address is made up.
   claim is_permutation(
     result.flat_map(document => addresses(document)),
@@ -25,7 +27,8 @@ pub fn documents(take saved: List<SavedPage>) -> List<Document> {
   )
 
   (pages, overlaps) = page.examine(saved)
-  decided = decision.decide(pages, overlaps)
+  var decided = decision.decide(pages, overlaps)
+  decided.overrule(standings.find(decided.grouping.pages, lines))
 
   // `examine` never finds that a page quotes itself, which gives what `describe` requires.
   proof grouping.quoted_posts_stay_apart(decided.grouping)

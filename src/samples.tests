@@ -3,6 +3,7 @@ import ./address { Address }
 import ./crawl { SavedPage }
 import ./reader { Reader }
 import ./report { Document }
+import ./rulings { Line }
 
 // Returns a paragraph that shares no word with one on another topic. It begins a longer one on the
 // same topic.
@@ -18,25 +19,38 @@ pub fn alternate(language: Str, link: Str) -> Text {
   "<link rel=alternate hreflang={language} href='{link}'>"
 }
 
-// `link` may be relative to https://blog.example/. Reports show it as it's given here.
-pub fn saved(link: Str, html: Str) -> SavedPage {
+fn address_of(link: Str) -> Address {
   home = Address.parse("https://blog.example/") else panic("the home page has an address")
-  address = home.follow(link) else panic("a sample has an address")
-  SavedPage { listed_as: link, address, markup: Reader.parse(html) }
+  home.follow(link) else panic("a sample has an address")
 }
 
-pub fn documents(pages: [SavedPage]) -> List<Document> {
-  report.documents(pages.sorted_by(page => page.address.text[..]))
+// `link` may be relative to https://blog.example/. Reports show it as it's given here.
+pub fn saved(link: Str, html: Str) -> SavedPage {
+  SavedPage { listed_as: link, address: address_of(link), markup: Reader.parse(html) }
+}
+
+// Parses lines of rulings whose addresses may be relative too.
+fn rulings_of(ruled: [Text]) -> List<Line> {
+  lines = ruled.map(line => {
+    words = line.words().list()
+    words[0] + words[1..].map(link => " {address_of(link).text}").join("")
+  })
+
+  rulings.parse(lines.join("\n"))
+}
+
+pub fn documents(pages: [SavedPage], ruled: [Text] = []) -> List<Document> {
+  report.documents(pages.sorted_by(page => page.address.text[..]), rulings_of(ruled))
 }
 
 // Returns a line for each document, with its address and then its aliases.
-pub fn results(pages: [SavedPage]) -> List<Text> {
-  documents(pages)
+pub fn results(pages: [SavedPage], ruled: [Text] = []) -> List<Text> {
+  documents(pages, ruled)
     .map(found => found.address + found.aliases.map(alias => " {alias.address}").join(""))
 }
 
-pub fn reasons_for(link: Str, pages: [SavedPage]) -> List<Text> {
-  for found in documents(pages) {
+pub fn reasons_for(link: Str, pages: [SavedPage], ruled: [Text] = []) -> List<Text> {
+  for found in documents(pages, ruled) {
     if found.address == link { return found.reasons.map(reason => reason.message) }
     if found.aliases.first_where(each => each.address == link) is some(alias) {
       return alias.reasons.map(reason => reason.message)
