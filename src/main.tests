@@ -174,3 +174,37 @@ test "each line is a result, an alias or left out, in both forms of the report" 
     expect answer.left_out.size == lines.size - pages.size
   })
 }
+
+test "rulings that can't be read or are wrong stop the command" with scenarios {
+  with_tool(() => {
+    write_file("crawl/pages.tsv", "https://crumb.example/rye\tempty\n")
+    write_file("crawl/empty", "")
+    expect run_command("--rulings rulings.txt crawl") == CommandResult {
+      exit_code: 2,
+      stderr: "one-address: rulings.txt: no such file or folder\n",
+    }
+
+    write_file(
+      "rulings.txt",
+      "original https://crumb.example/rye\n# Later\nmirror http://crumb.example/rye/\n",
+    )
+    expect run_command("--rulings rulings.txt crawl") == CommandResult {
+      exit_code: 2,
+      stderr: "one-address: rulings.txt:3: an earlier line rules crumb.example/rye the other way\n",
+    }
+  })
+}
+
+test "a stale ruling is named, and changes neither the report nor the exit code" with scenarios {
+  bad_line = each("", "http://gone.example/\tlost\n")
+  with_tool(() => {
+    write_file("crawl/pages.tsv", "http://a.example/\tempty\n{bad_line}")
+    write_file("crawl/empty", "")
+    write_file("my/rulings", "\nmirror https://gone.example/\n")
+    plain = run_command("crawl")
+    expect run_command("--rulings my/rulings crawl") == CommandResult {
+      ..plain,
+      stderr: plain.stderr + "one-address: my/rulings:2: ignored: gone.example covers no page\n",
+    }
+  })
+}

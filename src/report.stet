@@ -8,8 +8,14 @@ import ./decision { Decision }
 import ./grouping { Grouping, aliases_in }
 import ./page { PageId }
 import ./reasons { Reason, explain }
-import ./rulings { Line }
+import ./rulings { Complaint, Line }
+import ./stale
 import ./standings
+
+pub data Report {
+  documents: List<Document>,  // Sorted by address.
+  stale: List<Complaint>,
+}
 
 pub data Document is Json { address: Text, reasons: List<Reason>, aliases: List<Alias> }
 pub data Alias { address: Text, reasons: List<Reason> }
@@ -18,11 +24,10 @@ spec fn addresses(document: Document) -> List<Text> {
   [document.address] + document.aliases.map(alias => alias.address)
 }
 
-// Returns a crawl's documents, sorted by address.
-pub fn documents(take saved: List<SavedPage>, lines: [Line]) -> List<Document> {
+pub fn Report.of(take saved: List<SavedPage>, lines: [Line]) -> Report {
   // No page goes missing or shows twice, and no address is made up.
   claim is_permutation(
-    result.flat_map(document => addresses(document)),
+    result.documents.flat_map(document => addresses(document)),
     (old saved).map(page => page.listed_as),
   )
 
@@ -32,7 +37,7 @@ pub fn documents(take saved: List<SavedPage>, lines: [Line]) -> List<Document> {
 
   // `examine` never finds that a page quotes itself, which gives what `describe` requires.
   proof grouping.quoted_posts_stay_apart(decided.grouping)
-  describe(decided)
+  Report { documents: describe(decided), stale: stale.find(decided.grouping.pages, lines) }
 }
 
 // The document has a chosen page's address, and just those of its aliases.

@@ -2,7 +2,7 @@
 import ./address { Address }
 import ./crawl { SavedPage }
 import ./reader { Reader }
-import ./report { Document }
+import ./report { Document, Report }
 import ./rulings { Line }
 
 // Returns a paragraph that shares no word with one on another topic. It begins a longer one on the
@@ -39,8 +39,12 @@ fn rulings_of(ruled: [Text]) -> List<Line> {
   rulings.parse(lines.join("\n"))
 }
 
+pub fn report_on(pages: [SavedPage], ruled: [Text]) -> Report {
+  Report.of(pages.sorted_by(page => page.address.text[..]), rulings_of(ruled))
+}
+
 pub fn documents(pages: [SavedPage], ruled: [Text] = []) -> List<Document> {
-  report.documents(pages.sorted_by(page => page.address.text[..]), rulings_of(ruled))
+  report_on(pages, ruled).documents
 }
 
 // Returns a line for each document, with its address and then its aliases.

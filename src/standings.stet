@@ -3,19 +3,34 @@ import ./page { Page, PageId }
 import ./places { Place }
 import ./rulings { Line, Standing }
 
-// Returns each page's standing, which is that of the longest ruled place that covers it.
-pub fn find(pages: [Page], lines: [Line]) -> List<Standing> {
-  var ruled = Map<Place, Standing>()
+// The standing of each place that's ruled.
+pub type RuledPlaces { standings: Map<Place, Standing>, max_path_size: Size }
+
+pub fn RuledPlaces.of(lines: [Line]) -> RuledPlaces {
+  var standings = Map<Place, Standing>()
   for line in lines {
     match line.ruling {
-      :standing(place, standing) => ruled[place] = standing
+      :standing(place, standing) => standings[place] = standing
     }
   }
 
-  max_path_size = ruled.map((place, _) => place.path.size).max() else 0
+  RuledPlaces {
+    standings,
+    max_path_size: standings.map((place, _) => place.path.size).max() else 0,
+  }
+}
+
+// Returns those that cover a page, with the longest first.
+pub fn RuledPlaces.covering(self, page: Page) -> List<Place> {
+  places.covering(page.address, @max_path_size).filter(place => @standings.has(place))
+}
+
+// Returns each page's standing.
+pub fn find(pages: [Page], lines: [Line]) -> List<Standing> {
+  ruled = RuledPlaces.of(lines)
   pages.map(page => {
-    found = places.covering(page.address, max_path_size).filter_map(place => ruled.get(place))
-    found.first() else :unruled
+    longest = ruled.covering(page).first() else return Standing.unruled
+    ruled.standings.get(longest) else panic("only ruled places are returned")
   })
 }
 

@@ -1,0 +1,110 @@
+// Whole reports on a small baking blog, whose reader overrules the program.
+import ./crawl { SavedPage }
+import ./samples { canonical, refresh, saved }
+
+const rye = """
+  <title>Sour rye</title><h1>Sour rye</h1><p>Mix coarse rye flour with warm water and a spoon of
+  starter, then leave the bowl covered overnight. In the morning add salt, caraway and more flour
+  until the paste is stiff. Press it into a greased tin, wait for cracks to open across the top, and
+  bake for one hour. Wrap the loaf in linen and resist cutting it before tomorrow.</p>
+  """
+
+const oats = """
+  <title>Porridge</title><h1>Porridge</h1><p>Toast a cup of rolled oats in a dry pan until they
+  smell of biscuits. Pour on three cups of milk, drop in a pinch of salt, and stir slowly with a
+  wooden stick while it thickens. Take the pot off the heat after eight minutes, let it stand under
+  a lid, and serve with cold cream and dark sugar.</p>
+  """
+
+const spelt = """
+  <title>Spelt</title><h1>Spelt</h1><p>Spelt dough tears easily, so fold it gently and give it less
+  time than wheat would need. Use a little honey, keep the water cool, and shape a tight round as
+  soon as bubbles appear. A heavy iron pot holds in the steam and stops the loaf from spreading
+  flat. Lift the cover halfway through to brown its crust.</p>
+  """
+
+fn as_entry(post: Str) -> Text {
+  body = post.cut_text("</title>").1 else panic("a post has a title")
+  body.replace("h1>", "h2>")
+}
+
+fn at(path: Str, html: Str) -> SavedPage { saved("https://crumb.example{path}", html) }
+
+fn outline(pages: [SavedPage], ruled: [Text]) -> List<Text> {
+  text = samples.documents(pages, ruled).map(found => found.outline()).join("")
+  text.lines().map(line => "{line}")
+}
+
+test "an original takes its address back from a scraper, and a tag page names it" {
+  pages = [
+    at("/rye", rye),
+    at("/rye/print", rye),
+    at("/oats", oats),
+    at("/tag/grain", "<title>Grain</title><h1>Grain</h1>{as_entry(rye)}{as_entry(oats)}"),
+    saved("https://scrape.example/1", canonical("/1") + rye),
+    saved("https://scrape.example/2", canonical("/2") + spelt),
+  ]
+  expect outline(pages, ["original https://crumb.example/"]) == [
+    "https://crumb.example/oats",
+    "  - the only copy",
+    "https://crumb.example/rye",
+    "  - was chosen over https://scrape.example/1 by your rulings",
+    "  alias https://crumb.example/rye/print",
+    "    - shares 100% of the text with https://scrape.example/1",
+    "  alias https://scrape.example/1",
+    "    - shares 100% of the text with https://crumb.example/rye",
+    "https://crumb.example/tag/grain",
+    "  - the only copy",
+    "  - kept apart from the posts that it quotes: https://crumb.example/oats, https://crumb.example/rye",
+    "https://scrape.example/2",
+    "  - the only copy",
+  ]
+}
+
+test "one member's pages are originals on a host of mirrors" {
+  pages = [
+    saved("http://pages.example/~ann/rye", rye),
+    saved("https://a-long-named-kitchen.example/rye", rye),
+    saved("https://pages.example/~anna/oats", oats),
+    saved("https://a-long-named-kitchen.example/oats", oats),
+    saved("https://pages.example/~bob/spelt", spelt),
+    saved("https://pages.example/~bob/spelt?p=1", spelt),
+  ]
+  ruled: List<Text> = ["original\tHTTPS://Pages.Example/%7Eann/", "mirror   https://pages.example"]
+  expect outline(pages, ruled) == [
+    "http://pages.example/~ann/rye",
+    "  - was chosen over https://a-long-named-kitchen.example/rye by your rulings",
+    "  alias https://a-long-named-kitchen.example/rye",
+    "    - shares 100% of the text with http://pages.example/~ann/rye",
+    "https://a-long-named-kitchen.example/oats",
+    "  - was chosen over https://pages.example/~anna/oats by your rulings",
+    "  alias https://pages.example/~anna/oats",
+    "    - shares 100% of the text with https://a-long-named-kitchen.example/oats",
+    "https://pages.example/~bob/spelt",
+    "  - has no query",
+    "  alias https://pages.example/~bob/spelt?p=1",
+    "    - shares 100% of the text with https://pages.example/~bob/spelt",
+  ]
+}
+
+test "an original wins against its own claim, but its archive and its notice don't" {
+  pages = [
+    at("/2024/rye", canonical("https://planet.example/rye") + rye),
+    at("/2024/", "<title>Archive</title>{as_entry(rye)}"),
+    saved("https://planet.example/rye", rye),
+    at("/oats", "{refresh("https://planet.example/oats")}<p>Moved."),
+    saved("https://planet.example/oats", oats),
+  ]
+  expect outline(pages, ["original https://crumb.example", "mirror https://planet.example"]) == [
+    "https://crumb.example/2024/rye",
+    "  - was chosen over https://planet.example/rye by your rulings",
+    "  alias https://crumb.example/2024/",
+    "    - shares 100% of the text with https://planet.example/rye",
+    "  alias https://planet.example/rye",
+    "    - shares 100% of the text with https://crumb.example/2024/rye",
+    "https://planet.example/oats",
+    "  - each of its aliases names an address other than its own",
+    "  alias https://crumb.example/oats",
+    "    - redirects to https://planet.example/oats, and has no text of its own",
+  ]
+}
