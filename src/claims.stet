@@ -30,6 +30,10 @@ pub fn weigh(pages: [Page]) -> List<Verdict> {
 }
 
 fn weigh_one(pages: [Page], id: PageId) -> Verdict {
+  if pages[id].ruled_target is some(named) {
+    return weigh_link(pages, id, Link { text: pages[named].address.text, page: named })
+  }
+
   declared = pages[id].declared
 
   // A redirect comes first, since a page that has moved often keeps its old canonical link.
@@ -75,9 +79,11 @@ data Record { right: Int = 0, wrong: Int = 0 }
 fn Record.is_careless(self) -> Bool { @wrong >= 2 and @wrong > @right }
 
 // Each site has its own record for an address, so that it can't discredit another site's claims.
+// A ruling is the user's claim, and not the site's.
 fn distrust_careless_sites(pages: [Page], edit verdicts: [Verdict]) {
   var records = Map<(Text, PageId), Record>()
   for id, verdict in verdicts {
+    if pages[id].ruled_target is not none { continue }
     host = pages[id].address.host
     if verdict is :confirmed(target) {
       records.get_or_insert((host, target), Record {}).right += 1
@@ -87,6 +93,7 @@ fn distrust_careless_sites(pages: [Page], edit verdicts: [Verdict]) {
   }
 
   for id, edit verdict in verdicts {
+    if pages[id].ruled_target is not none { continue }
     :confirmed(target) = verdict else continue
     record = records.get((pages[id].address.host, target)) else panic("it was counted above")
     if record.is_careless() { verdict = :careless(target, record.wrong) }

@@ -108,3 +108,49 @@ test "an original wins against its own claim, but its archive and its notice don
     "    - redirects to https://planet.example/oats, and has no text of its own",
   ]
 }
+
+test "a print view that names itself is ruled a copy of its post" {
+  footer = "<p>Printed from the Crumb kitchen notebook for private use only. Please think of the"
+    + " trees before you print another sheet.</p>"
+  pages = [at("/rye", rye), at("/rye/print", canonical("/rye/print") + rye + footer)]
+  ruling: Text = "copy https://crumb.example/rye/print https://crumb.example/rye"
+  expect samples.documents(pages, [ruling]).map(found => found.json_line()) == [
+    `{"address":"https://crumb.example/rye","reasons":[{"code":"preferred",`
+      + `"message":"each of its aliases names an address other than its own"}],`
+      + `"aliases":[{"address":"https://crumb.example/rye/print","reasons":[{"code":"ruling",`
+      + `"message":"is a copy of https://crumb.example/rye by your rulings,`
+      + ` and shares 75% of the text"}]}]}`
+      + "\n",
+  ]
+}
+
+test "a copy ruling merges neither translations nor different text, and may form a loop" {
+  pages = [
+    at("/gb/rye", "<html lang=en-GB>{rye}"),
+    at("/us/rye", "<html lang=en-US>{rye}"),
+    at("/oats", oats),
+    at("/spelt", spelt),
+    at("/spelt.html", spelt),
+  ]
+  ruled: List<Text> = [
+    "copy https://crumb.example/us/rye https://crumb.example/gb/rye",
+    "copy https://crumb.example/oats https://crumb.example/gb/rye",
+    "copy https://crumb.example/spelt https://crumb.example/spelt.html",
+    "copy https://crumb.example/spelt.html https://crumb.example/spelt",
+  ]
+  expect outline(pages, ruled) == [
+    "https://crumb.example/gb/rye",
+    "  - the only copy",
+    "https://crumb.example/oats",
+    "  - the only copy",
+    "  - your ruling was not followed: it shares only 0% of the text with https://crumb.example/gb/rye",
+    "https://crumb.example/spelt",
+    "  - has the shortest address of the best copies",
+    "  - the claims form a loop, which was broken here",
+    "  alias https://crumb.example/spelt.html",
+    "    - is a copy of https://crumb.example/spelt by your rulings, and shares 100% of the text",
+    "https://crumb.example/us/rye",
+    "  - the only copy",
+    "  - your ruling was not followed: https://crumb.example/gb/rye is declared to be in another language",
+  ]
+}

@@ -24,12 +24,19 @@ pub data Page {
   nearest_editions: List<PageId>,  // The pages with translations that it may be a copy of.
   roundup: Roundup?,
   only_lists_post: Bool = false,
+  ruled_target: PageId? = none,  // The page that it's ruled to be a copy of.
 }
 
 pub fn Page.likeness(self, other: Page) -> Int { @content.phrases.likeness(other.content.phrases) }
 
 pub spec fn Page.quotes(self, other: PageId) -> Bool {
   @roundup is some(roundup) and roundup.quoted.has(other)
+}
+
+pub fn ids_by_address(pages: [Page]) -> Map<Address, PageId> {
+  var ids = Map<Address, PageId>()
+  for id, page in pages { ids[page.address] = id }
+  ids
 }
 
 pub fn examine(take saved: List<SavedPage>) -> (List<Page>, Overlaps) {

@@ -28,8 +28,7 @@ pub fn explain(decided: Decision, id: PageId) -> List<Reason> {
   }
 
   if refusal(decided, id) is some(why) {
-    kind = if page.declared.redirect is none { "canonical link" } else { "redirect" }
-    reasons.push(Reason(:claim_refused, "its {kind} was not followed: {why}"))
+    reasons.push(Reason(:claim_refused, "{name_claim(page)} was not followed: {why}"))
   }
 
   if not page.translations.is_empty() {
@@ -83,11 +82,18 @@ fn explain_claim(claimant: Page, target: Page) -> Reason {
     "shares {claimant.likeness(target)}% of the text"
   }
 
-  if claimant.declared.redirect is none {
+  if claimant.ruled_target is not none {
+    Reason(:ruling, "is a copy of {target.listed_as} by your rulings, and {evidence}")
+  } else if claimant.declared.redirect is none {
     Reason(:canonical, "names {target.listed_as} as canonical, and {evidence}")
   } else {
     Reason(:redirect, "redirects to {target.listed_as}, and {evidence}")
   }
+}
+
+fn name_claim(claimant: Page) -> Str {
+  if claimant.ruled_target is not none { return "your ruling" }
+  if claimant.declared.redirect is none { "its canonical link" } else { "its redirect" }
 }
 
 // Returns why a page's claim wasn't followed, or none if it was or there is none.

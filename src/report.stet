@@ -7,6 +7,7 @@ import ./crawl { SavedPage }
 import ./decision { Decision }
 import ./grouping { Grouping, aliases_in }
 import ./page { PageId }
+import ./page_rulings
 import ./reasons { Reason, explain }
 import ./rulings { Complaint, Line }
 import ./stale
@@ -31,7 +32,8 @@ pub fn Report.of(take saved: List<SavedPage>, lines: [Line]) -> Report {
     (old saved).map(page => page.listed_as),
   )
 
-  (pages, overlaps) = page.examine(saved)
+  var (pages, overlaps) = page.examine(saved)
+  page_rulings.mark(edit pages, lines)
   var decided = decision.decide(pages, overlaps)
   decided.overrule(standings.find(decided.grouping.pages, lines))
 

@@ -1,10 +1,11 @@
 // Reads the file in which a user overrules the program.
+import ./address { Address }
 import ./places { Place }
 
 // The best comes first.
 pub type Standing = original | unruled | mirror
 
-pub type Ruling = | standing(Place, Standing)
+pub type Ruling = standing(Place, Standing) | copy_of(Address, target: Address)
 
 pub data Line { number: Int, ruling: Ruling }
 
@@ -37,7 +38,12 @@ fn parse_ruling(kind: Str, operands: [Str]) -> Ruling {
   match kind {
     "original" => :standing(parse_place(operands), :original)
     "mirror" => :standing(parse_place(operands), :mirror)
-    else => fail Mistake { problem: "expected original or mirror, and not {kind}" }
+    "copy" => {
+      [page, target] = parse_addresses(operands)
+        else fail Mistake { problem: "expected a page and its target" }
+      :copy_of(page, target)
+    }
+    else => fail Mistake { problem: "expected original, mirror or copy, and not {kind}" }
   }
 }
 
@@ -47,12 +53,28 @@ fn parse_place(operands: [Str]) -> Place {
     else fail Mistake { problem: "{written} isn't a whole http or https address with no query" }
 }
 
+fn parse_addresses(operands: [Str]) -> List<Address> {
+  var addresses = Set<Address>()
+  for written in operands {
+    address = Address.parse(written)
+      else fail Mistake { problem: "{written} isn't a whole http or https address" }
+    if addresses.has(address) {
+      fail Mistake { problem: "{address.text} is in the line twice" }
+    }
+
+    addresses.add(address)
+  }
+
+  addresses.keys()
+}
+
 // What the lines so far have ruled.
-data Earlier { standings: Map<Place, Standing> = Map() }
+data Earlier { standings: Map<Place, Standing> = Map(), targets: Map<Address, Address> = Map() }
 
 fn Earlier.add(edit self, ruling: Ruling) {
   match ruling {
     :standing(place, standing) => @standings[place] = standing
+    :copy_of(page, target) => @targets[page] = target
   }
 }
 
@@ -60,6 +82,9 @@ fn Earlier.contradiction(self, ruling: Ruling) -> Text? {
   match ruling {
     :standing(place, standing) => if try @standings.get(place) != standing {
       return "an earlier line rules {place.text()} the other way"
+    }
+    :copy_of(page, target) => if try @targets.get(page) != target {
+      return "an earlier line gives {page.text} another target"
     }
   }
 

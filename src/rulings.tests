@@ -13,13 +13,17 @@ test "blank lines and comments are skipped, and spaces or tabs part the words" {
 
 test "a wrong line is named, with its mistake" {
   (line, problem) = each(
-    ("Original http://a", "expected original or mirror, and not Original"),
-    ("unruled http://a", "expected original or mirror, and not unruled"),
+    ("Original http://a", "expected original, mirror or copy, and not Original"),
+    ("unruled http://a", "expected original, mirror or copy, and not unruled"),
     ("original", "expected one place"),
     ("mirror http://a http://b", "expected one place"),
     ("mirror http://a # A scraper", "expected one place"),
     ("mirror a.example", "a.example isn't a whole http or https address with no query"),
     ("original http://a/?p", "http://a/?p isn't a whole http or https address with no query"),
+    ("copy http://a", "expected a page and its target"),
+    ("copy http://a http://b http://c", "expected a page and its target"),
+    ("copy http://a /b", "/b isn't a whole http or https address"),
+    ("copy http://a HTTP://A:80/#top", "http://a/ is in the line twice"),
   )
   expect complaint("# Mine\n\n{line}\nnonsense") == "3: {problem}"
 }
@@ -30,4 +34,11 @@ test "a place can be ruled again in any spelling, but only the same way" {
   expect complaint("{kind} https://a/b\n{kind} {again}\n{opposite} https://a/b/c") == ""
   expect complaint("{kind} https://a/b\n\n{opposite} {again}")
     == "3: an earlier line rules a/b the other way"
+}
+
+test "a page can be given its target again, but not another" {
+  first = "copy http://a/b http://c\ncopy http://c http://a/b\ncopy https://a/b http://d"
+  expect complaint("{first}\ncopy HTTP://A/%62 http://c/") == ""
+  expect complaint("{first}\ncopy HTTP://A/%62 http://d/")
+    == "4: an earlier line gives http://a/b another target"
 }

@@ -17,3 +17,12 @@ test "a place is stale just if it covers no page" {
     "4: blog.example/o covers no page",
   ]
 }
+
+test "a copy is stale if an address wasn't crawled, or its page is a notice" {
+  expect complaints(["copy /oat /old", "copy /old /oat", "copy /a/rye /oat/", "copy /x /y"]) == [
+    "2: https://blog.example/old is a notice, which has no text to compare",
+    "3: https://blog.example/oat/ is not a page in the crawl",
+    "4: https://blog.example/x is not a page in the crawl",
+    "4: https://blog.example/y is not a page in the crawl",
+  ]
+}

@@ -9,9 +9,7 @@ pub type RuledPlaces { standings: Map<Place, Standing>, max_path_size: Size }
 pub fn RuledPlaces.of(lines: [Line]) -> RuledPlaces {
   var standings = Map<Place, Standing>()
   for line in lines {
-    match line.ruling {
-      :standing(place, standing) => standings[place] = standing
-    }
+    if line.ruling is :standing(place, standing) { standings[place] = standing }
   }
 
   RuledPlaces {
