@@ -33,6 +33,13 @@ pub type Grouping {
     }
   }
 
+  // Pages that are ruled apart are never together, notices included.
+  claim every a in 0..@pages.size {
+    every b in 0..@pages.size {
+      if a != b and @chosen[a] == @chosen[b] { not @pages[a].ruled_apart.has(b) }
+    }
+  }
+
 pub spec fn is_harmless(pages: [Page], a: PageId, b: PageId) -> Bool {
   (some(first), some(second)) = (pages.get(a), pages.get(b)) else return false
   if first.translations.has(b) or second.translations.has(a) { return false }
@@ -130,7 +137,9 @@ pub fn Grouping.aliases(self, chosen: PageId) -> List<PageId> {
 // Returns why a page can't be in the document that `other` is in, or none if it can.
 pub fn Grouping.objection(self, id: PageId, other: PageId) -> Objection? {
   claim if result is none {
-    every member in @members[@chosen[other]] { is_harmless(@pages, id, member) }
+    every member in @members[@chosen[other]] {
+      is_harmless(@pages, id, member) and not @are_ruled_apart(id, member)
+    }
   }
 
   for member in @members[@chosen[other]] {
@@ -139,7 +148,12 @@ pub fn Grouping.objection(self, id: PageId, other: PageId) -> Objection? {
     }
   }
 
-  none
+  rival = try @members[@chosen[other]].first_where(member => @are_ruled_apart(id, member))
+  Objection { other: rival, difference: :ruled_apart }
+}
+
+fn Grouping.are_ruled_apart(self, a: PageId, b: PageId) -> Bool {
+  @pages[a].ruled_apart.has(b) or @pages[b].ruled_apart.has(a)
 }
 
 // Makes a page that's on its own an alias in the document that `other` is in. Returns false, and

@@ -12,7 +12,7 @@ import ./rulings { Complaint, Line }
 data Options {
   folder: cli.File,    // a folder whose pages.tsv has an address, a tab and a file on each line
   json: Bool,          // print each document as a line of JSON
-  rulings: cli.File?,  // overrule it with the original, mirror and copy lines in this file
+  rulings: cli.File?,  // overrule it with this file's original, mirror, copy and apart lines
 }
 
 Options is cli.Cli { folder as "CRAWL", rulings as "--rulings FILE" }

@@ -23,6 +23,16 @@ const spelt = """
   flat. Lift the cover halfway through to brown its crust.</p>
   """
 
+fn release(version: Int) -> Text {
+  """
+    <title>Version {version} is out</title><header><h1>Version {version} is out</h1></header><p>A
+    new version of the starter diary is ready to download from the usual place. Before you upgrade,
+    close the program and make a copy of your feeding records. Unpack the archive over the old
+    folder, start it again, and check that every jar is still listed. If anything looks wrong, write
+    to the mailing list and attach the log.</p>
+    """
+}
+
 fn as_entry(post: Str) -> Text {
   body = post.cut_text("</title>").1 else panic("a post has a title")
   body.replace("h1>", "h2>")
@@ -152,5 +162,48 @@ test "a copy ruling merges neither translations nor different text, and may form
     "https://crumb.example/us/rye",
     "  - the only copy",
     "  - your ruling was not followed: https://crumb.example/gb/rye is declared to be in another language",
+  ]
+}
+
+test "form letters are ruled apart, and a print view stays with its own" {
+  pages = [
+    at("/v1", release(1)),
+    at("/v2", canonical("/v1") + release(2)),
+    at("/v2/print", canonical("/v2") + release(2)),
+    at("/v3", release(3)),
+  ]
+  ruling: Text = "apart https://crumb.example/v3 https://crumb.example/v1 https://crumb.example/v2"
+  expect outline(pages, [ruling]) == [
+    "https://crumb.example/v1",
+    "  - the only copy",
+    "  - kept apart by your rulings from: https://crumb.example/v2, https://crumb.example/v3",
+    "https://crumb.example/v2",
+    "  - each of its aliases names an address other than its own",
+    "  - its canonical link was not followed: your rulings keep it apart from https://crumb.example/v1",
+    "  - kept apart by your rulings from: https://crumb.example/v1, https://crumb.example/v3",
+    "  alias https://crumb.example/v2/print",
+    "    - names https://crumb.example/v2 as canonical, and shares 100% of the text",
+    "https://crumb.example/v3",
+    "  - the only copy",
+    "  - kept apart by your rulings from: https://crumb.example/v1, https://crumb.example/v2",
+  ]
+}
+
+test "the rest of the rulings hold when some are stale" {
+  pages = [at("/v1", release(1)), at("/v2", release(2))]
+  ruled: List<Text> = [
+    "mirror https://gone.example/",
+    "copy https://crumb.example/v1 https://crumb.example/v0",
+    "apart https://crumb.example/v0 https://crumb.example/v1 https://crumb.example/v2",
+    "apart https://crumb.example/v2 https://crumb.example/v1",
+  ]
+  expect samples.report_on(pages, ruled).stale.map(stale => stale.line_number) == [1, 2, 3]
+  expect outline(pages, ruled) == [
+    "https://crumb.example/v1",
+    "  - the only copy",
+    "  - kept apart by your rulings from: https://crumb.example/v2",
+    "https://crumb.example/v2",
+    "  - the only copy",
+    "  - kept apart by your rulings from: https://crumb.example/v1",
   ]
 }

@@ -25,6 +25,7 @@ pub data Page {
   roundup: Roundup?,
   only_lists_post: Bool = false,
   ruled_target: PageId? = none,  // The page that it's ruled to be a copy of.
+  ruled_apart: Set<PageId> = Set(),
 }
 
 pub fn Page.likeness(self, other: Page) -> Int { @content.phrases.likeness(other.content.phrases) }

@@ -64,3 +64,50 @@ test "a page's canonical link still says which edition it is" {
   expect reasons_for("/print", pages, ["copy /print /us"])[1..]
     == ["your ruling was not followed: /us is declared to be in another language"]
 }
+
+test "pages that are ruled apart aren't merged through a third, which joins one of them" {
+  (link, reason) = each(
+    ("", "kept apart by your rulings from: /b"),
+    (canonical("/a"), "its canonical link was not followed: your rulings keep it apart from /b"),
+  )
+  pages = ["/a", "/b", "/c"].map(name => saved(name, link + prose("rye")))
+  expect results(pages, ["apart /c /b"]) == ["/a /b", "/c"]
+  expect reasons_for("/c", pages, ["apart /c /b"])[1] == reason
+}
+
+test "notices are kept apart too, from each other and from where they lead" {
+  pages = [
+    saved("/a", refresh("/b")),
+    saved("/b", refresh("/rye")),
+    saved("/c", refresh("/rye")),
+    saved("/rye", prose("rye")),
+  ]
+  expect results(pages, ["apart /a /rye"]) == ["/a", "/rye /b /c"]
+  expect results(pages, ["apart /b /rye"]) == ["/b /a", "/rye /c"]
+  expect results(pages, ["apart /b /c"]) == ["/c", "/rye /a /b"]
+  expect reasons_for("/a", pages, ["apart /a /rye"])[1]
+    == "its redirect was not followed: your rulings keep it apart from /rye"
+}
+
+test "a ruling explains a refusal only if nothing else in the document does" {
+  pages = [
+    saved("/a", prose("x", 160)),
+    saved("/b", canonical("/a") + prose("x", 160)),
+    saved("/c", canonical("/a") + prose("x", 122)),
+    saved("/d", canonical("/a") + prose("x", 202)),
+  ]
+  expect reasons_for("/d", pages, ["apart /b /d"])[1]
+    == "its canonical link was not followed: it shares only 60% of the text with /c"
+}
+
+test "a page's last reason names all that it's ruled apart from, once each and in order" {
+  pages = ["/b", "/c", "/d"].map(name => saved(name, prose(name)))
+    + [saved("/a", alternate("de", "/d") + prose("a"))]
+  ruled: List<Text> = ["apart /d /a", "apart /c /a /gone /b", "apart /a /c"]
+  expect documents(pages, ruled)[0].reasons.map(reason => "{reason.code}: {reason.message}") == [
+    "only_copy: the only copy",
+    "translation: kept apart from its translations: /d",
+    "ruling: kept apart by your rulings from: /b, /c, /d",
+  ]
+  expect documents(pages, ["apart /a /gone"]) == documents(pages)
+}

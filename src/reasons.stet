@@ -38,6 +38,11 @@ pub fn explain(decided: Decision, id: PageId) -> List<Reason> {
 
   if page.roundup is some(roundup) { reasons.push(explain_roundup(decided, roundup.quoted)) }
 
+  if not page.ruled_apart.is_empty() {
+    others = list_addresses(pages, page.ruled_apart)
+    reasons.push(Reason(:ruling, "kept apart by your rulings from: {others}"))
+  }
+
   reasons
 }
 
@@ -125,5 +130,6 @@ fn describe(difference: Difference, other: Page) -> Text {
     :text(likeness) => "it shares only {likeness}% of the text with {other.listed_as}"
     :headline(likeness) =>
       "{other.listed_as} has another headline, and only {likeness}% of the same text"
+    :ruled_apart => "your rulings keep it apart from {other.listed_as}"
   }
 }

@@ -5,7 +5,10 @@ import ./places { Place }
 // The best comes first.
 pub type Standing = original | unruled | mirror
 
-pub type Ruling = standing(Place, Standing) | copy_of(Address, target: Address)
+pub type Ruling =
+  | standing(Place, Standing)
+  | copy_of(Address, target: Address)
+  | apart(List<Address>)
 
 pub data Line { number: Int, ruling: Ruling }
 
@@ -43,7 +46,11 @@ fn parse_ruling(kind: Str, operands: [Str]) -> Ruling {
         else fail Mistake { problem: "expected a page and its target" }
       :copy_of(page, target)
     }
-    else => fail Mistake { problem: "expected original, mirror or copy, and not {kind}" }
+    "apart" => {
+      if operands.size < 2 { fail Mistake { problem: "expected two or more pages" } }
+      :apart(parse_addresses(operands))
+    }
+    else => fail Mistake { problem: "expected original, mirror, copy or apart, and not {kind}" }
   }
 }
 
@@ -75,6 +82,7 @@ fn Earlier.add(edit self, ruling: Ruling) {
   match ruling {
     :standing(place, standing) => @standings[place] = standing
     :copy_of(page, target) => @targets[page] = target
+    :apart(_) => {}
   }
 }
 
@@ -86,6 +94,7 @@ fn Earlier.contradiction(self, ruling: Ruling) -> Text? {
     :copy_of(page, target) => if try @targets.get(page) != target {
       return "an earlier line gives {page.text} another target"
     }
+    :apart(_) => {}
   }
 
   none

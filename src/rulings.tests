@@ -13,8 +13,8 @@ test "blank lines and comments are skipped, and spaces or tabs part the words" {
 
 test "a wrong line is named, with its mistake" {
   (line, problem) = each(
-    ("Original http://a", "expected original, mirror or copy, and not Original"),
-    ("unruled http://a", "expected original, mirror or copy, and not unruled"),
+    ("Original http://a", "expected original, mirror, copy or apart, and not Original"),
+    ("unruled http://a", "expected original, mirror, copy or apart, and not unruled"),
     ("original", "expected one place"),
     ("mirror http://a http://b", "expected one place"),
     ("mirror http://a # A scraper", "expected one place"),
@@ -24,6 +24,9 @@ test "a wrong line is named, with its mistake" {
     ("copy http://a http://b http://c", "expected a page and its target"),
     ("copy http://a /b", "/b isn't a whole http or https address"),
     ("copy http://a HTTP://A:80/#top", "http://a/ is in the line twice"),
+    ("apart http://a", "expected two or more pages"),
+    ("apart http://a http://b ftp://c", "ftp://c isn't a whole http or https address"),
+    ("apart http://a http://b http://a/", "http://a/ is in the line twice"),
   )
   expect complaint("# Mine\n\n{line}\nnonsense") == "3: {problem}"
 }

@@ -11,6 +11,7 @@ pub type Difference =
   | dropped_text
   | text(Int)
   | headline(Int)
+  | ruled_apart  // Callers try this last, as it's only given if nothing else is in the way.
 
 pub const copy_percent = 80
 pub const claimed_percent = 70

@@ -17,6 +17,7 @@ pub fn find(pages: [Page], lines: [Line]) -> List<Complaint> {
       } else {
         not_crawled([page, target], ids)
       }
+      :apart(addresses) => not_crawled(addresses, ids)
     }
 
     problems.map(problem => Complaint { line_number: line.number, problem })

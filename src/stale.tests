@@ -26,3 +26,10 @@ test "a copy is stale if an address wasn't crawled, or its page is a notice" {
     "4: https://blog.example/y is not a page in the crawl",
   ]
 }
+
+test "each address of an apart line that wasn't crawled is named" {
+  expect complaints(["apart /oat /old", "apart /x /oat /y"]) == [
+    "2: https://blog.example/x is not a page in the crawl",
+    "2: https://blog.example/y is not a page in the crawl",
+  ]
+}
