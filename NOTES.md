@@ -50,5 +50,5 @@
 - A place isn't stale if it covers any page, even a notice or one that a longer place decides. A page that was left out isn't in the crawl.
 - If the page with the best standing can't gain the address, the best of the others may. When an address moves, other pages' reasons still name the old page, which also keeps its note of a broken loop.
 - A `copy` whose TARGET is a notice leads where the notice does, and its reason names that page. A stale `copy` leaves the page's own claims in force, and a refused one doesn't.
-- A claim is between two pages that are ruled apart if it names the other, or if a page with text reaches the other through notices. It gives no vote, and is neither right nor wrong in its site's record. If it also fails on its text or language, or its site is careless, that's the explanation.
+- A claim is between two pages that are ruled apart if it names the other, or if a page with text reaches the other through notices. It gives no vote, and is neither right nor wrong in its site's record. If it also fails on its text or language, or its site would be careless without the `apart` lines, that's the explanation.
 - A claim on a third page is refused if that one's result already has a page that the claimant is ruled apart from. The explanation names that page, unless another there objects for another reason.

@@ -26,28 +26,52 @@ pub fn Verdict.target(self) -> PageId? {
 pub fn weigh(pages: [Page]) -> List<Verdict> {
   var verdicts = List.filled_by(pages.size, id => weigh_one(pages, id))
   distrust_careless_sites(pages, edit verdicts)
+
+  // This comes last, since a claim that fails anyway keeps its own explanation.
+  for id, edit verdict in verdicts {
+    if verdict is :names_itself | :moved(_) | :confirmed(_)
+        and barred_target(pages, id) is some(target) {
+      verdict =
+        :refuted(target, sameness.difference(pages, id, target, is_claimed: true) else :ruled_apart)
+    }
+  }
+
   verdicts
 }
 
+// A ruling comes first, and then a redirect, since a page that has moved often keeps its old
+// canonical link.
+fn claimed_links(pages: [Page], id: PageId) -> List<Link> {
+  page = pages[id]
+  if page.ruled_target is some(named) {
+    return [Link { text: pages[named].address.text, page: named }]
+  }
+
+  if page.declared.redirect is some(link) { [link] } else { page.declared.canonicals }
+}
+
 fn weigh_one(pages: [Page], id: PageId) -> Verdict {
-  if pages[id].ruled_target is some(named) {
-    return weigh_link(pages, id, Link { text: pages[named].address.text, page: named })
-  }
-
-  declared = pages[id].declared
-
-  // A redirect comes first, since a page that has moved often keeps its old canonical link.
-  if declared.redirect is some(link) {
-    if declared.is_notice and link.page is some(target) { return weigh_notice(pages, id, target) }
-    return weigh_link(pages, id, link)
-  }
-
-  link = declared.canonicals.first() else return :silent
-  if not declared.canonicals.all(other => lead_to_same_page(pages, link, other)) {
-    return :conflicting
+  links = claimed_links(pages, id)
+  link = links.first() else return :silent
+  if not links.all(other => lead_to_same_page(pages, link, other)) { return :conflicting }
+  if pages[id].declared.is_notice and link.page is some(target) {
+    return weigh_notice(pages, id, target)
   }
 
   weigh_link(pages, id, link)
+}
+
+// Returns the page that this one's claim names or leads to, if the two are ruled apart.
+fn barred_target(pages: [Page], id: PageId) -> PageId? {
+  page = pages[id]
+  named = claimed_links(pages, id).filter_map(link => link.page)
+  targets = if page.declared.is_notice {
+    named
+  } else {
+    named.map(other => pages[other].landing) + named
+  }
+
+  targets.first_where(target => page.ruled_apart.has(target))
 }
 
 // A page may seem to have no text only because its post was mistaken for a sidebar.
@@ -79,23 +103,35 @@ data Record { right: Int = 0, wrong: Int = 0 }
 fn Record.is_careless(self) -> Bool { @wrong >= 2 and @wrong > @right }
 
 // Each site has its own record for an address, so that it can't discredit another site's claims.
-// A ruling is the user's claim, and not the site's.
-fn distrust_careless_sites(pages: [Page], edit verdicts: [Verdict]) {
+fn find_records(
+  pages: [Page],
+  verdicts: [Verdict],
+  claimants: [PageId],
+) -> Map<(Text, PageId), Record> {
   var records = Map<(Text, PageId), Record>()
-  for id, verdict in verdicts {
-    if pages[id].ruled_target is not none { continue }
+  for id in claimants {
     host = pages[id].address.host
-    if verdict is :confirmed(target) {
+    if verdicts[id] is :confirmed(target) {
       records.get_or_insert((host, target), Record {}).right += 1
-    } else if verdict is :refuted(target, :text(_) | :headline(_)) {
+    } else if verdicts[id] is :refuted(target, :text(_) | :headline(_)) {
       records.get_or_insert((host, target), Record {}).wrong += 1
     }
   }
 
-  for id, edit verdict in verdicts {
-    if pages[id].ruled_target is not none { continue }
-    :confirmed(target) = verdict else continue
+  records
+}
+
+// A `copy` is the user's claim, and not the site's. A barred claim counts for nothing, and is only
+// called careless if it would have been with nothing barred.
+fn distrust_careless_sites(pages: [Page], edit verdicts: [Verdict]) {
+  claimants = List.filled_by(pages.size, id => id).filter(id => pages[id].ruled_target is none)
+  with_barred = find_records(pages, verdicts, claimants)
+  without_barred =
+    find_records(pages, verdicts, claimants.filter(id => barred_target(pages, id) is none))
+  for id in claimants {
+    :confirmed(target) = verdicts[id] else continue
+    records = if barred_target(pages, id) is none { without_barred } else { with_barred }
     record = records.get((pages[id].address.host, target)) else panic("it was counted above")
-    if record.is_careless() { verdict = :careless(target, record.wrong) }
+    if record.is_careless() { verdicts[id] = :careless(target, record.wrong) }
   }
 }

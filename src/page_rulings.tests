@@ -111,3 +111,75 @@ test "a page's last reason names all that it's ruled apart from, once each and i
   ]
   expect documents(pages, ["apart /a /gone"]) == documents(pages)
 }
+
+test "a claim between pages that are ruled apart gives neither a vote nor a lower rank" {
+  (html, rulings): (Text, List<Text>) = each(
+    (canonical("/oat/2"), []),
+    (refresh("/oat/2"), []),
+    (canonical("/old"), []),
+    ("", ["copy /a /oat/2"]),
+  )
+  pages = [
+    saved("/a", html + prose("oat", 130)),
+    saved("/a/print", prose("oat", 140)),
+    saved("/oat", prose("oat", 90)),
+    saved("/oat/2", prose("oat", 100)),
+    saved("/old", refresh("/oat/2")),
+  ]
+  ruled = rulings + ["apart /a /oat/2"]
+  expect results(pages, ruled) == ["/a /a/print", "/oat /oat/2 /old"]
+  expect reasons_for("/a", pages, ruled)[1].ends_with("your rulings keep it apart from /oat/2")
+}
+
+test "a claim on a notice counts for nothing if the two are ruled apart" {
+  pages = [
+    saved("/a", canonical("/old") + prose("rye", 77)),
+    saved("/b", prose("rye", 102)),
+    saved("/old", refresh(each("/a", "/b"))),
+  ]
+  expect reasons_for("/a", pages, ["apart /a /old"])[..2] == [
+    "the only copy",
+    "its canonical link was not followed: your rulings keep it apart from /old",
+  ]
+}
+
+test "another page's link still leads through a notice that's ruled apart from its target" {
+  pages = [
+    saved("/a", canonical("/old") + prose("rye", 77)),
+    saved("/b", prose("rye", 102)),
+    saved("/old", refresh("/b")),
+  ]
+  expect results(pages, ["apart /old /b"]) == ["/b /a", "/old"]
+}
+
+test "claims between pages that are ruled apart form no loop" {
+  text = each("", prose("rye"))
+  pages = [saved("/a", refresh("/b") + text), saved("/b", refresh("/a") + text)]
+  expect reasons_for("/a", pages, ["apart /a /b"]) == [
+    "the only copy",
+    "its redirect was not followed: your rulings keep it apart from /b",
+    "kept apart by your rulings from: /b",
+  ]
+}
+
+test "a claim that would fail anyway keeps its own explanation" {
+  (html, why) = each(
+    (canonical("/b") + prose("oat"), "it shares only 0% of the text with /b"),
+    (refresh("/b") + alternate("de", "/b"), "/b is declared to be in another language"),
+  )
+  pages = [saved("/a", html), saved("/b", prose("rye"))]
+  expect reasons_for("/a", pages, ["apart /a /b"])[1].ends_with("was not followed: {why}")
+}
+
+test "a claim between pages that are ruled apart is neither right nor wrong in its site's record" {
+  pages = [("/", "home"), ("/a", "a"), ("/b", "b"), ("/c", "home"), ("/d", "home")].map(
+    ((link, topic)) => saved(link, canonical("/") + prose(topic))
+  )
+  careless = "its canonical link was not followed: 2 pages on its site with other text also name /"
+  believed = "names / as canonical, and shares 100% of the text"
+  expect reasons_for("/c", pages) == [believed]
+  expect reasons_for("/c", pages, ["apart /d /"]).last() == careless
+  expect reasons_for("/d", pages, ["apart /d /"])[1].ends_with("your rulings keep it apart from /")
+  expect reasons_for("/c", pages[..4], ["apart /c /"])[1] == careless
+  expect reasons_for("/c", pages, ["apart /d /", "apart /a /"]) == [believed]
+}
