@@ -17,7 +17,8 @@ pub type Placement =
   | by_claim(PageId)
   | copy_of(PageId)
   | ruled_over(PageId)   // The rulings chose it over this page.
-  | ruled_under(PageId)  // It was `alone`, and the rulings chose this page over it.
+  | ruled_under(PageId)  // It was `alone`, and gave way to this page because of a ruling.
+  | over_list            // It's a post, and took its address back from a list.
 
 pub type Decision {
   pub readonly grouping: Grouping,
@@ -46,7 +47,38 @@ pub fn decide(take pages: List<Page>, overlaps: Overlaps) -> Decision {
     decision.gather_claimants(id, claimants)
   }
 
+  leaders = decision.leaders()
+  for chosen in leaders { decision.restore_post(chosen) }
+
   decision
+}
+
+fn Decision.leaders(self) -> List<PageId> {
+  List.filled_by(@grouping.pages.size, id => id).filter(id => @grouping.is_chosen(id))
+}
+
+// A post whose claim was turned away is placed late, and a list that shows it may be there first.
+// No ruling may cost a post its address in that way.
+fn Decision.restore_post(edit self, chosen: PageId) {
+  if not @grouping.pages[chosen].only_lists_post { return }
+  posts = @grouping.members[chosen].filter(id => {
+    not @grouping.pages[id].only_lists_post
+      and @placement(id) is :copy_of(_)
+      and @was_stranded_by_ruling(id)
+  })
+
+  post = @preference.best_first(posts).first() else return
+  @grouping.promote(post)
+  @placements[post] = :over_list
+  @placements[chosen] = :ruled_under(post)
+}
+
+// Its claim was believed and then turned away, and a ruling either made it or stood in its way.
+fn Decision.was_stranded_by_ruling(self, id: PageId) -> Bool {
+  target = @verdicts[id].target() else return false
+  if @grouping.chosen[target] == @grouping.chosen[id] { return false }
+  @grouping.pages[id].ruled_target is not none
+    or @grouping.objection(id, target)?.difference == :ruled_apart
 }
 
 // Gives each document's address to its page with the best standing.
@@ -54,7 +86,7 @@ pub fn Decision.overrule(edit self, standings: [Standing]) {
   claim identical(@grouping.pages, old @grouping.pages)
   claim groups_alike(@grouping.chosen, old @grouping.chosen)
 
-  leaders = List.filled_by(standings.size, id => id).filter(id => @grouping.is_chosen(id))
+  leaders = @leaders()
   for chosen in leaders {
     rivals = challengers(@grouping.pages, standings, chosen, @grouping.members[chosen])
     winner = @preference.best_first(rivals).first() else continue

@@ -183,3 +183,22 @@ test "a claim between pages that are ruled apart is neither right nor wrong in i
   expect reasons_for("/c", pages[..4], ["apart /c /"])[1] == careless
   expect reasons_for("/c", pages, ["apart /d /", "apart /a /"]) == [believed]
 }
+
+test "a list doesn't take the address of a post whose claim a ruling turned away" {
+  post = "<title>Rye</title><h1>Rye</h1>"
+  (link, ruled): (Text, List<Text>) = each(
+    (canonical("//b.example/"), ["apart //a.example/ /may/rye"]),
+    ("", ["apart //a.example/ /may/rye", "copy /may/rye //b.example/"]),
+    ("<html lang=en>", ["copy /may/rye //b.example/"]),
+  )
+  pages = [
+    saved("//a.example/", "<html lang=de>{canonical("//b.example/")}{post}{prose("rye", 76)}"),
+    saved("//b.example/", post + prose("rye", 76)),
+    saved("/may", "<title>May</title><h2>Rye</h2>{prose("rye")}"),
+    saved("/may/rye", link + post + prose("rye")),
+  ]
+  expect results(pages, ruled) == ["//b.example/ //a.example/", "/may/rye /may"]
+  expect reasons_for("/may/rye", pages, ruled)[0]
+    == "is the post's own page, and not a list that shows it"
+  expect reasons_for("/may", pages, ruled) == ["shares 100% of the text with /may/rye"]
+}

@@ -1,6 +1,7 @@
 // Says in words why each page ended up where it did.
 import ./decision { Decision }
 import ./page { Page, PageId }
+import ./preference { Merit }
 import ./sameness { Difference }
 
 pub data Reason { code: Code, message: Text }
@@ -65,6 +66,7 @@ fn explain_placement(decided: Decision, id: PageId) -> Reason {
   match decided.placement(id) {
     :alone => explain_choice(decided, id)
     :by_claim(target) => explain_claim(pages[id], pages[target])
+    :over_list => Reason(:preferred, Merit.own_page.explanation)
     :ruled_over(other) =>
       Reason(:ruling, "was chosen over {pages[other].listed_as} by your rulings")
     :copy_of(other) | :ruled_under(other) => {
