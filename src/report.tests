@@ -1,5 +1,6 @@
 // Tries the rules in NOTES.md on generated crawls, from the HTML to the report. What's expected
 // comes from how each page was made.
+import random
 import ./layouts { Layout }
 import ./samples { alternate, canonical, prose, refresh, saved }
 
@@ -77,11 +78,14 @@ fn html_of(drafts: [Draft], id: Int, themes: Themes) -> Text {
 }
 
 // Each page is listed by its number.
-fn groups_of(drafts: [Draft], themes: Themes) -> List<List<Int>> {
-  pages = List.filled_by(drafts.size, id => {
+fn pages_of(drafts: [Draft], themes: Themes) -> List<SavedPage> {
+  List.filled_by(drafts.size, id => {
     SavedPage { ..saved(link_to(drafts, id), html_of(drafts, id, themes)), listed_as: "{id}" }
   })
+}
 
+fn groups_of(drafts: [Draft], themes: Themes) -> List<List<Int>> {
+  pages = pages_of(drafts, themes)
   others = Site.all.flat_map(site => themes[Int(site)].other_pages(site.name, page_count + 1))
   layouts.documents(pages + others).map(document => members_of(document))
 }
@@ -130,6 +134,140 @@ test "whatever pages claim, each is reported once and no merge does harm" (
   themes: Themes,
 ) {
   expect_no_harm(drafts, groups_of(drafts, themes))
+}
+
+type Side = original | mirror
+
+// What the rulings say of one page, and of the place at its address.
+data Ruled { side: Side?, copy_of: Target?, apart_from: List<Target> where it.size <= 2 }
+
+data Rulings { pages: [Ruled; page_count], sites: [Side?; 2] }
+
+fn Rulings.on_pages(self, drafts: [Draft]) -> List<Text> {
+  var lines = List<Text>()
+  for id, ruled in @pages {
+    if ruled.copy_of is some(target) and target != id {
+      lines.push("copy {link_to(drafts, id)} {link_to(drafts, target)}")
+    }
+
+    links = @apart_line(id).map(named => link_to(drafts, named))
+    if links.size >= 2 { lines.push("apart {links.join(" ")}") }
+  }
+
+  lines
+}
+
+fn Rulings.apart_line(self, id: Int) -> List<Int> {
+  var named = Set.of([id])
+  for other in @pages[id].apart_from { named.add(other) }
+  named.keys()
+}
+
+fn Rulings.on_places(self, drafts: [Draft]) -> List<Text> {
+  var lines = Site.all.filter_map(site => "{try @sites[Int(site)]} //{site.name}.example")
+  for id, ruled in @pages {
+    if ruled.side is some(side) { lines.push("{side} {link_to(drafts, id)}") }
+  }
+
+  lines
+}
+
+// Higher is better.
+fn Rulings.standing(self, drafts: [Draft], id: Int) -> Int {
+  side = (@pages[id].side else @sites[Int(drafts[id].site)]) else return 0
+  if side == :original { 1 } else { -1 }
+}
+
+// Rulings matter most among copies, which few generated pages are, so `are_copies` makes them so.
+fn ruled_crawl(drafts: [Draft], are_copies: Bool) -> List<Draft> {
+  drafts.map(draft => {
+    if not are_copies { return draft }
+    Draft {
+      ..draft,
+      body: if draft.body.is_bare { :empty } else { :rye },
+      lang: none,
+      translation: none,
+    }
+  })
+}
+
+fn ruled_documents(drafts: [Draft], lines: [Text]) -> List<Document> {
+  samples.documents(pages_of(drafts, [:by_tags, :by_names]), lines)
+}
+
+test "whatever is ruled, no merge does harm and pages that are ruled apart stay apart" (
+  pages: [Draft; page_count],
+  are_copies: Bool,
+  ruled: Rulings,
+) {
+  drafts = ruled_crawl(pages, are_copies)
+  lines = ruled.on_pages(drafts) + ruled.on_places(drafts)
+  groups = ruled_documents(drafts, lines).map(document => members_of(document))
+  expect_no_harm(drafts, groups)
+  for id in 0..page_count {
+    for group in groups {
+      expect ruled.apart_line(id).count(named => group.has(named)) <= 1
+    }
+  }
+}
+
+// Has a roundup name each post by the address that `documents` shows for it.
+fn with_posts_renamed(reasons: [Reason], drafts: [Draft], documents: [Document]) -> List<Reason> {
+  groups = documents.map(document => members_of(document))
+  reasons.map(reason => {
+    if reason.code != :roundup { return reason }
+    (start, some(list)) = reason.message.cut_text(": ") else return reason
+    posts =
+      list.split_text(", ").map(post => post.to_int() else panic("pages are listed by number"))
+    shown = groups.filter(group => posts.any(post => group.has(post))).map(group => group[0])
+    in_order = shown.sorted_by(id => link_to(drafts, id)).map(id => "{id}")
+    Reason { ..reason, message: "{start}: {in_order.join(", ")}" }
+  })
+}
+
+test "rulings on places change only the address, and only for a better standing" (
+  pages: [Draft; page_count],
+  are_copies: Bool,
+  ruled: Rulings,
+  has_other_rulings: Bool,
+) {
+  drafts = ruled_crawl(pages, are_copies)
+  others = if has_other_rulings { ruled.on_pages(drafts) } else { List<Text>() }
+  after = ruled_documents(drafts, others + ruled.on_places(drafts))
+  for before in ruled_documents(drafts, others) {
+    group = members_of(before)
+    document = after.first_where(found => members_of(found).sorted() == group.sorted())
+      else panic("the rulings changed which pages are together")
+    best = group.filter(id => not is_notice(drafts, id)).map(id => ruled.standing(drafts, id)).max()
+    if best is some(standing) and standing > ruled.standing(drafts, group[0]) {
+      expect ruled.standing(drafts, members_of(document)[0]) == standing
+      expect document.reasons[0].message == "was chosen over {group[0]} by your rulings"
+    } else {
+      expect document == Document {
+        address: before.address,
+        reasons: with_posts_renamed(before.reasons, drafts, after),
+        aliases: before.aliases.map(alias => Alias {
+          ..alias,
+          reasons: with_posts_renamed(alias.reasons, drafts, after),
+        }),
+      }
+    }
+  }
+}
+
+test "neither the order of the rulings nor repeating them changes the report" (
+  pages: [Draft; page_count],
+  are_copies: Bool,
+  ruled: Rulings,
+  seed: u64,
+) {
+  drafts = ruled_crawl(pages, are_copies)
+  lines = ruled.on_pages(drafts) + ruled.on_places(drafts)
+  var shuffled = lines + lines, rng = random.new(seed)
+  rng.shuffle(edit shuffled)
+  report = ruled_documents(drafts, lines)
+  expect ruled_documents(drafts, lines.reversed()) == report
+  expect ruled_documents(drafts, shuffled) == report
 }
 
 test "a page that redirects to an unrelated one joins it just if it's bare" {
