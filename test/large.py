@@ -2,7 +2,8 @@
 """Runs the built program on a careless blog whose right answer is known, listed in two orders.
 
 The blog has a long unlabeled sidebar, and every page names the home page as canonical. An argument
-sets the number of posts, each of which adds about four pages.
+sets the number of posts, each of which adds about four pages. The last run adds three rulings for
+each post.
 """
 import json
 import os
@@ -36,9 +37,9 @@ def save(address, html):
     return address
 
 
-def run():
+def run(*options):
     (crawl / "pages.tsv").write_text("".join(lines))
-    return subprocess.check_output([os.environ["PROGRAM"], "--json", crawl])
+    return subprocess.check_output([os.environ["PROGRAM"], "--json", *options, crawl])
 
 
 crawl.mkdir()
@@ -67,3 +68,16 @@ for document in documents:
 
 rng.shuffle(lines)
 assert run() == output, "the order of the list changed the answer"
+
+rulings = []
+for n in range(POST_COUNT):
+    post, mirror, notice = f"{BLOG}/{n}", f"https://planet.example/blog/{n}", f"{BLOG}/old/{n}"
+    rulings += [f"original {mirror}\n", f"copy {post}/print {post}\n", f"apart {notice} {post}\n"]
+    del expected[post]
+    expected |= {mirror: {post, f"{post}/print"}, notice: set()}
+
+rng.shuffle(rulings)
+Path("rulings.txt").write_text("".join(rulings))
+documents = [json.loads(line) for line in run("--rulings", "rulings.txt").splitlines()]
+found = {each["address"]: {alias["address"] for alias in each["aliases"]} for each in documents}
+assert found == expected, "the rulings weren't followed"
