@@ -9,7 +9,7 @@ import ./page { Page, PageId }
 import ./preference { Preference }
 import ./rulings { Standing }
 import ./sameness
-import ./standings { challengers }
+import ./standings { challengers, may_gain_address }
 
 // How a page came to be in its document.
 pub type Placement =
@@ -83,8 +83,16 @@ fn Decision.was_stranded_by_ruling(self, id: PageId) -> Bool {
 
 // Gives each document's address to its page with the best standing.
 pub fn Decision.overrule(edit self, standings: [Standing]) {
+  require standings.size == @grouping.pages.size
   claim identical(@grouping.pages, old @grouping.pages)
   claim groups_alike(@grouping.chosen, old @grouping.chosen)
+
+  // No notice or list gains an address, and nor does a page whose standing is no better.
+  claim every id, chosen in @grouping.chosen {
+    chosen == (old @grouping.chosen)[id]
+      or (may_gain_address(@grouping.pages[chosen])
+        and Int(standings[chosen]) < Int(standings[(old @grouping.chosen)[id]]))
+  }
 
   leaders = @leaders()
   for chosen in leaders {

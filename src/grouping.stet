@@ -183,7 +183,10 @@ pub spec fn groups_alike(a: [PageId], b: [PageId]) -> Bool {
 pub fn Grouping.promote(edit self, id: PageId) {
   require 0 <= id < @pages.size and @chosen[id] != id
   claim identical(@pages, old @pages)
-  claim @chosen[id] == id and groups_alike(@chosen, old @chosen)
+  claim groups_alike(@chosen, old @chosen)
+  claim every other, leader in old @chosen {
+    @chosen[other] == if leader == (old @chosen)[id] { id } else { leader }
+  }
 
   leader = @chosen[id]
   members = replace(edit @members[leader], [])

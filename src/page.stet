@@ -34,7 +34,17 @@ pub spec fn Page.quotes(self, other: PageId) -> Bool {
   @roundup is some(roundup) and roundup.quoted.has(other)
 }
 
+pub spec fn have_own_addresses(pages: [Page]) -> Bool {
+  every j in 0..pages.size {
+    every i in 0..j { pages[i].address != pages[j].address }
+  }
+}
+
 pub fn ids_by_address(pages: [Page]) -> Map<Address, PageId> {
+  claim if have_own_addresses(pages) {
+    every id, page in pages { result.get(page.address) == id }
+  }
+
   var ids = Map<Address, PageId>()
   for id, page in pages { ids[page.address] = id }
   ids
@@ -42,6 +52,7 @@ pub fn ids_by_address(pages: [Page]) -> Map<Address, PageId> {
 
 pub fn examine(take saved: List<SavedPage>) -> (List<Page>, Overlaps) {
   claim result.0.map(page => page.listed_as) == (old saved).map(page => page.listed_as)
+  claim result.0.map(page => page.address) == (old saved).map(page => page.address)
 
   // Notices are merged whatever their text, so a page with much to say mustn't be taken for one.
   claim every page in result.0 {
@@ -79,6 +90,7 @@ pub fn examine(take saved: List<SavedPage>) -> (List<Page>, Overlaps) {
     invariant pages.size == id
     invariant every done, page in pages {
       page.listed_as == saved[done].listed_as
+        and page.address == saved[done].address
         and identical(page.content, all_contents[done])
         and identical(page.declared, declared[done])
         and identical(page.translations, translated[done])

@@ -25,12 +25,37 @@ spec fn addresses(document: Document) -> List<Text> {
   [document.address] + document.aliases.map(alias => alias.address)
 }
 
+spec fn are_distinct(saved: [SavedPage]) -> Bool {
+  every j in 0..saved.size {
+    every i in 0..j {
+      saved[i].address != saved[j].address and saved[i].listed_as != saved[j].listed_as
+    }
+  }
+}
+
+spec fn obeys(document: Document, line: Line, saved: [SavedPage]) -> Bool {
+  every a, first in saved {
+    every b, second in saved {
+      if a != b and line.keeps_apart(first.address, second.address) {
+        not (addresses(document).has(first.listed_as) and addresses(document).has(second.listed_as))
+      }
+    }
+  }
+}
+
 pub fn Report.of(take saved: List<SavedPage>, lines: [Line]) -> Report {
   // No page goes missing or shows twice, and no address is made up.
   claim is_permutation(
     result.documents.flat_map(document => addresses(document)),
     (old saved).map(page => page.listed_as),
   )
+
+  // No document shows two pages that one line rules apart.
+  claim if are_distinct(old saved) {
+    every document in result.documents {
+      every line in lines { obeys(document, line, old saved) }
+    }
+  }
 
   var (pages, overlaps) = page.examine(saved)
   page_rulings.mark(edit pages, lines)
@@ -39,7 +64,9 @@ pub fn Report.of(take saved: List<SavedPage>, lines: [Line]) -> Report {
 
   // `examine` never finds that a page quotes itself, which gives what `describe` requires.
   proof grouping.quoted_posts_stay_apart(decided.grouping)
-  Report { documents: describe(decided), stale: stale.find(decided.grouping.pages, lines) }
+  documents = describe(decided)
+  proof obeys_every_line(documents, decided.grouping, lines, old saved)
+  Report { documents, stale: stale.find(decided.grouping.pages, lines) }
 }
 
 // The document has a chosen page's address, and just those of its aliases.

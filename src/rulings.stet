@@ -12,6 +12,10 @@ pub type Ruling =
 
 pub data Line { number: Int, ruling: Ruling }
 
+pub spec fn Line.keeps_apart(self, a: Address, b: Address) -> Bool {
+  @ruling is :apart(addresses) and addresses.has(a) and addresses.has(b)
+}
+
 pub data Complaint { line_number: Int, problem: Text }
 
 // Fails with a Complaint about the first line that's wrong.

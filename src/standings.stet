@@ -39,6 +39,17 @@ pub fn challengers(
   chosen: PageId,
   members: [PageId],
 ) -> List<PageId> {
+  claim every id in result {
+    members.has(id) and may_gain_address(pages[id]) and Int(standings[id]) < Int(standings[chosen])
+  }
+
+  // None is left that's better, and there's one if any beats the chosen page.
+  claim every other in members {
+    if Int(standings[other]) < Int(standings[chosen]) and may_gain_address(pages[other]) {
+      result.size > 0 and every id in result { Int(standings[id]) <= Int(standings[other]) }
+    }
+  }
+
   better = members.filter(id => {
     Int(standings[id]) < Int(standings[chosen])
       and not pages[id].declared.is_notice
@@ -47,4 +58,8 @@ pub fn challengers(
 
   originals = better.filter(id => standings[id] == :original)
   if originals.is_empty() { better } else { originals }
+}
+
+pub spec fn may_gain_address(page: Page) -> Bool {
+  not page.declared.is_notice and not page.only_lists_post
 }

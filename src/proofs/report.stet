@@ -1,4 +1,4 @@
-// Why going through the chosen pages in order shows each address once.
+// Why going through the chosen pages in order shows each address once, and obeys the rulings.
 part of report
 
 // The addresses of the pages whose chosen page comes before `end`.
@@ -59,4 +59,61 @@ proof fn none_more(names: [Text], chosen: [PageId], id: Int) {
 proof fn all_below(names: [Text], chosen: [PageId]) {
   require names.size == chosen.size, every leader in chosen { leader < names.size }
   claim names_below(names, chosen, names.size) == names
+}
+
+// Each address in a document is that of just one page, whose chosen page is the document's.
+proof fn obeys_every_line(
+  documents: [Document],
+  grouping: Grouping,
+  lines: [Line],
+  saved: [SavedPage],
+) {
+  require grouping.pages.map(page => page.listed_as) == saved.map(page => page.listed_as),
+    grouping.pages.map(page => page.address) == saved.map(page => page.address),
+    if are_distinct(saved) {
+      every line in lines { page_rulings.is_recorded(line, grouping.pages) }
+    },
+    every document in documents {
+      any leader in 0..grouping.chosen.size {
+        shows(document, grouping.pages.map(page => page.listed_as), grouping.chosen, leader)
+      }
+    }
+
+  claim if are_distinct(saved) {
+    every document in documents {
+      every line in lines { obeys(document, line, saved) }
+    }
+  }
+
+  if not are_distinct(saved) { return }
+  names = grouping.pages.map(page => page.listed_as)
+  prove every id, page in saved {
+    names[id] == page.listed_as and grouping.pages[id].address == page.address
+  }
+
+  prove are_unique(names)
+  prove every document in documents { shows_one_group(document, names, grouping.chosen) } by {
+    one_leader(document, names, grouping.chosen)
+  }
+}
+
+spec fn are_unique(names: [Text]) -> Bool {
+  every j in 0..names.size {
+    every i in 0..j { names[i] != names[j] }
+  }
+}
+
+spec fn shows_one_group(document: Document, names: [Text], chosen: [PageId]) -> Bool {
+  every a, first in names {
+    every b, second in names {
+      if addresses(document).has(first) and addresses(document).has(second) {
+        chosen.get(a) == chosen.get(b)
+      }
+    }
+  }
+}
+
+proof fn one_leader(document: Document, names: [Text], chosen: [PageId]) {
+  require are_unique(names), any leader in 0..chosen.size { shows(document, names, chosen, leader) }
+  claim shows_one_group(document, names, chosen)
 }
