@@ -92,9 +92,7 @@ proof fn obeys_every_line(
   }
 
   prove are_unique(names)
-  prove every document in documents { shows_one_group(document, names, grouping.chosen) } by {
-    one_leader(document, names, grouping.chosen)
-  }
+  prove every document in documents { shows_one_group(document, names, grouping.chosen) }
 }
 
 spec fn are_unique(names: [Text]) -> Bool {
@@ -111,9 +109,4 @@ spec fn shows_one_group(document: Document, names: [Text], chosen: [PageId]) -> 
       }
     }
   }
-}
-
-proof fn one_leader(document: Document, names: [Text], chosen: [PageId]) {
-  require are_unique(names), any leader in 0..chosen.size { shows(document, names, chosen, leader) }
-  claim shows_one_group(document, names, chosen)
 }
