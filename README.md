@@ -9,6 +9,7 @@ Building needs Stet, Python 3.11 or later, and a C compiler. Keep the folder mai
     stet release
     out/main example
     out/main --json example
+    out/main --rulings example/rulings.txt example
 
 A crawl is a folder of saved HTML with a list, pages.tsv. Each line has a page's address, a tab, and its file's path inside the folder. [example/](example/) is one, and this is from [its report](example/report.txt):
 
@@ -21,9 +22,35 @@ A crawl is a folder of saved HTML with a list, pages.tsv. Each line has a page's
       alias http://planet.example/crumb/rye
         - shares 94% of the text with https://crumb.example/rye
 
-`--json` prints a line for each document, with `address`, `reasons` and `aliases`. An alias has its own `address` and `reasons`. A reason has a `message` and a `code`: `only_copy`, `preferred`, `claim_loop`, `same_text`, `canonical`, `redirect`, `claim_refused`, `translation` or `roundup`.
+`--json` prints a line for each document, with `address`, `reasons` and `aliases`. An alias has its own `address` and `reasons`. A reason has a `message` and a `code`: `only_copy`, `preferred`, `claim_loop`, `same_text`, `canonical`, `redirect`, `claim_refused`, `translation`, `roundup` or `ruling`.
 
-The exit code is 1 if some lines of the list were left out, which are named on standard error while the rest are still decided. It's 2 for a wrong command line or an unreadable list, and 3 if output was lost.
+The exit code is 1 if some lines of the list were left out, which are named on standard error while the rest are still decided. It's 2 for a wrong command line, an unreadable list, or rulings that are unreadable or wrong, and 3 if output was lost.
+
+## Overruling it
+
+`--rulings FILE` reads one ruling from each line, with spaces or tabs between its words. Blank lines and those that begin with `#` are skipped, and the order never matters. This is [example/rulings.txt](example/rulings.txt):
+
+    # The blog has closed, and its rye post now lives on the planet.
+    mirror https://crumb.example/
+    original https://planet.example/crumb/
+
+    copy https://crumb.example/rye?print=1 http://planet.example/crumb/rye
+    apart https://crumb.example/2019/rye.html https://crumb.example/rye
+
+And this is from [the report that it gives](example/ruled-report.txt):
+
+    http://planet.example/crumb/rye
+      - was chosen over https://crumb.example/rye by your rulings
+      alias https://crumb.example/rye
+        - shares 94% of the text with http://planet.example/crumb/rye
+
+- **`original PLACE`** and **`mirror PLACE`** choose among copies, and never change which pages are together. A place is a whole address with no query. It covers that host's pages, http or https, at or below its path: /~ann covers /~ann?p=1 and /~ann/rye, but not /~anna. The longest place that covers a page gives its standing. Original is best, then unruled, then mirror. A document's address goes to its page with the best standing, if that beats the page chosen so far, whatever the claims. The usual preferences break ties, and a notice or a page that only lists the post never gains an address.
+- **`copy PAGE TARGET`** is a claim that replaces PAGE's own canonical links and redirect. It's tested against the text like any other, so it can't merge different text or translations. It's never taken for careless, and doesn't count in its site's record.
+- **`apart PAGE PAGE…`** keeps every two of those pages in different results, notices included. Other copies join one of them. A claim between them counts for nothing, even a `copy`.
+
+A place that covers no page, an address that isn't a page in the crawl, and a `copy` whose PAGE is a notice are *stale*. Each is named on standard error, as in `rulings.txt:3`, and ignored, with no change to the exit code. The rest of an `apart` line still holds.
+
+A *wrong* line is named in the same way, and there's no report. That's an unknown first word, the wrong number of addresses, a bad address or place, one address twice in a line, a place that's ruled both ways, or a page with two targets. Repeating a ruling is harmless.
 
 ## How it decides
 
@@ -48,7 +75,7 @@ A tag page or an archive that shows just one post, in full, is a copy of it. Suc
 
 ## What's proved and what's tested
 
-Each merge is checked against every page already in the document, and refused if one objects. These are proved, whatever the pages claim, of every run that reaches its report:
+Each merge is checked against every page already in the document, and refused if one objects. These are proved, whatever the pages claim and whatever is ruled, of every run that reaches its report:
 
 | Proved | Where the proof stops, and tests take over |
 |-|-|
@@ -60,9 +87,11 @@ Each merge is checked against every page already in the document, and refused if
 | Two pages are never in one document if one page's hreflang links name both, by the addresses that were crawled, in different languages. Nor is a page that's missing from its own links with one that they name, unless it may be a copy: its `lang` is the link's language, or the two have the same `lang` and links to crawled pages, or it has no `lang`, has that page's links and names only it as canonical. | Reading the links and language tags, finding their pages, following a translation that has moved, and which translation a copy joins. |
 | Notices aside, two pages are never in one document if their `lang` has a different primary language, or two different variants of one. Nor are two that were found to call themselves different editions. | Reading `lang`, and finding what a page's hreflang links call it. |
 | Notices aside, a page that was found to quote several posts is never in a document with any of them, nor with a page that wasn't found to quote just the same ones. One that's counted as several `<article>`s is always found to quote several. | Finding quotes and teasers, and counting articles, of which a copy of a post with teasers counts as one. |
+| No document in the report shows two pages that an `apart` line names, given that no two pages were listed by the same address. | Parsing the rulings, and that a claim between those pages counts for nothing. |
+| The step that applies `original` and `mirror` leaves the same pages together. It gives an address only to a page with a better standing, which wasn't found to be a notice or a list of the post. | That the earlier steps ignore those rulings, finding each page's standing, and that the best page does get the address. |
 | Any order of the list's entries is sorted to the same addresses and files, in the same order. | That nothing else depends on the list's order. |
 
-It's also only tested that real copies do get merged, that a list of one post is found, that an empty `<main>` is ignored, which address wins, and that no crawl makes the program panic. The tests generate crawls with notices, menus, sidebars, templates, languages and two hosts, and lists in several orders. `stet prove --list-claims` prints the claims themselves.
+It's also only tested that real copies do get merged, that a list of one post is found, that an empty `<main>` is ignored, which address wins, that a `copy` is followed, that the order of the rulings doesn't matter, and that no crawl makes the program panic. The tests generate crawls with notices, menus, sidebars, templates, languages and two hosts, and lists and rulings in several orders. `stet prove --list-claims` prints the claims themselves.
 
 ## Limits
 
@@ -78,6 +107,7 @@ It's also only tested that real copies do get merged, that a list of one post is
 - A list can still win if the post's title doesn't repeat its headline, if the list's title does, if the post has the list's name as a heading between its headline and its text, or if the post's address has a word such as `print` or `tag` in it, other than in a last part that spells the headline. That leaves /lino-print-2, /lino-print/index.html and a post that's called just "Print". In turn, a print view at /rye-print doesn't look like one if its headline is "Rye (print)".
 - A print view that has its post's hreflang links and lacks its `lang` is still called a translation, unless its canonical link names the post directly and none of the links differs. In turn, a translation with nearly the same text is merged if it meets those terms and is missing from its links.
 - Two pages with the same text, `lang` and hreflang links are copies, if the links name only one of them, or call the other x-default. And any page's hreflang links, even on another host, can split a post from its print view.
-- Nothing in a crawl shows which site copied which. Without a canonical link to the original, a mirror may win. A mirror or a print view that names itself as canonical beats an original that names nothing.
+- Nothing in a crawl shows which site copied which. Without a canonical link to the original, a mirror may win. A mirror or a print view that names itself as canonical beats an original that names nothing. An `original` or `mirror` ruling settles that.
+- A list is only known for one if the post is on its host too. Otherwise its standing can gain it the address of a copy elsewhere. And where no ruling is the cause, a post can lose to its list if its own claim is refused for the sake of another page in the target's result.
 - A host name has to be in ASCII (`xn--…`), or its page is left out.
-- The crawl's text is held in memory. 52,000 pages of real manuals (670 MB) took about 3 minutes and 600 MB, and 100,000 generated ones 40 seconds and 1.4 GB. Time grows with the square of one document's copies, and with their length: 5,000 copies took 6 to 12 seconds for a page of 100 words, and 15 to 40 for one of 500. It also grows with the square of the pages that share a headline or all of their text, up to 90 seconds for 4,000, and with a title's length times its page's headings.
+- The crawl's text is held in memory. 52,000 pages of real manuals (670 MB) took about 3 minutes and 600 MB, and 100,000 generated ones 40 seconds and 1.4 GB. Time grows with the square of one document's copies, and with their length: 5,000 copies took 6 to 12 seconds for a page of 100 words, and 15 to 40 for one of 500. It also grows with the square of the pages that share a headline or all of their text, up to 90 seconds for 4,000, and with a title's length times its page's headings. 30,000 rulings made no measurable difference to 42,000 pages. But each page of an `apart` line names all the others, so one line of 3,000 pages took 600 MB and printed 200 MB.

@@ -21,6 +21,8 @@ expect_text() {
 example=$(dirname "$0")/../example
 expect_exit 0 "$PROGRAM" "$example"
 diff "$example/report.txt" out
+expect_exit 0 "$PROGRAM" --rulings "$example/rulings.txt" "$example"
+diff "$example/ruled-report.txt" out
 
 # html.parser gives up on a character number this long.
 mkdir crawl
