@@ -3,6 +3,7 @@
 ## Open questions
 - Does a port matter in a place? Here a place with no port covers its host on every port, and one with a port covers only that port, and wins if their paths are the same.
 - If a notice is ruled apart from its target, does another page's link to that notice still lead there? Here it does, as it does through any notice that isn't followed, and it's tested against the text.
+- Should a post keep its address from its list when its own canonical link is refused for the sake of another page in the target's result? With no ruling involved, the list still wins, since nothing may change without `--rulings`. It breaks rule 8.
 
 ## Rules that must always hold
 1. Pages with substantially different text, which means that less than 70% of either's is in the other, are never one result, whatever address they name or I rule. Only a bare "this page has moved" notice joins a page that it doesn't resemble. A page that shows a whole post never does, even with an empty `<main>` and a redirect, within README.md's limits.

@@ -44,7 +44,7 @@ And this is from [the report that it gives](example/ruled-report.txt):
       alias https://crumb.example/rye
         - shares 94% of the text with http://planet.example/crumb/rye
 
-- **`original PLACE`** and **`mirror PLACE`** choose among copies, and never change which pages are together. A place is a whole address with no query. It covers that host's pages, http or https, at or below its path: /~ann covers /~ann?p=1 and /~ann/rye, but not /~anna. The longest place that covers a page gives its standing. Original is best, then unruled, then mirror. A document's address goes to its page with the best standing, if that beats the page chosen so far, whatever the claims. The usual preferences break ties, and a notice or a page that only lists the post never gains an address.
+- **`original PLACE`** and **`mirror PLACE`** choose among copies, and never change which pages are together. A place is a whole address with no query. It covers that host's pages, http or https, at or below its path: /~ann covers /~ann?p=1 and /~ann/rye, but not /~anna. The longest place that covers a page gives its standing. Original is best, then unruled, then mirror. A document's address goes to its page with the best standing, if that beats the page chosen so far, whatever the claims. The usual preferences break ties, and a notice or a page that only lists the post never gains an address this way.
 - **`copy PAGE TARGET`** is a claim that replaces PAGE's own canonical links and redirect. It's tested against the text like any other, so it can't merge different text or translations. It's never taken for careless, and doesn't count in its site's record.
 - **`apart PAGE PAGE…`** keeps every two of those pages in different results, notices included. Other copies join one of them. A claim between them counts for nothing, even a `copy`.
 
