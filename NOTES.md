@@ -1,9 +1,7 @@
 # Notes
 
 ## Open questions
-- Does a port matter in a place? Here a place with no port covers its host on every port, and one with a port covers only that port, and wins if their paths are the same.
-- If a notice is ruled apart from its target, does another page's link to that notice still lead there? Here it does, as it does through any notice that isn't followed, and it's tested against the text.
-- Should a post keep its address from its list when its own canonical link is refused for the sake of another page in the target's result? With no ruling involved, the list still wins, since nothing may change without `--rulings`. It breaks rule 8.
+- Should a post that says noindex pass its address to an archive or a tag page that only lists it? The ticket rules out only notices, but rule 8 forbids it, so here the post keeps its address and may drop out of the search. A list gains one only if the believed claims of every copy in the result, other lists aside, lead to it there.
 
 ## Rules that must always hold
 1. Pages with substantially different text, which means that less than 70% of either's is in the other, are never one result, whatever address they name or I rule. Only a bare "this page has moved" notice joins a page that it doesn't resemble. A page that shows a whole post never does, even with an empty `<main>` and a redirect, within README.md's limits.
@@ -16,6 +14,8 @@
 8. A list that shows a post never takes that post's address, unless a believed claim leads there.
 9. Pages that I rule apart are never in one result, whatever leads from one to the other.
 10. `original` and `mirror` never change which pages are together, and never give an address to a notice or a page that only lists the post.
+11. Saying noindex never changes which pages are together.
+12. A crawl in which no page says noindex gets the same report as it would without the step that prefers indexable copies.
 
 ## Other rules
 - Two addresses are one if they differ only in the case of the scheme or host, a user name, a default port, dot segments, needless escapes or a fragment. If the list has both, the first alphabetically is kept, and the other is left out.
@@ -48,9 +48,14 @@
 - A page that only lists a post is compared under the post's headline, and not under its own name.
 - The last part of a path is no sign of a print view, tag page or mirror if it spells, word for word, the page's headline or another heading that its title repeats. Case, punctuation, escapes, a final slash and an ending such as `.html` are ignored, though the ending `.print` is itself a sign. For rule 8's sake, a list's own name is no such excuse in finding that it only lists a post.
 - The file of rulings is UTF-8. A comment takes a whole line, and may be indented. Only the first wrong line is named, and two rulings that contradict each other are wrong even if they're stale.
+- A place with no port covers its host on every port. One with a port covers only that port, and wins if their paths are the same.
 - A place isn't stale if it covers any page, even a notice or one that a longer place decides. A page that was left out isn't in the crawl.
 - If the page with the best standing can't gain the address, the best of the others may. When an address moves, other pages' reasons still name the old page, which also keeps its note of a broken loop.
 - A `copy` whose TARGET is a notice leads where the notice does, and its reason names that page. A stale `copy` leaves the page's own claims in force, and a refused one doesn't.
 - A claim is between two pages that are ruled apart if it names the other, or if a page with text reaches the other through notices. It gives no vote, and is neither right nor wrong in its site's record. If it also fails on its text or language, or its site would be careless without the `apart` lines, that's the explanation.
+- Another page's link still leads through a notice that's ruled apart from its target, and is tested against the text.
 - A claim on a third page is refused if that one's result already has a page that the claimant is ruled apart from. The explanation names that page, unless another there objects for another reason.
 - For rule 8's sake, a post keeps its address from a list if its `copy` is refused for the sake of another page in the target's result, or an `apart` turns its claim away there.
+- A robots tag counts in the content too, unlike a canonical link. An `index` entry or tag doesn't cancel a `noindex`, and "noindex nofollow" with no comma is neither.
+- If a ruling moves an address and noindex moves it again, the winner's reason names the page that the ruling chose. A note of a broken loop stays with the page that first had it.
+- A notice that's shown as a result and says noindex gains `asks not to be indexed`, like any other page.
