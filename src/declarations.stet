@@ -1,4 +1,4 @@
-// What a page declares about its address and language, with each link looked up in the crawl.
+// What a page declares about its address, language and indexing. Links are looked up in the crawl.
 import ./address { Address }
 import ./chains
 import ./content { telling_words, words_in }
@@ -21,6 +21,7 @@ pub data Declarations {
   redirect: Link?,
   is_notice: Bool,   // It redirects, and says nothing more than that it has moved.
   says_moved: Bool,  // It's a notice that says so in words.
+  says_noindex: Bool,
   language: Language?,
   hreflang_links: Set<(Language, Text)>,  // Unlike `editions`, these needn't have been crawled.
   editions: List<Edition>,
@@ -53,6 +54,7 @@ pub fn Declarations.of(saved: SavedPage, ids: Map<Address, PageId>) -> Declarati
       and (says_moved or text.size < telling_words)
       and not may_hide_post,
     says_moved,
+    says_noindex: saved.markup.robots.any(content => forbids_indexing(content)),
     redirect,
     language: Language.parse(saved.markup.language),
     hreflang_links: Set.of(hreflang_links),
@@ -74,6 +76,10 @@ pub fn Declarations.differs_in_language(self, other: Declarations) -> Bool {
 pub fn landings(declared: [Declarations]) -> List<PageId> {
   moves = declared.map(page => if page.is_notice { page.redirect?.page } else { none })
   chains.ends(moves).map(end => end.page)
+}
+
+fn forbids_indexing(robots: Str) -> Bool {
+  robots.split(',').any(entry => entry.trim().lower_ascii() is "noindex" | "none")
 }
 
 fn resolve(saved: SavedPage, written: Str, ids: Map<Address, PageId>) -> Link {

@@ -53,3 +53,28 @@ test "the words outside a main element count against a notice only if it has non
   expect declared("{moved}<main></main>{"麦".repeat(50)}").is_notice
   expect not declared("{moved}<main></main>{"麦".repeat(51)}").is_notice
 }
+
+test "noindex and none count as any entry of any robots tag, whatever their case and spaces" {
+  entry = each("noindex", "none", "NoIndex", " \tNONE\n")
+  tag = samples.robots("{each("", "index,", "follow, ,")}{entry}{each("", ",", ", all")}")
+  other = samples.robots("index")
+  expect declared(each(tag, other + tag, tag + other, "<main><p>Rye{tag}</main>")).says_noindex
+}
+
+test "other entries don't say noindex" {
+  content = each("", "nofollow, noimageindex", "max-image-preview: none", "noindex nofollow")
+  expect not declared(samples.robots(content)).says_noindex
+}
+
+test "nor does a tag that's for a named robot, or isn't the page's own" {
+  noindex = samples.robots("noindex")
+  expect not declared(
+    each(
+      "<meta name=googlebot content=noindex>",
+      "<meta name=robots><meta content=noindex>",
+      "<a name=robots content=noindex>",
+      "<!-- {noindex} -->",
+      "<{each("noscript", "template", "textarea", "iframe", "svg", "script")}>{noindex}",
+    )
+  ).says_noindex
+}

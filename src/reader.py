@@ -94,7 +94,7 @@ class PageParser(HTMLParser):
         self.heeds_main = heeds_main
         self.title = self.base = self.refresh = None
         self.languages = {"html": "", "body": ""}
-        self.canonicals, self.alternates = [], []
+        self.canonicals, self.alternates, self.robots = [], [], []
         self.blocks = []  # Each is a Block, and whether it's in the main element.
         self.dropped = []  # Each is a Dropped, and whether it was in the main element.
         self.pieces = []  # The text since the last block ended.
@@ -165,8 +165,11 @@ class PageParser(HTMLParser):
             self.languages[tag] = self.languages[tag] or language
         elif tag == "base" and link:
             self.base = self.base or link
-        elif tag == "meta" and attributes.get("http-equiv", "").strip().lower() == "refresh":
-            self.refresh = self.refresh or attributes.get("content")
+        elif tag == "meta":
+            if attributes.get("http-equiv", "").strip().lower() == "refresh":
+                self.refresh = self.refresh or attributes.get("content")
+            if attributes.get("name", "").strip().lower() == "robots":
+                self.robots.append(attributes.get("content", ""))
         elif tag in ("link", "a") and link:
             relations = attributes.get("rel", "").lower().split()
             if "alternate" in relations and "hreflang" in attributes:
@@ -258,6 +261,7 @@ class PageParser(HTMLParser):
             canonicals=self.canonicals,
             refresh=self.refresh,
             alternates=self.alternates,
+            robots=self.robots,
             blocks=[block for block, in_main in self.blocks if in_main == has_main],
             dropped=[part for part, in_main in self.dropped if in_main == has_main],
             outside_main=outside if self.refresh else [],

@@ -24,6 +24,7 @@ pub data Markup {
   canonicals: List<Text> = [],
   refresh: Text? = none,  // As written, such as "0; url=/new".
   alternates: List<Alternate> = [],
+  robots: List<Text> = [],   // The content of each robots tag, such as "noindex, follow".
   blocks: List<Block> = [],  // Without what's marked as a menu, a sidebar, a footer or comments.
   dropped: List<Dropped> = [],
   // The unlabeled text that a main element hides. It's only kept for a page with a refresh.

@@ -10,6 +10,7 @@ test "declarations are collected as written" {
     <LINK REL="Canonical" HREF=" rye?a=1&amp;b=2 "><link rel=canonical href="">
     <link rel=alternate hreflang=de href=/de/roggen><link rel=alternate href=/feed>
     <meta http-equiv=Refresh content="0; url=/new">
+    <meta name=robots content=nofollow><META NAME="Robots" CONTENT="noarchive , NONE ">
     """)
   expect markup == Markup {
     title: "Rye & spelt",
@@ -18,6 +19,7 @@ test "declarations are collected as written" {
     canonicals: ["rye?a=1&b=2"],
     refresh: "0; url=/new",
     alternates: [Alternate { language: "de", link: "/de/roggen" }],
+    robots: ["nofollow", "noarchive , NONE "],
   }
 }
 

@@ -17,6 +17,7 @@ pub type Code =
   | translation
   | roundup
   | ruling
+  | noindex
 
 fn Reason.new(code: Code, take message: Text) -> Reason { Reason { code, message } }
 
@@ -24,6 +25,10 @@ pub fn explain(decided: Decision, id: PageId) -> List<Reason> {
   pages = decided.grouping.pages
   page = pages[id]
   var reasons: List<Reason> = [explain_placement(decided, id)]
+  if page.declared.says_noindex and decided.grouping.is_chosen(id) {
+    reasons.push(Reason(:noindex, "asks not to be indexed"))
+  }
+
   if decided.placement(id) is :alone | :ruled_under(_) and decided.preference.is_on_loop(id) {
     reasons.push(Reason(:claim_loop, "the claims form a loop, which was broken here"))
   }

@@ -67,3 +67,14 @@ test "pages that may have lost different posts say so, if ten words are left" {
   expect reasons_for(claimant, pages)
     == ["the only copy", "its {kind} was not followed: {why} to compare it with /rye"]
 }
+
+test "a result that says noindex is said to, straight after its first reason, and no alias is" {
+  text = samples.robots("noindex") + each("", prose("rye"))
+  pages = [saved("/a", refresh("/b") + text), saved("/b", refresh("/a") + text)]
+  expect reasons_for("/a", pages) == [
+    "comes first alphabetically among equally good copies",
+    "asks not to be indexed",
+    "the claims form a loop, which was broken here",
+  ]
+  expect samples.documents(pages)[0].aliases[0].reasons.map(reason => reason.code) == [:redirect]
+}

@@ -15,6 +15,8 @@ pub fn canonical(link: Str) -> Text { "<link rel=canonical href='{link}'>" }
 
 pub fn refresh(link: Str) -> Text { "<meta http-equiv=refresh content='0; url={link}'>" }
 
+pub fn robots(content: Str) -> Text { "<meta name=robots content='{content}'>" }
+
 pub fn alternate(language: Str, link: Str) -> Text {
   "<link rel=alternate hreflang={language} href='{link}'>"
 }
