@@ -4,6 +4,7 @@ import graph { Graph }
 import ./chains
 import ./claims { Verdict }
 import ./grouping { Grouping, groups_alike }
+import ./indexing { stand_ins }
 import ./overlaps { Overlaps }
 import ./page { Page, PageId }
 import ./preference { Preference }
@@ -16,9 +17,10 @@ pub type Placement =
   | alone
   | by_claim(PageId)
   | copy_of(PageId)
-  | ruled_over(PageId)   // The rulings chose it over this page.
-  | ruled_under(PageId)  // It was `alone`, and gave way to this page because of a ruling.
-  | over_list            // It's a post, and took its address back from a list.
+  | ruled_over(PageId)    // The rulings chose it over this page.
+  | gave_way_to(PageId)   // It was `alone`, and then lost its address to this page.
+  | over_noindex(PageId)  // It was chosen over this page, which says noindex.
+  | over_list             // It's a post, and took its address back from a list.
 
 pub type Decision {
   pub readonly grouping: Grouping,
@@ -70,7 +72,7 @@ fn Decision.restore_post(edit self, chosen: PageId) {
   post = @preference.best_first(posts).first() else return
   @grouping.promote(post)
   @placements[post] = :over_list
-  @placements[chosen] = :ruled_under(post)
+  @placements[chosen] = :gave_way_to(post)
 }
 
 // Its claim was believed and then turned away, and a ruling either made it or stood in its way.
@@ -100,7 +102,27 @@ pub fn Decision.overrule(edit self, standings: [Standing]) {
     winner = @preference.best_first(rivals).first() else continue
     @grouping.promote(winner)
     @placements[winner] = :ruled_over(chosen)
-    @placements[chosen] = :ruled_under(winner)
+    @placements[chosen] = :gave_way_to(winner)
+  }
+}
+
+// Passes the address of each page that says noindex to its best copy that doesn't.
+pub fn Decision.prefer_indexable(edit self, standings: [Standing]) {
+  require standings.size == @grouping.pages.size
+
+  leaders = @leaders()
+  for chosen in leaders {
+    rivals = stand_ins(@grouping.pages, standings, chosen, @grouping.members[chosen])
+    winner = @preference.best_first(rivals).first() else continue
+    @grouping.promote(winner)
+    @placements[winner] = :over_noindex(chosen)
+
+    // If a ruling gave it the address, it isn't where a loop was broken.
+    @placements[chosen] = if @placement(chosen) is :alone {
+      :gave_way_to(winner)
+    } else {
+      :copy_of(winner)
+    }
   }
 }
 

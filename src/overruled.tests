@@ -1,6 +1,6 @@
-// Whole reports on a small baking blog, whose reader overrules the program.
+// Whole reports on a small baking blog, where a ruling or noindex overrules the usual choice.
 import ./crawl { SavedPage }
-import ./samples { canonical, refresh, saved }
+import ./samples { canonical, refresh, robots, saved }
 
 const rye = """
   <title>Sour rye</title><h1>Sour rye</h1><p>Mix coarse rye flour with warm water and a spoon of
@@ -205,5 +205,122 @@ test "the rest of the rulings hold when some are stale" {
     "https://crumb.example/v2",
     "  - the only copy",
     "  - kept apart by your rulings from: https://crumb.example/v1",
+  ]
+}
+
+test "a print view that names itself and says noindex gives way to its post" {
+  print_view = canonical("/rye/print") + robots("noindex, follow") + rye
+  expect outline([at("/rye", rye), at("/rye/print", print_view)], []) == [
+    "https://crumb.example/rye",
+    "  - was chosen over https://crumb.example/rye/print, which asks not to be indexed",
+    "  alias https://crumb.example/rye/print",
+    "    - shares 100% of the text with https://crumb.example/rye",
+  ]
+}
+
+test "a staging copy gives way to a page that names it, and a tag page names the winner" {
+  tags = robots("nofollow") + `<META NAME="Robots" CONTENT="noarchive , NONE ">`
+  pages = [
+    saved("https://staging.example/rye", tags + rye),
+    at("/rye", canonical("https://staging.example/rye") + rye),
+    at("/rye?from=feed", canonical("https://staging.example/rye") + rye),
+    at("/oats", oats),
+    at("/tag/grain", "<title>Grain</title><h1>Grain</h1>{as_entry(rye)}{as_entry(oats)}"),
+  ]
+  expect outline(pages, []) == [
+    "https://crumb.example/oats",
+    "  - the only copy",
+    "https://crumb.example/rye",
+    "  - was chosen over https://staging.example/rye, which asks not to be indexed",
+    "  alias https://crumb.example/rye?from=feed",
+    "    - names https://staging.example/rye as canonical, and shares 100% of the text",
+    "  alias https://staging.example/rye",
+    "    - shares 100% of the text with https://crumb.example/rye",
+    "https://crumb.example/tag/grain",
+    "  - the only copy",
+    "  - kept apart from the posts that it quotes: https://crumb.example/oats, https://crumb.example/rye",
+  ]
+}
+
+test "a result stays under noindex if only a notice allows indexing" {
+  pages = [
+    at("/rye", robots("noindex") + rye),
+    at("/rye/print", robots("noindex") + rye),
+    at("/old", "{refresh("/rye")}<p>This page has moved.</p>"),
+    at("/oats", robots("noindex") + canonical("/rye") + oats),
+  ]
+  expect outline(pages, []) == [
+    "https://crumb.example/oats",
+    "  - the only copy",
+    "  - asks not to be indexed",
+    "  - its canonical link was not followed: it shares only 0% of the text with https://crumb.example/rye",
+    "https://crumb.example/rye",
+    "  - looks least like a print view, a tag page or a mirror",
+    "  - asks not to be indexed",
+    "  alias https://crumb.example/old",
+    "    - redirects to https://crumb.example/rye, and has no text of its own",
+    "  alias https://crumb.example/rye/print",
+    "    - shares 100% of the text with https://crumb.example/rye",
+  ]
+}
+
+test "other robots tags change nothing, and nor does noindex on an alias" {
+  tags = "<meta name=googlebot content=noindex>"
+    + robots("nofollow, noimageindex, max-image-preview: none")
+    + "<noscript>{robots("noindex")}</noscript>"
+  pages = [
+    at("/rye", tags + rye),
+    at("/rye/print", rye),
+    at("/rye?from=feed", robots("noindex") + rye),
+  ]
+  expect outline(pages, []) == [
+    "https://crumb.example/rye",
+    "  - has no query",
+    "  alias https://crumb.example/rye/print",
+    "    - shares 100% of the text with https://crumb.example/rye",
+    "  alias https://crumb.example/rye?from=feed",
+    "    - shares 100% of the text with https://crumb.example/rye",
+  ]
+}
+
+test "an original that says noindex gives way to another original, and not to a scraper" {
+  pages = [
+    at("/rye", rye),
+    at("/rye/print", canonical("/rye/print") + robots("noindex") + rye),
+    saved("https://scrape.example/1", canonical("/1") + rye),
+    at("/oats", robots("noindex") + oats),
+    saved("https://scrape.example/articles/2", oats),
+  ]
+  expect outline(pages, ["original https://crumb.example/"]) == [
+    "https://crumb.example/oats",
+    "  - has the shortest address of the best copies",
+    "  - asks not to be indexed",
+    "  alias https://scrape.example/articles/2",
+    "    - shares 100% of the text with https://crumb.example/oats",
+    "https://crumb.example/rye",
+    "  - was chosen over https://crumb.example/rye/print, which asks not to be indexed",
+    "  alias https://crumb.example/rye/print",
+    "    - shares 100% of the text with https://crumb.example/rye",
+    "  alias https://scrape.example/1",
+    "    - shares 100% of the text with https://crumb.example/rye/print",
+  ]
+}
+
+test "both reasons about indexing have the code noindex" {
+  pages = [
+    at("/rye", robots("noindex") + rye),
+    at("/rye/print", rye),
+    at("/oats", robots("none") + oats),
+  ]
+  expect samples.documents(pages).map(found => found.json_line()) == [
+    `{"address":"https://crumb.example/oats","reasons":[{"code":"only_copy",`
+      + `"message":"the only copy"},{"code":"noindex","message":"asks not to be indexed"}],`
+      + `"aliases":[]}`
+      + "\n",
+    `{"address":"https://crumb.example/rye/print","reasons":[{"code":"noindex",`
+      + `"message":"was chosen over https://crumb.example/rye, which asks not to be indexed"}],`
+      + `"aliases":[{"address":"https://crumb.example/rye","reasons":[{"code":"same_text",`
+      + `"message":"shares 100% of the text with https://crumb.example/rye/print"}]}]}`
+      + "\n",
   ]
 }

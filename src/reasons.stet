@@ -29,7 +29,7 @@ pub fn explain(decided: Decision, id: PageId) -> List<Reason> {
     reasons.push(Reason(:noindex, "asks not to be indexed"))
   }
 
-  if decided.placement(id) is :alone | :ruled_under(_) and decided.preference.is_on_loop(id) {
+  if decided.placement(id) is :alone | :gave_way_to(_) and decided.preference.is_on_loop(id) {
     reasons.push(Reason(:claim_loop, "the claims form a loop, which was broken here"))
   }
 
@@ -74,7 +74,9 @@ fn explain_placement(decided: Decision, id: PageId) -> Reason {
     :over_list => Reason(:preferred, Merit.own_page.explanation)
     :ruled_over(other) =>
       Reason(:ruling, "was chosen over {pages[other].listed_as} by your rulings")
-    :copy_of(other) | :ruled_under(other) => {
+    :over_noindex(other) =>
+      Reason(:noindex, "was chosen over {pages[other].listed_as}, which asks not to be indexed")
+    :copy_of(other) | :gave_way_to(other) => {
       likeness = pages[id].likeness(pages[other])
       Reason(:same_text, "shares {likeness}% of the text with {pages[other].listed_as}")
     }

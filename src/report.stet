@@ -60,7 +60,9 @@ pub fn Report.of(take saved: List<SavedPage>, lines: [Line]) -> Report {
   var (pages, overlaps) = page.examine(saved)
   page_rulings.mark(edit pages, lines)
   var decided = decision.decide(pages, overlaps)
-  decided.overrule(standings.find(decided.grouping.pages, lines))
+  page_standings = standings.find(decided.grouping.pages, lines)
+  decided.overrule(page_standings)
+  decided.prefer_indexable(page_standings)
 
   // `examine` never finds that a page quotes itself, which gives what `describe` requires.
   proof grouping.quoted_posts_stay_apart(decided.grouping)

@@ -1,0 +1,84 @@
+import ./samples { canonical, prose, reasons_for, refresh, results, robots, saved }
+
+fn post() -> Text { "<title>Rye</title><h1>Rye</h1>{prose("rye")}" }
+
+fn archive() -> Text { "<title>May</title><h2>Rye</h2>{prose("rye")}" }
+
+fn noindex(html: Str) -> Text { robots("noindex") + html }
+
+test "the usual preferences choose among the copies that allow indexing" {
+  pages = [
+    saved("/a", noindex(post())),
+    saved("/b", noindex(post())),
+    saved("/c", canonical("/a") + post()),
+    saved("/d?p", post()),
+    saved("/print", post()),
+    saved("/sour-rye", post()),
+  ]
+  expect results(pages) == ["/sour-rye /a /b /c /d?p /print"]
+}
+
+test "the copy's standing is no worse than that of the page that the rulings chose" {
+  pages = [saved("/a", noindex(post())), saved("/bb", post()), saved("/ccc", post())]
+  (ruled, winner): (List<Text>, Str) = each(
+    (["original /"], "/bb"),
+    (["mirror /"], "/bb"),
+    (["mirror /bb"], "/ccc"),
+    (["mirror /bb", "mirror /ccc"], "/a"),
+    (["original /a"], "/a"),
+    (["original /a", "original /ccc"], "/ccc"),
+    (["copy /bb /a", "copy /ccc /bb"], "/bb"),
+  )
+  expect samples.documents(pages, ruled).map(found => found.address) == [winner]
+}
+
+test "a ruling may give the address to a page that says noindex" {
+  pages = [saved("/a", post()), saved("/bb", noindex(post()))]
+  expect reasons_for("/bb", pages, ["original /bb"])
+    == ["was chosen over /a by your rulings", "asks not to be indexed"]
+}
+
+test "an address may move twice, and the note of a loop stays where it was" {
+  pages = [
+    saved("/a", canonical("/b/1") + post()),
+    saved("/b/1", canonical("/b/2") + noindex(post())),
+    saved("/b/2", canonical("/a") + post()),
+  ]
+  expect pages.map(page => reasons_for(page.listed_as, pages, ["original /b"]).join("; ")) == [
+    "shares 100% of the text with /b/1; the claims form a loop, which was broken here",
+    "shares 100% of the text with /b/2",
+    "was chosen over /b/1, which asks not to be indexed",
+  ]
+}
+
+test "both pages keep their later reasons" {
+  pages = [
+    saved("/a", canonical("/b") + noindex(post())),
+    saved("/b", canonical("/a") + noindex(post())),
+    saved("/c", canonical("/gone") + post() + prose("more", 10)),
+  ]
+  expect reasons_for("/a", pages)
+    == ["shares 90% of the text with /c", "the claims form a loop, which was broken here"]
+  expect reasons_for("/c", pages) == [
+    "was chosen over /a, which asks not to be indexed",
+    "its canonical link was not followed: https://blog.example/gone is not in the crawl",
+  ]
+}
+
+test "a notice or a list doesn't gain a post's address, and doesn't stop another page" {
+  pages = [saved("/a", noindex(post())), saved("/may", each(refresh("/a"), archive()))]
+  ruled: List<Text> = each([], ["original /may"])
+  expect results(pages, ruled) == ["/a /may"]
+  expect reasons_for("/a", pages, ruled)[1] == "asks not to be indexed"
+  expect results(pages + [saved("/print", canonical("/a") + post())], ruled) == ["/print /a /may"]
+}
+
+test "a post takes its address back from a list that it names" {
+  pages = [saved("/may", noindex(archive())), saved("/rye", canonical("/may") + post())]
+  expect results(pages) == ["/rye /may"]
+}
+
+test "a loop of notices keeps its address" {
+  pages = [saved("/a", noindex(refresh("/b"))), saved("/b", refresh("/a"))]
+  expect results(pages) == ["/a /b"]
+}
