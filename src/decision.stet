@@ -112,7 +112,7 @@ pub fn Decision.prefer_indexable(edit self, standings: [Standing]) {
 
   leaders = @leaders()
   for chosen in leaders {
-    rivals = stand_ins(@grouping.pages, standings, chosen, @grouping.members[chosen])
+    rivals = stand_ins(@grouping.pages, @verdicts, standings, chosen, @grouping.members[chosen])
     winner = @preference.best_first(rivals).first() else continue
     @grouping.promote(winner)
     @placements[winner] = :over_noindex(chosen)

@@ -82,3 +82,40 @@ test "a loop of notices keeps its address" {
   pages = [saved("/a", noindex(refresh("/b"))), saved("/b", refresh("/a"))]
   expect results(pages) == ["/a /b"]
 }
+
+test "a list gains the address if every copy's claims lead there" {
+  pages = [
+    saved("/may", canonical("/rye") + archive()),
+    saved("/print", canonical("/rye") + noindex(post())),
+    saved("/rye", canonical("/may") + noindex(post())),
+  ]
+  expect results(pages) == ["/may /print /rye"]
+  expect reasons_for("/may", pages) == ["was chosen over /rye, which asks not to be indexed"]
+}
+
+test "a mirror's claim on a list doesn't give it the post's address" {
+  pages = [
+    saved("/may", canonical("/may") + archive()),
+    saved("/rye", noindex(post())),
+    saved("//mirror.example/", canonical("//blog.example/may") + post()),
+  ]
+  expect results(pages) == ["//mirror.example/ /may /rye"]
+}
+
+test "nor does a post's claim on another list" {
+  pages = [
+    saved("/2024", archive()),
+    saved("/may", noindex(archive())),
+    saved("/rye", canonical("/may") + noindex(post())),
+  ]
+  expect results(pages) == ["/may /2024 /rye"]
+}
+
+test "one list stands in for another, if the post is a result of its own" {
+  pages = [
+    saved("/2024", archive()),
+    saved("/may", noindex(archive())),
+    saved("/rye", post() + prose("more", 33)),
+  ]
+  expect results(pages) == ["/2024 /may", "/rye"]
+}
