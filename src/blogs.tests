@@ -209,6 +209,19 @@ test "a post is one result with every list that shows just it, and keeps its add
   expect layouts.documents(copies.pages()).map(document => document.address) == [Topic.rye.link()]
 }
 
+test "no list gains a post's address, whichever of their pages say noindex" (
+  copies: Copies,
+  says_noindex: [Bool; 7],
+) {
+  var pages = copies.pages()
+  for at, edit page in pages {
+    if says_noindex.get(at) == true { page.markup.robots.push("noindex") }
+  }
+
+  [document] = layouts.documents(pages) else panic("noindex changed which pages are together")
+  expect Index.all.all(index => index.link != document.address)
+}
+
 test "each post is one result with its mirror, however much of the site was mirrored" (
   is_mirrored: [Bool; 4],
   has_banner: Bool,

@@ -2,7 +2,7 @@
 // comes from how each page was made.
 import random
 import ./layouts { Layout }
-import ./samples { alternate, canonical, prose, refresh, saved }
+import ./samples { alternate, canonical, prose, refresh, robots, saved }
 
 const page_count = 6
 
@@ -78,9 +78,11 @@ fn html_of(drafts: [Draft], id: Int, themes: Themes) -> Text {
 }
 
 // Each page is listed by its number.
-fn pages_of(drafts: [Draft], themes: Themes) -> List<SavedPage> {
+fn pages_of(drafts: [Draft], themes: Themes, noindexed: [Int] = []) -> List<SavedPage> {
   List.filled_by(drafts.size, id => {
-    SavedPage { ..saved(link_to(drafts, id), html_of(drafts, id, themes)), listed_as: "{id}" }
+    var html = html_of(drafts, id, themes)
+    if noindexed.has(id) { html.insert(0, robots("noindex")) }
+    SavedPage { ..saved(link_to(drafts, id), html), listed_as: "{id}" }
   })
 }
 
@@ -191,8 +193,8 @@ fn ruled_crawl(drafts: [Draft], are_copies: Bool) -> List<Draft> {
   })
 }
 
-fn ruled_documents(drafts: [Draft], lines: [Text]) -> List<Document> {
-  samples.documents(pages_of(drafts, [:by_tags, :by_names]), lines)
+fn ruled_documents(drafts: [Draft], lines: [Text], noindexed: [Int] = []) -> List<Document> {
+  samples.documents(pages_of(drafts, [:by_tags, :by_names], noindexed), lines)
 }
 
 test "whatever is ruled, no merge does harm and pages that are ruled apart stay apart" (
@@ -251,6 +253,67 @@ test "rulings on places change only the address, and only for a better standing"
           reasons: with_posts_renamed(alias.reasons, drafts, after),
         }),
       }
+    }
+  }
+}
+
+fn reasons_in(document: Document, id: Int) -> List<Reason> {
+  document.aliases.first_where(alias => alias.address == "{id}")?.reasons else document.reasons
+}
+
+fn document_with(documents: [Document], id: Int) -> Document {
+  documents.first_where(found => members_of(found).has(id)) else panic("every page is reported")
+}
+
+test "noindex changes only the address, to the best copy that allows indexing" (
+  pages: [Draft; page_count],
+  are_copies: Bool,
+  ruled: Rulings,
+  has_page_rulings: Bool,
+  says_noindex: [Bool; page_count],
+) {
+  drafts = ruled_crawl(pages, are_copies)
+  noindexed = List.filled_by(page_count, id => id).filter(id => says_noindex[id])
+  others = if has_page_rulings { ruled.on_pages(drafts) } else { List<Text>() }
+  lines = others + ruled.on_places(drafts)
+  after = ruled_documents(drafts, lines, noindexed)
+  for before in ruled_documents(drafts, lines) {
+    group = members_of(before)
+    loser = group[0]
+    document = document_with(after, loser)
+    expect members_of(document).sorted() == group.sorted()
+
+    copies = group.filter(id => {
+      not says_noindex[id]
+        and not is_notice(drafts, id)
+        and ruled.standing(drafts, id) >= ruled.standing(drafts, loser)
+    })
+
+    // Ruling that just those copies are originals shows which of them is usually preferred.
+    originals = copies.map(id => "original {link_to(drafts, id)}")
+    has_moved = says_noindex[loser] and not copies.is_empty()
+    winner = if has_moved {
+      members_of(document_with(ruled_documents(drafts, others + originals), loser))[0]
+    } else {
+      loser
+    }
+
+    expect document.address == "{winner}"
+    for id in group {
+      found = reasons_in(document, id)
+      var expected = with_posts_renamed(reasons_in(before, id), drafts, after)
+      if has_moved and id == winner {
+        message = "was chosen over {loser}, which asks not to be indexed"
+        expected[0] = Reason { code: :noindex, message }
+      } else if has_moved and id == loser {
+        expect found[0].code == :same_text
+          and found[0].message.ends_with("% of the text with {winner}")
+        expected[0] = found[0]
+      } else if id == winner and says_noindex[id] {
+        expected.insert(1, Reason { code: :noindex, message: "asks not to be indexed" })
+      }
+
+      expect found == expected
     }
   }
 }

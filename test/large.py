@@ -2,8 +2,8 @@
 """Runs the built program on a careless blog whose right answer is known, listed in two orders.
 
 The blog has a long unlabeled sidebar, and every page names the home page as canonical. An argument
-sets the number of posts, each of which adds about four pages. The last run adds three rulings for
-each post.
+sets the number of posts, each of which adds about four pages. The third run adds three rulings for
+each post, and in the last each post and its print view say noindex.
 """
 import json
 import os
@@ -42,6 +42,11 @@ def run(*options):
     return subprocess.check_output([os.environ["PROGRAM"], "--json", *options, crawl])
 
 
+def results(*options):
+    documents = [json.loads(line) for line in run(*options).splitlines()]
+    return {each["address"]: {alias["address"] for alias in each["aliases"]} for each in documents}
+
+
 crawl.mkdir()
 posts = [f"<h2>Post {n}</h2>{prose(rng.randrange(40, 1500))}" for n in range(POST_COUNT)]
 expected = {}
@@ -78,6 +83,15 @@ for n in range(POST_COUNT):
 
 rng.shuffle(rulings)
 Path("rulings.txt").write_text("".join(rulings))
-documents = [json.loads(line) for line in run("--rulings", "rulings.txt").splitlines()]
-found = {each["address"]: {alias["address"] for alias in each["aliases"]} for each in documents}
-assert found == expected, "the rulings weren't followed"
+assert results("--rulings", "rulings.txt") == expected, "the rulings weren't followed"
+
+files = dict(line.split() for line in lines)
+for n in range(POST_COUNT):
+    post, mirror, notice = f"{BLOG}/{n}", f"https://planet.example/blog/{n}", f"{BLOG}/old/{n}"
+    for address in post, f"{post}/print":
+        file = crawl / files[address]
+        file.write_text("<meta name=robots content=noindex>" + file.read_text())
+    del expected[notice]
+    expected[mirror].add(notice)
+
+assert results() == expected, "a copy that allows indexing wasn't preferred"
