@@ -4,7 +4,7 @@ import graph { Graph }
 import ./chains
 import ./claims { Verdict }
 import ./grouping { Grouping, groups_alike }
-import ./indexing { stand_ins }
+import ./indexing { is_post_without_claim, may_stand_in, stand_ins }
 import ./overlaps { Overlaps }
 import ./page { Page, PageId }
 import ./preference { Preference }
@@ -56,7 +56,11 @@ pub fn decide(take pages: List<Page>, overlaps: Overlaps) -> Decision {
 }
 
 fn Decision.leaders(self) -> List<PageId> {
-  List.filled_by(@grouping.pages.size, id => id).filter(id => @grouping.is_chosen(id))
+  claim every leader in @grouping.chosen { result.has(leader) }
+
+  ids = List.filled_by(@grouping.pages.size, id => id)
+  prove every leader in @grouping.chosen { ids[leader] == leader }
+  ids.filter(id => @grouping.is_chosen(id))
 }
 
 // A post whose claim was turned away is placed late, and a list that shows it may be there first.
@@ -109,9 +113,35 @@ pub fn Decision.overrule(edit self, standings: [Standing]) {
 // Passes the address of each page that says noindex to its best copy that doesn't.
 pub fn Decision.prefer_indexable(edit self, standings: [Standing]) {
   require standings.size == @grouping.pages.size
+  claim identical(@grouping.pages, old @grouping.pages)
+  claim groups_alike(@grouping.chosen, old @grouping.chosen)
+  claim if @grouping.pages.all(page => not page.declared.says_noindex) { identical(self, old self) }
+
+  claim every id, chosen in @grouping.chosen {
+    chosen == (old @grouping.chosen)[id]
+      or may_stand_in(@grouping.pages, standings, chosen, (old @grouping.chosen)[id])
+  }
+
+  // No document is left under noindex while a copy could stand in, unless that's a list.
+  claim every id, chosen in @grouping.chosen {
+    @grouping.pages[id].only_lists_post or not may_stand_in(@grouping.pages, standings, id, chosen)
+  }
+
+  // A post with no believed claim is never put under a list.
+  claim every id, chosen in @grouping.chosen {
+    if is_post_without_claim(@grouping.pages, @verdicts, id) {
+      chosen == (old @grouping.chosen)[id] or not @grouping.pages[chosen].only_lists_post
+    }
+  }
 
   leaders = @leaders()
-  for chosen in leaders {
+  for at, chosen in leaders {
+    invariant every id, leader in @grouping.chosen {
+      leaders[at..].has(leader)
+        or @grouping.pages[id].only_lists_post
+        or not may_stand_in(@grouping.pages, standings, id, leader)
+    }
+
     rivals = stand_ins(@grouping.pages, @verdicts, standings, chosen, @grouping.members[chosen])
     winner = @preference.best_first(rivals).first() else continue
     @grouping.promote(winner)

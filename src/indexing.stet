@@ -2,6 +2,21 @@
 import ./claims { Verdict }
 import ./page { Page, PageId }
 import ./rulings { Standing }
+import ./standings { may_gain_address }
+
+pub spec fn may_stand_in(pages: [Page], standings: [Standing], id: PageId, chosen: PageId) -> Bool {
+  (some(page), some(shown)) = (pages.get(id), pages.get(chosen)) else return false
+  (some(ours), some(theirs)) = (standings.get(id), standings.get(chosen)) else return false
+  shown.declared.says_noindex
+    and not page.declared.says_noindex
+    and not page.declared.is_notice
+    and (ours == theirs or ours == :original or theirs == :mirror)
+}
+
+pub spec fn is_post_without_claim(pages: [Page], verdicts: [Verdict], id: PageId) -> Bool {
+  (some(page), some(verdict)) = (pages.get(id), verdicts.get(id)) else return false
+  may_gain_address(page) and verdict.target() is none
+}
 
 // Returns the pages of a document that its address may go to for that reason.
 pub fn stand_ins(
@@ -11,6 +26,22 @@ pub fn stand_ins(
   chosen: PageId,
   members: [PageId],
 ) -> List<PageId> {
+  claim every id in result {
+    members.has(id) and may_stand_in(pages, standings, id, chosen)
+  }
+
+  claim every id in members {
+    if may_stand_in(pages, standings, id, chosen) and not pages[id].only_lists_post {
+      result.has(id)
+    }
+  }
+
+  claim every post in members {
+    if is_post_without_claim(pages, verdicts, post) {
+      every id in result { not pages[id].only_lists_post }
+    }
+  }
+
   if not pages[chosen].declared.says_noindex { return [] }
   var found = members.filter(id => {
     Int(standings[id]) <= Int(standings[chosen])
@@ -31,6 +62,8 @@ pub fn stand_ins(
 
 // Returns the pages that a page's believed claims lead to, as far as they stay in its document.
 fn follow_claims(verdicts: [Verdict], document: Set<PageId>, start: PageId) -> Set<PageId> {
+  claim if verdicts.get(start) is some(verdict) and verdict.target() is none { result.is_empty() }
+
   var reached = Set<PageId>(), at = start
   while verdicts[at].target() is some(next) and document.has(next) and not reached.has(next) {
     reached.add(next)
