@@ -22,7 +22,7 @@ A crawl is a folder of saved HTML with a list, pages.tsv. Each line has a page's
       alias http://planet.example/crumb/rye
         - shares 94% of the text with https://crumb.example/rye
 
-`--json` prints a line for each document, with `address`, `reasons` and `aliases`. An alias has its own `address` and `reasons`. A reason has a `message` and a `code`: `only_copy`, `preferred`, `claim_loop`, `same_text`, `canonical`, `redirect`, `claim_refused`, `translation`, `roundup` or `ruling`.
+`--json` prints a line for each document, with `address`, `reasons` and `aliases`. An alias has its own `address` and `reasons`. A reason has a `message` and a `code`: `only_copy`, `preferred`, `claim_loop`, `same_text`, `canonical`, `redirect`, `claim_refused`, `translation`, `roundup`, `ruling` or `noindex`.
 
 The exit code is 1 if some lines of the list were left out, which are named on standard error while the rest are still decided. It's 2 for a wrong command line, an unreadable list, or rulings that are unreadable or wrong, and 3 if output was lost.
 
@@ -51,6 +51,21 @@ And this is from [the report that it gives](example/ruled-report.txt):
 A place that covers no page, an address that isn't a page in the crawl, and a `copy` whose PAGE is a notice are *stale*. Each is named on standard error, as in `rulings.txt:3`, and ignored, with no change to the exit code. The rest of an `apart` line still holds.
 
 A *wrong* line is named in the same way, and there's no report. That's an unknown first word, the wrong number of addresses, a bad address or place, one address twice in a line, a place that's ruled both ways, or a page with two targets. Repeating a ruling is harmless.
+
+## Pages that ask not to be indexed
+
+A page *says noindex* if any `<meta name="robots">` has `noindex` or `none` as a comma-separated entry of its `content`. Case and spaces around an entry don't count. Tags for a named robot, such as `googlebot`, are ignored, as are those that aren't the page's own, as in `<noscript>`.
+
+In a last step, after your rulings, a result whose page says noindex passes its address to a copy that doesn't, whatever the claims. That never changes which pages are together.
+
+    https://crumb.example/rye
+      - was chosen over https://crumb.example/rye/print, which asks not to be indexed
+      alias https://crumb.example/rye/print
+        - shares 100% of the text with https://crumb.example/rye
+
+The copy's standing must be no worse, and the usual preferences choose among several. A notice is no copy. A page that only lists the post gains the address only if the believed claims of every copy in the result, other lists aside, lead to it. Other pages' reasons still name the old page, as when a ruling moves an address.
+
+If there's no such copy, the page keeps its address and gains a second reason, `asks not to be indexed`. An alias never does. Both reasons have the code `noindex`.
 
 ## How it decides
 
@@ -89,9 +104,10 @@ Each merge is checked against every page already in the document, and refused if
 | Notices aside, a page that was found to quote several posts is never in a document with any of them, nor with a page that wasn't found to quote just the same ones. One that's counted as several `<article>`s is always found to quote several. | Finding quotes and teasers, and counting articles, of which a copy of a post with teasers counts as one. |
 | No document in the report shows two pages that an `apart` line names, given that no two pages were listed by the same address. | Parsing the rulings, and that a claim between those pages counts for nothing. |
 | The step that applies `original` and `mirror` leaves the same pages together. It gives an address only to a page with a better standing, which wasn't found to be a notice or a list of the post. | That the earlier steps ignore those rulings, finding each page's standing, and that the best page does get the address. |
+| The step that applies noindex leaves the same pages together, and changes nothing if no page was found to say it. It moves an address only from a page that says noindex to one that doesn't, whose standing is no worse and which isn't a notice. It always does so if the document has such a copy that wasn't found to be a list. It never puts a post that has no believed claim under a page that was found to be a list. | Reading the robots tags, that the earlier steps ignore them, finding each page's standing, which of several copies wins, whether a post's claims lead to a list, and the reasons. |
 | Any order of the list's entries is sorted to the same addresses and files, in the same order. | That nothing else depends on the list's order. |
 
-It's also only tested that real copies do get merged, that a list of one post is found, that an empty `<main>` is ignored, which address wins, that a `copy` is followed, that the order of the rulings doesn't matter, and that no crawl makes the program panic. The tests generate crawls with notices, menus, sidebars, templates, languages and two hosts, and lists and rulings in several orders. `stet prove --list-claims` prints the claims themselves.
+It's also only tested that real copies do get merged, that a list of one post is found, that an empty `<main>` is ignored, which address wins, that a `copy` is followed, that the order of the rulings doesn't matter, and that no crawl makes the program panic. The tests generate crawls with notices, menus, sidebars, templates, languages, noindex tags and two hosts, and lists and rulings in several orders. `stet prove --list-claims` prints the claims themselves.
 
 ## Limits
 
@@ -108,6 +124,8 @@ It's also only tested that real copies do get merged, that a list of one post is
 - A print view that has its post's hreflang links and lacks its `lang` is still called a translation, unless its canonical link names the post directly and none of the links differs. In turn, a translation with nearly the same text is merged if it meets those terms and is missing from its links.
 - Two pages with the same text, `lang` and hreflang links are copies, if the links name only one of them, or call the other x-default. And any page's hreflang links, even on another host, can split a post from its print view.
 - Nothing in a crawl shows which site copied which. Without a canonical link to the original, a mirror may win. A mirror or a print view that names itself as canonical beats an original that names nothing. An `original` or `mirror` ruling settles that.
-- A list is only known for one if the post is on its host too. Otherwise its standing can gain it the address of a copy elsewhere. And where no ruling is the cause, a post can lose to its list if its own claim is refused for the sake of another page in the target's result.
+- A list is only known for one if the post is on its host too. Otherwise its standing can gain it the address of a copy elsewhere. Any list that isn't known for one can also gain the address of a post that says noindex.
+- Where no ruling is the cause, a post can lose to its list if its own claim is refused for the sake of another page in the target's result. That's a known fault.
+- Only the saved HTML is read, so a noindex that was sent in an `X-Robots-Tag` header isn't seen.
 - A host name has to be in ASCII (`xn--…`), or its page is left out.
 - The crawl's text is held in memory. 52,000 pages of real manuals (670 MB) took about 3 minutes and 600 MB, and 100,000 generated ones 40 seconds and 1.4 GB. Time grows with the square of one document's copies, and with their length: 5,000 copies took 6 to 12 seconds for a page of 100 words, and 15 to 40 for one of 500. It also grows with the square of the pages that share a headline or all of their text, up to 90 seconds for 4,000, and with a title's length times its page's headings. 30,000 rulings made no measurable difference to 42,000 pages. But each page of an `apart` line names all the others, so one line of 3,000 pages took 600 MB and printed 200 MB.
