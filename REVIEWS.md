@@ -1,0 +1,70 @@
+# Reviews
+
+## 2027-01-08, at 2f64e2a
+
+### What I tried
+I ran the built program on about 70 small crawls, aimed at noindex, lists, teasers, hreflang, notices, charsets and markup that's only text. I also tried odd lines and files (a pipe, a folder, random bytes, a 60 MB page), a linked folder, piped rulings and 40,000 pages. Then I ran 2,100 random crawls with rulings, each with and without noindex tags, and reshuffled. There, noindex never changed which pages were together, and the 561 addresses that it moved went to allowed copies, with the right reasons. Nothing panicked.
+
+Below, addresses are on https://b.example unless a host is given. POST is `<h1>Rye</h1>` and a paragraph of 200 different words.
+
+### Bugs, worst first
+
+**1. A noindex staging copy or print view keeps the address, if the post's title doesn't repeat its headline.**
+- Input: /rye is POST, titled "How to bake dark bread | Crumb", and names itself as canonical. /staging/rye is POST, titled "Rye", with `<meta name="robots" content="noindex">`.
+- Right: /rye is the result. It's an identical copy that allows indexing, is no notice and has the same standing. This is the case that the ticket was written for.
+- Got: /staging/rye is the result, with "is the post's own page, and not a list that shows it" and "asks not to be indexed". /rye is its alias, so the post drops out of the search.
+- The same happens with the copy at /printer-friendly/rye or /rye?view=printer. Adding `original https://b.example/rye` and `mirror https://b.example/staging` changes nothing. With both pages titled "Rye", /rye wins. README.md's test for a list fits /rye here, but no limit warns that a post can be taken for one.
+
+**2. A post with teasers is split from its print view, if its headline stands above its `<article>`.**
+- Input: /rye is titled "Rye", with `<h1>Rye</h1><article><p>300 words</p></article><h2>You may also like</h2>` and then two cards such as `<article><h3>Oats</h3><p>12 words</p></article>`. /rye/print has the title, the headline and the 300 words, and names /rye as canonical.
+- Right: one result, by rule 7. The title repeats the headline, 90% of the words come before the cards, and they're less prominent, so no limit applies.
+- Got: two results. /rye is "kept apart from the posts that it quotes: https://b.example/rye/print", and the print view "does not hold the same posts".
+- It's the same whether or not the cards' posts were crawled, and a `copy` ruling is refused. With the 300 words in a `<div>`, or the headline inside the `<article>`, they're one result.
+
+**3. Two unrelated sites that use frames become one result.**
+- Input: https://ann.example/ is titled "Ann's trains", and https://bob.example/ "Bob's bees". Each is a `<frameset>` with its own frame, and the stock `<noframes><body><p>This page uses frames, but your browser doesn't support them.</p></body></noframes>`.
+- Right: two results, as with `<noscript>`. No browser shows those words, and the sites have nothing else in common.
+- Got: Bob's site is an alias of Ann's, and "shares 100% of the text".
+
+**4. A tag that's only text, in `<title>`, `<textarea>` or `<xmp>`, is obeyed.** In each case the right answer is the one for the same page with `&lt;` in place of `<`, since browsers read the two alike.
+- /t and /t/print both have `<title>The <template> tag</title>` and the same 200 words, and the print view names /t. Got: two results, each "the only copy".
+- /rye has a refresh to / and then that title, above POST. / has 100 other words. Got: /rye is an alias of /, and "has no text of its own", which breaks rule 1.
+- /rye has `<textarea><!-- paste here</textarea>` above POST, and its print view names it. Got: two results, with "too little text".
+- /rye ends with the sample `<xmp><meta name="robots" content="noindex"></xmp>`, and a mirror that escapes the sample names /rye. Got: the mirror "was chosen over https://b.example/rye, which asks not to be indexed". The ticket ignores tags that aren't the page's own.
+
+**5. A labeled sidebar counts as text if its optional end tag is left out.**
+- Input: /rye is `<table><tr><td class=sidebar>150 words<td>POST</table>`. /rye/print is POST, and names /rye.
+- Right: one result, as it is once `</td>` is added. README.md says that sidebars are dropped.
+- Got: two results, and "it shares only 57% of the text".
+
+**6. Some declared charsets are ignored.**
+- Input: a Thai page saved in its declared `windows-874`, and a UTF-8 mirror that names it. Or a Japanese one in `Windows-31J` or `x-sjis`.
+- Right: one result, since NOTES.md reads a page in its declared charset. The same bytes under `tis-620` or `Shift_JIS` give that.
+- Got: two results, and "it shares only 0% of the text".
+
+### Gaps for the owner to decide
+Each follows from README.md or NOTES.md, and I saw each happen.
+
+A page drops out of the search:
+- A noindex post whose only other copy is its archive keeps its address. That's the open question in NOTES.md. Yet an archive on another host does gain it.
+- A slideshow of three photos, each with a short caption and a 10-second refresh to the next, is one result.
+- A 200-word post with a refresh and no heading, outside a `<main>` that says "Subscribe now", becomes an alias of the home page.
+- Two pages with different titles and the same 60 words of loading text are merged. So are two release notes that differ in one word and in a headline that's in a top-level `<header>`.
+
+The wrong address wins:
+- A stranger's copy that names itself as canonical beats an original that names nothing.
+- An archive beats a post that's titled with just the site's name.
+- The known fault is still there: a post loses to its archive when its claim is refused for the sake of a third page.
+
+A page shows twice, or shows needlessly:
+- On a blog of four posts, each with a print view, an unlabeled sidebar is on just half of the pages, so it isn't the template. With 120-word posts and an 80-word sidebar, every print view is split off, despite its canonical link.
+- A notice at / that redirects to /en/, has no `lang` and is the x-default of its hreflang links stays a result. It's told that /en/ "is declared to be in another language".
+- A print view with `lang="en"` and its post's hreflang links is called a translation of that post, if the post is `en-US`. It makes no difference that it names the post.
+- Any stranger's hreflang links can split a post from its print view.
+- A post that ends with two teasers is split from its print view if its title is just the site's name.
+- A German notice of 11 words stays a result, since only English words mark a longer notice.
+
+Other:
+- A tag page with one post in full and a summary of another becomes the first post's alias.
+- One byte in pages.tsv that isn't UTF-8 stops the whole run, and the line isn't named.
+- A site that has moved is slow, since its notices all have the same text. With a post for each, 4,000 notices of 16 words took 6 seconds, 8,000 took 21 and 20,000 took 62.
