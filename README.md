@@ -90,24 +90,43 @@ A tag page or an archive that shows just one post, in full, is a copy of it. Suc
 
 ## What's proved and what's tested
 
-Each merge is checked against every page already in the document, and refused if one objects. These are proved, whatever the pages claim and whatever is ruled, of every run that reaches its report:
+The rules below are proved for every run that reaches its report, whatever the pages claim and whatever is ruled. They're about each page as the program read it. So three jobs that they share are only tested:
 
-| Proved | Where the proof stops, and tests take over |
+- Reading a page: its text without menus and templates, its title, headings, language, links and tags.
+- Judging a page: which posts it quotes, whether it only lists a post, and its standing. A post can be taken for a list, and then the rules treat it as one.
+- Parsing the rulings, and unifying an address's spellings.
+
+**No page is lost.**
+
+| Proved | Only tested |
 |-|-|
-| Any two pages of a document, notices aside, share at least 70% of each one's phrases. | Reading the HTML, dropping menus and templates, and turning the rest into phrases, which are compared by 64-bit hashes. |
-| A notice has a refresh tag, and at most 50 words once menus and templates are dropped. With 10 or more, one is from a short list. With none, at most 50 were found outside its `<main>`. | That list, reading the tag, finding the text outside `<main>`, passing that finding on to the merging, and that a notice joins only the page that it names. |
-| Notices aside, two pages of at most 50 words on one host are never in one document if each has a title and those differ, unless one repeats a heading that both have. | Reading titles and headings, leaving out words such as "print", and finding a heading in a title. |
-| The report shows each page that was read exactly once, and no other address as a result or an alias. Each document in it is a chosen page with just the pages that were merged with it. | The reasons, and writing the documents as text or JSON. |
-| The pages that were read and the lines that were left out add up to the list's lines, blank ones aside. No two pages have the same address. | Parsing a line, unifying an address's spellings, and naming the right line in a complaint. |
-| Two pages are never in one document if one page's hreflang links name both, by the addresses that were crawled, in different languages. Nor is a page that's missing from its own links with one that they name, unless it may be a copy: its `lang` is the link's language, or the two have the same `lang` and links to crawled pages, or it has no `lang`, has that page's links and names only it as canonical. | Reading the links and language tags, finding their pages, following a translation that has moved, and which translation a copy joins. |
-| Notices aside, two pages are never in one document if their `lang` has a different primary language, or two different variants of one. Nor are two that were found to call themselves different editions. | Reading `lang`, and finding what a page's hreflang links call it. |
-| Notices aside, a page that was found to quote several posts is never in a document with any of them, nor with a page that wasn't found to quote just the same ones. One that's counted as several `<article>`s is always found to quote several. | Finding quotes and teasers, and counting articles, of which a copy of a post with teasers counts as one. |
-| No document in the report shows two pages that an `apart` line names, given that no two pages were listed by the same address. | Parsing the rulings, and that a claim between those pages counts for nothing. |
-| The step that applies `original` and `mirror` leaves the same pages together. It gives an address only to a page with a better standing, which wasn't found to be a notice or a list of the post. | That the earlier steps ignore those rulings, finding each page's standing, and that the best page does get the address. |
-| The step that applies noindex leaves the same pages together, and changes nothing if no page was found to say it. It moves an address only from a page that says noindex to one that doesn't, whose standing is no worse and which isn't a notice. It always does so if the document has such a copy that wasn't found to be a list. It never puts a post that has no believed claim under a page that was found to be a list. | Reading the robots tags, that the earlier steps ignore them, finding each page's standing, which of several copies wins, whether a post's claims lead to a list, and the reasons. |
-| Any order of the list's entries is sorted to the same addresses and files, in the same order. | That nothing else depends on the list's order. |
+| Each line of pages.tsv that isn't blank is counted as a page or as left out. No two pages have the same address. | That a good line isn't left out, and that a complaint names the right line. |
+| The report shows each page that was read exactly once, as a result or an alias, and no other address as either. A result's aliases are just the pages that were merged with it. | The reasons, and writing the report as text or JSON. |
+| Any order of the lines in pages.tsv is sorted to the same addresses and files. | That nothing else depends on their order, or on that of the rulings. |
 
-It's also only tested that real copies do get merged, that a list of one post is found, that an empty `<main>` is ignored, which address wins, that a `copy` is followed, that the order of the rulings doesn't matter, and that no crawl makes the program panic. The tests generate crawls with notices, menus, sidebars, templates, languages, noindex tags and two hosts, and lists and rulings in several orders. `stet prove --list-claims` prints the claims themselves.
+**Different pages stay apart.** Each merge is checked against every page already in the result. These rules never require a merge, so it's only tested that real copies do get merged, and that a `copy` is followed.
+
+| Proved | Only tested |
+|-|-|
+| Any two pages in a result, notices aside, share at least 70% of each one's phrases. | Turning text into phrases, which are compared by 64-bit hashes. |
+| A notice has a refresh tag and at most 50 words. If it has 10 or more, one is from a short list, such as "moved". If it has none, at most 50 are outside its `<main>`. | That the merging goes by this finding, and that a notice joins only the page that it names. |
+| Notices aside, two pages of at most 50 words on one host stay apart if both have titles and those differ, unless either title repeats a heading that both show. | Leaving words such as "print" out of a title, and finding a heading in it. |
+| Two pages stay apart if any page's hreflang links name both, in different languages, by the addresses that were crawled. | Following a translation that has moved. |
+| A page that's missing from its own hreflang links stays apart from each page that they name, with three exceptions for copies. Its `lang` is that link's language. Or the two have the same `lang`, or none, and the same links to crawled pages. Or it has no `lang`, has that page's links, and names only that page as canonical. | Which translation a copy joins. |
+| Notices aside, two pages stay apart if their `lang` differs, as en does from de and en-US from en-GB, or if they call themselves different editions. | Finding which edition a page's hreflang links call it. |
+| Notices aside, a page that quotes several posts stays apart from them, and from any page that doesn't quote just the same ones. A page that's counted as several `<article>`s always quotes several. | Telling teasers from quotes, and counting articles. |
+| No result shows two pages that one `apart` line names. | That no two pages are printed with the same address, which this proof assumes, and that a claim between pages that are ruled apart counts for nothing. |
+
+**An address moves only to a page that may have it.** These rules are each about one step. It's only tested that the two steps are run, in this order, and that earlier steps ignore `original`, `mirror` and noindex.
+
+| Proved | Only tested |
+|-|-|
+| Applying `original` and `mirror` leaves the same pages together. It moves an address only to a page with a better standing, and never to a notice or to a page that only lists the post. | That the best page does get the address. |
+| Applying noindex leaves the same pages together, and changes nothing if no page says it. | |
+| It moves an address only from a page that says noindex, to a copy that doesn't, whose standing is no worse and which isn't a notice. If any such copy wasn't taken for a list, the address does move. | Which of several copies wins. |
+| It never puts a post that has no believed claim under a page that only lists it. | That a post with a believed claim goes under a list only if its claims lead there. |
+
+It's also only tested which address wins in the first place, and that no crawl makes the program panic. The tests generate crawls with notices, menus, sidebars, templates, languages, noindex tags and two hosts, and lists and rulings in several orders. `stet prove --list-claims` prints the claims themselves.
 
 ## Limits
 
