@@ -1,17 +1,17 @@
 # Notes
 
 ## Open questions
-- Should a post that says noindex pass its address to an archive or a tag page that only lists it? The ticket rules out only notices, but rule 8 forbids it, so here the post keeps its address and may drop out of the search. A list gains one only if the believed claims of every copy in the result, other lists aside, lead to it there.
+None.
 
 ## Rules that must always hold
 1. Pages with substantially different text, which means that less than 70% of either's is in the other, are never one result, whatever address they name or I rule. Only a bare "this page has moved" notice joins a page that it doesn't resemble. A page that shows a whole post never does, even with an empty `<main>` and a redirect, within README.md's limits.
 2. Every chosen address is a page in my crawl, even when claims form a loop.
 3. Declared translations stay separate results, whatever I rule.
-4. A page that merely quotes several posts is never in one result with any of them, within README.md's limits.
+4. A page that merely quotes several posts is never in one result with any of them, even if they begin with the same sentence, within README.md's limits.
 5. No page goes missing or shows twice: each is a result, an alias of one result, or reported as left out.
 6. Neither the order in which pages were crawled nor the order of my rulings changes the answer.
 7. A post and its print view are one result, though the post ends with a few teasers for others, or both do and the print view has another title. Rule 9 comes first.
-8. A list that shows a post never takes that post's address, unless a believed claim leads there.
+8. A list that shows a post never takes that post's address, unless a believed claim leads there, within README.md's limits. That holds even if the post says noindex.
 9. Pages that I rule apart are never in one result, whatever leads from one to the other.
 10. `original` and `mirror` never change which pages are together, and never give an address to a notice or a page that only lists the post.
 11. Saying noindex never changes which pages are together.
