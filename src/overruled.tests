@@ -324,3 +324,36 @@ test "both reasons about indexing have the code noindex" {
       + "\n",
   ]
 }
+
+fn searchable_rye() -> Text {
+  rye.replace("<title>Sour rye", "<title>How to bake dark bread | Crumb")
+}
+
+test "a post whose title is for search engines keeps its address from a staging copy" {
+  pages = [
+    at("/sour-rye", canonical("https://crumb.example/sour-rye") + searchable_rye()),
+    at("/staging/sour-rye", robots("noindex") + rye),
+  ]
+  expect outline(pages, []) == [
+    "https://crumb.example/sour-rye",
+    "  - is named as preferred by the most copies, itself included",
+    "  alias https://crumb.example/staging/sour-rye",
+    "    - shares 100% of the text with https://crumb.example/sour-rye",
+  ]
+}
+
+test "a post whose title is for search engines keeps its address from a view for printers" {
+  pages = [
+    at("/2024/sour-rye", searchable_rye()),
+    at("/2024/sour-rye?view=printer", rye),
+    at("/2024/", "<title>2024 | Crumb</title><h1>2024</h1>{as_entry(rye)}"),
+  ]
+  expect outline(pages, []) == [
+    "https://crumb.example/2024/sour-rye",
+    "  - has no query",
+    "  alias https://crumb.example/2024/",
+    "    - shares 98% of the text with https://crumb.example/2024/sour-rye",
+    "  alias https://crumb.example/2024/sour-rye?view=printer",
+    "    - shares 100% of the text with https://crumb.example/2024/sour-rye",
+  ]
+}
