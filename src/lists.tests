@@ -1,3 +1,4 @@
+import ./crawl { SavedPage }
 import ./samples { canonical, prose, reasons_for, results, saved }
 
 fn post() -> Text { "<title>Rye - Crumb</title><h1>Rye</h1>{prose("rye")}" }
@@ -121,4 +122,67 @@ test "a post that spells its headline doesn't list a print view that has a bette
     saved("/lino-print", "<title>Crumb</title><h1>Lino print</h1>{prose("lino")}"),
     saved("/print/1", "<title>{name}</title><h1>{name}</h1>{prose("lino")}"),
   ]) == ["/lino-print /print/1"]
+}
+
+table Headline | text: Str        | slug: Str {
+  plain        | "Sour rye"       | "sour-rye"
+  with_sign    | "Lino print"     | "Lino_Print"
+  possessive   | "Ann’s café rye" | "anns-caf%C3%A9-rye"
+}
+
+// The headings that a blog puts around a post's headline.
+data Theme { headline: Headline, has_site_name: Bool, has_subtitle: Bool }
+
+fn Theme.page(self, link: Str, title: Str, after_headline: Str = "") -> SavedPage {
+  var html: Text = "<title>{title}</title>"
+  if @has_site_name { html.add("<h1>The Crumb Baking Blog</h1>") }
+  html.add("<h2>{@headline.text}{after_headline}</h2>")
+  if @has_subtitle { html.add("<h3>Recipe</h3>") }
+  saved(link, html + prose("rye"))
+}
+
+table Title | text: Str {
+  missing   | ""
+  site      | "The Crumb Baking Blog"
+  search    | "How to bake dark bread"
+  headline  | "HEADLINE"
+  with_site | "HEADLINE - The Crumb Baking Blog"
+  in_full   | "HEADLINE: recipe"
+}
+
+fn Title.of(self, headline: Headline) -> Text { @text.replace("HEADLINE", headline.text) }
+
+test "a post at an address that spells its headline keeps it, whatever its title" (
+  theme: Theme,
+  title: Title,
+  has_front_page: Bool,
+  is_copy_ruled_out: Bool,
+) {
+  link = "/2024/{theme.headline.slug}{each("", "/", ".html")}"
+  copy_title = each(Title.headline, :with_site, :in_full).of(theme.headline)
+  var copied = theme.page("/s/1", copy_title, each("", " (printer friendly)"))
+  if not is_copy_ruled_out { copied.markup.robots.push("noindex") }
+  var pages: List<SavedPage> = [theme.page(link, title.of(theme.headline)), copied]
+  if has_front_page { pages.push(theme.page("/", Title.site.text)) }
+
+  ruled: List<Text> = if is_copy_ruled_out { ["mirror /s"] } else { [] }
+  expect samples.documents(pages, ruled).map(found => found.address) == [link]
+}
+
+test "a list isn't excused by an address that spells something else, or looks like a list's" {
+  (link, name) = each(
+    ("/tag/lino-print", "May"),
+    ("/lino-print?tag=1", "May"),
+    ("/lino-print.print", "May"),
+    ("/lino-print/2", "May"),
+    ("/lino", "May"),
+    ("/may", "May"),
+    ("/crumb/", "Crumb"),
+  )
+  entry = "<h2>Lino print</h2>{prose("lino")}"
+  title = each("Crumb", "Archive")
+  expect results([
+    saved(link, "<title>{title}</title>{canonical(link)}<h1>{name}</h1>{entry}"),
+    saved("/2024/05/post-1", "<title>Lino print - Crumb</title><h1>Crumb</h1>{entry}"),
+  ]) == ["/2024/05/post-1 {link}"]
 }
