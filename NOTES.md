@@ -45,7 +45,7 @@ None.
 - A page that's like a post with teasers counts as one post even if it has several `<article>`s. The lesser `<article>`s that end a post are teasers for this, crawled or not. Being like another such copy isn't enough.
 - Pages that quote several posts can be copies of each other, if they quote the same ones.
 - In finding a page that only lists a post, a copy is any page that a claim could merge it with. If each of two pages would list the other, as when a post shows the site's name, the post is the one whose headline stands closer above the text.
-- A page that only lists a post is compared under the post's headline, and not under its own name.
+- A page that only lists a post is compared under the post's headline, and not under its own name. So is one that's no list only because its path spells that headline.
 - The last part of a path is no sign of a print view, tag page or mirror if it spells, word for word, the page's headline or another heading that its title repeats. Case, punctuation, escapes, a final slash and an ending such as `.html` are ignored, though the ending `.print` is itself a sign. For rule 8's sake, a list's own name is no such excuse in finding that it only lists a post.
 - The file of rulings is UTF-8. A comment takes a whole line, and may be indented. Only the first wrong line is named, and two rulings that contradict each other are wrong even if they're stale.
 - A place with no port covers its host on every port. One with a port covers only that port, and wins if their paths are the same.

@@ -86,7 +86,7 @@ A page that quotes several posts is kept apart from them. But a post that ends w
 
 Among copies, it chooses the page that the believed claims lead to, then one that doesn't only list the post, and then the one that most copies name. After that it prefers an address that doesn't look like a print view, tag page or mirror, one with no query, https, and the shortest. /lino-print doesn't look like a print view if its headline is "Lino print".
 
-A tag page or an archive that shows just one post, in full, is a copy of it. Such a page *only lists* the post if it has the post's headline as a heading but not in its title, and a copy on the same host has that headline in its title too, at an address that looks no more like a print view, tag page or mirror. [NOTES.md](NOTES.md) has the finer rules.
+A tag page or an archive that shows just one post, in full, is a copy of it. Such a page *only lists* the post if it has the post's headline as a heading but not in its title, and a copy on the same host has that headline in its title too, at an address that looks no more like a print view, tag page or mirror. But whatever its title, it's no list if the last part of its path spells that headline, and its own address doesn't look like any of those. [NOTES.md](NOTES.md) has the finer rules.
 
 ## What's proved and what's tested
 
@@ -140,6 +140,7 @@ It's also only tested which address wins in the first place, and that no crawl m
 - A print view with teasers, whose title doesn't repeat the headline, is still split from its post if it adds, loses or changes a heading, or shares under 90% of the text. That includes one that shows teasers that the post has in a sidebar. In turn, a tag page or another list with just the post's headings, as prominent, and 90% of its text becomes the post's alias, since a retitled print view looks just like that.
 - A post that quotes several others without their headlines is taken for a list. A list that gives a post only a summary, or a passage from its middle, doesn't quote it. So unless its entries are `<article>`s, it may join another post that it shows in full.
 - A list can still win if the post's title doesn't repeat its headline, if the list's title does, if the post has the list's name as a heading between its headline and its text, or if the post's address has a word such as `print` or `tag` in it, other than in a last part that spells the headline. That leaves /lino-print-2, /lino-print/index.html and a post that's called just "Print". In turn, a print view at /rye-print doesn't look like one if its headline is "Rye (print)".
+- A post whose title doesn't repeat its headline is still taken for a list of a copy whose title does, unless its path spells the headline and has no other word such as `print` or `tag`. So /rye and /?p=12 lose to a staging copy if the headline is "Sour rye", even under noindex or a `mirror` ruling. In turn, a list whose path spells the headline, as /topics/rye does "Rye", isn't known for one. And a headline doesn't count if it stands above a subtitle that the copy's title repeats, and that's longer or is all that the page's title lacks, since a site's name above a post looks just like that.
 - A print view that has its post's hreflang links and lacks its `lang` is still called a translation, unless its canonical link names the post directly and none of the links differs. In turn, a translation with nearly the same text is merged if it meets those terms and is missing from its links.
 - Two pages with the same text, `lang` and hreflang links are copies, if the links name only one of them, or call the other x-default. And any page's hreflang links, even on another host, can split a post from its print view.
 - Nothing in a crawl shows which site copied which. Without a canonical link to the original, a mirror may win. A mirror or a print view that names itself as canonical beats an original that names nothing. An `original` or `mirror` ruling settles that.

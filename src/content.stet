@@ -32,7 +32,7 @@ pub data Content {
   before_teasers: Phrases? = none,
 }
 
-pub data Heading { words: List<u64>, level: HeadingLevel, words_before: Size }
+pub data Heading { text: Text, words: List<u64>, level: HeadingLevel, words_before: Size }
 
 // The words with which an excerpt may begin, from the start of a paragraph.
 pub data Opening { phrases: Phrases, is_first_telling: Bool }
@@ -40,7 +40,7 @@ pub data Opening { phrases: Phrases, is_first_telling: Bool }
 // A part that was dropped, and may have been a post. Its `headlines` are in the page's title too.
 pub data Loss { hash: u64, char_count: Size, headlines: List<List<u64>> }
 
-data Line { block: Size, words: List<u64>, heading: HeadingLevel?, words_before: Size }
+data Line { block: Size, text: Str, words: List<u64>, heading: HeadingLevel?, words_before: Size }
 
 pub fn words_in(blocks: [Block]) -> List<u64> { blocks.flat_map(block => words(block.text)) }
 
@@ -68,7 +68,7 @@ pub fn Content.of(markup: Markup) -> Content {
     headings: lines.filter_map(line => line.as_heading()),
     headline: headline_at.map(at => without_view_words(lines[at].words)),
     lead_in,
-    names: names_at.map(at => markup.blocks[lines[at].block].text),
+    names: names_at.map(at => lines[at].text),
     openings: if headline_at is some(at) {
       openings_of(markup.blocks[lines[at].block..])
     } else {
@@ -85,7 +85,14 @@ fn lines_of(blocks: [Block]) -> List<Line> {
 
   var lines = List<Line>(), words_before: Size = 0
   for at, block in blocks {
-    line = Line { block: at, words: words(block.text), heading: block.heading, words_before }
+    line = Line {
+      block: at,
+      text: block.text,
+      words: words(block.text),
+      heading: block.heading,
+      words_before,
+    }
+
     words_before += line.words.size
     if not line.words.is_empty() { lines.push(line) }
   }
@@ -94,7 +101,8 @@ fn lines_of(blocks: [Block]) -> List<Line> {
 }
 
 fn Line.as_heading(self) -> Heading? {
-  Heading { words: without_view_words(@words), level: try @heading, words_before: @words_before }
+  level = try @heading
+  Heading { text: @text, words: without_view_words(@words), level, words_before: @words_before }
 }
 
 fn without_view_words(heading: [u64]) -> List<u64> {

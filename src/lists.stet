@@ -3,19 +3,22 @@
 import ./content { Content }
 import ./overlaps { Overlaps }
 import ./page { Page, PageId }
-import ./preference { count_signs_of_a_copy }
+import ./preference { count_signs_of_a_copy, is_address_for }
 import ./sameness
+
+// A post that a page shows, under a headline that the page's title lacks.
+data Entry { headline: List<u64>, is_at_own_address: Bool }
 
 // Sets `only_lists_post` for each such page, and gives it the post's headline. With their own
 // names, such as "May" and "Bread", two lists of one post would seem to be different posts.
 pub fn mark(edit pages: [Page], overlaps: Overlaps) {
   claim every id in 0..pages.size { is_otherwise_same(pages[id], (old pages)[id]) }
 
-  headlines = List.filled_by(pages.size, id => listed_headline(pages, id, overlaps))
-  for id, headline in headlines {
-    if headline is none { continue }
-    pages[id].only_lists_post = true
-    pages[id].content.headline = headline
+  entries = List.filled_by(pages.size, id => find_entry(pages, id, overlaps))
+  for id, found in entries {
+    entry = found else continue
+    pages[id].only_lists_post = not entry.is_at_own_address
+    pages[id].content.headline = entry.headline
   }
 }
 
@@ -24,20 +27,42 @@ spec fn is_otherwise_same(marked: Page, page: Page) -> Bool {
   identical(marked, Page { ..page, content, only_lists_post: marked.only_lists_post })
 }
 
-// Returns the headline of the post that the page only lists, if there is one.
-fn listed_headline(pages: [Page], id: PageId, overlaps: Overlaps) -> List<u64>? {
+fn find_entry(pages: [Page], id: PageId, overlaps: Overlaps) -> Entry? {
   page = pages[id]
   if page.content.headings.all(heading => page.content.title_repeats(heading.words)) { return none }
 
-  listed = try overlaps.candidates(id, sameness.claimed_percent).first_where(other => {
-    post = pages[other]
-    post.address.host == page.address.host
-      and shows_as_entry(page.content, post.content)
-      and not looks_more_like_a_copy(post, page)
-      and could_be_copies(pages, id, other)
+  candidates = overlaps.candidates(id, sameness.claimed_percent)
+  listed = try candidates.first_where(other => seems_to_list(pages, id, other))
+  headline = try untitled_headline_of(page.content, pages[listed].content)
+
+  // A post's title may be written for search engines, and then only its address shows what it is.
+  is_at_own_address = spelled_heading(page, headline) is some(spelled) and candidates.any(other => {
+    may_be_headline_of(pages[other].content, spelled) and seems_to_list(pages, id, other)
   })
 
-  untitled_headline_of(page.content, pages[listed].content)
+  Entry { headline, is_at_own_address }
+}
+
+// Returns the heading that a page's address is for, unless that stands above the post's headline,
+// as the name of a site or a list does.
+fn spelled_heading(page: Page, headline: [u64]) -> List<u64>? {
+  headings = page.content.headings
+  at = try headings.find_where(heading => is_address_for(page.address, heading.text))
+  if headings[..=at].any(heading => heading.words == headline) { headings[at].words } else { none }
+}
+
+fn seems_to_list(pages: [Page], id: PageId, other: PageId) -> Bool {
+  page = pages[id]
+  post = pages[other]
+  post.address.host == page.address.host
+    and shows_as_entry(page.content, post.content)
+    and not looks_more_like_a_copy(post, page)
+    and could_be_copies(pages, id, other)
+}
+
+// What was taken for the post's headline may be the site's name, with the real one after it.
+fn may_be_headline_of(post: Content, heading: [u64]) -> Bool {
+  post.lead_in.any(own => own.words == heading) and post.title_repeats(heading)
 }
 
 // A list's own name doesn't excuse its address, or /tags would beat a post by being called "Tags".

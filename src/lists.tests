@@ -133,10 +133,11 @@ table Headline | text: Str        | slug: Str {
 // The headings that a blog puts around a post's headline.
 data Theme { headline: Headline, has_site_name: Bool, has_subtitle: Bool }
 
-fn Theme.page(self, link: Str, title: Str, after_headline: Str = "") -> SavedPage {
-  var html: Text = "<title>{title}</title>"
+fn Theme.page(self, link: Str, title: Title, after_headline: Str = "") -> SavedPage {
+  headline = @headline.text + after_headline
+  var html: Text = "<title>{title.text.replace("HEADLINE", headline)}</title>"
   if @has_site_name { html.add("<h1>The Crumb Baking Blog</h1>") }
-  html.add("<h2>{@headline.text}{after_headline}</h2>")
+  html.add("<h2>{headline}</h2>")
   if @has_subtitle { html.add("<h3>Recipe</h3>") }
   saved(link, html + prose("rye"))
 }
@@ -150,8 +151,6 @@ table Title | text: Str {
   in_full   | "HEADLINE: recipe"
 }
 
-fn Title.of(self, headline: Headline) -> Text { @text.replace("HEADLINE", headline.text) }
-
 test "a post at an address that spells its headline keeps it, whatever its title" (
   theme: Theme,
   title: Title,
@@ -159,14 +158,27 @@ test "a post at an address that spells its headline keeps it, whatever its title
   is_copy_ruled_out: Bool,
 ) {
   link = "/2024/{theme.headline.slug}{each("", "/", ".html")}"
-  copy_title = each(Title.headline, :with_site, :in_full).of(theme.headline)
+  copy_title = each(Title.headline, :with_site, :in_full)
   var copied = theme.page("/s/1", copy_title, each("", " (printer friendly)"))
   if not is_copy_ruled_out { copied.markup.robots.push("noindex") }
-  var pages: List<SavedPage> = [theme.page(link, title.of(theme.headline)), copied]
-  if has_front_page { pages.push(theme.page("/", Title.site.text)) }
+  var pages: List<SavedPage> = [theme.page(link, title), copied]
+  if has_front_page { pages.push(theme.page("/", :site)) }
 
   ruled: List<Text> = if is_copy_ruled_out { ["mirror /s"] } else { [] }
-  expect samples.documents(pages, ruled).map(found => found.address) == [link]
+
+  // Then it's just like the front page in the next test, with its subtitle as the post's headline.
+  is_like_front_page =
+    theme.has_subtitle and copy_title == :in_full and title is :headline | :with_site
+  expect samples.documents(pages, ruled).map(found => found.address)
+    == if is_like_front_page { ["/s/1"] } else { [link] }
+}
+
+test "a front page isn't excused by spelling the site's name, even if that's the longest heading" {
+  body = "<h1>Crumb Blog</h1><h2>Rye</h2>{prose("rye")}"
+  expect results([
+    saved("/crumb-blog/", "<title>Crumb Blog</title>{body}"),
+    saved("/crumb-blog/1", "<title>Rye - Crumb Blog</title>{body}"),
+  ]) == ["/crumb-blog/1 /crumb-blog/"]
 }
 
 test "a list isn't excused by an address that spells something else, or looks like a list's" {

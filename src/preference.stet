@@ -45,10 +45,21 @@ const not_a_letter = ascii_set_where(c => c is not 'a'..='z')
 pub fn count_signs_of_a_copy(address: Address, names: [Text]) -> Int {
   count = count_signs(address.text)
   if count == 0 { return 0 }
+  excused =
+    slugs_of(address).first_where(slug => count_signs(slug) > 0 and spells_one_of(slug, names))
+  count - count_signs(excused else "")
+}
+
+// Returns true if the path's last part spells the headline, and nothing else is a sign of a copy.
+pub fn is_address_for(address: Address, headline: Text) -> Bool {
+  slugs_of(address).any(slug => spells_one_of(slug, [headline]))
+    and count_signs_of_a_copy(address, [headline]) == 0
+}
+
+// Returns the path's last part, with and without an ending such as .html.
+fn slugs_of(address: Address) -> [Str; 2] {
   last_part = address.last_part()
-  slugs = [last_part, last_part.cut_last('.').0]
-  excused = slugs.first_where(slug => count_signs(slug) > 0 and spells_one_of(slug, names)) else ""
-  count - count_signs(excused)
+  [last_part, last_part.cut_last('.').0]
 }
 
 fn count_signs(text: Str) -> Int {
