@@ -327,3 +327,53 @@ test "a long post that can't be compared isn't said to have too little text" {
       + "too much text was dropped to compare it with https://crumb.example/note",
   ]
 }
+
+const dark_rye_text = """
+  Mix coarse rye flour with warm water and a spoon of starter, then leave the bowl covered
+  overnight. In the morning add salt, caraway and more flour until the paste is stiff. Press it into
+  a greased tin, wait for cracks to open across the top, and bake for one hour. Wrap the loaf in
+  linen and resist cutting it before tomorrow. The crumb should be dark, close and slightly damp,
+  with a sour smell that fades after a day or two. If the middle is gummy, your oven was too cool or
+  the dough stood for too long. Thin slices keep well in the freezer, and toast straight from
+  frozen. We eat ours with smoked fish, pickled beetroot and far too much butter, usually standing
+  at the kitchen counter while the kettle boils. Any stale heel can be dried, ground up and soaked,
+  then stirred into the next batch to deepen its colour. Bakers along the Baltic coast have done
+  this for centuries, partly from thrift and partly because nothing else gives quite the same taste.
+  Start with a small tin, keep notes on every attempt, and expect the third loaf to be the first
+  good one.
+  """
+
+const series = "<p>This post is part of my series on baking bread at home."
+
+const porridge_text =
+  "Toast rolled oats in butter until they smell of biscuits, then simmer them slowly in milk."
+
+test "a tag page stays apart from two posts that begin with the same sentence" {
+  (long, short) = ("{series} {dark_rye_text}", "{series} {porridge_text}")
+  expect outline([
+    at("/rye", "<title>Sour rye</title><h1>Sour rye</h1>{long}"),
+    at("/oats", "<title>Porridge</title><h1>Porridge</h1>{short}"),
+    at(
+      "/tag/bread",
+      "<title>Bread</title><h1>Bread</h1><h2>Sour rye</h2>{long}<h2>Porridge</h2>{short}",
+    ),
+  ])
+    == [
+      "https://crumb.example/oats",
+      "  - the only copy",
+      "https://crumb.example/rye",
+      "  - the only copy",
+      "https://crumb.example/tag/bread",
+      "  - the only copy",
+      "  - kept apart from the posts that it quotes: https://crumb.example/oats, https://crumb.example/rye",
+    ]
+}
+
+test "a front page doesn't take the address of one of two posts that begin alike" {
+  long = "<h1>Sour rye</h1>{series} {dark_rye_text}"
+  short = "<h1>Porridge</h1>{series} {porridge_text}"
+  pages = [("/2020/rye", long), ("/oats", short), ("/", long + short)].map(
+    ((link, html)) => saved(link, "<title>Crumb</title>{html}")
+  )
+  expect samples.results(pages) == ["/", "/2020/rye", "/oats"]
+}
