@@ -1,3 +1,4 @@
+import ./crawl { SavedPage }
 import ./samples { canonical, prose, reasons_for, results, saved }
 
 fn post(topic: Str, word_count: Size) -> Text { "<h2>On {topic}</h2>{prose(topic, word_count)}" }
@@ -212,4 +213,83 @@ test "a tag page quotes posts whose headlines it wraps in a div" {
   tag = "<h2><div>On rye</div></h2>{prose("rye", 200)}<h2><div>On oat</div></h2>{prose("oat", 20)}"
   pages = [saved("/rye", post("rye", 200)), saved("/oat", post("oat", 200)), saved("/t", tag)]
   expect results(pages) == ["/oat", "/rye", "/t"]
+}
+
+// What stands above each post's text.
+type Naming = own_headline | under_site_name | same_headline | site_name_only | nothing
+
+type ShortLength = Int where 15 <= it <= 60
+
+// Posts that all begin with the same words.
+data Series { naming: Naming, shared_words: Int where 10 <= it <= 40, is_own_paragraph: Bool }
+
+fn Series.entry(self, topic: Str, word_count: Size) -> Text {
+  heading: Text = match @naming {
+    :own_headline | :under_site_name => "<h2>On {topic}</h2>"
+    :same_headline => "<h2>Notes</h2>"
+    :site_name_only | :nothing => ""
+  }
+
+  text = prose("series", @shared_words) + prose(topic, word_count)
+  heading + if @is_own_paragraph { text } else { text.replace("</p><p>", " ") }
+}
+
+fn Series.page(self, link: Str, html: Str) -> SavedPage {
+  saved(
+    link,
+    if @naming is :under_site_name | :site_name_only { "<h1>Crumb</h1>{html}" } else { html },
+  )
+}
+
+test "a list stays apart from its posts, and they keep their copies, though they all begin alike" (
+  series: Series,
+  oat_words: ShortLength,
+  is_excerpt: Bool,
+  is_rye_first: Bool,
+  is_claimed: Bool,
+  has_more_pages: Bool,
+) {
+  // Without headlines, only a whole post is a quote. So it has to have a text of its own.
+  has_headlines = series.naming is not :site_name_only | :nothing
+  own_words = if has_headlines { oat_words } else { oat_words + series.shared_words }
+  (rye, oat) = (series.entry("rye", 500), series.entry("oat", own_words))
+  listed = if is_excerpt and has_headlines { series.entry("oat", 3) } else { oat }
+  entries = if is_rye_first { rye + listed } else { listed + rye }
+  link = if is_claimed { canonical("/rye") } else { "" }
+  var pages: List<SavedPage> = [
+    series.page("/oat", oat),
+    series.page("/rye", rye),
+    series.page("/tag", link + entries),
+    saved("/rye/print", rye),
+  ]
+  if has_more_pages {
+    pages.push(series.page("/malt", series.entry("malt", 45)))
+    pages.push(series.page("/", series.entry("rye", 3) + series.entry("oat", 3)))
+  }
+
+  found = results(pages)
+  expect found.has("/rye /rye/print") and found.has("/tag")
+}
+
+test "a list names just the posts that it quotes, though they all begin alike" {
+  series = Series { naming: :own_headline, shared_words: 12, is_own_paragraph: each(false, true) }
+  posts = [("corn", 30), ("malt", 40), ("oat", 50), ("rye", 600)].map(
+    ((topic, word_count)) => (topic, series.entry(topic, word_count))
+  )
+  pages = posts.map(((topic, html)) => saved("/{topic}", html)) + [
+    saved("/tag/a", posts[1].1 + posts[2].1),
+    saved("/tag/b", posts[3].1 + posts[2].1 + posts[1].1),
+  ]
+  expect reasons_for("/tag/b", pages)
+    == ["the only copy", "kept apart from the posts that it quotes: /malt, /oat, /rye"]
+}
+
+test "a post that repeats its first words doesn't quote an excerpt of itself as another post" {
+  excerpt = each("", "<h1>Crumb</h1>") + post("rye", 20) + each("", post("oat", 20))
+  pages = [
+    saved("/", excerpt),
+    saved("/rye", "<h1>Crumb</h1>{post("rye", 20)}{prose("rye", 300)}"),
+    saved("/rye/print", post("rye", 300)),
+  ]
+  expect results(pages) == ["/", "/rye /rye/print"]
 }
