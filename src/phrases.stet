@@ -122,3 +122,20 @@ pub fn Phrases.likeness(self, other: Phrases) -> Int {
 pub fn Phrases.is_within(self, other: Phrases, percent: Int) -> Bool {
   100 * @count_shared(other) >= percent * @count()
 }
+
+// Returns true if `whole` still has at least `percent` of this one's phrases, once those of `part`
+// are crossed off.
+pub fn Phrases.is_within_rest(self, whole: Phrases, part: Phrases, percent: Int) -> Bool {
+  var found = 0, crossed_off: u64 = 0
+  for at, hash in @hashes {
+    is_repeat = at > 0 and @hashes[at - 1] +% 1 == hash
+    if not is_repeat {
+      crossed_off = 0
+      while part.has(hash +% crossed_off) { crossed_off += 1 }
+    }
+
+    if whole.has(hash +% crossed_off) { found += 1 }
+  }
+
+  100 * found >= percent * @count()
+}

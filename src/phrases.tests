@@ -45,3 +45,11 @@ test "hashes agree with a plain count of phrases" (first: List<Word>, second: Li
   (a, b) = (start + first.map(word => u64(word)), start + second.map(word => u64(word)))
   expect Phrases.of(a).count_shared(Phrases.of(b)) == plain_count_shared(a, b)
 }
+
+fn refrain(times: Size) -> Phrases { Phrases.of(words("la la" + " la".repeat(times))) }
+
+test "a phrase that's crossed off counts only as often as it's left" {
+  (in_whole, in_part, wanted) = (each(0..4), each(0..4), each(1..4))
+  expect refrain(wanted).is_within_rest(refrain(in_whole), refrain(in_part), 100)
+    == (in_whole - in_part >= wanted)
+}

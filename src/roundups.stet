@@ -1,6 +1,6 @@
 // Finds roundups: tag pages, archives and other pages that quote several posts. Likeness alone
 // can't, since one long post may be nearly all of a tag page's text.
-import ./content { Content }
+import ./content { Content, Heading }
 import ./overlaps { Overlaps }
 import ./page { PageId }
 import ./phrases { Phrases }
@@ -19,6 +19,9 @@ type Extent =
 
 // `openings` says which of the source's a teaser or an abridged quote has.
 data Quote { source: PageId, extent: Extent, openings: List<Int> = [] }
+
+// How two quotes compare. Overlapping ones are of one post, unless the page shows otherwise.
+type Relation = unrelated | overlapping | alike
 
 pub fn find(contents: [Content], overlaps: Overlaps) -> List<Roundup?> {
   claim result.size == contents.size
@@ -128,11 +131,15 @@ fn index_headings(contents: [Content]) -> Map<List<u64>, List<PageId>> {
 fn credit(quote: Quote, candidates: [PageId], contents: [Content], edit quotes: [List<Quote>]) {
   claim if none_quotes_itself(old quotes) { none_quotes_itself(quotes) }
 
-  var is_same_post = Map<Quote, Bool>()  // The candidates tend to have the same earlier quotes.
+  var relations = Map<Quote, Relation>()  // The candidates tend to have the same earlier quotes.
   for id in candidates {
     is_repeat = quotes[id].any(earlier => {
-      is_same_post.get_or_insert_by(earlier, () => quote.is_of_same_post(earlier, contents))
-        and not quote.only_suggests(earlier, contents[id], contents)
+      match relations.get_or_insert_by(earlier, () => quote.relation_to(earlier, contents)) {
+        :unrelated => false
+        :overlapping => not quote.is_beside(earlier, contents[id], contents)
+          and not quote.only_suggests(earlier, contents[id], contents)
+        :alike => true
+      }
     })
 
     if id != quote.source and not is_repeat and quote.is_in(id, contents) { quotes[id].push(quote) }
@@ -166,10 +173,56 @@ fn Quote.is_part_of(self, other: Quote, contents: [Content]) -> Bool {
   @openings.all(at => other.shows(contents[@source].openings[at].phrases, contents))
 }
 
-fn Quote.is_of_same_post(self, other: Quote, contents: [Content]) -> Bool {
-  @is_part_of(other, contents)
-    or other.is_part_of(self, contents)
-    or contents[@source].phrases.likeness(contents[other.source].phrases) >= same_post_percent
+fn Quote.relation_to(self, other: Quote, contents: [Content]) -> Relation {
+  if contents[@source].phrases.likeness(contents[other.source].phrases) >= same_post_percent {
+    return :alike
+  }
+
+  overlaps = @is_part_of(other, contents) or other.is_part_of(self, contents)
+  if overlaps { :overlapping } else { :unrelated }
+}
+
+// Posts in a series may begin alike. A page that has those words once for each quotes two posts.
+fn Quote.is_beside(self, other: Quote, page: Content, contents: [Content]) -> Bool {
+  @is_other_entry_than(other, page, contents) and @passages(contents).all(ours => {
+    other.passages(contents).all(theirs => theirs.is_within_rest(page.phrases, ours, copy_percent))
+  })
+}
+
+fn Quote.passages(self, contents: [Content]) -> List<read Phrases> {
+  if @extent != :teaser { return [@text(contents)] }
+  @openings.map(at => contents[@source].openings[at].phrases)
+}
+
+fn Quote.headings(self, contents: [Content]) -> [Heading] {
+  post = contents[@source]
+  if @extent == :teaser { return post.lead_in }
+  post.headings[
+    ..post.headings.partition_point(heading => heading.words_before < @text(contents).count())
+  ]
+}
+
+// A post may repeat its own first words, and then that's no sign of a second post. So the two need
+// a heading each, or else the page has all of the other, which is more than an excerpt of this one.
+fn Quote.is_other_entry_than(self, other: Quote, page: Content, contents: [Content]) -> Bool {
+  neighbor = contents[other.source]
+  if has_own_heading(contents[@source], neighbor.lead_in, page)
+      and has_own_heading(neighbor, @headings(contents), page) {
+    return true
+  }
+
+  not other.text(contents).is_within(@text(contents), copy_percent)
+    and other.text(contents).is_within(page.phrases, copy_percent)
+}
+
+// Returns true if a heading above the post's text isn't `taken` by another post, or is on the page
+// twice.
+fn has_own_heading(post: Content, taken: [Heading], page: Content) -> Bool {
+  post.lead_in.any(own => not taken.any(heading => heading.words == own.words))
+    or post.lead_in.any(own => {
+      page.headings.find_where(heading => heading.words == own.words)
+        != page.headings.find_last_where(heading => heading.words == own.words)
+    })
 }
 
 // A post may have another's opening further down, with no heading, to suggest it. A page that gives
@@ -182,5 +235,4 @@ fn Quote.only_suggests(self, other: Quote, page: Content, contents: [Content]) -
   not post.has_heading(theirs)
     and page.has_heading(ours)
     and not post.openings.all(opening => other.shows(opening.phrases, contents))
-    and post.phrases.likeness(suggested.phrases) < same_post_percent
 }
