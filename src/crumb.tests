@@ -377,3 +377,19 @@ test "a front page doesn't take the address of one of two posts that begin alike
   )
   expect samples.results(pages) == ["/", "/2020/rye", "/oats"]
 }
+
+test "two sites that use frames aren't copies of each other" {
+  pages = [("ann", "Ann's trains", "trains"), ("bob", "Bob's bees", "bees")].map(
+    ((host, title, frame)) => {
+      saved(
+        "https://{host}.example/",
+        """
+          <title>{title}</title><frameset><frame src="{frame}.html"><noframes><body><p>This page uses
+          frames, but your browser doesn't support them.</p></body></noframes></frameset>
+          """,
+      )
+    }
+  )
+  expect outline(pages)
+    == ["https://ann.example/", "  - the only copy", "https://bob.example/", "  - the only copy"]
+}
