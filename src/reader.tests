@@ -173,3 +173,25 @@ test "any other main element hides the rest" {
   expect texts("<main></main><h1>Crumb</h1><main>Post</main>") == ["Post"]
   expect texts("<h1 role=main>Rye</h1><h2>About</h2>") == ["Rye"]
 }
+
+// These are HTML's elements for a browser that lacks a feature, and the others whose content is
+// never shown as part of the page.
+test "nothing inside an element that browsers don't show is the page's own" {
+  tag = each("noscript", "noframes", "noembed", "iframe", "template", "script", "style")
+  inside = each(
+    "Get a better browser",
+    "<body lang=de><h1>Sorry</h1><p>Get a better browser</p></body>",
+    "<main>Sorry</main>",
+    "<title>Sorry</title>",
+    "<base href=/plain/>",
+    "<link rel=canonical href=/plain>",
+    "<link rel=alternate hreflang=de href=/de>",
+    "<meta http-equiv=refresh content='0;url=/plain'>",
+    "<meta name=robots content=noindex>",
+  )
+  hidden = "<{each(tag, tag.upper_ascii())}>{inside}</{tag}>"
+  (before, after) =
+    each(("", "<p>Post"), ("<p>Post", ""), ("<frameset><frame src=a>", "</frameset>"))
+  expect Markup { ..Reader.parse(before + hidden + after), dropped: [] }
+    == Reader.parse(before + after)
+}
