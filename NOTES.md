@@ -21,7 +21,7 @@ None.
 - Two addresses are one if they differ only in the case of the scheme or host, a user name, a default port, dot segments, needless escapes or a fragment. If the list has both, the first alphabetically is kept, and the other is left out.
 - A file is left out if its path leaves the crawl's folder or goes through a symbolic link.
 - A page is read as UTF-16 if it has that byte-order mark, as UTF-8 if it's valid, and otherwise in its declared charset or Windows-1252.
-- Text and tags inside `<noscript>`, `<textarea>`, `<template>`, `<iframe>` and `<svg>` aren't the page's own, so a refresh there is ignored. A comment that never ends takes the rest of the page.
+- Text and tags inside `<noscript>`, `<noframes>`, `<noembed>`, `<textarea>`, `<template>`, `<iframe>` and `<svg>` aren't the page's own, so a refresh there is ignored. A comment that never ends takes the rest of the page.
 - If a page has a `<main>` or a `role="main"`, only the text in it counts. But one with no element or text in it is ignored, if the page's next text is a heading, skipping menus, sidebars and the site's header. Case and punctuation never count.
 - A `<header>` is dropped as the site's, unless it's in a `<main>`, an `<article>`, a `<section>`, or an element named `post` or `entry`.
 - A template's text is on over half of a host's distinct pages, or on a quarter if that's at least ten. A post's headline above that post's first 10 words is never dropped as template, unless those words are too. A page on any host also loses the template text that it shares with another page, if it has that page's longest passage of its own, in the same place.

@@ -15,7 +15,7 @@ BLOCKS = set(HEADINGS) | set(
     ul""".split()
 )
 # Elements whose text and links aren't the page's own.
-UNREAD = set("iframe noscript script style svg template textarea".split())
+UNREAD = set("iframe noembed noframes noscript script style svg template textarea".split())
 # The open elements that a start tag closes, besides a paragraph.
 IMPLIED_ENDS = {
     "li": {"li"},
