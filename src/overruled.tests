@@ -357,3 +357,24 @@ test "a post whose title is for search engines keeps its address from a view for
     "    - shares 100% of the text with https://crumb.example/2024/sour-rye",
   ]
 }
+
+test "a post keeps its address from its archive, though a third page turned its link away" {
+  link = canonical("https://hub.example/rye")
+  pages = [
+    saved("https://hub.example/rye", rye),
+    saved("https://a.example/rye", "<html lang=en-GB>{link}{rye}"),
+    at("/2024/05/rye", "<html lang=en-US>{link}{rye}"),
+    at("/2024/05/", "<html lang=en-US><title>May</title><h1>May</h1>{as_entry(rye)}"),
+  ]
+  expect outline(pages, []) == [
+    "https://crumb.example/2024/05/rye",
+    "  - is the post's own page, and not a list that shows it",
+    "  - its canonical link was not followed: https://a.example/rye is declared to be in another language",
+    "  alias https://crumb.example/2024/05/",
+    "    - shares 98% of the text with https://crumb.example/2024/05/rye",
+    "https://hub.example/rye",
+    "  - each of its aliases names an address other than its own",
+    "  alias https://a.example/rye",
+    "    - names https://hub.example/rye as canonical, and shares 100% of the text",
+  ]
+}
