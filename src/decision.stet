@@ -31,6 +31,7 @@ pub type Decision {
 
 pub fn decide(take pages: List<Page>, overlaps: Overlaps) -> Decision {
   claim identical(result.grouping.pages, old pages)
+  claim every id in 0..result.grouping.pages.size { not result.has_lost_to_list(id) }
 
   ids = List.filled_by(pages.size, id => id)
   verdicts = claims.weigh(pages)
@@ -53,6 +54,14 @@ pub fn decide(take pages: List<Page>, overlaps: Overlaps) -> Decision {
   for chosen in leaders { decision.restore_post(chosen) }
 
   decision
+}
+
+// It's a post that's an alias of a list, and has no believed claim on any page of their document.
+spec fn Decision.has_lost_to_list(self, id: PageId) -> Bool {
+  (some(page), some(chosen)) = (@grouping.pages.get(id), @grouping.chosen.get(id)) else return false
+  may_gain_address(page)
+    and @grouping.pages[chosen].only_lists_post
+    and not (@verdicts.get(id)?.target() is some(target) and @grouping.chosen.get(target) == chosen)
 }
 
 fn Decision.leaders(self) -> List<PageId> {
