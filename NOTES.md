@@ -56,7 +56,7 @@ None.
 - A claim is between two pages that are ruled apart if it names the other, or if a page with text reaches the other through notices. It gives no vote, and is neither right nor wrong in its site's record. If it also fails on its text or language, or its site would be careless without the `apart` lines, that's the explanation.
 - Another page's link still leads through a notice that's ruled apart from its target, and is tested against the text.
 - A claim on a third page is refused if that one's result already has a page that the claimant is ruled apart from. The explanation names that page, unless another there objects for another reason.
-- For rule 8's sake, a post keeps its address from a list if its `copy` is refused for the sake of another page in the target's result, or an `apart` turns its claim away there.
+- For rule 8's sake, a post keeps its address from a list if its link, redirect or `copy` is refused for the sake of another page in the target's result. So it does if it names one list, and the address would go to another that no copy's claims lead to.
 - A robots tag counts in the content too, unlike a canonical link. An `index` entry or tag doesn't cancel a `noindex`, and "noindex nofollow" with no comma is neither.
 - If a ruling moves an address and noindex moves it again, the winner's reason names the page that the ruling chose. A note of a broken loop stays with the page that first had it.
 - A notice that's shown as a result and says noindex gains `asks not to be indexed`, like any other page.

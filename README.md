@@ -117,10 +117,11 @@ The rules below are proved for every run that reaches its report, whatever the p
 | Notices aside, a page that quotes several posts stays apart from them, and from any page that doesn't quote just the same ones. A page that's counted as several `<article>`s always quotes several. | Telling teasers from quotes, and counting articles. |
 | No result shows two pages that one `apart` line names. | That no two pages are printed with the same address, which this proof assumes, and that a claim between pages that are ruled apart counts for nothing. |
 
-**An address moves only to a page that may have it.** These rules are each about one step. It's only tested that the two steps are run, in this order, and that earlier steps ignore `original`, `mirror` and noindex.
+**An address moves only to a page that may have it.** These rules are each about one step. It's only tested that the last two steps are run, in this order, and that earlier steps ignore `original`, `mirror` and noindex.
 
 | Proved | Only tested |
 |-|-|
+| Once pages are merged, a post is the alias of a page that only lists it only if it has a believed claim on a page in that result. | That a copy's claims lead to that very list, and that a list does get the address when they do. |
 | Applying `original` and `mirror` leaves the same pages together. It moves an address only to a page with a better standing, and never to a notice or to a page that only lists the post. | That the best page does get the address. |
 | Applying noindex leaves the same pages together, and changes nothing if no page says it. | |
 | It moves an address only from a page that says noindex, to a copy that doesn't, whose standing is no worse and which isn't a notice. If any such copy wasn't taken for a list, the address does move. | Which of several copies wins. |
@@ -145,7 +146,6 @@ It's also only tested which address wins in the first place, and that no crawl m
 - Two pages with the same text, `lang` and hreflang links are copies, if the links name only one of them, or call the other x-default. And any page's hreflang links, even on another host, can split a post from its print view.
 - Nothing in a crawl shows which site copied which. Without a canonical link to the original, a mirror may win. A mirror or a print view that names itself as canonical beats an original that names nothing. An `original` or `mirror` ruling settles that.
 - A list is only known for one if the post is on its host too. Otherwise its standing can gain it the address of a copy elsewhere. Any list that isn't known for one can also gain the address of a post that says noindex.
-- Where no ruling is the cause, a post can lose to its list if its own claim is refused for the sake of another page in the target's result. That's a known fault.
 - Only the saved HTML is read, so a noindex that was sent in an `X-Robots-Tag` header isn't seen.
 - A host name has to be in ASCII (`xn--…`), or its page is left out.
 - The crawl's text is held in memory. 52,000 pages of real manuals (670 MB) took about 3 minutes and 600 MB, and 100,000 generated ones 40 seconds and 1.4 GB. Time grows with the square of one document's copies, and with their length: 5,000 copies took 6 to 12 seconds for a page of 100 words, and 15 to 40 for one of 500. It also grows with the square of the pages that share a headline or all of their text, up to 90 seconds for 4,000, and with a title's length times its page's headings. 30,000 rulings made no measurable difference to 42,000 pages. But each page of an `apart` line names all the others, so one line of 3,000 pages took 600 MB and printed 200 MB.

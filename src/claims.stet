@@ -23,6 +23,19 @@ pub fn Verdict.target(self) -> PageId? {
   }
 }
 
+// Returns the pages that a page's believed claims lead to, as far as they stay in its document.
+pub fn follow(verdicts: [Verdict], document: Set<PageId>, start: PageId) -> Set<PageId> {
+  claim if verdicts.get(start) is some(verdict) and verdict.target() is none { result.is_empty() }
+
+  var reached = Set<PageId>(), at = start
+  while verdicts[at].target() is some(next) and document.has(next) and not reached.has(next) {
+    reached.add(next)
+    at = next
+  }
+
+  reached
+}
+
 pub fn weigh(pages: [Page]) -> List<Verdict> {
   var verdicts = List.filled_by(pages.size, id => weigh_one(pages, id))
   distrust_careless_sites(pages, edit verdicts)

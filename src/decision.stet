@@ -51,7 +51,13 @@ pub fn decide(take pages: List<Page>, overlaps: Overlaps) -> Decision {
   }
 
   leaders = decision.leaders()
-  for chosen in leaders { decision.restore_post(chosen) }
+  for at, chosen in leaders {
+    invariant every id, leader in decision.grouping.chosen {
+      leaders[at..].has(leader) or not decision.has_lost_to_list(id)
+    }
+
+    decision.restore_post(chosen)
+  }
 
   decision
 }
@@ -72,28 +78,36 @@ fn Decision.leaders(self) -> List<PageId> {
   ids.filter(id => @grouping.is_chosen(id))
 }
 
-// A post whose claim was turned away is placed late, and a list that shows it may be there first.
-// No ruling may cost a post its address in that way.
+// A post that has a claim is placed late, and a list that shows it may be there first. The list
+// keeps the address only if a post's claims lead to it, and no post's claim was turned away.
 fn Decision.restore_post(edit self, chosen: PageId) {
-  if not @grouping.pages[chosen].only_lists_post { return }
+  claim identical(@grouping.pages, old @grouping.pages)
+  claim every id, leader in old @grouping.chosen {
+    if leader == chosen {
+      not @has_lost_to_list(id)
+    } else {
+      @grouping.chosen.get(id) == leader
+        and @has_lost_to_list(id) == (old self).has_lost_to_list(id)
+    }
+  }
+
+  pages = @grouping.pages
+  if not pages[chosen].only_lists_post { return }
+  document = Set.of(@grouping.members[chosen])
   posts = @grouping.members[chosen].filter(id => {
-    not @grouping.pages[id].only_lists_post
-      and @placement(id) is :copy_of(_)
-      and @was_stranded_by_ruling(id)
+    not pages[id].only_lists_post and not pages[id].declared.is_notice
   })
 
-  post = @preference.best_first(posts).first() else return
+  is_named = posts.any(id => claims.follow(@verdicts, document, id).has(chosen))
+  rivals = posts.filter(id => not (is_named and @has_claim_within(id, chosen)))
+  post = @preference.best_first(rivals).first() else return
   @grouping.promote(post)
   @placements[post] = :over_list
   @placements[chosen] = :gave_way_to(post)
 }
 
-// Its claim was believed and then turned away, and a ruling either made it or stood in its way.
-fn Decision.was_stranded_by_ruling(self, id: PageId) -> Bool {
-  target = @verdicts[id].target() else return false
-  if @grouping.chosen[target] == @grouping.chosen[id] { return false }
-  @grouping.pages[id].ruled_target is not none
-    or @grouping.objection(id, target)?.difference == :ruled_apart
+fn Decision.has_claim_within(self, id: PageId, chosen: PageId) -> Bool {
+  @verdicts[id].target() is some(target) and @grouping.chosen[target] == chosen
 }
 
 // Gives each document's address to its page with the best standing.

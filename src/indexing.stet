@@ -53,22 +53,9 @@ pub fn stand_ins(
   document = Set.of(members)
   for post in members {
     if pages[post].declared.is_notice or pages[post].only_lists_post { continue }
-    named = follow_claims(verdicts, document, post)
+    named = claims.follow(verdicts, document, post)
     found.retain(id => not pages[id].only_lists_post or named.has(id))
   }
 
   found
-}
-
-// Returns the pages that a page's believed claims lead to, as far as they stay in its document.
-fn follow_claims(verdicts: [Verdict], document: Set<PageId>, start: PageId) -> Set<PageId> {
-  claim if verdicts.get(start) is some(verdict) and verdict.target() is none { result.is_empty() }
-
-  var reached = Set<PageId>(), at = start
-  while verdicts[at].target() is some(next) and document.has(next) and not reached.has(next) {
-    reached.add(next)
-    at = next
-  }
-
-  reached
 }
