@@ -393,3 +393,22 @@ test "two sites that use frames aren't copies of each other" {
   expect outline(pages)
     == ["https://ann.example/", "  - the only copy", "https://bob.example/", "  - the only copy"]
 }
+
+test "a post whose headline stands above its article keeps its print view, despite teasers" {
+  top = "<title>Sour rye</title><h1>Sour rye</h1>"
+  cards = """
+    <h2>You may also like</h2>
+    <article><h3>Porridge</h3><p>Toast rolled oats in butter until they smell of biscuits.</article>
+    <article><h3>Spelt rolls</h3><p>An old grain that rises fast and needs a gentle hand.</article>
+    """
+  expect outline([
+    at("/rye", "{top}<article><p>{dark_rye_text}</article>{cards}"),
+    at("/rye/print", "{canonical("https://crumb.example/rye")}{top}<p>{dark_rye_text}"),
+  ])
+    == [
+      "https://crumb.example/rye",
+      "  - each of its aliases names an address other than its own",
+      "  alias https://crumb.example/rye/print",
+      "    - names https://crumb.example/rye as canonical, and shares 87% of the text",
+    ]
+}
