@@ -41,6 +41,7 @@ None.
 - A page that has no `lang` and is missing from its own hreflang links may be a copy of the listed page that all of its canonical links name, if both have the same links, crawled or not and in any order. It stays apart from the other listed pages.
 - A copy of a page that has translations joins only the one that it names as canonical, or else the one that it's most like. If several are equally like it, it may join any.
 - A page quotes a post if it has 80% of its text, not counting the post's teasers, or its headline as a heading along with its first 10 words. Those may start at any paragraph within the post's first 30 words, or at its first of 10 words or more. On a page with the post's own name, only that last counts. Several equally prominent `<article>`s count as several posts too, unless the title repeats the headline, 70% of the words come before them, and they're less prominent than every heading from the headline to the text. A page of under 10 words is never quoted.
+- A headline also counts for the page's first `<article>` if it stands above it, whatever the title, and that has no heading before its first 10 words. Then 70% of the words must come before the next one, which needs a heading at its start or above it. That and the later articles' headings must be less prominent than every heading from the headline to the first article.
 - Two posts that begin alike are two quotes if the page has those words once for each, and either each has its own heading, or the page has all of the shorter and under 80% of that is in the longer. A post that only repeats its own first words doesn't quote two.
 - In finding a post's teasers, the name of the site or of a tag isn't another post's headline, if the page with that headline goes straight on to a post's. Where a page repeats its own headline above its text, the last of those gives its prominence.
 - A page that's like a post with teasers counts as one post even if it has several `<article>`s. The lesser `<article>`s that end a post are teasers for this, crawled or not. Being like another such copy isn't enough.

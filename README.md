@@ -138,6 +138,7 @@ It's also only tested which address wins in the first place, and that no crawl m
 - Pages that show the same words until their scripts run are still merged if those are over 50, if they're on different hosts, if their titles are the same or one has none, or if a title repeats a heading that both show, even the site's name. In turn, real copies of a short page are split if their titles differ and repeat no heading.
 - A wordless `<main>` still hides the post if it holds any element, or the next text isn't a heading. Menus, sidebars and the site's header are skipped in finding that text, so a heading in one of them never counts. With a refresh, that page can pass for a notice if the post has 50 words or fewer. So can one whose `<main>` has a few words, however long the post outside it is, since a notice in a site's layout looks just like that.
 - A post with teasers is still taken for a page that quotes several, and split from copies that aren't, if its title doesn't repeat its headline, or the teasers are as prominent as the headline or begin before 70% of its words, unless a copy with its headings meets the rule. In turn, a list can pass for one post if it has the title and headline of its long first post, or gives that post no heading, and the rest have lesser headings. An entry that's dropped as the site's template counts as none. And if a post with a single teaser misses the rule, a list of just those two posts looks like a copy of it. So can a list of two posts in a series, if the longer has teasers and each is titled with just the site's name.
+- If a post's headline stands above its `<article>`, and its teasers are `<article>`s too, it's still taken for a list where it has a list's markup: if its text begins under a subheading that's no more prominent than the teasers, or if no lesser heading is in or above the first teaser.
 - A print view with teasers, whose title doesn't repeat the headline, is still split from its post if it adds, loses or changes a heading, or shares under 90% of the text. That includes one that shows teasers that the post has in a sidebar. In turn, a tag page or another list with just the post's headings, as prominent, and 90% of its text becomes the post's alias, since a retitled print view looks just like that.
 - A post that quotes several others without their headlines is taken for a list. A list that gives a post only a summary, or a passage from its middle, doesn't quote it. So unless its entries are `<article>`s, it may join another post that it shows in full. So may a list of two posts that share half of their text, which count as one, or of two that begin alike, if it has their first words only once. And posts that share a whole first paragraph can be split from their print views, if only the posts and a list of them show the site's name as a heading.
 - A list can still win if the post's title doesn't repeat its headline, if the list's title does, if the post has the list's name as a heading between its headline and its text, or if the post's address has a word such as `print` or `tag` in it, other than in a last part that spells the headline. That leaves /lino-print-2, /lino-print/index.html and a post that's called just "Print". In turn, a print view at /rye-print doesn't look like one if its headline is "Rye (print)".

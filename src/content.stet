@@ -59,7 +59,8 @@ pub fn Content.of(markup: Markup) -> Content {
   headline_at = names_at.min_by(at => -lines[at].words.size)
   lead_in = if headline_at is some(at) { find_lead_in(lines[at..]) } else { List<Heading>() }
   has_titled_headline = headline_at is some(at) and has_run(title, lines[at].words)
-  ends_with_articles = has_titled_headline and outranks_articles(lead_in, lines, markup.blocks)
+  ends_with_articles = (has_titled_headline and outranks_articles(lead_in, lines, markup.blocks))
+    or (headline_at is some(at) and heads_first_article(at, lines, markup.blocks))
   Content {
     word_count: text.size,
     char_count: markup.blocks.sum(block => block.text.char_count()),
@@ -157,10 +158,34 @@ fn count_articles(blocks: [Block]) -> Int {
 fn outranks_articles(lead_in: [Heading], lines: [Line], blocks: [Block]) -> Bool {
   first = lines.first_where(line => blocks[line.block].article is not none) else return false
   lowest = lead_in.map(heading => heading.level).max() else panic("the headline leads in")
+  comes_late(first, lines) and has_only_lesser_articles(blocks, lowest)
+}
+
+// A post's headline may stand above its article, which then has no heading over its text. The next
+// article needs a lesser one, inside it or above it, or the two may be a list's entries.
+fn heads_first_article(headline_at: Int, lines: [Line], blocks: [Block]) -> Bool {
+  articles = lines.map(line => blocks[line.block].article)
+  start = articles.find_where(article => article is not none) else return false
+  if start <= headline_at or not find_lead_in(lines[start..]).is_empty() { return false }
+  end = start + articles.count(article => article == articles[start])
+  next = end + (articles[end..].find_where(article => article is not none) else return false)
+
+  lowest = lines[headline_at..start].filter_map(line => line.heading).max()
+    else panic("the headline is a heading")
+  above = lines[end..next].filter_map(line => line.heading).last()
+  label = find_lead_in(lines[next..]).first()?.level else above
+  label is some(level)
+    and level > lowest
+    and comes_late(lines[next], lines)
+    and has_only_lesser_articles(blocks[lines[next].block..], lowest)
+}
+
+fn comes_late(first: Line, lines: [Line]) -> Bool {
   100 * first.words_before >= own_percent * lines.sum(line => line.words.size)
-    and not blocks.any(
-      block => block.article is not none and block.heading is some(level) and level <= lowest
-    )
+}
+
+fn has_only_lesser_articles(blocks: [Block], level: HeadingLevel) -> Bool {
+  not blocks.any(block => block.article is not none and block.heading is some(own) and own <= level)
 }
 
 // Returns the headings that the title repeats, or else the first at the top level. The longest of
