@@ -23,6 +23,7 @@ None.
 - A page is read as UTF-16 if it has that byte-order mark, as UTF-8 if it's valid, and otherwise in its declared charset or Windows-1252.
 - Text and tags inside `<noscript>`, `<noframes>`, `<noembed>`, `<textarea>`, `<template>`, `<iframe>` and `<svg>` aren't the page's own, so a refresh there is ignored. A comment that never ends takes the rest of the page.
 - If a page has a `<main>` or a `role="main"`, only the text in it counts. But one with no element or text in it is ignored, if the page's next text is a heading, skipping menus, sidebars and the site's header. Case and punctuation never count.
+- In Thai, Lao, Khmer and Burmese, marks and digits count as letters, and a tie goes to the earlier letter. A run ends only at a word in another script, and no new word starts within two letters of either end.
 - A `<header>` is dropped as the site's, unless it's in a `<main>`, an `<article>`, a `<section>`, or an element named `post` or `entry`.
 - A template's text is on over half of a host's distinct pages, or on a quarter if that's at least ten. A post's headline above that post's first 10 words is never dropped as template, unless those words are too. A page on any host also loses the template text that it shares with another page, if it has that page's longest passage of its own, in the same place.
 - Two pages aren't merged, even by a claim, if each has a heading that its title repeats and the other lacks, and that was dropped in a menu, a sidebar, the template or the unlabeled text outside `<main>`, which had over 30% of the characters that it and the kept text have together. They may be different posts. Between hosts, this holds only if neither has a headline left.

@@ -71,6 +71,8 @@ If there's no such copy, the page keeps its address and gains a second reason, `
 
 Python's html.parser reads each page, in a sandbox. Menus, sidebars, comments and the site's template are dropped, and what's left is compared by its three-word phrases. Comments are known by the class or id `comments`, `commentlist`, `comment-list` or `comments-area`. Under any other name they count as text, and that includes a bare `comment`, since a forum's threads are made of those.
 
+Thai, Lao, Khmer and Burmese don't show where their words end. So in a run of their letters, a word starts at each letter that comes first, in Unicode's order, among the five around it. That makes about one word in five letters, wherever the spaces and paragraphs fall. Titles, headings and addresses are still matched letter by letter. In Chinese and Japanese, each character counts as a word.
+
 A canonical link or a refresh redirect is a *claim*, which lowers the share of text that two pages need in common:
 
 | | With a claim | Without |
@@ -147,6 +149,7 @@ It's also only tested which address wins in the first place, and that no crawl m
 - Two pages with the same text, `lang` and hreflang links are copies, if the links name only one of them, or call the other x-default. And any page's hreflang links, even on another host, can split a post from its print view.
 - Nothing in a crawl shows which site copied which. Without a canonical link to the original, a mirror may win. A mirror or a print view that names itself as canonical beats an original that names nothing. An `original` or `mirror` ruling settles that.
 - A list is only known for one if the post is on its host too. Otherwise its standing can gain it the address of a copy elsewhere. Any list that isn't known for one can also gain the address of a post that says noindex.
+- Words in Thai, Lao, Khmer and Burmese aren't the real ones, so their count is an estimate. In Thai, Khmer and Burmese software messages it was 10 to 20% above that of the English on average, and no Lao prose was at hand to try. A short text can be off by half, and land on the other side of a limit such as 10 or 50 words. A run that only repeats one letter is one word.
 - Only the saved HTML is read, so a noindex that was sent in an `X-Robots-Tag` header isn't seen.
 - A host name has to be in ASCII (`xn--…`), or its page is left out.
 - The crawl's text is held in memory. 52,000 pages of real manuals (670 MB) took about 3 minutes and 600 MB, and 100,000 generated ones 40 seconds and 1.4 GB. Time grows with the square of one document's copies, and with their length: 5,000 copies took 6 to 12 seconds for a page of 100 words, and 15 to 40 for one of 500. It also grows with the square of the pages that share a headline or all of their text, up to 90 seconds for 4,000, and with a title's length times its page's headings. 30,000 rulings made no measurable difference to 42,000 pages. But each page of an `apart` line names all the others, so one line of 3,000 pages took 600 MB and printed 200 MB.

@@ -1,5 +1,5 @@
 // What a page says, in the form in which pages are compared.
-import ./phrases { Phrases, words }
+import ./phrases { Phrases, spelling, words_from }
 import ./reader { Block, Dropped, HeadingLevel, Markup }
 import ./sameness { claimed_percent }
 import ./teasers { own_percent }
@@ -11,7 +11,7 @@ const max_byline_words = 30
 const max_notice_chars = 300  // This is about 50 words.
 
 // What a copy may add to a headline, as in "Rye (print view)".
-const view_words = words("print printable printer friendly view version mirror cached")
+const view_words = spelling("print printable printer friendly view version mirror cached")
 
 pub data Content {
   word_count: Size,
@@ -32,7 +32,14 @@ pub data Content {
   before_teasers: Phrases? = none,
 }
 
-pub data Heading { text: Text, words: List<u64>, level: HeadingLevel, words_before: Size }
+// A heading's `words` are its spelling, as are a title's.
+pub data Heading {
+  block: Size,
+  text: Text,
+  words: List<u64>,
+  level: HeadingLevel,
+  words_before: Size,
+}
 
 // The words with which an excerpt may begin, from the start of a paragraph.
 pub data Opening { phrases: Phrases, is_first_telling: Bool }
@@ -40,9 +47,19 @@ pub data Opening { phrases: Phrases, is_first_telling: Bool }
 // A part that was dropped, and may have been a post. Its `headlines` are in the page's title too.
 pub data Loss { hash: u64, char_count: Size, headlines: List<List<u64>> }
 
-data Line { block: Size, text: Str, words: List<u64>, heading: HeadingLevel?, words_before: Size }
+data Line {
+  block: Size,
+  text: Str,
+  spelling: List<u64>,
+  word_count: Size,
+  heading: HeadingLevel?,
+  words_before: Size,
+}
 
-pub fn words_in(blocks: [Block]) -> List<u64> { blocks.flat_map(block => words(block.text)) }
+// Words run on from block to block, so that a copy may divide its paragraphs differently.
+pub fn words_in(blocks: [Block]) -> List<u64> {
+  words_from(blocks.flat_map(block => spelling(block.text)))
+}
 
 pub fn Content.of(markup: Markup) -> Content {
   // All of the text that was kept is compared.
@@ -51,14 +68,14 @@ pub fn Content.of(markup: Markup) -> Content {
 
   claim result.before_teasers is none
 
-  title = words(markup.title)
+  title = spelling(markup.title)
   plain_title = without_view_words(title)
   lines = lines_of(markup.blocks)
-  text = lines.flat_map(line => line.words)
+  text = words_from(lines.flat_map(line => line.spelling))
   names_at = find_names(title, lines)
-  headline_at = names_at.min_by(at => -lines[at].words.size)
+  headline_at = names_at.min_by(at => (-lines[at].word_count, -lines[at].spelling.size))
   lead_in = if headline_at is some(at) { find_lead_in(lines[at..]) } else { List<Heading>() }
-  has_titled_headline = headline_at is some(at) and has_run(title, lines[at].words)
+  has_titled_headline = headline_at is some(at) and has_run(title, lines[at].spelling)
   ends_with_articles = (has_titled_headline and outranks_articles(lead_in, lines, markup.blocks))
     or (headline_at is some(at) and heads_first_article(at, lines, markup.blocks))
   Content {
@@ -67,7 +84,7 @@ pub fn Content.of(markup: Markup) -> Content {
     phrases: Phrases.of(text),
     title: plain_title,
     headings: lines.filter_map(line => line.as_heading()),
-    headline: headline_at.map(at => without_view_words(lines[at].words)),
+    headline: headline_at.map(at => without_view_words(lines[at].spelling)),
     lead_in,
     names: names_at.map(at => lines[at].text),
     openings: if headline_at is some(at) {
@@ -82,20 +99,23 @@ pub fn Content.of(markup: Markup) -> Content {
 }
 
 fn lines_of(blocks: [Block]) -> List<Line> {
-  claim result.flat_map(line => line.words) == blocks.flat_map(block => words(block.text))
+  claim result.flat_map(line => line.spelling) == blocks.flat_map(block => spelling(block.text))
 
   var lines = List<Line>(), words_before: Size = 0
   for at, block in blocks {
+    spelled = spelling(block.text)
+    word_count = words_from(spelled).size
     line = Line {
       block: at,
       text: block.text,
-      words: words(block.text),
+      spelling: spelled,
+      word_count,
       heading: block.heading,
       words_before,
     }
 
-    words_before += line.words.size
-    if not line.words.is_empty() { lines.push(line) }
+    words_before += word_count
+    if not line.spelling.is_empty() { lines.push(line) }
   }
 
   lines
@@ -103,7 +123,13 @@ fn lines_of(blocks: [Block]) -> List<Line> {
 
 fn Line.as_heading(self) -> Heading? {
   level = try @heading
-  Heading { text: @text, words: without_view_words(@words), level, words_before: @words_before }
+  Heading {
+    block: @block,
+    text: @text,
+    words: without_view_words(@spelling),
+    level,
+    words_before: @words_before,
+  }
 }
 
 fn without_view_words(heading: [u64]) -> List<u64> {
@@ -116,7 +142,7 @@ fn find_lead_in(lines: [Line]) -> List<Heading> {
     if line.as_heading() is some(heading) {
       lead_in.push(heading)
     } else {
-      word_count += line.words.size
+      word_count += line.word_count
       if word_count >= telling_words { break }
     }
   }
@@ -127,21 +153,22 @@ fn find_lead_in(lines: [Line]) -> List<Heading> {
 // A post may really begin at any paragraph that a byline could precede, or at its first telling
 // one.
 pub fn openings_of(blocks: [Block]) -> List<Opening> {
-  var text = List<u64>(), starts = List<Size>(), telling_at: Size? = none
+  var text = List<u64>(), word_count = 0, starts = List<Size>(), telling_at: Size? = none
   for block in blocks {
-    if telling_at is not none and text.size >= max_byline_words + telling_words { break }
+    if telling_at is not none and word_count >= max_byline_words + telling_words { break }
     if block.heading is not none { continue }
-    paragraph = words(block.text)
-    if telling_at is none and paragraph.size >= telling_words { telling_at = text.size }
-    if text.size <= max_byline_words or text.size == telling_at { starts.push_unique(text.size) }
+    paragraph = spelling(block.text)
+    paragraph_words = words_from(paragraph).size
+    if telling_at is none and paragraph_words >= telling_words { telling_at = text.size }
+    if word_count <= max_byline_words or text.size == telling_at { starts.push_unique(text.size) }
     text.extend(paragraph)
+    word_count += paragraph_words
   }
 
-  starts.filter(at => at + telling_words <= text.size).map(at => {
-    Opening {
-      phrases: Phrases.of(text[at..at + telling_words]),
-      is_first_telling: at == telling_at,
-    }
+  starts.filter_map(at => {
+    rest = words_from(text[at..])
+    if rest.size < telling_words { return none }
+    Opening { phrases: Phrases.of(rest[..telling_words]), is_first_telling: at == telling_at }
   })
 }
 
@@ -181,7 +208,7 @@ fn heads_first_article(headline_at: Int, lines: [Line], blocks: [Block]) -> Bool
 }
 
 fn comes_late(first: Line, lines: [Line]) -> Bool {
-  100 * first.words_before >= own_percent * lines.sum(line => line.words.size)
+  100 * first.words_before >= own_percent * lines.sum(line => line.word_count)
 }
 
 fn has_only_lesser_articles(blocks: [Block], level: HeadingLevel) -> Bool {
@@ -192,19 +219,19 @@ fn has_only_lesser_articles(blocks: [Block], level: HeadingLevel) -> Bool {
 // them is the headline.
 fn find_names(title: [u64], lines: [Line]) -> List<Int> {
   headings = List.filled_by(lines.size, at => at).filter(at => lines[at].may_be_headline())
-  in_title = headings.filter(at => has_run(title, lines[at].words))
+  in_title = headings.filter(at => has_run(title, lines[at].spelling))
   if not in_title.is_empty() { return in_title }
   top = headings.min_by(at => lines[at].heading else panic("only headings were kept"))
   if top is some(at) { [at] } else { [] }
 }
 
 fn Line.may_be_headline(self) -> Bool {
-  @heading is not none and not without_view_words(@words).is_empty()
+  @heading is not none and not without_view_words(@spelling).is_empty()
 }
 
 fn Loss.of(dropped: Dropped, title: [u64]) -> Loss {
   headlines = dropped.headings
-    .map(heading => without_view_words(words(heading)))
+    .map(heading => without_view_words(spelling(heading)))
     .filter(heading => not heading.is_empty() and has_run(title, heading))
   Loss { hash: dropped.hash, char_count: dropped.char_count, headlines }
 }
@@ -225,7 +252,7 @@ pub fn Content.has_heading(self, heading: [u64]) -> Bool {
 
 pub fn Content.names_shown_by(self, other: Content) -> List<Text> {
   shown = Set.of(other.headings.map(heading => heading.words))
-  @names.filter(name => shown.has(without_view_words(words(name))))
+  @names.filter(name => shown.has(without_view_words(spelling(name))))
 }
 
 pub fn Content.title_repeats(self, heading: [u64]) -> Bool { has_run(@title, heading) }

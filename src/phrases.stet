@@ -11,7 +11,11 @@ pub type Phrases { pub readonly hashes: List<u64> }
   claim @hashes.strictly_sorted((a, b) => a < b)
 
 // Returns a hash of each word, whatever its case and the punctuation around it.
-pub fn words(text: Str) -> List<u64> {
+pub fn words(text: Str) -> List<u64> { words_from(spelling(text)) }
+
+// Returns the same, but with the code of each letter where an alphabet doesn't show its words'
+// ends. Titles and headings are compared like this, since one may begin anywhere in another.
+pub fn spelling(text: Str) -> List<u64> {
   folded = if text.is_ascii() { text.lower_ascii() } else { unicode.fold_full(unicode.nfkc(text)) }
   var found = List<u64>(), word = ""
   for char in folded.chars {
@@ -22,6 +26,10 @@ pub fn words(text: Str) -> List<u64> {
         end_word(edit word, edit found)
         word.push_char(char)
         end_word(edit word, edit found)
+      }
+      :unspaced_letter => {
+        end_word(edit word, edit found)
+        found.push(u64(Int(char)))
       }
       :invisible => {}
     }
@@ -36,7 +44,7 @@ fn end_word(edit word: Text, edit found: List<u64>) {
   word.clear()
 }
 
-type Role = part_of_word | whole_word | separator | invisible
+type Role = part_of_word | whole_word | unspaced_letter | separator | invisible
 
 fn role_of(char: Char) -> Role {
   if Int(char) < 128 {
@@ -48,11 +56,38 @@ fn role_of(char: Char) -> Role {
   if not is_letter_mark_or_number { return :separator }
 
   match unicode.script(char) {
-    // These scripts put no spaces between words, so each character counts as one.
-    :han | :hiragana | :katakana | :thai | :lao | :khmer | :myanmar => :whole_word
+    // These scripts put no spaces between words. In the first three, a character counts as one.
+    :han | :hiragana | :katakana => :whole_word
+    :thai | :lao | :khmer | :myanmar => :unspaced_letter
     else => :part_of_word
   }
 }
+
+// Joins a spelling's letters into words.
+pub fn words_from(spelled: [u64]) -> List<u64> {
+  var found = List<u64>()
+  for at, part in spelled {
+    if starts_word(spelled, at) {
+      found.push(part)
+    } else {
+      found[found.size - 1] = splitmix.mix(found[found.size - 1]) ^ part
+    }
+  }
+
+  found
+}
+
+// In a run of letters, a word starts at each that comes first in the alphabet among the five around
+// it. That's one in five, as in a real text, and an edit moves only the starts that are beside it.
+fn starts_word(spelled: [u64], at: Int) -> Bool {
+  if at == 0 or not is_letter(spelled[at]) or not is_letter(spelled[at - 1]) { return true }
+  if at < 2 or at + 2 >= spelled.size { return false }
+  around = spelled[at - 2..=at + 2]
+  around.all(part => is_letter(part)) and around.find_min_by(letter => letter) == 2
+}
+
+// A word's hash is as good as never this small.
+fn is_letter(part: u64) -> Bool { part <= 0x10ffff }
 
 // A text that's too short to have a phrase counts as one, unless it's empty.
 pub fn Phrases.of(text: [u64]) -> Phrases {

@@ -53,3 +53,11 @@ test "a phrase that's crossed off counts only as often as it's left" {
   expect refrain(wanted).is_within_rest(refrain(in_whole), refrain(in_part), 100)
     == (in_whole - in_part >= wanted)
 }
+
+test "in Thai, a word starts at each letter that comes first among the five around it" {
+  expect words("กำลังโหลด กรุณารอสักครู่")
+    == ["กำลั", "งโหลด", "กรุ", "ณารอสั", "กครู่"].flat_map(word => words(word))
+  expect words("กำลังโหลด กรุณารอสักครู่").size == 5
+  expect words("ขาย 2 bread ขาย").size == 4
+  expect words("ตลาด") != words("ลตาด")
+}

@@ -3,7 +3,7 @@ import ./address { Address }
 import ./chains { End }
 import ./claims { Verdict }
 import ./page { Page, PageId }
-import ./phrases { words }
+import ./phrases { spelling }
 
 // The first of these on which two pages differ decides between them.
 pub table Merit | explanation: Str {
@@ -69,9 +69,9 @@ fn count_signs(text: Str) -> Int {
 
 // "Ann's" may be spelled ann-s or anns.
 fn spells_one_of(slug: Str, names: [Text]) -> Bool {
-  spelled = words(slug.percent_decode() else return false)
+  spelled = spelling(slug.percent_decode() else return false)
   names.any(name => {
-    spelled == words(name) or spelled == words(name.replace("'", "").replace("’", ""))
+    spelled == spelling(name) or spelled == spelling(name.replace("'", "").replace("’", ""))
   })
 }
 

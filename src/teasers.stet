@@ -18,9 +18,8 @@ pub fn mark(edit contents: [Content], saved: [SavedPage]) {
 
   headlines = Headlines.of(contents)
   for id in 0..contents.size {
-    own_words = find_start(contents[id], headlines, contents) else continue
-    text = words_in(saved[id].markup.blocks)
-    contents[id].before_teasers = Phrases.of(text[..own_words])
+    start = find_start(contents[id], headlines, contents) else continue
+    contents[id].before_teasers = Phrases.of(words_in(saved[id].markup.blocks[..start]))
   }
 
   for (id, post) in find_retitled(contents, post => post.before_teasers is not none) {
@@ -70,7 +69,7 @@ fn outline(page: Content) -> List<(List<u64>, HeadingLevel)> {
   page.headings.map(heading => (heading.words, heading.level))
 }
 
-// Returns how many words come before the teasers, or none unless the page is one post with teasers.
+// Returns the block at which the teasers begin, or none unless the page is one post with teasers.
 fn find_start(page: Content, headlines: Headlines, contents: [Content]) -> Size? {
   if not page.title_repeats(try page.headline) or page.article_count >= 2 { return none }
 
@@ -82,9 +81,13 @@ fn find_start(page: Content, headlines: Headlines, contents: [Content]) -> Size?
     not is_own and headlines.names_other_post(heading, page, contents)
   })
 
-  start = (try teasers.first()).words_before
+  first = try teasers.first()
   are_lesser = teasers.all(teaser => teaser.level > own.level)
-  if are_lesser and 100 * start >= own_percent * page.word_count { start } else { none }
+  if are_lesser and 100 * first.words_before >= own_percent * page.word_count {
+    first.block
+  } else {
+    none
+  }
 }
 
 // The pages that have each headline.
