@@ -152,4 +152,17 @@ It's also only tested which address wins in the first place, and that no crawl m
 - Words in Thai, Lao, Khmer and Burmese aren't the real ones, so their count is an estimate. In Thai, Khmer and Burmese software messages it was 10 to 20% above that of the English on average, and no Lao prose was at hand to try. A short text can be off by half, and land on the other side of a limit such as 10 or 50 words. A run that only repeats one letter is one word.
 - Only the saved HTML is read, so a noindex that was sent in an `X-Robots-Tag` header isn't seen.
 - A host name has to be in ASCII (`xn--…`), or its page is left out.
+- Fallback text in `<video>`, `<audio>`, `<canvas>` or `<object>` counts as the page's own.
 - The crawl's text is held in memory. 52,000 pages of real manuals (670 MB) took about 3 minutes and 600 MB, and 100,000 generated ones 40 seconds and 1.4 GB. Time grows with the square of one document's copies, and with their length: 5,000 copies took 6 to 12 seconds for a page of 100 words, and 15 to 40 for one of 500. It also grows with the square of the pages that share a headline or all of their text, up to 90 seconds for 4,000, and with a title's length times its page's headings. 30,000 rulings made no measurable difference to 42,000 pages. But each page of an `apart` line names all the others, so one line of 3,000 pages took 600 MB and printed 200 MB.
+
+These are known bugs. [REVIEWS.md](REVIEWS.md) has an input for each.
+
+- A tag that's only text, in `<title>`, `<textarea>` or `<xmp>`, is obeyed. It can hide a post, make it pass for a notice, or say noindex.
+- An `<svg>` that isn't closed takes the rest of the page, so a post with a refresh can pass for a notice.
+- A labeled sidebar counts as text if its optional end tag, such as `</td>`, is left out.
+- `role="main"` and `id="comments"` are missed on elements such as `<span>` and `<app-post>`, and the latter also beside a class such as `wrapper`.
+- A charset is ignored if it's called `windows-874`, `Windows-31J` or `x-sjis`, or is only in an XML declaration.
+- A few words of Chinese or Japanese can count as 10, so two sites that only say "Loading, please wait" in Chinese are merged.
+- A post that includes one other page's text, such as its author's biography, is split from a copy that leaves it out.
+- A page's old address is called its translation, and stays a result, if an hreflang link still names it, as `en` where the page is `en-US`.
+- One page that lists a whole blog makes the run slow, by the square of the posts: 141 seconds for 5,000, where it's 2 without that page.
