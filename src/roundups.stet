@@ -197,17 +197,20 @@ fn Quote.passages(self, contents: [Content]) -> List<read Phrases> {
 fn Quote.headings(self, contents: [Content]) -> [Heading] {
   post = contents[@source]
   if @extent == :teaser { return post.lead_in }
-  post.headings[
-    ..post.headings.partition_point(heading => heading.words_before < @text(contents).count())
-  ]
+  end = post.headings.partition_point(heading => heading.words_before < @text(contents).count())
+  post.headings[..end]
 }
 
 // A post may repeat its own first words, and then that's no sign of a second post. So the two need
 // a heading each, or else the page has all of the other, which is more than an excerpt of this one.
 fn Quote.is_other_entry_than(self, other: Quote, page: Content, contents: [Content]) -> Bool {
+  post = contents[@source]
   neighbor = contents[other.source]
-  if has_own_heading(contents[@source], neighbor.lead_in, page)
-      and has_own_heading(neighbor, @headings(contents), page) {
+  if has_own_heading(post, neighbor.lead_in) and has_own_heading(neighbor, @headings(contents)) {
+    return true
+  }
+
+  if post.headline == neighbor.headline and post.lead_in.any(own => has_twice(page, own.words)) {
     return true
   }
 
@@ -215,14 +218,14 @@ fn Quote.is_other_entry_than(self, other: Quote, page: Content, contents: [Conte
     and other.text(contents).is_within(page.phrases, copy_percent)
 }
 
-// Returns true if a heading above the post's text isn't `taken` by another post, or is on the page
-// twice.
-fn has_own_heading(post: Content, taken: [Heading], page: Content) -> Bool {
+// Returns true if a heading above the post's text isn't among those `taken` by another post.
+fn has_own_heading(post: Content, taken: [Heading]) -> Bool {
   post.lead_in.any(own => not taken.any(heading => heading.words == own.words))
-    or post.lead_in.any(own => {
-      page.headings.find_where(heading => heading.words == own.words)
-        != page.headings.find_last_where(heading => heading.words == own.words)
-    })
+}
+
+fn has_twice(page: Content, words: [u64]) -> Bool {
+  page.headings.find_where(heading => heading.words == words)
+    != page.headings.find_last_where(heading => heading.words == words)
 }
 
 // A post may have another's opening further down, with no heading, to suggest it. A page that gives

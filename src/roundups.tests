@@ -309,3 +309,12 @@ test "a list stays apart from a post with teasers, though all of the posts begin
     saved("//mirror.example/rye", rye),
   ]).has("/")
 }
+
+test "a post that ends with a teaser for itself doesn't quote two posts" {
+  latest = "<h3>On rye</h3>{prose("rye", 20)}"
+  expect results([
+    saved("//planet.example/", "<h1>Crumb</h1>{post("rye", 20)}"),
+    saved("/rye", "<title>On rye</title><h1>Crumb</h1>{post("rye", 300)}{latest}"),
+    saved("/rye/print", "<title>On rye</title>{post("rye", 300)}"),
+  ]).has("/rye /rye/print")
+}
