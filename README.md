@@ -63,7 +63,7 @@ In a last step, after your rulings, a result whose page says noindex passes its 
       alias https://crumb.example/rye/print
         - shares 100% of the text with https://crumb.example/rye
 
-The copy's standing must be no worse, and the usual preferences choose among several. A notice is no copy. A page that only lists the post gains the address only if the believed claims of every copy in the result, other lists aside, lead to it. Other pages' reasons still name the old page, as when a ruling moves an address.
+The copy's standing must be no worse, and the usual preferences choose among several. A notice is no copy. A page that only lists the post gains the address only if the believed claims of every copy in the result, other lists aside, lead to it. As when a ruling moves an address, other pages' reasons still name the old page, but "the posts that it quotes" are named by their final addresses.
 
 If there's no such copy, the page keeps its address and gains a second reason, `asks not to be indexed`. An alias never does. Both reasons have the code `noindex`.
 
@@ -84,7 +84,7 @@ Only a *notice*, which redirects and says little more than "moved", is taken at 
 
 Two pages of at most 50 words on one host also stay apart if their titles differ, unless either title repeats a heading that both show. That tells apart the pages of a site that's built by scripts.
 
-A page that quotes several posts is kept apart from them, even if they begin with the same sentence. But a post that ends with teasers, as under "You may also like", is one post if its title repeats its headline, each of its other headings that is another post's headline is less prominent, and at least 70% of its words come before the first of those. Its teasers still count as text. A page with any title is one post too, if it shares at least 90% of the text with such a post, and has the same headings in the same order and prominence.
+A page that quotes several posts is kept apart from them, even if they begin with the same sentence, and can be a copy only of a page that quotes the same ones. But a post that ends with teasers, as under "You may also like", is one post if its title repeats its headline, each of its other headings that is another post's headline is less prominent, and at least 70% of its words come before the first of those. Its teasers still count as text. A page with any title is one post too, if it shares at least 90% of the text with such a post, and has the same headings in the same order and prominence.
 
 Among copies, it chooses the page that the believed claims lead to, then one that doesn't only list the post, and then the one that most copies name. After that it prefers an address that doesn't look like a print view, tag page or mirror, one with no query, https, and the shortest. /lino-print doesn't look like a print view if its headline is "Lino print".
 
@@ -155,7 +155,7 @@ It's also only tested which address wins in the first place, and that no crawl m
 - Fallback text in `<video>`, `<audio>`, `<canvas>` or `<object>` counts as the page's own.
 - The crawl's text is held in memory. 52,000 pages of real manuals (670 MB) took about 3 minutes and 600 MB, and 100,000 generated ones 40 seconds and 1.4 GB. Time grows with the square of one document's copies, and with their length: 5,000 copies took 6 to 12 seconds for a page of 100 words, and 15 to 40 for one of 500. It also grows with the square of the pages that share a headline or all of their text, up to 90 seconds for 4,000, and with a title's length times its page's headings. 30,000 rulings made no measurable difference to 42,000 pages. But each page of an `apart` line names all the others, so one line of 3,000 pages took 600 MB and printed 200 MB.
 
-These are known bugs. [REVIEWS.md](REVIEWS.md) has an input for each.
+These are known bugs.
 
 - A tag that's only text, in `<title>`, `<textarea>` or `<xmp>`, is obeyed. It can hide a post, make it pass for a notice, or say noindex.
 - An `<svg>` that isn't closed takes the rest of the page, so a post with a refresh can pass for a notice.
