@@ -6,7 +6,8 @@ import xxh
 
 const words_in_phrase = 3
 
-// Each phrase is kept as a 64-bit hash.
+// Each phrase is kept as a 64-bit hash. Its repeats take the numbers after that, so a text that has
+// it three times has its hash, the hash + 1 and the hash + 2.
 pub type Phrases { pub readonly hashes: List<u64> }
   claim @hashes.strictly_sorted((a, b) => a < b)
 
@@ -97,6 +98,7 @@ pub fn Phrases.of(text: [u64]) -> Phrases {
   phrases.sort()
 
   // Each repeat of a phrase gets its own hash, so that a refrain or a table counts for its length.
+  // `is_within_rest` needs those to be consecutive.
   var hashes = List<u64>(), repeats: u64 = 0
   for at, phrase in phrases {
     repeats = if at > 0 and phrases[at - 1] == phrase { repeats + 1 } else { 0 }
@@ -159,7 +161,8 @@ pub fn Phrases.is_within(self, other: Phrases, percent: Int) -> Bool {
 }
 
 // Returns true if `whole` still has at least `percent` of this one's phrases, once those of `part`
-// are crossed off.
+// are crossed off. This relies on repeats having consecutive hashes: if `part` has a phrase n
+// times, what's left of it in `whole` starts at its hash + n.
 pub fn Phrases.is_within_rest(self, whole: Phrases, part: Phrases, percent: Int) -> Bool {
   var found = 0, crossed_off: u64 = 0
   for at, hash in @hashes {

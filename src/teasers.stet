@@ -4,8 +4,8 @@ import ./content { Content, Heading, words_in }
 import ./crawl { SavedPage }
 import ./page { PageId }
 import ./phrases { Phrases, words }
+import ./quotes { same_post_percent }
 import ./reader { HeadingLevel }
-import ./roundups { same_post_percent }
 
 // At least this share of a post's words comes before its teasers.
 pub const own_percent = 70
