@@ -1,5 +1,6 @@
 // Weighs what each page claims about its preferred address against the content.
 import ./declarations { Link }
+import ./losses { lost_own_post }
 import ./page { Page, PageId }
 import ./sameness { Difference }
 
@@ -89,8 +90,8 @@ fn barred_target(pages: [Page], id: PageId) -> PageId? {
 
 // A page may seem to have no text only because its post was mistaken for a sidebar.
 fn weigh_notice(pages: [Page], id: PageId, target: PageId) -> Verdict {
-  may_be_post = not pages[id].declared.says_moved
-    and pages[id].content.lost_other_post_than(pages[target].content)
+  may_be_post =
+    not pages[id].declared.says_moved and lost_own_post(pages[id].content, pages[target].content)
   if may_be_post { :refuted(target, :too_little_text) } else { :moved(target) }
 }
 

@@ -1,14 +1,13 @@
 // What a page says, in the form in which pages are compared.
+import ./losses { Loss }
 import ./phrases { Phrases, spelling, words_from }
-import ./reader { Block, Dropped, HeadingLevel, Markup }
-import ./sameness { claimed_percent }
+import ./reader { Block, HeadingLevel, Markup }
 import ./teasers { own_percent }
 
 // Less text than this, such as "Loading" or "Photo", says nothing about which page it's from.
 pub const telling_words = 10
 
 const max_byline_words = 30
-const max_notice_chars = 300  // This is about 50 words.
 
 // What a copy may add to a headline, as in "Rye (print view)".
 const view_words = spelling("print printable printer friendly view version mirror cached")
@@ -43,9 +42,6 @@ pub data Heading {
 
 // The words with which an excerpt may begin, from the start of a paragraph.
 pub data Opening { phrases: Phrases, is_first_telling: Bool }
-
-// A part that was dropped, and may have been a post. Its `headlines` are in the page's title too.
-pub data Loss { hash: u64, char_count: Size, headlines: List<List<u64>> }
 
 data Line {
   block: Size,
@@ -132,7 +128,7 @@ fn Line.as_heading(self) -> Heading? {
   }
 }
 
-fn without_view_words(heading: [u64]) -> List<u64> {
+pub fn without_view_words(heading: [u64]) -> List<u64> {
   heading.filter(word => not view_words.has(word))
 }
 
@@ -229,14 +225,7 @@ fn Line.may_be_headline(self) -> Bool {
   @heading is not none and not without_view_words(@spelling).is_empty()
 }
 
-fn Loss.of(dropped: Dropped, title: [u64]) -> Loss {
-  headlines = dropped.headings
-    .map(heading => without_view_words(spelling(heading)))
-    .filter(heading => not heading.is_empty() and has_run(title, heading))
-  Loss { hash: dropped.hash, char_count: dropped.char_count, headlines }
-}
-
-fn has_run(text: [u64], run: [u64]) -> Bool {
+pub fn has_run(text: [u64], run: [u64]) -> Bool {
   for at in 0..text.size - run.size + 1 {
     if text[at..at + run.size] == run { return true }
   }
@@ -261,72 +250,4 @@ pub fn Content.title_repeats(self, heading: [u64]) -> Bool { has_run(@title, hea
 pub fn Content.is_named(self, name: [u64]) -> Bool {
   @title_repeats(name)
     or (@headline == name and @headings.count(heading => heading.level <= @lead_in[0].level) == 1)
-}
-
-// Returns true if each has a headline that the other lacks. That tells apart pages that are mostly
-// a form letter, such as the notes for two releases.
-pub fn Content.has_other_headline_than(self, other: Content) -> Bool {
-  (some(ours), some(theirs)) = (@headline, other.headline) else return false
-  not other.announces(ours) and not @announces(theirs)
-}
-
-// Different titles count too, unless one page shows a headline that's in the other's title, as a
-// list of that post does.
-pub fn Content.has_other_name_than(self, other: Content) -> Bool {
-  if @title == other.title and @headline == other.headline { return false }
-  titles_differ = not has_run(@title, other.title) and not has_run(other.title, @title)
-  @has_other_headline_than(other)
-    or (titles_differ and not @shows_name_of(other) and not other.shows_name_of(self))
-}
-
-fn Content.shows_name_of(self, other: Content) -> Bool {
-  [@headline, other.headline].any(headline => {
-    headline is some(name) and other.title_repeats(name) and @has_heading(name)
-  })
-}
-
-// Returns true if each has a title of its own, and neither repeats a heading that both pages show.
-pub fn Content.has_other_title_than(self, other: Content) -> Bool {
-  if @title.is_empty() or other.title.is_empty() or @title == other.title { return false }
-  not @headings.any(heading => {
-    not heading.words.is_empty()
-      and other.has_heading(heading.words)
-      and (@title_repeats(heading.words) or other.title_repeats(heading.words))
-  })
-}
-
-pub fn Content.lost_other_text_than(self, other: Content) -> Bool {
-  theirs = Set.of(other.losses.map(loss => loss.hash))
-  @is_much(@losses.sum(loss => if theirs.has(loss.hash) { 0 } else { loss.char_count }))
-}
-
-pub fn Content.lost_other_headline_than(self, other: Content) -> Bool {
-  if @losses.all(loss => loss.headlines.is_empty()) { return false }
-  theirs = Set.of(other.lost_headlines())
-  @lost_headlines().any(lost => not theirs.has(lost) and not other.has_heading(lost))
-}
-
-// Returns true if a part that's longer than a notice was dropped, under a headline that the other
-// page lacks.
-pub fn Content.lost_other_post_than(self, other: Content) -> Bool {
-  @losses.any(loss => {
-    loss.char_count > max_notice_chars
-      and loss.headlines.any(lost => not other.title_repeats(lost) and not other.has_heading(lost))
-  })
-}
-
-fn Content.lost_headlines(self) -> List<List<u64>> {
-  @losses.filter(loss => @is_much(loss.char_count)).flat_map(loss => loss.headlines)
-}
-
-// Returns true if that much more text would make this a substantially different page.
-fn Content.is_much(self, char_count: Int) -> Bool {
-  100 * @char_count < claimed_percent * (@char_count + char_count)
-}
-
-// The title counts in case the page doesn't mark its headline as a heading. But "Rye, part 2"
-// doesn't announce "Rye".
-fn Content.announces(self, headline: [u64]) -> Bool {
-  is_extended = @headline is some(own) and has_run(own, headline)
-  @has_heading(headline) or (@title_repeats(headline) and not is_extended)
 }

@@ -11,6 +11,7 @@ import ./preference { Preference }
 import ./rulings { Standing }
 import ./sameness
 import ./standings { challengers, may_gain_address }
+import ./titles { have_different_headlines }
 
 // How a page came to be in its document.
 pub type Placement =
@@ -237,6 +238,6 @@ fn Decision.has_rival_headline(self, chosen: PageId, id: PageId) -> Bool {
   pages = @grouping.pages
   @grouping.members[chosen].any(member => {
     @placement(member) is not :by_claim(_)
-      and pages[member].content.has_other_headline_than(pages[id].content)
+      and have_different_headlines(pages[member].content, pages[id].content)
   })
 }

@@ -1,7 +1,9 @@
 // The rule for whether two pages may be one document.
 import ./content { Content }
 import ./grouping { is_harmless }
+import ./losses { may_have_lost_different_posts }
 import ./page { Page, PageId }
+import ./titles { have_different_headlines, have_different_titles }
 
 // A case's number is the pages' likeness, as a percentage.
 pub type Difference =
@@ -44,7 +46,8 @@ pub fn difference(pages: [Page], first: PageId, second: PageId, is_claimed: Bool
   if likeness < likeness_needed(is_claimed, false) { return :text(likeness) }
   if are_of_different_editions(pages, a, b) { return :language }
   if a.roundup != b.roundup { return :roundup }
-  if likeness < likeness_needed(is_claimed, true) and a.content.has_other_headline_than(b.content) {
+  if likeness < likeness_needed(is_claimed, true)
+      and have_different_headlines(a.content, b.content) {
     return :headline(likeness)
   }
 
@@ -65,23 +68,7 @@ fn are_of_different_editions(pages: [Page], a: Page, b: Page) -> Bool {
   })
 }
 
-// A post can be mistaken for a sidebar or a template, and then what's left, such as a note about
-// cookies, shows nothing. But two sites' sidebars hold different text and names too, so between
-// hosts only a lost headline counts, and only if none is left.
-fn may_have_lost_different_posts(a: Content, b: Content, share_host: Bool) -> Bool {
-  if share_host
-      and a.has_other_name_than(b)
-      and a.lost_other_text_than(b)
-      and b.lost_other_text_than(a) {
-    return true
-  }
-
-  (share_host or (a.headline is none and b.headline is none))
-    and a.lost_other_headline_than(b)
-    and b.lost_other_headline_than(a)
-}
-
 // A site may show the same few words beside each picture, or on each page until its scripts run.
 fn are_told_apart_by_titles(a: Content, b: Content) -> Bool {
-  max(a.word_count, b.word_count) <= max_caption_words and a.has_other_title_than(b)
+  max(a.word_count, b.word_count) <= max_caption_words and have_different_titles(a, b)
 }

@@ -1,5 +1,6 @@
 // Made-up pages for the other tests. They're read by the real Python.
 import ./address { Address }
+import ./content { Content }
 import ./crawl { SavedPage }
 import ./reader { Reader }
 import ./report { Document, Report }
@@ -30,6 +31,8 @@ fn address_of(link: Str) -> Address {
 pub fn saved(link: Str, html: Str) -> SavedPage {
   SavedPage { listed_as: link, address: address_of(link), markup: Reader.parse(html) }
 }
+
+pub fn content_of(html: Str) -> Content { Content.of(Reader.parse(html)) }
 
 // Parses lines of rulings whose addresses may be relative too.
 fn rulings_of(ruled: [Text]) -> List<Line> {

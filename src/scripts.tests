@@ -1,8 +1,6 @@
 // Whole reports on text that has no spaces between its words.
 import random
-import ./content { Content }
-import ./reader { Reader }
-import ./samples { canonical, prose, results, saved }
+import ./samples { canonical, content_of, prose, results, saved }
 
 const thai_words = """
   ขนมปัง หนาว ทะเล หนังสือ อาหาร ขาย กิน ซื้อ เดินทาง รถไฟ โรงเรียน เมือง เขียน เล็ก บ้าน เพื่อน ถนน ใหญ่ ตอนเช้า ร้อน
@@ -69,8 +67,6 @@ fn Script.write(self, text: [Int]) -> Text {
 
   text.map(at => vocabulary[at]).join(if self == :english { " " } else { "" })
 }
-
-fn content_of(html: Str) -> Content { Content.of(Reader.parse(html)) }
 
 fn likeness(a: Str, b: Str) -> Int { content_of(a).phrases.likeness(content_of(b).phrases) }
 
