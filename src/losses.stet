@@ -1,6 +1,7 @@
 // Whether the text that was dropped from a page may have been its post. A post can be mistaken for
 // a sidebar or a template, and then what's left, such as a note about cookies, shows nothing.
-import ./content { Content, has_run, without_view_words }
+import ./content { Content }
+import ./headlines { has_run, without_view_words }
 import ./phrases { spelling }
 import ./reader { Dropped }
 import ./sameness { claimed_percent }

@@ -1,5 +1,6 @@
 // What a page may quote of a post, and whether two quotes on one page are of two posts.
-import ./content { Content, Heading }
+import ./content { Content }
+import ./headlines { Heading }
 import ./page { PageId }
 import ./phrases { Phrases }
 import ./sameness { claimed_percent, copy_percent }

@@ -1,7 +1,8 @@
 // Finds the posts that end with teasers for others, as under "You may also like". Each is one post,
 // however many it quotes.
-import ./content { Content, Heading, words_in }
+import ./content { Content, words_in }
 import ./crawl { SavedPage }
+import ./headlines { Heading }
 import ./page { PageId }
 import ./phrases { Phrases, words }
 import ./quotes { same_post_percent }

@@ -1,8 +1,9 @@
 // Finds the text that a site puts around all its pages, where the markup doesn't label it. Left in,
 // a long sidebar would make different posts look alike, and a post look unlike its print view.
 import xxh
-import ./content { Opening, openings_of, telling_words }
+import ./content { telling_words }
 import ./crawl { SavedPage }
+import ./openings { Opening, openings_of }
 import ./phrases { words }
 import ./reader { Block, Dropped, Markup }
 

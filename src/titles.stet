@@ -1,5 +1,6 @@
 // Whether two pages' titles and headlines show that they're different posts.
-import ./content { Content, has_run }
+import ./content { Content }
+import ./headlines { has_run }
 
 // Returns true if each has a headline that the other lacks. That tells apart pages that are mostly
 // a form letter, such as the notes for two releases.

@@ -1,0 +1,48 @@
+// What a page's <article> elements say about how many posts it holds.
+import ./headlines { Heading, find_lead_in }
+import ./reader { Block, HeadingLevel }
+import ./teasers { own_percent }
+import ./text_lines { TextLine }
+
+// Counts only the articles with the most prominent headings, since lesser ones are comments or
+// cards that suggest what to read next.
+pub fn count_articles(blocks: [Block]) -> Int {
+  in_articles = blocks.filter(block => block.article is not none)
+  top_level = in_articles.filter_map(block => block.heading).min()
+  prominent = in_articles.filter(block => block.heading == top_level)
+  Set.of(prominent.filter_map(block => block.article)).size
+}
+
+// A post that isn't an article may still end with comments or cards that are.
+pub fn outranks_articles(lead_in: [Heading], lines: [TextLine], blocks: [Block]) -> Bool {
+  first = lines.first_where(line => blocks[line.block].article is not none) else return false
+  lowest = lead_in.map(heading => heading.level).max() else panic("the headline leads in")
+  comes_late(first, lines) and has_only_lesser_articles(blocks, lowest)
+}
+
+// A post's headline may stand above its article, which then has no heading over its text. The next
+// article needs a lesser one, inside it or above it, or the two may be a list's entries.
+pub fn heads_first_article(headline_at: Int, lines: [TextLine], blocks: [Block]) -> Bool {
+  articles = lines.map(line => blocks[line.block].article)
+  start = articles.find_where(article => article is not none) else return false
+  if start <= headline_at or not find_lead_in(lines[start..]).is_empty() { return false }
+  end = start + articles.count(article => article == articles[start])
+  next = end + (articles[end..].find_where(article => article is not none) else return false)
+
+  lowest = lines[headline_at..start].filter_map(line => line.heading).max()
+    else panic("the headline is a heading")
+  above = lines[end..next].filter_map(line => line.heading).last()
+  label = find_lead_in(lines[next..]).first()?.level else above
+  label is some(level)
+    and level > lowest
+    and comes_late(lines[next], lines)
+    and has_only_lesser_articles(blocks[lines[next].block..], lowest)
+}
+
+fn comes_late(first: TextLine, lines: [TextLine]) -> Bool {
+  100 * first.words_before >= own_percent * lines.sum(line => line.word_count)
+}
+
+fn has_only_lesser_articles(blocks: [Block], level: HeadingLevel) -> Bool {
+  not blocks.any(block => block.article is not none and block.heading is some(own) and own <= level)
+}
