@@ -1,7 +1,7 @@
 // What a page's <article> elements say about how many posts it holds.
+import ./endings { Ending }
 import ./headlines { Heading, find_lead_in }
-import ./reader { Block, HeadingLevel }
-import ./teasers { own_percent }
+import ./reader { Block }
 import ./text_lines { TextLine }
 
 // Counts only the articles with the most prominent headings, since lesser ones are comments or
@@ -17,7 +17,7 @@ pub fn count_articles(blocks: [Block]) -> Int {
 pub fn outranks_articles(lead_in: [Heading], lines: [TextLine], blocks: [Block]) -> Bool {
   first = lines.first_where(line => blocks[line.block].article is not none) else return false
   lowest = lead_in.map(heading => heading.level).max() else panic("the headline leads in")
-  comes_late(first, lines) and has_only_lesser_articles(blocks, lowest)
+  ending_from(first, lines, blocks).trails_post(lowest)
 }
 
 // A post's headline may stand above its article, which then has no heading over its text. The next
@@ -32,17 +32,17 @@ pub fn heads_first_article(headline_at: Int, lines: [TextLine], blocks: [Block])
   lowest = lines[headline_at..start].filter_map(line => line.heading).max()
     else panic("the headline is a heading")
   above = lines[end..next].filter_map(line => line.heading).last()
-  label = find_lead_in(lines[next..]).first()?.level else above
-  label is some(level)
-    and level > lowest
-    and comes_late(lines[next], lines)
-    and has_only_lesser_articles(blocks[lines[next].block..], lowest)
+  label = (find_lead_in(lines[next..]).first()?.level else above) else return false
+  var ending = ending_from(lines[next], lines, blocks[lines[next].block..])
+  ending.levels.push(label)
+  ending.trails_post(lowest)
 }
 
-fn comes_late(first: TextLine, lines: [TextLine]) -> Bool {
-  100 * first.words_before >= own_percent * lines.sum(line => line.word_count)
-}
-
-fn has_only_lesser_articles(blocks: [Block], level: HeadingLevel) -> Bool {
-  not blocks.any(block => block.article is not none and block.heading is some(own) and own <= level)
+// Returns the ending that starts at a line, with the headings of the articles among `blocks`.
+fn ending_from(first: TextLine, lines: [TextLine], blocks: [Block]) -> Ending {
+  Ending {
+    words_before: first.words_before,
+    page_words: lines.sum(line => line.word_count),
+    levels: blocks.filter_map(block => if block.article is none { none } else { block.heading }),
+  }
 }

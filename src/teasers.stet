@@ -2,14 +2,12 @@
 // however many it quotes.
 import ./content { Content, words_in }
 import ./crawl { SavedPage }
+import ./endings { Ending }
 import ./headlines { Heading }
 import ./page { PageId }
 import ./phrases { Phrases, words }
 import ./quotes { same_post_percent }
 import ./reader { HeadingLevel }
-
-// At least this share of a post's words comes before its teasers.
-pub const own_percent = 70
 
 const retitled_percent = 90
 
@@ -83,12 +81,13 @@ fn find_start(page: Content, headlines: Headlines, contents: [Content]) -> Size?
   })
 
   first = try teasers.first()
-  are_lesser = teasers.all(teaser => teaser.level > own.level)
-  if are_lesser and 100 * first.words_before >= own_percent * page.word_count {
-    first.block
-  } else {
-    none
+  ending = Ending {
+    words_before: first.words_before,
+    page_words: page.word_count,
+    levels: teasers.map(teaser => teaser.level),
   }
+
+  if ending.trails_post(own.level) { first.block } else { none }
 }
 
 // The pages that have each headline.
