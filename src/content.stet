@@ -1,5 +1,5 @@
 // What a page says, in the form in which pages are compared.
-import ./articles { count_articles, heads_first_article, outranks_articles }
+import ./articles { Articles }
 import ./headlines { Heading, find_lead_in, find_names, has_run, without_view_words }
 import ./losses { Loss }
 import ./openings { Opening, openings_of }
@@ -22,11 +22,8 @@ pub data Content {
   // may be the post's, since the site's name may be the longest.
   names: List<Text>,
   openings: List<Opening>,
-  article_count: Int,
-  ends_with_articles: Bool,  // It's one post, and its articles are cards or comments.
+  articles: Articles,
   losses: List<Loss>,
-  // The post's own text, if the page is one that ends with teasers.
-  before_teasers: Phrases? = none,
 }
 
 // Words run on from block to block, so that a copy may divide its paragraphs differently.
@@ -39,8 +36,6 @@ pub fn Content.of(markup: Markup) -> Content {
   claim result.word_count == words_in(markup.blocks).size
   claim result.phrases == Phrases.of(words_in(markup.blocks))
 
-  claim result.before_teasers is none
-
   title = spelling(markup.title)
   plain_title = without_view_words(title)
   lines = lines_of(markup.blocks)
@@ -48,9 +43,6 @@ pub fn Content.of(markup: Markup) -> Content {
   names_at = find_names(title, lines)
   headline_at = names_at.min_by(at => (-lines[at].word_count, -lines[at].spelling.size))
   lead_in = if headline_at is some(at) { find_lead_in(lines[at..]) } else { List<Heading>() }
-  has_titled_headline = headline_at is some(at) and has_run(title, lines[at].spelling)
-  ends_with_articles = (has_titled_headline and outranks_articles(lead_in, lines, markup.blocks))
-    or (headline_at is some(at) and heads_first_article(at, lines, markup.blocks))
   Content {
     word_count: text.size,
     char_count: markup.blocks.sum(block => block.text.char_count()),
@@ -65,8 +57,7 @@ pub fn Content.of(markup: Markup) -> Content {
     } else {
       []
     },
-    article_count: if ends_with_articles { 1 } else { count_articles(markup.blocks) },
-    ends_with_articles,
+    articles: Articles.of(markup.blocks, lines, title, headline_at),
     losses: markup.dropped.map(dropped => Loss.of(dropped, plain_title)),
   }
 }

@@ -4,10 +4,10 @@ import ./content { Content }
 import ./crawl { SavedPage }
 import ./declarations { Declarations }
 import ./editions
+import ./forms { Form }
 import ./lists
 import ./overlaps { Overlaps }
 import ./roundups { Roundup }
-import ./teasers
 import ./template
 import ./translations
 
@@ -18,6 +18,7 @@ pub data Page {
   listed_as: Text,
   address: Address,
   content: Content,
+  form: Form,
   declared: Declarations,
   landing: PageId,  // Where its address leads, which is to itself unless it's a notice.
   translations: Set<PageId>,
@@ -67,14 +68,14 @@ pub fn examine(take saved: List<SavedPage>) -> (List<Page>, Overlaps) {
 
   claim every id, page in result.0 { not page.quotes(id) }
   claim every page in result.0 {
-    if page.content.article_count >= 2 { page.roundup is not none }
+    if page.form is :several_articles(_) { page.roundup is not none }
   }
 
   template.remove(edit saved)
-  var contents = saved.map(page => Content.of(page.markup))
-  teasers.mark(edit contents, saved)
+  contents = saved.map(page => Content.of(page.markup))
+  found_forms = forms.find(contents, saved)
   overlaps = Overlaps.of(contents)
-  found_roundups = roundups.find(contents, overlaps)
+  found_roundups = roundups.find(contents, found_forms, overlaps)
 
   var ids = Map<Address, PageId>()
   for id, page in saved { ids[page.address] = id }
@@ -92,6 +93,7 @@ pub fn examine(take saved: List<SavedPage>) -> (List<Page>, Overlaps) {
       page.listed_as == saved[done].listed_as
         and page.address == saved[done].address
         and identical(page.content, all_contents[done])
+        and identical(page.form, found_forms[done])
         and identical(page.declared, declared[done])
         and identical(page.translations, translated[done])
         and identical(page.roundup, found_roundups[done])
@@ -101,6 +103,7 @@ pub fn examine(take saved: List<SavedPage>) -> (List<Page>, Overlaps) {
       listed_as: saved[id].listed_as,
       address: saved[id].address,
       content,
+      form: found_forms[id],
       declared: declared[id],
       landing: landings[id],
       translations: translated[id],

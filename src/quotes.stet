@@ -1,5 +1,6 @@
 // What a page may quote of a post, and whether two quotes on one page are of two posts.
 import ./content { Content }
+import ./forms { Form }
 import ./headlines { Heading }
 import ./page { PageId }
 import ./phrases { Phrases }
@@ -17,33 +18,42 @@ pub type Extent =
 pub type Quote {
   pub readonly source: PageId,
   post: read Content,
+  own_text: read Phrases,
   extent: Extent,
   passages: List<read Phrases>,
   headings: [Heading],
 }
 
 // `openings` says which of the post's the quoting page has. Only an excerpt needs them.
-pub fn Quote.of(source: PageId, post: Content, extent: Extent, openings: [Int]) -> Quote {
-  from post
+pub fn Quote.of(
+  source: PageId,
+  post: Content,
+  form: Form,
+  extent: Extent,
+  openings: [Int],
+) -> Quote {
+  from post, form
   claim result.source == source
 
+  own_text = own_text_of(post, form)
   if extent == :excerpt {
     passages: List<read Phrases> = openings.map(at => post.openings[at].phrases)
-    return Quote { source, post, extent, passages, headings: post.lead_in }
+    return Quote { source, post, own_text, extent, passages, headings: post.lead_in }
   }
 
-  text = own_text(post)
-  end = post.headings.partition_point(heading => heading.words_before < text.count())
-  Quote { source, post, extent, passages: [text], headings: post.headings[..end] }
+  end = post.headings.partition_point(heading => heading.words_before < own_text.count())
+  Quote { source, post, own_text, extent, passages: [own_text], headings: post.headings[..end] }
 }
 
 // A post's teasers are left out. Otherwise a list that shows the post and one of those that it
 // suggests would seem to quote just one.
-pub fn own_text(post: Content) -> read Phrases { post.before_teasers else post.phrases }
+pub fn own_text_of(post: Content, form: Form) -> read Phrases {
+  if form is :with_teasers(own_text) { own_text } else { post.phrases }
+}
 
 pub fn Quote.is_in(self, page: Content) -> Bool {
   match @extent {
-    :full => own_text(@post).is_within(page.phrases, copy_percent)
+    :full => @own_text.is_within(page.phrases, copy_percent)
     :abridged => page.phrases.likeness(@post.phrases) >= claimed_percent
     // A page opens as its own copies do, and that's no excerpt.
     :excerpt => not page.phrases.is_within(@post.phrases, claimed_percent)
@@ -102,9 +112,8 @@ fn have_same_heading_twice(later: Quote, earlier: Quote, page: Content) -> Bool 
 
 // Returns true if the page has all of the earlier post, and that's more than a part of the later.
 fn shows_whole_other_post(later: Quote, earlier: Quote, page: Content) -> Bool {
-  text = own_text(earlier.post)
-  not text.is_within(own_text(later.post), copy_percent)
-    and text.is_within(page.phrases, copy_percent)
+  not earlier.own_text.is_within(later.own_text, copy_percent)
+    and earlier.own_text.is_within(page.phrases, copy_percent)
 }
 
 // Returns true if the page has the words that the quotes share once for each.

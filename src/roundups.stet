@@ -1,10 +1,11 @@
 // Finds roundups: tag pages, archives and other pages that quote several posts. Likeness alone
 // can't, since one long post may be nearly all of a tag page's text.
 import ./content { Content }
+import ./forms { Form }
 import ./overlaps { Overlaps }
 import ./page { PageId }
 import ./phrases { Phrases }
-import ./quotes { Extent, Quote, Shared, are_two_posts, own_text, same_post_percent }
+import ./quotes { Extent, Quote, Shared, are_two_posts, own_text_of, same_post_percent }
 import ./sameness { copy_percent }
 
 // `quoted` may have fewer than two pages, if the markup lists posts that weren't crawled.
@@ -14,14 +15,15 @@ pub data Roundup { post_count: Int, quoted: List<PageId> }
 // a page's are of one post.
 data Credits { quotes: List<Quote>, by_page: List<List<Int>> }
 
-pub fn find(contents: [Content], overlaps: Overlaps) -> List<Roundup?> {
+pub fn find(contents: [Content], forms: [Form], overlaps: Overlaps) -> List<Roundup?> {
+  require forms.size == contents.size
   claim result.size == contents.size
   claim every id, found in result {
     if found is some(roundup) { not roundup.quoted.has(id) }
   }
 
-  claim every id, content in contents {
-    if content.article_count >= 2 and content.before_teasers is none { result[id] is not none }
+  claim every id in 0..contents.size {
+    if forms[id] is :several_articles(_) { result[id] is not none }
   }
 
   var credits = Credits { quotes: [], by_page: List.filled(contents.size, List<Int>()) }
@@ -37,22 +39,23 @@ pub fn find(contents: [Content], overlaps: Overlaps) -> List<Roundup?> {
 
     for source in sources {
       post = contents[source]
+      form = forms[source]
       if extent == :full {
-        percent = copy_percent * own_text(post).count() / post.phrases.count()
-        quote = Quote.of(source, post, extent, [])
+        percent = copy_percent * own_text_of(post, form).count() / post.phrases.count()
+        quote = Quote.of(source, post, form, extent, [])
         credits.add(quote, overlaps.candidates(source, percent), contents)
       } else if post.headline is some(headline) {
         candidates = by_heading.get(headline) else panic("a headline is one of its page's headings")
         for openings, ids in candidates.group_by(id => find_openings(post, contents[id])) {
           if not openings.is_empty() {
-            credits.add(Quote.of(source, post, extent, openings), ids, contents)
+            credits.add(Quote.of(source, post, form, extent, openings), ids, contents)
           }
         }
       }
     }
   }
 
-  List.filled_by(contents.size, id => as_roundup(id, contents, credits))
+  List.filled_by(contents.size, id => as_roundup(id, contents, forms, credits))
 }
 
 // Returns which of a post's openings a page has.
@@ -87,25 +90,20 @@ spec fn Credits.none_quotes_itself(self) -> Bool {
   }
 }
 
-fn as_roundup(id: PageId, contents: [Content], credits: Credits) -> Roundup? {
+fn as_roundup(id: PageId, contents: [Content], forms: [Form], credits: Credits) -> Roundup? {
   claim if credits.none_quotes_itself() and result is some(roundup) { not roundup.quoted.has(id) }
 
-  post_count = count_posts(contents[id], credits.by_page[id].size)
+  post_count = forms[id].count_posts(credits.by_page[id].size)
   if post_count < 2 { return none }
 
   // Two copies of a roundup quote each other. Leaving that out gives them equal Roundups.
   quoted = credits.by_page[id].map(at => credits.quotes[at].source).filter(source => {
-    is_roundup = count_posts(contents[source], credits.by_page[source].size) >= 2
+    is_roundup = forms[source].count_posts(credits.by_page[source].size) >= 2
     not (is_roundup
       and contents[id].phrases.likeness(contents[source].phrases) >= same_post_percent)
   })
 
   Roundup { post_count, quoted: quoted.sorted() }
-}
-
-fn count_posts(content: Content, quote_count: Int) -> Int {
-  if content.before_teasers is not none { return 1 }
-  max(quote_count, content.article_count)
 }
 
 fn index_headings(contents: [Content]) -> Map<List<u64>, List<PageId>> {

@@ -1,76 +1,13 @@
-// Finds the posts that end with teasers for others, as under "You may also like". Each is one post,
-// however many it quotes.
-import ./content { Content, words_in }
-import ./crawl { SavedPage }
+// Finds the teasers for other posts that a post ends with, as under "You may also like".
+import ./content { Content }
 import ./endings { Ending }
 import ./headlines { Heading }
 import ./page { PageId }
-import ./phrases { Phrases, words }
 import ./quotes { same_post_percent }
-import ./reader { HeadingLevel }
-
-const retitled_percent = 90
-
-// Sets `before_teasers` for each such post, and counts each retitled copy of a post as one too.
-pub fn mark(edit contents: [Content], saved: [SavedPage]) {
-  claim every id in 0..contents.size { is_otherwise_same(contents[id], (old contents)[id]) }
-
-  headlines = Headlines.of(contents)
-  for id in 0..contents.size {
-    start = find_start(contents[id], headlines, contents) else continue
-    contents[id].before_teasers = Phrases.of(words_in(saved[id].markup.blocks[..start]))
-  }
-
-  for (id, post) in find_retitled(contents, post => post.before_teasers is not none) {
-    contents[id].before_teasers = contents[post].before_teasers
-    contents[id].article_count = 1
-  }
-
-  // Teasers for posts that weren't crawled are known only by their markup.
-  for (id, _) in find_retitled(contents, post => post.ends_with_articles) {
-    contents[id].article_count = 1
-  }
-}
-
-// A page that's still counted as several articles is never marked.
-spec fn is_otherwise_same(marked: Content, page: Content) -> Bool {
-  if marked.article_count >= 2 { return identical(marked, page) }
-  identical(marked, Content {
-    ..page,
-    before_teasers: marked.before_teasers,
-    article_count: marked.article_count,
-  })
-}
-
-// A post is known by its title, which its print view may lack. Returns each page that isn't a post
-// itself, along with a post whose headings and text it has.
-fn find_retitled(contents: [Content], is_post: fn(Content) -> Bool) -> List<(PageId, PageId)> {
-  posts = List
-    .filled_by(contents.size, id => id)
-    .filter(id => is_post(contents[id]))
-    .group_by(id => outline(contents[id]))
-
-  var found = List<(PageId, PageId)>()
-  for id, page in contents {
-    if is_post(page) { continue }
-    candidates = posts.get(outline(page)) else continue
-    post = candidates.first_where(other => {
-      page.phrases.likeness(contents[other].phrases) >= retitled_percent
-    })
-
-    found.push((id, post else continue))
-  }
-
-  found
-}
-
-fn outline(page: Content) -> List<(List<u64>, HeadingLevel)> {
-  page.headings.map(heading => (heading.words, heading.level))
-}
 
 // Returns the block at which the teasers begin, or none unless the page is one post with teasers.
-fn find_start(page: Content, headlines: Headlines, contents: [Content]) -> Size? {
-  if not page.title_repeats(try page.headline) or page.article_count >= 2 { return none }
+pub fn find_start(page: Content, headlines: Headlines, contents: [Content]) -> Size? {
+  if not page.title_repeats(try page.headline) { return none }
 
   // A tag page may have the name of its first post, and then it's that post's heading that counts.
   own = try page.lead_in.last_where(heading => heading.words == page.headline)
@@ -91,9 +28,9 @@ fn find_start(page: Content, headlines: Headlines, contents: [Content]) -> Size?
 }
 
 // The pages that have each headline.
-data Headlines { pages: Map<List<u64>, List<PageId>> }
+pub type Headlines { pages: Map<List<u64>, List<PageId>> }
 
-fn Headlines.of(contents: [Content]) -> Headlines {
+pub fn Headlines.of(contents: [Content]) -> Headlines {
   var pages = Map<List<u64>, List<PageId>>()
   for id, content in contents {
     if content.is_telling() and content.headline is some(headline) {

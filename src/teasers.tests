@@ -1,3 +1,4 @@
+import ./crawl { SavedPage }
 import ./samples { canonical, prose, reasons_for, results, saved }
 
 const title = "<title>Rye - Crumb</title>"
