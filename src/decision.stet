@@ -14,19 +14,22 @@ import ./standings { challengers, may_gain_address }
 import ./titles { have_different_headlines }
 
 // How a page came to be in its document.
-pub type Placement =
-  | alone
-  | by_claim(PageId)
-  | copy_of(PageId)
-  | ruled_over(PageId)    // The rulings chose it over this page.
-  | gave_way_to(PageId)   // It was `alone`, and then lost its address to this page.
-  | over_noindex(PageId)  // It was chosen over this page, which says noindex.
-  | over_list             // It's a post, and took its address back from a list.
+pub type Placement = alone | by_claim(PageId) | copy_of(PageId)
+
+// Why a document's address moved, once its pages were placed.
+pub type Cause =
+  | list  // The page that had it only lists the post.
+  | ruling
+  | noindex  // The page that had it says noindex.
+
+// A page's part in the last move that it was in.
+pub type Move = took_from(PageId, Cause) | gave_way_to(PageId)
 
 pub type Decision {
   pub readonly grouping: Grouping,
   pub readonly verdicts: List<Verdict>,
   pub readonly preference: Preference,
+  pub readonly moves: List<Move?>,
   placements: List<Placement?>,
 }
 
@@ -40,6 +43,7 @@ pub fn decide(take pages: List<Page>, overlaps: Overlaps) -> Decision {
   var decision = Decision {
     preference: Preference.among(pages, verdicts),
     verdicts,
+    moves: List.filled(pages.size, none),
     placements: List.filled(pages.size, none),
     grouping: Grouping(pages),
   }
@@ -95,16 +99,10 @@ fn Decision.restore_post(edit self, chosen: PageId) {
   pages = @grouping.pages
   if not pages[chosen].only_lists_post { return }
   document = Set.of(@grouping.members[chosen])
-  posts = @grouping.members[chosen].filter(id => {
-    not pages[id].only_lists_post and not pages[id].declared.is_notice
-  })
-
+  posts = @grouping.members[chosen].filter(id => pages[id].is_post())
   is_named = posts.any(id => claims.follow(@verdicts, document, id).has(chosen))
   rivals = posts.filter(id => not (is_named and @has_claim_within(id, chosen)))
-  post = @preference.best_first(rivals).first() else return
-  @grouping.promote(post)
-  @placements[post] = :over_list
-  @placements[chosen] = :gave_way_to(post)
+  @move_address(chosen, rivals, :list)
 }
 
 fn Decision.has_claim_within(self, id: PageId, chosen: PageId) -> Bool {
@@ -127,10 +125,7 @@ pub fn Decision.overrule(edit self, standings: [Standing]) {
   leaders = @leaders()
   for chosen in leaders {
     rivals = challengers(@grouping.pages, standings, chosen, @grouping.members[chosen])
-    winner = @preference.best_first(rivals).first() else continue
-    @grouping.promote(winner)
-    @placements[winner] = :ruled_over(chosen)
-    @placements[chosen] = :gave_way_to(winner)
+    @move_address(chosen, rivals, :ruling)
   }
 }
 
@@ -167,17 +162,28 @@ pub fn Decision.prefer_indexable(edit self, standings: [Standing]) {
     }
 
     rivals = stand_ins(@grouping.pages, @verdicts, standings, chosen, @grouping.members[chosen])
-    winner = @preference.best_first(rivals).first() else continue
-    @grouping.promote(winner)
-    @placements[winner] = :over_noindex(chosen)
+    @move_address(chosen, rivals, :noindex)
+  }
+}
 
-    // If a ruling gave it the address, it isn't where a loop was broken.
-    @placements[chosen] = if @placement(chosen) is :alone {
-      :gave_way_to(winner)
+// Gives a chosen page's address to the best of the rivals, if there are any. They're its aliases.
+fn Decision.move_address(edit self, chosen: PageId, rivals: [PageId], cause: Cause) {
+  proved require every id in rivals { @grouping.chosen.get(id) == chosen }
+  claim identical(@grouping.pages, old @grouping.pages) and identical(@verdicts, old @verdicts)
+  claim groups_alike(@grouping.chosen, old @grouping.chosen)
+  claim if rivals.is_empty() { identical(self, old self) }
+  claim every id, leader in old @grouping.chosen {
+    if leader == chosen and not rivals.is_empty() {
+      rivals.has(@grouping.chosen[id])
     } else {
-      :copy_of(winner)
+      @grouping.chosen[id] == leader
     }
   }
+
+  winner = @preference.best_first(rivals).first() else return
+  @grouping.promote(winner)
+  @moves[winner] = :took_from(chosen, cause)
+  @moves[chosen] = :gave_way_to(winner)
 }
 
 pub fn Decision.placement(self, id: PageId) -> Placement {

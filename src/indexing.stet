@@ -52,7 +52,7 @@ pub fn stand_ins(
   // A list never takes a post's address, unless the post's claims lead there.
   document = Set.of(members)
   for post in members {
-    if pages[post].declared.is_notice or pages[post].only_lists_post { continue }
+    if not pages[post].is_post() { continue }
     named = claims.follow(verdicts, document, post)
     found.retain(id => not pages[id].only_lists_post or named.has(id))
   }

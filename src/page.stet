@@ -31,6 +31,9 @@ pub data Page {
 
 pub fn Page.likeness(self, other: Page) -> Int { @content.phrases.likeness(other.content.phrases) }
 
+// Returns true if it's neither a notice nor a page that only lists a post.
+pub fn Page.is_post(self) -> Bool { not @declared.is_notice and not @only_lists_post }
+
 pub spec fn Page.quotes(self, other: PageId) -> Bool {
   @roundup is some(roundup) and roundup.quoted.has(other)
 }

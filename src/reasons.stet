@@ -1,5 +1,5 @@
 // Says in words why each page ended up where it did.
-import ./decision { Decision }
+import ./decision { Decision, Move }
 import ./page { Page, PageId }
 import ./preference { Merit }
 import ./sameness { Difference }
@@ -24,12 +24,18 @@ fn Reason.new(code: Code, take message: Text) -> Reason { Reason { code, message
 pub fn explain(decided: Decision, id: PageId) -> List<Reason> {
   pages = decided.grouping.pages
   page = pages[id]
-  var reasons: List<Reason> = [explain_placement(decided, id)]
+  first = if decided.moves[id] is some(move) {
+    explain_move(pages, id, move)
+  } else {
+    explain_placement(decided, id)
+  }
+
+  var reasons: List<Reason> = [first]
   if page.declared.says_noindex and decided.grouping.is_chosen(id) {
     reasons.push(Reason(:noindex, "asks not to be indexed"))
   }
 
-  if decided.placement(id) is :alone | :gave_way_to(_) and decided.preference.is_on_loop(id) {
+  if decided.placement(id) is :alone and decided.preference.is_on_loop(id) {
     reasons.push(Reason(:claim_loop, "the claims form a loop, which was broken here"))
   }
 
@@ -71,16 +77,23 @@ fn explain_placement(decided: Decision, id: PageId) -> Reason {
   match decided.placement(id) {
     :alone => explain_choice(decided, id)
     :by_claim(target) => explain_claim(pages[id], pages[target])
-    :over_list => Reason(:preferred, Merit.own_page.explanation)
-    :ruled_over(other) =>
-      Reason(:ruling, "was chosen over {pages[other].listed_as} by your rulings")
-    :over_noindex(other) =>
-      Reason(:noindex, "was chosen over {pages[other].listed_as}, which asks not to be indexed")
-    :copy_of(other) | :gave_way_to(other) => {
-      likeness = pages[id].likeness(pages[other])
-      Reason(:same_text, "shares {likeness}% of the text with {pages[other].listed_as}")
-    }
+    :copy_of(original) => explain_copy(pages[id], pages[original])
   }
+}
+
+fn explain_move(pages: [Page], id: PageId, move: Move) -> Reason {
+  match move {
+    :took_from(_, :list) => Reason(:preferred, Merit.own_page.explanation)
+    :took_from(loser, :ruling) =>
+      Reason(:ruling, "was chosen over {pages[loser].listed_as} by your rulings")
+    :took_from(loser, :noindex) =>
+      Reason(:noindex, "was chosen over {pages[loser].listed_as}, which asks not to be indexed")
+    :gave_way_to(winner) => explain_copy(pages[id], pages[winner])
+  }
+}
+
+fn explain_copy(page: Page, other: Page) -> Reason {
+  Reason(:same_text, "shares {page.likeness(other)}% of the text with {other.listed_as}")
 }
 
 fn explain_choice(decided: Decision, chosen: PageId) -> Reason {

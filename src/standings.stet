@@ -50,12 +50,7 @@ pub fn challengers(
     }
   }
 
-  better = members.filter(id => {
-    Int(standings[id]) < Int(standings[chosen])
-      and not pages[id].declared.is_notice
-      and not pages[id].only_lists_post
-  })
-
+  better = members.filter(id => Int(standings[id]) < Int(standings[chosen]) and pages[id].is_post())
   originals = better.filter(id => standings[id] == :original)
   if originals.is_empty() { better } else { originals }
 }
