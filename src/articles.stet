@@ -1,6 +1,7 @@
 // What a page's <article> elements say about how many posts it holds.
 import ./endings { Ending }
 import ./headlines { find_lead_in, has_run }
+import ./phrases { Spelling }
 import ./reader { Block }
 import ./text_lines { TextLine }
 
@@ -15,7 +16,7 @@ pub type Articles =
 pub fn Articles.of(
   blocks: [Block],
   lines: [TextLine],
-  title: [u64],
+  title: Spelling,
   headline_at: Int?,
 ) -> Articles {
   if headline_at is some(at) {

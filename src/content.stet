@@ -3,7 +3,7 @@ import ./articles { Articles }
 import ./headlines { Heading, find_lead_in, find_names, has_run, without_view_words }
 import ./losses { Loss }
 import ./openings { Opening, openings_of }
-import ./phrases { Phrases, spelling, words_from }
+import ./phrases { Phrases, Spelling, Word, spelling, words_from }
 import ./reader { Block, Markup }
 import ./text_lines { lines_of }
 
@@ -14,9 +14,9 @@ pub data Content {
   word_count: Size,
   char_count: Int,
   phrases: Phrases,
-  title: List<u64>,
+  title: Spelling,
   headings: List<Heading>,
-  headline: List<u64>?,    // The heading that names the page.
+  headline: Spelling?,     // The heading that names the page.
   lead_in: List<Heading>,  // The headline, and the headings that follow it before any telling text.
   // The headline and the other headings that the title repeats, as they were written. Any of them
   // may be the post's, since the site's name may be the longest.
@@ -27,7 +27,7 @@ pub data Content {
 }
 
 // Words run on from block to block, so that a copy may divide its paragraphs differently.
-pub fn words_in(blocks: [Block]) -> List<u64> {
+pub fn words_in(blocks: [Block]) -> List<Word> {
   words_from(blocks.flat_map(block => spelling(block.text)))
 }
 
@@ -64,19 +64,19 @@ pub fn Content.of(markup: Markup) -> Content {
 
 pub fn Content.is_telling(self) -> Bool { @word_count >= telling_words }
 
-pub fn Content.has_heading(self, heading: [u64]) -> Bool {
-  @headings.any(own => own.words == heading)
+pub fn Content.has_heading(self, heading: Spelling) -> Bool {
+  @headings.any(own => own.spelling == heading)
 }
 
 pub fn Content.names_shown_by(self, other: Content) -> List<Text> {
-  shown = Set.of(other.headings.map(heading => heading.words))
+  shown = Set.of(other.headings.map(heading => heading.spelling))
   @names.filter(name => shown.has(without_view_words(spelling(name))))
 }
 
-pub fn Content.title_repeats(self, heading: [u64]) -> Bool { has_run(@title, heading) }
+pub fn Content.title_repeats(self, heading: Spelling) -> Bool { has_run(@title, heading) }
 
 // A list with no name has its first entry's headline, but then others are as prominent.
-pub fn Content.is_named(self, name: [u64]) -> Bool {
+pub fn Content.is_named(self, name: Spelling) -> Bool {
   @title_repeats(name)
     or (@headline == name and @headings.count(heading => heading.level <= @lead_in[0].level) == 1)
 }

@@ -4,7 +4,7 @@ import ./chains
 import ./content { telling_words, words_in }
 import ./crawl { SavedPage }
 import ./page { PageId }
-import ./phrases { words }
+import ./phrases { Word, words }
 import ./reader { Alternate }
 import ./translations { Edition, Language }
 
@@ -41,7 +41,7 @@ pub fn Declarations.of(saved: SavedPage, ids: Map<Address, PageId>) -> Declarati
   claim if result.redirect is not none and is_bare(saved) { result.is_notice }
 
   redirect = find_redirect(saved, ids)
-  text = if redirect is none { List<u64>() } else { words_in(saved.markup.blocks) }
+  text = if redirect is none { List<Word>() } else { words_in(saved.markup.blocks) }
   says_moved = text.size <= max_notice_words and text.any(word => notice_words.has(word))
   may_hide_post = text.is_empty() and words_in(saved.markup.outside_main).size > max_notice_words
   hreflang_links = saved.markup.alternates.filter_map(alternate => {

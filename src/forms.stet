@@ -3,7 +3,7 @@ import ./articles { SeveralCount }
 import ./content { Content, words_in }
 import ./crawl { SavedPage }
 import ./page { PageId }
-import ./phrases { Phrases }
+import ./phrases { Phrases, Spelling }
 import ./reader { HeadingLevel }
 import ./teasers { Headlines }
 
@@ -78,6 +78,6 @@ fn find_retitled(contents: [Content], is_post: fn(PageId) -> Bool) -> List<(Page
   found
 }
 
-fn outline(page: Content) -> List<(List<u64>, HeadingLevel)> {
-  page.headings.map(heading => (heading.words, heading.level))
+fn outline(page: Content) -> List<(Spelling, HeadingLevel)> {
+  page.headings.map(heading => (heading.spelling, heading.level))
 }

@@ -59,9 +59,9 @@ spec fn agree_on_title(a: Content, b: Content) -> Bool {
 
 spec fn title_allows(page: Content, other: Content) -> Bool {
   page.title.is_empty() or any heading in page.headings {
-    not heading.words.is_empty()
-      and page.title_repeats(heading.words)
-      and any shown in other.headings { shown.words == heading.words }
+    not heading.spelling.is_empty()
+      and page.title_repeats(heading.spelling)
+      and any shown in other.headings { shown.spelling == heading.spelling }
   }
 }
 

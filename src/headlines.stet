@@ -1,23 +1,22 @@
 // Finds the heading that names a page, and those that lead from it to the text.
 import ./content { telling_words }
-import ./phrases { spelling }
+import ./phrases { Spelling, spelling }
 import ./reader { HeadingLevel }
 import ./text_lines { TextLine }
 
 // What a copy may add to a headline, as in "Rye (print view)".
-const view_words = spelling("print printable printer friendly view version mirror cached")
+const view_symbols = spelling("print printable printer friendly view version mirror cached")
 
-// A heading's `words` are its spelling, as are a title's.
 pub data Heading {
   block: Size,
   text: Text,
-  words: List<u64>,
+  spelling: Spelling,  // Without words such as "print".
   level: HeadingLevel,
   words_before: Size,
 }
 
-pub fn without_view_words(heading: [u64]) -> List<u64> {
-  heading.filter(word => not view_words.has(word))
+pub fn without_view_words(heading: Spelling) -> Spelling {
+  heading.filter(symbol => not view_symbols.has(symbol))
 }
 
 pub fn find_lead_in(lines: [TextLine]) -> List<Heading> {
@@ -36,7 +35,7 @@ pub fn find_lead_in(lines: [TextLine]) -> List<Heading> {
 
 // Returns the headings that the title repeats, or else the first at the top level. The longest of
 // them is the headline.
-pub fn find_names(title: [u64], lines: [TextLine]) -> List<Int> {
+pub fn find_names(title: Spelling, lines: [TextLine]) -> List<Int> {
   headings = List.filled_by(lines.size, at => at).filter(at => lines[at].may_be_headline())
   in_title = headings.filter(at => has_run(title, lines[at].spelling))
   if not in_title.is_empty() { return in_title }
@@ -44,7 +43,7 @@ pub fn find_names(title: [u64], lines: [TextLine]) -> List<Int> {
   if top is some(at) { [at] } else { [] }
 }
 
-pub fn has_run(text: [u64], run: [u64]) -> Bool {
+pub fn has_run(text: Spelling, run: Spelling) -> Bool {
   for at in 0..text.size - run.size + 1 {
     if text[at..at + run.size] == run { return true }
   }

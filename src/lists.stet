@@ -3,11 +3,12 @@
 import ./content { Content }
 import ./overlaps { Overlaps }
 import ./page { Page, PageId }
+import ./phrases { Spelling }
 import ./preference { count_signs_of_a_copy, is_address_for }
 import ./sameness
 
 // A post that a page shows, under a headline that the page's title lacks.
-data Entry { headline: List<u64>, is_at_own_address: Bool }
+data Entry { headline: Spelling, is_at_own_address: Bool }
 
 // Sets `only_lists_post` for each such page, and gives it the post's headline. With their own
 // names, such as "May" and "Bread", two lists of one post would seem to be different posts.
@@ -29,7 +30,9 @@ spec fn is_otherwise_same(marked: Page, page: Page) -> Bool {
 
 fn find_entry(pages: [Page], id: PageId, overlaps: Overlaps) -> Entry? {
   page = pages[id]
-  if page.content.headings.all(heading => page.content.title_repeats(heading.words)) { return none }
+  if page.content.headings.all(heading => page.content.title_repeats(heading.spelling)) {
+    return none
+  }
 
   candidates = overlaps.candidates(id, sameness.claimed_percent)
   listed = try candidates.first_where(other => seems_to_list(pages, id, other))
@@ -45,10 +48,14 @@ fn find_entry(pages: [Page], id: PageId, overlaps: Overlaps) -> Entry? {
 
 // Returns the heading that a page's address is for, unless that stands above the post's headline,
 // as the name of a site or a list does.
-fn spelled_heading(page: Page, headline: [u64]) -> List<u64>? {
+fn spelled_heading(page: Page, headline: Spelling) -> Spelling? {
   headings = page.content.headings
   at = try headings.find_where(heading => is_address_for(page.address, heading.text))
-  if headings[..=at].any(heading => heading.words == headline) { headings[at].words } else { none }
+  if headings[..=at].any(heading => heading.spelling == headline) {
+    headings[at].spelling
+  } else {
+    none
+  }
 }
 
 fn seems_to_list(pages: [Page], id: PageId, other: PageId) -> Bool {
@@ -61,8 +68,8 @@ fn seems_to_list(pages: [Page], id: PageId, other: PageId) -> Bool {
 }
 
 // What was taken for the post's headline may be the site's name, with the real one after it.
-fn may_be_headline_of(post: Content, heading: [u64]) -> Bool {
-  post.lead_in.any(own => own.words == heading) and post.title_repeats(heading)
+fn may_be_headline_of(post: Content, heading: Spelling) -> Bool {
+  post.lead_in.any(own => own.spelling == heading) and post.title_repeats(heading)
 }
 
 // A list's own name doesn't excuse its address, or /tags would beat a post by being called "Tags".
@@ -85,20 +92,20 @@ fn shows_as_entry(page: Content, post: Content) -> Bool {
   ours = untitled_headline_of(post, page) else return true
   closest = page.headings.last_where(heading => {
     2 * heading.words_before < page.word_count
-      and (heading.words == ours or heading.words == theirs)
+      and (heading.spelling == ours or heading.spelling == theirs)
   })
 
-  closest?.words != ours
+  closest?.spelling != ours
 }
 
 // Returns the headline from the post's title that the page has as a heading, but not in its title.
-fn untitled_headline_of(page: Content, post: Content) -> List<u64>? {
+fn untitled_headline_of(page: Content, post: Content) -> Spelling? {
   for heading in post.lead_in {
-    if not post.title_repeats(heading.words) { return none }
+    if not post.title_repeats(heading.spelling) { return none }
 
     // One that's in both titles may be the site's name, with the real headline after it.
-    if page.title_repeats(heading.words) { continue }
-    return if page.has_heading(heading.words) { heading.words } else { none }
+    if page.title_repeats(heading.spelling) { continue }
+    return if page.has_heading(heading.spelling) { heading.spelling } else { none }
   }
 
   none

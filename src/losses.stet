@@ -2,7 +2,7 @@
 // a sidebar or a template, and then what's left, such as a note about cookies, shows nothing.
 import ./content { Content }
 import ./headlines { has_run, without_view_words }
-import ./phrases { spelling }
+import ./phrases { Spelling, spelling }
 import ./reader { Dropped }
 import ./sameness { claimed_percent }
 import ./titles { have_different_names }
@@ -10,9 +10,9 @@ import ./titles { have_different_names }
 const max_notice_chars = 300  // This is about 50 words.
 
 // A part that was dropped, and may have been a post. Its `headlines` are in the page's title too.
-pub data Loss { hash: u64, char_count: Size, headlines: List<List<u64>> }
+pub data Loss { hash: u64, char_count: Size, headlines: List<Spelling> }
 
-pub fn Loss.of(dropped: Dropped, title: [u64]) -> Loss {
+pub fn Loss.of(dropped: Dropped, title: Spelling) -> Loss {
   headlines = dropped.headings
     .map(heading => without_view_words(spelling(heading)))
     .filter(heading => not heading.is_empty() and has_run(title, heading))
@@ -51,7 +51,7 @@ fn lost_own_headline(page: Content, other: Content) -> Bool {
   lost_headlines(page).any(lost => not theirs.has(lost) and not other.has_heading(lost))
 }
 
-fn lost_headlines(page: Content) -> List<List<u64>> {
+fn lost_headlines(page: Content) -> List<Spelling> {
   page.losses.filter(loss => is_much(page, loss.char_count)).flat_map(loss => loss.headlines)
 }
 

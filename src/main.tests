@@ -87,7 +87,7 @@ test "a page can't add lines or terminal commands to the outline" with scenarios
 }
 
 // The first three are one address.
-table Spelling  | text: Str {
+table Written   | text: Str {
   first         | "http://a.example/1"
   in_capitals   | "http://A.EXAMPLE/1"
   with_fragment | "http://a.example/1#top"
@@ -113,12 +113,12 @@ fn File.html(self) -> Text? {
   }
 }
 
-type Lines = List<(Spelling, File)> where it.size <= 10
+type Lines = List<(Written, File)> where it.size <= 10
 
 // What the command says of a list, with each line that it left out in place of that line's number.
 data Answer { exit_code: Int, json: Text, outline: Text, left_out: List<Text> }
 
-fn answer_for(lines: [(Spelling, File)]) -> Answer {
+fn answer_for(lines: [(Written, File)]) -> Answer {
   for file in File.all { write_file("crawl/{file.name}", file.html() else continue) }
   listed = lines.map(((address, file)) => "{address.text}\t{file.name}")
   write_file("crawl/pages.tsv", listed.join("\n"))
@@ -138,7 +138,7 @@ fn answer_for(lines: [(Spelling, File)]) -> Answer {
 }
 
 test "the order of the list doesn't change the answer" (lines: Lines, seed: u64) with scenarios {
-  var shuffled: List<(Spelling, File)> = copy lines, rng = random.new(seed)
+  var shuffled: List<(Written, File)> = copy lines, rng = random.new(seed)
   rng.shuffle(edit shuffled)
   with_tool(() => {
     answer = answer_for(lines)

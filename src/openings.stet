@@ -1,6 +1,6 @@
 // The first words of a post, by which an excerpt of it is known.
 import ./content { telling_words }
-import ./phrases { Phrases, spelling, words_from }
+import ./phrases { Phrases, Symbol, spelling, words_from }
 import ./reader { Block }
 
 const max_byline_words = 30
@@ -11,7 +11,7 @@ pub data Opening { phrases: Phrases, is_first_telling: Bool }
 // A post may really begin at any paragraph that a byline could precede, or at its first telling
 // one.
 pub fn openings_of(blocks: [Block]) -> List<Opening> {
-  var text = List<u64>(), word_count = 0, starts = List<Size>(), telling_at: Size? = none
+  var text = List<Symbol>(), word_count = 0, starts = List<Size>(), telling_at: Size? = none
   for block in blocks {
     if telling_at is not none and word_count >= max_byline_words + telling_words { break }
     if block.heading is not none { continue }

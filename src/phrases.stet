@@ -11,14 +11,20 @@ const words_in_phrase = 3
 pub type Phrases { pub readonly hashes: List<u64> }
   claim @hashes.strictly_sorted((a, b) => a < b)
 
-// Returns a hash of each word, whatever its case and the punctuation around it.
-pub fn words(text: Str) -> List<u64> { words_from(spelling(text)) }
+// A hash of a word, whatever its case and the punctuation around it.
+pub type Word = distinct u64
 
-// Returns the same, but with the code of each letter where an alphabet doesn't show its words'
-// ends. Titles and headings are compared like this, since one may begin anywhere in another.
-pub fn spelling(text: Str) -> List<u64> {
+// A word's hash too, or the code of one letter where an alphabet doesn't show its words' ends.
+pub type Symbol = distinct u64
+
+// Titles and headings are compared like this, since one may begin at any letter of another.
+pub type Spelling = List<Symbol>
+
+pub fn words(text: Str) -> List<Word> { words_from(spelling(text)) }
+
+pub fn spelling(text: Str) -> Spelling {
   folded = if text.is_ascii() { text.lower_ascii() } else { unicode.fold_full(unicode.nfkc(text)) }
-  var found = List<u64>(), word = ""
+  var found = List<Symbol>(), word = ""
   for char in folded.chars {
     match role_of(char) {
       :part_of_word => word.push_char(char)
@@ -30,7 +36,7 @@ pub fn spelling(text: Str) -> List<u64> {
       }
       :unspaced_letter => {
         end_word(edit word, edit found)
-        found.push(u64(Int(char)))
+        found.push(Symbol(u64(Int(char))))
       }
       :invisible => {}
     }
@@ -40,8 +46,8 @@ pub fn spelling(text: Str) -> List<u64> {
   found
 }
 
-fn end_word(edit word: Text, edit found: List<u64>) {
-  if not word.is_empty() { found.push(xxh.xxh64(word)) }
+fn end_word(edit word: Text, edit found: Spelling) {
+  if not word.is_empty() { found.push(Symbol(xxh.xxh64(word))) }
   word.clear()
 }
 
@@ -65,13 +71,13 @@ fn role_of(char: Char) -> Role {
 }
 
 // Joins a spelling's letters into words.
-pub fn words_from(spelled: [u64]) -> List<u64> {
-  var found = List<u64>()
-  for at, part in spelled {
+pub fn words_from(spelled: [Symbol]) -> List<Word> {
+  var found = List<Word>()
+  for at, symbol in spelled {
     if starts_word(spelled, at) {
-      found.push(part)
+      found.push(Word(u64(symbol)))
     } else {
-      found[found.size - 1] = splitmix.mix(found[found.size - 1]) ^ part
+      found[found.size - 1] = Word(splitmix.mix(u64(found[found.size - 1])) ^ u64(symbol))
     }
   }
 
@@ -80,18 +86,18 @@ pub fn words_from(spelled: [u64]) -> List<u64> {
 
 // In a run of letters, a word starts at each that comes first in the alphabet among the five around
 // it. That's one in five, as in a real text, and an edit moves only the starts that are beside it.
-fn starts_word(spelled: [u64], at: Int) -> Bool {
+fn starts_word(spelled: [Symbol], at: Int) -> Bool {
   if at == 0 or not is_letter(spelled[at]) or not is_letter(spelled[at - 1]) { return true }
   if at < 2 or at + 2 >= spelled.size { return false }
   around = spelled[at - 2..=at + 2]
-  around.all(part => is_letter(part)) and around.find_min_by(letter => letter) == 2
+  around.all(symbol => is_letter(symbol)) and around.find_min_by(letter => u64(letter)) == 2
 }
 
 // A word's hash is as good as never this small.
-fn is_letter(part: u64) -> Bool { part <= 0x10ffff }
+fn is_letter(symbol: Symbol) -> Bool { u64(symbol) <= 0x10ffff }
 
 // A text that's too short to have a phrase counts as one, unless it's empty.
-pub fn Phrases.of(text: [u64]) -> Phrases {
+pub fn Phrases.of(text: [Word]) -> Phrases {
   if text.is_empty() { return Phrases { hashes: [] } }
   width = min(text.size, words_in_phrase)
   var phrases = List.filled_by(text.size - width + 1, at => hash_of(text[at..at + width]))
@@ -110,9 +116,9 @@ pub fn Phrases.of(text: [u64]) -> Phrases {
   Phrases { hashes }
 }
 
-fn hash_of(phrase: [u64]) -> u64 {
+fn hash_of(phrase: [Word]) -> u64 {
   var hash: u64 = 0
-  for word in phrase { hash = splitmix.mix(hash ^ word) }
+  for word in phrase { hash = splitmix.mix(hash ^ u64(word)) }
   hash
 }
 

@@ -25,10 +25,10 @@ test "short texts are compared whole, and empty ones are like nothing" {
 
 test "repeated phrases count each time" { expect likeness("la la la", "la ".repeat(12)) == 10 }
 
-type Word = u64 where it < 2
+type Bit = u64 where it < 2
 
 // Crosses each phrase of one text off a list of the other's.
-fn plain_count_shared(a: [u64], b: [u64]) -> Int {
+fn plain_count_shared(a: [Word], b: [Word]) -> Int {
   var left = List.filled_by(b.size - 2, at => copy b[at..at + 3]), found = 0
   for at in 0..a.size - 2 {
     if left.find_where(phrase => phrase == a[at..at + 3]) is some(position) {
@@ -40,9 +40,9 @@ fn plain_count_shared(a: [u64], b: [u64]) -> Int {
   found
 }
 
-test "hashes agree with a plain count of phrases" (first: List<Word>, second: List<Word>) {
-  start: List<u64> = [0, 0, 0]
-  (a, b) = (start + first.map(word => u64(word)), start + second.map(word => u64(word)))
+test "hashes agree with a plain count of phrases" (first: List<Bit>, second: List<Bit>) {
+  start = List.filled(3, Word(0))
+  (a, b) = (start + first.map(bit => Word(bit)), start + second.map(bit => Word(bit)))
   expect Phrases.of(a).count_shared(Phrases.of(b)) == plain_count_shared(a, b)
 }
 

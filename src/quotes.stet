@@ -99,14 +99,14 @@ fn have_own_headings(later: Quote, earlier: Quote) -> Bool {
 }
 
 fn has_own_heading(post: Content, taken: [Heading]) -> Bool {
-  post.lead_in.any(own => not taken.any(heading => heading.words == own.words))
+  post.lead_in.any(own => not taken.any(heading => heading.spelling == own.spelling))
 }
 
 // Returns true if the posts have one headline, and the page repeats a heading from above the text.
 fn have_same_heading_twice(later: Quote, earlier: Quote, page: Content) -> Bool {
   later.post.headline == earlier.post.headline and later.post.lead_in.any(own => {
-    page.headings.find_where(heading => heading.words == own.words)
-      != page.headings.find_last_where(heading => heading.words == own.words)
+    page.headings.find_where(heading => heading.spelling == own.spelling)
+      != page.headings.find_last_where(heading => heading.spelling == own.spelling)
   })
 }
 

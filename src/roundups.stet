@@ -4,7 +4,7 @@ import ./content { Content }
 import ./forms { Form }
 import ./overlaps { Overlaps }
 import ./page { PageId }
-import ./phrases { Phrases }
+import ./phrases { Phrases, Spelling }
 import ./quotes { Extent, Quote, Shared, are_two_posts, own_text_of, same_post_percent }
 import ./sameness { copy_percent }
 
@@ -106,10 +106,10 @@ fn as_roundup(id: PageId, contents: [Content], forms: [Form], credits: Credits) 
   Roundup { post_count, quoted: quoted.sorted() }
 }
 
-fn index_headings(contents: [Content]) -> Map<List<u64>, List<PageId>> {
-  var pages = Map<List<u64>, List<PageId>>()
+fn index_headings(contents: [Content]) -> Map<Spelling, List<PageId>> {
+  var pages = Map<Spelling, List<PageId>>()
   for id, content in contents {
-    headings = Set.of(content.headings.map(heading => heading.words))
+    headings = Set.of(content.headings.map(heading => heading.spelling))
     for heading in headings { pages.get_or_insert(heading, []).push(id) }
   }
 

@@ -3,6 +3,7 @@ import ./content { Content }
 import ./endings { Ending }
 import ./headlines { Heading }
 import ./page { PageId }
+import ./phrases { Spelling }
 import ./quotes { same_post_percent }
 
 // Returns the block at which the teasers begin, or none unless the page is one post with teasers.
@@ -10,10 +11,10 @@ pub fn find_start(page: Content, headlines: Headlines, contents: [Content]) -> S
   if not page.title_repeats(try page.headline) { return none }
 
   // A tag page may have the name of its first post, and then it's that post's heading that counts.
-  own = try page.lead_in.last_where(heading => heading.words == page.headline)
+  own = try page.lead_in.last_where(heading => heading.spelling == page.headline)
 
   teasers = page.headings.filter(heading => {
-    is_own = heading.words == own.words and heading.words_before <= own.words_before
+    is_own = heading.spelling == own.spelling and heading.words_before <= own.words_before
     not is_own and headlines.names_other_post(heading, page, contents)
   })
 
@@ -28,10 +29,10 @@ pub fn find_start(page: Content, headlines: Headlines, contents: [Content]) -> S
 }
 
 // The pages that have each headline.
-pub type Headlines { pages: Map<List<u64>, List<PageId>> }
+pub type Headlines { pages: Map<Spelling, List<PageId>> }
 
 pub fn Headlines.of(contents: [Content]) -> Headlines {
-  var pages = Map<List<u64>, List<PageId>>()
+  var pages = Map<Spelling, List<PageId>>()
   for id, content in contents {
     if content.is_telling() and content.headline is some(headline) {
       pages.get_or_insert(headline, []).push(id)
@@ -44,8 +45,8 @@ pub fn Headlines.of(contents: [Content]) -> Headlines {
 // The name of a site or a tag is the headline of a list, and not of a post. But a post can look
 // like a list, so one whose text the page shows below its own headline always counts.
 fn Headlines.names_other_post(self, heading: Heading, page: Content, contents: [Content]) -> Bool {
-  owners = @pages.get(heading.words) else return false
-  if heading.words == page.headline {
+  owners = @pages.get(heading.spelling) else return false
+  if heading.spelling == page.headline {
     return owners.any(owner => not are_alike(page, contents[owner]))
   }
 
@@ -58,7 +59,7 @@ fn Headlines.names_other_post(self, heading: Heading, page: Content, contents: [
 
 // A list goes straight from its own headline to another page's.
 fn Headlines.opens_like_list(self, page: Content) -> Bool {
-  page.lead_in.any(heading => heading.words != page.headline and @pages.has(heading.words))
+  page.lead_in.any(heading => heading.spelling != page.headline and @pages.has(heading.spelling))
 }
 
 fn are_alike(a: Content, b: Content) -> Bool { a.phrases.likeness(b.phrases) >= same_post_percent }

@@ -4,7 +4,7 @@ import xxh
 import ./content { telling_words }
 import ./crawl { SavedPage }
 import ./openings { Opening, openings_of }
-import ./phrases { words }
+import ./phrases { Word, words }
 import ./reader { Block, Dropped, Markup }
 
 // A post, its print view and a tag page give a post's text only two different settings.
@@ -71,7 +71,7 @@ fn remove_places(edit markup: Markup, places: Set<u32>, posts: Set<Start>) {
 }
 
 // A heading, and the first phrases of the text under it.
-data Start { heading: List<u64>, opening: List<u64> }
+data Start { heading: List<Word>, opening: List<u64> }
 
 // Returns how a page's own text may start, under each of its own headings above that.
 fn starts_of(blocks: [Block], template: Set<u32>) -> List<Start> {

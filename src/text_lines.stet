@@ -1,12 +1,12 @@
 // The blocks of a page that have words, each spelled once for all that is found from them.
 import ./headlines { Heading, without_view_words }
-import ./phrases { spelling, words_from }
+import ./phrases { Spelling, spelling, words_from }
 import ./reader { Block, HeadingLevel }
 
 pub data TextLine {
   block: Size,
   text: Str,
-  spelling: List<u64>,
+  spelling: Spelling,
   word_count: Size,
   heading: HeadingLevel?,
   words_before: Size,
@@ -40,7 +40,7 @@ pub fn TextLine.as_heading(self) -> Heading? {
   Heading {
     block: @block,
     text: @text,
-    words: without_view_words(@spelling),
+    spelling: without_view_words(@spelling),
     level,
     words_before: @words_before,
   }

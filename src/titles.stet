@@ -1,6 +1,7 @@
 // Whether two pages' titles and headlines show that they're different posts.
 import ./content { Content }
 import ./headlines { has_run }
+import ./phrases { Spelling }
 
 // Returns true if each has a headline that the other lacks. That tells apart pages that are mostly
 // a form letter, such as the notes for two releases.
@@ -11,7 +12,7 @@ pub fn have_different_headlines(a: Content, b: Content) -> Bool {
 
 // The title counts in case the page doesn't mark its headline as a heading. But "Rye, part 2"
 // doesn't announce "Rye".
-fn announces(page: Content, headline: [u64]) -> Bool {
+fn announces(page: Content, headline: Spelling) -> Bool {
   is_extended = page.headline is some(own) and has_run(own, headline)
   page.has_heading(headline) or (page.title_repeats(headline) and not is_extended)
 }
@@ -35,8 +36,8 @@ fn shows_name_of(page: Content, other: Content) -> Bool {
 pub fn have_different_titles(a: Content, b: Content) -> Bool {
   if a.title.is_empty() or b.title.is_empty() or a.title == b.title { return false }
   not a.headings.any(heading => {
-    not heading.words.is_empty()
-      and b.has_heading(heading.words)
-      and (a.title_repeats(heading.words) or b.title_repeats(heading.words))
+    not heading.spelling.is_empty()
+      and b.has_heading(heading.spelling)
+      and (a.title_repeats(heading.spelling) or b.title_repeats(heading.spelling))
   })
 }
