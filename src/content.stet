@@ -24,6 +24,8 @@ pub data Content {
   openings: List<Opening>,
   articles: Articles,
   losses: List<Loss>,
+  // The headline of the one post that it shows under another name, which `lists.mark` finds.
+  post_headline: Spelling? = none,
 }
 
 // Words run on from block to block, so that a copy may divide its paragraphs differently.
@@ -63,6 +65,10 @@ pub fn Content.of(markup: Markup) -> Content {
 }
 
 pub fn Content.is_telling(self) -> Bool { @word_count >= telling_words }
+
+// Under their own names, such as "May" and "Bread", two lists of one post would seem to be
+// different posts.
+pub fn Content.compared_headline(self) -> read Spelling? { @post_headline else @headline }
 
 pub fn Content.has_heading(self, heading: Spelling) -> Bool {
   @headings.any(own => own.spelling == heading)

@@ -7,28 +7,29 @@ import ./phrases { Spelling }
 import ./preference { count_signs_of_a_copy, is_address_for }
 import ./sameness
 
-// A post that a page shows, under a headline that the page's title lacks.
-data Entry { headline: Spelling, is_at_own_address: Bool }
+// A post that a page shows, under a headline that the page's title lacks. If the page's address is
+// for that post, it's the post's own page after all, and no list.
+data ShownPost { headline: Spelling, is_at_own_address: Bool }
 
-// Sets `only_lists_post` for each such page, and gives it the post's headline. With their own
-// names, such as "May" and "Bread", two lists of one post would seem to be different posts.
+// Sets `post_headline` for each page that shows a post in that way, whether or not it's a list, and
+// `only_lists_post` for those that are.
 pub fn mark(edit pages: [Page], overlaps: Overlaps) {
   claim every id in 0..pages.size { is_otherwise_same(pages[id], (old pages)[id]) }
 
-  entries = List.filled_by(pages.size, id => find_entry(pages, id, overlaps))
-  for id, found in entries {
-    entry = found else continue
-    pages[id].only_lists_post = not entry.is_at_own_address
-    pages[id].content.headline = entry.headline
+  shown = List.filled_by(pages.size, id => find_shown_post(pages, id, overlaps))
+  for id, found in shown {
+    post = found else continue
+    pages[id].only_lists_post = not post.is_at_own_address
+    pages[id].content.post_headline = post.headline
   }
 }
 
 spec fn is_otherwise_same(marked: Page, page: Page) -> Bool {
-  content = Content { ..page.content, headline: marked.content.headline }
+  content = Content { ..page.content, post_headline: marked.content.post_headline }
   identical(marked, Page { ..page, content, only_lists_post: marked.only_lists_post })
 }
 
-fn find_entry(pages: [Page], id: PageId, overlaps: Overlaps) -> Entry? {
+fn find_shown_post(pages: [Page], id: PageId, overlaps: Overlaps) -> ShownPost? {
   page = pages[id]
   if page.content.headings.all(heading => page.content.title_repeats(heading.spelling)) {
     return none
@@ -43,7 +44,7 @@ fn find_entry(pages: [Page], id: PageId, overlaps: Overlaps) -> Entry? {
     may_be_headline_of(pages[other].content, spelled) and seems_to_list(pages, id, other)
   })
 
-  Entry { headline, is_at_own_address }
+  ShownPost { headline, is_at_own_address }
 }
 
 // Returns the heading that a page's address is for, unless that stands above the post's headline,

@@ -26,7 +26,7 @@ pub fn may_have_lost_different_posts(a: Content, b: Content, share_host: Bool) -
     return true
   }
 
-  (share_host or (a.headline is none and b.headline is none))
+  (share_host or (a.compared_headline() is none and b.compared_headline() is none))
     and lost_own_headline(a, b)
     and lost_own_headline(b, a)
 }

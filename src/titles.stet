@@ -6,28 +6,28 @@ import ./phrases { Spelling }
 // Returns true if each has a headline that the other lacks. That tells apart pages that are mostly
 // a form letter, such as the notes for two releases.
 pub fn have_different_headlines(a: Content, b: Content) -> Bool {
-  (some(ours), some(theirs)) = (a.headline, b.headline) else return false
+  (some(ours), some(theirs)) = (a.compared_headline(), b.compared_headline()) else return false
   not announces(b, ours) and not announces(a, theirs)
 }
 
 // The title counts in case the page doesn't mark its headline as a heading. But "Rye, part 2"
 // doesn't announce "Rye".
 fn announces(page: Content, headline: Spelling) -> Bool {
-  is_extended = page.headline is some(own) and has_run(own, headline)
+  is_extended = page.compared_headline() is some(own) and has_run(own, headline)
   page.has_heading(headline) or (page.title_repeats(headline) and not is_extended)
 }
 
 // Different titles count too, unless one page shows a headline that's in the other's title, as a
 // list of that post does.
 pub fn have_different_names(a: Content, b: Content) -> Bool {
-  if a.title == b.title and a.headline == b.headline { return false }
+  if a.title == b.title and a.compared_headline() == b.compared_headline() { return false }
   titles_differ = not has_run(a.title, b.title) and not has_run(b.title, a.title)
   have_different_headlines(a, b)
     or (titles_differ and not shows_name_of(a, b) and not shows_name_of(b, a))
 }
 
 fn shows_name_of(page: Content, other: Content) -> Bool {
-  [page.headline, other.headline].any(headline => {
+  [page.compared_headline(), other.compared_headline()].any(headline => {
     headline is some(name) and other.title_repeats(name) and page.has_heading(name)
   })
 }
