@@ -1,6 +1,7 @@
 // Loads a crawl: a folder of saved pages, and a list that gives each one's address.
 import io
 import ./address { Address }
+import ./complaints { Complaint }
 import ./reader { Markup, Reader }
 
 pub const list_name = "pages.tsv"
@@ -11,24 +12,23 @@ pub data SavedPage {
   markup: Markup,
 }
 
-pub data LeftOut { line_number: Int, problem: Text }
-
 pub data Crawl {
   pages: List<SavedPage> = [],  // Sorted by address, so that the crawler's order can't matter.
-  left_out: List<LeftOut> = [],
+  left_out: List<Complaint> = [],
 }
 
-pub data Entry { line_number: Int, listed_as: Text, address: Address, file: Text }
+// What one line of the list says.
+pub data ListedPage { line_number: Int, listed_as: Text, address: Address, file: Text }
 
 table LineError  | message: Str {
   not_two_fields | "expected an address, a tab and a file"
   bad_address    | "expected a whole http or https address"
 }
 
-fn parse_entry(line_number: Int, line: Str) -> Entry {
+fn parse_entry(line_number: Int, line: Str) -> ListedPage {
   [listed_as, file] = line.split('\t').list() else fail LineError.not_two_fields
   address = Address.parse(listed_as) else fail LineError.bad_address
-  Entry { line_number, listed_as, address, file: file.trim_prefix("./") }
+  ListedPage { line_number, listed_as, address, file: file.trim_prefix("./") }
 }
 
 // Fails if the list can't be read. A line or a page that can't be read is left out.
@@ -67,14 +67,14 @@ spec fn Crawl.is_ascending(self) -> Bool {
   every i in 1..@pages.size { @pages[i - 1].address.text < @pages[i].address.text }
 }
 
-spec fn Crawl.ends_by(self, entry: Entry) -> Bool {
+spec fn Crawl.ends_by(self, entry: ListedPage) -> Bool {
   if @pages.last() is some(page) { page.address.text <= entry.address.text } else { true }
 }
 
-fn Crawl.parse_entries(edit self, lines: [Str]) -> List<Entry> {
+fn Crawl.parse_entries(edit self, lines: [Str]) -> List<ListedPage> {
   claim @line_count() + result.size == old @line_count() + lines.count(line => not line.is_blank())
 
-  var entries = List<Entry>()
+  var entries = List<ListedPage>()
   for index, line in lines {
     if line.is_blank() { continue }
     entry = parse_entry(index + 1, line) catch e {
@@ -89,16 +89,16 @@ fn Crawl.parse_entries(edit self, lines: [Str]) -> List<Entry> {
 }
 
 // All that a line says, without where it stands in the list.
-fn Entry.key(self) -> (Str, Str, Str) { (@address.text[..], @listed_as[..], @file[..]) }
+fn ListedPage.key(self) -> (Str, Str, Str) { (@address.text[..], @listed_as[..], @file[..]) }
 
-fn in_order(entries: [Entry]) -> List<Entry> {
+fn in_order(entries: [ListedPage]) -> List<ListedPage> {
   claim every i in 1..result.size { not (result[i].key() < result[i - 1].key()) }
 
   entries.sorted_by(entry => entry.key())
 }
 
 // However the list is ordered, the same files are read, for the same addresses, in the same order.
-pub proof fn order_is_ignored(a: [Entry], b: [Entry]) {
+pub proof fn order_is_ignored(a: [ListedPage], b: [ListedPage]) {
   require is_permutation(a.map(entry => entry.key()), b.map(entry => entry.key()))
   claim in_order(a).map(entry => entry.key()) == in_order(b).map(entry => entry.key())
 
@@ -113,7 +113,7 @@ pub proof fn order_is_ignored(a: [Entry], b: [Entry]) {
   permutation_sorted(first, second, (x, y) => x < y)
 }
 
-fn Crawl.add(edit self, folder: io.Folder, entry: Entry) {
+fn Crawl.add(edit self, folder: io.Folder, entry: ListedPage) {
   claim @line_count() == old @line_count() + 1
   claim if old @is_ascending() and old @ends_by(entry) { @is_ascending() and @ends_by(entry) }
 
@@ -130,5 +130,5 @@ fn Crawl.add(edit self, folder: io.Folder, entry: Entry) {
 }
 
 fn Crawl.leave_out(edit self, line_number: Int, problem: Str) {
-  @left_out.push(LeftOut { line_number, problem })
+  @left_out.push(Complaint { line_number, problem })
 }

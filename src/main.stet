@@ -4,9 +4,10 @@
 import cli
 import io
 import system
+import ./complaints { Complaint }
 import ./crawl
 import ./report { Report }
-import ./rulings { Complaint, Line }
+import ./rulings { Line }
 
 // Decides which pages of a crawl are the same document, and chooses one address for each.
 data Options {

@@ -4,21 +4,22 @@ import ./content { Content }
 // Phrases that are on exactly the same pages, as those of a shared paragraph are.
 data Overlap { holders: List<Int>, phrase_count: Int }
 
-data Entry { phrase_count: Int, overlaps: List<Int> = [] }
+// `overlaps` has the positions of those that the page holds.
+data Holder { phrase_count: Int, overlaps: List<Int> = [] }
 
-// The overlaps with the fewest holders come first, here and in each page's entry.
-pub type Overlaps { overlaps: List<Overlap>, entries: List<Entry> }
+// The overlaps with the fewest holders come first, here and for each page.
+pub type Overlaps { overlaps: List<Overlap>, pages: List<Holder> }
 
 pub fn Overlaps.of(contents: [Content]) -> Overlaps {
   var overlaps = find_overlaps(contents)
   overlaps.sort_by_int(overlap => overlap.holders.size)
 
-  var entries = contents.map(content => Entry { phrase_count: content.phrases.count() })
+  var pages = contents.map(content => Holder { phrase_count: content.phrases.count() })
   for at, overlap in overlaps {
-    for holder in overlap.holders { entries[holder].overlaps.push(at) }
+    for holder in overlap.holders { pages[holder].overlaps.push(at) }
   }
 
-  Overlaps { overlaps, entries }
+  Overlaps { overlaps, pages }
 }
 
 // Phrases are sorted a batch at a time, since all at once they'd take most of the program's memory.
@@ -47,10 +48,10 @@ fn find_overlaps(contents: [Content]) -> List<Overlap> {
 // some that don't. It searches from the rarest phrase, until a page that hasn't turned up yet would
 // lack too many.
 pub fn Overlaps.candidates(self, id: Int, percent: Int) -> List<Int> {
-  entry = @entries[id]
-  var unsearched = entry.overlaps.sum(at => @overlaps[at].phrase_count), found = Set<Int>()
-  for at in entry.overlaps {
-    if unsearched * 100 < entry.phrase_count * percent { break }
+  page = @pages[id]
+  var unsearched = page.overlaps.sum(at => @overlaps[at].phrase_count), found = Set<Int>()
+  for at in page.overlaps {
+    if unsearched * 100 < page.phrase_count * percent { break }
     found.extend(@overlaps[at].holders)
     unsearched -= @overlaps[at].phrase_count
   }

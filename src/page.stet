@@ -44,13 +44,20 @@ pub spec fn have_own_addresses(pages: [Page]) -> Bool {
   }
 }
 
-pub fn ids_by_address(pages: [Page]) -> Map<Address, PageId> {
-  claim if have_own_addresses(pages) {
-    every id, page in pages { result.get(page.address) == id }
+spec fn are_distinct(addresses: [Address]) -> Bool {
+  every j in 0..addresses.size {
+    every i in 0..j { addresses[i] != addresses[j] }
+  }
+}
+
+// `addresses` has each page's, in order.
+pub fn ids_by_address(take addresses: List<Address>) -> Map<Address, PageId> {
+  claim if are_distinct(old addresses) {
+    every id, address in old addresses { result.get(address) == id }
   }
 
   var ids = Map<Address, PageId>()
-  for id, page in pages { ids[page.address] = id }
+  for id, address in take addresses { ids[address] = id }
   ids
 }
 
@@ -80,8 +87,7 @@ pub fn examine(take saved: List<SavedPage>) -> (List<Page>, Overlaps) {
   overlaps = Overlaps.of(contents)
   found_roundups = roundups.find(contents, found_forms, overlaps)
 
-  var ids = Map<Address, PageId>()
-  for id, page in saved { ids[page.address] = id }
+  ids = ids_by_address(saved.map(page => page.address))
   declared = saved.map(page => Declarations.of(page, ids))
   landings = declarations.landings(declared)
   translated = translations.find(declared, landings)

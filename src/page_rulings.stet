@@ -8,7 +8,7 @@ pub fn mark(edit pages: [Page], lines: [Line]) {
     every line in lines { is_recorded(line, pages) }
   }
 
-  ids = ids_by_address(pages)
+  ids = ids_by_address(pages.map(page => page.address))
   for line in lines {
     match line.ruling {
       :standing(_, _) => {}

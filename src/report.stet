@@ -3,13 +3,14 @@ part proofs/report
 
 import json { Json }
 import printf
+import ./complaints { Complaint }
 import ./crawl { SavedPage }
 import ./decision { Decision }
 import ./grouping { Grouping, aliases_in }
 import ./page { PageId }
 import ./page_rulings
 import ./reasons { Reason, explain }
-import ./rulings { Complaint, Line }
+import ./rulings { Line }
 import ./stale
 import ./standings
 

@@ -1,5 +1,6 @@
 // Reads the file in which a user overrules the program.
 import ./address { Address }
+import ./complaints { Complaint }
 import ./places { Place }
 
 // The best comes first.
@@ -15,8 +16,6 @@ pub data Line { number: Int, ruling: Ruling }
 pub spec fn Line.keeps_apart(self, a: Address, b: Address) -> Bool {
   @ruling is :apart(addresses) and addresses.has(a) and addresses.has(b)
 }
-
-pub data Complaint { line_number: Int, problem: Text }
 
 // Fails with a Complaint about the first line that's wrong.
 pub fn parse(text: Str) -> List<Line> {

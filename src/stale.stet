@@ -1,14 +1,15 @@
 // Finds the rulings that no longer fit the crawl.
 import ./address { Address }
+import ./complaints { Complaint }
 import ./page { Page, PageId, ids_by_address }
-import ./rulings { Complaint, Line }
+import ./rulings { Line }
 import ./standings { RuledPlaces }
 
 // Returns what's ignored, in the order of the lines.
 pub fn find(pages: [Page], lines: [Line]) -> List<Complaint> {
   ruled = RuledPlaces.of(lines)
   in_use = Set.of(pages.flat_map(page => ruled.covering(page)))
-  ids = ids_by_address(pages)
+  ids = ids_by_address(pages.map(page => page.address))
   lines.flat_map(line => {
     problems: List<Text> = match line.ruling {
       :standing(place, _) => if in_use.has(place) { [] } else { ["{place.text()} covers no page"] }
