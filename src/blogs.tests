@@ -2,8 +2,7 @@
 // expected comes from how each page was made.
 import ./crawl { SavedPage }
 import ./layouts { Layout }
-import ./report { Document }
-import ./samples { canonical, prose, saved }
+import ./samples { addresses, canonical, prose, saved }
 
 type Topic = rye | oat | malt | corn
 type Level = Int where 1 <= it <= 3
@@ -19,10 +18,6 @@ fn Topic.entry(self, level: Int, word_count: Size) -> Text {
 fn Topic.title(self) -> Text { "<title>On {@name} - Crumb</title>" }
 
 fn Topic.link(self) -> Text { "/2024/05/{@name}" }
-
-fn addresses(document: Document) -> List<Text> {
-  [document.address] + document.aliases.map(alias => alias.address)
-}
 
 // Three long teasers leave a print view just over 70% of the text, and three short ones over 80%.
 table PrintView | teaser_words: Size {

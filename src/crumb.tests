@@ -1,6 +1,6 @@
 // Whole reports on a small baking blog, in its own words.
 import ./crawl { SavedPage }
-import ./samples { alternate, canonical, refresh, saved }
+import ./samples { alternate, canonical, outline, refresh, saved }
 
 const rye_text = """
   <p>Rye flour holds more water than wheat and builds almost no gluten, so the dough stays sticky
@@ -36,6 +36,27 @@ const walk_text = """
   wind.</p>
   """
 
+const dark_rye_text = """
+  Mix coarse rye flour with warm water and a spoon of starter, then leave the bowl covered
+  overnight. In the morning add salt, caraway and more flour until the paste is stiff. Press it into
+  a greased tin, wait for cracks to open across the top, and bake for one hour. Wrap the loaf in
+  linen and resist cutting it before tomorrow.
+  """
+
+const long_dark_rye_text = """
+  {dark_rye_text} The crumb should be dark, close and slightly damp,
+  with a sour smell that fades after a day or two. If the middle is gummy, your oven was too cool or
+  the dough stood for too long. Thin slices keep well in the freezer, and toast straight from
+  frozen. We eat ours with smoked fish, pickled beetroot and far too much butter, usually standing
+  at the kitchen counter while the kettle boils. Any stale heel can be dried, ground up and soaked,
+  then stirred into the next batch to deepen its colour. Bakers along the Baltic coast have done
+  this for centuries, partly from thrift and partly because nothing else gives quite the same taste.
+  Start with a small tin, keep notes on every attempt, and expect the third loaf to be the first
+  good one.
+  """
+
+pub const dark_rye = "<title>Sour rye</title><h1>Sour rye</h1><p>{dark_rye_text}</p>"
+
 fn titled(headline: Str) -> Text { "<title>{headline} - Crumb</title><h1>{headline}</h1>" }
 
 fn rye() -> Text { titled("Sour rye") + rye_text }
@@ -45,14 +66,10 @@ fn teasers(tag: Str) -> Text {
     + "<{tag}>Quick spelt</{tag}><p>Spelt dough rises quickly and tears easily, so knead it</p>"
 }
 
-fn at(path: Str, html: Str) -> SavedPage { saved("https://crumb.example{path}", html) }
+pub fn at(path: Str, html: Str) -> SavedPage { saved("https://crumb.example{path}", html) }
 
 fn short_posts() -> List<SavedPage> {
   [at("/oats", titled("Porridge") + oats_text), at("/spelt", titled("Quick spelt") + spelt_text)]
-}
-
-fn outline(pages: [SavedPage]) -> List<Text> {
-  samples.documents(pages).map(found => found.outline()).join("").lines().map(line => "{line}")
 }
 
 test "a post that ends with teasers keeps its print view" {
@@ -328,28 +345,13 @@ test "a long post that can't be compared isn't said to have too little text" {
   ]
 }
 
-const dark_rye_text = """
-  Mix coarse rye flour with warm water and a spoon of starter, then leave the bowl covered
-  overnight. In the morning add salt, caraway and more flour until the paste is stiff. Press it into
-  a greased tin, wait for cracks to open across the top, and bake for one hour. Wrap the loaf in
-  linen and resist cutting it before tomorrow. The crumb should be dark, close and slightly damp,
-  with a sour smell that fades after a day or two. If the middle is gummy, your oven was too cool or
-  the dough stood for too long. Thin slices keep well in the freezer, and toast straight from
-  frozen. We eat ours with smoked fish, pickled beetroot and far too much butter, usually standing
-  at the kitchen counter while the kettle boils. Any stale heel can be dried, ground up and soaked,
-  then stirred into the next batch to deepen its colour. Bakers along the Baltic coast have done
-  this for centuries, partly from thrift and partly because nothing else gives quite the same taste.
-  Start with a small tin, keep notes on every attempt, and expect the third loaf to be the first
-  good one.
-  """
-
 const series = "<p>This post is part of my series on baking bread at home."
 
 const porridge_text =
   "Toast rolled oats in butter until they smell of biscuits, then simmer them slowly in milk."
 
 test "a tag page stays apart from two posts that begin with the same sentence" {
-  (long, short) = ("{series} {dark_rye_text}", "{series} {porridge_text}")
+  (long, short) = ("{series} {long_dark_rye_text}", "{series} {porridge_text}")
   expect outline([
     at("/rye", "<title>Sour rye</title><h1>Sour rye</h1>{long}"),
     at("/oats", "<title>Porridge</title><h1>Porridge</h1>{short}"),
@@ -370,7 +372,7 @@ test "a tag page stays apart from two posts that begin with the same sentence" {
 }
 
 test "a front page doesn't take the address of one of two posts that begin alike" {
-  long = "<h1>Sour rye</h1>{series} {dark_rye_text}"
+  long = "<h1>Sour rye</h1>{series} {long_dark_rye_text}"
   short = "<h1>Porridge</h1>{series} {porridge_text}"
   pages = [("/2020/rye", long), ("/oats", short), ("/", long + short)].map(
     ((link, html)) => saved(link, "<title>Crumb</title>{html}")
@@ -402,8 +404,8 @@ test "a post whose headline stands above its article keeps its print view, despi
     <article><h3>Spelt rolls</h3><p>An old grain that rises fast and needs a gentle hand.</article>
     """
   expect outline([
-    at("/rye", "{top}<article><p>{dark_rye_text}</article>{cards}"),
-    at("/rye/print", "{canonical("https://crumb.example/rye")}{top}<p>{dark_rye_text}"),
+    at("/rye", "{top}<article><p>{long_dark_rye_text}</article>{cards}"),
+    at("/rye/print", "{canonical("https://crumb.example/rye")}{top}<p>{long_dark_rye_text}"),
   ])
     == [
       "https://crumb.example/rye",

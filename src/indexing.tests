@@ -1,25 +1,23 @@
-import ./samples { canonical, prose, reasons_for, refresh, results, robots, saved }
-
-fn post() -> Text { "<title>Rye</title><h1>Rye</h1>{prose("rye")}" }
-
-fn archive() -> Text { "<title>May</title><h2>Rye</h2>{prose("rye")}" }
+import ./samples {
+  canonical, prose, reasons_for, refresh, results, robots, rye_archive, rye_post, saved,
+}
 
 fn noindex(html: Str) -> Text { robots("noindex") + html }
 
 test "the usual preferences choose among the copies that allow indexing" {
   pages = [
-    saved("/a", noindex(post())),
-    saved("/b", noindex(post())),
-    saved("/c", canonical("/a") + post()),
-    saved("/d?p", post()),
-    saved("/print", post()),
-    saved("/sour-rye", post()),
+    saved("/a", noindex(rye_post())),
+    saved("/b", noindex(rye_post())),
+    saved("/c", canonical("/a") + rye_post()),
+    saved("/d?p", rye_post()),
+    saved("/print", rye_post()),
+    saved("/sour-rye", rye_post()),
   ]
   expect results(pages) == ["/sour-rye /a /b /c /d?p /print"]
 }
 
 test "the copy's standing is no worse than that of the page that the rulings chose" {
-  pages = [saved("/a", noindex(post())), saved("/bb", post()), saved("/ccc", post())]
+  pages = [saved("/a", noindex(rye_post())), saved("/bb", rye_post()), saved("/ccc", rye_post())]
   (ruled, winner): (List<Text>, Str) = each(
     (["original /"], "/bb"),
     (["mirror /"], "/bb"),
@@ -33,16 +31,16 @@ test "the copy's standing is no worse than that of the page that the rulings cho
 }
 
 test "a ruling may give the address to a page that says noindex" {
-  pages = [saved("/a", post()), saved("/bb", noindex(post()))]
+  pages = [saved("/a", rye_post()), saved("/bb", noindex(rye_post()))]
   expect reasons_for("/bb", pages, ["original /bb"])
     == ["was chosen over /a by your rulings", "asks not to be indexed"]
 }
 
 test "an address may move twice, and the note of a loop stays where it was" {
   pages = [
-    saved("/a", canonical("/b/1") + post()),
-    saved("/b/1", canonical("/b/2") + noindex(post())),
-    saved("/b/2", canonical("/a") + post()),
+    saved("/a", canonical("/b/1") + rye_post()),
+    saved("/b/1", canonical("/b/2") + noindex(rye_post())),
+    saved("/b/2", canonical("/a") + rye_post()),
   ]
   expect pages.map(page => reasons_for(page.listed_as, pages, ["original /b"]).join("; ")) == [
     "shares 100% of the text with /b/1; the claims form a loop, which was broken here",
@@ -53,9 +51,9 @@ test "an address may move twice, and the note of a loop stays where it was" {
 
 test "both pages keep their later reasons" {
   pages = [
-    saved("/a", canonical("/b") + noindex(post())),
-    saved("/b", canonical("/a") + noindex(post())),
-    saved("/c", canonical("/gone") + post() + prose("more", 10)),
+    saved("/a", canonical("/b") + noindex(rye_post())),
+    saved("/b", canonical("/a") + noindex(rye_post())),
+    saved("/c", canonical("/gone") + rye_post() + prose("more", 10)),
   ]
   expect reasons_for("/a", pages)
     == ["shares 90% of the text with /c", "the claims form a loop, which was broken here"]
@@ -66,15 +64,16 @@ test "both pages keep their later reasons" {
 }
 
 test "a notice or a list doesn't gain a post's address, and doesn't stop another page" {
-  pages = [saved("/a", noindex(post())), saved("/may", each(refresh("/a"), archive()))]
+  pages = [saved("/a", noindex(rye_post())), saved("/may", each(refresh("/a"), rye_archive()))]
   ruled: List<Text> = each([], ["original /may"])
   expect results(pages, ruled) == ["/a /may"]
   expect reasons_for("/a", pages, ruled)[1] == "asks not to be indexed"
-  expect results(pages + [saved("/print", canonical("/a") + post())], ruled) == ["/print /a /may"]
+  expect results(pages + [saved("/print", canonical("/a") + rye_post())], ruled)
+    == ["/print /a /may"]
 }
 
 test "a post takes its address back from a list that it names" {
-  pages = [saved("/may", noindex(archive())), saved("/rye", canonical("/may") + post())]
+  pages = [saved("/may", noindex(rye_archive())), saved("/rye", canonical("/may") + rye_post())]
   expect results(pages) == ["/rye /may"]
 }
 
@@ -85,9 +84,9 @@ test "a loop of notices keeps its address" {
 
 test "a list gains the address if every copy's claims lead there" {
   pages = [
-    saved("/may", canonical("/rye") + archive()),
-    saved("/print", canonical("/rye") + noindex(post())),
-    saved("/rye", canonical("/may") + noindex(post())),
+    saved("/may", canonical("/rye") + rye_archive()),
+    saved("/print", canonical("/rye") + noindex(rye_post())),
+    saved("/rye", canonical("/may") + noindex(rye_post())),
   ]
   expect results(pages) == ["/may /print /rye"]
   expect reasons_for("/may", pages) == ["was chosen over /rye, which asks not to be indexed"]
@@ -95,27 +94,27 @@ test "a list gains the address if every copy's claims lead there" {
 
 test "a mirror's claim on a list doesn't give it the post's address" {
   pages = [
-    saved("/may", canonical("/may") + archive()),
-    saved("/rye", noindex(post())),
-    saved("//mirror.example/", canonical("//blog.example/may") + post()),
+    saved("/may", canonical("/may") + rye_archive()),
+    saved("/rye", noindex(rye_post())),
+    saved("//mirror.example/", canonical("//blog.example/may") + rye_post()),
   ]
   expect results(pages) == ["//mirror.example/ /may /rye"]
 }
 
 test "nor does a post's claim on another list" {
   pages = [
-    saved("/2024", archive()),
-    saved("/may", noindex(archive())),
-    saved("/rye", canonical("/may") + noindex(post())),
+    saved("/2024", rye_archive()),
+    saved("/may", noindex(rye_archive())),
+    saved("/rye", canonical("/may") + noindex(rye_post())),
   ]
   expect results(pages) == ["/may /2024 /rye"]
 }
 
 test "one list stands in for another, if the post is a result of its own" {
   pages = [
-    saved("/2024", archive()),
-    saved("/may", noindex(archive())),
-    saved("/rye", post() + prose("more", 33)),
+    saved("/2024", rye_archive()),
+    saved("/may", noindex(rye_archive())),
+    saved("/rye", rye_post() + prose("more", 33)),
   ]
   expect results(pages) == ["/2024 /may", "/rye"]
 }

@@ -1,30 +1,28 @@
 import ./crawl { SavedPage }
-import ./samples { canonical, prose, reasons_for, results, saved }
+import ./samples { canonical, prose, reasons_for, results, rye_archive, rye_post, saved }
 
-fn post() -> Text { "<title>Rye - Crumb</title><h1>Rye</h1>{prose("rye")}" }
-
-fn archive() -> Text {
-  "<title>May - Crumb</title><h1>May</h1><h2>Rye</h2>{prose("rye")}"
-}
+// Here both have the site's name in their titles, and the archive has a headline of its own.
+const post = rye_post("Rye - Crumb")
+const archive = rye_archive("<title>May - Crumb</title><h1>May</h1>")
 
 test "a page only lists a post if every condition holds" {
   (list, link, own_page) = each(
-    (archive(), "//other.example/rye-bread", post()),
-    (archive(), "/print/rye", post()),
-    (archive(), "/may/rye", "<title>Crumb</title><h1>Rye</h1>{prose("rye")}"),
-    ("<title>May: Rye</title><h2>Rye</h2>{prose("rye")}", "/may/rye", post()),
-    ("<title>May</title><b>Rye</b>{prose("rye")}", "/may/rye", post()),
+    (archive, "//other.example/rye-bread", post),
+    (archive, "/print/rye", post),
+    (archive, "/may/rye", "<title>Crumb</title><h1>Rye</h1>{prose("rye")}"),
+    ("<title>May: Rye</title><h2>Rye</h2>{prose("rye")}", "/may/rye", post),
+    ("<title>May</title><b>Rye</b>{prose("rye")}", "/may/rye", post),
   )
   expect results([saved("/may", list), saved(link, own_page)]) == ["/may {link}"]
 }
 
 test "a post's address may look as much like a copy as the list's" {
-  expect results([saved("/tag/a", archive()), saved("/tag/a/rye", post())]) == ["/tag/a/rye /tag/a"]
+  expect results([saved("/tag/a", archive), saved("/tag/a/rye", post)]) == ["/tag/a/rye /tag/a"]
 }
 
 test "a page with the same headline and other text isn't the listed post" {
   pages = [
-    saved("/may", archive()),
+    saved("/may", archive),
     saved("/rye", "<title>Rye</title><h1>Rye</h1>{prose("other")}"),
     saved("//mirror.example/", prose("rye")),
   ]
@@ -32,17 +30,17 @@ test "a page with the same headline and other text isn't the listed post" {
 }
 
 test "a list loses even if more copies name it" {
-  mirror = saved("//mirror.example/", canonical("//blog.example/may") + post())
-  pages = [saved("/may", canonical("/may") + archive()), saved("/may/rye", post()), mirror]
+  mirror = saved("//mirror.example/", canonical("//blog.example/may") + post)
+  pages = [saved("/may", canonical("/may") + archive), saved("/may/rye", post), mirror]
   expect results(pages) == ["/may/rye /may //mirror.example/"]
   expect reasons_for("/may/rye", pages) == ["is the post's own page, and not a list that shows it"]
 }
 
 test "a list loses to a post that it only resembles enough through a third copy" {
   pages = [
-    saved("/may", archive()),
-    saved("/may/rye", post() + prose("more", 33)),
-    saved("/may/rye/print", post() + prose("more", 15)),
+    saved("/may", archive),
+    saved("/may/rye", post + prose("more", 33)),
+    saved("/may/rye/print", post + prose("more", 15)),
   ]
   expect results(pages) == ["/may/rye /may /may/rye/print"]
 }
@@ -57,7 +55,7 @@ test "a post doesn't list the front page by showing the site's name" {
 
 test "lists of one post are all copies of it, whatever they're called" {
   tag = "<title>Bread - Crumb</title><h1>Bread</h1><h2>Rye</h2>{prose("rye")}"
-  expect results([saved("/may", archive()), saved("/may/rye", post()), saved("/tag/bread", tag)])
+  expect results([saved("/may", archive), saved("/may/rye", post), saved("/tag/bread", tag)])
     == ["/may/rye /may /tag/bread"]
 }
 
@@ -113,7 +111,7 @@ test "a post whose address spells its headline keeps it from lists and copies" {
 
 test "a list doesn't take a post's address by spelling its own name" {
   list = saved("/tags", "<title>Tags - Crumb</title><h1>Tags</h1><h2>Rye</h2>{prose("rye")}")
-  expect results([list, saved("/rye-to-print", post())]) == ["/rye-to-print /tags"]
+  expect results([list, saved("/rye-to-print", post)]) == ["/rye-to-print /tags"]
 }
 
 test "a post that spells its headline doesn't list a print view that has a better title" {

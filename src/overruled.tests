@@ -1,22 +1,15 @@
 // Whole reports on a small baking blog, where a ruling or noindex overrules the usual choice.
-import ./crawl { SavedPage }
-import ./samples { canonical, refresh, robots, saved }
+import ./crumb { at, dark_rye }
+import ./samples { canonical, outline, refresh, robots, saved }
 
-const rye = """
-  <title>Sour rye</title><h1>Sour rye</h1><p>Mix coarse rye flour with warm water and a spoon of
-  starter, then leave the bowl covered overnight. In the morning add salt, caraway and more flour
-  until the paste is stiff. Press it into a greased tin, wait for cracks to open across the top, and
-  bake for one hour. Wrap the loaf in linen and resist cutting it before tomorrow.</p>
-  """
-
-const oats = """
+const porridge = """
   <title>Porridge</title><h1>Porridge</h1><p>Toast a cup of rolled oats in a dry pan until they
   smell of biscuits. Pour on three cups of milk, drop in a pinch of salt, and stir slowly with a
   wooden stick while it thickens. Take the pot off the heat after eight minutes, let it stand under
   a lid, and serve with cold cream and dark sugar.</p>
   """
 
-const spelt = """
+const spelt_loaf = """
   <title>Spelt</title><h1>Spelt</h1><p>Spelt dough tears easily, so fold it gently and give it less
   time than wheat would need. Use a little honey, keep the water cool, and shape a tight round as
   soon as bubbles appear. A heavy iron pot holds in the steam and stops the loaf from spreading
@@ -38,21 +31,14 @@ fn as_entry(post: Str) -> Text {
   body.replace("h1>", "h2>")
 }
 
-fn at(path: Str, html: Str) -> SavedPage { saved("https://crumb.example{path}", html) }
-
-fn outline(pages: [SavedPage], ruled: [Text]) -> List<Text> {
-  text = samples.documents(pages, ruled).map(found => found.outline()).join("")
-  text.lines().map(line => "{line}")
-}
-
 test "an original takes its address back from a scraper, and a tag page names it" {
   pages = [
-    at("/rye", rye),
-    at("/rye/print", rye),
-    at("/oats", oats),
-    at("/tag/grain", "<title>Grain</title><h1>Grain</h1>{as_entry(rye)}{as_entry(oats)}"),
-    saved("https://scrape.example/1", canonical("/1") + rye),
-    saved("https://scrape.example/2", canonical("/2") + spelt),
+    at("/rye", dark_rye),
+    at("/rye/print", dark_rye),
+    at("/oats", porridge),
+    at("/tag/grain", "<title>Grain</title><h1>Grain</h1>{as_entry(dark_rye)}{as_entry(porridge)}"),
+    saved("https://scrape.example/1", canonical("/1") + dark_rye),
+    saved("https://scrape.example/2", canonical("/2") + spelt_loaf),
   ]
   expect outline(pages, ["original https://crumb.example/"]) == [
     "https://crumb.example/oats",
@@ -73,12 +59,12 @@ test "an original takes its address back from a scraper, and a tag page names it
 
 test "one member's pages are originals on a host of mirrors" {
   pages = [
-    saved("http://pages.example/~ann/rye", rye),
-    saved("https://a-long-named-kitchen.example/rye", rye),
-    saved("https://pages.example/~anna/oats", oats),
-    saved("https://a-long-named-kitchen.example/oats", oats),
-    saved("https://pages.example/~bob/spelt", spelt),
-    saved("https://pages.example/~bob/spelt?p=1", spelt),
+    saved("http://pages.example/~ann/rye", dark_rye),
+    saved("https://a-long-named-kitchen.example/rye", dark_rye),
+    saved("https://pages.example/~anna/oats", porridge),
+    saved("https://a-long-named-kitchen.example/oats", porridge),
+    saved("https://pages.example/~bob/spelt", spelt_loaf),
+    saved("https://pages.example/~bob/spelt?p=1", spelt_loaf),
   ]
   ruled: List<Text> = ["original\tHTTPS://Pages.Example/%7Eann/", "mirror   https://pages.example"]
   expect outline(pages, ruled) == [
@@ -99,11 +85,11 @@ test "one member's pages are originals on a host of mirrors" {
 
 test "an original wins against its own claim, but its archive and its notice don't" {
   pages = [
-    at("/2024/rye", canonical("https://planet.example/rye") + rye),
-    at("/2024/", "<title>Archive</title>{as_entry(rye)}"),
-    saved("https://planet.example/rye", rye),
+    at("/2024/rye", canonical("https://planet.example/rye") + dark_rye),
+    at("/2024/", "<title>Archive</title>{as_entry(dark_rye)}"),
+    saved("https://planet.example/rye", dark_rye),
     at("/oats", "{refresh("https://planet.example/oats")}<p>Moved."),
-    saved("https://planet.example/oats", oats),
+    saved("https://planet.example/oats", porridge),
   ]
   expect outline(pages, ["original https://crumb.example", "mirror https://planet.example"]) == [
     "https://crumb.example/2024/rye",
@@ -122,7 +108,7 @@ test "an original wins against its own claim, but its archive and its notice don
 test "a print view that names itself is ruled a copy of its post" {
   footer = "<p>Printed from the Crumb kitchen notebook for private use only. Please think of the"
     + " trees before you print another sheet.</p>"
-  pages = [at("/rye", rye), at("/rye/print", canonical("/rye/print") + rye + footer)]
+  pages = [at("/rye", dark_rye), at("/rye/print", canonical("/rye/print") + dark_rye + footer)]
   ruling: Text = "copy https://crumb.example/rye/print https://crumb.example/rye"
   expect samples.documents(pages, [ruling]).map(found => found.json_line()) == [
     `{"address":"https://crumb.example/rye","reasons":[{"code":"preferred",`
@@ -136,11 +122,11 @@ test "a print view that names itself is ruled a copy of its post" {
 
 test "a copy ruling merges neither translations nor different text, and may form a loop" {
   pages = [
-    at("/gb/rye", "<html lang=en-GB>{rye}"),
-    at("/us/rye", "<html lang=en-US>{rye}"),
-    at("/oats", oats),
-    at("/spelt", spelt),
-    at("/spelt.html", spelt),
+    at("/gb/rye", "<html lang=en-GB>{dark_rye}"),
+    at("/us/rye", "<html lang=en-US>{dark_rye}"),
+    at("/oats", porridge),
+    at("/spelt", spelt_loaf),
+    at("/spelt.html", spelt_loaf),
   ]
   ruled: List<Text> = [
     "copy https://crumb.example/us/rye https://crumb.example/gb/rye",
@@ -209,8 +195,8 @@ test "the rest of the rulings hold when some are stale" {
 }
 
 test "a print view that names itself and says noindex gives way to its post" {
-  print_view = canonical("/rye/print") + robots("noindex, follow") + rye
-  expect outline([at("/rye", rye), at("/rye/print", print_view)], []) == [
+  print_view = canonical("/rye/print") + robots("noindex, follow") + dark_rye
+  expect outline([at("/rye", dark_rye), at("/rye/print", print_view)]) == [
     "https://crumb.example/rye",
     "  - was chosen over https://crumb.example/rye/print, which asks not to be indexed",
     "  alias https://crumb.example/rye/print",
@@ -221,13 +207,13 @@ test "a print view that names itself and says noindex gives way to its post" {
 test "a staging copy gives way to a page that names it, and a tag page names the winner" {
   tags = robots("nofollow") + `<META NAME="Robots" CONTENT="noarchive , NONE ">`
   pages = [
-    saved("https://staging.example/rye", tags + rye),
-    at("/rye", canonical("https://staging.example/rye") + rye),
-    at("/rye?from=feed", canonical("https://staging.example/rye") + rye),
-    at("/oats", oats),
-    at("/tag/grain", "<title>Grain</title><h1>Grain</h1>{as_entry(rye)}{as_entry(oats)}"),
+    saved("https://staging.example/rye", tags + dark_rye),
+    at("/rye", canonical("https://staging.example/rye") + dark_rye),
+    at("/rye?from=feed", canonical("https://staging.example/rye") + dark_rye),
+    at("/oats", porridge),
+    at("/tag/grain", "<title>Grain</title><h1>Grain</h1>{as_entry(dark_rye)}{as_entry(porridge)}"),
   ]
-  expect outline(pages, []) == [
+  expect outline(pages) == [
     "https://crumb.example/oats",
     "  - the only copy",
     "https://crumb.example/rye",
@@ -244,12 +230,12 @@ test "a staging copy gives way to a page that names it, and a tag page names the
 
 test "a result stays under noindex if only a notice allows indexing" {
   pages = [
-    at("/rye", robots("noindex") + rye),
-    at("/rye/print", robots("noindex") + rye),
+    at("/rye", robots("noindex") + dark_rye),
+    at("/rye/print", robots("noindex") + dark_rye),
     at("/old", "{refresh("/rye")}<p>This page has moved.</p>"),
-    at("/oats", robots("noindex") + canonical("/rye") + oats),
+    at("/oats", robots("noindex") + canonical("/rye") + porridge),
   ]
-  expect outline(pages, []) == [
+  expect outline(pages) == [
     "https://crumb.example/oats",
     "  - the only copy",
     "  - asks not to be indexed",
@@ -269,11 +255,11 @@ test "other robots tags change nothing, and nor does noindex on an alias" {
     + robots("nofollow, noimageindex, max-image-preview: none")
     + "<noscript>{robots("noindex")}</noscript>"
   pages = [
-    at("/rye", tags + rye),
-    at("/rye/print", rye),
-    at("/rye?from=feed", robots("noindex") + rye),
+    at("/rye", tags + dark_rye),
+    at("/rye/print", dark_rye),
+    at("/rye?from=feed", robots("noindex") + dark_rye),
   ]
-  expect outline(pages, []) == [
+  expect outline(pages) == [
     "https://crumb.example/rye",
     "  - has no query",
     "  alias https://crumb.example/rye/print",
@@ -285,11 +271,11 @@ test "other robots tags change nothing, and nor does noindex on an alias" {
 
 test "an original that says noindex gives way to another original, and not to a scraper" {
   pages = [
-    at("/rye", rye),
-    at("/rye/print", canonical("/rye/print") + robots("noindex") + rye),
-    saved("https://scrape.example/1", canonical("/1") + rye),
-    at("/oats", robots("noindex") + oats),
-    saved("https://scrape.example/articles/2", oats),
+    at("/rye", dark_rye),
+    at("/rye/print", canonical("/rye/print") + robots("noindex") + dark_rye),
+    saved("https://scrape.example/1", canonical("/1") + dark_rye),
+    at("/oats", robots("noindex") + porridge),
+    saved("https://scrape.example/articles/2", porridge),
   ]
   expect outline(pages, ["original https://crumb.example/"]) == [
     "https://crumb.example/oats",
@@ -308,9 +294,9 @@ test "an original that says noindex gives way to another original, and not to a 
 
 test "both reasons about indexing have the code noindex" {
   pages = [
-    at("/rye", robots("noindex") + rye),
-    at("/rye/print", rye),
-    at("/oats", robots("none") + oats),
+    at("/rye", robots("noindex") + dark_rye),
+    at("/rye/print", dark_rye),
+    at("/oats", robots("none") + porridge),
   ]
   expect samples.documents(pages).map(found => found.json_line()) == [
     `{"address":"https://crumb.example/oats","reasons":[{"code":"only_copy",`
@@ -326,15 +312,15 @@ test "both reasons about indexing have the code noindex" {
 }
 
 fn searchable_rye() -> Text {
-  rye.replace("<title>Sour rye", "<title>How to bake dark bread | Crumb")
+  dark_rye.replace("<title>Sour rye", "<title>How to bake dark bread | Crumb")
 }
 
 test "a post whose title is for search engines keeps its address from a staging copy" {
   pages = [
     at("/sour-rye", canonical("https://crumb.example/sour-rye") + searchable_rye()),
-    at("/staging/sour-rye", robots("noindex") + rye),
+    at("/staging/sour-rye", robots("noindex") + dark_rye),
   ]
-  expect outline(pages, []) == [
+  expect outline(pages) == [
     "https://crumb.example/sour-rye",
     "  - is named as preferred by the most copies, itself included",
     "  alias https://crumb.example/staging/sour-rye",
@@ -345,10 +331,10 @@ test "a post whose title is for search engines keeps its address from a staging 
 test "a post whose title is for search engines keeps its address from a view for printers" {
   pages = [
     at("/2024/sour-rye", searchable_rye()),
-    at("/2024/sour-rye?view=printer", rye),
-    at("/2024/", "<title>2024 | Crumb</title><h1>2024</h1>{as_entry(rye)}"),
+    at("/2024/sour-rye?view=printer", dark_rye),
+    at("/2024/", "<title>2024 | Crumb</title><h1>2024</h1>{as_entry(dark_rye)}"),
   ]
-  expect outline(pages, []) == [
+  expect outline(pages) == [
     "https://crumb.example/2024/sour-rye",
     "  - has no query",
     "  alias https://crumb.example/2024/",
@@ -361,12 +347,12 @@ test "a post whose title is for search engines keeps its address from a view for
 test "a post keeps its address from its archive, though a third page turned its link away" {
   link = canonical("https://hub.example/rye")
   pages = [
-    saved("https://hub.example/rye", rye),
-    saved("https://a.example/rye", "<html lang=en-GB>{link}{rye}"),
-    at("/2024/05/rye", "<html lang=en-US>{link}{rye}"),
-    at("/2024/05/", "<html lang=en-US><title>May</title><h1>May</h1>{as_entry(rye)}"),
+    saved("https://hub.example/rye", dark_rye),
+    saved("https://a.example/rye", "<html lang=en-GB>{link}{dark_rye}"),
+    at("/2024/05/rye", "<html lang=en-US>{link}{dark_rye}"),
+    at("/2024/05/", "<html lang=en-US><title>May</title><h1>May</h1>{as_entry(dark_rye)}"),
   ]
-  expect outline(pages, []) == [
+  expect outline(pages) == [
     "https://crumb.example/2024/05/rye",
     "  - is the post's own page, and not a list that shows it",
     "  - its canonical link was not followed: https://a.example/rye is declared to be in another language",

@@ -1,4 +1,6 @@
-import ./samples { alternate, canonical, documents, prose, reasons_for, refresh, results, saved }
+import ./samples {
+  alternate, canonical, documents, prose, reasons_for, refresh, results, rye_archive, saved,
+}
 
 test "a copy ruling replaces the page's own claims, even if it's refused" {
   own = each("", canonical("/a"), canonical("/c"), canonical("/c") + canonical("/x"), refresh("/c"))
@@ -194,7 +196,7 @@ test "a list doesn't take the address of a post whose claim a ruling turned away
   pages = [
     saved("//a.example/", "<html lang=de>{canonical("//b.example/")}{post}{prose("rye", 76)}"),
     saved("//b.example/", post + prose("rye", 76)),
-    saved("/may", "<title>May</title><h2>Rye</h2>{prose("rye")}"),
+    saved("/may", rye_archive()),
     saved("/may/rye", link + post + prose("rye")),
   ]
   expect results(pages, ruled) == ["//b.example/ //a.example/", "/may/rye /may"]

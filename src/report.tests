@@ -94,7 +94,7 @@ fn groups_of(drafts: [Draft], themes: Themes) -> List<List<Int>> {
 
 // The chosen page comes first.
 fn members_of(document: Document) -> List<Int> {
-  addresses = [document.address] + document.aliases.map(alias => alias.address)
+  addresses = samples.addresses(document)
   addresses.map(address => address.to_int() else panic("only listed addresses are reported"))
 }
 

@@ -12,6 +12,11 @@ pub fn prose(topic: Str, word_count: Size = 100) -> Text {
   "<p>{List.filled_by(word_count, at => "{topic}{at}").join(" ")}</p>"
 }
 
+pub fn rye_post(title: Str = "Rye") -> Text { "<title>{title}</title><h1>Rye</h1>{prose("rye")}" }
+
+// Returns a page that only lists that post, below `top`.
+pub fn rye_archive(top: Str = "<title>May</title>") -> Text { "{top}<h2>Rye</h2>{prose("rye")}" }
+
 pub fn canonical(link: Str) -> Text { "<link rel=canonical href='{link}'>" }
 
 pub fn refresh(link: Str) -> Text { "<meta http-equiv=refresh content='0; url={link}'>" }
@@ -52,10 +57,19 @@ pub fn documents(pages: [SavedPage], ruled: [Text] = []) -> List<Document> {
   report_on(pages, ruled).documents
 }
 
+// The document's own address comes first.
+pub fn addresses(document: Document) -> List<Text> {
+  [document.address] + document.aliases.map(alias => alias.address)
+}
+
 // Returns a line for each document, with its address and then its aliases.
 pub fn results(pages: [SavedPage], ruled: [Text] = []) -> List<Text> {
-  documents(pages, ruled)
-    .map(found => found.address + found.aliases.map(alias => " {alias.address}").join(""))
+  documents(pages, ruled).map(found => addresses(found).join(" "))
+}
+
+// Returns the lines that the command prints.
+pub fn outline(pages: [SavedPage], ruled: [Text] = []) -> List<Text> {
+  documents(pages, ruled).map(found => found.outline()).join("").lines().map(line => "{line}")
 }
 
 pub fn reasons_for(link: Str, pages: [SavedPage], ruled: [Text] = []) -> List<Text> {

@@ -1,6 +1,6 @@
 // Whole reports on text that has no spaces between its words.
 import random
-import ./samples { canonical, content_of, prose, results, saved }
+import ./samples { canonical, content_of, outline, prose, results, saved }
 
 const thai_words = """
   ขนมปัง หนาว ทะเล หนังสือ อาหาร ขาย กิน ซื้อ เดินทาง รถไฟ โรงเรียน เมือง เขียน เล็ก บ้าน เพื่อน ถนน ใหญ่ ตอนเช้า ร้อน
@@ -13,11 +13,6 @@ fn draw(seed: u64, word_count: Size) -> List<Int> {
   List.filled_by(word_count, _ => rng.below(40))
 }
 
-fn outline(pages: [(Text, Text)]) -> List<Text> {
-  documents = samples.documents(pages.map(((link, html)) => saved(link, html)))
-  documents.map(found => found.outline()).join("").lines().map(line => "{line}")
-}
-
 test "the same forty Thai words in unrelated orders are different texts" {
   vocabulary = thai_words.words().list()
   texts = [u64(1), 2].map(seed => {
@@ -25,9 +20,9 @@ test "the same forty Thai words in unrelated orders are different texts" {
   })
 
   expect outline([
-    ("https://siam.example/a", texts[0]),
-    ("https://siam.example/b", texts[1]),
-    ("https://siam.example/a?print=1", texts[0]),
+    saved("https://siam.example/a", texts[0]),
+    saved("https://siam.example/b", texts[1]),
+    saved("https://siam.example/a?print=1", texts[0]),
   ])
     == [
       "https://siam.example/a",
@@ -41,8 +36,8 @@ test "the same forty Thai words in unrelated orders are different texts" {
 
 test "two sites that only ask in Thai to wait aren't copies of each other" {
   expect outline([
-    ("https://ann.example/", "<title>Ann</title><p>กำลังโหลด กรุณารอสักครู่</p>"),
-    ("https://bob.example/", "<title>Bob</title><p>กำลังโหลด กรุณารอสักครู่</p>"),
+    saved("https://ann.example/", "<title>Ann</title><p>กำลังโหลด กรุณารอสักครู่</p>"),
+    saved("https://bob.example/", "<title>Bob</title><p>กำลังโหลด กรุณารอสักครู่</p>"),
   ]) == ["https://ann.example/", "  - the only copy", "https://bob.example/", "  - the only copy"]
 }
 

@@ -1,9 +1,7 @@
-import ./samples { canonical, prose, reasons_for, refresh, results, saved }
-
-fn post() -> Text { "<title>Rye</title><h1>Rye</h1>{prose("rye")}" }
+import ./samples { canonical, prose, reasons_for, refresh, results, rye_archive, rye_post, saved }
 
 test "the address goes to the best standing, from the longest place that covers each page" {
-  pages = ["/a", "/b/rye", "/c/old/rye"].map(link => saved(link, post()))
+  pages = ["/a", "/b/rye", "/c/old/rye"].map(link => saved(link, rye_post()))
   (ruled, winner): (List<Text>, Str) = each(
     (["original /"], "/a"),
     (["mirror /"], "/a"),
@@ -20,7 +18,7 @@ test "the address goes to the best standing, from the longest place that covers 
 }
 
 test "a ruling beats the claims, and the usual preferences break ties" {
-  scraped = canonical("//scrape.example/1") + post()
+  scraped = canonical("//scrape.example/1") + rye_post()
   pages = [
     saved("//scrape.example/1", scraped),
     saved("/print", scraped),
@@ -38,8 +36,8 @@ test "a ruling beats the claims, and the usual preferences break ties" {
 }
 
 test "a notice or a list never gains the address, and doesn't stop another page" {
-  html = each(refresh("/a"), "<title>May</title><h2>Rye</h2>{prose("rye")}")
-  pages = [saved("/a", post()), saved("/may", html), saved("/the-rye", post())]
+  html = each(refresh("/a"), rye_archive())
+  pages = [saved("/a", rye_post()), saved("/may", html), saved("/the-rye", rye_post())]
   expect results(pages, ["original /may"]) == ["/a /may /the-rye"]
   expect results(pages, ["original /may", "mirror /a"]) == ["/the-rye /a /may"]
 }
@@ -51,9 +49,9 @@ test "a loop of notices keeps its address" {
 
 test "a page's later reasons stay with it when the address moves" {
   pages = [
-    saved("/a", canonical("/b") + post()),
-    saved("/b", canonical("/a") + post()),
-    saved("/c", canonical("/gone") + post()),
+    saved("/a", canonical("/b") + rye_post()),
+    saved("/b", canonical("/a") + rye_post()),
+    saved("/c", canonical("/gone") + rye_post()),
     saved("/d", canonical("/a") + prose("oat")),
   ]
   expect reasons_for("/a", pages, ["original /b"])
