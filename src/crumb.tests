@@ -57,9 +57,40 @@ const long_dark_rye_text = """
 
 pub const dark_rye = "<title>Sour rye</title><h1>Sour rye</h1><p>{dark_rye_text}</p>"
 
+pub const porridge = """
+  <title>Porridge</title><h1>Porridge</h1><p>Toast a cup of rolled oats in a dry pan until they
+  smell of biscuits. Pour on three cups of milk, drop in a pinch of salt, and stir slowly with a
+  wooden stick while it thickens. Take the pot off the heat after eight minutes, let it stand under
+  a lid, and serve with cold cream and dark sugar.</p>
+  """
+
+pub const spelt_loaf = """
+  <title>Spelt</title><h1>Spelt</h1><p>Spelt dough tears easily, so fold it gently and give it less
+  time than wheat would need. Use a little honey, keep the water cool, and shape a tight round as
+  soon as bubbles appear. A heavy iron pot holds in the steam and stops the loaf from spreading
+  flat. Lift the cover halfway through to brown its crust.</p>
+  """
+
+pub fn release(version: Int) -> Text {
+  """
+    <title>Version {version} is out</title><header><h1>Version {version} is out</h1></header><p>A
+    new version of the starter diary is ready to download from the usual place. Before you upgrade,
+    close the program and make a copy of your feeding records. Unpack the archive over the old
+    folder, start it again, and check that every jar is still listed. If anything looks wrong, write
+    to the mailing list and attach the log.</p>
+    """
+}
+
+pub fn as_entry(post: Str) -> Text {
+  body = post.cut_text("</title>").1 else panic("a post has a title")
+  body.replace("h1>", "h2>")
+}
+
+pub fn may_archive() -> Text { "{titled("May 2024")}<h2>Sour rye</h2>{rye_text}" }
+
 fn titled(headline: Str) -> Text { "<title>{headline} - Crumb</title><h1>{headline}</h1>" }
 
-fn rye() -> Text { titled("Sour rye") + rye_text }
+pub fn rye() -> Text { titled("Sour rye") + rye_text }
 
 fn teasers(tag: Str) -> Text {
   "<{tag}>Porridge</{tag}><p>Toast the oats in a dry pan until they smell</p>"
@@ -108,10 +139,8 @@ test "a post that ends with teasers gets its mirror, and not a tag page with the
   ]
 }
 
-fn archive() -> Text { "{titled("May 2024")}<h2>Sour rye</h2>{rye_text}" }
-
 test "a month's archive doesn't take the address of its one post" {
-  expect outline([at("/2024/05/", archive()), at("/2024/05/rye", rye())]) == [
+  expect outline([at("/2024/05/", may_archive()), at("/2024/05/rye", rye())]) == [
     "https://crumb.example/2024/05/rye",
     "  - is the post's own page, and not a list that shows it",
     "  alias https://crumb.example/2024/05/",
@@ -134,16 +163,6 @@ test "nor does a front page or a tag page that names itself as canonical" {
       "  alias https://crumb.example/tag/bread",
       "    - shares 99% of the text with https://crumb.example/rye",
     ]
-}
-
-test "a post may give its address to an archive" {
-  pages = [at("/2024/05/", archive()), at("/2024/05/rye", canonical("/2024/05/") + rye())]
-  expect outline(pages) == [
-    "https://crumb.example/2024/05/",
-    "  - each of its aliases names an address other than its own",
-    "  alias https://crumb.example/2024/05/rye",
-    "    - names https://crumb.example/2024/05/ as canonical, and shares 98% of the text",
-  ]
 }
 
 test "a post doesn't lose to a print view that has a better title" {

@@ -1,5 +1,6 @@
+import ./crumb { as_entry, at, dark_rye, porridge }
 import ./samples {
-  canonical, prose, reasons_for, refresh, results, robots, rye_archive, rye_post, saved,
+  canonical, outline, prose, reasons_for, refresh, results, robots, rye_archive, rye_post, saved,
 }
 
 fn noindex(html: Str) -> Text { robots("noindex") + html }
@@ -117,4 +118,121 @@ test "one list stands in for another, if the post is a result of its own" {
     saved("/rye", rye_post() + prose("more", 33)),
   ]
   expect results(pages) == ["/2024 /may", "/rye"]
+}
+
+test "a print view that names itself and says noindex gives way to its post" {
+  print_view = canonical("/rye/print") + robots("noindex, follow") + dark_rye
+  expect outline([at("/rye", dark_rye), at("/rye/print", print_view)]) == [
+    "https://crumb.example/rye",
+    "  - was chosen over https://crumb.example/rye/print, which asks not to be indexed",
+    "  alias https://crumb.example/rye/print",
+    "    - shares 100% of the text with https://crumb.example/rye",
+  ]
+}
+
+test "a staging copy gives way to a page that names it, and a tag page names the winner" {
+  tags = robots("nofollow") + `<META NAME="Robots" CONTENT="noarchive , NONE ">`
+  pages = [
+    saved("https://staging.example/rye", tags + dark_rye),
+    at("/rye", canonical("https://staging.example/rye") + dark_rye),
+    at("/rye?from=feed", canonical("https://staging.example/rye") + dark_rye),
+    at("/oats", porridge),
+    at("/tag/grain", "<title>Grain</title><h1>Grain</h1>{as_entry(dark_rye)}{as_entry(porridge)}"),
+  ]
+  expect outline(pages) == [
+    "https://crumb.example/oats",
+    "  - the only copy",
+    "https://crumb.example/rye",
+    "  - was chosen over https://staging.example/rye, which asks not to be indexed",
+    "  alias https://crumb.example/rye?from=feed",
+    "    - names https://staging.example/rye as canonical, and shares 100% of the text",
+    "  alias https://staging.example/rye",
+    "    - shares 100% of the text with https://crumb.example/rye",
+    "https://crumb.example/tag/grain",
+    "  - the only copy",
+    "  - kept apart from the posts that it quotes: https://crumb.example/oats, https://crumb.example/rye",
+  ]
+}
+
+test "a result stays under noindex if only a notice allows indexing" {
+  pages = [
+    at("/rye", robots("noindex") + dark_rye),
+    at("/rye/print", robots("noindex") + dark_rye),
+    at("/old", "{refresh("/rye")}<p>This page has moved.</p>"),
+    at("/oats", robots("noindex") + canonical("/rye") + porridge),
+  ]
+  expect outline(pages) == [
+    "https://crumb.example/oats",
+    "  - the only copy",
+    "  - asks not to be indexed",
+    "  - its canonical link was not followed: it shares only 0% of the text with https://crumb.example/rye",
+    "https://crumb.example/rye",
+    "  - looks least like a print view, a tag page or a mirror",
+    "  - asks not to be indexed",
+    "  alias https://crumb.example/old",
+    "    - redirects to https://crumb.example/rye, and has no text of its own",
+    "  alias https://crumb.example/rye/print",
+    "    - shares 100% of the text with https://crumb.example/rye",
+  ]
+}
+
+test "other robots tags change nothing, and nor does noindex on an alias" {
+  tags = "<meta name=googlebot content=noindex>"
+    + robots("nofollow, noimageindex, max-image-preview: none")
+    + "<noscript>{robots("noindex")}</noscript>"
+  pages = [
+    at("/rye", tags + dark_rye),
+    at("/rye/print", dark_rye),
+    at("/rye?from=feed", robots("noindex") + dark_rye),
+  ]
+  expect outline(pages) == [
+    "https://crumb.example/rye",
+    "  - has no query",
+    "  alias https://crumb.example/rye/print",
+    "    - shares 100% of the text with https://crumb.example/rye",
+    "  alias https://crumb.example/rye?from=feed",
+    "    - shares 100% of the text with https://crumb.example/rye",
+  ]
+}
+
+test "an original that says noindex gives way to another original, and not to a scraper" {
+  pages = [
+    at("/rye", dark_rye),
+    at("/rye/print", canonical("/rye/print") + robots("noindex") + dark_rye),
+    saved("https://scrape.example/1", canonical("/1") + dark_rye),
+    at("/oats", robots("noindex") + porridge),
+    saved("https://scrape.example/articles/2", porridge),
+  ]
+  expect outline(pages, ["original https://crumb.example/"]) == [
+    "https://crumb.example/oats",
+    "  - has the shortest address of the best copies",
+    "  - asks not to be indexed",
+    "  alias https://scrape.example/articles/2",
+    "    - shares 100% of the text with https://crumb.example/oats",
+    "https://crumb.example/rye",
+    "  - was chosen over https://crumb.example/rye/print, which asks not to be indexed",
+    "  alias https://crumb.example/rye/print",
+    "    - shares 100% of the text with https://crumb.example/rye",
+    "  alias https://scrape.example/1",
+    "    - shares 100% of the text with https://crumb.example/rye/print",
+  ]
+}
+
+test "both reasons about indexing have the code noindex" {
+  pages = [
+    at("/rye", robots("noindex") + dark_rye),
+    at("/rye/print", dark_rye),
+    at("/oats", robots("none") + porridge),
+  ]
+  expect samples.documents(pages).map(found => found.json_line()) == [
+    `{"address":"https://crumb.example/oats","reasons":[{"code":"only_copy",`
+      + `"message":"the only copy"},{"code":"noindex","message":"asks not to be indexed"}],`
+      + `"aliases":[]}`
+      + "\n",
+    `{"address":"https://crumb.example/rye/print","reasons":[{"code":"noindex",`
+      + `"message":"was chosen over https://crumb.example/rye, which asks not to be indexed"}],`
+      + `"aliases":[{"address":"https://crumb.example/rye","reasons":[{"code":"same_text",`
+      + `"message":"shares 100% of the text with https://crumb.example/rye/print"}]}]}`
+      + "\n",
+  ]
 }

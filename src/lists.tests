@@ -1,5 +1,8 @@
 import ./crawl { SavedPage }
-import ./samples { canonical, prose, reasons_for, results, rye_archive, rye_post, saved }
+import ./crumb { as_entry, at, dark_rye }
+import ./samples {
+  canonical, outline, prose, reasons_for, results, robots, rye_archive, rye_post, saved,
+}
 
 // Here both have the site's name in their titles, and the archive has a headline of its own.
 const post = rye_post("Rye - Crumb")
@@ -169,6 +172,39 @@ test "a post at an address that spells its headline keeps it, whatever its title
     theme.has_subtitle and copy_title == :in_full and title is :headline | :with_site
   expect samples.documents(pages, ruled).map(found => found.address)
     == if is_like_front_page { ["/s/1"] } else { [link] }
+}
+
+fn searchable_rye() -> Text {
+  dark_rye.replace("<title>Sour rye", "<title>How to bake dark bread | Crumb")
+}
+
+test "a post whose title is for search engines keeps its address from a staging copy" {
+  pages = [
+    at("/sour-rye", canonical("https://crumb.example/sour-rye") + searchable_rye()),
+    at("/staging/sour-rye", robots("noindex") + dark_rye),
+  ]
+  expect outline(pages) == [
+    "https://crumb.example/sour-rye",
+    "  - is named as preferred by the most copies, itself included",
+    "  alias https://crumb.example/staging/sour-rye",
+    "    - shares 100% of the text with https://crumb.example/sour-rye",
+  ]
+}
+
+test "a post whose title is for search engines keeps its address from a view for printers" {
+  pages = [
+    at("/2024/sour-rye", searchable_rye()),
+    at("/2024/sour-rye?view=printer", dark_rye),
+    at("/2024/", "<title>2024 | Crumb</title><h1>2024</h1>{as_entry(dark_rye)}"),
+  ]
+  expect outline(pages) == [
+    "https://crumb.example/2024/sour-rye",
+    "  - has no query",
+    "  alias https://crumb.example/2024/",
+    "    - shares 98% of the text with https://crumb.example/2024/sour-rye",
+    "  alias https://crumb.example/2024/sour-rye?view=printer",
+    "    - shares 100% of the text with https://crumb.example/2024/sour-rye",
+  ]
 }
 
 test "a front page isn't excused by spelling the site's name, even if that's the longest heading" {

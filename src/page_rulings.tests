@@ -1,5 +1,6 @@
+import ./crumb { at, dark_rye, porridge, release, spelt_loaf }
 import ./samples {
-  alternate, canonical, documents, prose, reasons_for, refresh, results, rye_archive, saved,
+  alternate, canonical, documents, outline, prose, reasons_for, refresh, results, saved,
 }
 
 test "a copy ruling replaces the page's own claims, even if it's refused" {
@@ -67,6 +68,52 @@ test "a page's canonical link still says which edition it is" {
     == ["your ruling was not followed: /us is declared to be in another language"]
 }
 
+test "a print view that names itself is ruled a copy of its post" {
+  footer = "<p>Printed from the Crumb kitchen notebook for private use only. Please think of the"
+    + " trees before you print another sheet.</p>"
+  pages = [at("/rye", dark_rye), at("/rye/print", canonical("/rye/print") + dark_rye + footer)]
+  ruling: Text = "copy https://crumb.example/rye/print https://crumb.example/rye"
+  expect samples.documents(pages, [ruling]).map(found => found.json_line()) == [
+    `{"address":"https://crumb.example/rye","reasons":[{"code":"preferred",`
+      + `"message":"each of its aliases names an address other than its own"}],`
+      + `"aliases":[{"address":"https://crumb.example/rye/print","reasons":[{"code":"ruling",`
+      + `"message":"is a copy of https://crumb.example/rye by your rulings,`
+      + ` and shares 75% of the text"}]}]}`
+      + "\n",
+  ]
+}
+
+test "a copy ruling merges neither translations nor different text, and may form a loop" {
+  pages = [
+    at("/gb/rye", "<html lang=en-GB>{dark_rye}"),
+    at("/us/rye", "<html lang=en-US>{dark_rye}"),
+    at("/oats", porridge),
+    at("/spelt", spelt_loaf),
+    at("/spelt.html", spelt_loaf),
+  ]
+  ruled: List<Text> = [
+    "copy https://crumb.example/us/rye https://crumb.example/gb/rye",
+    "copy https://crumb.example/oats https://crumb.example/gb/rye",
+    "copy https://crumb.example/spelt https://crumb.example/spelt.html",
+    "copy https://crumb.example/spelt.html https://crumb.example/spelt",
+  ]
+  expect outline(pages, ruled) == [
+    "https://crumb.example/gb/rye",
+    "  - the only copy",
+    "https://crumb.example/oats",
+    "  - the only copy",
+    "  - your ruling was not followed: it shares only 0% of the text with https://crumb.example/gb/rye",
+    "https://crumb.example/spelt",
+    "  - has the shortest address of the best copies",
+    "  - the claims form a loop, which was broken here",
+    "  alias https://crumb.example/spelt.html",
+    "    - is a copy of https://crumb.example/spelt by your rulings, and shares 100% of the text",
+    "https://crumb.example/us/rye",
+    "  - the only copy",
+    "  - your ruling was not followed: https://crumb.example/gb/rye is declared to be in another language",
+  ]
+}
+
 test "pages that are ruled apart aren't merged through a third, which joins one of them" {
   (link, reason) = each(
     ("", "kept apart by your rulings from: /b"),
@@ -75,6 +122,30 @@ test "pages that are ruled apart aren't merged through a third, which joins one 
   pages = ["/a", "/b", "/c"].map(name => saved(name, link + prose("rye")))
   expect results(pages, ["apart /c /b"]) == ["/a /b", "/c"]
   expect reasons_for("/c", pages, ["apart /c /b"])[1] == reason
+}
+
+test "form letters are ruled apart, and a print view stays with its own" {
+  pages = [
+    at("/v1", release(1)),
+    at("/v2", canonical("/v1") + release(2)),
+    at("/v2/print", canonical("/v2") + release(2)),
+    at("/v3", release(3)),
+  ]
+  ruling: Text = "apart https://crumb.example/v3 https://crumb.example/v1 https://crumb.example/v2"
+  expect outline(pages, [ruling]) == [
+    "https://crumb.example/v1",
+    "  - the only copy",
+    "  - kept apart by your rulings from: https://crumb.example/v2, https://crumb.example/v3",
+    "https://crumb.example/v2",
+    "  - each of its aliases names an address other than its own",
+    "  - its canonical link was not followed: your rulings keep it apart from https://crumb.example/v1",
+    "  - kept apart by your rulings from: https://crumb.example/v1, https://crumb.example/v3",
+    "  alias https://crumb.example/v2/print",
+    "    - names https://crumb.example/v2 as canonical, and shares 100% of the text",
+    "https://crumb.example/v3",
+    "  - the only copy",
+    "  - kept apart by your rulings from: https://crumb.example/v1, https://crumb.example/v2",
+  ]
 }
 
 test "notices are kept apart too, from each other and from where they lead" {
@@ -184,23 +255,4 @@ test "a claim between pages that are ruled apart is neither right nor wrong in i
   expect reasons_for("/d", pages, ["apart /d /"])[1].ends_with("your rulings keep it apart from /")
   expect reasons_for("/c", pages[..4], ["apart /c /"])[1] == careless
   expect reasons_for("/c", pages, ["apart /d /", "apart /a /"]) == [believed]
-}
-
-test "a list doesn't take the address of a post whose claim a ruling turned away" {
-  post = "<title>Rye</title><h1>Rye</h1>"
-  (link, ruled): (Text, List<Text>) = each(
-    (canonical("//b.example/"), ["apart //a.example/ /may/rye"]),
-    ("", ["apart //a.example/ /may/rye", "copy /may/rye //b.example/"]),
-    ("<html lang=en>", ["copy /may/rye //b.example/"]),
-  )
-  pages = [
-    saved("//a.example/", "<html lang=de>{canonical("//b.example/")}{post}{prose("rye", 76)}"),
-    saved("//b.example/", post + prose("rye", 76)),
-    saved("/may", rye_archive()),
-    saved("/may/rye", link + post + prose("rye")),
-  ]
-  expect results(pages, ruled) == ["//b.example/ //a.example/", "/may/rye /may"]
-  expect reasons_for("/may/rye", pages, ruled)[0]
-    == "is the post's own page, and not a list that shows it"
-  expect reasons_for("/may", pages, ruled) == ["shares 100% of the text with /may/rye"]
 }

@@ -1,4 +1,5 @@
-import ./samples { prose, refresh, report_on, saved }
+import ./crumb { at, release }
+import ./samples { outline, prose, refresh, report_on, saved }
 
 fn complaints(ruled: [Text]) -> List<Text> {
   pages = [
@@ -31,5 +32,24 @@ test "each address of an apart line that wasn't crawled is named" {
   expect complaints(["apart /oat /old", "apart /x /oat /y"]) == [
     "2: https://blog.example/x is not a page in the crawl",
     "2: https://blog.example/y is not a page in the crawl",
+  ]
+}
+
+test "the rest of the rulings hold when some are stale" {
+  pages = [at("/v1", release(1)), at("/v2", release(2))]
+  ruled: List<Text> = [
+    "mirror https://gone.example/",
+    "copy https://crumb.example/v1 https://crumb.example/v0",
+    "apart https://crumb.example/v0 https://crumb.example/v1 https://crumb.example/v2",
+    "apart https://crumb.example/v2 https://crumb.example/v1",
+  ]
+  expect samples.report_on(pages, ruled).stale.map(stale => stale.line_number) == [1, 2, 3]
+  expect outline(pages, ruled) == [
+    "https://crumb.example/v1",
+    "  - the only copy",
+    "  - kept apart by your rulings from: https://crumb.example/v2",
+    "https://crumb.example/v2",
+    "  - the only copy",
+    "  - kept apart by your rulings from: https://crumb.example/v1",
   ]
 }
