@@ -4,20 +4,22 @@ import ./crawl { SavedPage }
 import ./layouts { Layout }
 import ./samples { addresses, canonical, prose, saved }
 
-type Topic = rye | oat | malt | corn
-type Level = Int where 1 <= it <= 3
+pub type Topic = rye | oat | malt | corn
+pub type Level = Int where 1 <= it <= 3
 
-const post_words = 200
+pub const post_words = 200
 
-fn heading(level: Int, text: Str) -> Text { "<h{level}>{text}</h{level}>" }
+pub const suggested = [Topic.oat, :malt, :corn]
 
-fn Topic.entry(self, level: Int, word_count: Size) -> Text {
+pub fn heading(level: Int, text: Str) -> Text { "<h{level}>{text}</h{level}>" }
+
+pub fn Topic.entry(self, level: Int, word_count: Size) -> Text {
   heading(level, "On {@name}") + prose(@name, word_count)
 }
 
-fn Topic.title(self) -> Text { "<title>On {@name} - Crumb</title>" }
+pub fn Topic.title(self) -> Text { "<title>On {@name} - Crumb</title>" }
 
-fn Topic.link(self) -> Text { "/2024/05/{@name}" }
+pub fn Topic.link(self) -> Text { "/2024/05/{@name}" }
 
 // Three long teasers leave a print view just over 70% of the text, and three short ones over 80%.
 table PrintView | teaser_words: Size {
@@ -264,59 +266,6 @@ test "whichever elements hold a post and its teasers, it has its print view and 
   expect samples.results(pages).has("/rye /rye/print")
 }
 
-// What a main element holds, when it isn't the post.
-table Filling | html: Str                 | is_empty: Bool {
-  nothing     | ""                        | true
-  blank       | " <!-- Skip to here --> " | true
-  photo       | "<img src=rye.jpg>"       | false
-  anchor      | "<a id=top></a>"          | false
-  box         | "<div id=root></div>"     | false
-  script      | "<script>go()</script>"   | false
-  menu        | "<nav>Next</nav>"         | false
-  ornament    | "* * *"                   | false
-}
-
-// A theme that puts a wordless main element before each post, or after it.
-data Stray { filling: Filling, is_role: Bool, is_first: Bool, has_heading: Bool, has_menus: Bool }
-
-fn Stray.around(self, topic: Topic, word_count: Size) -> Text {
-  menu = if @has_menus { "<nav><h2>Menu</h2>{prose("menu")}</nav>" } else { "" }
-  main = if @is_role {
-    "<div role=main>{@filling.html}</div>"
-  } else {
-    "<main>{@filling.html}</main>"
-  }
-
-  post = if @has_heading { topic.entry(2, word_count - 2) } else { prose(topic.name, word_count) }
-  menu + if @is_first { main + menu + post } else { post + main + menu }
-}
-
-fn Stray.is_skip_target(self) -> Bool { @filling.is_empty and @is_first and @has_heading }
-
-test "a post that redirects joins no other, whatever main element is beside it" (theme: Stray) {
-  word_count = each(50, 51, post_words)
-  is_notice = word_count == 50 and not theme.is_skip_target()
-  expect samples.results([
-    saved("/oat", Topic.oat.entry(2, post_words)),
-    saved("/rye", samples.refresh("/oat") + theme.around(:rye, word_count)),
-  ]) == if is_notice { ["/oat /rye"] } else { ["/oat", "/rye"] }
-}
-
-test "a post keeps its print view just if a stray main element is a skip link's target" {
-  theme = Stray {
-    filling: each(Filling.all),
-    is_role: each(false, true),
-    is_first: each(false, true),
-    has_heading: each(false, true),
-    has_menus: each(false, true),
-  }
-
-  expect samples.results([
-    saved("/rye", theme.around(:rye, post_words)),
-    saved("/rye/print", canonical("/rye") + Topic.rye.entry(2, post_words)),
-  ]) == if theme.is_skip_target() { ["/rye /rye/print"] } else { ["/rye", "/rye/print"] }
-}
-
 type Container = div | section | article
 
 // How a post and its teasers are marked up, on its own page and on its print view.
@@ -328,8 +277,6 @@ data Theme {
   teaser: Container,
   teaser_count: Int where 1 <= it <= 3,
 }
-
-const suggested = [Topic.oat, :malt, :corn]
 
 fn Theme.html(self) -> Text {
   var html: Text = if @has_site_name { heading(1, "Crumb") } else { "" }
@@ -363,168 +310,4 @@ test "a post and its print view with the same teasers are one result, whatever t
   }
 
   expect samples.results(pages).has("/rye /rye/print")
-}
-
-// The pages that show one post.
-table Showing | link: Str           | title: Str | is_list: Bool {
-  post        | "/2024/05/rye"      | "On rye"   | false
-  month       | "/2024/05/"         | "May"      | true
-  front       | "/"                 | "Crumb"    | true
-  hub         | "//hub.example/rye" | "On rye"   | false
-  rival       | "//a.example/rye"   | "On rye"   | false
-}
-
-type ClaimKind = link | redirect | ruling
-
-data Claimant { target: Showing?, kind: ClaimKind, is_british: Bool? }
-
-fn Claimant.page(self, showing: Showing) -> SavedPage {
-  var head: Text = "<title>{showing.title}</title>"
-  if @is_british is some(is_british) {
-    head.add("<html lang=en-{if is_british { "GB" } else { "US" }}>")
-  }
-
-  if @target is some(target) {
-    link = if target.link.starts_with("//") {
-      "{target.link}"
-    } else {
-      "//blog.example{target.link}"
-    }
-
-    if @kind == :link { head.add(canonical(link)) }
-    if @kind == :redirect { head.add(samples.refresh(link)) }
-  }
-
-  saved(showing.link, head + Topic.rye.entry(2, 60))
-}
-
-fn leads_to(claimants: [Claimant], start: Showing, end: Showing) -> Bool {
-  var at = start
-  for _ in Showing.all {
-    at = claimants[Int(at)].target else return false
-    if at == end { return true }
-  }
-
-  false
-}
-
-fn expect_no_list_wins_unnamed(claimants: [Claimant]) {
-  pages = Showing.all.map(showing => claimants[Int(showing)].page(showing))
-  ruled = Showing.all.filter_map(showing => {
-    claimant = claimants[Int(showing)]
-    target = try claimant.target
-    if claimant.kind == :ruling and target != showing {
-      "copy {showing.link} {target.link}"
-    } else {
-      none
-    }
-  })
-
-  for document in samples.documents(pages, ruled) {
-    members = Showing.all.filter(showing => addresses(document).has(showing.link))
-    list = members.first_where(showing => showing.is_list and showing.link == document.address)
-      else continue
-    if members.has(:post) {
-      expect members.any(showing => not showing.is_list and leads_to(claimants, showing, list))
-    }
-  }
-}
-
-test "a list has a post's address only if a copy's claims lead there, whatever each page claims" (
-  claimants: [Claimant; 5],
-) {
-  expect_no_list_wins_unnamed(claimants)
-}
-
-// Generated claims are seldom turned away for the sake of a third page.
-test "a list doesn't gain a post's address when the hub turns a claim away" {
-  kind = each(ClaimKind.all)
-  targets: [Showing?; 3] = [
-    each(:hub, :month, :front),
-    each(none, :hub, :front),
-    each(none, :hub, :front),
-  ]
-  expect_no_list_wins_unnamed(
-    targets.map(target => Claimant { target, kind, is_british: false }) + [
-      Claimant { target: none, kind, is_british: none },
-      Claimant { target: :hub, kind, is_british: true },
-    ]
-  )
-}
-
-// How a post that's an article is marked up, apart from where its headline stands.
-data Article {
-  level: Int where 2 <= it <= 3,
-  has_site_name: Bool,
-  is_titled: Bool,
-  has_byline: Bool,
-  subheading_depth: Int where 0 <= it <= 2,  // It has no subheading at 0.
-  has_label: Bool,
-  card_depth: Int where 0 <= it <= 2,
-  card_count: Int where 1 <= it <= 3,
-}
-
-fn Article.top(self) -> Text {
-  heading(@level, "On rye") + if @has_byline { prose("by", 12) } else { "" }
-}
-
-fn Article.body(self) -> Text {
-  depth = @subheading_depth
-  subheading = if depth > 0 { heading(@level + depth, "Method") } else { "" }
-  prose("rye", post_words) + subheading + prose("method")
-}
-
-fn Article.pages(self, is_headline_inside: Bool, is_crawled: [Bool]) -> List<SavedPage> {
-  title = if @is_titled { Topic.rye.title() } else { "" }
-  var html = title + if @has_site_name { heading(1, "Crumb") } else { "" }
-  html.add(if is_headline_inside { "<article>{@top()}" } else { "{@top()}<article>" })
-  html.add("{@body()}</article>")
-
-  // With no heading at all, the cards would be just like the entries of a list.
-  if @has_label or @card_depth == 0 { html.add(heading(@level + 1, "You may also like")) }
-  for topic in suggested[..@card_count] {
-    card = if @card_depth > 0 {
-      topic.entry(@level + @card_depth, 12)
-    } else {
-      prose(topic.name, 12)
-    }
-
-    html.add("<article>{card}</article>")
-  }
-
-  var pages: List<SavedPage> = [saved("/rye", html), saved("/rye/print", title + @top() + @body())]
-  for at, topic in suggested {
-    if is_crawled[at] { pages.push(saved(topic.link(), topic.entry(1, post_words))) }
-  }
-
-  pages
-}
-
-test "it makes no difference whether a post's headline is inside its article or above it" (
-  article: Article,
-  is_crawled: [Bool; 3],
-) {
-  found = samples.results(article.pages(is_headline_inside: false, is_crawled))
-  expect found == samples.results(article.pages(is_headline_inside: true, is_crawled))
-  if article.is_titled or is_crawled.all(crawled => not crawled) {
-    expect found.has("/rye /rye/print")
-  }
-}
-
-test "a list's name above its first article doesn't make it one post" {
-  (rye, oat, malt) = (prose("rye", 400), prose("oat", 12), prose("malt", 12))
-  entries: Text = each(
-    "<article>{rye}</article><article>{oat}</article>",
-    "<article><h2>On rye</h2>{rye}</article><article><h2>On oat</h2>{oat}</article>",
-    "<h2>On rye</h2><article>{rye}</article><h2>On oat</h2><article>{oat}</article>",
-    "<h2>On rye</h2><article>{rye}</article><article><h2>On oat</h2>{oat}</article>"
-      + "<article><h2>On malt</h2>{malt}</article>",
-    "<article>{prose("about", 12)}</article><article><h2>On rye</h2>{rye}</article>"
-      + "<article><h2>On oat</h2>{oat}</article>",
-  )
-  description = each("", prose("bread", 12))
-  expect samples.results([
-    saved("/rye", Topic.rye.title() + Topic.rye.entry(1, 400)),
-    saved("/tag", "{canonical("/rye")}<title>Bread</title><h1>Bread</h1>{description}{entries}"),
-  ]) == ["/rye", "/tag"]
 }

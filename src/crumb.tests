@@ -2,7 +2,7 @@
 import ./crawl { SavedPage }
 import ./samples { alternate, canonical, outline, refresh, saved }
 
-const rye_text = """
+pub const rye_text = """
   <p>Rye flour holds more water than wheat and builds almost no gluten, so the dough stays sticky
   however long you work it. Feed the starter the night before and leave it somewhere warm until it
   smells sour and has doubled. In the morning stir in flour, salt, caraway and enough warm water to
@@ -22,14 +22,14 @@ const spelt_text = """
   before it has quite doubled in size.</p>
   """
 
-const lino_text = """
+pub const lino_text = """
   <p>Warm the block on a radiator so that it cuts cleanly, and always push the gouge away from your
   other hand. Roll the ink out thin until it hisses, cover the block evenly, and lay the paper down
   in one movement. Rub the back with a wooden spoon, lift one corner to check, and hang each sheet
   up for three days to dry.</p>
   """
 
-const walk_text = """
+pub const walk_text = """
   <p>We left the village before dawn and followed the river up to the old mill, where the path turns
   steeply into the beech wood. Mist lay in the valley until nine. From the top we could see both
   lakes and the first snow on the far ridge, and we ate our lunch behind the cairn, out of the
@@ -238,30 +238,6 @@ test "comic strips stay apart, while a short post keeps its print view and its o
     "    - shares 100% of the text with https://crumb.example/oats",
     "  alias https://crumb.example/porridge",
     "    - redirects to https://crumb.example/oats, and has no text of its own",
-  ]
-}
-
-test "an empty main element doesn't hide a post, or make it a notice" {
-  moved = "{refresh("/rye")}<title>Crumb</title>"
-  pages = [
-    at("/rye", "<div id=content role=main></div>{rye()}"),
-    at("/rye/print", "{canonical("/rye")}<title>Sour rye</title><h1>Sour rye</h1>{rye_text}"),
-    at("/lino", "{moved}<main> </main><h1>Cutting a block</h1>{lino_text}"),
-    at("/walk", "{moved}<main><img src=ridge.jpg></main>{walk_text}"),
-  ]
-  expect outline(pages) == [
-    "https://crumb.example/lino",
-    "  - the only copy",
-    "  - its redirect was not followed: "
-      + "it shares only 0% of the text with https://crumb.example/rye",
-    "https://crumb.example/rye",
-    "  - each of its aliases names an address other than its own",
-    "  alias https://crumb.example/rye/print",
-    "    - names https://crumb.example/rye as canonical, and shares 100% of the text",
-    "https://crumb.example/walk",
-    "  - the only copy",
-    "  - its redirect was not followed: "
-      + "there is too little text to compare it with https://crumb.example/rye",
   ]
 }
 

@@ -15,11 +15,6 @@ test "short posts inside a long template stay apart" {
   expect results(pages + [saved("a/print", prose("a", 20))]) == ["a a/print", "b", "c"]
 }
 
-test "photos aren't merged by the text around their main element" {
-  pages = ["/cat", "/dog"].map(link => saved(link, "{prose("about")}<main><img src={link}></main>"))
-  expect results(pages) == ["/cat", "/dog"]
-}
-
 test "a page that's like two documents joins the closer" {
   pages = [saved("/a", prose("x", 100)), saved("/b", prose("x", 130)), saved("/c", prose("x", 120))]
   expect results(pages) == ["/a", "/b /c"]

@@ -1,0 +1,81 @@
+// Several <article>s are several posts, unless they only trail one.
+import ./blogs { Topic, heading, post_words, suggested }
+import ./crawl { SavedPage }
+import ./samples { canonical, prose, saved }
+
+// How a post that's an article is marked up, apart from where its headline stands.
+data Article {
+  level: Int where 2 <= it <= 3,
+  has_site_name: Bool,
+  is_titled: Bool,
+  has_byline: Bool,
+  subheading_depth: Int where 0 <= it <= 2,  // It has no subheading at 0.
+  has_label: Bool,
+  card_depth: Int where 0 <= it <= 2,
+  card_count: Int where 1 <= it <= 3,
+}
+
+fn Article.top(self) -> Text {
+  heading(@level, "On rye") + if @has_byline { prose("by", 12) } else { "" }
+}
+
+fn Article.body(self) -> Text {
+  depth = @subheading_depth
+  subheading = if depth > 0 { heading(@level + depth, "Method") } else { "" }
+  prose("rye", post_words) + subheading + prose("method")
+}
+
+fn Article.pages(self, is_headline_inside: Bool, is_crawled: [Bool]) -> List<SavedPage> {
+  title = if @is_titled { Topic.rye.title() } else { "" }
+  var html = title + if @has_site_name { heading(1, "Crumb") } else { "" }
+  html.add(if is_headline_inside { "<article>{@top()}" } else { "{@top()}<article>" })
+  html.add("{@body()}</article>")
+
+  // With no heading at all, the cards would be just like the entries of a list.
+  if @has_label or @card_depth == 0 { html.add(heading(@level + 1, "You may also like")) }
+  for topic in suggested[..@card_count] {
+    card = if @card_depth > 0 {
+      topic.entry(@level + @card_depth, 12)
+    } else {
+      prose(topic.name, 12)
+    }
+
+    html.add("<article>{card}</article>")
+  }
+
+  var pages: List<SavedPage> = [saved("/rye", html), saved("/rye/print", title + @top() + @body())]
+  for at, topic in suggested {
+    if is_crawled[at] { pages.push(saved(topic.link(), topic.entry(1, post_words))) }
+  }
+
+  pages
+}
+
+test "it makes no difference whether a post's headline is inside its article or above it" (
+  article: Article,
+  is_crawled: [Bool; 3],
+) {
+  found = samples.results(article.pages(is_headline_inside: false, is_crawled))
+  expect found == samples.results(article.pages(is_headline_inside: true, is_crawled))
+  if article.is_titled or is_crawled.all(crawled => not crawled) {
+    expect found.has("/rye /rye/print")
+  }
+}
+
+test "a list's name above its first article doesn't make it one post" {
+  (rye, oat, malt) = (prose("rye", 400), prose("oat", 12), prose("malt", 12))
+  entries: Text = each(
+    "<article>{rye}</article><article>{oat}</article>",
+    "<article><h2>On rye</h2>{rye}</article><article><h2>On oat</h2>{oat}</article>",
+    "<h2>On rye</h2><article>{rye}</article><h2>On oat</h2><article>{oat}</article>",
+    "<h2>On rye</h2><article>{rye}</article><article><h2>On oat</h2>{oat}</article>"
+      + "<article><h2>On malt</h2>{malt}</article>",
+    "<article>{prose("about", 12)}</article><article><h2>On rye</h2>{rye}</article>"
+      + "<article><h2>On oat</h2>{oat}</article>",
+  )
+  description = each("", prose("bread", 12))
+  expect samples.results([
+    saved("/rye", Topic.rye.title() + Topic.rye.entry(1, 400)),
+    saved("/tag", "{canonical("/rye")}<title>Bread</title><h1>Bread</h1>{description}{entries}"),
+  ]) == ["/rye", "/tag"]
+}
