@@ -1,5 +1,7 @@
+import ./blogs { PrintView, Topic, heading, post_words }
 import ./crawl { SavedPage }
 import ./crumb { as_entry, at, dark_rye }
+import ./layouts { Layout }
 import ./samples {
   canonical, outline, prose, reasons_for, results, robots, rye_archive, rye_post, saved,
 }
@@ -231,4 +233,70 @@ test "a list isn't excused by an address that spells something else, or looks li
     saved(link, "<title>{title}</title>{canonical(link)}<h1>{name}</h1>{entry}"),
     saved("/2024/05/post-1", "<title>Lino print - Crumb</title><h1>Crumb</h1>{entry}"),
   ]) == ["/2024/05/post-1 {link}"]
+}
+
+table Index | link: Str    | title: Str {
+  front     | "/"          | "Crumb"
+  year      | "/2024/"     | "2024 - Crumb"
+  month     | "/2024/05/"  | "May - Crumb"
+  tag       | "/tag/bread" | "Bread - Crumb"
+}
+
+// How a list shows its one post.
+data Listing { has_name: Bool, has_description: Bool, names_itself: Bool }
+
+fn Listing.page(self, index: Index, layout: Layout) -> SavedPage {
+  var head = "<title>{index.title}</title>", html = ""
+  if @names_itself { head.add(canonical(index.link)) }
+  if @has_name { html.add(heading(1, index.title.cut(' ').0)) }
+  if @has_description { html.add(prose("about", 30)) }
+  saved(index.link, head + layout.around("blog", html + Topic.rye.entry(2, post_words)))
+}
+
+// A post, with the copies of it that were crawled.
+data Copies {
+  has_site_name: Bool,
+  listings: [Listing?; 4],
+  print_view: PrintView,
+  mirror_names: Index?,
+  layout: Layout,
+}
+
+fn Copies.pages(self) -> List<SavedPage> {
+  html = "<title>On rye</title>{Topic.rye.entry(2, post_words)}"
+  link = Topic.rye.link()
+  var pages =
+    Index.all.filter_map(index => @listings[Int(index)].map(shown => shown.page(index, @layout)))
+  own = if @has_site_name { heading(1, "Crumb") + html } else { html }
+  pages.push(saved(link, @layout.around("blog", own)))
+  if @print_view != :missing {
+    pages.push(
+      saved("{link}/print", if @print_view == :with_claim { canonical(link) + html } else { html })
+    )
+  }
+
+  if @mirror_names is some(index) {
+    pages.push(saved("//mirror.example/rye", canonical("//blog.example{index.link}") + html))
+  }
+
+  pages + @layout.other_pages("blog", 3)
+}
+
+test "a post is one result with every list that shows just it, and keeps its address" (
+  copies: Copies,
+) {
+  expect layouts.documents(copies.pages()).map(document => document.address) == [Topic.rye.link()]
+}
+
+test "no list gains a post's address, whichever of their pages say noindex" (
+  copies: Copies,
+  says_noindex: [Bool; 7],
+) {
+  var pages = copies.pages()
+  for at, edit page in pages {
+    if says_noindex.get(at) == true { page.markup.robots.push("noindex") }
+  }
+
+  [document] = layouts.documents(pages) else panic("noindex changed which pages are together")
+  expect Index.all.all(index => index.link != document.address)
 }

@@ -1,4 +1,6 @@
+import ./blogs { Level, Post, Topic, heading, pages_of, post_words, suggested }
 import ./crawl { SavedPage }
+import ./layouts { Layout }
 import ./samples { canonical, prose, reasons_for, results, saved }
 
 fn post(topic: Str, word_count: Size) -> Text { "<h2>On {topic}</h2>{prose(topic, word_count)}" }
@@ -317,4 +319,91 @@ test "a post that ends with a teaser for itself doesn't quote two posts" {
     saved("/rye", "<title>On rye</title><h1>Crumb</h1>{post("rye", 300)}{latest}"),
     saved("/rye/print", "<title>On rye</title>{post("rye", 300)}"),
   ]).has("/rye /rye/print")
+}
+
+// A list of several posts, nearly all of whose text is from the first.
+data TagPage {
+  lead: Topic,
+  lead_words: Int where 150 <= it <= post_words,
+  others: List<Topic>,
+  name_level: Level?,
+  lead_level: Level,
+  others_level: Level,
+  names_lead: Bool,
+}
+
+fn TagPage.html(self, layout: Layout) -> Text {
+  var head = "<title>Bread - Crumb</title>", html = ""
+  if @names_lead { head.add(canonical(@lead.link())) }
+  if @name_level is some(level) { html.add(heading(level, "Bread")) }
+  html.add(@lead.entry(@lead_level, @lead_words))
+  for other in @teased() { html.add(other.entry(@others_level, 12)) }
+  head + layout.around("blog", html)
+}
+
+fn TagPage.teased(self) -> List<Topic> {
+  others = Topic.all.filter(other => other != @lead and @others.has(other))
+  if not others.is_empty() { return others }
+  if @lead == :rye { [:oat] } else { [:rye] }
+}
+
+// With its first post's very headings and 90% of its phrases, it may as well be a print view.
+fn TagPage.counts_as(self, post: Post, level: Level) -> Bool {
+  teased = Topic.all.filter(other => other != @lead and post.suggested.has(other))
+  has_levels = @name_level is none and @lead_level == level and @others_level == level + 1
+
+  // Each entry that's cut short loses the two phrases that run on into the next.
+  teaser_words = post.print_view.teaser_words
+  cuts = Int(@lead_words < post_words) + Int(teaser_words > 12) * (teased.size - 1)
+  in_both = @lead_words + 14 * teased.size - 2 * cuts
+  in_post = post_words + (2 + teaser_words) * teased.size
+  has_levels and @teased() == teased and 10 * in_both >= 9 * in_post
+}
+
+fn expect_apart_unless_copy(tag: TagPage, posts: [Post; 4], level: Level, layout: Layout) {
+  pages = pages_of(posts, level, layout) + [saved("/tag", tag.html(layout))]
+  lead = posts[Int(tag.lead)]
+  var expected = "/tag"
+  if tag.counts_as(lead, level) {
+    expected = lead.pages(tag.lead, level, layout).map(page => page.listed_as).join(" ") + " /tag"
+  }
+
+  expect samples.results(pages).has(expected)
+}
+
+test "a list of several posts is in no result with any of them, unless it counts as a copy" (
+  posts: [Post; 4],
+  level: Level,
+  tag: TagPage,
+  layout: Layout,
+) {
+  expect_apart_unless_copy(tag, posts, level, layout)
+}
+
+// Generated lists seldom have just their first post's headings.
+test "a list with its first post's headings is a copy from 90% of the text" (
+  posts: [Post; 4],
+  drawn: TagPage,
+  layout: Layout,
+) {
+  others = posts[Int(drawn.lead)].suggested
+  tag = TagPage { ..drawn, others, name_level: none, lead_level: 2, others_level: 3 }
+  expect_apart_unless_copy(tag, posts, 2, layout)
+}
+
+// Generated blogs seldom have one heading on most of their pages, as a site's template is.
+test "a list of several posts stays apart, even if every post suggests one of them" {
+  posts = [Post { suggested: [:oat], print_view: each(:missing, :with_teasers) }; 4]
+  (lead, other) = each((Topic.rye, Topic.oat), (Topic.oat, Topic.rye))
+  tag = TagPage {
+    lead,
+    lead_words: each(150, post_words),
+    others: [other],
+    name_level: each(none, 1),
+    lead_level: each(1, 2, 3),
+    others_level: each(1, 2, 3),
+    names_lead: true,
+  }
+
+  expect_apart_unless_copy(tag, posts, 1, :plain)
 }

@@ -1,5 +1,7 @@
+import ./blogs { Level, Post, Topic, heading, pages_of, post_words, suggested }
 import ./crawl { SavedPage }
-import ./samples { canonical, prose, reasons_for, results, saved }
+import ./layouts { Layout }
+import ./samples { addresses, canonical, prose, reasons_for, results, saved }
 
 const title = "<title>Rye - Crumb</title>"
 
@@ -77,8 +79,8 @@ test "a post may repeat its headline, or share it with the posts that it suggest
   // Without one more post, the headline is on most pages, and is dropped as the site's template.
   more: List<SavedPage> = each([], [saved("/corn", prose("corn"))])
   earlier = ["a", "b"].map(week => saved("/{week}", "{title}<h1>Rye</h1>{prose(week)}"))
-  suggested = "<h2>Rye</h2>{prose("a", 14)}<h2>Rye</h2>{prose("b", 14)}"
-  expect not is_roundup("{title}<h1>Rye</h1>{prose("rye")}{suggested}", earlier + more)
+  namesakes = "<h2>Rye</h2>{prose("a", 14)}<h2>Rye</h2>{prose("b", 14)}"
+  expect not is_roundup("{title}<h1>Rye</h1>{prose("rye")}{namesakes}", earlier + more)
 }
 
 test "teasers still count as text" {
@@ -87,6 +89,44 @@ test "teasers still count as text" {
   expect results(pages + [saved("/copy", post)]) == ["/copy", "/malt", "/oat", "/rye"]
   expect reasons_for("/copy", pages + [saved("/copy", canonical("/rye") + post)])
     == ["names /rye as canonical, and shares 76% of the text"]
+}
+
+test "each post is one result with its print view, whichever posts it suggests" (
+  posts: [Post; 4],
+  level: Level,
+  layout: Layout,
+) {
+  documents = layouts.documents(pages_of(posts, level, layout))
+  expect documents.map(document => addresses(document)).sorted()
+    == Topic.all
+      .map(topic => posts[Int(topic)].pages(topic, level, layout).map(page => page.listed_as))
+      .sorted()
+  expect documents.all(document => document.reasons.all(reason => reason.code != :roundup))
+}
+
+test "whichever elements hold a post and its teasers, it has its print view and no list" {
+  (outer, inner) = (each("div", "section", "article"), each("div", "li", "article"))
+  level = each(1, 2)
+  own = "<{outer}>{Topic.rye.entry(level, post_words)}</{outer}>"
+  others = [Topic.oat, :malt]
+  teasers = others.map(topic => "<{inner}>{topic.entry(level + 1, 12)}</{inner}>").join("")
+  entries = "<{outer}>{Topic.rye.entry(level + 1, post_words)}</{outer}>{teasers}"
+  var pages: List<SavedPage> = [
+    saved("/rye", Topic.rye.title() + own + teasers),
+    saved("/rye/print", Topic.rye.title() + own),
+  ]
+  are_crawled = each(true, false)
+  if are_crawled {
+    pages += others.map(topic => saved(topic.link(), topic.entry(level, post_words)))
+  }
+
+  // Nothing else shows that it's a list.
+  has_list = are_crawled or inner == "article"
+  if has_list {
+    pages.push(saved("/tag", "<title>Bread</title>{heading(level, "Bread")}{entries}"))
+  }
+
+  expect samples.results(pages).has("/rye /rye/print")
 }
 
 test "a list quotes both a post and one that the post suggests" {
@@ -135,4 +175,50 @@ test "a retitled copy needs the post's headings, in the same order and prominenc
     ("<h1>Rye</h1>", teaser("h3", "malt") + teaser("h3", "oat")),
   )
   expect is_roundup(headline + prose("rye", 71) + teasers, [rye_with_teasers()])
+}
+
+type Container = div | section | article
+
+// How a post and its teasers are marked up, on its own page and on its print view.
+data Theme {
+  level: Int where 2 <= it <= 3,
+  has_site_name: Bool,
+  post: Container,
+  label_level: Level?,
+  teaser: Container,
+  teaser_count: Int where 1 <= it <= 3,
+}
+
+fn Theme.html(self) -> Text {
+  var html: Text = if @has_site_name { heading(1, "Crumb") } else { "" }
+  html.add("<{@post.name}>{Topic.rye.entry(@level, post_words)}</{@post.name}>")
+  if @label_level is some(level) { html.add(heading(level, "You may also like")) }
+  for topic in suggested[..@teaser_count] {
+    html.add("<{@teaser.name}>{topic.entry(@level + 1, 12)}</{@teaser.name}>")
+  }
+
+  html
+}
+
+test "a post and its print view with the same teasers are one result, whatever that's titled" (
+  theme: Theme,
+  is_crawled: [Bool; 3],
+  is_claimed: Bool,
+  has_footer: Bool,
+) {
+  retitled = each("", "Print view", "Crumb on paper")
+  link = if is_claimed { canonical("/rye") } else { "" }
+  footer = if has_footer { prose("printed", 20) } else { "" }
+  print_view = "{link}<title>{retitled}</title>{theme.html()}{footer}"
+  var pages: List<SavedPage> = [
+    saved("/rye", Topic.rye.title() + theme.html()),
+    saved("/rye/print", print_view),
+  ]
+  for at, topic in suggested {
+    if is_crawled[at] {
+      pages.push(saved(topic.link(), topic.title() + topic.entry(1, post_words)))
+    }
+  }
+
+  expect samples.results(pages).has("/rye /rye/print")
 }

@@ -1,3 +1,5 @@
+import ./blogs { Topic, post_words }
+import ./layouts { Layout }
 import ./samples { prose, saved }
 
 fn framed(link: Str, post: Str) -> SavedPage {
@@ -54,4 +56,26 @@ test "a template is on over half of a site's pages, or on a quarter if that's at
   })
 
   expect block_counts(pages)[0] == if is_template { 1 } else { 2 }
+}
+
+test "each post is one result with its mirror, however much of the site was mirrored" (
+  is_mirrored: [Bool; 4],
+  has_banner: Bool,
+  layout: Layout,
+) {
+  banner: Text = if has_banner { "<div id=saved>{prose("saved", 12)}</div>" } else { "" }
+  var pages = List<SavedPage>(), expected = List<Text>()
+  for topic in Topic.all {
+    html = topic.title() + layout.around("blog", topic.entry(2, post_words))
+    pages.push(saved(topic.link(), html))
+    var line = topic.link()
+    if is_mirrored[Int(topic)] {
+      pages.push(saved("//mirror.example/{topic.name}", banner + html))
+      line.add(" //mirror.example/{topic.name}")
+    }
+
+    expected.push(line)
+  }
+
+  expect samples.results(pages) == expected.sorted()
 }
