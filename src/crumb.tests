@@ -1,6 +1,6 @@
 // Whole reports on a small baking blog, in its own words.
 import ./crawl { SavedPage }
-import ./samples { alternate, canonical, outline, refresh, saved }
+import ./samples { alternate, canonical, outline, saved }
 
 pub const rye_text = """
   <p>Rye flour holds more water than wheat and builds almost no gluten, so the dough stays sticky
@@ -12,7 +12,7 @@ pub const rye_text = """
   time to set. It keeps for two weeks and tastes best sliced thin with cold butter.</p>
   """
 
-const oats_text = """
+pub const oats_text = """
   <p>Toast the oats in a dry pan until they smell nutty, then add milk and a pinch of salt and stir
   over low heat for ten minutes.</p>
   """
@@ -88,7 +88,7 @@ pub fn as_entry(post: Str) -> Text {
 
 pub fn may_archive() -> Text { "{titled("May 2024")}<h2>Sour rye</h2>{rye_text}" }
 
-fn titled(headline: Str) -> Text { "<title>{headline} - Crumb</title><h1>{headline}</h1>" }
+pub fn titled(headline: Str) -> Text { "<title>{headline} - Crumb</title><h1>{headline}</h1>" }
 
 pub fn rye() -> Text { titled("Sour rye") + rye_text }
 
@@ -190,57 +190,6 @@ test "readers' comments don't count against a print view" {
   ]
 }
 
-test "a script-built site's posts aren't aliases of its home page" {
-  shell = "<div id=root></div><p>You need to enable JavaScript in your browser to read this site."
-  pages = [
-    ("/", "Crumb"),
-    ("/oats", "Porridge - Crumb"),
-    ("/rye", "Sour rye - Crumb"),
-    ("/rye?from=feed", "Sour rye - Crumb"),
-  ].map(((path, title)) => at(path, "{canonical("/")}<title>{title}</title>{shell}"))
-  refused = "- its canonical link was not followed: "
-    + "there is too little text to compare it with https://crumb.example/"
-  expect outline(pages) == [
-    "https://crumb.example/",
-    "  - the only copy",
-    "https://crumb.example/oats",
-    "  - the only copy",
-    "  {refused}",
-    "https://crumb.example/rye",
-    "  - has no query",
-    "  {refused}",
-    "  alias https://crumb.example/rye?from=feed",
-    "    - shares 100% of the text with https://crumb.example/rye",
-    "    {refused}",
-  ]
-}
-
-test "comic strips stay apart, while a short post keeps its print view and its old address" {
-  strip = """
-    <h1>Crumb Comics</h1><img src=strip.png><p>A new strip every Monday and Friday, drawn at the
-    kitchen table while the bread rises.</p>
-    """
-  pages = [
-    at("/comic/1", "<title>The starter escapes</title>{strip}"),
-    at("/comic/2", "<title>Overproofed</title>{strip}"),
-    at("/oats", titled("Porridge") + oats_text),
-    at("/oats/print", "<title>Crumb on paper</title><h1>Porridge</h1>{oats_text}"),
-    at("/porridge", "{refresh("/oats")}<title>Moved</title><p>This page has moved.</p>"),
-  ]
-  expect outline(pages) == [
-    "https://crumb.example/comic/1",
-    "  - the only copy",
-    "https://crumb.example/comic/2",
-    "  - the only copy",
-    "https://crumb.example/oats",
-    "  - is the post's own page, and not a list that shows it",
-    "  alias https://crumb.example/oats/print",
-    "    - shares 100% of the text with https://crumb.example/oats",
-    "  alias https://crumb.example/porridge",
-    "    - redirects to https://crumb.example/oats, and has no text of its own",
-  ]
-}
-
 test "a print view with its post's teasers needs no headline in its title" {
   body = rye_text + teasers("h3")
   pages = [
@@ -318,25 +267,6 @@ test "editions that declare their language on the body stay apart" {
     "  - the only copy",
     "  - its canonical link was not followed: "
       + "https://crumb.example/gb/rye is declared to be in another language",
-  ]
-}
-
-test "a long post that can't be compared isn't said to have too little text" {
-  pages = [
-    at("/note", "<title>Crumb</title><aside><h2>Crumb</h2>{lino_text}</aside>{rye_text}"),
-    saved(
-      "https://planet.example/note",
-      "{canonical("https://crumb.example/note")}<title>Planet Bread</title>"
-        + "<aside><h2>Planet Bread</h2>{walk_text}{oats_text}</aside>{rye_text}",
-    ),
-  ]
-  expect outline(pages) == [
-    "https://crumb.example/note",
-    "  - the only copy",
-    "https://planet.example/note",
-    "  - the only copy",
-    "  - its canonical link was not followed: "
-      + "too much text was dropped to compare it with https://crumb.example/note",
   ]
 }
 

@@ -4,6 +4,8 @@ import ./crawl { SavedPage }
 import ./report { Document }
 import ./samples { prose, saved }
 
+pub type Site = blog | planet
+
 pub table Layout | is_labeled: Bool {
   plain          | true
   by_tags        | true

@@ -1,7 +1,7 @@
 // Tries the rules in NOTES.md on generated crawls, from the HTML to the report. What's expected
 // comes from how each page was made.
 import random
-import ./layouts { Layout }
+import ./layouts { Layout, Site }
 import ./samples { alternate, canonical, prose, refresh, robots, saved }
 
 const page_count = 6
@@ -34,8 +34,6 @@ fn Body.html(self) -> Text {
   if @moving_words > 0 { return "<p>Moved{prose("box", @moving_words - 1)}" }
   prose("rye", @rye_words) + prose("oat", @oat_words)
 }
-
-type Site = blog | planet
 
 table Lang | tag: Str {
   english  | "en"
@@ -372,119 +370,4 @@ test "copies are merged unless their languages differ, whatever they claim" {
 
   count = groups_of([first, second], [:by_tags, :by_names]).size
   expect count == if may_be_one_language(first.lang, second.lang) { 1 } else { 2 }
-}
-
-// Each of these can be mistaken for a part of the layout.
-table Wrapper | start: Str                     | end: Str {
-  box         | "<div>"                        | "</div>"
-  sidebar     | "<div class='layout sidebar'>" | "</div>"
-  menu        | "<section id=menu>"            | "</section>"
-  header      | "<header>"                     | "</header>"
-}
-
-// From three visits, or ten if it shares its site, a post is as widespread as a template.
-data Revisited { site: Site, wrapper: Wrapper, visits: Int where 1 <= it <= 12, names_first: Bool }
-
-test "different posts stay apart, though each visit found the same adverts beside them" (
-  posts: [Revisited; 3],
-) {
-  var pages = List<SavedPage>()
-  for n, post in posts {
-    link = if post.names_first { canonical("//{posts[0].site.name}.example/0?0") } else { "" }
-    own = "{post.wrapper.start}<h1>Post {n}</h1>{prose("post{n}x")}{post.wrapper.end}"
-    for visit in 0..post.visits {
-      html = "{link}<title>Post {n} - Crumb</title>{own}<div id=ad>{prose("ad{visit}x", 15)}</div>"
-      pages.push(SavedPage {
-        ..saved("//{post.site.name}.example/{n}?{visit}", html),
-        listed_as: "{n}",
-      })
-    }
-  }
-
-  for document in samples.documents(pages) { expect Set.of(members_of(document)).size == 1 }
-}
-
-test "a site's posts with different names stay apart, wherever their text is" {
-  (start, end) = each(
-    ("<div class=menu>", "</div>"),
-    ("<section id=comments>", "</section>"),
-    ("<aside>", "</aside>"),
-    ("<header>", "</header>"),
-    ("<noscript>", "</noscript>"),
-    ("<textarea>", "</textarea>"),
-    ("<template>", "</template>"),
-    ("<svg>", ""),
-    ("</main>", ""),
-  )
-  tags: List<Text> = each(["title"], ["h1"], ["title", "h1"])
-  link = each("", canonical("/rye"))
-  pages = ["rye", "oat"].flat_map(topic => {
-    name = tags.map(tag => "<{tag}>On {topic}</{tag}>").join("")
-    html = "{link}<main>{name}{prose("welcome", 30)}{start}{prose(topic)}{end}"
-    [saved("/{topic}", html), saved("/{topic}?again", html)]
-  })
-
-  expect samples.results(pages) == ["/oat /oat?again", "/rye /rye?again"]
-}
-
-// `name` is what's left of a title without case, punctuation and words such as "print".
-table Title   | text: Str             | name: Str {
-  missing     | ""                    | ""
-  only_view   | "Print view"          | ""
-  rye         | "Rye - Crumb"         | "rye crumb"
-  printed_rye | "RYE | crumb (print)" | "rye crumb"
-  oat         | "Oat - Crumb"         | "oat crumb"
-  site        | "Crumb"               | "crumb"
-}
-
-// `title` is the word in a title that repeats the heading.
-table Heading | html: Str        | title: Str? {
-  missing     | "<p>Rye</p>"     | none
-  only_view   | "<h1>Print</h1>" | none
-  rye         | "<h1>Rye</h1>"   | "rye"
-  lesser_rye  | "<h2>RYE!</h2>"  | "rye"
-}
-
-fn Title.repeats(self, heading: Heading) -> Bool {
-  heading.title is some(word) and @name.contains(word)
-}
-
-test "two pages with the same text are merged, unless they're short and only a title names each" (
-  titles: [Title; 2],
-  headings: [Heading; 2],
-  is_claimed: Bool,
-) {
-  (word_counts, site): ([Size; 2], Site) =
-    each(([10, 10], :blog), ([50, 50], :blog), ([50, 51], :blog), ([50, 50], :planet))
-  link = if is_claimed { canonical("//blog.example/0") } else { "" }
-  pages = [(0, Site.blog), (1, site)].map(((n, host)) => {
-    body = "{headings[n].html}{prose("caption", word_counts[n] - 1)}"
-    saved("//{host.name}.example/{n}", "{link}<title>{titles[n].text}</title>{body}")
-  })
-
-  titles_differ = titles.all(title => title.name != "") and titles[0].name != titles[1].name
-  share_name = titles.any(title => headings.all(heading => title.repeats(heading)))
-  are_apart = site == :blog and word_counts[1] <= 50 and titles_differ and not share_name
-  expect samples.results(pages).size == if are_apart { 2 } else { 1 }
-}
-
-test "a page that redirects is merged if it's a notice in a named layout, and not if it's a post" {
-  wrapper = each(Wrapper.sidebar, :menu, :header)
-  (name, word_count, says, is_merged) = each(
-    ("Rye", 100, "", false),
-    ("Rye", 100, "Back to top", false),
-    ("Rye", 100, "We have moved", true),
-    ("Rye", 20, "Click here", true),
-    ("Crumb", 100, "Click here", true),
-  )
-  drafts: List<(Text, Text, Text)> = [
-    ("/", "Crumb", prose("home")),
-    ("/old", name, refresh("/") + says),
-  ]
-  pages = drafts.map(((link, heading, rest)) => {
-    framed = "{wrapper.start}<h1>{heading}</h1>{prose(heading, word_count)}{wrapper.end}"
-    saved(link, "<title>{heading}</title>{framed}{rest}")
-  })
-
-  expect samples.results(pages) == if is_merged { ["/ /old"] } else { ["/", "/old"] }
 }

@@ -2,9 +2,11 @@
 import ./address { Address }
 import ./content { Content }
 import ./crawl { SavedPage }
+import ./page
 import ./reader { Reader }
 import ./report { Document, Report }
 import ./rulings { Line }
+import ./sameness { Difference }
 
 // Returns a paragraph that shares no word with one on another topic. It begins a longer one on the
 // same topic.
@@ -81,4 +83,9 @@ pub fn reasons_for(link: Str, pages: [SavedPage], ruled: [Text] = []) -> List<Te
   }
 
   panic("the page isn't in the report")
+}
+
+// Returns why two pages on one host aren't the same document, or none if they may be.
+pub fn compare(first: Str, second: Str, is_claimed: Bool) -> Difference? {
+  sameness.difference(page.examine([saved("/a", first), saved("/b", second)]).0, 0, 1, is_claimed)
 }
