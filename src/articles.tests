@@ -1,7 +1,45 @@
 // Several <article>s are several posts, unless they only trail one.
 import ./blogs { Topic, heading, post_words, suggested }
 import ./crawl { SavedPage }
-import ./samples { canonical, prose, saved }
+import ./crumb { at, long_dark_rye_text }
+import ./samples { canonical, outline, post_on, prose, reasons_for, results, saved }
+
+test "the markup shows a roundup whose other posts weren't crawled" {
+  tag = "<article>{post_on("rye", 900)}</article><article>{post_on("oat", 20)}</article>"
+  expect results([saved("/rye", post_on("rye", 900)), saved("/tag", tag)]) == ["/rye", "/tag"]
+  expect reasons_for("/tag", [saved("/tag", tag)])[1] == "kept apart from the posts that it quotes"
+}
+
+test "lesser articles beside a post don't make it a roundup" {
+  rye = "<article>{post_on("rye", 100)}</article>"
+  cards = "<article><h3>Oat</h3></article><article><h3>Spelt</h3></article>"
+  expect results([saved("/rye", rye + cards), saved("/rye/print", rye)]) == ["/rye /rye/print"]
+}
+
+test "lesser articles don't make a roundup of a post that isn't an article" {
+  rye = "<title>On rye</title>{post_on("rye", 100)}"
+  cards = "<article><h3>Oat</h3></article><article><h3>Spelt</h3></article>"
+  expect results([saved("/rye", rye + cards), saved("/rye/print", rye)]) == ["/rye /rye/print"]
+}
+
+test "a post whose headline stands above its article keeps its print view, despite teasers" {
+  top = "<title>Sour rye</title><h1>Sour rye</h1>"
+  cards = """
+    <h2>You may also like</h2>
+    <article><h3>Porridge</h3><p>Toast rolled oats in butter until they smell of biscuits.</article>
+    <article><h3>Spelt rolls</h3><p>An old grain that rises fast and needs a gentle hand.</article>
+    """
+  expect outline([
+    at("/rye", "{top}<article><p>{long_dark_rye_text}</article>{cards}"),
+    at("/rye/print", "{canonical("https://crumb.example/rye")}{top}<p>{long_dark_rye_text}"),
+  ])
+    == [
+      "https://crumb.example/rye",
+      "  - each of its aliases names an address other than its own",
+      "  alias https://crumb.example/rye/print",
+      "    - names https://crumb.example/rye as canonical, and shares 87% of the text",
+    ]
+}
 
 // How a post that's an article is marked up, apart from where its headline stands.
 data Article {

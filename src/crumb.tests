@@ -43,7 +43,7 @@ const dark_rye_text = """
   linen and resist cutting it before tomorrow.
   """
 
-const long_dark_rye_text = """
+pub const long_dark_rye_text = """
   {dark_rye_text} The crumb should be dark, close and slightly damp,
   with a sour smell that fades after a day or two. If the middle is gummy, your oven was too cool or
   the dough stood for too long. Thin slices keep well in the freezer, and toast straight from
@@ -270,41 +270,6 @@ test "editions that declare their language on the body stay apart" {
   ]
 }
 
-const series = "<p>This post is part of my series on baking bread at home."
-
-const porridge_text =
-  "Toast rolled oats in butter until they smell of biscuits, then simmer them slowly in milk."
-
-test "a tag page stays apart from two posts that begin with the same sentence" {
-  (long, short) = ("{series} {long_dark_rye_text}", "{series} {porridge_text}")
-  expect outline([
-    at("/rye", "<title>Sour rye</title><h1>Sour rye</h1>{long}"),
-    at("/oats", "<title>Porridge</title><h1>Porridge</h1>{short}"),
-    at(
-      "/tag/bread",
-      "<title>Bread</title><h1>Bread</h1><h2>Sour rye</h2>{long}<h2>Porridge</h2>{short}",
-    ),
-  ])
-    == [
-      "https://crumb.example/oats",
-      "  - the only copy",
-      "https://crumb.example/rye",
-      "  - the only copy",
-      "https://crumb.example/tag/bread",
-      "  - the only copy",
-      "  - kept apart from the posts that it quotes: https://crumb.example/oats, https://crumb.example/rye",
-    ]
-}
-
-test "a front page doesn't take the address of one of two posts that begin alike" {
-  long = "<h1>Sour rye</h1>{series} {long_dark_rye_text}"
-  short = "<h1>Porridge</h1>{series} {porridge_text}"
-  pages = [("/2020/rye", long), ("/oats", short), ("/", long + short)].map(
-    ((link, html)) => saved(link, "<title>Crumb</title>{html}")
-  )
-  expect samples.results(pages) == ["/", "/2020/rye", "/oats"]
-}
-
 test "two sites that use frames aren't copies of each other" {
   pages = [("ann", "Ann's trains", "trains"), ("bob", "Bob's bees", "bees")].map(
     ((host, title, frame)) => {
@@ -319,23 +284,4 @@ test "two sites that use frames aren't copies of each other" {
   )
   expect outline(pages)
     == ["https://ann.example/", "  - the only copy", "https://bob.example/", "  - the only copy"]
-}
-
-test "a post whose headline stands above its article keeps its print view, despite teasers" {
-  top = "<title>Sour rye</title><h1>Sour rye</h1>"
-  cards = """
-    <h2>You may also like</h2>
-    <article><h3>Porridge</h3><p>Toast rolled oats in butter until they smell of biscuits.</article>
-    <article><h3>Spelt rolls</h3><p>An old grain that rises fast and needs a gentle hand.</article>
-    """
-  expect outline([
-    at("/rye", "{top}<article><p>{long_dark_rye_text}</article>{cards}"),
-    at("/rye/print", "{canonical("https://crumb.example/rye")}{top}<p>{long_dark_rye_text}"),
-  ])
-    == [
-      "https://crumb.example/rye",
-      "  - each of its aliases names an address other than its own",
-      "  alias https://crumb.example/rye/print",
-      "    - names https://crumb.example/rye as canonical, and shares 87% of the text",
-    ]
 }

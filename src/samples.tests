@@ -14,6 +14,10 @@ pub fn prose(topic: Str, word_count: Size = 100) -> Text {
   "<p>{List.filled_by(word_count, at => "{topic}{at}").join(" ")}</p>"
 }
 
+pub fn post_on(topic: Str, word_count: Size) -> Text {
+  "<h2>On {topic}</h2>{prose(topic, word_count)}"
+}
+
 pub fn rye_post(title: Str = "Rye") -> Text { "<title>{title}</title><h1>Rye</h1>{prose("rye")}" }
 
 // Returns a page that only lists that post, below `top`.
