@@ -10,11 +10,6 @@ test "a print view and a mirror are aliases of the post" {
   ]) == ["/rye /rye/print //mirror.example/rye", "/spelt"]
 }
 
-test "short posts inside a long template stay apart" {
-  pages = ["a", "b", "c"].map(name => saved(name, "{prose("about", 500)}<div>{prose(name, 20)}"))
-  expect results(pages + [saved("a/print", prose("a", 20))]) == ["a a/print", "b", "c"]
-}
-
 test "a page that's like two documents joins the closer" {
   pages = [saved("/a", prose("x", 100)), saved("/b", prose("x", 130)), saved("/c", prose("x", 120))]
   expect results(pages) == ["/a", "/b /c"]
@@ -58,11 +53,4 @@ test "a retitled copy doesn't keep out a print view" {
   retitled = saved("/new", "{canonical("/rye")}<h1>Bread</h1>{prose("rye")}")
   expect results([saved("/rye", post), saved("/rye/print", post), retitled])
     == ["/rye /new /rye/print"]
-}
-
-test "a mirror of one page joins it, along with the site's unlabeled sidebar" {
-  pages = [("/a", "a"), ("/b", "b"), ("/c", "c"), ("//mirror.example/a", "a")].map(
-    ((link, topic)) => saved(link, "{prose("about")}<div>{prose(topic)}")
-  )
-  expect results(pages) == ["/a //mirror.example/a", "/b", "/c"]
 }

@@ -1,6 +1,6 @@
 import ./blogs { PrintView, Topic, heading, post_words }
 import ./crawl { SavedPage }
-import ./crumb { as_entry, at, dark_rye }
+import ./crumb { as_entry, at, dark_rye, lino_text, may_archive, rye, rye_text, titled }
 import ./layouts { Layout }
 import ./samples {
   canonical, outline, prose, reasons_for, results, robots, rye_archive, rye_post, saved,
@@ -125,6 +125,61 @@ test "a post that spells its headline doesn't list a print view that has a bette
     saved("/lino-print", "<title>Crumb</title><h1>Lino print</h1>{prose("lino")}"),
     saved("/print/1", "<title>{name}</title><h1>{name}</h1>{prose("lino")}"),
   ]) == ["/lino-print /print/1"]
+}
+
+test "a month's archive doesn't take the address of its one post" {
+  expect outline([at("/2024/05/", may_archive()), at("/2024/05/rye", rye())]) == [
+    "https://crumb.example/2024/05/rye",
+    "  - is the post's own page, and not a list that shows it",
+    "  alias https://crumb.example/2024/05/",
+    "    - shares 98% of the text with https://crumb.example/2024/05/rye",
+  ]
+}
+
+test "nor does a front page or a tag page that names itself as canonical" {
+  entry = "<h2>Sour rye</h2>{rye_text}"
+  expect outline([
+    at("/", "<title>Crumb</title>{canonical("/")}{entry}"),
+    at("/rye", rye()),
+    at("/tag/bread", canonical("/tag/bread") + titled("Bread") + entry),
+  ])
+    == [
+      "https://crumb.example/rye",
+      "  - is the post's own page, and not a list that shows it",
+      "  alias https://crumb.example/",
+      "    - shares 100% of the text with https://crumb.example/rye",
+      "  alias https://crumb.example/tag/bread",
+      "    - shares 99% of the text with https://crumb.example/rye",
+    ]
+}
+
+test "a post doesn't lose to a print view that has a better title" {
+  pages = [at("/rye", "<title>Crumb</title><h1>Sour rye</h1>{rye_text}"), at("/rye/print", rye())]
+  expect outline(pages) == [
+    "https://crumb.example/rye",
+    "  - looks least like a print view, a tag page or a mirror",
+    "  alias https://crumb.example/rye/print",
+    "    - shares 100% of the text with https://crumb.example/rye",
+  ]
+}
+
+test "an archive doesn't take the address of a post about a print" {
+  pages = [
+    at("/2024/05/", "{titled("May 2024")}<h2>Lino print</h2>{lino_text}"),
+    at("/2024/05/lino-print", titled("Lino print") + lino_text),
+    at("/2024/06/rye.html", titled("Rye") + rye_text),
+    at("/rye-print", titled("Rye") + rye_text),
+  ]
+  expect outline(pages) == [
+    "https://crumb.example/2024/05/lino-print",
+    "  - is the post's own page, and not a list that shows it",
+    "  alias https://crumb.example/2024/05/",
+    "    - shares 96% of the text with https://crumb.example/2024/05/lino-print",
+    "https://crumb.example/2024/06/rye.html",
+    "  - looks least like a print view, a tag page or a mirror",
+    "  alias https://crumb.example/rye-print",
+    "    - shares 100% of the text with https://crumb.example/2024/06/rye.html",
+  ]
 }
 
 table Headline | text: Str        | slug: Str {

@@ -1,4 +1,6 @@
 // These tests call the real Python, in its sandbox.
+import ./crumb { at, rye }
+import ./samples { canonical, outline, saved }
 
 fn texts(saved: [u8]) -> List<Text> { Reader.parse(saved).blocks.map(block => block.text) }
 
@@ -78,6 +80,21 @@ test "readers' comments are dropped under each of their names, wherever it's giv
 
 test "a forum's thread of comments is its text" {
   expect texts("<div class=comment>Why?</div><div id=comment>Because</div>") == ["Why?", "Because"]
+}
+
+test "readers' comments don't count against a print view" {
+  comments = """
+    <ol class="commentlist"><li>I tried this on Sunday with dark flour from our mill and the middle
+    came out gummy, perhaps since my oven runs cold. My grandmother always added a boiled potato and
+    some treacle, which kept her loaves moist through the winter. Could fennel replace caraway for
+    children who pick every seed out of their sandwiches at school?</li></ol>
+    """
+  expect outline([at("/rye", rye() + comments), at("/rye/print", canonical("/rye") + rye())]) == [
+    "https://crumb.example/rye",
+    "  - each of its aliases names an address other than its own",
+    "  alias https://crumb.example/rye/print",
+    "    - names https://crumb.example/rye as canonical, and shares 100% of the text",
+  ]
 }
 
 test "a frame doesn't take the content with it" {
@@ -194,4 +211,20 @@ test "nothing inside an element that browsers don't show is the page's own" {
     each(("", "<p>Post"), ("<p>Post", ""), ("<frameset><frame src=a>", "</frameset>"))
   expect Markup { ..Reader.parse(before + hidden + after), dropped: [] }
     == Reader.parse(before + after)
+}
+
+test "two sites that use frames aren't copies of each other" {
+  pages = [("ann", "Ann's trains", "trains"), ("bob", "Bob's bees", "bees")].map(
+    ((host, title, frame)) => {
+      saved(
+        "https://{host}.example/",
+        """
+          <title>{title}</title><frameset><frame src="{frame}.html"><noframes><body><p>This page uses
+          frames, but your browser doesn't support them.</p></body></noframes></frameset>
+          """,
+      )
+    }
+  )
+  expect outline(pages)
+    == ["https://ann.example/", "  - the only copy", "https://bob.example/", "  - the only copy"]
 }

@@ -1,7 +1,8 @@
 import ./blogs { Level, Post, Topic, heading, pages_of, post_words, suggested }
 import ./crawl { SavedPage }
+import ./crumb { at, oats_text, rye, rye_text, titled }
 import ./layouts { Layout }
-import ./samples { addresses, canonical, prose, reasons_for, results, saved }
+import ./samples { addresses, canonical, outline, prose, reasons_for, results, saved }
 
 const title = "<title>Rye - Crumb</title>"
 
@@ -221,4 +222,77 @@ test "a post and its print view with the same teasers are one result, whatever t
   }
 
   expect samples.results(pages).has("/rye /rye/print")
+}
+
+const spelt_text = """
+  <p>Spelt dough rises quickly and tears easily, so knead it briefly, watch it closely and bake it
+  before it has quite doubled in size.</p>
+  """
+
+fn short_teasers(tag: Str) -> Text {
+  "<{tag}>Porridge</{tag}><p>Toast the oats in a dry pan until they smell</p>"
+    + "<{tag}>Quick spelt</{tag}><p>Spelt dough rises quickly and tears easily, so knead it</p>"
+}
+
+fn short_posts() -> List<SavedPage> {
+  [at("/oats", titled("Porridge") + oats_text), at("/spelt", titled("Quick spelt") + spelt_text)]
+}
+
+test "a post that ends with teasers keeps its print view" {
+  pages = [at("/rye", rye() + short_teasers("h3")), at("/rye/print", canonical("/rye") + rye())]
+  expect outline(short_posts() + pages) == [
+    "https://crumb.example/oats",
+    "  - the only copy",
+    "https://crumb.example/rye",
+    "  - each of its aliases names an address other than its own",
+    "  alias https://crumb.example/rye/print",
+    "    - names https://crumb.example/rye as canonical, and shares 84% of the text",
+    "https://crumb.example/spelt",
+    "  - the only copy",
+  ]
+}
+
+test "a post that ends with teasers gets its mirror, and not a tag page with the same text" {
+  pages = [
+    at("/rye", rye() + short_teasers("h3")),
+    saved("https://mirror.example/rye", rye()),
+    at("/tag/bread", "{titled("Bread")}<h2>Sour rye</h2>{rye_text}{short_teasers("h2")}"),
+  ]
+  expect outline(short_posts() + pages) == [
+    "https://crumb.example/oats",
+    "  - the only copy",
+    "https://crumb.example/rye",
+    "  - looks least like a print view, a tag page or a mirror",
+    "  alias https://mirror.example/rye",
+    "    - shares 84% of the text with https://crumb.example/rye",
+    "https://crumb.example/spelt",
+    "  - the only copy",
+    "https://crumb.example/tag/bread",
+    "  - the only copy",
+    "  - kept apart from the posts that it quotes: https://crumb.example/oats, "
+      + "https://crumb.example/rye, https://crumb.example/spelt",
+  ]
+}
+
+test "a print view with its post's teasers needs no headline in its title" {
+  body = rye_text + short_teasers("h3")
+  pages = [
+    at("/rye", titled("Sour rye") + body),
+    at("/rye/print", "{canonical("/rye")}<title>Print view</title><h1>Sour rye</h1>{body}"),
+    at("/tag/bread", "<title>Bread - Crumb</title><h2>Sour rye</h2>{body}"),
+  ]
+  expect outline(short_posts() + pages) == [
+    "https://crumb.example/oats",
+    "  - the only copy",
+    "https://crumb.example/rye",
+    "  - each of its aliases names an address other than its own",
+    "  alias https://crumb.example/rye/print",
+    "    - names https://crumb.example/rye as canonical, and shares 100% of the text",
+    "https://crumb.example/spelt",
+    "  - the only copy",
+    "https://crumb.example/tag/bread",
+    "  - the only copy",
+    "  - kept apart from the posts that it quotes: https://crumb.example/oats, "
+      + "https://crumb.example/rye, https://crumb.example/spelt",
+  ]
 }

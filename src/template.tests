@@ -1,6 +1,6 @@
 import ./blogs { Topic, post_words }
 import ./layouts { Layout }
-import ./samples { prose, saved }
+import ./samples { prose, results, saved }
 
 fn framed(link: Str, post: Str) -> SavedPage {
   saved(link, "<div>{prose("about")}</div><div>{post}</div>")
@@ -78,4 +78,16 @@ test "each post is one result with its mirror, however much of the site was mirr
   }
 
   expect samples.results(pages) == expected.sorted()
+}
+
+test "short posts inside a long template stay apart" {
+  pages = ["a", "b", "c"].map(name => saved(name, "{prose("about", 500)}<div>{prose(name, 20)}"))
+  expect results(pages + [saved("a/print", prose("a", 20))]) == ["a a/print", "b", "c"]
+}
+
+test "a mirror of one page joins it, along with the site's unlabeled sidebar" {
+  pages = [("/a", "a"), ("/b", "b"), ("/c", "c"), ("//mirror.example/a", "a")].map(
+    ((link, topic)) => saved(link, "{prose("about")}<div>{prose(topic)}")
+  )
+  expect results(pages) == ["/a //mirror.example/a", "/b", "/c"]
 }

@@ -1,6 +1,7 @@
-// Every page here has the same text, so only the declarations can keep them apart.
+// These pages have the same text or nearly, so only the declarations can keep them apart.
 import ./crawl { SavedPage }
-import ./samples { alternate, canonical, prose, reasons_for, refresh, results, saved }
+import ./crumb { at, rye }
+import ./samples { alternate, canonical, outline, prose, reasons_for, refresh, results, saved }
 
 fn post(link: Str, head: Str) -> SavedPage { saved(link, head + prose("rye")) }
 
@@ -176,4 +177,42 @@ test "a page's language is its html element's, or else its body's, and no other 
   is_german = on_html == "de" or (on_html != "en" and on_body == "de")
   expect results([post("/a", "<html lang=en>"), post("/b", head)])
     == if is_german { ["/a", "/b"] } else { ["/a /b"] }
+}
+
+fn american_rye() -> Text { rye().replace("greased tin", "greased pan") }
+
+test "a print view with its post's hreflang links and no lang isn't a translation of it" {
+  links = alternate("en-GB", "/gb/rye") + alternate("en-US", "/us/rye")
+  pages = [
+    at("/gb/rye", "<html lang=en-GB>{links}{rye()}"),
+    at("/us/rye", "<html lang=en-US>{links}{american_rye()}"),
+    at("/gb/rye/print", "<html>{links}{canonical("/gb/rye")}{rye()}"),
+  ]
+  expect outline(pages) == [
+    "https://crumb.example/gb/rye",
+    "  - each of its aliases names an address other than its own",
+    "  - kept apart from its translations: https://crumb.example/us/rye",
+    "  alias https://crumb.example/gb/rye/print",
+    "    - names https://crumb.example/gb/rye as canonical, and shares 100% of the text",
+    "    - kept apart from its translations: https://crumb.example/us/rye",
+    "https://crumb.example/us/rye",
+    "  - the only copy",
+    "  - kept apart from its translations: https://crumb.example/gb/rye, "
+      + "https://crumb.example/gb/rye/print",
+  ]
+}
+
+test "editions that declare their language on the body stay apart" {
+  pages = [
+    at("/gb/rye", "<html><body lang=en-GB>{rye()}"),
+    at("/us/rye", "<html>{canonical("/gb/rye")}<body lang=en-US>{american_rye()}"),
+  ]
+  expect outline(pages) == [
+    "https://crumb.example/gb/rye",
+    "  - the only copy",
+    "https://crumb.example/us/rye",
+    "  - the only copy",
+    "  - its canonical link was not followed: "
+      + "https://crumb.example/gb/rye is declared to be in another language",
+  ]
 }
