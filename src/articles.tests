@@ -1,13 +1,30 @@
 // Several <article>s are several posts, unless they only trail one.
 import ./blogs { Topic, heading, post_words, suggested }
 import ./crawl { SavedPage }
-import ./crumb { at, long_dark_rye_text }
+import ./crumb { as_entry, at, dark_rye, long_dark_rye_text }
 import ./samples { canonical, outline, post_on, prose, reasons_for, results, saved }
 
 test "the markup shows a roundup whose other posts weren't crawled" {
   tag = "<article>{post_on("rye", 900)}</article><article>{post_on("oat", 20)}</article>"
   expect results([saved("/rye", post_on("rye", 900)), saved("/tag", tag)]) == ["/rye", "/tag"]
   expect reasons_for("/tag", [saved("/tag", tag)])[1] == "kept apart from the posts that it quotes"
+}
+
+test "a tag page of two articles can't claim to be the first" {
+  entries = "<article>{as_entry(dark_rye)}</article>"
+    + "<article><h2>Barley</h2><p>A flat loaf from the islands.</p></article>"
+  pages = [
+    at("/rye", dark_rye),
+    at("/tag/bread", "<title>Bread</title>{canonical("/rye")}{entries}"),
+  ]
+  expect outline(pages) == [
+    "https://crumb.example/rye",
+    "  - the only copy",
+    "https://crumb.example/tag/bread",
+    "  - the only copy",
+    "  - its canonical link was not followed: it does not hold the same posts as https://crumb.example/rye",
+    "  - kept apart from the posts that it quotes: https://crumb.example/rye",
+  ]
 }
 
 test "lesser articles beside a post don't make it a roundup" {

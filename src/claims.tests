@@ -1,4 +1,5 @@
-import ./samples { canonical, prose, refresh, saved }
+import ./crumb { at, dark_rye, porridge, spelt_loaf }
+import ./samples { canonical, outline, prose, refresh, saved }
 
 // The pages are at /0, /1 and so on.
 fn verdicts(pages: [Text]) -> List<Verdict> {
@@ -61,6 +62,29 @@ test "a site is careless if two claims, and over half, fail on their text" {
   )
   claimants = ([right] + others).map(html => canonical("/0") + html)
   expect verdicts(["<html lang=en><h1>A</h1>{prose("a")}"] + claimants)[1] == verdict
+}
+
+test "a careless site's print view is merged by its text alone" {
+  link = canonical("https://crumb.example/rye")
+  pages = [
+    at("/rye", dark_rye),
+    at("/rye/print", link + dark_rye),
+    at("/oats", link + porridge),
+    at("/spelt", link + spelt_loaf),
+  ]
+  expect outline(pages) == [
+    "https://crumb.example/oats",
+    "  - the only copy",
+    "  - its canonical link was not followed: it shares only 0% of the text with https://crumb.example/rye",
+    "https://crumb.example/rye",
+    "  - looks least like a print view, a tag page or a mirror",
+    "  alias https://crumb.example/rye/print",
+    "    - shares 100% of the text with https://crumb.example/rye",
+    "    - its canonical link was not followed: 2 pages on its site with other text also name https://crumb.example/rye",
+    "https://crumb.example/spelt",
+    "  - the only copy",
+    "  - its canonical link was not followed: it shares only 0% of the text with https://crumb.example/rye",
+  ]
 }
 
 test "a post that was dropped as a sidebar isn't taken at its word, as a notice is" {

@@ -73,6 +73,20 @@ test "a notice or a list doesn't gain a post's address, and doesn't stop another
     == ["/print /a /may"]
 }
 
+test "a post that says noindex keeps its address from an archive that's ruled an original" {
+  pages = [
+    at("/2024/rye", noindex(dark_rye)),
+    at("/may", "<title>May</title><h1>May</h1>{as_entry(dark_rye)}"),
+  ]
+  expect outline(pages, ["original https://crumb.example/may"]) == [
+    "https://crumb.example/2024/rye",
+    "  - is the post's own page, and not a list that shows it",
+    "  - asks not to be indexed",
+    "  alias https://crumb.example/may",
+    "    - shares 98% of the text with https://crumb.example/2024/rye",
+  ]
+}
+
 test "a post takes its address back from a list that it names" {
   pages = [saved("/may", noindex(rye_archive())), saved("/rye", canonical("/may") + rye_post())]
   expect results(pages) == ["/rye /may"]

@@ -2,6 +2,7 @@
 import json
 import random
 import server/scenarios { CommandResult, run_command, write_file }
+import ./crumb { dark_rye, porridge, spelt_loaf }
 import ./samples { alternate, canonical, prose, refresh }
 
 fn with_tool(scene: fn()) { scenarios.run(main, autostart: false, scene) }
@@ -74,6 +75,38 @@ test "the report is an outline, or a line of JSON for each document" with scenar
       + `"aliases":[{"address":"http://a.example/1","reasons":[{"code":"redirect",`
       + `"message":"redirects to http://a.example/2, and has no text of its own"}]}]}`
     expect run_command("--json crawl") == CommandResult { stdout: "{expected}\n" }
+  })
+}
+
+test "the JSON has every document, though some lines are left out" with scenarios {
+  with_tool(() => {
+    write_file("crawl/rye", dark_rye)
+    write_file("crawl/oats", porridge)
+    write_file("crawl/spelt", spelt_loaf)
+    write_file(
+      "crawl/pages.tsv",
+      """
+        http://crumb.example/rye\trye
+        https://crumb.example/rye\trye
+        https://crumb.example/p/2\toats
+        https://crumb.example/p/1\toats
+        https://crumb.example/rye#top\tspelt
+        /spelt\tspelt
+        https://crumb.example/lost\tlost
+        """,
+    )
+    outcome = run_command("--json crawl")
+    expect outcome.exit_code == 1 and outcome.stderr.contains("pages.tsv:5")
+    expect outcome.stdout.lines() == [
+      `{"address":"https://crumb.example/p/1","reasons":[{"code":"preferred",`
+        + `"message":"comes first alphabetically among equally good copies"}],`
+        + `"aliases":[{"address":"https://crumb.example/p/2","reasons":[{"code":"same_text",`
+        + `"message":"shares 100% of the text with https://crumb.example/p/1"}]}]}`,
+      `{"address":"https://crumb.example/rye","reasons":[{"code":"preferred",`
+        + `"message":"uses https"}],`
+        + `"aliases":[{"address":"http://crumb.example/rye","reasons":[{"code":"same_text",`
+        + `"message":"shares 100% of the text with https://crumb.example/rye"}]}]}`,
+    ]
   })
 }
 

@@ -1,4 +1,5 @@
-import ./samples { canonical, prose, reasons_for, refresh, saved }
+import ./crumb { at, dark_rye, porridge, spelt_loaf }
+import ./samples { canonical, outline, prose, reasons_for, refresh, saved }
 
 test "an alias gives the claim that was followed, and the evidence" {
   (html, reason) = each(
@@ -50,6 +51,32 @@ test "a true copy on a careless site is merged by its text" {
 test "a loop is reported where it's broken" {
   pages = [saved("/a", refresh("/b")), saved("/b", refresh("/a"))]
   expect reasons_for("/a", pages)[1..] == ["the claims form a loop, which was broken here"]
+}
+
+test "links that disagree, leave the crawl or lead to a loop of notices each say so" {
+  pages = [
+    at("/rye", canonical("/rye") + canonical("/oats") + dark_rye),
+    at("/oats", canonical("/gone") + porridge),
+    at("/spelt", canonical("/a") + spelt_loaf),
+    at("/a", "{refresh("/bb")}<p>This page has moved.</p>"),
+    at("/bb", "{refresh("/a")}<p>This page has moved.</p>"),
+  ]
+  expect outline(pages) == [
+    "https://crumb.example/a",
+    "  - has the shortest address of the best copies",
+    "  - the claims form a loop, which was broken here",
+    "  alias https://crumb.example/bb",
+    "    - redirects to https://crumb.example/a, and has no text of its own",
+    "https://crumb.example/oats",
+    "  - the only copy",
+    "  - its canonical link was not followed: https://crumb.example/gone is not in the crawl",
+    "https://crumb.example/rye",
+    "  - the only copy",
+    "  - its canonical link was not followed: the page names several different addresses",
+    "https://crumb.example/spelt",
+    "  - the only copy",
+    "  - its canonical link was not followed: https://crumb.example/a leads only to redirects",
+  ]
 }
 
 test "pages that may have lost different posts say so, if ten words are left" {

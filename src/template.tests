@@ -1,6 +1,7 @@
 import ./blogs { Topic, post_words }
+import ./crumb { at, dark_rye, porridge, spelt_loaf }
 import ./layouts { Layout }
-import ./samples { prose, results, saved }
+import ./samples { outline, prose, results, saved }
 
 fn framed(link: Str, post: Str) -> SavedPage {
   saved(link, "<div>{prose("about")}</div><div>{post}</div>")
@@ -83,6 +84,23 @@ test "each post is one result with its mirror, however much of the site was mirr
 test "short posts inside a long template stay apart" {
   pages = ["a", "b", "c"].map(name => saved(name, "{prose("about", 500)}<div>{prose(name, 20)}"))
   expect results(pages + [saved("a/print", prose("a", 20))]) == ["a a/print", "b", "c"]
+}
+
+test "a post beside a long unlabeled sidebar keeps its print view" {
+  posts = [("/rye", dark_rye), ("/oats", porridge), ("/spelt", spelt_loaf)].map(((path, post)) => {
+    at(path, post.replace("</title>", "</title><div>") + "</div><div>{prose("link", 300)}</div>")
+  })
+
+  expect outline(posts + [at("/rye/print", dark_rye)]) == [
+    "https://crumb.example/oats",
+    "  - the only copy",
+    "https://crumb.example/rye",
+    "  - looks least like a print view, a tag page or a mirror",
+    "  alias https://crumb.example/rye/print",
+    "    - shares 100% of the text with https://crumb.example/rye",
+    "https://crumb.example/spelt",
+    "  - the only copy",
+  ]
 }
 
 test "a mirror of one page joins it, along with the site's unlabeled sidebar" {

@@ -1,4 +1,4 @@
-import ./crumb { at, oats_text, titled }
+import ./crumb { at, dark_rye, oats_text, porridge, titled }
 import ./layouts { Site }
 import ./samples { canonical, compare, content_of, outline, prose, refresh, results, saved }
 
@@ -17,6 +17,27 @@ test "a headline that extends another is a different one" {
 test "a headline may be in the title alone" {
   mirror = content_of("<title>Rye</title><h1>Planet Bread</h1><b>Rye</b>")
   expect not have_different_headlines(mirror, content_of("<h1>Print view</h1><h2>Rye</h2>"))
+}
+
+test "a claim merges a renamed post, unless it has grown too" {
+  more = "<p>Grate an apple over each bowl at the table.</p>"
+  pages = [
+    at("/rye", dark_rye),
+    at("/dark", canonical("/rye") + dark_rye.replace("Sour rye", "Dark bread")),
+    at("/oats", porridge),
+    at("/winter", canonical("/oats") + porridge.replace("Porridge", "Winter oats") + more),
+  ]
+  expect outline(pages) == [
+    "https://crumb.example/oats",
+    "  - the only copy",
+    "https://crumb.example/rye",
+    "  - each of its aliases names an address other than its own",
+    "  alias https://crumb.example/dark",
+    "    - names https://crumb.example/rye as canonical, and shares 96% of the text",
+    "https://crumb.example/winter",
+    "  - the only copy",
+    "  - its canonical link was not followed: https://crumb.example/oats has another headline, and only 84% of the same text",
+  ]
 }
 
 test "short pages with different titles aren't merged through one that has none" {
