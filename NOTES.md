@@ -26,8 +26,9 @@ These add to README.md, and use its terms.
 - Text and tags inside `<noscript>`, `<noframes>`, `<noembed>`, `<textarea>`, `<template>`, `<iframe>` and `<svg>` aren't the page's own, so a refresh or a robots tag there is ignored. An HTML comment that never ends takes the rest of the page.
 - If a page has a `<main>` or a `role="main"`, only the text in it counts. But one with no element or text in it is ignored, if the page's next text is a heading, skipping menus, sidebars and the site's header.
 - A `<header>` is dropped as the site's, unless it's in a `<main>`, an `<article>`, a `<section>`, or an element named `post` or `entry`.
+- Readers' comments are known by the class or id `comments`, `commentlist`, `comment-list` or `comments-area`. Under any other name they count as text, even a bare `comment`, since a forum's threads are made of those.
 - A template's text is on over half of a host's distinct pages, or on a quarter if that's at least ten. A post's headline above that post's first 10 words is never dropped as template, unless those words are too. A page on any host also loses the template text that it shares with another page, if it has that page's longest passage of its own, in the same place.
-- Case and punctuation never count. In Thai, Lao, Khmer and Burmese, marks and digits count as letters, and a tie goes to the earlier letter. A run ends only at a word in another script, and no new word starts within two letters of either end.
+- Case and punctuation never count. In Chinese and Japanese, each character is a word. In a run of Thai, Lao, Khmer or Burmese letters, marks and digits, a word starts at each that comes first, in Unicode's order, among the five around it, and a tie goes to the earlier. A run ends only at a word in another script, and no new word starts within two letters of either end. Titles, headings and addresses are still matched letter by letter.
 
 ### Short pages and dropped text
 - A page of under 10 words is merged only by a claim, with a page that has the same words. One with no words is merged only as a notice, or with notices that lead to it. Where short pages' titles keep them apart, words such as "print" don't count, so "Print view" is no title. A claim that's refused for any of this alone has "too little text".
@@ -39,7 +40,7 @@ These add to README.md, and use its terms.
 - A refresh is a redirect if it leads elsewhere within 30 seconds, and it overrides the page's canonical links.
 - A page that redirects is a notice if it has under 10 words, or at most 50 that include "moved" or a form of "redirect", unless its `<main>` is wordless and over 50 unlabeled words are outside it. A notice with neither word isn't followed if over 300 characters were dropped along with a heading that its title repeats and its target lacks, since that may be a post. One whose target wasn't crawled is its own result, and a loop of notices is one result.
 - A canonical link is ignored if it's inside the content, if the page's others disagree, or if it leads outside the crawl or only to notices.
-- A host is careless about an address if at least two of its claims on it, and more than half, fail on their text. They're then all ignored, and those pages can still be merged as unclaimed copies.
+- A host is careless about an address if at least two of its claims on it, and more than half, fail on their text. They're then all ignored, and those pages can still be merged as unclaimed copies. A `copy` is never taken for careless, and doesn't count in this record.
 - The note of a broken loop stays with the page that first had the address, however often that moves.
 
 ### Translations
@@ -54,20 +55,22 @@ These add to README.md, and use its terms.
 - Several equally prominent `<article>`s count as several posts, unless they end one post. They do if 70% of the words come before them, and they're less prominent than every heading from the headline to the post's text, in either of these layouts:
   - The title repeats the headline, and the post is in no `<article>`.
   - The headline stands above the first `<article>`, whatever the title. That one has no heading before its first 10 words, and holds the post's text. The next needs a heading at its start or above it, which has to be less prominent too.
-- In finding a post's teasers, the name of the site or of a tag isn't another post's headline, if the page with that headline goes straight on to a post's. Where a page repeats its own headline above its text, the last of those gives its prominence. A copy that has the headings and 90% of the text of a post with teasers is one post even if it has several `<article>`s. The `<article>`s that end a post are teasers for this, crawled or not, but being like another such copy isn't enough.
+- A post's teasers begin at the first of its other headings that is another post's headline, and they still count as its text. The name of the site or of a tag isn't such a headline, if the page with that headline goes straight on to a post's. Where a page repeats its own headline above its text, the last of those gives its prominence. A copy that has its headings, in the same order and prominence, and 90% of its text is one post even if it has several `<article>`s. The `<article>`s that end a post are teasers for this, crawled or not, but being like another such copy isn't enough.
 
 ### Lists and addresses
-- In finding a page that only lists a post, a copy is any page that a claim could merge it with. If each of two pages would list the other, as when a post shows the site's name, the post is the one whose headline stands closer above the text.
+- A page only lists a post if that post is on the same host, a claim could merge the two, and the post's address looks no more like a print view, tag page or mirror. It's no list if the last part of its path spells the post's headline, and its own address doesn't look like any of those. If each of two pages would list the other, as when a post shows the site's name, the post is the one whose headline stands closer above the text.
 - A page that only lists a post is compared under the post's headline, and not under its own name. So is one that's no list only because its path spells that headline.
 - The last part of a path is no sign of a print view, tag page or mirror if it spells, word for word, the page's headline or another heading that its title repeats. Case, punctuation, escapes, a final slash and an ending such as `.html` are ignored, though the ending `.print` is itself a sign. For rule 8's sake, a list's own name is no such excuse in finding that it only lists a post.
 - For rule 8's sake, a post keeps its address from a list if its link, redirect or `copy` is refused for the sake of another page in the target's result. So it does if it names one list, and the address would go to another that no copy's claims lead to.
 
 ### Rulings and noindex
-- The file of rulings is UTF-8. A comment takes a whole line, and may be indented. Only the first wrong line is named, and two rulings that contradict each other are wrong even if they're stale.
+- The file of rulings is UTF-8, with spaces or tabs between its words. A comment takes a whole line, and may be indented. Repeating a ruling is harmless.
+- A line is wrong if it has an unknown first word, the wrong number of addresses, a bad address or place, or one address twice. So is one that rules a place the other way or gives a page a second target, even if it's stale. Only the first wrong line is named. Wrong and stale lines are named as in `rulings.txt:3`.
 - A place with no port covers its host on every port. One with a port covers only that port, and wins if their paths are the same.
 - A place isn't stale if it covers any page, even a notice or one that a longer place decides. A page that was left out isn't in the crawl.
 - If the page with the best standing can't gain the address, the best of the others may. If noindex then moves it again, the winner's reason names the page that the ruling chose.
 - A `copy` whose TARGET is a notice leads where the notice does, and its reason names that page. A stale `copy` leaves the page's own claims in force, and a refused one doesn't.
 - A claim is between two pages that are ruled apart if it names the other, or if a page with text reaches the other through notices. It gives no vote, and is neither right nor wrong in its site's record. If it also fails on its text or language, or its site would be careless without the `apart` lines, that's the explanation. If the two are a notice and its target, other pages' links lead through that notice, and are tested against the text.
 - A claim on a third page is refused if that one's result already has a page that the claimant is ruled apart from. The explanation names that page, unless another there objects for another reason.
-- A robots tag counts in the content too, unlike a canonical link, and on a notice. An `index` entry or tag doesn't cancel a `noindex`, and "noindex nofollow" with no comma is neither.
+- A robots tag counts in the content too, unlike a canonical link, but one for a named robot, such as `googlebot`, is ignored. Commas separate its entries, and case and spaces around them don't count. An `index` entry or tag doesn't cancel a `noindex`, and "noindex nofollow" with no comma is neither.
+- The usual preferences choose among several copies that allow indexing, and the winner "was chosen over" the old page, "which asks not to be indexed". Any result that still says noindex gains `asks not to be indexed` as its second reason, even a notice, and an alias never does. Both reasons have the code `noindex`.
