@@ -58,7 +58,7 @@ These add to README.md, and use its terms.
 - A post's teasers begin at the first of its other headings that is another post's headline, and they still count as its text. The name of the site or of a tag isn't such a headline, if the page with that headline goes straight on to a post's. Where a page repeats its own headline above its text, the last of those gives its prominence. A copy that has its headings, in the same order and prominence, and 90% of its text is one post even if it has several `<article>`s. The `<article>`s that end a post are teasers for this, crawled or not, but being like another such copy isn't enough.
 
 ### Lists and addresses
-- A page only lists a post if that post is on the same host, a claim could merge the two, and the post's address looks no more like a print view, tag page or mirror. It's no list if the last part of its path spells the post's headline, and its own address doesn't look like any of those. If each of two pages would list the other, as when a post shows the site's name, the post is the one whose headline stands closer above the text.
+- For a page to only list a post, the two also have to be on one host and alike enough for a claim to merge them, and the post's address must look no more like a print view, tag page or mirror. It's no list if the last part of its path spells the post's headline, and its own address doesn't look like any of those. If each of two pages would list the other, as when a post shows the site's name, the post is the one whose headline stands closer above the text.
 - A page that only lists a post is compared under the post's headline, and not under its own name. So is one that's no list only because its path spells that headline.
 - The last part of a path is no sign of a print view, tag page or mirror if it spells, word for word, the page's headline or another heading that its title repeats. Case, punctuation, escapes, a final slash and an ending such as `.html` are ignored, though the ending `.print` is itself a sign. For rule 8's sake, a list's own name is no such excuse in finding that it only lists a post.
 - For rule 8's sake, a post keeps its address from a list if its link, redirect or `copy` is refused for the sake of another page in the target's result. So it does if it names one list, and the address would go to another that no copy's claims lead to.

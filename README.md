@@ -79,7 +79,7 @@ A ruling is *stale* if its place covers no page, if it names a page that isn't i
 
 ## Pages that ask not to be indexed
 
-A page *says noindex* if a `<meta name="robots">` has `noindex` or `none` among its entries. After your rulings, such a page passes its address to a copy that doesn't say it and whose standing is no worse, whatever the claims. That's never a notice, and it's a list only if the believed claims of all the other copies, lists aside, lead there. If there's no such copy, the page keeps its address, and gains the reason `asks not to be indexed`.
+A page *says noindex* if a `<meta name="robots">` has `noindex` or `none` among its entries. After your rulings, such a page passes its address to a copy that doesn't say it and whose standing is no worse, whatever the claims. That's never a notice, and it's a list only if the believed claims of every page in the result, lists and notices aside, lead there. If there's no such copy, the page keeps its address, and gains the reason `asks not to be indexed`.
 
 When a ruling or noindex moves an address, other pages' reasons still name the old page. The exception is "the posts that it quotes", which are named by their final addresses.
 
@@ -122,7 +122,7 @@ Each of these is about one step. It's only tested that the last two steps are ru
 
 ## Limits and known bugs
 
-These are grouped by what you see. One that can show in two ways is under both.
+These are grouped by what you see. One that can show in two ways is under both. What's said of a tag page holds for an archive or a front page too.
 
 ### A page vanishes
 
@@ -134,9 +134,9 @@ It has become the alias of a different page, or was left out.
 - **Headers.** A `<header>` straight inside `<body>` is the site's, even if the title repeats its heading. Such posts have no headline, so two form letters of over 50 words that differ in little else are merged.
 - **Pages built by scripts.** Pages that show the same words until their scripts run are merged if those are over 50, if they're on different hosts, if their titles are the same or one has none, or if a title repeats a heading that both show, even the site's name.
 - **A stray `<main>`.** A wordless `<main>` hides the post if it holds any element, or if the next text outside menus, sidebars and the site's header isn't a heading. With a refresh, the page can pass for a notice if the post has 50 words or fewer, or at any length if the `<main>` has a few words.
-- **Lists that look like a post with teasers.** A list can pass for one post if it has the title and headline of its long first post, or gives that post no heading, and the rest have lesser headings. An entry that's dropped as the template counts as none. A list with just a post's headings, as prominent, and 90% of its text becomes its alias too.
-- **Lists of two posts.** One can be merged with a post if that post has a single teaser for the other and misses the rule for teasers, or if the two share half of their text. It can if they begin alike and it has their first words only once. It also can if they're in a series, the longer has teasers, and each is titled with just the site's name.
-- **Summaries.** A list that gives a post only a summary, or a passage from its middle, doesn't quote it. Unless its entries are `<article>`s, it may join another post that it shows in full.
+- **Tag pages that look like a post with teasers.** One can pass for one post if it has the title and headline of its long first post, or gives that post no heading, and the rest have lesser headings. An entry that's dropped as the template counts as none. A tag page with just a post's headings, as prominent, and 90% of its text becomes its alias too.
+- **Tag pages of two posts.** One can be merged with a post if that post has a single teaser for the other and misses the rule for teasers, or if the two share half of their text. It can if they begin alike and it has their first words only once. It also can if they're in a series, the longer has teasers, and each is titled with just the site's name.
+- **Summaries.** A tag page that gives a post only a summary, or a passage from its middle, doesn't quote it. Unless its entries are `<article>`s, it may join another post that it shows in full.
 - **Translations.** One with nearly the same text is merged if it has no `lang`, is missing from its hreflang links, has the original's links and names it as canonical. Two pages with the same text, `lang` and links are merged if the links name only one of them, or call the other x-default.
 - **Host names.** A host name has to be in ASCII (`xn--…`), or its page is left out.
 - **Bug: tags that are only text.** A tag in `<title>`, `<textarea>` or `<xmp>` is obeyed. It can hide a post, make it pass for a notice, or say noindex.
@@ -154,7 +154,7 @@ A copy is split from its post, and is a result of its own.
 - **Teasers.** A post is taken for a page that quotes several if its title doesn't repeat its headline, or if its teasers are as prominent as the headline or begin before 70% of its words. It's spared if a copy with its headings meets the rule.
 - **Teasers in `<article>`s.** The same happens to a post whose headline stands above its `<article>`, if its text begins under a subheading that's no more prominent than the teasers, or if no lesser heading is in or above the first teaser.
 - **Print views with teasers.** One whose title doesn't repeat the headline is split if it adds, loses or changes a heading, or shares under 90% of the text. That includes one that shows teasers that the post has in a sidebar.
-- **Shared text.** A post that quotes several others without their headlines is taken for a list of them. Posts that share a whole first paragraph can be split from their print views, if only the posts and a list of them show the site's name as a heading.
+- **Shared text.** A post that quotes several others without their headlines is taken for a tag page. Posts that share a whole first paragraph can be split from their print views, if only the posts and their tag page show the site's name as a heading.
 - **Hreflang links.** A print view that has its post's links and lacks its `lang` is called a translation, unless its canonical link names the post directly and none of the links differs. Any page's links, even on another host, can split a post from its print view.
 - **Thai, Lao, Khmer and Burmese.** Their word counts are estimates. In Thai, Khmer and Burmese software messages they were 10 to 20% above the English, and Lao prose wasn't tried. A short text can be off by half, and land on either side of a limit such as 10 or 50 words. A run that only repeats one letter is one word.
 - **Fallback text.** Text in `<video>`, `<audio>`, `<canvas>` or `<object>` counts as the page's own.
