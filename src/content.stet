@@ -3,7 +3,7 @@ import ./articles { Articles }
 import ./headlines { Heading, find_lead_in, find_names, has_run, without_view_words }
 import ./losses { Loss }
 import ./openings { Opening, openings_of }
-import ./phrases { Phrases, Spelling, Word, spelling, words_from }
+import ./phrases { Phrases, Spelling, Symbol, Word, spelling, words_from }
 import ./reader { Block, Markup }
 import ./text_lines { lines_of }
 
@@ -70,7 +70,7 @@ pub fn Content.is_telling(self) -> Bool { @word_count >= telling_words }
 // different posts.
 pub fn Content.compared_headline(self) -> read Spelling? { @post_headline else @headline }
 
-pub fn Content.has_heading(self, heading: Spelling) -> Bool {
+pub fn Content.has_heading(self, heading: [Symbol]) -> Bool {
   @headings.any(own => own.spelling == heading)
 }
 
@@ -79,7 +79,7 @@ pub fn Content.names_shown_by(self, other: Content) -> List<Text> {
   @names.filter(name => shown.has(without_view_words(spelling(name))))
 }
 
-pub fn Content.title_repeats(self, heading: Spelling) -> Bool { has_run(@title, heading) }
+pub fn Content.title_repeats(self, heading: [Symbol]) -> Bool { has_run(@title, heading) }
 
 // A list with no name has its first entry's headline, but then others are as prominent.
 pub fn Content.is_named(self, name: Spelling) -> Bool {

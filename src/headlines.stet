@@ -1,6 +1,6 @@
 // Finds the heading that names a page, and those that lead from it to the text.
 import ./content { telling_words }
-import ./phrases { Spelling, spelling }
+import ./phrases { Spelling, Symbol, spelling }
 import ./reader { HeadingLevel }
 import ./text_lines { TextLine }
 
@@ -43,7 +43,7 @@ pub fn find_names(title: Spelling, lines: [TextLine]) -> List<Int> {
   if top is some(at) { [at] } else { [] }
 }
 
-pub fn has_run(text: Spelling, run: Spelling) -> Bool {
+pub fn has_run(text: [Symbol], run: [Symbol]) -> Bool {
   for at in 0..text.size - run.size + 1 {
     if text[at..at + run.size] == run { return true }
   }

@@ -1,7 +1,7 @@
 // Whether two pages' titles and headlines show that they're different posts.
 import ./content { Content }
 import ./headlines { has_run }
-import ./phrases { Spelling }
+import ./phrases { Symbol }
 
 // Returns true if each has a headline that the other lacks. That tells apart pages that are mostly
 // a form letter, such as the notes for two releases.
@@ -12,7 +12,7 @@ pub fn have_different_headlines(a: Content, b: Content) -> Bool {
 
 // The title counts in case the page doesn't mark its headline as a heading. But "Rye, part 2"
 // doesn't announce "Rye".
-fn announces(page: Content, headline: Spelling) -> Bool {
+fn announces(page: Content, headline: [Symbol]) -> Bool {
   is_extended = page.compared_headline() is some(own) and has_run(own, headline)
   page.has_heading(headline) or (page.title_repeats(headline) and not is_extended)
 }
